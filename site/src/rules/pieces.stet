@@ -1,0 +1,69 @@
+// Cuts text into pieces without losing a byte, so that one word can be changed and the rest put
+// back exactly as it was written.
+
+pub type Kind = letter | digit | other
+
+pub table kind(byte: u8) -> Kind {
+  'a'..='z' or 'A'..='Z' => :letter
+  '0'..='9'              => :digit
+  else                   => :other
+}
+
+pub spec fn is_run(piece: [u8]) -> Bool {
+  piece.size > 0 and every byte in piece { kind(byte) == kind(piece[0]) }
+}
+
+// Each piece is all of one kind, and goes on for as long as that kind does.
+pub spec fn is_cut(parts: [Text]) -> Bool {
+  (every part in parts { is_run(part) })
+    and every i in 1..parts.size { kind(parts[i - 1][0]) != kind(parts[i][0]) }
+}
+
+// "Hold 30s." is cut into "Hold", " ", "30", "s" and ".".
+pub fn pieces(text: Str) -> List<Text> {
+  claim result.join("") == text
+  claim is_cut(result)
+
+  var parts = List<Text>(), start = 0
+  while start < text.size {
+    invariant 0 <= start <= text.size and text.is_boundary(start)
+    invariant parts.join("") == text[..start] and is_cut(parts)
+    invariant if parts.size > 0 and start < text.size {
+      kind(parts[parts.size - 1][0]) != kind(text[start])
+    }
+
+    end = end_of_run(text, start)
+    parts.push(text[start..end])
+    start = end
+  }
+
+  parts
+}
+
+fn end_of_run(text: Str, start: Int) -> Int {
+  require 0 <= start < text.size
+  claim start < result <= text.size
+  claim every i in start..result { kind(text[i]) == kind(text[start]) }
+  claim result == text.size or kind(text[result]) != kind(text[start])
+
+  var end = start + 1
+  while end < text.size and kind(text[end]) == kind(text[start]) { end += 1 }
+  end
+}
+
+// A text can be cut in only one way.
+pub proof fn cut_is_unique(a: [Text], b: [Text]) {
+  require is_cut(a), is_cut(b), a.join("") == b.join("")
+  claim a == b
+
+  if a.size > 0 and b.size > 0 {
+    prove a.join("") == a[0] + a[1..].join("")
+    prove b.join("") == b[0] + b[1..].join("")
+    prove a[0].size == b[0].size
+    cut_is_unique(a[1..], b[1..])
+  }
+}
+
+expect pieces("Hold 30s.") == ["Hold", " ", "30", "s", "."]
+expect pieces("left—ซ้าย leg") == ["left", "—ซ้าย ", "leg"]
+expect pieces("").is_empty()
