@@ -1,4 +1,4 @@
-import ./rules/pieces
+import ./rules/grammar
 import ./rules/sides
 
 var name = ""

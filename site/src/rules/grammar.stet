@@ -1,0 +1,99 @@
+// The little English that the rules need: which words can do what in an instruction.
+import ./anatomy { is_body_part }
+import ./pieces
+import ./terms { Terms, vocabulary }
+
+// The things that are done to a part of the body.
+pub const techniques = vocabulary("""
+  press palm thumb knead massage work stretch squeeze roll rock circle rotate twist pull push
+  flex extend bend lift raise lower shake jiggle rub stroke chop tap pound compress walk hold
+  loosen warm crack sweep brush cup pinch elbow continue repeat stay lean sink traction
+  """)
+
+// The verbs that put something somewhere.
+pub const placings = vocabulary("place put rest lay keep slide bring move use wrap hook set switch")
+
+const other_verbs = vocabulary("""
+  kneel sit stand step turn shift tilt look face take let release support cradle grasp grip
+  straighten open cross find check feel avoid ask tell wait pause breathe relax begin start
+  finish end cover drape swing draw wash
+  """)
+
+pub const prepositions = vocabulary("""
+  of on onto in into to toward towards from at with without by for under underneath beneath over
+  above below behind beside near around across along against between past up down through inside
+  outside until
+  """)
+
+pub const conjunctions = vocabulary("and or but then while as so when if now not before after")
+
+const articles = vocabulary("the a an each both either one")
+
+// The words that can come between "her" and "thigh". A side is always "left" or "l" by now.
+const modifiers = vocabulary("""
+  left l inner outer upper lower inside outside whole entire own other opposite same near far
+  top bottom front middle mid big little index ring bent straight raised extended free bare
+  """)
+
+const contractions = vocabulary("that's it's what's there's here's she's he's let's who's one's")
+
+// These parts of the body are verbs or directions too, as in "palm the thigh" and "lean back".
+const double_agents = vocabulary("palm thumb back face head")
+
+pub fn is_verb(word: Str) -> Bool {
+  techniques.has(word) or placings.has(word) or other_verbs.has(word)
+}
+
+pub fn is_modifier(word: Str) -> Bool { modifiers.has(word) }
+
+pub fn is_possessive(word: Str) -> Bool {
+  word is "her" | "his" | "their" | "your" | "my" | "our"
+    or word.ends_with("'s") and not contractions.has(word)
+}
+
+pub fn is_determiner(word: Str) -> Bool { articles.has(word) or is_possessive(word) }
+
+pub fn is_double_agent(word: Str) -> Bool { double_agents.has(word) }
+
+// Where the modifiers ahead of a word begin, which is at the word itself if it has none.
+pub fn phrase_start(terms: Terms, at: Int) -> Int {
+  var start = at
+  while is_modifier(terms.at(start - 1)) { start -= 1 }
+  start
+}
+
+// The first word from here on that isn't a modifier.
+pub fn phrase_head(terms: Terms, from: Int) -> Int {
+  var head = from
+  while is_modifier(terms.at(head)) { head += 1 }
+  head
+}
+
+// Whether the word here is a part of the body, and isn't a verb with an object of its own.
+pub fn could_be_part(terms: Terms, at: Int) -> Bool {
+  (word, next) = (terms.at(at), terms.at(at + 1))
+  has_object = next == "the" or is_possessive(next)
+  is_body_part(word) and not (is_double_agent(word) and has_object)
+}
+
+// Whether a new instruction could begin here. An adverb may come first, as in "gently press".
+pub fn opens_clause(terms: Terms, at: Int) -> Bool {
+  before = if terms.at(at - 1).ends_with("ly") and not is_body_part(terms.at(at - 1)) {
+    at - 2
+  } else {
+    at - 1
+  }
+
+  terms.is_break(before) or conjunctions.has(terms.at(before))
+}
+
+fn terms_of(text: Str) -> Terms { Terms(pieces.pieces(text)) }
+
+expect is_possessive("client's") and not is_possessive("that's")
+expect phrase_start(terms_of("press her left inner thigh"), 4) == 2
+
+expect could_be_part(terms_of("press her palm"), 2)
+  and not could_be_part(terms_of("palm her leg"), 0)
+
+expect opens_clause(terms_of("and gently press"), 2)
+  and not opens_clause(terms_of("a firm press"), 2)

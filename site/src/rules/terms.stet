@@ -1,0 +1,67 @@
+// A sentence as the rules read it: lowercase words, numbers and punctuation, with no spaces.
+import unicode
+import ./pieces { kind }
+
+// A term came from the pieces `first..=last`.
+pub data Term { text: Text, first: Int, last: Int }
+
+pub type Terms { pub readonly all: List<Term> }
+
+pub fn Terms.new(parts: [Text]) -> Terms {
+  var all = List<Term>()
+  for i, part in parts {
+    if (is_glue(parts, i) or is_glue(parts, i - 1)) and edit all.last() is some(term) {
+      term.text.add(part.lower_ascii().replace("’", "'"))
+      term.last = i
+    } else if kind(part[0]) != :other {
+      all.push(Term { text: part.lower_ascii(), first: i, last: i })
+    } else if not is_hyphen(parts, i) {
+      for mark in part.chars {
+        if is_punctuation(mark) { all.push(Term { text: "{mark}", first: i, last: i }) }
+      }
+    }
+  }
+
+  Terms { all }
+}
+
+pub fn Terms.size(self) -> Int { @all.size }
+
+// This is "" beyond either end, so that a rule can look at a word's neighbors without care.
+pub fn Terms.at(self, i: Int) -> Str {
+  if 0 <= i < @all.size { @all[i].text } else { "" }
+}
+
+// Whether there's punctuation here, or nothing at all.
+pub fn Terms.is_break(self, i: Int) -> Bool { kind(@at(i).get(0) else ' ') == :other }
+
+// A list of words, which is written with spaces between them.
+pub fn vocabulary(words: Str) -> Set<Text> { Set.of(words.words().list().map(word => "{word}")) }
+
+fn is_between(parts: [Text], i: Int, neighbors: pieces.Kind) -> Bool {
+  0 < i < parts.size - 1
+    and kind(parts[i - 1][0]) == neighbors
+    and kind(parts[i + 1][0]) == neighbors
+}
+
+// Glue holds "client's", "1.5" or "1:30" together as one term.
+fn is_glue(parts: [Text], i: Int) -> Bool {
+  is_between(parts, i, :letter) and parts[i] is "'" | "’"
+    or is_between(parts, i, :digit) and parts[i] is "." | ":" | "/" | ","
+}
+
+// The hyphen in "left-hand" or "30-second" reads as a space, but the one in "20-30" is a range.
+fn is_hyphen(parts: [Text], i: Int) -> Bool { parts[i] == "-" and not is_between(parts, i, :digit) }
+
+// Quotes and the marks of emphasis are left out, since they can come anywhere in a phrase.
+fn is_punctuation(mark: Char) -> Bool {
+  not unicode.trim("{mark}").is_empty() and not "\"'“”‘’*_".contains("{mark}")
+}
+
+fn texts(sentence: Str) -> Text {
+  Terms(pieces.pieces(sentence)).all.map(term => term.text).join("|")
+}
+
+expect texts("The client’s *left-hand* side.") == "the|client's|left|hand|side|."
+expect texts("Hold 1.5 min, or 20-30s (1:30)") == "hold|1.5|min|,|or|20|-|30|s|(|1:30|)"
+expect texts("left\u{a0}leg") == "left|leg"
