@@ -1,5 +1,4 @@
-import ./rules/grammar
-import ./rules/sides
+import ./rules/wording
 
 var name = ""
 

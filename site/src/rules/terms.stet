@@ -32,6 +32,9 @@ pub fn Terms.at(self, i: Int) -> Str {
   if 0 <= i < @all.size { @all[i].text } else { "" }
 }
 
+// The position of the term that a piece went into.
+pub fn Terms.holding(self, piece: Int) -> Int { @all.partition_point(term => term.last < piece) }
+
 // Whether there's punctuation here, or nothing at all.
 pub fn Terms.is_break(self, i: Int) -> Bool { kind(@at(i).get(0) else ' ') == :other }
 

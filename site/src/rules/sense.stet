@@ -1,0 +1,156 @@
+// Decides whether "left" or "right" names a side. It takes evidence to say that it does, so a word
+// that these rules don't understand stays as it is, and the teacher is asked.
+import ./anatomy { is_body_part }
+import ./grammar { conjunctions, is_determiner, is_possessive, is_verb, prepositions }
+import ./sides { Side }
+import ./terms { Terms, vocabulary }
+
+// The terms have both sides written as "left". If this could tell them apart, it might swap a word
+// one way and then refuse to swap it back.
+pub fn names_side(terms: Terms, at: Int) -> Bool {
+  match terms.at(at) {
+    "leftward" | "leftwards" | "leftmost" => true
+    "l" => describes_part(terms, at)
+    "left" => describes_part(terms, at)
+      or is_owned(terms, at)
+      or is_direction(terms, at)
+      or is_one_of_two(terms, at)
+    else => false
+  }
+}
+
+// Things that are right or wrong, and not right or left.
+const judged = vocabulary("""
+  amount pressure depth angle angles way place spot spots position posture technique time timing
+  moment pace speed rhythm tempo order sequence thing answer balance distance height intensity
+  level force weight strength firmness grip placement alignment track size oil touch tension
+  """)
+
+// "Press her left inner thigh."
+fn describes_part(terms: Terms, at: Int) -> Bool {
+  head = grammar.phrase_head(terms, at + 1)
+  noun = terms.at(head)
+  lead = grammar.phrase_start(terms, at) - 1
+  if not (grammar.could_be_part(terms, head) or noun is "side" | "sides") { return false }
+  if is_possessive(terms.at(lead)) and noun != "back" { return true }
+
+  // "The right hand position" may well be the correct one.
+  if judged.has(terms.at(head + 1)) or is_idiom(terms, at) { return false }
+
+  // Without an article these are "lean right back" and "covered and left face down".
+  if noun is "back" | "face" | "head" { return terms.at(lead) is "the" | "your" | "client's" }
+  is_determiner(terms.at(lead)) or opens_phrase(terms, lead)
+}
+
+// Notes often drop the article, as in "Press left calf" or "Left hand on the knee".
+fn opens_phrase(terms: Terms, lead: Int) -> Bool {
+  word = terms.at(lead)
+  is_instruction = is_verb(word) and grammar.opens_clause(terms, lead)
+  terms.is_break(lead)
+    or conjunctions.has(word)
+    or prepositions.has(word)
+    or is_instruction
+    or word == "using"
+}
+
+// "Get off on the right foot", or "the right leg and not the wrong one".
+fn is_idiom(terms: Terms, at: Int) -> Bool {
+  terms.at(at - 3) == "off" and terms.at(at - 2) == "on"
+    or terms.all.any(term => term.text == "wrong")
+}
+
+// "Kneel on her left", or "then the right."
+fn is_owned(terms: Terms, at: Int) -> Bool {
+  (lead, owner) = (terms.at(at - 2), terms.at(at - 1))
+  is_placed = lead is "on" | "to" | "toward" | "towards" | "at" | "from" | "then" | "and" | "now"
+  is_led = if owner == "the" {
+    is_placed
+  } else {
+    is_possessive(owner) and (is_placed or lead == "with")
+  }
+
+  is_led and ends_phrase(terms, at + 1) and not is_idiom(terms, at)
+}
+
+const turns = vocabulary("turn lean shift step rock roll look tilt slide move twist swing face")
+
+// "Then turn left."
+fn is_direction(terms: Terms, at: Int) -> Bool {
+  is_turn = turns.has(terms.at(at - 1)) and grammar.opens_clause(terms, at - 1)
+  is_turn and (terms.is_break(at + 1) or terms.at(at + 1) is "and" | "then" | "for")
+}
+
+// "From left to right", or "her left and right hips".
+fn is_one_of_two(terms: Terms, at: Int) -> Bool {
+  starts_pair(terms, at) or starts_pair(terms, at - 2)
+}
+
+fn starts_pair(terms: Terms, at: Int) -> Bool {
+  is_pair = terms.at(at) == "left"
+    and terms.at(at + 2) == "left"
+    and terms.at(at + 1) is "to" | "and" | "or" | "then" | "/"
+  before = terms.at(at - 1)
+  is_led = is_determiner(before) or is_body_part(before) or opens_phrase(terms, at - 1)
+  is_led and is_pair and (ends_phrase(terms, at + 3) or is_body_part(terms.at(at + 3)))
+}
+
+// Whether no noun is coming, as one is in "the right, steady pressure" or "her right to stop".
+fn ends_phrase(terms: Terms, at: Int) -> Bool {
+  word = terms.at(at)
+  if word is "," | "and" and judged.has(terms.at(at + 2)) and not is_verb(terms.at(at + 1)) {
+    return false
+  }
+
+  terms.is_break(at) or conjunctions.has(word) or word is "of" | "for" | "with" | "until" | "again"
+}
+
+// Why a word that doesn't name a side was kept.
+pub table Kept | note: Str {
+  correct      | "means “correct”"
+  remaining    | "means “remaining”"
+  other        | "isn’t a side"
+  unsure       | "may be a side"
+}
+
+// This does know which word it is, since the answer only decides whether to ask the teacher.
+pub fn why_kept(terms: Terms, at: Int, word: Side) -> Kept {
+  if terms.at(at) == "l" { return :other }
+  if word == :left { why_left_is_kept(terms, at) } else { why_right_is_kept(terms, at) }
+}
+
+const before_remaining = vocabulary("""
+  time s sec secs second seconds min mins minute minutes breaths rounds tension tightness
+  stiffness oil balm energy room space nothing anything none is are was were be been being has
+  have had you've what's
+  """)
+
+fn why_left_is_kept(terms: Terms, at: Int) -> Kept {
+  next = terms.at(at + 1)
+  if is_body_part(next) and next != "face" { return :unsure }
+  is_counted =
+    terms.at(at - 2) is "one" | "two" | "three" | "any" | "no" | "some" | "little" | "much"
+  is_abandoned = next is "over" | "alone" | "untouched" | "off"
+  if before_remaining.has(terms.at(at - 1)) or is_counted or is_abandoned {
+    :remaining
+  } else {
+    :unsure
+  }
+}
+
+const before_correct = vocabulary(
+  "is are was be feel feels felt looks seems just all about exactly quite not that's it's you're done"
+)
+
+const after_directly = vocabulary("""
+  away now here there above below under underneath behind beside next on onto at in into up down
+  over back through along against across after before where between to off out
+  """)
+
+fn why_right_is_kept(terms: Terms, at: Int) -> Kept {
+  (before, next) = (terms.at(at - 1), terms.at(at + 1))
+  is_got_right = terms.at(at - 2) is "get" | "got" | "do" | "doing" and before is "it" | "this"
+  if next is "angle" | "angles" and before != "the" { return :other }
+  if judged.has(next) or is_got_right { return :correct }
+  if after_directly.has(next) and not is_determiner(before) { return :other }
+  if before_correct.has(before) and not is_body_part(next) { :correct } else { :unsure }
+}

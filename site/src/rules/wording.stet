@@ -1,0 +1,82 @@
+// The words of one copy of a sentence, and their mirror image.
+import json { Json }
+import ./pieces { cut_is_unique, is_cut, pieces }
+import ./sense
+import ./sides { blind, opposite, side_named }
+import ./terms { Terms }
+
+// What the teacher has said that a "left" or a "right" means.
+pub type Ruling = unruled | client | student | not_a_side
+
+// The rulings are for each "left" or "right" in turn. Any past the end of the list is unruled.
+pub data Wording is Json { text: Text = "", rulings: List<Ruling> = [] }
+
+pub fn is_side_word(piece: Str) -> Bool { side_named(piece) is not none }
+
+// The ruling on the word that's at this place among the pieces.
+pub fn ruling_at(parts: [Text], rulings: [Ruling], at: Int) -> Ruling {
+  rulings.get(parts[..at].count(part => is_side_word(part))) else :unruled
+}
+
+// Which pieces name a side. It's given them blind, so it says the same of both copies.
+pub fn find_sides(blind_parts: [Text], rulings: [Ruling]) -> List<Bool> {
+  claim result.size == blind_parts.size
+  claim every i, is_side in result {
+    if is_side_word(blind_parts[i]) {
+      match ruling_at(blind_parts, rulings, i) {
+        :client | :student => is_side
+        :not_a_side => not is_side
+        :unruled => true
+      }
+    } else {
+      not is_side
+    }
+  }
+
+  terms = Terms(blind_parts)
+  List.filled_by(blind_parts.size, i => {
+    is_side_word(blind_parts[i]) and match ruling_at(blind_parts, rulings, i) {
+      :client | :student => true
+      :not_a_side => false
+      :unruled => sense.names_side(terms, terms.holding(i))
+    }
+  })
+}
+
+pub fn blinded(parts: [Text]) -> List<Text> { parts.map(part => blind(part)) }
+
+fn swap_sides(parts: [Text], rulings: [Ruling]) -> List<Text> {
+  // The words that name a side are swapped, and not a byte of anything else is touched.
+  spec is_side = find_sides(blinded(parts), rulings)
+  claim result.size == parts.size
+  claim every i, part in parts {
+    result[i] == if is_side[i] { opposite(part) } else { part }
+  }
+
+  // So the mirror is cut in the same places, and is read in the same way.
+  claim if is_cut(parts) { is_cut(result) }
+  claim blinded(result) == blinded(parts)
+
+  swaps = find_sides(blinded(parts), rulings)
+  List.filled_by(parts.size, i => if swaps[i] { opposite(parts[i]) } else { parts[i] })
+}
+
+pub fn Wording.mirrored(self) -> Wording {
+  claim result.text == swap_sides(pieces(@text), @rulings).join("") and result.rulings == @rulings
+
+  Wording { text: swap_sides(pieces(@text), @rulings).join(""), rulings: @rulings }
+}
+
+pub proof fn mirroring_twice_changes_nothing(original: Wording) {
+  claim if original.mirrored() returns once {
+    if once.mirrored() returns twice { twice == original }
+  }
+
+  if original.mirrored() returns once {
+    if once.mirrored() returns _ {
+      swapped = swap_sides(pieces(original.text), original.rulings)
+      cut_is_unique(swapped, pieces(once.text))
+      prove swap_sides(swapped, original.rulings) == pieces(original.text)
+    }
+  }
+}
