@@ -1,4 +1,4 @@
-import ./rules/wording
+import ./rules/mentions
 
 var name = ""
 

@@ -36,7 +36,9 @@ pub fn areas_named(word: Str, before: Str = "") -> List<Area> {
 pub fn is_body_part(word: Str) -> Bool { not areas_named(word).is_empty() }
 
 // "Feet" means one on each side, but "toes" and "hamstrings" may all be on the same one.
-pub fn is_pair(word: Str) -> Bool { word != singular(word) and paired.has(singular(word)) }
+pub fn is_pair(word: Str) -> Bool { word != singular(word) and comes_in_pairs(word) }
+
+pub fn comes_in_pairs(word: Str) -> Bool { paired.has(singular(word)) }
 
 pub fn singular(word: Str) -> Str {
   match word {

@@ -1,0 +1,193 @@
+// Finds the parts of the body that a sentence names, and tells the client's from the student's.
+import ./anatomy { Area, areas_named, is_pair, singular }
+import ./grammar { is_determiner, is_possessive, techniques }
+import ./reading { Reach, Reading, SideWord }
+import ./terms { Terms, vocabulary }
+
+pub type Owner = client | student
+
+// In "Press her thigh down to the knee, avoiding the hip", these are the thigh, knee and hip.
+pub type Role = worked | passed | aside
+
+// A phrase such as "the sole of her left foot", which is the terms `first..=head`.
+pub data Mention {
+  owner: Owner,
+  areas: List<Area>,
+  reach: Reach,
+  role: Role,
+  first: Int,
+  head: Int,
+}
+
+pub fn mentions(reading: Reading) -> List<Mention> {
+  terms = reading.terms
+  var found = List<Mention>()
+  for head in 0..terms.size() {
+    if not grammar.could_be_part(terms, head) or is_inside_phrase(terms, head) { continue }
+    first = phrase_first(terms, head)
+    listed_after = if found.last() is some(last) and is_listed(terms, last, first, head) {
+      some(copy last)
+    } else {
+      none
+    }
+
+    if first == head and is_acting_as_verb(terms, head, listed_after) { continue }
+    found.push(describe(reading, first, head, listed_after))
+  }
+
+  found
+}
+
+// "Her left calf and thigh" says just once whose they are, and on which side.
+fn describe(reading: Reading, first: Int, head: Int, listed_after: Mention?) -> Mention {
+  terms = reading.terms
+  side_words = range(first, head).filter_map(at => reading.side_at(at))
+  areas = areas_of(terms, first, head)
+  is_bare = first == head or terms.at(first) == "the"
+  shared_reach = if is_bare and not areas[0].is_midline { listed_after?.reach } else { none }
+  usual_reach: Reach = if areas[0].is_midline { :both } else { :near }
+
+  Mention {
+    owner: stated_owner(terms, first, head, side_words)
+      else listed_after?.owner
+      else likely_owner(terms, first, head),
+    areas,
+    reach: stated_reach(terms, first, head, side_words) else shared_reach else usual_reach,
+    role: listed_after?.role else role_of(terms, first, head),
+    first,
+    head,
+  }
+}
+
+fn range(from: Int, to: Int) -> List<Int> { List.filled_by(to - from, i => from + i) }
+
+// Goes back over "her left", and on through "the sole of" or "left and".
+fn phrase_first(terms: Terms, head: Int) -> Int {
+  var first = grammar.phrase_start(terms, head)
+  if terms.at(first) == "left" and terms.at(first - 1) == "and" and terms.at(first - 2) == "left" {
+    first = grammar.phrase_start(terms, first - 2)
+  }
+
+  while is_determiner(terms.at(first - 1)) { first -= 1 }
+  is_nested = terms.at(first - 1) == "of" and not terms.is_break(first - 2)
+  if is_nested { phrase_first(terms, first - 2) } else { first }
+}
+
+// The back in "the back of her knee" and the thumb in "thumb pressure" aren't being worked.
+fn is_inside_phrase(terms: Terms, at: Int) -> Bool {
+  next = terms.at(at + 1)
+  if terms.at(at) is "thumb" | "palm" | "elbow"
+      and singular(next) is "pressure" | "pres" | "circle" {
+    return true
+  }
+
+  if next != "of" { return terms.at(at) == "back" and anatomy.is_body_part(next) }
+  var after = at + 2
+  while is_determiner(terms.at(after)) { after += 1 }
+  anatomy.is_body_part(terms.at(grammar.phrase_head(terms, after)))
+}
+
+// Whether a phrase goes on with a list. It doesn't in "press her calf, hands soft", or in "hold the
+// ankle with your hand and the knee with your foot".
+fn is_listed(terms: Terms, last: Mention, first: Int, head: Int) -> Bool {
+  between = range(last.head + 1, max(first, last.head + 1))
+  if between.is_empty() or not between.all(at => terms.at(at) is "," | "and" | "or") {
+    return false
+  }
+
+  if terms.at(first - 1) == "," and terms.at(head + 1) is not "," | "and" | "or" { return false }
+  owner = possessor(terms.at(first))
+    else if terms.at(first) == "the" { :client } else { last.owner }
+  owner == last.owner
+}
+
+// With no article, "palm" is a verb unless it's in a list such as "her wrist and palm".
+fn is_acting_as_verb(terms: Terms, at: Int, listed_after: Mention?) -> Bool {
+  if not grammar.is_double_agent(terms.at(at)) { return false }
+  last = listed_after else return true
+  terms.at(at) is "palm" | "thumb" and not last.areas.has(:hand)
+}
+
+// The innermost part counts, except that "the thigh of her left leg" isn't the whole leg.
+fn areas_of(terms: Terms, first: Int, head: Int) -> List<Area> {
+  areas = areas_named(terms.at(head), before: terms.at(head - 1))
+  for at in first..head {
+    outer = areas_named(terms.at(at))
+    if areas.size > 1 and outer.size == 1 and not outer[0].is_midline { return outer }
+  }
+
+  areas
+}
+
+fn stated_reach(terms: Terms, first: Int, head: Int, side_words: [SideWord]) -> Reach? {
+  if side_words.last() is some(last) {
+    is_pair_of_sides = side_words.any(word => word.reach != last.reach)
+      and range(first, head).any(at => terms.at(at) == "and")
+    return if is_pair_of_sides { :both } else { last.reach }
+  }
+
+  noun = terms.at(head)
+  if is_pair(noun) or terms.at(head - 1) == "each" and anatomy.comes_in_pairs(noun) { return :both }
+  if range(first, head).any(at => terms.at(at) is "other" | "opposite") { :far } else { none }
+}
+
+const students = vocabulary(
+  "your my our student's giver's therapist's practitioner's teacher's masseur's masseuse's"
+)
+
+// Whose a word such as "your" or "the client's" says that something is.
+pub fn possessor(word: Str) -> Owner? {
+  if not is_possessive(word) { return none }
+  if students.has(word) { :student } else { :client }
+}
+
+fn stated_owner(terms: Terms, first: Int, head: Int, side_words: [SideWord]) -> Owner? {
+  if side_words.any(word => word.ruling == :student) { return :student }
+  if side_words.any(word => word.ruling == :client) { return :client }
+  range(first, head).filter_map(at => possessor(terms.at(at))).last()
+}
+
+const hands = vocabulary("hand palm thumb finger fingertip fist knuckle")
+const other_tools = vocabulary("arm elbow forearm knee foot heel")
+
+// Nobody is named. Then a hand is the student's unless it's being massaged, and anything else is
+// the client's unless it's being used as a tool.
+fn likely_owner(terms: Terms, first: Int, head: Int) -> Owner {
+  noun = singular(terms.at(head))
+  (earlier, lead, next) = (terms.at(first - 2), terms.at(first - 1), terms.at(head + 1))
+  is_tool = hands.has(noun) or other_tools.has(noun)
+  is_students = if lead is "with" | "using" | "use" {
+    is_tool and not is_next_in_turn(earlier) and not is_posture(next)
+  } else if hands.has(noun) {
+    is_applied = next is "into" | "against" | "along" | "on" | "onto" | "over" | "up" | "down"
+    not (techniques.has(lead) and not is_applied or lead is "to" | "on" | "from" | "toward")
+  } else {
+    is_tool and (next == "into" or lead == "on" and earlier is "kneel" | "sit" | "back")
+  }
+
+  if is_students { :student } else { :client }
+}
+
+// "Start with the left foot."
+fn is_next_in_turn(verb: Str) -> Bool {
+  verb is "start" | "begin" | "continue" | "finish" | "end" | "repeat"
+}
+
+// "With the left knee bent."
+fn is_posture(word: Str) -> Bool {
+  word is "bent" | "straight" | "raised" | "flat" | "flexed" | "relaxed" | "turned" | "resting"
+}
+
+fn role_of(terms: Terms, first: Int, head: Int) -> Role {
+  lead = terms.at(first - 1)
+  if lead is "," | "keep" and is_posture(terms.at(head + 1)) { :aside } else { role_after(lead) }
+}
+
+table role_after(lead: Str) -> Role {
+  "from" or "to" or "toward" or "towards" or "between" or "past" or "at" => :passed
+  "above" or "below" or "behind" or "under" or "beneath" or "against" => :passed
+  "with" or "using" or "use" or "beside" or "by" or "near" or "facing" => :aside
+  "holding" or "supporting" or "keeping" or "cradling" => :aside
+  "avoid" or "avoiding" or "skip" or "skipping" or "not" or "except" => :aside
+  else => :worked
+}

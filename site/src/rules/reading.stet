@@ -1,0 +1,39 @@
+// A sentence with its sides taken out. In their place it says "the side being worked" or "the other
+// side", so both copies of a sentence have one and the same reading.
+import ./pieces { pieces }
+import ./sides { Side, side_named }
+import ./terms { Terms }
+import ./wording { Ruling, Wording, blinded, find_sides, ruling_at }
+
+// Near is the side that the passage is working on, and far is the other one.
+pub type Reach = near | far | both
+
+pub data SideWord { reach: Reach, ruling: Ruling }
+
+// `side_words` has an entry for each piece, which is none unless that piece names a side.
+pub type Reading { pub readonly terms: Terms, side_words: List<SideWord?> }
+
+// `side` is the passage that these words are in.
+pub fn Reading.new(wording: Wording, side: Side) -> Reading {
+  parts = pieces(wording.text)
+  Reading { terms: Terms(blinded(parts)), side_words: side_words(parts, wording.rulings, side) }
+}
+
+fn side_words(parts: [Text], rulings: [Ruling], side: Side) -> List<SideWord?> {
+  blind_parts = blinded(parts)
+  is_side = find_sides(blind_parts, rulings)
+  List.filled_by(parts.size, i => {
+    if not is_side[i] { return none }
+    reach: Reach = if side_named(parts[i]) == side { :near } else { :far }
+    SideWord { reach, ruling: ruling_at(blind_parts, rulings, i) }
+  })
+}
+
+// The side that a term names, if it names one.
+pub fn Reading.side_at(self, term: Int) -> SideWord? { @side_words[@terms.all[term].first] }
+
+test "both copies of a sentence read the same" {
+  left = Wording { text: "With your right hand, find the right pressure on her left calf." }
+  expect Reading(left, :left) == Reading(left.mirrored(), :right)
+  expect Reading(left, :left) != Reading(left, :right)
+}
