@@ -1,3 +1,4 @@
+import ./rules/durations
 import ./rules/mentions
 
 var name = ""

@@ -13,6 +13,8 @@ pub fn Terms.new(parts: [Text]) -> Terms {
     if (is_glue(parts, i) or is_glue(parts, i - 1)) and edit all.last() is some(term) {
       term.text.add(part.lower_ascii().replace("’", "'"))
       term.last = i
+    } else if is_bare_fraction(parts, i) {
+      all.push(Term { text: "0.{part}", first: i, last: i })
     } else if kind(part[0]) != :other {
       all.push(Term { text: part.lower_ascii(), first: i, last: i })
     } else if not is_hyphen(parts, i) {
@@ -51,6 +53,11 @@ fn is_between(parts: [Text], i: Int, neighbors: pieces.Kind) -> Bool {
 fn is_glue(parts: [Text], i: Int) -> Bool {
   is_between(parts, i, :letter) and parts[i] is "'" | "’"
     or is_between(parts, i, :digit) and parts[i] is "." | ":" | "/" | ","
+}
+
+// Without its point, the number in "for .5 min" would be ten times too large.
+fn is_bare_fraction(parts: [Text], i: Int) -> Bool {
+  i > 0 and kind(parts[i][0]) == :digit and parts[i - 1].ends_with(" .")
 }
 
 // The hyphen in "left-hand" or "30-second" reads as a space, but the one in "20-30" is a range.

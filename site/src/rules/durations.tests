@@ -1,0 +1,69 @@
+import ./wording { Wording }
+
+fn seconds(text: Str) -> List<Int> {
+  durations(Reading(Wording { text }, :left)).map(it => Int(it.value))
+}
+
+fn count(text: Str) -> Int? {
+  terms = Reading(Wording { text }, :left).terms
+  Int(try repeats(terms, 0, terms.size())?.value)
+}
+
+test "a time can be written in many ways" {
+  text = each(
+    "90 seconds",
+    "90s",
+    "a total of 90 seconds",
+    "a 90-second hold",
+    "ninety secs",
+    "1.5 min",
+    "1½ minutes",
+    "1 1/2 minutes",
+    "1:30",
+    "1:30 min",
+    "1m30s",
+    "1 minute and 30 seconds",
+    "a minute and a half",
+    "one and a half minutes",
+    "eighteen slow breaths",
+    "90-120 seconds",
+    "90 to 120 seconds",
+    "90 seconds to 2 minutes",
+    "line 2 - 90 seconds",
+  )
+  expect seconds("Hold for {text}.") == [90]
+}
+
+test "words and fractions" {
+  expect seconds("Hold forty-five seconds, then half a minute, then .5 min.") == [45, 30, 30]
+  expect seconds("Press 10 seconds and 20 seconds.") == [10, 20]
+}
+
+test "a time is rounded to a whole second" {
+  expect seconds("2.4 seconds, 2.5 seconds, 0.33 minutes") == [2, 3, 20]
+}
+
+test "a time that isn't spent isn't counted" {
+  text = each(
+    "With 10 seconds left, slow down.",
+    "Press every 5 seconds.",
+    "Do it a second time.",
+    "Press the second line.",
+    "Ease off for the last 5 seconds.",
+    "Take a breath.",
+    "Class starts at 10:30.",
+    "Hold for 99999999999999999999 seconds.",
+    "",
+  )
+  expect seconds(text).is_empty()
+}
+
+test "a side after a time doesn't make it the time that's left" {
+  expect seconds("30 seconds left calf") == [30]
+}
+
+test "repeats" {
+  expect count("Hold 10s, three times") == 3 and count("Hold 10s twice") == 2
+  expect count("Hold 10s x4") == 4 and count("Hold 5 × 10s") == 5 and count("3-5 times") == 3
+  expect count("Hold 10s") is none
+}
