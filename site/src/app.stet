@@ -1,5 +1,4 @@
-import ./rules/durations
-import ./rules/mentions
+import ./rules/timing
 
 var name = ""
 

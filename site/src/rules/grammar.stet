@@ -87,6 +87,19 @@ pub fn opens_clause(terms: Terms, at: Int) -> Bool {
   terms.is_break(before) or conjunctions.has(terms.at(before))
 }
 
+// Whether this comes just after a warning, as the knee does in "do not press on her knee".
+pub fn is_forbidden(terms: Terms, at: Int) -> Bool {
+  for before in reverse at - 3..at {
+    if terms.at(before) is "not" | "never" | "don't" | "without" | "avoid" | "avoiding" {
+      return true
+    }
+
+    if terms.is_break(before) or conjunctions.has(terms.at(before)) { return false }
+  }
+
+  false
+}
+
 fn terms_of(text: Str) -> Terms { Terms(pieces.pieces(text)) }
 
 expect is_possessive("client's") and not is_possessive("that's")

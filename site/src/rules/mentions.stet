@@ -180,7 +180,8 @@ fn is_posture(word: Str) -> Bool {
 
 fn role_of(terms: Terms, first: Int, head: Int) -> Role {
   lead = terms.at(first - 1)
-  if lead is "," | "keep" and is_posture(terms.at(head + 1)) { :aside } else { role_after(lead) }
+  is_held_so = lead is "," | "keep" and is_posture(terms.at(head + 1))
+  if is_held_so or grammar.is_forbidden(terms, first) { :aside } else { role_after(lead) }
 }
 
 table role_after(lead: Str) -> Role {
@@ -188,6 +189,6 @@ table role_after(lead: Str) -> Role {
   "above" or "below" or "behind" or "under" or "beneath" or "against" => :passed
   "with" or "using" or "use" or "beside" or "by" or "near" or "facing" => :aside
   "holding" or "supporting" or "keeping" or "cradling" => :aside
-  "avoid" or "avoiding" or "skip" or "skipping" or "not" or "except" => :aside
-  else => :worked
+  "skip" or "skipping" or "except" => :aside
+  else                             => :worked
 }

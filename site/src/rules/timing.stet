@@ -1,0 +1,116 @@
+// Works out where the time in a sentence is spent.
+import ./clauses { Clause, clauses }
+import ./credits { Credit, credit }
+import ./durations { Amount, durations, repeats }
+import ./grammar { placings, techniques }
+import ./mentions { Mention, mentions }
+import ./numbers
+import ./reading { Reading }
+import ./terms { Terms, vocabulary }
+
+// `uncounted` is the seconds that are stated but aren't spent on the client, such as a pause.
+pub data Timing { credits: List<Credit> = [], uncounted: Int = 0 }
+
+// `focus` is what the passage was working on, which is what "Hold for 10 seconds" refers to.
+pub fn time_sentence(reading: Reading, edit focus: List<Mention>) -> Timing {
+  terms = reading.terms
+  (named, stated) = (mentions(reading), durations(reading))
+  var timing = Timing {}
+  var earlier_count: Amount? = none
+  for clause in clauses(terms, named, stated) {
+    targets = targets_of(terms, clause, named, edit focus)
+    count = repeats(terms, clause.from, clause.to)
+    for duration in stated {
+      if not clause.from <= duration.first < clause.to { continue }
+
+      // In "Press three times and hold for 5 seconds each", the count is a clause away.
+      is_each = terms.at(duration.last + 1) == "each"
+      times = count else if is_each { earlier_count } else { none }
+      if is_each and times is none and targets.size > 1 {
+        for target in targets { timing.add(duration.value, [target]) }
+      } else {
+        timing.add(total(terms, duration, times), targets)
+      }
+    }
+
+    earlier_count = count
+  }
+
+  timing
+}
+
+fn Timing.add(edit self, seconds: Size, targets: [Mention]) {
+  shares = credit(seconds, targets)
+  if shares.is_empty() { @uncounted += seconds }
+  @credits.append(shares)
+}
+
+// "Five times in 20 seconds" already gives the whole time.
+fn total(terms: Terms, duration: Amount, times: Amount?) -> Size {
+  (before, after) = (terms.at(duration.first - 1), terms.at(duration.last + 1))
+  is_whole = before is "in" | "over" | "within"
+    or terms.at(duration.first - 2) == "total"
+    or after is "total" | "altogether"
+    or terms.at(duration.last + 2) is "all" | "total"
+
+  if is_whole { duration.value } else { duration.value * (times?.value else 1) }
+}
+
+// The parts of the client that a clause works on. They become the focus.
+fn targets_of(
+  terms: Terms,
+  clause: Clause,
+  named: [Mention],
+  edit focus: List<Mention>,
+) -> List<Mention> {
+  here = named.filter(it => clause.from <= it.head < clause.to)
+  verb = terms.at(clause.verb else -1)
+  var targets = here.filter(it => it.owner == :client and it.role == :worked)
+  if targets.is_empty() and (techniques.has(verb) or placings.has(verb) or clause.verb is none) {
+    targets = here.filter(it => it.owner == :client and it.role == :passed)
+  }
+
+  if not targets.is_empty() {
+    focus = copy targets
+  } else if here.any(it => it.owner == :student and it.role == :worked) {
+    // After "Shake out your hands", a "Continue for 10 seconds" isn't about the client either.
+    if techniques.has(verb) { focus.clear() }
+  } else if carries_on(terms, clause) {
+    targets = focus
+  }
+
+  targets
+}
+
+// The words that can stand for whatever is being worked, as in "hold the stretch".
+const stand_ins = vocabulary("""
+  it this that there here again back forward deeper stretch pressure position pose twist weight
+  point points line lines sen spot area muscle muscles first second third more still steady
+  """)
+
+// Whether a clause goes on with the focus. "Hold the stretch" does, and "Warm the oil" doesn't.
+fn carries_on(terms: Terms, clause: Clause) -> Bool {
+  verb = clause.verb else return is_only_a_time(terms, clause)
+  if grammar.is_forbidden(terms, verb) { return false }
+  var object = verb + 1
+  while grammar.is_determiner(terms.at(object)) { object += 1 }
+  word = terms.at(grammar.phrase_head(terms, object))
+  has_no_object = terms.is_break(verb + 1)
+    or grammar.prepositions.has(terms.at(verb + 1))
+    or grammar.conjunctions.has(word)
+    or word.ends_with("ly")
+    or word == "twice"
+    or numbers.number_at(terms, verb + 1) is not none
+
+  techniques.has(terms.at(verb)) and (has_no_object or stand_ins.has(word))
+}
+
+// "Press her calf. 30 seconds."
+fn is_only_a_time(terms: Terms, clause: Clause) -> Bool {
+  var at = clause.from
+  while at < clause.to and (terms.is_break(at) or terms.at(at) is "for" | "about" | "then") {
+    at += 1
+  }
+
+  numbers.number_at(terms, at) is some(number) and number.next + 2 >= clause.to
+}

@@ -1,0 +1,74 @@
+import ./wording { Wording }
+
+// Where the time in the last of these sentences goes.
+fn spent(sentences: [Str]) -> Text {
+  var focus = List<Mention>(), timing = Timing {}
+  for text in sentences {
+    timing = time_sentence(Reading(Wording { text }, :left), edit focus)
+  }
+
+  var parts = timing.credits.map(it => "{it.place.reach.name} {it.place.area.name} {it.seconds}")
+  if timing.uncounted > 0 { parts.push("uncounted {timing.uncounted}") }
+  parts.join(", ")
+}
+
+test "time goes to the client's part, and not to the student's" {
+  expect spent(["With your right hand, press her left calf for 30 seconds."]) == "near calf 30"
+  expect spent(["Rest her right foot on your left knee for 20 seconds."]) == "far foot 20"
+  expect spent(["For 30 seconds, press your thumbs into her sole."]) == "near foot 30"
+  expect spent(["Left calf: 45s"]) == "near calf 45"
+}
+
+test "time that isn't spent on the client is never credited" {
+  text = each(
+    "Shake out your hands for 10 seconds.",
+    "Stretch your left wrist beside her feet for 10 seconds.",
+    "Rest for 10 seconds.",
+    "Warm the oil for 10 seconds.",
+    "Kneel at her feet for 10 seconds.",
+    "Meditate for 10 seconds.",
+    "Avoid her left knee for 10 seconds.",
+    "Do not press her left knee for 10 seconds.",
+    "Don’t touch her left knee for 10 seconds.",
+    "Look at her face and wait 10 seconds.",
+  )
+  expect spent(["Press her left calf.", text]) == "uncounted 10"
+}
+
+test "several parts share the time, in whole seconds" {
+  expect spent(["Palm her left leg for 45 seconds."]) == "near thigh 23, near calf 22"
+  expect spent(["Knead her calf, knee and thigh for 20s."])
+    == "near calf 7, near knee 7, near thigh 6"
+  expect spent(["Knead her calf and thigh for 20s each."]) == "near calf 20, near thigh 20"
+  expect spent(["Press her heel and toes for 20s."]) == "near foot 20"
+}
+
+test "a landmark gets time only if nothing else is named" {
+  expect spent(["Thumb her left calf from the ankle to the knee for 40s."]) == "near calf 40"
+  expect spent(["Press just above her knee for 40s."]) == "near knee 40"
+  expect spent(["Holding her ankle, press her thigh for 40s."]) == "near thigh 40"
+}
+
+test "each clause has its own time" {
+  expect spent(["Lift her left foot and press the calf for 10s, then the thigh for 20s."])
+    == "near calf 10, near thigh 20"
+  expect spent(["Press her calf for 10s and her thigh for 20s."]) == "near calf 10, near thigh 20"
+  expect spent(["Press her calf for 10s, then rest for 5s."]) == "near calf 10, uncounted 5"
+}
+
+test "a hold goes on with what was being worked" {
+  expect spent(["Stretch her right hip and hold for 15 seconds."]) == "far hip 15"
+  expect spent(["Stretch her left hip.", "Hold the stretch for three breaths."]) == "near hip 15"
+  expect spent(["Stretch her left hip.", "Hold with your left hand for 15s."]) == "near hip 15"
+  expect spent(["Stretch her left hip.", "15 seconds."]) == "near hip 15"
+  expect spent(["Hold for 15 seconds."]) == "uncounted 15"
+  expect spent(["Stretch her hip.", "Shake your hands.", "Continue for 15s."]) == "uncounted 15"
+}
+
+test "repeats multiply the time of their own clause" {
+  expect spent(["Press her calf for 10 seconds, three times."]) == "near calf 30"
+  expect spent(["Press her calf for 10 seconds and repeat twice."]) == "near calf 20"
+  expect spent(["Press her calf 3 times and hold for 5 seconds each."]) == "near calf 15"
+  expect spent(["Rock her hip five times, then hold for 10 seconds."]) == "near hip 10"
+  expect spent(["Circle her ankle five times in 20 seconds."]) == "near foot 20"
+}
