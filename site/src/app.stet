@@ -1,3 +1,5 @@
+import ./rules/retyping
+import ./rules/sentence
 import ./rules/timing
 
 var name = ""

@@ -50,6 +50,7 @@ fn share(seconds: Size, places: [Place]) -> List<Credit> {
 
   claim if places.size > 0 { result.sum(given => Int(given.seconds)) == seconds }
 
+  if places.is_empty() { return [] }
   var shares = List<Credit>()
   for i, place in places {
     invariant shares.sum(given => Int(given.seconds))

@@ -1,0 +1,104 @@
+// What an edit does to the words of a sentence, and to the teacher's rulings on them.
+import unicode
+import ./pieces { pieces }
+import ./wording { Ruling, Wording, is_side_word }
+
+// A ruling was made about a word among its neighbors, so it lapses if one of those changes.
+// Otherwise "the right one" could be edited to "the right pressure" and still be swapped.
+pub fn retyped(before: Wording, text: Str) -> Wording {
+  claim result.text == text
+
+  (old_parts, new_parts) = (pieces(before.text), pieces(text))
+  if old_parts == new_parts { return Wording { text, rulings: before.rulings } }
+  same_start = old_parts.common_prefix(new_parts).size
+  same_end = old_parts[same_start..].common_suffix(new_parts[same_start..]).size
+  kept_first = side_words(new_parts[..max(0, same_start - neighborhood)])
+  kept_last = side_words(new_parts.last_items(max(0, same_end - neighborhood)))
+
+  rulings = all_rulings(before)
+  lapsed = List.filled(side_words(new_parts) - kept_first - kept_last, Ruling.unruled)
+  Wording {
+    text,
+    rulings: rulings.first_items(kept_first) + lapsed + rulings.last_items(kept_last),
+  }
+}
+
+// This many pieces are a space and a word.
+const neighborhood = 2
+
+// `nth` counts the sentence's lefts and rights from 0.
+pub fn ruled(before: Wording, nth: Size, ruling: Ruling) -> Wording {
+  claim result.text == before.text
+
+  var rulings = all_rulings(before)
+  if nth < rulings.size { rulings[nth] = ruling }
+  Wording { text: before.text, rulings }
+}
+
+pub fn joined(first: Wording, second: Wording) -> Wording {
+  space = if first.text.is_blank() or second.text.is_blank() { "" } else { " " }
+  Wording { text: "{first.text}{space}{second.text}", rulings: all_rulings(first) + second.rulings }
+}
+
+fn side_words(parts: [Text]) -> Size { parts.count(part => is_side_word(part)) }
+
+fn all_rulings(wording: Wording) -> List<Ruling> {
+  List.filled_by(side_words(pieces(wording.text)), i => wording.rulings.get(i) else :unruled)
+}
+
+// One sentence of a longer text. It begins `start` bytes in.
+pub data Part { start: Size, wording: Wording }
+
+// Cuts typed or pasted text into sentences. A blank line is dropped, unless it's the first or the
+// last, as when Enter has just been pressed.
+pub fn split(whole: Wording) -> List<Part> {
+  claim result.size > 0
+
+  var parts = List<Part>(), start = 0
+  var rulings = all_rulings(whole)
+  for (end, next) in breaks(whole.text) {
+    text = unicode.trim(whole.text[start..end])
+    count = side_words(pieces(text))
+    if parts.is_empty() or not text.is_empty() {
+      parts.push(Part { start, wording: Wording { text, rulings: rulings.first_items(count) } })
+    }
+
+    rulings.remove_range(0, count)
+    start = next
+  }
+
+  parts.push(Part { start, wording: Wording { text: whole.text[start..], rulings } })
+  parts
+}
+
+const spaces = ascii_set(" \t")
+
+// Where each sentence but the last ends, and where the next one starts.
+fn breaks(text: Str) -> List<(Size, Size)> {
+  var found = List<(Size, Size)>(), start = 0
+  for at in 0..text.size {
+    if at < start or text[at] is not '\n' | ' ' { continue }
+    next = text.bytes.skip(at + 1, spaces)
+    if text[at] == '\n' or ends_sentence(text[start..at]) and starts_sentence(text[next..]) {
+      found.push((at, next))
+      start = next
+    }
+  }
+
+  found
+}
+
+// The full stop in "2. Press" or "e.g. Sen" doesn't end anything.
+fn ends_sentence(text: Str) -> Bool {
+  closed = unicode.split_suffix_where(text, mark => "\"')”’".contains("{mark}")).0
+  last_word = closed.cut_last(' ').1 else closed
+  is_short_form =
+    last_word.lower_ascii() is "e.g." | "i.e." | "dr." | "mr." | "ms." | "mrs." | "l." | "r."
+  is_number = closed.trim_suffix(".").to_int() is not none
+  closed.last_bytes(1) is "." | "!" | "?" and not is_short_form and not is_number
+}
+
+fn starts_sentence(text: Str) -> Bool {
+  var rest = text
+  if rest.next_char() is some(first) { unicode.is_upper(first) } else { false }
+}

@@ -1,0 +1,44 @@
+fn sentences(text: Str) -> List<Text> {
+  split(Wording { text }).map(part => copy part.wording.text)
+}
+
+test "text is split at the ends of sentences and of lines" {
+  expect sentences("Press. Hold!  Is it “good?” Rest")
+    == ["Press.", "Hold!", "Is it “good?”", "Rest"]
+  expect sentences("Press\r\n\n  hold\n") == ["Press", "hold", ""]
+  expect sentences("\nPress") == ["", "Press"]
+}
+
+test "one sentence is left exactly as it was typed" {
+  text = each(
+    "",
+    " Press  here. ",
+    "2. Press for 1.5 min. or so",
+    "Work a line, e.g. Sen Sumana, on L. Leg",
+  )
+  expect sentences(text) == [text]
+}
+
+test "splitting loses no word" (words: List<Text>, ends: List<Bool>) {
+  text = List
+    .filled_by(words.size, i => words[i] + if ends.get(i) == true { ". A" } else { "\n" })
+    .join("")
+  expect unicode.words(sentences(text).join(" ")) == unicode.words(text)
+}
+
+test "rulings follow their words through a split and a join" {
+  whole = Wording { text: "The left one. The right one.", rulings: [:student, :not_a_side] }
+  parts = split(whole)
+  expect parts.map(part => copy part.wording.rulings) == [[:student], [:not_a_side]]
+  expect parts[1].start == 14
+  expect joined(parts[0].wording, parts[1].wording) == whole
+}
+
+test "a ruling lasts until its word or a neighbor is changed" {
+  before = Wording { text: "Now take the right one gently.", rulings: [:client] }
+  expect retyped(before, "Now take the right one firmly.").rulings == [:client]
+  expect retyped(before, "With your left hand take the right one gently.").rulings
+    == [:unruled, :client]
+  expect retyped(before, "Now take the right pressure gently.").rulings == [:unruled]
+  expect retyped(before, "Now take it gently.").rulings == []
+}
