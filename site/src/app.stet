@@ -1,5 +1,4 @@
-import ./rules/retyping
-import ./rules/sentence
+import ./rules/script
 import ./rules/timing
 
 var name = ""

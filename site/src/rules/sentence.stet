@@ -2,8 +2,9 @@
 // out from it whenever it's needed, so the two can't drift apart.
 import json { Json }
 import ./reading { Reading }
+import ./retyping
 import ./sides { Side }
-import ./wording { Wording }
+import ./wording { Ruling, Wording }
 
 pub data Sentence is Json {
   key id: Int,
@@ -25,6 +26,37 @@ pub fn Sentence.on(self, side: Side) -> Wording? {
 }
 
 pub fn Sentence.reading(self) -> Reading { Reading(@wording, @written_on) }
+
+// The same sentence, in the same passages, with new words typed into one side's copy.
+pub fn Sentence.retyped(self, side: Side, text: Str) -> Sentence {
+  claim result.id == @id and result.is_one_sided == @is_one_sided
+  claim if @is_on(side) {
+    result.written_on == side and result.wording.text == text
+  } else {
+    result == self
+  }
+
+  before = @on(side) else return self
+  Sentence { ..self, written_on: side, wording: retyping.retyped(before, text) }
+}
+
+// The copy in which a word is ruled on keeps its words, and the other copy follows.
+pub fn Sentence.rule(edit self, side: Side, nth: Size, ruling: Ruling) {
+  claim @is_on(:left) == (old self).is_on(:left) and @is_on(:right) == (old self).is_on(:right)
+
+  before = @on(side) else return
+  (@written_on, @wording) = (side, retyping.ruled(before, nth, ruling))
+}
+
+// Keeps the copy on this side as it reads now, and drops the other.
+pub fn Sentence.keep_to(edit self, side: Side) {
+  claim if (old self).on(side) returns some(before) {
+    @is_on(side) and not @is_on(side.other()) and @wording == before
+  }
+
+  kept = @on(side) else return
+  (@written_on, @wording, @is_one_sided) = (side, kept, true)
+}
 
 // Whichever copy was edited, each is the mirror of the other.
 pub proof fn copies_mirror_each_other(sentence: Sentence, side: Side) {

@@ -1,0 +1,113 @@
+// A script is a list of sequences, and a sequence is a list of sentences that's done on each side.
+import json { Json }
+import ./retyping
+import ./sentence { Sentence }
+import ./sides { Side }
+
+pub data Script is Json { title: Text = "", sequences: List<Sequence> }
+
+pub data Sequence is Json {
+  key id: Int,
+  title: Text = "",
+  first_side: Side = :left,
+  sentences: List<Sentence> = [],
+}
+
+// A place in one copy of a sentence, as the text that comes before it.
+pub data Caret { sentence: Int, text_before: Text }
+
+pub fn Script.blank() -> Script {
+  var script = Script { sequences: [] }
+  _ = script.add_sequence()
+  script
+}
+
+// Adds a sequence that has one empty sentence, and returns its id.
+pub fn Script.add_sequence(edit self) -> Int {
+  var sequence = Sequence { id: (@sequences.map(it => it.id).max() else 0) + 1 }
+  _ = sequence.add_sentence()
+  id = sequence.id
+  @sequences.push(sequence)
+  id
+}
+
+pub fn Script.move_sequence(edit self, id: Int, by: Int) {
+  at = @sequences.find_where(it => it.id == id) else return
+  if 0 <= at + by < @sequences.size { @sequences.swap(at, at + by) }
+}
+
+// The sentences that are in one side's passage.
+pub fn Sequence.passage(self, side: Side) -> List<Sentence> {
+  @sentences.filter(it => it.is_on(side))
+}
+
+pub fn Sequence.position_of(self, id: Int) -> Size? { @sentences.find_where(it => it.id == id) }
+
+fn Sequence.unused_id(self) -> Int { (@sentences.map(it => it.id).max() else 0) + 1 }
+
+// Returns the id of an empty sentence at the end, which is added unless one is there already.
+pub fn Sequence.add_sentence(edit self) -> Int {
+  if @sentences.last() is some(last) and last.wording.text.is_empty() and not last.is_one_sided {
+    return last.id
+  }
+
+  id = @unused_id()
+  @sentences.push(Sentence { id, written_on: @first_side })
+  id
+}
+
+// Gives each sentence that's been typed into one row a row of its own. `caret` is a byte offset in
+// the text, and the result says where that has gone, if the row was split.
+pub fn Sequence.split(edit self, at: Size, caret: Int) -> Caret? {
+  require at < @sentences.size
+
+  // Whatever is typed or pasted into a one-sided sentence stays out of the other side's passage.
+  spec row = old @sentences[at]
+  claim every side: Side {
+    row.is_on(side) or @passage(side) == (old self).passage(side)
+  }
+
+  whole = copy @sentences[at]
+  parts = retyping.split(whole.wording)
+  if parts.size == 1 { return none }
+  first_id = @unused_id()
+  rows = List.filled_by(parts.size, i => {
+    Sentence {
+      ..whole,
+      id: if i == 0 { whole.id } else { first_id + i - 1 },
+      wording: parts[i].wording,
+    }
+  })
+
+  with_caret = parts.find_last_where(part => part.start <= caret) else 0
+  text_before = parts[with_caret].wording.text.first_bytes(max(0, caret - parts[with_caret].start))
+  @sentences = @sentences[..at] + rows + @sentences[at + 1..]
+  Caret { sentence: rows[with_caret].id, text_before }
+}
+
+// What Backspace does at the start of a sentence. It returns none if it has changed nothing.
+pub fn Sequence.join_with_previous(edit self, at: Size, side: Side) -> Caret? {
+  require at < @sentences.size
+  claim if result is none { self == old self }
+
+  // Words are never joined to a sentence that's in different passages.
+  spec row = old @sentences[at]
+  claim if result is not none and not row.wording.text.is_blank() {
+    every it: Side { row.is_on(it) == (old @sentences[at - 1]).is_on(it) }
+  }
+
+  if at == 0 { return none }
+  (previous, current) = (copy @sentences[at - 1], copy @sentences[at])
+  (first, second) = (try previous.on(side), try current.on(side))
+  if not current.wording.text.is_blank() {
+    if previous.is_one_sided != current.is_one_sided { return none }
+    @sentences[at - 1] = Sentence {
+      ..previous,
+      written_on: side,
+      wording: retyping.joined(first, second),
+    }
+  }
+
+  _ = @sentences.remove(at)
+  Caret { sentence: previous.id, text_before: first.text }
+}
