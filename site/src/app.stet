@@ -1,5 +1,5 @@
 import ./rules/script
-import ./rules/timing
+import ./rules/balance
 
 var name = ""
 

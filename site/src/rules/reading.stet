@@ -1,9 +1,9 @@
 // A sentence with its sides taken out. In their place it says "the side being worked" or "the other
 // side", so both copies of a sentence have one and the same reading.
-import ./pieces { pieces }
+import ./pieces { cut_is_unique, pieces }
 import ./sides { Side, side_named }
 import ./terms { Terms }
-import ./wording { Ruling, Wording, blinded, find_sides, ruling_at }
+import ./wording { Ruling, Wording, blinded, find_sides, ruling_at, swap_sides }
 
 // Near is the side that the passage is working on, and far is the other one.
 pub type Reach = near | far | both
@@ -31,6 +31,25 @@ fn side_words(parts: [Text], rulings: [Ruling], side: Side) -> List<SideWord?> {
 
 // The side that a term names, if it names one.
 pub fn Reading.side_at(self, term: Int) -> SideWord? { @side_words[@terms.all[term].first] }
+
+pub proof fn mirror_reads_alike(original: Wording, side: Side) {
+  claim if original.mirrored() returns image {
+    if Reading(image, side.other()) returns there {
+      if Reading(original, side) returns here { here == there }
+    }
+  }
+
+  if original.mirrored() returns image {
+    if Reading(image, side.other()) returns _ {
+      if Reading(original, side) returns _ {
+        (parts, rulings) = (pieces(original.text), original.rulings)
+        swapped = swap_sides(parts, rulings)
+        cut_is_unique(swapped, pieces(image.text))
+        prove side_words(swapped, rulings, side.other()) == side_words(parts, rulings, side)
+      }
+    }
+  }
+}
 
 test "both copies of a sentence read the same" {
   left = Wording { text: "With your right hand, find the right pressure on her left calf." }

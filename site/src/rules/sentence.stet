@@ -68,3 +68,14 @@ pub proof fn copies_mirror_each_other(sentence: Sentence, side: Side) {
 
   wording.mirroring_twice_changes_nothing(sentence.wording)
 }
+
+// Time is read from the copy that's kept. Reading the other would give just the same.
+pub proof fn copies_read_alike(sentence: Sentence, side: Side) {
+  claim if sentence.on(side) returns some(words) {
+    if Reading(words, side) returns here {
+      if sentence.reading() returns kept { here == kept }
+    }
+  }
+
+  reading.mirror_reads_alike(sentence.wording, sentence.written_on)
+}

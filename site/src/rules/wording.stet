@@ -45,7 +45,7 @@ pub fn find_sides(blind_parts: [Text], rulings: [Ruling]) -> List<Bool> {
 
 pub fn blinded(parts: [Text]) -> List<Text> { parts.map(part => blind(part)) }
 
-fn swap_sides(parts: [Text], rulings: [Ruling]) -> List<Text> {
+pub fn swap_sides(parts: [Text], rulings: [Ruling]) -> List<Text> {
   // The words that name a side are swapped, and not a byte of anything else is touched.
   spec is_side = find_sides(blinded(parts), rulings)
   claim result.size == parts.size

@@ -1,0 +1,130 @@
+// Totals the time on each area of the client's body, and compares the two sides.
+import ./anatomy { Area }
+import ./credits { Credit }
+import ./mentions { Mention }
+import ./reading { Reach, Reading }
+import ./sentence { Sentence }
+import ./sides { Side }
+import ./timing { Timing, time_sentence }
+
+// The timing of each sentence of a sequence, in the passage for each side. A sentence that isn't in
+// a passage takes no time there.
+pub data Timetable { left: List<Timing>, right: List<Timing> }
+
+pub fn Timetable.of(sentences: [Sentence]) -> Timetable {
+  // Only a one-sided sentence can make the two passages differ.
+  claim if every it in sentences { not it.is_one_sided } { result.left == result.right }
+
+  readings = sentences.map(it => it.reading())
+  (on_left, on_right) =
+    (sentences.map(it => it.is_on(:left)), sentences.map(it => it.is_on(:right)))
+  Timetable { left: time_passage(readings, on_left), right: time_passage(readings, on_right) }
+}
+
+pub fn Timetable.on(self, side: Side) -> [Timing] {
+  if side == :left { @left } else { @right }
+}
+
+fn time_passage(readings: [Reading], is_included: [Bool]) -> List<Timing> {
+  var timings = List<Timing>(), focus = List<Mention>()
+  for i, reading in readings {
+    timings.push(if is_included[i] { time_sentence(reading, edit focus) } else { Timing {} })
+  }
+
+  timings
+}
+
+// Whether work in the passage for one side falls on the given side of the body.
+pub table falls_on(reach: Reach, passage: Side, side: Side) -> Bool {
+  :both | _      | _      => true
+  :near | :left  | :left  => true
+  :near | :right | :right => true
+  :far  | :left  | :right => true
+  :far  | :right | :left  => true
+  _     | _      | _      => false
+}
+
+pub data AreaTime { area: Area, left: Int, right: Int }
+
+pub fn AreaTime.on(self, side: Side) -> Int {
+  if side == :left { @left } else { @right }
+}
+
+// The side that gets less time, if either does.
+pub fn AreaTime.short_side(self) -> Side? {
+  claim (result is none) == (@left == @right)
+  claim if result is some(side) { @on(side) < @on(side.other()) }
+
+  if @left < @right { :left } else if @right < @left { :right } else { none }
+}
+
+pub fn AreaTime.gap(self) -> Int { (@left - @right).abs() }
+
+spec fn credited(given: [Credit], area: Area, passage: Side, side: Side) -> Int {
+  given
+    .filter(it => it.place.area == area and falls_on(it.place.reach, passage, side))
+    .sum(it => Int(it.seconds))
+}
+
+// The time on every area, from head to foot, given all the credits in each side's passages.
+pub fn tally(from_left: [Credit], from_right: [Credit]) -> List<AreaTime> {
+  claim result.map(it => it.area) == Area.all
+  claim every it in result {
+    it.left
+        == credited(from_left, it.area, :left, :left) + credited(from_right, it.area, :right, :left)
+      and it.right
+        == credited(from_left, it.area, :left, :right)
+          + credited(from_right, it.area, :right, :right)
+  }
+
+  // Passages that mirror each other are never reported as uneven.
+  claim if from_left == from_right {
+    every it in result { it.left == it.right }
+  }
+
+  var totals = List<AreaTime>()
+  for area in Area.all {
+    totals.push(AreaTime {
+      area,
+      left: seconds_on(from_left, area, :left, :left) + seconds_on(from_right, area, :right, :left),
+      right: seconds_on(from_left, area, :left, :right)
+        + seconds_on(from_right, area, :right, :right),
+    })
+  }
+
+  totals
+}
+
+fn seconds_on(given: [Credit], area: Area, passage: Side, side: Side) -> Int {
+  claim result == credited(given, area, passage, side)
+
+  var total = 0
+  for it in given {
+    if it.place.area == area and falls_on(it.place.reach, passage, side) { total += it.seconds }
+  }
+
+  total
+}
+
+pub fn totals(timetables: [Timetable]) -> List<AreaTime> {
+  claim if every it in timetables { it.left == it.right } {
+    every it in result { it.left == it.right }
+  }
+
+  tally(
+    all_credits(timetables.flat_map(it => it.left)),
+    all_credits(timetables.flat_map(it => it.right)),
+  )
+}
+
+fn all_credits(timings: [Timing]) -> List<Credit> { timings.flat_map(it => it.credits) }
+
+// The areas whose sides differ, even by a second, with the largest gap first.
+pub fn imbalances(times: [AreaTime]) -> List<AreaTime> {
+  claim is_permutation(result, times.filter(it => it.left != it.right))
+
+  times.filter(it => it.left != it.right).sorted_by(it => -it.gap())
+}
+
+// How long a passage spends on the client.
+pub fn length_of(timings: [Timing]) -> Int { all_credits(timings).sum(it => Int(it.seconds)) }

@@ -1,0 +1,47 @@
+import ./wording { Wording }
+
+fn shared(text: Str) -> Sentence {
+  Sentence { id: 0, written_on: :left, wording: Wording { text } }
+}
+
+fn only(side: Side, text: Str) -> Sentence {
+  Sentence { id: 0, written_on: side, wording: Wording { text }, is_one_sided: true }
+}
+
+fn report(sentences: [Sentence]) -> Text {
+  totals([Timetable.of(sentences)])
+    .filter(it => it.left + it.right > 0)
+    .map(it => "{it.area.name} {it.left}/{it.right}")
+    .join(", ")
+}
+
+test "a shared sentence gives each side the same time" {
+  expect report([shared("Palm her left leg for 45s.")]) == "thigh 23/23, calf 22/22"
+  expect report([shared("Press her right shoulder for 10s.")]) == "shoulder 10/10"
+  expect report([]) == ""
+}
+
+test "work on both feet is done in each passage, and counts for each foot" {
+  expect report([shared("Palm both feet for 15s.")]) == "foot 30/30"
+  expect report([only(:left, "Palm both feet for 15s.")]) == "foot 15/15"
+}
+
+test "a one-sided sentence credits the side that it names" {
+  expect report([only(:left, "Press her left calf for 20s.")]) == "calf 20/0"
+  expect report([only(:left, "Press her right calf for 20s.")]) == "calf 0/20"
+  expect report([only(:right, "Press the calf for 20s.")]) == "calf 0/20"
+}
+
+test "a hold follows whatever came before it in its own passage" {
+  sentences = [
+    shared("Press her left calf."),
+    only(:left, "Lift her left foot."),
+    shared("Hold 5s."),
+  ]
+  expect report(sentences) == "calf 0/5, foot 5/0"
+}
+
+test "the largest imbalance comes first" {
+  sentences = [only(:left, "Press her thigh for 1s."), only(:right, "Press her foot for 9s.")]
+  expect imbalances(totals([Timetable.of(sentences)])).map(it => it.area) == [:foot, :thigh]
+}
