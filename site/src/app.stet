@@ -1,3 +1,4 @@
+import ./rules/markup
 import ./rules/script
 import ./rules/balance
 

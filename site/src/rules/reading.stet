@@ -32,6 +32,8 @@ fn side_words(parts: [Text], rulings: [Ruling], side: Side) -> List<SideWord?> {
 // The side that a term names, if it names one.
 pub fn Reading.side_at(self, term: Int) -> SideWord? { @side_words[@terms.all[term].first] }
 
+pub fn Reading.is_side(self, piece: Int) -> Bool { @side_words[piece] is not none }
+
 pub proof fn mirror_reads_alike(original: Wording, side: Side) {
   claim if original.mirrored() returns image {
     if Reading(image, side.other()) returns there {

@@ -1,0 +1,113 @@
+// Shows the teacher how a sentence has been read, so that she can see a mistake and put it right.
+import ./durations { durations }
+import ./mentions { Mention, mentions, possessor }
+import ./pieces { pieces }
+import ./reading { Reading }
+import ./sense { Kept, why_kept }
+import ./sides { side_named }
+import ./terms { Terms }
+import ./wording { Ruling, Wording, ruling_at }
+
+// What a "left" or a "right" was taken to mean. It's swapped unless it's kept.
+pub type Meaning = client | student | direction | kept(Kept)
+
+// `nth` counts the sentence's lefts and rights, and `piece` is the word's place among all its
+// pieces. `before` and `after` are the words next to it.
+pub data Note {
+  key nth: Size,
+  piece: Size,
+  word: Text,
+  before: Text,
+  after: Text,
+  meaning: Meaning,
+  ruling: Ruling,
+}
+
+pub fn Note.is_unsure(self) -> Bool { @meaning == :kept(:unsure) }
+
+pub fn notes(words: Wording) -> List<Note> {
+  reading = Reading(words, :left)
+  notes_on(pieces(words.text), words.rulings, reading, mentions(reading))
+}
+
+fn notes_on(parts: [Text], rulings: [Ruling], reading: Reading, named: [Mention]) -> List<Note> {
+  var found = List<Note>()
+  for piece, word in parts {
+    side = side_named(word) else continue
+    (at, ruling) = (reading.terms.holding(piece), ruling_at(parts, rulings, piece))
+    meaning: Meaning = match ruling {
+      :client => :client
+      :student => :student
+      :not_a_side => :kept(:other)
+      :unruled if not reading.is_side(piece) => :kept(why_kept(reading.terms, at, side))
+      :unruled => whose_side(reading.terms, at, named)
+    }
+
+    before = parts[..piece].last_items(2).join("")
+    after = parts[piece + 1..].first_items(2).join("")
+    found.push(Note { nth: found.size, piece, word, before, after, meaning, ruling })
+  }
+
+  found
+}
+
+fn whose_side(terms: Terms, at: Int, named: [Mention]) -> Meaning {
+  match named.first_where(it => it.first <= at <= it.head)?.owner else possessor(terms.at(at - 1)) {
+    some(:client) => :client
+    some(:student) => :student
+    none => :direction
+  }
+}
+
+pub type Ink = plain | client | student | time | kept | unsure
+
+pub data Span { text: Text, ink: Ink, is_swapped: Bool }
+
+// The sentence in colors. It's drawn under the field that she types in, so it has to match that.
+pub fn spans(words: Wording) -> List<Span> {
+  claim result.map(span => span.text).join("") == words.text
+
+  (parts, reading) = (pieces(words.text), Reading(words, :left))
+  named = mentions(reading)
+  var inks = List.filled(parts.size, Ink.plain)
+  for mention in named {
+    paint(
+      edit inks,
+      reading.terms,
+      mention.first,
+      mention.head,
+      if mention.owner == :client { :client } else { :student },
+    )
+  }
+
+  for duration in durations(reading) {
+    paint(edit inks, reading.terms, duration.first, duration.last, :time)
+  }
+
+  var is_swapped = List.filled(parts.size, false)
+  for note in notes_on(parts, words.rulings, reading, named) {
+    inks[note.piece] = ink_of(note.meaning)
+    is_swapped[note.piece] = note.meaning is not :kept(_)
+  }
+
+  painted = List.filled_by(parts.size, i => Span {
+    text: parts[i],
+    ink: inks[i],
+    is_swapped: is_swapped[i],
+  })
+
+  prove painted.map(span => span.text) == parts
+  painted
+}
+
+fn paint(edit inks: List<Ink>, terms: Terms, first: Int, last: Int, ink: Ink) {
+  for piece in terms.all[first].first..=terms.all[last].last { inks[piece] = ink }
+}
+
+pub table ink_of(meaning: Meaning) -> Ink {
+  :client        => :client
+  :student       => :student
+  :direction     => :plain
+  :kept(:unsure) => :unsure
+  :kept(_)       => :kept
+}

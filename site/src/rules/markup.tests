@@ -1,0 +1,53 @@
+fn meanings(text: Str) -> List<Meaning> { notes(Wording { text }).map(note => note.meaning) }
+
+fn inked(text: Str, ink: Ink) -> Text {
+  spans(Wording { text }).filter(span => span.ink == ink).map(span => span.text).join("")
+}
+
+test "each left and right is explained" {
+  expect meanings("Put your right hand on her left knee and turn left.")
+    == [:student, :client, :direction]
+  expect meanings("Kneel at her left side, on your right.") == [:client, :student]
+  expect meanings("With time left, find the right depth right there.")
+    == [:kept(:remaining), :kept(:correct), :kept(:other)]
+}
+
+test "a word that could be a side is asked about" {
+  text = each(
+    "Take the left one.",
+    "Follow the right line.",
+    "Roll her head right.",
+    "Shift your weight left to reach.",
+    "Learn the right hand position.",
+    "Hold 10 seconds left leg.",
+    "Find the left position.",
+  )
+  expect meanings(text) == [:kept(:unsure)]
+}
+
+test "a ruling on one word says nothing of another that's joined to it" {
+  found = notes(Wording { text: "left’left", rulings: [:student] })
+  expect found[0].meaning == :student and found[1].meaning is :kept(_)
+}
+
+test "phrases are colored by whose they are" {
+  text = "With your right hand, press the sole of her left foot for half a minute."
+  expect inked(text, :student) == "your right hand"
+  expect inked(text, :client) == "the sole of her left foot"
+  expect inked(text, :time) == "half a minute"
+}
+
+test "the colors show as swapped just the words that the mirror swaps" (
+  picks: List<(u8, u8)>,
+  rulings: List<Ruling>,
+) {
+  words = "left Right L the her your to leg hand of and press 10 s one".words().list()
+  gaps = [" ", " ", " ", ", ", "-", "’", "."]
+  original = Wording {
+    text: picks.map(it => "{words[it.0 % 15]}{gaps[it.1 % 7]}").join(""),
+    rulings,
+  }
+
+  (here, there) = (spans(original), spans(original.mirrored()))
+  for i, span in here { expect span.is_swapped == (span.text != there[i].text) }
+}
