@@ -1,0 +1,25 @@
+// The field for one copy of a sentence. A textarea can't color its words, so its own text is
+// invisible, and the same words are drawn in color just behind it.
+import ../editor { Cell }
+import ../rules/markup { spans }
+import ../rules/wording { Wording }
+
+pub view CopyField(cell: Cell, words: Wording, label: Str) {
+  live painted = spans(words)
+
+  <div class="copy-field">
+    <div class="painted" aria-hidden="true">
+      for i, span in @painted key i {
+        <span class="ink-{span.ink.name}" class.swapped={span.is_swapped}>{span.text}</span>
+      }
+    </div>
+    <textarea
+      id={cell.id()}
+      rows="1"
+      aria-label={label}
+      placeholder="Write a sentence, or paste a whole passage"
+      value={words.text}
+      on.input={editor.retype(cell, value)}
+    ></textarea>
+  </div>
+}

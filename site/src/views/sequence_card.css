@@ -1,0 +1,35 @@
+.sequence {
+  --gutter: 2.25rem;
+  margin-top: 1.25rem;
+  border: 1px solid var(--rule);
+  border-radius: 14px;
+  background: var(--sheet);
+  box-shadow: 0 1px 3px rgb(60 40 10 / 6%);
+}
+
+header { display: flex; align-items: center; gap: 0.35rem; padding: 0.75rem 0.6rem 0.4rem 0.8rem; }
+
+.sequence-number {
+  display: grid;
+  flex: none;
+  place-items: center;
+  width: 1.7rem;
+  height: 1.7rem;
+  border-radius: 50%;
+  background: var(--client);
+  color: var(--sheet);
+  font-size: 0.85rem;
+  font-weight: 600;
+}
+
+.passage-heads, .copies { display: grid; grid-template-columns: 1fr 1fr; }
+.passage-heads { padding: 0 var(--gutter); }
+
+h3 {
+  margin: 0;
+  padding: 0.3rem 0.8rem 0.45rem;
+  color: var(--muted-foreground);
+  font: 600 0.72rem/1.4 var(--font-sans);
+  letter-spacing: 0.08em;
+  text-transform: uppercase;
+}
