@@ -1,4 +1,5 @@
 import icons { Icon }
+import widgets/tooltips
 import ./editor
 import ./views/sequence_card { SequenceCard }
 
@@ -22,6 +23,7 @@ view Page() {
         }
       </main>
     </div>
+    <tooltips.Tooltips/>
   </div>
 }
 

@@ -1,4 +1,5 @@
 import test_tabs { css, open_tab }
+import ./helpers { column, open_with }
 
 with test_tabs
 
@@ -17,4 +18,41 @@ test "either copy can be edited, and both outlast a reload" {
   tab.reload()
   expect tab.value("Left 1.2") == "Squeeze her left toes with your left hand."
   expect tab.value("Right 1.2") == "Squeeze her right toes with your right hand."
+}
+
+test "a pasted passage becomes a row for each sentence" {
+  tab = open_with([""])
+  tab.paste("Right 1.1", "Lift her right foot. Press it!\n\nRock her left hip.")
+  expect column(tab, "Left") == ["Lift her left foot.", "Press it!", "Rock her right hip."]
+  expect tab.is_focused("Right 1.3")
+}
+
+test "Enter starts a sentence, and Backspace takes it away" {
+  tab = open_with([""])
+  tab.type("Left 1.1", "Lift her left foot.")
+  tab.press("enter")
+  expect column(tab, "Left") == ["Lift her left foot.", ""] and tab.is_focused("Left 1.2")
+  tab.press("backspace")
+  expect column(tab, "Left") == ["Lift her left foot."] and tab.is_focused("Left 1.1")
+}
+
+test "a one-sided sentence stays on its side, whatever is typed into it" {
+  tab = open_with(["Lift her left foot.", "Mind her left knee."])
+  tab.click("Right only, 1.2")
+  expect column(tab, "Left") == ["Lift her left foot."] and tab.is_visible("Not on the left side")
+  tab.type("Right 1.2", "Mind her right knee. It has a scar.")
+  tab.reload()
+  expect column(tab, "Left") == ["Lift her left foot."]
+  expect column(tab, "Right") == ["Lift her right foot.", "Mind her right knee.", "It has a scar."]
+  tab.click("Right only, 1.2")
+  expect column(tab, "Left") == ["Lift her left foot.", "Mind her left knee."]
+}
+
+test "sentences are added and removed on both sides at once" {
+  tab = open_with(["Lift her left foot."])
+  tab.click("Remove sentence 1.1")
+  expect column(tab, "Right").is_empty()
+  tab.click("Add a sentence to sequence 1")
+  tab.click("Add a sentence to sequence 1")
+  expect column(tab, "Right") == [""] and tab.is_focused("Left 1.1")
 }

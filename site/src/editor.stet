@@ -1,8 +1,10 @@
 // The script that's being edited, which is saved in the browser. Views read it from here, and
 // change it only by calling the functions here.
 import storage
+import extra/sortable
 import ./rules/example { example }
-import ./rules/script { Script, Sequence }
+import ./rules/script { Caret, Script, Sequence }
+import ./rules/sentence { Sentence }
 import ./rules/sides { Side }
 
 // One side's copy of one sentence.
@@ -19,19 +21,64 @@ fn change<R: Owned>(make_change: pure fn(edit Script) -> R) -> R {
 }
 
 // Another tab may have removed the sequence, and then nothing happens.
-fn change_sequence(id: Int, make_change: pure fn(edit Sequence)) {
-  change(whole => if edit whole.sequences.first_where(it => it.id == id) is some(found) {
-    make_change(edit found)
+fn change_sequence<R: Owned>(id: Int, make_change: pure fn(edit Sequence) -> R) -> R? {
+  change(whole => {
+    at = try whole.sequences.find_where(it => it.id == id)
+    some(make_change(edit whole.sequences[at]))
   })
+}
+
+fn change_sentence(cell: Cell, make_change: pure fn(edit Sentence)) {
+  _ = change_sequence(cell.sequence, sequence => {
+    if sequence.position_of(cell.sentence) is some(at) { make_change(edit sequence.sentences[at]) }
+  })
+}
+
+fn move_caret(from: Cell, caret: Caret) {
+  id = Cell { ..from, sentence: caret.sentence }.id()
+  Window.focus(id)
+  Window.place_caret(id, caret.text_before)
 }
 
 pub fn set_title(title: Str) { change(it => it.title = title) }
 
-pub fn set_sequence_title(id: Int, title: Str) { change_sequence(id, it => it.title = title) }
+pub fn set_sequence_title(id: Int, title: Str) { _ = change_sequence(id, it => it.title = title) }
 
-pub fn retype(cell: Cell, text: Str) {
-  change_sequence(cell.sequence, sequence => {
-    at = sequence.position_of(cell.sentence) else return
+// `caret` is none while an input method is composing a word, which a split would interrupt.
+pub fn retype(cell: Cell, text: Str, caret: Int?) {
+  moved = change_sequence(cell.sequence, sequence => {
+    at = try sequence.position_of(cell.sentence)
     sequence.sentences[at] = sequence.sentences[at].retyped(cell.side, text)
+    sequence.split(at, try caret)
   })
+
+  if moved is some(some(place)) { move_caret(cell, place) }
+}
+
+// Returns false if the sentence can't be joined to the one before.
+pub fn join_with_previous(cell: Cell) -> Bool {
+  joined = change_sequence(cell.sequence, sequence => {
+    sequence.join_with_previous(try sequence.position_of(cell.sentence), cell.side)
+  })
+
+  some(some(place)) = joined else return false
+  move_caret(cell, place)
+  true
+}
+
+pub fn keep_to_side(cell: Cell) { change_sentence(cell, it => it.keep_to(cell.side)) }
+
+pub fn mirror_again(cell: Cell) { change_sentence(cell, it => it.is_one_sided = false) }
+
+pub fn add_sentence(sequence: Int) {
+  (sentence, side) = change_sequence(sequence, it => (it.add_sentence(), it.first_side)) else return
+  Window.focus(Cell { sequence, sentence, side }.id())
+}
+
+pub fn remove_sentence(sequence: Int, id: Int) {
+  _ = change_sequence(sequence, it => it.sentences.retain(sentence => sentence.id != id))
+}
+
+pub fn move_sentence(sequence: Int, move: sortable.Move<Int>) {
+  _ = change_sequence(sequence, it => move.apply(edit it.sentences, sentence => sentence.id))
 }

@@ -19,7 +19,14 @@ pub view CopyField(cell: Cell, words: Wording, label: Str) {
       aria-label={label}
       placeholder="Write a sentence, or paste a whole passage"
       value={words.text}
-      on.input={editor.retype(cell, value)}
+      on.input={
+        caret = if event.is_composing { none } else { some(event.selection?.1 else value.size) }
+        editor.retype(cell, value, caret)
+      }
+      on.keydown={
+        is_at_start = event.key == "Backspace" and event.selection == (0, 0)
+        if is_at_start and editor.join_with_previous(cell) { event.prevent_default() }
+      }
     ></textarea>
   </div>
 }

@@ -22,8 +22,7 @@ header { display: flex; align-items: center; gap: 0.35rem; padding: 0.75rem 0.6r
   font-weight: 600;
 }
 
-.passage-heads, .copies { display: grid; grid-template-columns: 1fr 1fr; }
-.passage-heads { padding: 0 var(--gutter); }
+.passage-heads { display: grid; grid-template-columns: 1fr 1fr; padding: 0 var(--gutter); }
 
 h3 {
   margin: 0;
@@ -32,4 +31,26 @@ h3 {
   font: 600 0.72rem/1.4 var(--font-sans);
   letter-spacing: 0.08em;
   text-transform: uppercase;
+}
+
+footer { padding: 0.4rem var(--gutter); border-top: 1px solid var(--rule); }
+
+.sentences { gap: 0; margin: 0; padding: 0; }
+
+.sentences > :global(li) {
+  display: grid;
+  grid-template-columns: var(--gutter) minmax(0, 1fr) var(--gutter);
+  align-items: start;
+  gap: 0;
+  margin: 0;
+  padding: 0;
+  border: 0;
+  border-top: 1px solid var(--rule);
+  border-radius: 0;
+  background: var(--sheet);
+}
+
+@media (max-width: 40rem) {
+  .sequence { --gutter: 1.9rem; }
+  .passage-heads { display: none; }
 }

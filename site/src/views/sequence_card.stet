@@ -1,8 +1,9 @@
 // One sequence, with its two passages side by side.
-import ../editor { Cell }
+import icons { Icon }
+import extra/sortable { Sortable }
+import ../editor
 import ../rules/script { Sequence }
-import ../rules/sentence { Sentence }
-import ./copy_field { CopyField }
+import ./sentence_row { SentenceRow }
 
 pub view SequenceCard(sequence: Sequence, number: Int) {
   <section class="sequence" aria-label="Sequence {number}">
@@ -20,17 +21,33 @@ pub view SequenceCard(sequence: Sequence, number: Int) {
       <h3>"{sequence.first_side.title} side"</h3>
       <h3>"{sequence.first_side.other().title} side"</h3>
     </div>
-    for i, sentence in sequence.sentences {
-      <div class="copies">
-        for side in [sequence.first_side, sequence.first_side.other()] key side {
-          words = sentence.on(side) else continue
-          <CopyField
-            cell={Cell { sequence: sequence.id, sentence: sentence.id, side }}
-            words={words}
-            label="{side.title} {number}.{i + 1}"
-          />
-        }
-      </div>
-    }
+    <Sortable
+      items={sequence.sentences}
+      id={sentence => sentence.id}
+      name={sentence => sentence.wording.text}
+      label="Sentences of sequence {number}"
+      by_handle_only
+      class="sentences"
+      on.move={editor.move_sentence(sequence.id, value)}
+    >
+      view row(sentence) {
+        at = sequence.position_of(sentence.id) else return
+        <SentenceRow
+          sequence={sequence.id}
+          first_side={sequence.first_side}
+          sentence={sentence}
+          number="{number}.{at + 1}"
+        />
+      }
+    </Sortable>
+    <footer>
+      <button
+        class="ghost small"
+        aria-label="Add a sentence to sequence {number}"
+        on.click={editor.add_sentence(sequence.id)}
+      >
+        <Icon name={icons.plus}/>"Add a sentence"
+      </button>
+    </footer>
   </section>
 }

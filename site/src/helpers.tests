@@ -1,0 +1,28 @@
+import json
+import test_tabs { BrowserTab, css, open_blank_tab }
+import ./rules/script { Script, Sequence }
+import ./rules/sentence { Sentence }
+import ./rules/wording { Wording }
+
+// Opens the page on a script of one sequence, whose sentences are written for the left side.
+pub fn open_with(texts: [Str]) -> BrowserTab {
+  sentences = List.filled_by(texts.size, i => {
+    Sentence { id: i + 1, written_on: :left, wording: Wording { text: texts[i] } }
+  })
+
+  script = Script { title: "Test", sequences: [Sequence { id: 1, title: "Legs", sentences }] }
+  tab = open_blank_tab()
+  tab.visit("/")
+  tab.store(:unsent, "script", json.encode(script))
+  tab.reload()
+  tab
+}
+
+// What's in the fields of one column of the first sequence. `side` is "Left" or "Right".
+pub fn column(tab: BrowserTab, side: Str) -> List<Text> {
+  rows = tab.count(css("section[aria-label='Sequence 1'] .copies"))
+  List
+    .filled_by(rows, i => "{side} 1.{i + 1}")
+    .filter(it => tab.is_visible(it))
+    .map(it => tab.value(it))
+}

@@ -1,0 +1,53 @@
+// One sentence, as it stands in each of the two passages.
+import icons { Icon }
+import ../editor { Cell }
+import ../rules/sentence { Sentence }
+import ../rules/sides { Side }
+import ../rules/wording { Wording }
+import ./copy_field { CopyField }
+
+// `number` is such as "1.2", for the second sentence of the first sequence.
+pub view SentenceRow(sequence: Int, first_side: Side, sentence: Sentence, number: Str) {
+  <div class="copies">
+    for side in [first_side, first_side.other()] key side {
+      cell = Cell { sequence, sentence: sentence.id, side }
+      if sentence.on(side) is some(words) {
+        <Copy cell={cell} words={words} is_one_sided={sentence.is_one_sided} number={number}/>
+      } else {
+        <p class="absent">"Not on the {side.name} side"</p>
+      }
+    }
+  </div>
+  <button
+    class="ghost icon small remove"
+    aria-label="Remove sentence {number}"
+    data-tip="Remove this sentence"
+    on.click={editor.remove_sentence(sequence, sentence.id)}
+  >
+    <Icon name={icons.x}/>
+  </button>
+}
+
+view Copy(cell: Cell, words: Wording, is_one_sided: Bool, number: Str) {
+  <div class="copy">
+    <span class="side-name" aria-hidden="true">{cell.side.title}</span>
+    <CopyField cell={cell} words={words} label="{cell.side.title} {number}"/>
+    <footer>
+      <button
+        class="ghost small tool"
+        aria-label="{cell.side.title} only, {number}"
+        aria-pressed={is_one_sided}
+        data-tip={
+          if is_one_sided {
+            "Put it on both sides again"
+          } else {
+            "Keep this sentence to this side"
+          }
+        }
+        on.click={if is_one_sided { editor.mirror_again(cell) } else { editor.keep_to_side(cell) }}
+      >
+        <Icon name={icons.pin}/>"{cell.side.title} only"
+      </button>
+    </footer>
+  </div>
+}
