@@ -13,6 +13,7 @@
   --student: light-dark(#7a3fa3, #d0a6f0);
   --time: light-dark(#1e5da8, #8dbdf5);
   --attention: light-dark(#a8480a, #f5ab66);
+  --attention-fill: light-dark(#ec8a2b, #e88f3c);
   --attention-wash: light-dark(#fdecd4, #422c16);
   --bar-height: 3.5rem;
   scroll-padding-top: 5rem;

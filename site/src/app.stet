@@ -1,12 +1,14 @@
 import icons { Icon }
 import widgets/tooltips
 import ./editor
+import ./times
+import ./views/balance_panel { BalancePanel }
 import ./views/sequence_card { SequenceCard }
 
 view Page() {
   <div class="app">
     <header class="top-bar">
-      <h1><Icon name={icons.flip_horizontal_2}/>"Now the Other Side"</h1>
+      <h1><Icon name={icons.flip_vertical_2}/>"Now the Other Side"</h1>
     </header>
     <div class="workspace">
       <main>
@@ -19,9 +21,10 @@ view Page() {
         />
         <Legend/>
         for i, sequence in editor.script.sequences {
-          <SequenceCard sequence={sequence} number={i + 1}/>
+          <SequenceCard sequence={sequence} timetable={times.timetables[i]} number={i + 1}/>
         }
       </main>
+      <BalancePanel/>
     </div>
     <tooltips.Tooltips/>
   </div>

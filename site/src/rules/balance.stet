@@ -126,5 +126,10 @@ pub fn imbalances(times: [AreaTime]) -> List<AreaTime> {
   times.filter(it => it.left != it.right).sorted_by(it => -it.gap())
 }
 
+// The time that one sentence spends on an area, over both passages.
+pub fn Timetable.sentence_on(self, at: Int, area: Area) -> AreaTime {
+  tally(@left[at].credits, @right[at].credits)[Int(area)]
+}
+
 // How long a passage spends on the client.
 pub fn length_of(timings: [Timing]) -> Int { all_credits(timings).sum(it => Int(it.seconds)) }

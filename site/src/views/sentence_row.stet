@@ -1,18 +1,34 @@
 // One sentence, as it stands in each of the two passages.
 import icons { Icon }
 import ../editor { Cell }
+import ../rules/phrasing { clock, describe_credit }
 import ../rules/sentence { Sentence }
 import ../rules/sides { Side }
+import ../rules/timing { Timing }
 import ../rules/wording { Wording }
+import ../times
 import ./copy_field { CopyField }
 
 // `number` is such as "1.2", for the second sentence of the first sequence.
-pub view SentenceRow(sequence: Int, first_side: Side, sentence: Sentence, number: Str) {
+pub view SentenceRow(
+  sequence: Int,
+  first_side: Side,
+  sentence: Sentence,
+  left: Timing,
+  right: Timing,
+  number: Str,
+) {
   <div class="copies">
     for side in [first_side, first_side.other()] key side {
       cell = Cell { sequence, sentence: sentence.id, side }
       if sentence.on(side) is some(words) {
-        <Copy cell={cell} words={words} is_one_sided={sentence.is_one_sided} number={number}/>
+        <Copy
+          cell={cell}
+          words={words}
+          timing={if side == :left { left } else { right }}
+          is_one_sided={sentence.is_one_sided}
+          number={number}
+        />
       } else {
         <p class="absent">"Not on the {side.name} side"</p>
       }
@@ -28,11 +44,19 @@ pub view SentenceRow(sequence: Int, first_side: Side, sentence: Sentence, number
   </button>
 }
 
-view Copy(cell: Cell, words: Wording, is_one_sided: Bool, number: Str) {
-  <div class="copy">
+view Copy(cell: Cell, words: Wording, timing: Timing, is_one_sided: Bool, number: Str) {
+  <div class="copy" class.lit={timing.credits.any(it => it.place.area == times.spotlight)}>
     <span class="side-name" aria-hidden="true">{cell.side.title}</span>
     <CopyField cell={cell} words={words} label="{cell.side.title} {number}"/>
     <footer>
+      <ul class="credits">
+        for i, credit in timing.credits key i { <li>{describe_credit(credit, cell.side)}</li> }
+        if timing.uncounted > 0 {
+          <li class="uncounted" data-tip="No part of the client’s body is worked for this time">
+            "{clock(timing.uncounted)} not counted"
+          </li>
+        }
+      </ul>
       <button
         class="ghost small tool"
         aria-label="{cell.side.title} only, {number}"

@@ -33,6 +33,8 @@ h3 {
   text-transform: uppercase;
 }
 
+.length { margin-left: 0.4rem; color: var(--foreground); font-size: 0.8rem; letter-spacing: 0; }
+
 footer { padding: 0.4rem var(--gutter); border-top: 1px solid var(--rule); }
 
 .sentences { gap: 0; margin: 0; padding: 0; }
@@ -47,10 +49,10 @@ footer { padding: 0.4rem var(--gutter); border-top: 1px solid var(--rule); }
   border: 0;
   border-top: 1px solid var(--rule);
   border-radius: 0;
-  background: var(--sheet);
+  background: linear-gradient(to right, var(--sheet) 50%, var(--mirror) 50%);
 }
 
 @media (max-width: 40rem) {
   .sequence { --gutter: 1.9rem; }
-  .passage-heads { display: none; }
+  .sentences > :global(li) { background: var(--sheet); }
 }

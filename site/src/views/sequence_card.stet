@@ -2,10 +2,12 @@
 import icons { Icon }
 import extra/sortable { Sortable }
 import ../editor
+import ../rules/balance { Timetable, length_of }
+import ../rules/phrasing { clock }
 import ../rules/script { Sequence }
 import ./sentence_row { SentenceRow }
 
-pub view SequenceCard(sequence: Sequence, number: Int) {
+pub view SequenceCard(sequence: Sequence, timetable: Timetable, number: Int) {
   <section class="sequence" aria-label="Sequence {number}">
     <header>
       <span class="sequence-number" aria-hidden="true">"{number}"</span>
@@ -18,8 +20,11 @@ pub view SequenceCard(sequence: Sequence, number: Int) {
       />
     </header>
     <div class="passage-heads">
-      <h3>"{sequence.first_side.title} side"</h3>
-      <h3>"{sequence.first_side.other().title} side"</h3>
+      for side in [sequence.first_side, sequence.first_side.other()] key side {
+        <h3>
+          "{side.title} side " <span class="length">{clock(length_of(timetable.on(side)))}</span>
+        </h3>
+      }
     </div>
     <Sortable
       items={sequence.sentences}
@@ -36,6 +41,8 @@ pub view SequenceCard(sequence: Sequence, number: Int) {
           sequence={sequence.id}
           first_side={sequence.first_side}
           sentence={sentence}
+          left={timetable.left[at]}
+          right={timetable.right[at]}
           number="{number}.{at + 1}"
         />
       }

@@ -1,0 +1,34 @@
+// How times and places are put into words.
+import ./balance { AreaTime }
+import ./credits { Credit }
+import ./sides { Side }
+
+// 80 seconds is "1:20".
+pub fn clock(seconds: Int) -> Text { "{seconds / 60}:{(seconds % 60).zero_pad(2)}" }
+
+// 80 seconds is "1 minute 20 seconds".
+pub fn spelled_out(seconds: Int) -> Text {
+  (minutes, rest) =
+    ((seconds / 60).with_noun("minute", "minutes"), (seconds % 60).with_noun("second", "seconds"))
+  if seconds < 60 { rest } else if seconds % 60 == 0 { minutes } else { "{minutes} {rest}" }
+}
+
+pub fn describe_credit(credit: Credit, passage: Side) -> Text {
+  area = credit.place.area.label
+  place = match credit.place.reach {
+    :near => "{passage.name} {area}"
+    :far => "{passage.other().name} {area}"
+    :both => "{area}, both sides"
+  }
+
+  "{clock(credit.seconds)} {place}"
+}
+
+pub fn describe_gap(time: AreaTime) -> Text {
+  short = time.short_side() else return "Both sides get the same time."
+  "The {short.name} {time.area.label} gets {spelled_out(time.gap())} less than the {short.other().name}."
+}
+
+expect clock(5) == "0:05" and clock(3725) == "62:05"
+expect spelled_out(1) == "1 second" and spelled_out(120) == "2 minutes"
+expect spelled_out(80) == "1 minute 20 seconds"

@@ -1,0 +1,48 @@
+// The times that follow from the script, and the area that the teacher has picked out.
+import ./editor { Cell }
+import ./rules/anatomy { Area }
+import ./rules/balance { Timetable }
+
+// There's one for each sequence.
+pub live timetables = editor.script.sequences.map(it => Timetable.of(it.sentences))
+pub live totals = balance.totals(@timetables)
+pub live imbalances = balance.imbalances(@totals)
+pub live has_time = @totals.any(it => it.left + it.right > 0)
+
+pub live verdict = if not @has_time {
+  "Nothing is timed yet"
+} else if @imbalances.is_empty() {
+  "Both sides are even"
+} else {
+  "{@imbalances.size.with_noun("area is", "areas are")} uneven"
+}
+
+var picked: Area? = none
+
+// An area that has lost all its time has nothing left to show.
+pub live spotlight = @totals.first_where(it => it.area == @picked and it.left + it.right > 0)?.area
+
+pub fn toggle_spotlight(area: Area) {
+  if @spotlight == area { @picked = none } else { show(area) }
+}
+
+// Marks the sentences that spend time on an area, and goes to the first that's uneven.
+pub fn show(area: Area) {
+  @picked = area
+  found = sentences_on(area)
+  (cell, _) = found.first_where(((_, is_uneven)) => is_uneven) else found.first() else return
+  Window.scroll_into_view(cell.id())
+}
+
+fn sentences_on(area: Area) -> List<(Cell, Bool)> {
+  var found = List<(Cell, Bool)>()
+  for i, sequence in editor.script.sequences {
+    for j, sentence in sequence.sentences {
+      time = @timetables[i].sentence_on(j, area)
+      cell = Cell { sequence: sequence.id, sentence: sentence.id, side: sentence.written_on }
+      if time.left + time.right > 0 { found.push((cell, time.left != time.right)) }
+    }
+  }
+
+  found
+}

@@ -1,0 +1,58 @@
+import test_tabs { css, open_tab }
+import ./helpers { open_with }
+
+with test_tabs
+
+test "the example's times are totalled for each area" {
+  tab = open_tab("/")
+  expect tab.texts(css(".label.left")) == [
+    "0:15 shoulder", "0:20 upper arm", "0:20 forearm", "0:15 hip", "0:25 hand", "1:00 thigh",
+    "1:20 calf", "0:30 foot",
+  ]
+  expect tab.texts(css(".label.right")) == [
+    "shoulder 0:15", "upper arm 0:20", "forearm 0:20", "hip 0:15", "hand 0:25", "thigh 1:00",
+    "calf 1:00", "foot 0:30",
+  ]
+  expect tab.texts(css(".side-totals dd")) == ["4:25", "4:05"]
+  expect tab.texts(css(".length")) == ["3:05", "2:45", "1:20", "1:20"]
+  expect tab.texts(css(".gap")) == ["The right calf gets 20 seconds less than the left."]
+  expect tab.is_visible("1 area is uneven") and tab.count(css(".area.uneven")) == 2
+}
+
+test "mirroring the one-sided sentence evens the example out" {
+  tab = open_tab("/")
+  tab.click("Left only, 1.4")
+  expect tab.is_visible("Both sides are even") and tab.count(css(".area.uneven")) == 0
+  expect tab.texts(css(".side-totals dd")) == ["4:25", "4:25"]
+}
+
+test "sides with the same total can still be uneven" {
+  tab = open_with(["Press her left foot for 10s.", "Press her left knee for 10s."])
+  tab.click("Left only, 1.1")
+  tab.click("Right only, 1.2")
+  expect tab.texts(css(".side-totals dd")) == ["0:10", "0:10"]
+  expect tab.texts(css(".gap")) == [
+    "The left knee gets 10 seconds less than the right.",
+    "The right foot gets 10 seconds less than the left.",
+  ]
+}
+
+test "each copy says where its time goes, and the student gets none" {
+  tab = open_with(["Shake your left hand for 10s."])
+  expect tab.is_visible("Nothing is timed yet") and tab.count(css(".area.timed")) == 0
+  expect tab.texts(css(".credits li")) == ["0:10 not counted", "0:10 not counted"]
+  tab.type("Left 1.1", "Press her right hip for 10s, then her belly for 5s.")
+  expect tab.texts(css(".credits li"))
+    == ["0:10 right hip", "0:05 belly, both sides", "0:10 left hip", "0:05 belly, both sides"]
+}
+
+test "an area can be picked, to mark the sentences that work on it" {
+  tab = open_tab("/")
+  tab.click("Show why the calf is uneven")
+  expect tab.texts(css(".copy.lit .credits"))
+    == ["1:00 left calf", "1:00 right calf", "0:20 left calf"]
+  tab.click("Right foot, 0:30")
+  expect tab.texts(css(".copy.lit .credits")) == ["0:30 left foot", "0:30 right foot"]
+  tab.press_in("Right foot, 0:30", "enter")
+  expect tab.count(css(".copy.lit")) == 0
+}

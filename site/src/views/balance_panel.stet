@@ -1,0 +1,52 @@
+// The verdict on the whole script: do both sides of the client get the same time?
+import icons { Icon }
+import ../rules/phrasing { clock, describe_gap }
+import ../rules/sides { Side }
+import ../times
+import ./body_outline { BodyOutline }
+
+pub view BalancePanel() {
+  <aside id="balance" aria-label="Balance">
+    <Verdict/>
+    <dl class="side-totals">
+      for side in Side.all key side {
+        <div>
+          <dt>"Client’s {side.name}"</dt><dd>{clock(times.totals.sum(it => it.on(side)))}</dd>
+        </div>
+      }
+    </dl>
+    <BodyOutline/>
+  </aside>
+}
+
+view Verdict() {
+  <div
+    class="verdict"
+    class.uneven={not times.imbalances.is_empty()}
+    class.untimed={not times.has_time}
+  >
+    <h2 aria-live="polite">
+      <Icon
+        name={
+          if times.has_time and times.imbalances.is_empty() { icons.check } else { icons.scale }
+        }
+      />
+      {times.verdict}
+    </h2>
+    if not times.has_time {
+      <p>"Give a sentence a time, as in “Palm her left calf for 30 seconds.”"</p>
+    }
+    for time in times.imbalances key time.area {
+      <p>
+        <span class="gap">{describe_gap(time)}</span> " "
+        <button
+          class="link"
+          aria-label="Show why the {time.area.label} is uneven"
+          on.click={times.show(time.area)}
+        >
+          "Show why"
+        </button>
+      </p>
+    }
+  </div>
+}
