@@ -5,7 +5,9 @@ import extra/sortable
 import ./rules/example { example }
 import ./rules/script { Caret, Script, Sequence }
 import ./rules/sentence { Sentence }
+import ./rules/markup
 import ./rules/sides { Side }
+import ./rules/wording { Ruling }
 
 // One side's copy of one sentence.
 pub data Cell { sequence: Int, sentence: Int, side: Side }
@@ -15,6 +17,14 @@ pub fn Cell.id(self) -> HtmlName { "copy-{@sequence}-{@sentence}-{@side.name}" }
 live saved = storage.slot("script", example(), area: :unsent)
 
 pub live script = @saved.value
+
+// Where each word is that the page can't tell whether to swap.
+pub live doubts = @script.sequences.flat_map(sequence => {
+  sequence.sentences.filter(it => not it.is_one_sided).flat_map(it => {
+    cell = Cell { sequence: sequence.id, sentence: it.id, side: it.written_on }
+    List.filled(markup.notes(it.wording).count(note => note.is_unsure()), cell)
+  })
+})
 
 fn change<R: Owned>(make_change: pure fn(edit Script) -> R) -> R {
   @saved.change(it => make_change(edit it))
@@ -69,6 +79,10 @@ pub fn join_with_previous(cell: Cell) -> Bool {
 pub fn keep_to_side(cell: Cell) { change_sentence(cell, it => it.keep_to(cell.side)) }
 
 pub fn mirror_again(cell: Cell) { change_sentence(cell, it => it.is_one_sided = false) }
+
+pub fn rule(cell: Cell, nth: Size, ruling: Ruling) {
+  change_sentence(cell, it => it.rule(cell.side, nth, ruling))
+}
 
 pub fn add_sentence(sequence: Int) {
   (sentence, side) = change_sequence(sequence, it => (it.add_sentence(), it.first_side)) else return

@@ -27,7 +27,7 @@ pub fn toggle_spotlight(area: Area) {
 }
 
 // Marks the sentences that spend time on an area, and goes to the first that's uneven.
-pub fn show(area: Area) {
+fn show(area: Area) {
   @picked = area
   found = sentences_on(area)
   (cell, _) = found.first_where(((_, is_uneven)) => is_uneven) else found.first() else return

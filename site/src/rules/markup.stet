@@ -25,6 +25,20 @@ pub data Note {
 
 pub fn Note.is_unsure(self) -> Bool { @meaning == :kept(:unsure) }
 
+pub fn Note.in_context(self, word: Str) -> Text { "{@before}{word}{@after}".trim() }
+
+pub fn Meaning.description(self) -> Str {
+  match self {
+    :client => "the client’s side"
+    :student => "the student’s side"
+    :direction => "a direction"
+    :kept(:correct) => "“correct”"
+    :kept(:remaining) => "“remaining”"
+    :kept(:other) => "not a side"
+    :kept(:unsure) => "unclear, so not swapped"
+  }
+}
+
 pub fn notes(words: Wording) -> List<Note> {
   reading = Reading(words, :left)
   notes_on(pieces(words.text), words.rulings, reading, mentions(reading))

@@ -1,6 +1,7 @@
 // What an edit does to the words of a sentence, and to the teacher's rulings on them.
 import unicode
 import ./pieces { pieces }
+import ./terms { Terms }
 import ./wording { Ruling, Wording, is_side_word }
 
 // A ruling was made about a word among its neighbors, so it lapses if one of those changes.
@@ -9,22 +10,37 @@ pub fn retyped(before: Wording, text: Str) -> Wording {
   claim result.text == text
 
   (old_parts, new_parts) = (pieces(before.text), pieces(text))
-  if old_parts == new_parts { return Wording { text, rulings: before.rulings } }
-  same_start = old_parts.common_prefix(new_parts).size
-  same_end = old_parts[same_start..].common_suffix(new_parts[same_start..]).size
-  kept_first = side_words(new_parts[..max(0, same_start - neighborhood)])
-  kept_last = side_words(new_parts.last_items(max(0, same_end - neighborhood)))
+  same_start = old_parts.common_prefix(new_parts)
+  same_end = old_parts[same_start.size..].common_suffix(new_parts[same_start.size..])
+  (was, now) = (neighbors(old_parts), neighbors(new_parts))
 
-  rulings = all_rulings(before)
-  lapsed = List.filled(side_words(new_parts) - kept_first - kept_last, Ruling.unruled)
-  Wording {
-    text,
-    rulings: rulings.first_items(kept_first) + lapsed + rulings.last_items(kept_last),
-  }
+  rulings = List.filled_by(now.size, nth => {
+    is_early = nth < side_words(same_start)
+    is_late = nth >= now.size - side_words(same_end)
+    former = if is_early { nth } else { nth + was.size - now.size }
+    is_same = (is_early or is_late) and was[former] == now[nth]
+    if is_same { before.rulings.get(former) else :unruled } else { Ruling.unruled }
+  })
+
+  Wording { text, rulings }
 }
 
-// This many pieces are a space and a word.
-const neighborhood = 2
+// The word on each side of every left and right. Punctuation counts as no word.
+fn neighbors(parts: [Text]) -> List<(Text, Text)> {
+  terms = Terms(parts)
+  var found = List<(Text, Text)>()
+  for piece, part in parts {
+    if not is_side_word(part) { continue }
+    at = terms.holding(piece)
+    found.push((word_at(terms, at - 1), word_at(terms, at + 1)))
+  }
+
+  found
+}
+
+fn word_at(terms: Terms, at: Int) -> Text {
+  if terms.is_break(at) { "" } else { terms.at(at) }
+}
 
 // `nth` counts the sentence's lefts and rights from 0.
 pub fn ruled(before: Wording, nth: Size, ruling: Ruling) -> Wording {

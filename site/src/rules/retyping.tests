@@ -42,3 +42,9 @@ test "a ruling lasts until its word or a neighbor is changed" {
   expect retyped(before, "Now take the right pressure gently.").rulings == [:unruled]
   expect retyped(before, "Now take it gently.").rulings == []
 }
+
+test "a ruling on the last word outlasts the end of its sentence" {
+  before = Wording { text: "Roll her head right", rulings: [:client] }
+  ending = each(".", ". ", ".\n", "\n", ". Then")
+  expect retyped(before, before.text + ending).rulings == [:client]
+}

@@ -105,12 +105,7 @@ fn ends_phrase(terms: Terms, at: Int) -> Bool {
 }
 
 // Why a word that doesn't name a side was kept.
-pub table Kept | note: Str {
-  correct      | "means “correct”"
-  remaining    | "means “remaining”"
-  other        | "isn’t a side"
-  unsure       | "may be a side"
-}
+pub type Kept = correct | remaining | other | unsure
 
 // This does know which word it is, since the answer only decides whether to ask the teacher.
 pub fn why_kept(terms: Terms, at: Int, word: Side) -> Kept {

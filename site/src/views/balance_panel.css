@@ -16,6 +16,9 @@ aside {
 .verdict p { margin: 0.35rem 0 0; color: var(--foreground); }
 .verdict button { color: var(--attention); }
 
+.doubts { display: flex; justify-content: space-between; margin: 0.4rem 0 0; padding: 0.6rem 0.25rem 0; border-top: 1px solid var(--rule); }
+.doubts span { color: var(--attention); font-weight: 600; }
+
 .side-totals { display: flex; justify-content: space-between; margin: 0.9rem 0.25rem 0; }
 .side-totals > :last-child { text-align: right; }
 dt { color: var(--muted-foreground); font-size: 0.72rem; font-weight: 600; letter-spacing: 0.08em; text-transform: uppercase; }

@@ -1,5 +1,6 @@
 // The verdict on the whole script: do both sides of the client get the same time?
 import icons { Icon }
+import ../editor
 import ../rules/phrasing { clock, describe_gap }
 import ../rules/sides { Side }
 import ../times
@@ -16,6 +17,12 @@ pub view BalancePanel() {
       }
     </dl>
     <BodyOutline/>
+    if editor.doubts.first() is some(cell) {
+      <p class="doubts">
+        <span>"{editor.doubts.size.with_noun("word", "words")} to check"</span>
+        <button class="link" on.click={Window.focus(cell.id())}>"Go there"</button>
+      </p>
+    }
   </aside>
 }
 
@@ -42,9 +49,10 @@ view Verdict() {
         <button
           class="link"
           aria-label="Show why the {time.area.label} is uneven"
-          on.click={times.show(time.area)}
+          on.click={times.toggle_spotlight(time.area)}
+          aria-pressed={times.spotlight == time.area}
         >
-          "Show why"
+          if times.spotlight == time.area { "Hide" } else { "Show why" }
         </button>
       </p>
     }

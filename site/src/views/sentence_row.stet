@@ -1,6 +1,7 @@
 // One sentence, as it stands in each of the two passages.
 import icons { Icon }
 import ../editor { Cell }
+import ../rules/markup
 import ../rules/phrasing { clock, describe_credit }
 import ../rules/sentence { Sentence }
 import ../rules/sides { Side }
@@ -8,6 +9,7 @@ import ../rules/timing { Timing }
 import ../rules/wording { Wording }
 import ../times
 import ./copy_field { CopyField }
+import ./word_rulings { Question, WordsButton }
 
 // `number` is such as "1.2", for the second sentence of the first sequence.
 pub view SentenceRow(
@@ -27,6 +29,7 @@ pub view SentenceRow(
           words={words}
           timing={if side == :left { left } else { right }}
           is_one_sided={sentence.is_one_sided}
+          asks={side == sentence.written_on and not sentence.is_one_sided}
           number={number}
         />
       } else {
@@ -44,10 +47,13 @@ pub view SentenceRow(
   </button>
 }
 
-view Copy(cell: Cell, words: Wording, timing: Timing, is_one_sided: Bool, number: Str) {
+view Copy(cell: Cell, words: Wording, timing: Timing, is_one_sided: Bool, asks: Bool, number: Str) {
+  live notes = markup.notes(words)
+
   <div class="copy" class.lit={timing.credits.any(it => it.place.area == times.spotlight)}>
     <span class="side-name" aria-hidden="true">{cell.side.title}</span>
     <CopyField cell={cell} words={words} label="{cell.side.title} {number}"/>
+    if asks { <Question cell={cell} notes={@notes}/> }
     <footer>
       <ul class="credits">
         for i, credit in timing.credits key i { <li>{describe_credit(credit, cell.side)}</li> }
@@ -57,6 +63,14 @@ view Copy(cell: Cell, words: Wording, timing: Timing, is_one_sided: Bool, number
           </li>
         }
       </ul>
+      if not @notes.is_empty() {
+        <WordsButton
+          class="ghost small tool"
+          cell={cell}
+          notes={@notes}
+          label="{cell.side.title} {number}"
+        />
+      }
       <button
         class="ghost small tool"
         aria-label="{cell.side.title} only, {number}"

@@ -1,0 +1,57 @@
+import test_tabs { css, open_tab, wait }
+import ./helpers { column, open_with }
+
+with test_tabs
+
+test "a word in doubt isn't swapped until the teacher says so" {
+  tab = open_tab("/")
+  expect tab.value("Right 2.4").ends_with("along the left edge.")
+    and tab.is_visible("1 word to check")
+  tab.click("Go there")
+  expect tab.is_focused("Left 2.4")
+  expect tab.texts(css(".question p"))
+    == ["Should “the left edge” be “the right edge” on the right side?"]
+  tab.click("Yes, the client’s")
+  tab.reload()
+  expect tab.value("Right 2.4").ends_with("along the right edge.")
+  expect tab.count(css(".question")) == 0 and not tab.is_visible("1 word to check")
+}
+
+test "questions come one at a time, and No keeps the word" {
+  tab = open_with(["Take the left one, then the right line."])
+  expect tab.is_visible("2 words to check")
+  tab.click("Yes, the student’s")
+  tab.click("No")
+  expect tab.value("Right 1.1") == "Take the right one, then the right line."
+  expect tab.count(css(".question")) == 0
+}
+
+test "a new question waits until the typing pauses" {
+  tab = open_with([""])
+  tab.type("Left 1.1", "Press the left ca")
+  expect tab.count(css(".question")) == 0
+  wait(2s)
+  expect tab.count(css(".question")) == 1
+  tab.type("Left 1.1", "Press the left calf")
+  expect tab.count(css(".question")) == 0
+}
+
+test "a word that was wrongly swapped can be kept, through later edits" {
+  tab = open_with(["Check that you have the right leg."])
+  expect tab.value("Right 1.1") == "Check that you have the left leg."
+  tab.click("Lefts and rights in Left 1.1")
+  tab.type("Meaning of “the right leg”", "Keep “right” in both copies")
+  tab.press("escape")
+  expect tab.value("Right 1.1") == "Check that you have the right leg."
+  tab.press_in("Right 1.1", "end")
+  tab.paste("Right 1.1", " Lift her right foot.")
+  expect column(tab, "Left") == ["Check that you have the right leg.", "Lift her left foot."]
+}
+
+test "saying that a limb is the student's takes its time off the outline" {
+  tab = open_with(["Rest the left foot on the mat for 20 seconds."])
+  expect tab.texts(css(".side-totals dd")) == ["0:20", "0:20"]
+  tab.click("Lefts and rights in Right 1.1")
+  tab.type("Meaning of “the right foot”", "The student’s side: swap it")
+  expect tab.texts(css(".side-totals dd")) == ["0:00", "0:00"]
+}
