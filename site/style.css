@@ -89,6 +89,9 @@ body { background: var(--paper); }
 
 .legend li { margin: 0; }
 
+.add-sequence { width: 100%; height: 3rem; margin-top: 1.25rem; border: 1.5px dashed color-mix(in srgb, var(--muted-foreground) 45%, transparent); border-radius: 14px; background: none; }
+.add-sequence:hover { background: var(--sheet); }
+
 /* The inks. None may change a letter's width, since the caret is in another layer. */
 
 .ink-client { color: var(--client); }

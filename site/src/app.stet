@@ -1,4 +1,5 @@
 import icons { Icon }
+import widgets/toasts
 import widgets/tooltips
 import ./editor
 import ./times
@@ -6,9 +7,27 @@ import ./views/balance_panel { BalancePanel }
 import ./views/sequence_card { SequenceCard }
 
 view Page() {
-  <div class="app">
+  <div class="app" on.keydown={press_key(event)}>
     <header class="top-bar">
       <h1><Icon name={icons.flip_vertical_2}/>"Now the Other Side"</h1>
+      <button
+        class="ghost icon"
+        aria-label="Undo"
+        data-tip="Undo"
+        disabled={not editor.can_undo}
+        on.click={editor.step_back()}
+      >
+        <Icon name={icons.undo_2}/>
+      </button>
+      <button
+        class="ghost icon"
+        aria-label="Redo"
+        data-tip="Redo"
+        disabled={not editor.can_redo}
+        on.click={editor.step_forward()}
+      >
+        <Icon name={icons.redo_2}/>
+      </button>
     </header>
     <div class="workspace">
       <main>
@@ -21,13 +40,34 @@ view Page() {
         />
         <Legend/>
         for i, sequence in editor.script.sequences {
-          <SequenceCard sequence={sequence} timetable={times.timetables[i]} number={i + 1}/>
+          <SequenceCard
+            sequence={sequence}
+            timetable={times.timetables[i]}
+            number={i + 1}
+            is_last={i + 1 == editor.script.sequences.size}
+          />
         }
+        <button class="add-sequence" on.click={editor.add_sequence()}>
+          <Icon name={icons.plus}/>"Add a sequence"
+        </button>
       </main>
       <BalancePanel/>
     </div>
+    <toasts.ToastList/>
     <tooltips.Tooltips/>
   </div>
+}
+
+// A field's own Undo knows nothing of splits or of the other copy, so the page takes these keys.
+fn press_key(key: KeyEvent) {
+  if not (key.ctrl or key.meta) or key.alt { return }
+  match (key.key.lower_ascii()[..], key.shift) {
+    ("z", false) => editor.step_back()
+    ("z", true) | ("y", false) => editor.step_forward()
+    else => return
+  }
+
+  key.prevent_default()
 }
 
 view Legend() {

@@ -2,6 +2,7 @@
 // change it only by calling the functions here.
 import storage
 import extra/sortable
+import extra/undo
 import ./rules/example { example }
 import ./rules/script { Caret, Script, Sequence }
 import ./rules/sentence { Sentence }
@@ -14,7 +15,7 @@ pub data Cell { sequence: Int, sentence: Int, side: Side }
 
 pub fn Cell.id(self) -> HtmlName { "copy-{@sequence}-{@sentence}-{@side.name}" }
 
-live saved = storage.slot("script", example(), area: :unsent)
+live saved = storage.slot("script", example(), area: :unsent, on.outside_change: forget_history())
 
 pub live script = @saved.value
 
@@ -26,16 +27,60 @@ pub live doubts = @script.sequences.flat_map(sequence => {
   })
 })
 
-fn change<R: Owned>(make_change: pure fn(edit Script) -> R) -> R {
-  @saved.change(it => make_change(edit it))
+// Typing in one field is one step to undo, until it stops for this long.
+const typing_pause = 2s
+
+var history = undo.History<Script>.new(max_steps: 200)
+
+// The field that was last typed in, and when.
+var typing: (Text, Moment)? = none
+
+pub live can_undo = @history.can_undo()
+pub live can_redo = @history.can_redo()
+
+// `field` names the field, if the change is a keystroke.
+fn change<R: Owned>(make_change: pure fn(edit Script) -> R, field: Str? = none) -> R {
+  before = copy @script
+  outcome = @saved.change(it => make_change(edit it))
+  if @script != before { remember(before, field) }
+  outcome
+}
+
+fn remember(before: Script, field: Str?) {
+  now = Clock.now()
+  is_same_burst = @typing is some((last, time)) and field == last and now - time < typing_pause
+  if not is_same_burst { @history.record(before) }
+  @typing = if field is some(name) { ("{name}", now) } else { none }
+}
+
+pub fn step_back() {
+  var restored = copy @script
+  if @history.undo(edit restored) { @saved.set(restored) }
+  @typing = none
+}
+
+pub fn step_forward() {
+  var restored = copy @script
+  if @history.redo(edit restored) { @saved.set(restored) }
+  @typing = none
+}
+
+// Undoing past a change from another tab would erase that tab's work.
+fn forget_history() {
+  @history.clear()
+  @typing = none
 }
 
 // Another tab may have removed the sequence, and then nothing happens.
-fn change_sequence<R: Owned>(id: Int, make_change: pure fn(edit Sequence) -> R) -> R? {
+fn change_sequence<R: Owned>(
+  id: Int,
+  make_change: pure fn(edit Sequence) -> R,
+  field: Str? = none,
+) -> R? {
   change(whole => {
     at = try whole.sequences.find_where(it => it.id == id)
     some(make_change(edit whole.sequences[at]))
-  })
+  }, field: field)
 }
 
 fn change_sentence(cell: Cell, make_change: pure fn(edit Sentence)) {
@@ -50,9 +95,11 @@ fn move_caret(from: Cell, caret: Caret) {
   Window.place_caret(id, caret.text_before)
 }
 
-pub fn set_title(title: Str) { change(it => it.title = title) }
+pub fn set_title(title: Str) { change(it => it.title = title, field: "title") }
 
-pub fn set_sequence_title(id: Int, title: Str) { _ = change_sequence(id, it => it.title = title) }
+pub fn set_sequence_title(id: Int, title: Str) {
+  _ = change_sequence(id, it => it.title = title, field: "title {id}")
+}
 
 // `caret` is none while an input method is composing a word, which a split would interrupt.
 pub fn retype(cell: Cell, text: Str, caret: Int?) {
@@ -60,7 +107,7 @@ pub fn retype(cell: Cell, text: Str, caret: Int?) {
     at = try sequence.position_of(cell.sentence)
     sequence.sentences[at] = sequence.sentences[at].retyped(cell.side, text)
     sequence.split(at, try caret)
-  })
+  }, field: cell.id())
 
   if moved is some(some(place)) { move_caret(cell, place) }
 }
@@ -96,3 +143,16 @@ pub fn remove_sentence(sequence: Int, id: Int) {
 pub fn move_sentence(sequence: Int, move: sortable.Move<Int>) {
   _ = change_sequence(sequence, it => move.apply(edit it.sentences, sentence => sentence.id))
 }
+
+pub fn add_sequence() {
+  id = change(it => it.add_sequence())
+  Window.focus("sequence-{id}")
+}
+
+pub fn remove_sequence(id: Int) {
+  change(it => it.sequences.retain(sequence => sequence.id != id))
+}
+
+pub fn move_sequence(id: Int, by: Int) { change(it => it.move_sequence(id, by)) }
+
+pub fn start_on(id: Int, side: Side) { _ = change_sequence(id, it => it.first_side = side) }

@@ -1,23 +1,28 @@
 // One sequence, with its two passages side by side.
 import icons { Icon }
 import extra/sortable { Sortable }
+import widgets/floating
+import widgets/menus
+import widgets/toasts
 import ../editor
 import ../rules/balance { Timetable, length_of }
 import ../rules/phrasing { clock }
 import ../rules/script { Sequence }
 import ./sentence_row { SentenceRow }
 
-pub view SequenceCard(sequence: Sequence, timetable: Timetable, number: Int) {
+pub view SequenceCard(sequence: Sequence, timetable: Timetable, number: Int, is_last: Bool) {
   <section class="sequence" aria-label="Sequence {number}">
     <header>
       <span class="sequence-number" aria-hidden="true">"{number}"</span>
       <input
+        id="sequence-{sequence.id}"
         class="title-field"
         aria-label="Name of sequence {number}"
         placeholder="Name this sequence"
         value={sequence.title}
         on.input={editor.set_sequence_title(sequence.id, value)}
       />
+      <SequenceMenu sequence={sequence} number={number} is_last={is_last}/>
     </header>
     <div class="passage-heads">
       for side in [sequence.first_side, sequence.first_side.other()] key side {
@@ -57,4 +62,31 @@ pub view SequenceCard(sequence: Sequence, timetable: Timetable, number: Int) {
       </button>
     </footer>
   </section>
+}
+
+view SequenceMenu(sequence: Sequence, number: Int, is_last: Bool) {
+  fn remove() {
+    editor.remove_sequence(sequence.id)
+    toasts.show("Sequence removed. Undo brings it back.")
+  }
+
+  second_side = sequence.first_side.other()
+
+  <menus.Menu
+    class="ghost icon"
+    aria-label="Options for sequence {number}"
+    placement={floating.Placement { align: :end }}
+  >
+    view label() { <Icon name={icons.ellipsis}/> }
+    <menus.MenuItem on.click={editor.start_on(sequence.id, second_side)}>
+      "Start on the {second_side.name} side"
+    </menus.MenuItem>
+    <menus.MenuItem disabled={number == 1} on.click={editor.move_sequence(sequence.id, -1)}>
+      "Move up"
+    </menus.MenuItem>
+    <menus.MenuItem disabled={is_last} on.click={editor.move_sequence(sequence.id, 1)}>
+      "Move down"
+    </menus.MenuItem>
+    <menus.MenuItem class="danger" on.click={remove()}>"Remove this sequence"</menus.MenuItem>
+  </menus.Menu>
 }
