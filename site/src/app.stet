@@ -5,30 +5,11 @@ import ./editor
 import ./times
 import ./views/balance_panel { BalancePanel }
 import ./views/sequence_card { SequenceCard }
+import ./views/top_bar { TopBar }
 
 view Page() {
   <div class="app" on.keydown={press_key(event)}>
-    <header class="top-bar">
-      <h1><Icon name={icons.flip_vertical_2}/>"Now the Other Side"</h1>
-      <button
-        class="ghost icon"
-        aria-label="Undo"
-        data-tip="Undo"
-        disabled={not editor.can_undo}
-        on.click={editor.step_back()}
-      >
-        <Icon name={icons.undo_2}/>
-      </button>
-      <button
-        class="ghost icon"
-        aria-label="Redo"
-        data-tip="Redo"
-        disabled={not editor.can_redo}
-        on.click={editor.step_forward()}
-      >
-        <Icon name={icons.redo_2}/>
-      </button>
-    </header>
+    <TopBar/>
     <div class="workspace">
       <main>
         <input

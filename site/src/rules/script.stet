@@ -36,6 +36,9 @@ pub fn Script.move_sequence(edit self, id: Int, by: Int) {
   if 0 <= at + by < @sequences.size { @sequences.swap(at, at + by) }
 }
 
+// The sides, in the order that they're worked.
+pub fn Sequence.sides(self) -> List<Side> { [@first_side, @first_side.other()] }
+
 // The sentences that are in one side's passage.
 pub fn Sequence.passage(self, side: Side) -> List<Sentence> {
   @sentences.filter(it => it.is_on(side))

@@ -14,14 +14,14 @@ import ./word_rulings { Question, WordsButton }
 // `number` is such as "1.2", for the second sentence of the first sequence.
 pub view SentenceRow(
   sequence: Int,
-  first_side: Side,
+  sides: List<Side>,
   sentence: Sentence,
   left: Timing,
   right: Timing,
   number: Str,
 ) {
   <div class="copies">
-    for side in [first_side, first_side.other()] key side {
+    for side in sides key side {
       cell = Cell { sequence, sentence: sentence.id, side }
       if sentence.on(side) is some(words) {
         <Copy

@@ -25,7 +25,7 @@ pub view SequenceCard(sequence: Sequence, timetable: Timetable, number: Int, is_
       <SequenceMenu sequence={sequence} number={number} is_last={is_last}/>
     </header>
     <div class="passage-heads">
-      for side in [sequence.first_side, sequence.first_side.other()] key side {
+      for side in sequence.sides() key side {
         <h3>
           "{side.title} side " <span class="length">{clock(length_of(timetable.on(side)))}</span>
         </h3>
@@ -44,7 +44,7 @@ pub view SequenceCard(sequence: Sequence, timetable: Timetable, number: Int, is_
         at = sequence.position_of(sentence.id) else return
         <SentenceRow
           sequence={sequence.id}
-          first_side={sequence.first_side}
+          sides={sequence.sides()}
           sentence={sentence}
           left={timetable.left[at]}
           right={timetable.right[at]}
