@@ -114,13 +114,18 @@ body { background: var(--paper); }
   box-shadow: 0 0 0 1.5px var(--wash);
 }
 
+/* On a narrow screen the outline is below the script, and this link stands in for it. */
+.verdict-link { display: none; align-items: center; gap: 0.4rem; margin-top: 0.75rem; font-weight: 600; }
+.verdict-link.uneven { color: var(--attention); }
+
 @media (max-width: 62rem) {
+  .verdict-link { display: flex; }
   .workspace { grid-template-columns: minmax(0, 1fr); }
 }
 
 @media (max-width: 40rem) {
-  .top-bar { padding: 0 0.5rem 0 0.75rem; }
-  .top-bar h1 { font-size: 1.05rem; }
+  .top-bar { gap: 0; padding: 0 0.5rem 0 0.75rem; }
+  .top-bar h1 { min-width: 0; font-size: 1rem; line-height: 1; white-space: normal; }
   .workspace { padding: 1rem 0.75rem 3rem; }
   .script-title { font-size: 1.5rem; }
 }

@@ -1,7 +1,10 @@
 import icons { Icon }
+import widgets/dialog
 import widgets/toasts
 import widgets/tooltips
 import ./editor
+import ./files
+import ./rules/example { example }
 import ./times
 import ./views/balance_panel { BalancePanel }
 import ./views/sequence_card { SequenceCard }
@@ -12,6 +15,11 @@ view Page() {
     <TopBar/>
     <div class="workspace">
       <main>
+        if editor.is_unreadable {
+          <p class="alert warning" role="alert">
+            "The script in this browser couldn’t be read, so this is the example. If you saved it to a file, open that."
+          </p>
+        }
         <input
           class="title-field script-title"
           aria-label="Name of the script"
@@ -20,6 +28,9 @@ view Page() {
           on.input={editor.set_title(value)}
         />
         <Legend/>
+        <a class="verdict-link" class.uneven={not times.imbalances.is_empty()} href="#balance">
+          <Icon name={icons.person_standing}/>"{times.verdict}: see the outline"
+        </a>
         for i, sequence in editor.script.sequences {
           <SequenceCard
             sequence={sequence}
@@ -34,6 +45,7 @@ view Page() {
       </main>
       <BalancePanel/>
     </div>
+    <dialog.ConfirmDialog/>
     <toasts.ToastList/>
     <tooltips.Tooltips/>
   </div>
@@ -52,7 +64,13 @@ fn press_key(key: KeyEvent) {
 }
 
 view Legend() {
-  <p class="lede">"Write in either column, and the other side follows."</p>
+  <p class="lede">
+    "Write either side, and the other follows. "
+    if editor.script == example() {
+      "This is an example to try, or you can "
+      <button class="link" on.click={files.start_blank()}>"start your own"</button> "."
+    }
+  </p>
   <ul class="legend" aria-label="What the colors mean">
     <li class="ink-client">"the client’s " <span class="swapped">"left"</span> " leg"</li>
     <li class="ink-student">"the student’s " <span class="swapped">"right"</span> " hand"</li>

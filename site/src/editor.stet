@@ -18,6 +18,7 @@ pub fn Cell.id(self) -> HtmlName { "copy-{@sequence}-{@sentence}-{@side.name}" }
 live saved = storage.slot("script", example(), area: :unsent, on.outside_change: forget_history())
 
 pub live script = @saved.value
+pub live is_unreadable = @saved.is_unreadable
 
 // Where each word is that the page can't tell whether to swap.
 pub live doubts = @script.sequences.flat_map(sequence => {
@@ -94,6 +95,8 @@ fn move_caret(from: Cell, caret: Caret) {
   Window.focus(id)
   Window.place_caret(id, caret.text_before)
 }
+
+pub fn replace(next: Script) { change(it => it = copy next) }
 
 pub fn set_title(title: Str) { change(it => it.title = title, field: "title") }
 

@@ -22,6 +22,17 @@ pub fn Script.blank() -> Script {
   script
 }
 
+// The ids are given afresh, since a file that was edited by hand may repeat one.
+pub fn Script.from_file(text: Str) -> Script? {
+  var script = try json.try_decode<Script>(text)
+  for i, edit sequence in script.sequences {
+    sequence.id = i + 1
+    for j, edit sentence in sequence.sentences { sentence.id = j + 1 }
+  }
+
+  script
+}
+
 // Adds a sequence that has one empty sentence, and returns its id.
 pub fn Script.add_sequence(edit self) -> Int {
   var sequence = Sequence { id: (@sequences.map(it => it.id).max() else 0) + 1 }

@@ -1,0 +1,56 @@
+import test_tabs { css, open_tab }
+import ./helpers { column, open_with }
+
+with test_tabs
+
+test "a saved file opens in another browser, with its marks and rulings" {
+  tab = open_with(["Take the left one.", "Mind her left knee."])
+  tab.click("Yes, the client’s")
+  tab.click("Right only, 1.2")
+  tab.click("Script")
+  tab.click("Save to a file")
+  file = tab.downloads()[0]
+  expect file.name == "Test.json"
+
+  other = open_tab("/", browser: "school")
+  other.add_file(file.name, "application/json", file.body)
+  other.type("Open a file", file.name)
+  expect column(other, "Left") == ["Take the left one."]
+  expect column(other, "Right") == ["Take the right one.", "Mind her right knee."]
+}
+
+test "a file that isn't a script changes nothing" {
+  tab = open_with(["Lift her left foot."])
+  tab.add_file("notes.json", "application/json", each("\{}", "[1]", "Lift her foot.").bytes)
+  tab.type("Open a file", "notes.json")
+  expect tab.is_visible("That file isn’t a script that was saved from this page.")
+  expect column(tab, "Left") == ["Lift her left foot."]
+}
+
+test "the teacher's own work is replaced only if she agrees" {
+  tab = open_with(["Lift her left foot."])
+  tab.click("Script")
+  tab.click("Start a blank script")
+  tab.click("Cancel")
+  expect column(tab, "Left") == ["Lift her left foot."]
+  tab.click("Script")
+  tab.click("Start a blank script")
+  tab.click("Replace")
+  expect column(tab, "Left") == [""]
+  tab.click("Undo")
+  expect column(tab, "Left") == ["Lift her left foot."]
+}
+
+test "the untouched example makes way without a question" {
+  tab = open_tab("/")
+  tab.click("start your own")
+  expect column(tab, "Left") == [""] and tab.is_visible("Nothing is timed yet")
+}
+
+test "damaged storage is reported" {
+  tab = open_tab("/")
+  expect tab.count(css(".alert")) == 0
+  tab.store(:unsent, "script", "\{\"sequences\":")
+  tab.reload()
+  expect tab.has_text(css(".alert"), "couldn’t be read")
+}
