@@ -36,16 +36,16 @@ test "a new question waits until the typing pauses" {
   expect tab.count(css(".question")) == 0
 }
 
-test "a word that was wrongly swapped can be kept, through later edits" {
-  tab = open_with(["Check that you have the right leg."])
-  expect tab.value("Right 1.1") == "Check that you have the left leg."
+test "a word that shouldn't be swapped can be kept, through later edits" {
+  tab = open_with(["Hold the oil in your right hand."])
+  expect tab.value("Right 1.1") == "Hold the oil in your left hand."
   tab.click("Lefts and rights in Left 1.1")
-  tab.type("Meaning of “the right leg”", "Keep “right” in both copies")
+  tab.type("Meaning of “your right hand”", "Keep “right” in both copies")
   tab.press("escape")
-  expect tab.value("Right 1.1") == "Check that you have the right leg."
+  expect tab.value("Right 1.1") == "Hold the oil in your right hand."
   tab.press_in("Right 1.1", "end")
   tab.paste("Right 1.1", " Lift her right foot.")
-  expect column(tab, "Left") == ["Check that you have the right leg.", "Lift her left foot."]
+  expect column(tab, "Left") == ["Hold the oil in your right hand.", "Lift her left foot."]
 }
 
 test "saying that a limb is the student's takes its time off the outline" {

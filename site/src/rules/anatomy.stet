@@ -69,6 +69,7 @@ table area_of(part: Str) -> Area? {
   "hand" or "wrist" or "palm" or "thumb" or "fist" => :hand
   "finger" or "fingertip" or "knuckle"        => :hand
   "thigh" or "hamstring" or "quad" or "quadricep" or "adductor" => :thigh
+  "it band"                                   => :thigh
   "knee" or "kneecap"                         => :knee
   "calf" or "shin" or "shinbone" or "achille" => :calf
   "foot" or "ankle" or "heel" or "sole" or "arch" or "instep" => :foot

@@ -30,8 +30,10 @@ pub fn clauses(terms: Terms, named: [Mention], stated: [Amount]) -> List<Clause>
 }
 
 fn is_instruction(terms: Terms, at: Int, named: [Mention]) -> Bool {
+  // Teachers often leave out the comma in "with your free hand, press".
+  follows_tool = named.any(it => it.head == at - 1 and it.role == :aside)
   is_verb(terms.at(at))
-    and opens_clause(terms, at)
+    and (opens_clause(terms, at) or follows_tool)
     and not named.any(it => it.first <= at <= it.head)
 }
 

@@ -31,7 +31,8 @@ pub fn mentions(reading: Reading) -> List<Mention> {
       none
     }
 
-    if first == head and is_acting_as_verb(terms, head, listed_after) { continue }
+    is_bare = first == head or terms.at(first) == "left" and reading.side_at(first) is none
+    if is_bare and is_acting_as_verb(terms, head, listed_after) { continue }
     found.push(describe(reading, first, head, listed_after))
   }
 
@@ -131,20 +132,27 @@ fn stated_reach(terms: Terms, first: Int, head: Int, side_words: [SideWord]) -> 
   if range(first, head).any(at => terms.at(at) is "other" | "opposite") { :far } else { none }
 }
 
-const students = vocabulary(
-  "your my our student's giver's therapist's practitioner's teacher's masseur's masseuse's"
-)
+const student_nouns = vocabulary("student giver therapist practitioner teacher masseur masseuse")
 
 // Whose a word such as "your" or "the client's" says that something is.
 pub fn possessor(word: Str) -> Owner? {
   if not is_possessive(word) { return none }
-  if students.has(word) { :student } else { :client }
+  is_students = word is "your" | "my" | "our" or student_nouns.has(word.trim_suffix("'s"))
+  if is_students { :student } else { :client }
 }
 
 fn stated_owner(terms: Terms, first: Int, head: Int, side_words: [SideWord]) -> Owner? {
   if side_words.any(word => word.ruling == :student) { return :student }
   if side_words.any(word => word.ruling == :client) { return :client }
-  range(first, head).filter_map(at => possessor(terms.at(at))).last()
+  possessive = try range(first, head).filter(at => is_possessive(terms.at(at))).max()
+  if terms.at(possessive) is not "her" | "his" | "their" { return possessor(terms.at(possessive)) }
+
+  // In "the student stretches her own wrist", the script is about the student and not to her.
+  subject = terms.all[..first].first_where(term => student_nouns.has(singular(term.text)))
+    else return :client
+  is_own = terms.at(possessive + 1) == "own"
+    or subject.text == "students" and terms.at(possessive) == "their"
+  if is_own { :student } else { none }
 }
 
 const hands = vocabulary("hand palm thumb finger fingertip fist knuckle")
@@ -156,13 +164,16 @@ fn likely_owner(terms: Terms, first: Int, head: Int) -> Owner {
   noun = singular(terms.at(head))
   (earlier, lead, next) = (terms.at(first - 2), terms.at(first - 1), terms.at(head + 1))
   is_tool = hands.has(noun) or other_tools.has(noun)
-  is_students = if lead is "with" | "using" | "use" {
+  is_students = if lead is "with" | "using" | "use" | "uses" {
     is_tool and not is_next_in_turn(earlier) and not is_posture(next)
   } else if hands.has(noun) {
-    is_applied = next is "into" | "against" | "along" | "on" | "onto" | "over" | "up" | "down"
+    is_applied =
+      next is "into" | "against" | "along" | "on" | "onto" | "over" | "up" | "down" | "together"
     not (techniques.has(lead) and not is_applied or lead is "to" | "on" | "from" | "toward")
   } else {
-    is_tool and (next == "into" or lead == "on" and earlier is "kneel" | "sit" | "back")
+    is_rolled = noun is "forearm" | "elbow" and next is "over" | "along" | "across"
+    is_tool
+      and (next == "into" or is_rolled or lead == "on" and earlier is "kneel" | "sit" | "back")
   }
 
   if is_students { :student } else { :client }

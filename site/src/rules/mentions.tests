@@ -34,6 +34,7 @@ test "the teacher can say whose a part is" {
 test "a verb or a direction isn't a part of the body" {
   expect found("Palm her left thigh and thumb along the line.") == "client near thigh"
   expect found("Lean back, face the wall and use thumb pressure.") == ""
+  expect found("Lean right back.") == ""
   expect found("Press the back of her left knee.") == "client near knee"
   expect found("Knead her wrist and palm.") == "client near hand, client near hand"
 }

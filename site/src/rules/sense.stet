@@ -8,15 +8,36 @@ import ./terms { Terms, vocabulary }
 // The terms have both sides written as "left". If this could tell them apart, it might swap a word
 // one way and then refuse to swap it back.
 pub fn names_side(terms: Terms, at: Int) -> Bool {
+  // The commonest ways to say "correct" and "remaining" are never taken for a side.
+  claim if terms.at(at) == "left"
+      and terms.at(at + 1) is "pressure" | "amount" | "depth" | "angle" | "way" | "place" {
+    not result
+  }
+
+  claim if terms.at(at) == "left"
+      and terms.at(at - 1) is "time" | "seconds" | "minutes" | "oil" | "feels" | "is" {
+    not result
+  }
+
   match terms.at(at) {
     "leftward" | "leftwards" | "leftmost" => true
     "l" => describes_part(terms, at)
+    "left" if is_ruled_out(terms.at(at - 1), terms.at(at + 1)) => false
     "left" => describes_part(terms, at)
       or is_owned(terms, at)
       or is_direction(terms, at)
       or is_one_of_two(terms, at)
     else => false
   }
+}
+
+// No other evidence can outweigh these neighbors.
+table is_ruled_out(before: Str, after: Str) -> Bool {
+  "time" or "seconds" or "minutes" or "oil" | _                                       => true
+  "is" or "are" or "feels" or "looks"       | _                                       => true
+  _                                         | "pressure" or "amount" or "depth" or "angle" => true
+  _                                         | "way" or "place" or "moment" or "speed" => true
+  _                                         | _                                       => false
 }
 
 // Things that are right or wrong, and not right or left.
@@ -35,7 +56,7 @@ fn describes_part(terms: Terms, at: Int) -> Bool {
   if is_possessive(terms.at(lead)) and noun != "back" { return true }
 
   // "The right hand position" may well be the correct one.
-  if judged.has(terms.at(head + 1)) or is_idiom(terms, at) { return false }
+  if judged.has(terms.at(head + 1)) or may_be_a_choice(terms, at) { return false }
 
   // Without an article these are "lean right back" and "covered and left face down".
   if noun is "back" | "face" | "head" { return terms.at(lead) is "the" | "your" | "client's" }
@@ -53,23 +74,31 @@ fn opens_phrase(terms: Terms, lead: Int) -> Bool {
     or word == "using"
 }
 
-// "Get off on the right foot", or "the right leg and not the wrong one".
-fn is_idiom(terms: Terms, at: Int) -> Bool {
-  terms.at(at - 3) == "off" and terms.at(at - 2) == "on"
-    or terms.all.any(term => term.text == "wrong")
+// Whether "the right leg" might be the correct one here, as in "choose the right leg", "make sure
+// you're on the right leg", or "get off on the right foot".
+fn may_be_a_choice(terms: Terms, at: Int) -> Bool {
+  lead = terms.at(at - 2)
+  is_chosen = lead is "choose" | "select" | "pick" | "is" | "this" | "that" | "that's" | "it's"
+    or lead is "have" | "got"
+    or (terms.at(at - 3), lead) == ("off", "on")
+
+  is_checked =
+    terms.is_break(at + 2) and terms.all[..at].any(term => term.text is "sure" | "whether")
+  terms.at(at - 1) == "the"
+    and (is_chosen or is_checked or terms.all.any(term => term.text == "wrong"))
 }
 
 // "Kneel on her left", or "then the right."
 fn is_owned(terms: Terms, at: Int) -> Bool {
   (lead, owner) = (terms.at(at - 2), terms.at(at - 1))
   is_placed = lead is "on" | "to" | "toward" | "towards" | "at" | "from" | "then" | "and" | "now"
-  is_led = if owner == "the" {
-    is_placed
+  is_led = if is_possessive(owner) {
+    is_placed or lead is "with" | "over" | "under" | "across"
   } else {
-    is_possessive(owner) and (is_placed or lead == "with")
+    is_placed and owner == "the"
   }
 
-  is_led and ends_phrase(terms, at + 1) and not is_idiom(terms, at)
+  is_led and ends_phrase(terms, at + 1) and not may_be_a_choice(terms, at)
 }
 
 const turns = vocabulary("turn lean shift step rock roll look tilt slide move twist swing face")
@@ -116,7 +145,7 @@ pub fn why_kept(terms: Terms, at: Int, word: Side) -> Kept {
 const before_remaining = vocabulary("""
   time s sec secs second seconds min mins minute minutes breaths rounds tension tightness
   stiffness oil balm energy room space nothing anything none is are was were be been being has
-  have had you've what's
+  have had you've what's that's
   """)
 
 fn why_left_is_kept(terms: Terms, at: Int) -> Kept {
@@ -143,7 +172,8 @@ const after_directly = vocabulary("""
 
 fn why_right_is_kept(terms: Terms, at: Int) -> Kept {
   (before, next) = (terms.at(at - 1), terms.at(at + 1))
-  is_got_right = terms.at(at - 2) is "get" | "got" | "do" | "doing" and before is "it" | "this"
+  is_got_right =
+    terms.at(at - 2) is "get" | "got" | "do" | "did" | "doing" and before is "it" | "this" | "that"
   if next is "angle" | "angles" and before != "the" { return :other }
   if judged.has(next) or is_got_right { return :correct }
   if after_directly.has(next) and not is_determiner(before) { return :other }

@@ -13,6 +13,9 @@ pub fn Terms.new(parts: [Text]) -> Terms {
     if (is_glue(parts, i) or is_glue(parts, i - 1)) and edit all.last() is some(term) {
       term.text.add(part.lower_ascii().replace("’", "'"))
       term.last = i
+    } else if part == "band" and edit all.last() is some(term) and term.text == "it" {
+      // The IT band is a part of the thigh, and its "it" isn't a pronoun.
+      (term.text, term.last) = ("it band", i)
     } else if is_bare_fraction(parts, i) {
       all.push(Term { text: "0.{part}", first: i, last: i })
     } else if kind(part[0]) != :other {

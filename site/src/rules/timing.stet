@@ -45,7 +45,7 @@ fn Timing.add(edit self, seconds: Size, targets: [Mention]) {
   @credits.append(shares)
 }
 
-// "Five times in 20 seconds" already gives the whole time.
+// "Five times in 20 seconds" and "five times, about 20 seconds" already give the whole time.
 fn total(terms: Terms, duration: Amount, times: Amount?) -> Size {
   (before, after) = (terms.at(duration.first - 1), terms.at(duration.last + 1))
   is_whole = before is "in" | "over" | "within"
@@ -53,7 +53,10 @@ fn total(terms: Terms, duration: Amount, times: Amount?) -> Size {
     or after is "total" | "altogether"
     or terms.at(duration.last + 2) is "all" | "total"
 
-  if is_whole { duration.value } else { duration.value * (times?.value else 1) }
+  count = times else return duration.value
+  between = terms.all[min(count.last, duration.first)..duration.first]
+  is_summed_up = after != "each" and between.any(term => term.text is "," | "(")
+  if is_whole or is_summed_up { duration.value } else { duration.value * count.value }
 }
 
 // The parts of the client that a clause works on. They become the focus.

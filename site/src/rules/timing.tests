@@ -16,6 +16,10 @@ test "time goes to the client's part, and not to the student's" {
   expect spent(["With your right hand, press her left calf for 30 seconds."]) == "near calf 30"
   expect spent(["Rest her right foot on your left knee for 20 seconds."]) == "far foot 20"
   expect spent(["For 30 seconds, press your thumbs into her sole."]) == "near foot 30"
+  expect spent(["Roll the forearm over her left IT band for 30s."]) == "near thigh 30"
+  expect spent(["The student presses her left calf with her right thumb for 30s."])
+    == "near calf 30"
+  expect spent(["Hold her foot and with the other hand press her calf for 10s."]) == "near calf 10"
   expect spent(["Left calf: 45s"]) == "near calf 45"
 }
 
@@ -23,6 +27,9 @@ test "time that isn't spent on the client is never credited" {
   text = each(
     "Shake out your hands for 10 seconds.",
     "Stretch your left wrist beside her feet for 10 seconds.",
+    "Rub the hands together for 10 seconds.",
+    "The student stretches her own left wrist for 10 seconds.",
+    "Students should shake their hands for 10 seconds.",
     "Rest for 10 seconds.",
     "Warm the oil for 10 seconds.",
     "Kneel at her feet for 10 seconds.",
@@ -70,5 +77,25 @@ test "repeats multiply the time of their own clause" {
   expect spent(["Press her calf for 10 seconds and repeat twice."]) == "near calf 20"
   expect spent(["Press her calf 3 times and hold for 5 seconds each."]) == "near calf 15"
   expect spent(["Rock her hip five times, then hold for 10 seconds."]) == "near hip 10"
+  expect spent(["Circle her ankle five times, about 20 seconds."]) == "near foot 20"
+  expect spent(["Press her calf 3 times, 10 seconds each."]) == "near calf 30"
   expect spent(["Circle her ankle five times in 20 seconds."]) == "near foot 20"
+}
+
+const word_pool = """
+  left right her your the both of and then , . - x times each for press palm hold shake with not
+  hand leg back feet 1.5 20 1:30 a half seconds minute
+  """
+
+test "any jumble of a teacher's words can be timed" (picks: List<u8>) {
+  words = word_pool.words().list()
+  text = picks.map(pick => "{words[pick % words.size]}").join(" ")
+  _ = spent([text, text])
+}
+
+test "a sentence that names only the student's body credits nothing" (picks: List<(u8, u8)>) {
+  verbs = "Press|Shake|Rest|Stretch|Lean on|Hold|Use".split('|').list()
+  parts = "left hand|wrists|right knee|back|neck and shoulder|own feet".split('|').list()
+  text = picks.map(it => "{verbs[it.0 % 7]} your {parts[it.1 % 6]} for 5s").join(", then ")
+  expect spent([text]) == if picks.is_empty() { "" } else { "uncounted {picks.size * 5}" }
 }

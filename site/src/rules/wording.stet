@@ -26,7 +26,7 @@ pub fn find_sides(blind_parts: [Text], rulings: [Ruling]) -> List<Bool> {
       match ruling_at(blind_parts, rulings, i) {
         :client | :student => is_side
         :not_a_side => not is_side
-        :unruled => true
+        :unruled => is_side == sense.names_side(Terms(blind_parts), Terms(blind_parts).holding(i))
       }
     } else {
       not is_side

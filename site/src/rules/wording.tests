@@ -17,6 +17,7 @@ test "the client's limbs and the student's hands both change sides" {
 test "a direction changes sides" {
   expect mirrors("Kneel on her left.", "Kneel on her right.")
   expect mirrors("Lean to the left, then the right.", "Lean to the right, then the left.")
+  expect mirrors("Cross her left leg over her right.", "Cross her right leg over her left.")
   expect mirrors("Rock her hips left to right.", "Rock her hips right to left.")
   expect mirrors("Press her left and right hips.", "Press her right and left hips.")
   expect mirrors("Now turn left and sweep leftward.", "Now turn right and sweep rightward.")
@@ -50,6 +51,10 @@ test "“right” meaning correct is never swapped" {
     "If it feels right hands can rest.",
     "Check that you're in the right.",
     "Treat her right.",
+    "Choose the right finger for the job.",
+    "Is this the right side to start on?",
+    "Check that you have the right leg.",
+    "Make sure you are on the right leg.",
     "It is her right to stop.",
     "Keep the knee at a right angle.",
     "Press right above the knee, right away.",
