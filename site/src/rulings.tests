@@ -40,7 +40,7 @@ test "a word that shouldn't be swapped can be kept, through later edits" {
   tab = open_with(["Hold the oil in your right hand."])
   expect tab.value("Right 1.1") == "Hold the oil in your left hand."
   tab.click("Lefts and rights in Left 1.1")
-  tab.type("Meaning of “your right hand”", "Keep “right” in both copies")
+  tab.type("Meaning of “your right hand”", "Not a side: keep “right” in both")
   tab.press("escape")
   expect tab.value("Right 1.1") == "Hold the oil in your right hand."
   tab.press_in("Right 1.1", "end")

@@ -1,5 +1,4 @@
 // Finds the lengths of time in a sentence, and how often they're repeated.
-import ./anatomy
 import ./numbers { Number, number_at, skip_half }
 import ./reading { Reading }
 import ./terms { Terms }
@@ -29,13 +28,18 @@ pub fn durations(reading: Reading) -> List<Amount> {
 // "With 10 seconds left" and "every 5 seconds" say when, and not for how long.
 fn is_spent(reading: Reading, duration: Amount) -> Bool {
   (before, after) = (reading.terms.at(duration.first - 1), reading.terms.at(duration.last + 1))
-  is_remaining = after == "left"
-    and reading.side_at(duration.last + 1) is none
-    and not anatomy.is_body_part(reading.terms.at(duration.last + 2))
-
-  not is_remaining
+  not is_remaining(reading, duration)
     and after is not "remaining" | "remain" | "later" | "ago" | "earlier"
     and before is not "every" | "after" | "last" | "first" | "final" | "at"
+}
+
+// A reading has "right" as "left" too, and "for 10 seconds right above the knee" is time spent.
+fn is_remaining(reading: Reading, duration: Amount) -> Bool {
+  (terms, after) = (reading.terms, duration.last + 1)
+  if terms.at(after) != "left" or reading.side_at(after) is not none { return false }
+  leads = terms.all[..duration.first].last_items(2)
+  terms.is_break(after + 1)
+    or leads.any(term => term.text is "with" | "have" | "has" | "is" | "are" | "only")
 }
 
 fn duration_at(terms: Terms, at: Int) -> Amount? {

@@ -46,6 +46,7 @@ test "a time is rounded to a whole second" {
 test "a time that isn't spent isn't counted" {
   text = each(
     "With 10 seconds left, slow down.",
+    "You have about 20 seconds left for the calf.",
     "Press every 5 seconds.",
     "Do it a second time.",
     "Press the second line.",
@@ -60,6 +61,7 @@ test "a time that isn't spent isn't counted" {
 
 test "a side after a time doesn't make it the time that's left" {
   expect seconds("30 seconds left calf") == [30]
+  expect seconds("Press for 10 seconds right above her knee.") == [10]
 }
 
 test "repeats" {

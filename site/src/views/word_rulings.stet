@@ -81,6 +81,6 @@ fn option_text(ruling: Ruling, note: Note) -> Text {
     :unruled => "Let the page decide"
     :client => "The client’s side: swap it"
     :student => "The student’s side: swap it"
-    :not_a_side => "Keep “{note.word}” in both copies"
+    :not_a_side => "Not a side: keep “{note.word}” in both"
   }
 }
