@@ -19,7 +19,9 @@
   scroll-padding-top: 5rem;
 }
 
-body { background: var(--paper); }
+@media screen {
+  html, body { background: var(--paper); }
+}
 
 /* The frame */
 
@@ -73,6 +75,7 @@ body { background: var(--paper); }
 }
 
 .title-field:hover { border-color: var(--rule); }
+.title-field::placeholder { font-style: italic; font-weight: 400; }
 .script-title { margin-left: -0.4rem; font-size: 2rem; }
 
 .lede { margin: 0.1rem 0 0.4rem; color: var(--muted-foreground); }

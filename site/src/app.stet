@@ -32,6 +32,7 @@ view Page() {
           <Icon name={icons.person_standing}/>"{times.verdict}: see the outline"
         </a>
         for i, sequence in editor.script.sequences {
+          // allow(old-index): the position is only shown, and every handler goes by the id.
           <SequenceCard
             sequence={sequence}
             timetable={times.timetables[i]}

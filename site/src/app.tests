@@ -56,3 +56,25 @@ test "sentences are added and removed on both sides at once" {
   tab.click("Add a sentence to sequence 1")
   expect column(tab, "Right") == [""] and tab.is_focused("Left 1.1")
 }
+
+test "Enter in the middle of a mirrored copy splits it, and Backspace joins it again" {
+  tab = open_with(["Lift her left foot up"])
+  tab.press_in("Right 1.1", "end")
+  for _ in 0..2 { tab.press("left") }
+  tab.press("enter")
+  expect column(tab, "Left") == ["Lift her left foot", "up"]
+  tab.press("backspace")
+  expect column(tab, "Left") == ["Lift her left foot up"] and tab.is_focused("Right 1.1")
+}
+
+test "the page fits a phone, even with a word too long for a line" {
+  tab = open_with(["Take the left {"o".repeat(90)}.", "Palm both legs and her back for 2 minutes."])
+  tab.resize(340, 700)
+  expect not tab.overflows_horizontally(css("html"))
+  expect tab.is_visible("Both sides are even: see the outline")
+}
+
+test "no run of clicks and keys breaks the page" {
+  set_time_limit(120s)
+  open_tab("/").run_random_steps(80)
+}

@@ -25,7 +25,9 @@ pub data Note {
 
 pub fn Note.is_unsure(self) -> Bool { @meaning == :kept(:unsure) }
 
-pub fn Note.in_context(self, word: Str) -> Text { "{@before}{word}{@after}".trim() }
+const loose_ends = ascii_set(" .,;:!?")
+
+pub fn Note.in_context(self, word: Str) -> Text { "{@before}{word}{@after}".trim_chars(loose_ends) }
 
 pub fn Meaning.description(self) -> Str {
   match self {

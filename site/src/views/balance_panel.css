@@ -1,4 +1,6 @@
 aside {
+  display: flex;
+  flex-direction: column;
   position: sticky;
   top: calc(var(--bar-height) + 1.25rem);
   max-height: calc(100dvh - var(--bar-height) - 2.5rem);

@@ -1,4 +1,5 @@
-svg { display: block; width: 100%; max-width: 22rem; margin: 0 auto; }
+/* It gives up some height when the list of imbalances above it is long. */
+svg { flex: 0 1 auto; width: 100%; max-width: 22rem; min-height: 20rem; margin: 0 auto; }
 
 .area { fill: var(--muted-foreground); stroke: var(--muted-foreground); stroke-opacity: 0.35; stroke-linejoin: round; transition: fill 0.3s, fill-opacity 0.3s; }
 .area.timed { fill: var(--client); stroke: var(--client); cursor: pointer; }

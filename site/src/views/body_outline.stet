@@ -65,11 +65,12 @@ fn flip(side: Side) -> Literal {
   if side == :left { "scale(-1 1)" } else { "scale(1 1)" }
 }
 
-// The longer an area is worked, the deeper its color.
+// The longer an area is worked, the deeper its color. A keyboard reaches it through its label.
 view Shape(time: AreaTime, side: Side, longest: Int) {
   seconds = time.on(side)
 
   <path
+    role="presentation"
     class="area"
     class.timed={seconds > 0}
     class.uneven={time.left != time.right}

@@ -17,7 +17,7 @@ pub view CopyField(cell: Cell, words: Wording, label: Str) {
       id={cell.id()}
       rows="1"
       aria-label={label}
-      placeholder="Write a sentence, or paste a whole passage"
+      placeholder="Write or paste here"
       value={words.text}
       on.input={
         caret = if event.is_composing { none } else { some(event.selection?.1 else value.size) }

@@ -36,7 +36,7 @@ footer {
 .remove { justify-self: center; margin-top: 0.55rem; color: var(--muted-foreground); }
 
 /* With a mouse, a row's tools wait until it's pointed at or typed in. */
-@media (hover: hover) {
+@media (hover: hover) and (min-width: 40.01rem) {
   .copy:not(:hover, :focus-within) .tool:not([aria-pressed="true"], [aria-expanded="true"]),
   :global(li):not(:hover, :focus-within) > .remove { opacity: 0; }
 }

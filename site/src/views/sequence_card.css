@@ -52,6 +52,8 @@ footer { padding: 0.4rem var(--gutter); border-top: 1px solid var(--rule); }
   background: linear-gradient(to right, var(--sheet) 50%, var(--mirror) 50%);
 }
 
+.sentences > :global(li > button:first-child) { justify-self: center; margin-top: 0.4rem; opacity: 0.55; }
+
 @media (max-width: 40rem) {
   .sequence { --gutter: 1.9rem; }
   .sentences > :global(li) { background: var(--sheet); }

@@ -8,11 +8,11 @@
   background: var(--attention-wash);
 }
 
-.question p { width: 100%; margin: 0; font-size: 0.85rem; }
+.question p { width: 100%; margin: 0; font-size: 0.85rem; overflow-wrap: anywhere; }
 
 .question button { border: 1px solid color-mix(in srgb, var(--attention) 35%, transparent); background: var(--sheet); }
 .question button:hover { border-color: var(--attention); }
 
 .rulings { display: grid; gap: 0.75rem; }
-.phrase { font: 1rem var(--font-text); }
+.phrase { font: 1rem var(--font-text); overflow-wrap: anywhere; }
 .phrase span { font-weight: 700; }
