@@ -110,6 +110,8 @@ pub fn Sequence.join_with_previous(edit self, at: Size, side: Side) -> Caret? {
     every it: Side { row.is_on(it) == (old @sentences[at - 1]).is_on(it) }
   }
 
+  claim every it: Side { row.is_on(it) or @passage(it) == (old self).passage(it) }
+
   if at == 0 { return none }
   (previous, current) = (copy @sentences[at - 1], copy @sentences[at])
   (first, second) = (try previous.on(side), try current.on(side))
