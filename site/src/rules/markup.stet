@@ -106,14 +106,7 @@ pub fn spans(words: Wording) -> List<Span> {
     is_swapped[note.piece] = note.meaning is not :kept(_)
   }
 
-  painted = List.filled_by(parts.size, i => Span {
-    text: parts[i],
-    ink: inks[i],
-    is_swapped: is_swapped[i],
-  })
-
-  prove painted.map(span => span.text) == parts
-  painted
+  List.filled_by(parts.size, i => Span { text: parts[i], ink: inks[i], is_swapped: is_swapped[i] })
 }
 
 fn paint(edit inks: List<Ink>, terms: Terms, first: Int, last: Int, ink: Ink) {

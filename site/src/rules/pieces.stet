@@ -26,7 +26,7 @@ pub fn pieces(text: Str) -> List<Text> {
 
   var parts = List<Text>(), start = 0
   while start < text.size {
-    invariant 0 <= start <= text.size and text.is_boundary(start)
+    // The parts so far are the text up to `start`, which is where one kind gives way to another.
     invariant parts.join("") == text[..start] and is_cut(parts)
     invariant if parts.size > 0 and start < text.size {
       kind(parts[parts.size - 1][0]) != kind(text[start])

@@ -57,6 +57,9 @@ pub fn swap_sides(parts: [Text], rulings: [Ruling]) -> List<Text> {
   claim if is_cut(parts) { is_cut(result) }
   claim blinded(result) == blinded(parts)
 
+  // Stating this for each word keeps the proof quick.
+  prove every part in parts { blind(opposite(part)) == blind(part) } by { sides.opposites(part) }
+
   swaps = find_sides(blinded(parts), rulings)
   List.filled_by(parts.size, i => if swaps[i] { opposite(parts[i]) } else { parts[i] })
 }
