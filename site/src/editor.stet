@@ -4,9 +4,9 @@ import storage
 import extra/sortable
 import extra/undo
 import ./rules/example { example }
+import ./rules/markup
 import ./rules/script { Caret, Script, Sequence }
 import ./rules/sentence { Sentence }
-import ./rules/markup
 import ./rules/sides { Side }
 import ./rules/wording { Ruling }
 

@@ -1,6 +1,7 @@
 // Shows the teacher how a sentence has been read, so that she can see a mistake and put it right.
 import ./durations { durations }
-import ./mentions { Mention, mentions, possessor }
+import ./mentions { Mention, mentions }
+import ./owners { possessor }
 import ./pieces { pieces }
 import ./reading { Reading }
 import ./sense { Kept, why_kept }

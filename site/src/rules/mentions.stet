@@ -1,10 +1,9 @@
-// Finds the parts of the body that a sentence names, and tells the client's from the student's.
-import ./anatomy { Area, areas_named, is_pair, singular }
-import ./grammar { is_determiner, is_possessive, techniques }
+// Finds the parts of the body that a sentence names, and what it says of each.
+import ./anatomy { Area, areas_named, is_pair }
+import ./grammar { is_determiner }
+import ./owners { Owner, is_posture, likely_owner, possessor, stated_owner }
 import ./reading { Reach, Reading, SideWord }
-import ./terms { Terms, vocabulary }
-
-pub type Owner = client | student
+import ./terms { Terms }
 
 // In "Press her thigh down to the knee, avoiding the hip", these are the thigh, knee and hip.
 pub type Role = worked | passed | aside
@@ -77,10 +76,8 @@ fn phrase_first(terms: Terms, head: Int) -> Int {
 // The back in "the back of her knee" and the thumb in "thumb pressure" aren't being worked.
 fn is_inside_phrase(terms: Terms, at: Int) -> Bool {
   next = terms.at(at + 1)
-  if terms.at(at) is "thumb" | "palm" | "elbow"
-      and singular(next) is "pressure" | "pres" | "circle" {
-    return true
-  }
+  is_technique = next is "pressure" | "press" | "presses" | "circle" | "circles"
+  if is_technique and terms.at(at) is "thumb" | "palm" | "elbow" { return true }
 
   if next != "of" { return terms.at(at) == "back" and anatomy.is_body_part(next) }
   var after = at + 2
@@ -109,7 +106,7 @@ fn is_acting_as_verb(terms: Terms, at: Int, listed_after: Mention?) -> Bool {
   terms.at(at) is "palm" | "thumb" and not last.areas.has(:hand)
 }
 
-// The innermost part counts, except that "the thigh of her left leg" isn't the whole leg.
+// The part that's named last counts, except that "the thigh of her left leg" isn't the whole leg.
 fn areas_of(terms: Terms, first: Int, head: Int) -> List<Area> {
   areas = areas_named(terms.at(head), before: terms.at(head - 1))
   for at in first..head {
@@ -130,63 +127,6 @@ fn stated_reach(terms: Terms, first: Int, head: Int, side_words: [SideWord]) -> 
   noun = terms.at(head)
   if is_pair(noun) or terms.at(head - 1) == "each" and anatomy.comes_in_pairs(noun) { return :both }
   if range(first, head).any(at => terms.at(at) is "other" | "opposite") { :far } else { none }
-}
-
-const student_nouns = vocabulary("student giver therapist practitioner teacher masseur masseuse")
-
-// Whose a word such as "your" or "the client's" says that something is.
-pub fn possessor(word: Str) -> Owner? {
-  if not is_possessive(word) { return none }
-  is_students = word is "your" | "my" | "our" or student_nouns.has(word.trim_suffix("'s"))
-  if is_students { :student } else { :client }
-}
-
-fn stated_owner(terms: Terms, first: Int, head: Int, side_words: [SideWord]) -> Owner? {
-  if side_words.any(word => word.ruling == :student) { return :student }
-  if side_words.any(word => word.ruling == :client) { return :client }
-  possessive = try range(first, head).filter(at => is_possessive(terms.at(at))).max()
-  if terms.at(possessive) is not "her" | "his" | "their" { return possessor(terms.at(possessive)) }
-
-  // In "the student stretches her own wrist", the script is about the student and not to her.
-  subject = terms.all[..first].first_where(term => student_nouns.has(singular(term.text)))
-    else return :client
-  is_own = terms.at(possessive + 1) == "own"
-    or subject.text == "students" and terms.at(possessive) == "their"
-  if is_own { :student } else { none }
-}
-
-const hands = vocabulary("hand palm thumb finger fingertip fist knuckle")
-const other_tools = vocabulary("arm elbow forearm knee foot heel")
-
-// Nobody is named. Then a hand is the student's unless it's being massaged, and anything else is
-// the client's unless it's being used as a tool.
-fn likely_owner(terms: Terms, first: Int, head: Int) -> Owner {
-  noun = singular(terms.at(head))
-  (earlier, lead, next) = (terms.at(first - 2), terms.at(first - 1), terms.at(head + 1))
-  is_tool = hands.has(noun) or other_tools.has(noun)
-  is_students = if lead is "with" | "using" | "use" | "uses" {
-    is_tool and not is_next_in_turn(earlier) and not is_posture(next)
-  } else if hands.has(noun) {
-    is_applied =
-      next is "into" | "against" | "along" | "on" | "onto" | "over" | "up" | "down" | "together"
-    not (techniques.has(lead) and not is_applied or lead is "to" | "on" | "from" | "toward")
-  } else {
-    is_rolled = noun is "forearm" | "elbow" and next is "over" | "along" | "across"
-    is_tool
-      and (next == "into" or is_rolled or lead == "on" and earlier is "kneel" | "sit" | "back")
-  }
-
-  if is_students { :student } else { :client }
-}
-
-// "Start with the left foot."
-fn is_next_in_turn(verb: Str) -> Bool {
-  verb is "start" | "begin" | "continue" | "finish" | "end" | "repeat"
-}
-
-// "With the left knee bent."
-fn is_posture(word: Str) -> Bool {
-  word is "bent" | "straight" | "raised" | "flat" | "flexed" | "relaxed" | "turned" | "resting"
 }
 
 fn role_of(terms: Terms, first: Int, head: Int) -> Role {
