@@ -78,3 +78,11 @@ test "no run of clicks and keys breaks the page" {
   set_time_limit(120s)
   open_tab("/").run_random_steps(80)
 }
+
+test "the colored words that show are the words in the fields" {
+  tab = open_with(["With your right hand, find the right depth on her left calf."])
+  expect tab.texts(css(".painted")) == [tab.value("Left 1.1"), tab.value("Right 1.1")]
+  expect tab.texts(css(".painted .swapped.ink-client")) == ["left", "right"]
+  expect tab.texts(css(".painted .swapped.ink-student")) == ["right", "left"]
+  expect tab.texts(css(".painted .ink-kept")) == ["right", "right"]
+}

@@ -55,3 +55,10 @@ test "saying that a limb is the student's takes its time off the outline" {
   tab.type("Meaning of “the right foot”", "The student’s side: swap it")
   expect tab.texts(css(".side-totals dd")) == ["0:00", "0:00"]
 }
+
+test "nothing is asked about a sentence that isn't mirrored" {
+  tab = open_with(["Take the left one."])
+  expect tab.is_visible("1 word to check")
+  tab.click("Left only, 1.1")
+  expect tab.count(css(".question")) == 0 and not tab.is_visible("1 word to check")
+}

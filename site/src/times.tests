@@ -1,4 +1,4 @@
-import test_tabs { css, open_tab }
+import test_tabs { css, open_tab, wait }
 import ./helpers { open_with }
 
 with test_tabs
@@ -55,4 +55,32 @@ test "an area can be picked, to mark the sentences that work on it" {
   expect tab.texts(css(".copy.lit .credits")) == ["0:30 left foot", "0:30 right foot"]
   tab.press_in("Right foot, 0:30", "enter")
   expect tab.count(css(".copy.lit")) == 0
+}
+
+test "a hold after a one-sided sentence goes to a different place in each copy" {
+  tab = open_with(["Press her left calf.", "Lift her left foot.", "Hold 5s."])
+  tab.click("Right only, 1.2")
+  expect tab.texts(css(".credits li")) == ["0:05 left calf", "0:05 right foot"]
+}
+
+test "time on the client's right is shaded on the right of the outline, by its label" {
+  tab = open_with(["Press her left calf for 10s."])
+  tab.click("Right only, 1.1")
+  expect tab.count(css(".area.timed")) == 1
+  (figure, shaded) = (tab.bounding_box(css("#balance > svg")), tab.bounding_box(css(".area.timed")))
+  expect shaded.x > figure.x + figure.width / 2.0
+  expect shaded.overlaps(tab.bounding_box(css(".label.right circle")))
+}
+
+test "Show why goes to the sentence that's the cause, and not to the first on that area" {
+  var texts = List.filled(22, "Breathe."[..])
+  (texts[0], texts[21]) = ("Press her left calf for 10s.", "Knead her left calf for 5s.")
+  tab = open_with(texts)
+  tab.resize(1200, 700)
+  tab.click("Left only, 1.22")
+  tab.click("Name of the script")
+  expect tab.bounding_box("Left 1.22").y > 700.0
+  tab.click("Show why the calf is uneven")
+  wait(1s)
+  expect 0.0 < tab.bounding_box("Left 1.22").y < 700.0
 }

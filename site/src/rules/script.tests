@@ -52,3 +52,11 @@ test "adding a sentence twice adds only one" {
   var sequence = sequence_of(["Press."])
   expect sequence.add_sentence() == 2 and sequence.add_sentence() == 2
 }
+
+test "a file that repeats an id still opens with every sentence its own" {
+  sentence = `{"id":7,"written_on":"left"}`
+  sequence = "\{\"id\":7,\"sentences\":[{sentence},{sentence}]}"
+  script = Script.from_file("\{\"sequences\":[{sequence},{sequence}]}") else panic("it didn't open")
+  expect script.sequences.map(it => it.id) == [1, 2]
+  expect script.sequences[1].sentences.map(it => it.id) == [1, 2]
+}
