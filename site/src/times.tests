@@ -84,3 +84,13 @@ test "Show why goes to the sentence that's the cause, and not to the first on th
   wait(1s)
   expect 0.0 < tab.bounding_box("Left 1.22").y < 700.0
 }
+
+test "the student's own time, or a pause, doesn't go to the part that's worked next" {
+  tab = open_with([
+    "Warm your hands for 15 seconds before touching her feet.",
+    "Wait 30 seconds before pressing her left calf again.",
+  ])
+  expect tab.texts(css(".credits li"))
+    == ["0:15 not counted", "0:15 not counted", "0:30 not counted", "0:30 not counted"]
+  expect tab.is_visible("Nothing is timed yet")
+}

@@ -72,6 +72,15 @@ test "a hold goes on with what was being worked" {
   expect spent(["Stretch her hip.", "Shake your hands.", "Continue for 15s."]) == "uncounted 15"
 }
 
+test "what only comes before or after an instruction gets none of its time" {
+  text = each(
+    "Press her left calf for 20 seconds before stretching her hip.",
+    "After warming her left foot, press her calf for 20 seconds.",
+    "Before you move on, press her left calf for 20 seconds.",
+  )
+  expect spent([text]) == "near calf 20"
+}
+
 test "repeats multiply the time of their own clause" {
   expect spent(["Press her calf for 10 seconds, three times."]) == "near calf 30"
   expect spent(["Press her calf for 10 seconds and repeat twice."]) == "near calf 20"
