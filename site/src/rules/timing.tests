@@ -108,3 +108,31 @@ test "a sentence that names only the student's body credits nothing" (picks: Lis
   text = picks.map(it => "{verbs[it.0 % 7]} your {parts[it.1 % 6]} for 5s").join(", then ")
   expect spent([text]) == if picks.is_empty() { "" } else { "uncounted {picks.size * 5}" }
 }
+
+// Timed instructions of each kind, and where their time belongs.
+const timed: List<(Text, Text)> = [
+  ("press her left calf for 20 seconds", "near calf 20"),
+  ("knead her right calf and thigh for 21 seconds", "far calf 11, far thigh 10"),
+  ("press just above her knee for 10 seconds, three times", "near knee 30"),
+  ("warm your hands for 15 seconds", "uncounted 15"),
+  ("wait 30 seconds", "uncounted 30"),
+]
+
+test "an instruction's time goes to the same place, whatever comes before or after it" {
+  (instruction, answer) = timed[each(0..timed.size)]
+  link = each("before", "after", "just before", "prior to", "once")
+  doing = each("touching", "gently stretching", "you rock", "you begin to knead", "any work on")
+  other = "{link} {doing} {each("her feet", "the left hip twice", "her neck, back and arms")}"
+  if link == "once" and not doing.starts_with("you") { return }
+
+  expect spent(["{instruction} {other}."]) == answer
+  expect spent(["{instruction}, {other}."]) == answer
+  expect spent(["{other}, {instruction}."]) == answer
+  expect spent(["{other} {instruction}."]) == answer
+}
+
+test "a pause is never credited, whatever it's for" {
+  pause = each("Wait", "Wait for", "Pause for about", "Rest for", "Let her rest for")
+  reason = each("for her calf to soften", "until her hip lets go", "so that her back can settle")
+  expect spent(["Press her left foot.", "{pause} 30 seconds {reason}."]) == "uncounted 30"
+}
