@@ -25,6 +25,13 @@ An editor for massage teaching scripts. Write a sequence for one side, and the p
 - A breath is 5 seconds, a range counts as its shorter end, and a fraction is rounded to the nearest second. "Three times" multiplies a time in its own clause, and "Repeat three times" as a sentence by itself adds nothing.
 - A word that's kept isn't a side for timing either. To work the same limb in both passages, write a one-sided sentence in each.
 
+## Parts that are named but not worked
+
+- **What only comes before or after** an instruction gets none of its time: "Warm your hands for 15 seconds before touching her feet" isn't counted. The page knows "before", "after", "prior to" and "once", and takes the phrase as far as the next comma or instruction. A time inside the phrase is the phrase's own. "After stretching her hip, hold" holds the hip, and "just before her knee" is a place.
+- **A time straight after "wait", "pause" or "rest"** isn't counted, unless it says where, as in "Pause for 5 seconds on her calf".
+
+It stops at those words. "Having warmed her foot, press her calf" still shares its time, and so does "Warm your hands ready for her feet". Each row shows where its time went, and putting the remark in a sentence of its own ahead of the timed one takes it out.
+
 ## The rules, and how they're kept
 
 The rules are in site/src/rules, which has no state or views. The proofs are about calls that return, so they don't rule out a panic.

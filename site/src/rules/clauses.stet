@@ -2,34 +2,82 @@
 import ./durations { Amount }
 import ./grammar { is_verb, opens_clause }
 import ./mentions { Mention }
+import ./other_times { other_times }
 import ./terms { Terms }
 
-// The terms `from..to`. `verb` is where its verb is, if it has one that the page knows.
-pub data Clause { from: Int, to: Int, verb: Int? }
+// The terms `from..to`, less the `gaps`, which are clauses of their own. `verb` is where its verb
+// is, if it has one that the page knows. `is_remark` marks a "before" or an "after" that hangs on
+// the clause ahead of it in the list.
+pub data Clause {
+  from: Int,
+  to: Int,
+  verb: Int?,
+  gaps: List<(Int, Int)> = [],
+  is_remark: Bool = false,
+}
+
+pub fn Clause.has(self, at: Int) -> Bool {
+  @from <= at < @to and not @gaps.any(((from, to)) => from <= at < to)
+}
+
+// The clauses of a sentence, in the order in which they're timed.
+pub fn clauses(terms: Terms, named: [Mention], stated: [Amount]) -> List<Clause> {
+  others = other_times(terms, named, stated)
+  var found = List<Clause>()
+  for main in instructions(terms, named, stated, others) {
+    var remarks = List<Clause>()
+    for other in others {
+      if not main.from <= other.from < main.to { continue }
+
+      // "After stretching her hip, hold" is a stretch and then a hold.
+      if terms.at(other.from) is "after" | "once" and other.from < (main.verb else main.to) {
+        found.push(other)
+      } else {
+        remarks.push(Clause { ..other, is_remark: true })
+      }
+    }
+
+    found.push(main)
+    found.append(remarks)
+  }
+
+  found
+}
 
 // A new clause begins at "then" or at a new verb, but only once the last one has said something.
 // That keeps "For 30 seconds, press her calf" in one piece.
-pub fn clauses(terms: Terms, named: [Mention], stated: [Amount]) -> List<Clause> {
+fn instructions(
+  terms: Terms,
+  all_named: [Mention],
+  all_stated: [Amount],
+  others: [Clause],
+) -> List<Clause> {
+  whole = Clause { from: 0, to: terms.size(), verb: none, gaps: others.map(it => (it.from, it.to)) }
+  named = all_named.filter(it => whole.has(it.head))
+  stated = all_stated.filter(it => whole.has(it.first))
   var found = List<Clause>(), from = 0
   var verb: Int? = none
   for at in 0..terms.size() {
-    is_new_verb = is_instruction(terms, at, named)
+    if not whole.has(at) { continue }
+    is_new_verb =
+      is_instruction(terms, at, named) or others.any(it => it.to == at) and is_verb(terms.at(at))
     is_turn = terms.at(at) is "then" | "while" | ";" | "." | "!" | "?"
+      or terms.at(at) == "and" and others.any(it => it.from == at + 1)
       or starts_next_item(terms, from, at, named, stated)
     has_content = verb is not none or named.any(it => from <= it.head < at and it.role != :aside)
     if is_turn and has_content or is_new_verb and verb is not none and terms.at(at) != "repeat" {
-      found.push(Clause { from, to: at, verb })
+      found.push(Clause { ..whole, from, to: at, verb })
       (from, verb) = (at, none)
     }
 
     if is_new_verb and verb is none { verb = at }
   }
 
-  found.push(Clause { from, to: terms.size(), verb })
+  found.push(Clause { ..whole, from, verb })
   found
 }
 
-fn is_instruction(terms: Terms, at: Int, named: [Mention]) -> Bool {
+pub fn is_instruction(terms: Terms, at: Int, named: [Mention]) -> Bool {
   // Teachers often leave out the comma in "with your free hand, press".
   follows_tool = named.any(it => it.head == at - 1 and it.role == :aside)
   is_verb(terms.at(at))
@@ -38,7 +86,7 @@ fn is_instruction(terms: Terms, at: Int, named: [Mention]) -> Bool {
 }
 
 // "Her calf for 10 seconds and her thigh for 20 seconds" has two items, each with its own time.
-fn starts_next_item(terms: Terms, from: Int, at: Int, named: [Mention], stated: [Amount]) -> Bool {
+pub fn starts_next_item(terms: Terms, from: Int, at: Int, named: [Mention], stated: [Amount]) -> Bool {
   terms.at(at) is "," | "and"
     and stated.any(it => from <= it.first and it.last < at)
     and stated.any(it => it.first > at)

@@ -44,6 +44,19 @@ pub fn is_verb(word: Str) -> Bool {
   techniques.has(word) or placings.has(word) or other_verbs.has(word)
 }
 
+// "Press", given "presses", "pressing" or "pressed". Any word but a known verb stays as it is.
+pub fn plain_form(word: Str) -> Text {
+  for ending in ["s", "es", "ed", "ing"] {
+    stem = word.strip_suffix(ending) else continue
+    shorter = stem.first_bytes(max(stem.size - 1, 0))
+    if is_verb(stem) { return stem }
+    if is_verb("{stem}e") { return "{stem}e" }
+    if is_verb(shorter) and shorter.ends_with(stem.last_bytes(1)) { return shorter }
+  }
+
+  word
+}
+
 pub fn is_modifier(word: Str) -> Bool { modifiers.has(word) }
 
 pub fn is_possessive(word: Str) -> Bool {
@@ -101,6 +114,9 @@ pub fn is_forbidden(terms: Terms, at: Int) -> Bool {
 }
 
 fn terms_of(text: Str) -> Terms { Terms(pieces.pieces(text)) }
+
+expect ["rocks", "presses", "rotated", "rubbing", "swing", "spacing"].map(it => plain_form(it))
+  == ["rock", "press", "rotate", "rub", "swing", "spacing"]
 
 expect is_possessive("client's") and not is_possessive("that's")
 expect phrase_start(terms_of("press her left inner thigh"), 4) == 2

@@ -8,12 +8,14 @@ import ./terms { Terms }
 // In "Press her thigh down to the knee, avoiding the hip", these are the thigh, knee and hip.
 pub type Role = worked | passed | aside
 
-// A phrase such as "the sole of her left foot", which is the terms `first..=head`.
+// A phrase such as "the sole of her left foot", which is the terms `first..=head`. `lead` is the
+// term ahead of it, or ahead of the whole list if it's in one.
 pub data Mention {
   owner: Owner,
   areas: List<Area>,
   reach: Reach,
   role: Role,
+  lead: Int,
   first: Int,
   head: Int,
 }
@@ -54,6 +56,7 @@ fn describe(reading: Reading, first: Int, head: Int, listed_after: Mention?) -> 
     areas,
     reach: stated_reach(terms, first, head, side_words) else shared_reach else usual_reach,
     role: listed_after?.role else role_of(terms, first, head),
+    lead: listed_after?.lead else first - 1,
     first,
     head,
   }
@@ -131,6 +134,8 @@ fn stated_reach(terms: Terms, first: Int, head: Int, side_words: [SideWord]) -> 
 
 fn role_of(terms: Terms, first: Int, head: Int) -> Role {
   lead = terms.at(first - 1)
+  is_own_step = terms.at(first - 2) is "before" | "after" and lead is "holding" | "cradling"
+  if is_own_step { return :worked }
   is_held_so = lead is "," | "keep" and is_posture(terms.at(head + 1))
   if is_held_so or grammar.is_forbidden(terms, first) { :aside } else { role_after(lead) }
 }
@@ -138,6 +143,7 @@ fn role_of(terms: Terms, first: Int, head: Int) -> Role {
 table role_after(lead: Str) -> Role {
   "from" or "to" or "toward" or "towards" or "between" or "past" or "at" => :passed
   "above" or "below" or "behind" or "under" or "beneath" or "against" => :passed
+  "before" or "after"              => :passed
   "with" or "using" or "use" or "beside" or "by" or "near" or "facing" => :aside
   "holding" or "supporting" or "keeping" or "cradling" => :aside
   "skip" or "skipping" or "except" => :aside

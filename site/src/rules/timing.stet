@@ -2,7 +2,7 @@
 import ./clauses { Clause, clauses }
 import ./credits { Credit, credit }
 import ./durations { Amount, durations, repeats }
-import ./grammar { placings, techniques }
+import ./grammar { placings, plain_form, techniques }
 import ./mentions { Mention, mentions }
 import ./numbers
 import ./reading { Reading }
@@ -17,16 +17,22 @@ pub fn time_sentence(reading: Reading, edit focus: List<Mention>) -> Timing {
   (named, stated) = (mentions(reading), durations(reading))
   var timing = Timing {}
   var earlier_count: Amount? = none
+  var has_worked = false
   for clause in clauses(terms, named, stated) {
-    targets = targets_of(terms, clause, named, edit focus)
-    count = repeats(terms, clause.from, clause.to)
-    for duration in stated {
-      if not clause.from <= duration.first < clause.to { continue }
+    here = stated.filter(it => clause.has(it.first))
 
+    // After "Press her calf before stretching her hip", a hold is still on the calf.
+    if clause.is_remark and here.is_empty() and has_worked { continue }
+    targets = targets_of(terms, clause, named, edit focus)
+    has_worked = not targets.is_empty()
+    count = count_in(terms, clause)
+    for duration in here {
       // In "Press three times and hold for 5 seconds each", the count is a clause away.
       is_each = terms.at(duration.last + 1) == "each"
       times = count else if is_each { earlier_count } else { none }
-      if is_each and times is none and targets.size > 1 {
+      if is_pause(terms, duration) {
+        timing.uncounted += total(terms, duration, times)
+      } else if is_each and times is none and targets.size > 1 {
         for target in targets { timing.add(duration.value, [target]) }
       } else {
         timing.add(total(terms, duration, times), targets)
@@ -43,6 +49,26 @@ fn Timing.add(edit self, seconds: Size, targets: [Mention]) {
   shares = credit(seconds, targets)
   if shares.is_empty() { @uncounted += seconds }
   @credits.append(shares)
+}
+
+fn count_in(terms: Terms, clause: Clause) -> Amount? {
+  var from = clause.from
+  loop {
+    count = try repeats(terms, from, clause.to)
+    if clause.has(count.first) { return count }
+    from = count.last + 1
+  }
+}
+
+// "Wait 30 seconds for her calf to soften" is a pause, but "pause 5 seconds on her calf" is work.
+fn is_pause(terms: Terms, duration: Amount) -> Bool {
+  var lead = duration.first - 1
+  while terms.at(lead) is "for" | "about" | "another" { lead -= 1 }
+  next = terms.at(duration.last + 1)
+  is_placed = grammar.prepositions.has(next) and next is not "for" | "until" | "to" | "between"
+  plain_form(terms.at(lead)) is "wait" | "pause" | "rest"
+    and terms.at(lead - 1) != "the"
+    and not is_placed
 }
 
 // "Five times in 20 seconds" and "five times, about 20 seconds" already give the whole time.
@@ -66,8 +92,8 @@ fn targets_of(
   named: [Mention],
   edit focus: List<Mention>,
 ) -> List<Mention> {
-  here = named.filter(it => clause.from <= it.head < clause.to)
-  verb = terms.at(clause.verb else -1)
+  here = named.filter(it => clause.has(it.head))
+  verb = plain_form(terms.at(clause.verb else -1))
   var targets = here.filter(it => it.owner == :client and it.role == :worked)
   if targets.is_empty() and (techniques.has(verb) or placings.has(verb) or clause.verb is none) {
     targets = here.filter(it => it.owner == :client and it.role == :passed)
@@ -105,13 +131,14 @@ fn carries_on(terms: Terms, clause: Clause) -> Bool {
     or word == "twice"
     or numbers.number_at(terms, verb + 1) is not none
 
-  techniques.has(terms.at(verb)) and (has_no_object or stand_ins.has(word))
+  techniques.has(plain_form(terms.at(verb))) and (has_no_object or stand_ins.has(word))
 }
 
 // "Press her calf. 30 seconds."
 fn is_only_a_time(terms: Terms, clause: Clause) -> Bool {
   var at = clause.from
-  while at < clause.to and (terms.is_break(at) or terms.at(at) is "for" | "about" | "then") {
+  while at < clause.to
+      and (not clause.has(at) or terms.is_break(at) or terms.at(at) is "for" | "about" | "then") {
     at += 1
   }
 

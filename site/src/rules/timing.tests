@@ -81,6 +81,41 @@ test "what only comes before or after an instruction gets none of its time" {
   expect spent([text]) == "near calf 20"
 }
 
+test "what comes before or after keeps a time of its own" {
+  expect spent(["Press her calf for 20s before stretching her hip for 10s."])
+    == "near calf 20, near hip 10"
+  expect spent(["After holding her ankle for 20s, press her thigh."]) == "near foot 20"
+  expect spent(["Press her calf for 10s after warming her foot, and her thigh for 20s."])
+    == "near calf 10, near thigh 20"
+  expect spent(["Wait before kneeling at her feet for 10s."]) == "uncounted 10"
+}
+
+test "a list stays with its before or after" {
+  expect spent(["Warm your hands for 15s before touching her feet, her calves, and her thighs."])
+    == "uncounted 15"
+}
+
+test "an instruction goes on past a before or an after" {
+  text = each(
+    "Press her calf, after warming her foot, for 20s.",
+    "Press her calf for 10s before releasing, and repeat twice.",
+    "Press her calf before her thigh for 20s.",
+    "Press her calf as before for 20s.",
+    "After that press her calf for 20s.",
+    "Once her foot is warm, press her calf for 20s.",
+    "Press for 20s just before her shin.",
+    "Pause for 20s on her calf.",
+  )
+  expect spent([text]) == "near calf 20"
+}
+
+test "a hold goes on with what was worked, and not with what was said to come next" {
+  expect spent(["Press her calf.", "Before stretching her hip, hold for 5s."]) == "near calf 5"
+  expect spent(["Press her calf.", "After stretching her hip, hold for 5s."]) == "near hip 5"
+  expect spent(["Press her calf before stretching her hip.", "Hold for 5s."]) == "near calf 5"
+  expect spent(["Breathe out before stretching her hip.", "Hold for 5s."]) == "near hip 5"
+}
+
 test "repeats multiply the time of their own clause" {
   expect spent(["Press her calf for 10 seconds, three times."]) == "near calf 30"
   expect spent(["Press her calf for 10 seconds and repeat twice."]) == "near calf 20"
