@@ -89,8 +89,11 @@ test "the student's own time, or a pause, doesn't go to the part that's worked n
   tab = open_with([
     "Warm your hands for 15 seconds before touching her feet.",
     "Wait 30 seconds before pressing her left calf again.",
+    "Let her rest on her back for 2 minutes.",
   ])
-  expect tab.texts(css(".credits li"))
-    == ["0:15 not counted", "0:15 not counted", "0:30 not counted", "0:30 not counted"]
+  expect tab.texts(css(".credits li")) == [
+    "0:15 not counted", "0:15 not counted", "0:30 not counted", "0:30 not counted",
+    "2:00 not counted", "2:00 not counted",
+  ]
   expect tab.is_visible("Nothing is timed yet")
 }

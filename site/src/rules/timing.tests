@@ -116,6 +116,29 @@ test "a hold goes on with what was worked, and not with what was said to come ne
   expect spent(["Breathe out before stretching her hip.", "Hold for 5s."]) == "near hip 5"
 }
 
+test "a part that's only mentioned takes none of the time" {
+  text = each(
+    "With the client on her back, press her left thigh for 30 seconds.",
+    "While she lies on her stomach, knead her left thigh for 30 seconds.",
+    "Press her left thigh for 30 seconds, watching her face.",
+    "Press her left thigh for 30 seconds as your left hand steadies her knee.",
+    "Your left hand holds her ankle and your right hand presses her left thigh for 30 seconds.",
+    "Work up the left thigh and back down for 30 seconds.",
+  )
+  expect spent([text]) == "near thigh 30"
+}
+
+test "a hold doesn't refer to a part that's only watched" {
+  expect spent(["Stretch her left hip.", "Watch her face.", "Hold for 20 seconds."])
+    == "near hip 20"
+}
+
+test "a part that's pressed on, or held by itself, is worked" {
+  expect spent(["Press on her back for 20 seconds."]) == "both back 20"
+  expect spent(["Hold her left ankle for 20 seconds."]) == "near foot 20"
+  expect spent(["Knead her left calf and thigh for 21 seconds."]) == "near calf 11, near thigh 10"
+}
+
 test "repeats multiply the time of their own clause" {
   expect spent(["Press her calf for 10 seconds, three times."]) == "near calf 30"
   expect spent(["Press her calf for 10 seconds and repeat twice."]) == "near calf 20"
