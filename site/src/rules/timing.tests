@@ -194,3 +194,61 @@ test "a pause is never credited, whatever it's for" {
   reason = each("for her calf to soften", "until her hip lets go", "so that her back can settle")
   expect spent(["Press her left foot.", "{pause} 30 seconds {reason}."]) == "uncounted 30"
 }
+
+// Ways to name a part without working it. Each can come ahead of an instruction or after it.
+fn bystander() -> Text {
+  match each(0..3) {
+    0 => each("with the client", "while she lies", "as she rests", "with her lying flat")
+      + each(" on her back", " on her stomach", " on her right hip")
+    1 => each("watching", "while you watch", "as you look at", "keeping an eye on", "observing")
+      + each(" her face", " her chest, neck and hands", " the rise of her belly")
+    else => each(
+      "as your left hand steadies",
+      "while you hold",
+      "while supporting",
+      "steadying",
+      "with one hand on",
+      "as the right hand cradles",
+    ) + each(" her knee", " the left ankle", " her head and neck")
+  }
+}
+
+test "naming a part that's lain on, watched or steadied changes no time, now or later" {
+  (work, answer) = each(
+    ("press her left thigh", "near thigh 30"),
+    ("knead her right calf and hip", "far calf 15, far hip 15"),
+    ("thumb just below her shoulder", "near shoulder 30"),
+  )
+  remark = bystander()
+  for text in [
+    "{remark}, {work} for 30s.",
+    "{work} for 30s {remark}.",
+    "{work} for 30s, {remark}.",
+    "{work} {remark} for 30s.",
+  ] {
+    expect spent([text]) == answer
+    expect spent([text, "Hold for 30s."]) == answer
+  }
+}
+
+test "lying or watching by itself is never credited, and a hold goes on past it" {
+  doing = each(
+    each("Let her rest", "Have her lie", "She lies", "Ask the client to turn over", "Keep him")
+      + each(" on her back", " onto his stomach", " on her back with a bolster under her knees"),
+    each("Watch", "Observe", "Keep your eyes on", "Watch for tension in") + " her face and belly",
+  )
+  expect spent(["Stretch her hip.", "{doing} for 30s."]) == "uncounted 30"
+  expect spent(["{doing} for 30s, then press her calf for 5s."]) == "near calf 5, uncounted 30"
+  expect spent(["{doing} for 30s and press her calf for 5s."]) == "near calf 5, uncounted 30"
+  expect spent(["Stretch her hip.", "{doing}.", "Hold for 20s."]) == "near hip 20"
+}
+
+test "going back along a limb isn't work on her back" {
+  (stroke, answer) = each(
+    ("Work up the left thigh", "near thigh 30"),
+    ("Thumb down her forearm", "near forearm 30"),
+    ("Palm from her ankle to her knee", "near foot 15, near knee 15"),
+  )
+  way = each("back", "back down", "back up again", "back again")
+  expect spent(["{stroke}{each(" and", ", and")} {way} for 30s."]) == answer
+}
