@@ -107,6 +107,19 @@ fn is_acting_as_verb(terms: Terms, at: Int, listed_after: Mention?) -> Bool {
   if not grammar.is_double_agent(terms.at(at)) { return false }
   last = listed_after else return true
   terms.at(at) is "palm" | "thumb" and not last.areas.has(:hand)
+    or terms.at(at) == "back" and is_way_back(terms, at, last)
+}
+
+// "Down her neck and back" names two parts, and "up her thigh and back" names one. It takes two of
+// these three signs to make "back" a direction.
+fn is_way_back(terms: Terms, at: Int, last: Mention) -> Bool {
+  has_set_out = terms.all[..last.first].any(
+    it => it.text is "up" | "down" | "along" | "across" | "from" | "out"
+  )
+  is_returning = terms.at(at + 1) is "up" | "down" | "again" | "to" | "toward" | "towards"
+  is_by_the_back = last.areas.any(it => it.is_midline or it is :shoulder | :hip)
+  is_far_off = last.role == :passed or not is_by_the_back
+  [has_set_out, is_returning, is_far_off].count(it => it) >= 2
 }
 
 // The part that's named last counts, except that "the thigh of her left leg" isn't the whole leg.

@@ -39,6 +39,14 @@ test "a verb or a direction isn't a part of the body" {
   expect found("Knead her wrist and palm.") == "client near hand, client near hand"
 }
 
+test "“back” in a list is her back, unless it's the way that a stroke returns" {
+  expect found("Work up the left thigh and back down.") == "client near thigh"
+  expect found("Palm her thigh and back down.") == "client near thigh"
+  expect found("Work down her neck and back.") == "client both neck, client both back"
+  expect found("Knead her neck and back again.") == "client both neck, client both back"
+  expect found("Knead her thigh and back.") == "client near thigh, client both back"
+}
+
 test "a list shares its owner and its side" {
   expect found("Press her right calf, knee and thigh.")
     == "client far calf, client far knee, client far thigh"
