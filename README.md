@@ -29,6 +29,8 @@ An editor for massage teaching scripts. Write a sequence for one side, and the p
 
 - **What only comes before or after** an instruction gets none of its time: "Warm your hands for 15 seconds before touching her feet" isn't counted. The page knows "before", "after", "prior to" and "once", and takes the phrase as far as the next comma or instruction. A time inside the phrase is the phrase's own. "After stretching her hip, hold" holds the hip, and "just before her knee" is a place.
 - **A time straight after "wait", "pause" or "rest"** isn't counted, unless it says where, as in "Pause for 5 seconds on her calf".
+- **A part that the client lies on** gets no time: "with the client on her back", "while she lies on her stomach", "let her rest on her back". The sentence has to say that it's the client who is on it, so "Press on her back" is still work.
+- **A part that the student watches** gets no time. The page knows "watch", "look", "observe", "monitor", "glance" and "keep an eye on", and for the face "check" and "notice" too.
 - **"Back" is a direction** in "up the left calf and back down", and still a part in "down her neck and back".
 
 It stops at those words. "Having warmed her foot, press her calf" still shares its time, and so does "Warm your hands ready for her feet". Each row shows where its time went, and putting the remark in a sentence of its own ahead of the timed one takes it out.

@@ -1,6 +1,6 @@
 // Splits a sentence into its instructions, so that each time is matched with the right limb.
 import ./durations { Amount }
-import ./grammar { is_verb, opens_clause }
+import ./grammar { is_action, opens_clause, techniques, watchings }
 import ./mentions { Mention }
 import ./other_times { other_times }
 import ./terms { Terms }
@@ -60,8 +60,9 @@ fn instructions(
   for at in 0..terms.size() {
     if not whole.has(at) { continue }
     is_new_verb =
-      is_instruction(terms, at, named) or others.any(it => it.to == at) and is_verb(terms.at(at))
+      is_instruction(terms, at, named) or others.any(it => it.to == at) and is_action(terms.at(at))
     is_turn = terms.at(at) is "then" | "while" | ";" | "." | "!" | "?"
+      or terms.at(at) == "as" and watchings.has(terms.at(verb else -1))
       or terms.at(at) == "and" and others.any(it => it.from == at + 1)
       or starts_next_item(terms, from, at, named, stated)
     has_content = verb is not none or named.any(it => from <= it.head < at and it.role != :aside)
@@ -74,13 +75,49 @@ fn instructions(
   }
 
   found.push(Clause { ..whole, from, verb })
+  joined(terms, found, named, stated)
+}
+
+// "Press her thigh while you watch her face for 30 seconds" is one clause, whose time is the thigh's.
+fn joined(terms: Terms, split: [Clause], named: [Mention], stated: [Amount]) -> List<Clause> {
+  var found = List<Clause>()
+  for clause in split {
+    if edit found.last() is some(last) and work_of(terms, last, clause, named, stated) is some(work) {
+      (last.to, last.verb) = (clause.to, work.verb)
+    } else {
+      found.push(clause)
+    }
+  }
+
   found
+}
+
+// If two clauses are done at once, and their only time is in the one that works nothing, then this
+// is the other one.
+fn work_of(terms: Terms, first: Clause, second: Clause, named: [Mention], stated: [Amount]) -> Clause? {
+  link = terms.at(second.from)
+  is_time_last = stated.any(it => second.has(it.first))
+  if link is "then" | ";" | "." | "!" | "?" or is_time_last == stated.any(it => first.has(it.first)) {
+    return none
+  }
+
+  (timed, other) = if is_time_last { (second, first) } else { (first, second) }
+  verb = terms.at(other.verb else -1)
+  parts = named.filter(it => it.owner == :client and timed.has(it.head))
+  is_at_once = parts.all(it => match it.role {
+    :worked | :passed => false
+    :aside | :lain_on => link == "while" and is_time_last
+    :watched => link is "while" | "as" or is_time_last and techniques.has(verb) and verb != "lower"
+  })
+
+  has_work = is_time_last or named.any(it => other.has(it.head) and it.role == :worked)
+  if is_at_once and has_work and not parts.is_empty() { other } else { none }
 }
 
 pub fn is_instruction(terms: Terms, at: Int, named: [Mention]) -> Bool {
   // Teachers often leave out the comma in "with your free hand, press".
   follows_tool = named.any(it => it.head == at - 1 and it.role == :aside)
-  is_verb(terms.at(at))
+  is_action(terms.at(at))
     and (opens_clause(terms, at) or follows_tool)
     and not named.any(it => it.first <= at <= it.head)
 }

@@ -13,6 +13,8 @@ pub const techniques = vocabulary("""
 // The verbs that put something somewhere.
 pub const placings = vocabulary("place put rest lay keep slide bring move use wrap hook set switch")
 
+pub const watchings = vocabulary("watch look observe monitor notice glance")
+
 const other_verbs = vocabulary("""
   kneel sit stand step turn shift tilt look face take let release support cradle grasp grip
   straighten open cross find check feel avoid ask tell wait pause breathe relax begin start
@@ -44,14 +46,19 @@ pub fn is_verb(word: Str) -> Bool {
   techniques.has(word) or placings.has(word) or other_verbs.has(word)
 }
 
+// A verb that matters to timing. Fewer than these are evidence that a "left" is a side.
+pub fn is_action(word: Str) -> Bool { is_verb(word) or watchings.has(word) }
+
+pub fn is_adverb(word: Str) -> Bool { word.ends_with("ly") and not is_body_part(word) }
+
 // "Press", given "presses", "pressing" or "pressed". Any word but a known verb stays as it is.
 pub fn plain_form(word: Str) -> Text {
   for ending in ["s", "es", "ed", "ing"] {
     stem = word.strip_suffix(ending) else continue
     shorter = stem.first_bytes(max(stem.size - 1, 0))
-    if is_verb(stem) { return stem }
-    if is_verb("{stem}e") { return "{stem}e" }
-    if is_verb(shorter) and shorter.ends_with(stem.last_bytes(1)) { return shorter }
+    if is_action(stem) { return stem }
+    if is_action("{stem}e") { return "{stem}e" }
+    if is_action(shorter) and shorter.ends_with(stem.last_bytes(1)) { return shorter }
   }
 
   word
@@ -91,13 +98,33 @@ pub fn could_be_part(terms: Terms, at: Int) -> Bool {
 
 // Whether a new instruction could begin here. An adverb may come first, as in "gently press".
 pub fn opens_clause(terms: Terms, at: Int) -> Bool {
-  before = if terms.at(at - 1).ends_with("ly") and not is_body_part(terms.at(at - 1)) {
-    at - 2
-  } else {
-    at - 1
+  before = if is_adverb(terms.at(at - 1)) { at - 2 } else { at - 1 }
+  terms.is_break(before) or conjunctions.has(terms.at(before))
+}
+
+// Whether there's a verb here in any form, and not a noun such as "the stretch".
+pub fn is_doing(terms: Terms, at: Int) -> Bool {
+  is_action(plain_form(terms.at(at))) and not is_determiner(terms.at(phrase_start(terms, at) - 1))
+}
+
+// The verb that a phrase belongs to, given the term ahead of the phrase.
+pub fn governing_verb(terms: Terms, lead: Int) -> Int? {
+  for at in reverse 0..=lead {
+    if is_doing(terms, at) { return at }
+    is_joined = at == lead and terms.at(at) == "and"
+    if terms.is_break(at) or conjunctions.has(terms.at(at)) and not is_joined { return none }
   }
 
-  terms.is_break(before) or conjunctions.has(terms.at(before))
+  none
+}
+
+// Whether no punctuation, conjunction or verb comes between two terms.
+pub fn is_unbroken(terms: Terms, first: Int, last: Int) -> Bool {
+  for at in first + 1..last {
+    if terms.is_break(at) or conjunctions.has(terms.at(at)) or is_doing(terms, at) { return false }
+  }
+
+  true
 }
 
 // Whether this comes just after a warning, as the knee does in "do not press on her knee".

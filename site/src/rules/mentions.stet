@@ -1,12 +1,16 @@
 // Finds the parts of the body that a sentence names, and what it says of each.
 import ./anatomy { Area, areas_named, is_pair }
+import ./bystanders { mark_bystanders }
 import ./grammar { is_determiner }
 import ./owners { Owner, is_posture, likely_owner, possessor, stated_owner }
 import ./reading { Reach, Reading, SideWord }
 import ./terms { Terms }
 
-// In "Press her thigh down to the knee, avoiding the hip", these are the thigh, knee and hip.
-pub type Role = worked | passed | aside
+// In "Press her thigh down to the knee, avoiding the hip", the thigh is worked, the knee is passed
+// and the hip is aside.
+pub type Role = worked | passed | aside | lain_on | watched
+
+pub fn Role.is_bystander(self) -> Bool { self is :lain_on | :watched }
 
 // A phrase such as "the sole of her left foot", which is the terms `first..=head`. `lead` is the
 // term ahead of it, or ahead of the whole list if it's in one.
@@ -37,6 +41,7 @@ pub fn mentions(reading: Reading) -> List<Mention> {
     found.push(describe(reading, first, head, listed_after))
   }
 
+  mark_bystanders(terms, edit found)
   found
 }
 
@@ -82,7 +87,7 @@ fn is_inside_phrase(terms: Terms, at: Int) -> Bool {
   is_technique = next is "pressure" | "press" | "presses" | "circle" | "circles"
   if is_technique and terms.at(at) is "thumb" | "palm" | "elbow" { return true }
 
-  if next != "of" { return terms.at(at) == "back" and anatomy.is_body_part(next) }
+  if next != "of" { return terms.at(at) == "back" and (anatomy.is_body_part(next) or next == "onto") }
   var after = at + 2
   while is_determiner(terms.at(after)) { after += 1 }
   anatomy.is_body_part(terms.at(grammar.phrase_head(terms, after)))
@@ -149,6 +154,10 @@ fn role_of(terms: Terms, first: Int, head: Int) -> Role {
   lead = terms.at(first - 1)
   is_own_step = terms.at(first - 2) is "before" | "after" and lead is "holding" | "cradling"
   if is_own_step { return :worked }
+
+  // "On her back, press" may say how she lies, so the back gets time only if nothing else does.
+  is_scene = lead == "on" and grammar.opens_clause(terms, first - 1) and terms.at(head + 1) == ","
+  if is_scene and terms.at(head) is "back" | "stomach" | "belly" { return :passed }
   is_held_so = lead is "," | "keep" and is_posture(terms.at(head + 1))
   if is_held_so or grammar.is_forbidden(terms, first) { :aside } else { role_after(lead) }
 }

@@ -2,7 +2,7 @@
 // her feet". Each such phrase is a clause of its own, so it gets none of the instruction's time.
 import ./clauses { Clause, is_instruction, starts_next_item }
 import ./durations { Amount }
-import ./grammar { is_determiner, is_verb, plain_form }
+import ./grammar { is_determiner, is_action, plain_form }
 import ./mentions { Mention }
 import ./terms { Terms }
 
@@ -25,7 +25,7 @@ fn opening_end(terms: Terms, at: Int, named: [Mention]) -> Int? {
     "before" | "after" => {
       // "Just before her knee" is a place, and "as before" has nothing after it.
       is_place = (before is "just" | "point" or grammar.techniques.has(before))
-        and named.any(it => it.first == at + 1 and not is_verb(terms.at(it.head + 1)))
+        and named.any(it => it.first == at + 1 and not is_action(terms.at(it.head + 1)))
       is_empty = terms.is_break(at + 1) or grammar.conjunctions.has(next) or next == "for"
       if is_place or is_empty { none } else { at + 1 }
     }
@@ -43,13 +43,13 @@ fn is_subject(terms: Terms, at: Int) -> Bool {
 
 fn read_phrase(terms: Terms, from: Int, start: Int, named: [Mention], stated: [Amount]) -> Clause {
   first = if terms.at(start).ends_with("ly") { start + 1 } else { start }
-  is_action = terms.at(first).ends_with("ing") or is_subject(terms, first)
+  is_event = terms.at(first).ends_with("ing") or is_subject(terms, first)
   var verb: Int? = if terms.at(first).ends_with("ing") { first } else { none }
   for at in start..terms.size() {
-    if is_action and verb is none and is_verb(plain_form(terms.at(at))) { verb = at }
+    if is_event and verb is none and is_action(plain_form(terms.at(at))) { verb = at }
 
     // In "Press her calf before her thigh for 20 seconds", the time is the instruction's own.
-    is_given_back = not is_action and stated.first()?.first == at
+    is_given_back = not is_event and stated.first()?.first == at
     if at != verb and (is_given_back or is_end(terms, from, at, named, stated)) {
       return Clause { from, to: at, verb }
     }
@@ -65,7 +65,7 @@ fn is_end(terms: Terms, from: Int, at: Int, named: [Mention], stated: [Amount]) 
 
   // Teachers often leave out the comma in "Right after warming her foot, press".
   opening = if terms.at(from - 1) is "just" | "left" { from - 1 } else { from }
-  is_run_on = is_verb(word)
+  is_run_on = is_action(word)
     and grammar.opens_clause(terms, opening)
     and not (is_determiner(before) or before is "to" | "any")
   word is "," | ";" | ":" | "." | "!" | "?" | ")" | "–" | "—" | "then"

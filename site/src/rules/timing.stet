@@ -1,4 +1,5 @@
 // Works out where the time in a sentence is spent.
+import ./bystanders { is_rest, timed_bystander }
 import ./clauses { Clause, clauses }
 import ./credits { Credit, credit }
 import ./durations { Amount, durations, repeats }
@@ -30,7 +31,7 @@ pub fn time_sentence(reading: Reading, edit focus: List<Mention>) -> Timing {
       // In "Press three times and hold for 5 seconds each", the count is a clause away.
       is_each = terms.at(duration.last + 1) == "each"
       times = count else if is_each { earlier_count } else { none }
-      if is_pause(terms, duration) {
+      if is_pause(terms, duration) or is_bystanders(terms, duration, here, named) {
         timing.uncounted += total(terms, duration, times)
       } else if is_each and times is none and targets.size > 1 {
         for target in targets { timing.add(duration.value, [target]) }
@@ -69,6 +70,13 @@ fn is_pause(terms: Terms, duration: Amount) -> Bool {
   plain_form(terms.at(lead)) is "wait" | "pause" | "rest"
     and terms.at(lead - 1) != "the"
     and not is_placed
+}
+
+// A time that's stated of a bystander is the work's too, unless it's a rest or the work has its
+// own.
+fn is_bystanders(terms: Terms, duration: Amount, all: [Amount], named: [Mention]) -> Bool {
+  part = timed_bystander(terms, named, duration) else return false
+  is_rest(terms, part) or all.any(it => timed_bystander(terms, named, it) is none)
 }
 
 // "Five times in 20 seconds" and "five times, about 20 seconds" already give the whole time.

@@ -139,6 +139,29 @@ test "a part that's pressed on, or held by itself, is worked" {
   expect spent(["Knead her left calf and thigh for 21 seconds."]) == "near calf 11, near thigh 10"
 }
 
+test "“on her back” is work unless it's the client who is on it" {
+  text = each(
+    "Rest your hands on her back for 20s.",
+    "Let your forearm lie on her back for 20s.",
+    "Warm your hands and place them on her back for 20s.",
+    "Massage the client slowly on her back for 20s.",
+    "Look for a knot in her back and press for 20s.",
+    "On her back, press for 20s.",
+    "With the client on her stomach, press her back for 20s.",
+  )
+  expect spent([text]) == "both back 20"
+}
+
+test "work shares the time of watching, unless it has its own" {
+  expect spent(["Watch her face for 30s while you press her thigh."]) == "near thigh 30"
+  expect spent(["Press her thigh and watch her face for 30s."]) == "near thigh 30"
+  expect spent(["Press her thigh, then watch her face for 30s."]) == "uncounted 30"
+  expect spent(["Release her leg and watch her face for 30s."]) == "uncounted 30"
+  expect spent(["Press her thigh for 30s as you watch her face for 5s."])
+    == "near thigh 30, uncounted 5"
+  expect spent(["Let her rest on her back for 30s as you cover her feet."]) == "uncounted 30"
+}
+
 test "repeats multiply the time of their own clause" {
   expect spent(["Press her calf for 10 seconds, three times."]) == "near calf 30"
   expect spent(["Press her calf for 10 seconds and repeat twice."]) == "near calf 20"

@@ -1,0 +1,106 @@
+// Picks out the parts that a sentence names without working them: those that the client lies on,
+// and those that the student watches.
+import ./durations { Amount }
+import ./grammar { conjunctions, governing_verb, is_unbroken, plain_form, watchings }
+import ./mentions { Mention, Role }
+import ./numbers
+import ./terms { Terms, vocabulary }
+
+// The words next to a part have given it a role, and the rest of the sentence may overrule that.
+pub fn mark_bystanders(terms: Terms, edit named: List<Mention>) {
+  roles = named.map(it => bystander_role(terms, named, it))
+  for i, role in roles {
+    if role is some(found) {
+      named[i].role = found
+    } else if i > 0 and named[i - 1].role.is_bystander() and is_detail(terms, named[i - 1], named[i]) {
+      named[i].role = named[i - 1].role
+    }
+  }
+}
+
+fn bystander_role(terms: Terms, named: [Mention], part: Mention) -> Role? {
+  if is_lain_on(terms, named, part) { return :lain_on }
+  if is_watched(terms, part) or is_watching(terms, part.head) { :watched } else { none }
+}
+
+// The knees in "on her back with a bolster under her knees".
+fn is_detail(terms: Terms, earlier: Mention, part: Mention) -> Bool {
+  part.role == :passed and (part.lead < earlier.first or is_unbroken(terms, earlier.head, part.first))
+}
+
+// The verbs, and the other words, that can come between the client and "on her back".
+const postures = vocabulary("""
+  lie lies lying rest relax turn roll stay sit kneel lay remain remains settle settles settled is
+  are be positioned
+  """)
+
+const fillers = vocabulary("""
+  should can will to on now still flat face down up over back supine prone comfortable for about a
+  seconds minute minutes
+  """)
+
+const clients = vocabulary("she he her him client receiver partner patient")
+
+// The verbs that can come ahead of "her on her back". Any other is done to the back, as "press" is.
+const positionings = vocabulary("with keep have get lay put place position leave roll turn help")
+
+fn is_lain_on(terms: Terms, named: [Mention], part: Mention) -> Bool {
+  if terms.at(part.lead) is not "on" | "onto" | "to" { return false }
+  if terms.all[part.lead..part.first].any(it => it.text == ",") { return false }
+  var at = part.lead - 1
+  while is_about_lying(terms, at) and not named.any(it => it.head == at) { at -= 1 }
+  words = terms.all[at + 1..part.lead].map(it => plain_form(it.text))
+
+  // "Them" may well be the student's hands.
+  is_client = clients.has(terms.at(at).cut('\'').0)
+    or terms.at(at) is "they" | "them" and terms.at(part.lead + 1) == "their"
+  if not is_client {
+    return grammar.opens_clause(terms, at + 1) and words.any(it => it is "lie" | "lying")
+  }
+
+  start = if terms.at(at - 1) is "the" | "your" { at - 1 } else { at }
+  words.any(it => postures.has(it))
+    or grammar.opens_clause(terms, start)
+    or positionings.has(plain_form(terms.at(start - 1)))
+}
+
+fn is_about_lying(terms: Terms, at: Int) -> Bool {
+  word = terms.at(at)
+  postures.has(plain_form(word))
+    or fillers.has(word)
+    or grammar.is_adverb(word)
+    or numbers.number_at(terms, at) is not none
+}
+
+fn is_watched(terms: Terms, part: Mention) -> Bool {
+  if is_watching(terms, part.lead - 1) { return true }
+  at = governing_verb(terms, part.lead) else return false
+  verb = plain_form(terms.at(at))
+
+  // A face is checked by eye, but a calf may be checked by hand.
+  is_check = verb is "check" | "notice" or verb == "look" and terms.at(at + 1) == "for"
+  if is_check { part.areas == [:head] } else { watchings.has(verb) }
+}
+
+// The eye in "keep an eye on".
+fn is_watching(terms: Terms, at: Int) -> Bool {
+  terms.at(at) is "eye" | "eyes"
+    and terms.at(at + 1) == "on"
+    and terms.at(at - 1) is "an" | "one" | "your" | "close"
+}
+
+// The bystander that a time is stated of, as the face is in "watch her face for 10 seconds".
+pub fn timed_bystander(terms: Terms, named: [Mention], duration: Amount) -> Mention? {
+  part = try named.last_where(it => it.head < duration.first)
+  if part.role.is_bystander() and is_unbroken(terms, part.head, duration.first) { part } else { none }
+}
+
+// "Have her lie on her back" is a rest, but "with the client on her back" only sets the scene.
+pub fn is_rest(terms: Terms, part: Mention) -> Bool {
+  if part.role != :lain_on { return false }
+  var at = part.lead
+  while not terms.is_break(at) and not conjunctions.has(terms.at(at)) { at -= 1 }
+  ahead = terms.all[max(at, 0)..part.first].map(it => it.text)
+  lying = ahead.find_where(it => it is "on" | "onto") else ahead.size
+  not ahead[..lying].any(it => it is "while" | "as" | "when" | "with" | "keeping")
+}
