@@ -31,6 +31,8 @@ An editor for massage teaching scripts. Write a sequence for one side, and the p
 - **A time straight after "wait", "pause" or "rest"** isn't counted, unless it says where, as in "Pause for 5 seconds on her calf".
 - **A part that the client lies on** gets no time: "with the client on her back", "while she lies on her stomach", "let her rest on her back". The sentence has to say that it's the client who is on it, so "Press on her back" is still work.
 - **A part that the student watches** gets no time. The page knows "watch", "look", "observe", "monitor", "glance" and "keep an eye on", and for the face "check" and "notice" too.
+- **A part that's held steady while another is worked** gets no time: "as your left hand steadies her knee", "while you hold her ankle", "with one hand on her knee". The other work has to be in the same sentence, with no "then" between. A hold is work like any other if it's all that is done, as in "Hold her ankle for 20 seconds", or if it's a step of its own, as in "Press her thigh and hold her ankle for 20 seconds".
+- **A later "Hold for 20 seconds" never refers** to a part that was lain on, watched or steadied. A time that's stated of the watching or the steadying goes to the work that's done meanwhile, unless that has its own.
 - **"Back" is a direction** in "up the left calf and back down", and still a part in "down her neck and back".
 
 It stops at those words. "Having warmed her foot, press her calf" still shares its time, and so does "Warm your hands ready for her feet". Each row shows where its time went, and putting the remark in a sentence of its own ahead of the timed one takes it out.

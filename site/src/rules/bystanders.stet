@@ -1,31 +1,45 @@
 // Picks out the parts that a sentence names without working them: those that the client lies on,
-// and those that the student watches.
+// and those that the student watches or holds steady.
 import ./durations { Amount }
 import ./grammar { conjunctions, governing_verb, is_unbroken, plain_form, watchings }
-import ./mentions { Mention, Role }
+import ./mentions { Mention }
 import ./numbers
+import ./steadying { is_steadied }
 import ./terms { Terms, vocabulary }
 
 // The words next to a part have given it a role, and the rest of the sentence may overrule that.
-pub fn mark_bystanders(terms: Terms, edit named: List<Mention>) {
-  roles = named.map(it => bystander_role(terms, named, it))
-  for i, role in roles {
-    if role is some(found) {
-      named[i].role = found
-    } else if i > 0 and named[i - 1].role.is_bystander() and is_detail(terms, named[i - 1], named[i]) {
+pub fn mark_bystanders(terms: Terms, stated: [Amount], edit named: List<Mention>) {
+  for i in 0..named.size {
+    if is_lain_on(terms, named, named[i]) {
+      named[i].role = :lain_on
+    } else if is_watched(terms, named[i]) or is_watching(terms, named[i].head) {
+      named[i].role = :watched
+    }
+  }
+
+  touched = named.filter(it => it.owner == :client and not it.role.is_bystander())
+  for i in 0..named.size {
+    if named[i].role == :worked
+        and touched.has(named[i])
+        and is_steadied(terms, touched, stated, named[i]) {
+      named[i].role = :steadied
+
+      // Nor is the hand in "your hand steadies her knee" being worked.
+      if i > 0 and named[i - 1].owner == :student and named[i - 1].head >= named[i].lead - 2 {
+        named[i - 1].role = :steadied
+      }
+    } else if i > 0 and is_detail(terms, named[i - 1], named[i]) {
       named[i].role = named[i - 1].role
     }
   }
 }
 
-fn bystander_role(terms: Terms, named: [Mention], part: Mention) -> Role? {
-  if is_lain_on(terms, named, part) { return :lain_on }
-  if is_watched(terms, part) or is_watching(terms, part.head) { :watched } else { none }
-}
-
 // The knees in "on her back with a bolster under her knees".
 fn is_detail(terms: Terms, earlier: Mention, part: Mention) -> Bool {
-  part.role == :passed and (part.lead < earlier.first or is_unbroken(terms, earlier.head, part.first))
+  is_held = earlier.role == :aside and grammar.holds.has(plain_form(terms.at(earlier.lead)))
+  (earlier.role.is_bystander() or is_held)
+    and part.role == :passed
+    and (part.lead < earlier.first or is_unbroken(terms, earlier.head, part.first))
 }
 
 // The verbs, and the other words, that can come between the client and "on her back".
@@ -92,7 +106,11 @@ fn is_watching(terms: Terms, at: Int) -> Bool {
 // The bystander that a time is stated of, as the face is in "watch her face for 10 seconds".
 pub fn timed_bystander(terms: Terms, named: [Mention], duration: Amount) -> Mention? {
   part = try named.last_where(it => it.head < duration.first)
-  if part.role.is_bystander() and is_unbroken(terms, part.head, duration.first) { part } else { none }
+  if part.role.is_bystander() and is_unbroken(terms, part.head, duration.first) {
+    part
+  } else {
+    none
+  }
 }
 
 // "Have her lie on her back" is a rest, but "with the client on her back" only sets the scene.

@@ -78,11 +78,13 @@ fn instructions(
   joined(terms, found, named, stated)
 }
 
-// "Press her thigh while you watch her face for 30 seconds" is one clause, whose time is the thigh's.
+// "Press her thigh while you watch her face for 30 seconds" is one clause, whose time is the
+// thigh's.
 fn joined(terms: Terms, split: [Clause], named: [Mention], stated: [Amount]) -> List<Clause> {
   var found = List<Clause>()
   for clause in split {
-    if edit found.last() is some(last) and work_of(terms, last, clause, named, stated) is some(work) {
+    if edit found.last() is some(last)
+        and work_of(terms, last, clause, named, stated) is some(work) {
       (last.to, last.verb) = (clause.to, work.verb)
     } else {
       found.push(clause)
@@ -94,10 +96,17 @@ fn joined(terms: Terms, split: [Clause], named: [Mention], stated: [Amount]) -> 
 
 // If two clauses are done at once, and their only time is in the one that works nothing, then this
 // is the other one.
-fn work_of(terms: Terms, first: Clause, second: Clause, named: [Mention], stated: [Amount]) -> Clause? {
+fn work_of(
+  terms: Terms,
+  first: Clause,
+  second: Clause,
+  named: [Mention],
+  stated: [Amount],
+) -> Clause? {
   link = terms.at(second.from)
   is_time_last = stated.any(it => second.has(it.first))
-  if link is "then" | ";" | "." | "!" | "?" or is_time_last == stated.any(it => first.has(it.first)) {
+  if link is "then" | ";" | "." | "!" | "?"
+      or is_time_last == stated.any(it => first.has(it.first)) {
     return none
   }
 
@@ -106,6 +115,7 @@ fn work_of(terms: Terms, first: Clause, second: Clause, named: [Mention], stated
   parts = named.filter(it => it.owner == :client and timed.has(it.head))
   is_at_once = parts.all(it => match it.role {
     :worked | :passed => false
+    :steadied => true
     :aside | :lain_on => link == "while" and is_time_last
     :watched => link is "while" | "as" or is_time_last and techniques.has(verb) and verb != "lower"
   })
@@ -118,12 +128,19 @@ pub fn is_instruction(terms: Terms, at: Int, named: [Mention]) -> Bool {
   // Teachers often leave out the comma in "with your free hand, press".
   follows_tool = named.any(it => it.head == at - 1 and it.role == :aside)
   is_action(terms.at(at))
+    and (terms.at(at) != "steady" or grammar.is_doing(terms, at))
     and (opens_clause(terms, at) or follows_tool)
     and not named.any(it => it.first <= at <= it.head)
 }
 
 // "Her calf for 10 seconds and her thigh for 20 seconds" has two items, each with its own time.
-pub fn starts_next_item(terms: Terms, from: Int, at: Int, named: [Mention], stated: [Amount]) -> Bool {
+pub fn starts_next_item(
+  terms: Terms,
+  from: Int,
+  at: Int,
+  named: [Mention],
+  stated: [Amount],
+) -> Bool {
   terms.at(at) is "," | "and"
     and stated.any(it => from <= it.first and it.last < at)
     and stated.any(it => it.first > at)

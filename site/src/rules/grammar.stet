@@ -15,6 +15,10 @@ pub const placings = vocabulary("place put rest lay keep slide bring move use wr
 
 pub const watchings = vocabulary("watch look observe monitor notice glance")
 
+pub const holds = vocabulary("""
+  hold steady stabilize stabilise support cradle cup anchor brace pin grip grasp keep
+  """)
+
 const other_verbs = vocabulary("""
   kneel sit stand step turn shift tilt look face take let release support cradle grasp grip
   straighten open cross find check feel avoid ask tell wait pause breathe relax begin start
@@ -47,12 +51,13 @@ pub fn is_verb(word: Str) -> Bool {
 }
 
 // A verb that matters to timing. Fewer than these are evidence that a "left" is a side.
-pub fn is_action(word: Str) -> Bool { is_verb(word) or watchings.has(word) }
+pub fn is_action(word: Str) -> Bool { is_verb(word) or watchings.has(word) or holds.has(word) }
 
 pub fn is_adverb(word: Str) -> Bool { word.ends_with("ly") and not is_body_part(word) }
 
 // "Press", given "presses", "pressing" or "pressed". Any word but a known verb stays as it is.
 pub fn plain_form(word: Str) -> Text {
+  if word is "steadies" | "steadied" { return "steady" }
   for ending in ["s", "es", "ed", "ing"] {
     stem = word.strip_suffix(ending) else continue
     shorter = stem.first_bytes(max(stem.size - 1, 0))
@@ -104,6 +109,7 @@ pub fn opens_clause(terms: Terms, at: Int) -> Bool {
 
 // Whether there's a verb here in any form, and not a noun such as "the stretch".
 pub fn is_doing(terms: Terms, at: Int) -> Bool {
+  if terms.at(at) == "steady" and not is_determiner(terms.at(at + 1)) { return false }
   is_action(plain_form(terms.at(at))) and not is_determiner(terms.at(phrase_start(terms, at) - 1))
 }
 

@@ -1,6 +1,7 @@
 // Finds the parts of the body that a sentence names, and what it says of each.
 import ./anatomy { Area, areas_named, is_pair }
 import ./bystanders { mark_bystanders }
+import ./durations { durations }
 import ./grammar { is_determiner }
 import ./owners { Owner, is_posture, likely_owner, possessor, stated_owner }
 import ./reading { Reach, Reading, SideWord }
@@ -8,9 +9,9 @@ import ./terms { Terms }
 
 // In "Press her thigh down to the knee, avoiding the hip", the thigh is worked, the knee is passed
 // and the hip is aside.
-pub type Role = worked | passed | aside | lain_on | watched
+pub type Role = worked | passed | aside | lain_on | watched | steadied
 
-pub fn Role.is_bystander(self) -> Bool { self is :lain_on | :watched }
+pub fn Role.is_bystander(self) -> Bool { self is :lain_on | :watched | :steadied }
 
 // A phrase such as "the sole of her left foot", which is the terms `first..=head`. `lead` is the
 // term ahead of it, or ahead of the whole list if it's in one.
@@ -41,7 +42,7 @@ pub fn mentions(reading: Reading) -> List<Mention> {
     found.push(describe(reading, first, head, listed_after))
   }
 
-  mark_bystanders(terms, edit found)
+  mark_bystanders(terms, durations(reading), edit found)
   found
 }
 
@@ -87,7 +88,10 @@ fn is_inside_phrase(terms: Terms, at: Int) -> Bool {
   is_technique = next is "pressure" | "press" | "presses" | "circle" | "circles"
   if is_technique and terms.at(at) is "thumb" | "palm" | "elbow" { return true }
 
-  if next != "of" { return terms.at(at) == "back" and (anatomy.is_body_part(next) or next == "onto") }
+  if next != "of" {
+    return terms.at(at) == "back" and (anatomy.is_body_part(next) or next == "onto")
+  }
+
   var after = at + 2
   while is_determiner(terms.at(after)) { after += 1 }
   anatomy.is_body_part(terms.at(grammar.phrase_head(terms, after)))
@@ -102,6 +106,13 @@ fn is_listed(terms: Terms, last: Mention, first: Int, head: Int) -> Bool {
   }
 
   if terms.at(first - 1) == "," and terms.at(head + 1) is not "," | "and" | "or" { return false }
+
+  // Nor does it in "presses her thigh and the left hand holds her ankle".
+  next = terms.at(head + 1)
+  if terms.at(first) == "the" and next.ends_with("s") and grammar.is_doing(terms, head + 1) {
+    return false
+  }
+
   owner = possessor(terms.at(first))
     else if terms.at(first) == "the" { :client } else { last.owner }
   owner == last.owner
