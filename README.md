@@ -46,7 +46,7 @@ The rules are in site/src/rules, which has no state or views. The proofs are abo
 | Mirroring twice returns the original words exactly. | All of it, byte for byte. Mirroring changes only the words that were taken for sides, and whichever copy was edited, each is the mirror of the other. (wording.stet, sentence.stet) | |
 | "Right" meaning correct and "left" meaning remaining are never swapped. | A word that the teacher has called not a side is never swapped. Unless she says that it's a side, nor is one just after "time", "seconds", "minutes", "oil", "is" or "feels", or just before "pressure", "amount", "depth", "angle", "way" or "place". (wording.stet, sense.stet) | Every other phrasing, on about 40 sentences. Also finding which word is next to which, and that rulings follow their words through edits. |
 | One-sided sentences are never copied across. | A one-sided sentence has no words on the other side. Retyping it, splitting it, joining it or ruling on its words puts nothing there. (sentence.stet, script.stet) | That the columns, the handout and saved files keep to that. |
-| Time is credited only to the client's body, in whole seconds. | A time is shared only among parts that were taken for the client's, in whole seconds that add up to it exactly. (credits.stet) | Telling whose a part is, reading the times, and matching each to its part. |
+| Time is credited only to the client's body, in whole seconds, and never to a part that she only lies on or that the student only watches. | A time is shared only among parts that were taken for the client's, in whole seconds that add up to it exactly. A part that was taken to be lain on, watched or steadied gets none of it, and never becomes what a later hold refers to. (credits.stet, timing.stet) | Telling whose a part is, and whether it's lain on, watched or steadied. Also reading the times, and matching each to its part, which includes pauses and what comes before or after. |
 | Any imbalance is shown. | Just the areas whose two totals differ are listed. A script with no one-sided sentence comes out even, and both copies of a sentence are read alike. (balance.stet, sentence.stet) | That each credit reaches the right side's total, and what's drawn. |
 
 The page goes by word lists, and doesn't understand English. It swaps a word only on evidence, but a sentence that can be read both ways, such as "Start with the right leg", is taken to mean the side. That's why every reading is shown, and can be overruled.

@@ -110,7 +110,8 @@ fn work_of(
     return none
   }
 
-  (timed, other) = if is_time_last { (second, first) } else { (first, second) }
+  timed: read Clause = if is_time_last { second } else { first }
+  other: read Clause = if is_time_last { first } else { second }
   verb = terms.at(other.verb else -1)
   parts = named.filter(it => it.owner == :client and timed.has(it.head))
   is_at_once = parts.all(it => match it.role {

@@ -12,14 +12,27 @@ import ./terms { Terms, vocabulary }
 // `uncounted` is the seconds that are stated but aren't spent on the client, such as a pause.
 pub data Timing { credits: List<Credit> = [], uncounted: Int = 0 }
 
+spec fn is_touched(part: Mention) -> Bool {
+  part.owner == :client and part.role is :worked | :passed
+}
+
 // `focus` is what the passage was working on, which is what "Hold for 10 seconds" refers to.
 pub fn time_sentence(reading: Reading, edit focus: List<Mention>) -> Timing {
+  // Time goes only to a part of the client that this sentence works on, or that was the focus. So
+  // one that's lain on, watched or steadied gets none, and a later hold can't give it any.
+  spec allowed = (old focus) + mentions(reading).filter(it => is_touched(it))
+  claim every given in result.credits { credits.is_clients(given.place, allowed) }
+  claim every it in focus { allowed.has(it) }
+
   terms = reading.terms
   (named, stated) = (mentions(reading), durations(reading))
   var timing = Timing {}
   var earlier_count: Amount? = none
   var has_worked = false
   for clause in clauses(terms, named, stated) {
+    invariant every given in timing.credits { credits.is_clients(given.place, allowed) }
+    invariant every it in focus { allowed.has(it) }
+
     here = stated.filter(it => clause.has(it.first))
 
     // After "Press her calf before stretching her hip", a hold is still on the calf.
@@ -28,13 +41,19 @@ pub fn time_sentence(reading: Reading, edit focus: List<Mention>) -> Timing {
     has_worked = not targets.is_empty()
     count = count_in(terms, clause)
     for duration in here {
+      invariant every given in timing.credits { credits.is_clients(given.place, allowed) }
+
       // In "Press three times and hold for 5 seconds each", the count is a clause away.
       is_each = terms.at(duration.last + 1) == "each"
       times = count else if is_each { earlier_count } else { none }
       if is_pause(terms, duration) or is_bystanders(terms, duration, here, named) {
         timing.uncounted += total(terms, duration, times)
       } else if is_each and times is none and targets.size > 1 {
-        for target in targets { timing.add(duration.value, [target]) }
+        for target in targets {
+          invariant every given in timing.credits { credits.is_clients(given.place, allowed) }
+
+          timing.add(duration.value, [target])
+        }
       } else {
         timing.add(total(terms, duration, times), targets)
       }
@@ -100,6 +119,8 @@ fn targets_of(
   named: [Mention],
   edit focus: List<Mention>,
 ) -> List<Mention> {
+  claim every it in result + focus { (old focus).has(it) or named.has(it) and is_touched(it) }
+
   here = named.filter(it => clause.has(it.head))
   verb = plain_form(terms.at(clause.verb else -1))
   var targets = here.filter(it => it.owner == :client and it.role == :worked)
