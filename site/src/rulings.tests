@@ -62,3 +62,26 @@ test "nothing is asked about a sentence that isn't mirrored" {
   tab.click("Left only, 1.1")
   expect tab.count(css(".question")) == 0 and not tab.is_visible("1 word to check")
 }
+
+test "“the right” and a part, followed by a word that the page doesn't know, is kept and asked about" {
+  texts = [
+    "Give her the right neck support.",
+    "Find the right finger spacing.",
+    "Keep the right arm length between you.",
+  ]
+  tab = open_with(texts)
+  expect column(tab, "Right") == column(tab, "Left")
+  expect tab.is_visible("3 words to check") and tab.count(css(".question")) == 3
+}
+
+test "the teacher's answer settles such a word, and is saved" {
+  (answer, mirror) = each(
+    ("No", "Give her the right neck support."),
+    ("Yes, the client’s", "Give her the left neck support."),
+  )
+  tab = open_with(["Give her the right neck support."])
+  tab.click(answer)
+  tab.reload()
+  expect tab.value("Left 1.1") == "Give her the right neck support."
+  expect tab.value("Right 1.1") == mirror and tab.count(css(".question")) == 0
+}

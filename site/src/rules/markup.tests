@@ -25,6 +25,22 @@ test "a word that could be a side is asked about" {
   expect meanings(text) == [:kept(:unsure)]
 }
 
+test "everyday instructions are swapped without a question" {
+  text = each(
+    "Palm the left thigh slowly.",
+    "Rotate the left ankle five times.",
+    "Pull the left arm back.",
+    "Turn the left foot outward.",
+    "Keep the left knee bent.",
+    "Press the left shoulder blade for 30 seconds.",
+    "Stretch the left hip flexor.",
+    "Work the left leg lines again.",
+    "Lift the left foot and lean back.",
+  )
+  expect Wording { text }.mirrored().text == text.replace("left", "right")
+  expect meanings(text) == [:client]
+}
+
 test "a ruling on one word says nothing of another that's joined to it" {
   found = notes(Wording { text: "left’left", rulings: [:student] })
   expect found[0].meaning == :student and found[1].meaning is :kept(_)
