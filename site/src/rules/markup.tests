@@ -25,6 +25,27 @@ test "a word that could be a side is asked about" {
   expect meanings(text) == [:kept(:unsure)]
 }
 
+// No list of nouns can be complete, so most of these words are made up.
+test "a word that the page doesn't know, after “the right” and a part, is never guessed at" (
+  letters: List<u8>,
+) {
+  made_up = "zq" + letters.map(it => "{Char('a' + it % 26)}").join("") + "k"
+  for word in [made_up, "{made_up}s", "{made_up}ing", "support", "rest", "cradles", "หมอน"] {
+    for part in ["neck", "finger", "upper arm", "lower back", "shoulder blade", "feet"] {
+      for side in ["right", "left"] {
+        text = "Give her the {side} {part} {word} for her size."
+        expect Wording { text }.mirrored().text == text and meanings(text) == [:kept(:unsure)]
+
+        // A ruling comes first, and so does "her" or "your".
+        ruled = Wording { text, rulings: [:client] }
+        expect ruled.mirrored().text != text
+        expect meanings("Press her {side} {part} {word}.") == [:client]
+        expect meanings("Use your {side} {part} {word}.") == [:student]
+      }
+    }
+  }
+}
+
 test "everyday instructions are swapped without a question" {
   text = each(
     "Palm the left thigh slowly.",
