@@ -21,6 +21,12 @@ test "a word that could be a side is asked about" {
     "Learn the right hand position.",
     "Hold 10 seconds left leg.",
     "Find the left position.",
+    "Find the right shoulder blade position.",
+    "Give her the right head and neck support.",
+    "Let the right neck support do the work.",
+    "Teach the right hand holds.",
+    "Use the right hip stretching technique.",
+    "With the right neck support her head stays level.",
   )
   expect meanings(text) == [:kept(:unsure)]
 }
@@ -39,7 +45,10 @@ test "a word that the page doesn't know, after “the right” and a part, is ne
         // A ruling comes first, and so does "her" or "your".
         ruled = Wording { text, rulings: [:client] }
         expect ruled.mirrored().text != text
-        expect meanings("Press her {side} {part} {word}.") == [:client]
+
+        // "Her" is no evidence ahead of "back", because of "bring her right back".
+        expect meanings("Press her {side} {part} {word}.")
+          == [if part == "lower back" { :kept(:unsure) } else { :client }]
         expect meanings("Use your {side} {part} {word}.") == [:student]
       }
     }
@@ -57,6 +66,14 @@ test "everyday instructions are swapped without a question" {
     "Stretch the left hip flexor.",
     "Work the left leg lines again.",
     "Lift the left foot and lean back.",
+    "Let the left arm rest.",
+    "Keep the left leg supported.",
+    "Press the left calf using your thumb.",
+    "Palm the left thigh working upward.",
+    "Make sure the left hip stays down.",
+    "Give the left leg a shake.",
+    "Rock the left leg side to side.",
+    "Press the left calf 30s x3.",
   )
   expect Wording { text }.mirrored().text == text.replace("left", "right")
   expect meanings(text) == [:client]

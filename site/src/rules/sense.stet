@@ -1,6 +1,7 @@
 // Decides whether "left" or "right" names a side. It takes evidence to say that it does, so a word
 // that these rules don't understand stays as it is, and the teacher is asked.
 import ./anatomy { is_body_part }
+import ./followers
 import ./grammar { conjunctions, is_determiner, is_possessive, is_verb, prepositions }
 import ./sides { Side }
 import ./terms { Terms, vocabulary }
@@ -19,10 +20,14 @@ pub fn names_side(terms: Terms, at: Int) -> Bool {
     not result
   }
 
+  // Nor is "the right neck" when a word that the page doesn't know comes next.
+  claim if is_in_doubt(terms, at) { not result }
+
   match terms.at(at) {
     "leftward" | "leftwards" | "leftmost" => true
     "l" => describes_part(terms, at)
     "left" if is_ruled_out(terms.at(at - 1), terms.at(at + 1)) => false
+    "left" if is_in_doubt(terms, at) => false
     "left" => describes_part(terms, at)
       or is_owned(terms, at)
       or is_direction(terms, at)
@@ -38,6 +43,15 @@ table is_ruled_out(before: Str, after: Str) -> Bool {
   _                                         | "pressure" or "amount" or "depth" or "angle" => true
   _                                         | "way" or "place" or "moment" or "speed" => true
   _                                         | _                                       => false
+}
+
+// "The right neck support" may be the correct one, and only the teacher can say.
+fn is_in_doubt(terms: Terms, at: Int) -> Bool {
+  (article, head) = (grammar.phrase_start(terms, at) - 1, grammar.phrase_head(terms, at + 1))
+  terms.at(at) == "left"
+    and terms.at(article) == "the"
+    and is_body_part(terms.at(head))
+    and not followers.is_followed_by_known(terms, article, head)
 }
 
 // Things that are right or wrong, and not right or left.
@@ -138,7 +152,10 @@ pub type Kept = correct | remaining | other | unsure
 
 // This does know which word it is, since the answer only decides whether to ask the teacher.
 pub fn why_kept(terms: Terms, at: Int, word: Side) -> Kept {
+  claim if is_in_doubt(terms, at) { result == :unsure }
+
   if terms.at(at) == "l" { return :other }
+  if is_in_doubt(terms, at) { return :unsure }
   if word == :left { why_left_is_kept(terms, at) } else { why_right_is_kept(terms, at) }
 }
 

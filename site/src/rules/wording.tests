@@ -11,6 +11,9 @@ test "the client's limbs and the student's hands both change sides" {
   expect mirrors("Press L calf; lift R. foot", "Press R calf; lift R. foot")
   expect mirrors("Kneel on the client’s left-hand side", "Kneel on the client’s right-hand side")
   expect mirrors("Gently press left calf", "Gently press right calf")
+  expect mirrors("The left hand holds it", "The right hand holds it")
+  expect mirrors("With the left hand press the calf", "With the right hand press the calf")
+  expect mirrors("Stretch the L hip rotators", "Stretch the R hip rotators")
   expect mirrors("Knead the inner left thigh", "Knead the inner right thigh")
 }
 
