@@ -97,3 +97,13 @@ test "the student's own time, or a pause, doesn't go to the part that's worked n
   ]
   expect tab.is_visible("Nothing is timed yet")
 }
+
+test "work on one side of the back alone shows as an imbalance" {
+  tab = open_with(["Press her lower back on the left side for 30 seconds."])
+  expect tab.value("Right 1.1") == "Press her lower back on the right side for 30 seconds."
+  expect tab.texts(css(".side-totals dd")) == ["0:30", "0:30"]
+  tab.click("Left only, 1.1")
+  expect tab.texts(css(".side-totals dd")) == ["0:30", "0:00"]
+  expect tab.texts(css(".gap"))
+    == ["The right side of the back gets 30 seconds less than the left."]
+}

@@ -45,3 +45,9 @@ test "the largest imbalance comes first" {
   sentences = [only(:left, "Press her thigh for 1s."), only(:right, "Press her foot for 9s.")]
   expect imbalances(totals([Timetable.of(sentences)])).map(it => it.area) == [:foot, :thigh]
 }
+
+test "a side straight after the part is the side that's worked, and where the student kneels isn't" {
+  expect report([only(:left, "Press her neck on the right for 30 seconds.")]) == "neck 0/30"
+  expect report([only(:left, "Kneel on her left side and press her lower back for 20 seconds.")])
+    == "back 20/20"
+}
