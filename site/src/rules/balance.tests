@@ -51,3 +51,26 @@ test "a side straight after the part is the side that's worked, and where the st
   expect report([only(:left, "Kneel on her left side and press her lower back for 20 seconds.")])
     == "back 20/20"
 }
+
+test "one side of any area on the midline shows as an imbalance, however that side is named" {
+  (part, area) = each(
+    ("head", "head"),
+    ("temples", "head"),
+    ("neck", "neck"),
+    ("chest", "chest"),
+    ("lower back", "back"),
+    ("belly", "belly"),
+  )
+  (whose, side, passage) = (each("the", "her", "his", "their"), each(Side.all), each(Side.all))
+  named = "on {whose} {side.name}{each("", " side", "-hand side")}"
+  answer = if side == :left { "{area} 30/0" } else { "{area} 0/30" }
+
+  expect report([only(passage, "Press her {part} {named} for 30s.")]) == answer
+  expect report([only(passage, "Press her {part} {named} gently for 30s.")]) == answer
+  expect report([only(passage, "Rub her {part} {named}."), only(passage, "Hold 30s.")]) == answer
+  expect report([shared("Press her {part} {named} for 30s.")]) == "{area} 30/30"
+
+  // Where the student is makes no difference.
+  expect report([only(passage, "Kneel {named} and press her {part} for 30s.")]) == "{area} 30/30"
+  expect report([only(passage, "Press her {part} for 30s, kneeling {named}.")]) == "{area} 30/30"
+}
