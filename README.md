@@ -22,6 +22,7 @@ An editor for massage teaching scripts. Write a sequence for one side, and the p
 - When "the left" or "the right" and a part of the body are followed by a word that the page doesn't know, as in "the right neck support", it leaves the side as written and asks. It knows small words, numbers, adverbs, directions, postures and the rest of a part's name, such as "blade" or "flexor". It knows a verb only where one is due, as in "the left hand holds". A ruling comes first. The rule stops at "the", so "her right neck support" and a bare "right neck support" are swapped, and so is "the right shoulder point", since "point" is known.
 - The script is in English and speaks to the student, so "your" is the student's, and "her", "his" and "their" are the client's. With nobody named, a hand is the student's unless it's being massaged, and anything else is the client's unless it's being used as a tool.
 - A time is shared equally among the areas that its clause works on, and odd seconds go to those named first. A leg is the thigh and the calf. "Both feet", or the belly, gives the time to each side.
+- For the head, neck, chest, back and belly, "on the left", "on the left side" or "on her left side" straight after the part names its side, and likewise for the right, "his" and "their". Where the student kneels says nothing of which side is worked. The rule stops at the part just ahead of those words, and at the end of the sentence: "Press her back for 30 seconds on the left" is both sides, and a following "Repeat on the right" has to name the part again.
 - "Hold for 10 seconds" goes to whatever was last worked in that passage. A pause, or time on the student's own body, is shown as not counted.
 - A breath is 5 seconds, a range counts as its shorter end, and a fraction is rounded to the nearest second. "Three times" multiplies a time in its own clause, and "Repeat three times" as a sentence by itself adds nothing.
 - A word that's kept isn't a side for timing either. To work the same limb in both passages, write a one-sided sentence in each.
@@ -48,7 +49,7 @@ The rules are in site/src/rules, which has no state or views. The proofs are abo
 | "Right" meaning correct and "left" meaning remaining are never swapped. | A word that the teacher has called not a side is never swapped. Unless she says that it's a side, nor is one just after "time", "seconds", "minutes", "oil", "is" or "feels", or just before "pressure", "amount", "depth", "angle", "way" or "place". Nor is one that was found to be in doubt, like "the right neck support", and that one is classed as a word to check. (wording.stet, sense.stet) | Finding that a word is in doubt, on made-up words. Every other phrasing, on about 40 sentences. Also finding which word is next to which, and that rulings follow their words through edits. |
 | One-sided sentences are never copied across. | A one-sided sentence has no words on the other side. Retyping it, splitting it, joining it or ruling on its words puts nothing there. (sentence.stet, script.stet) | That the columns, the handout and saved files keep to that. |
 | Time is credited only to the client's body, in whole seconds, and never to a part that she only lies on or that the student only watches. | A time is shared only among parts that were taken for the client's, in whole seconds that add up to it exactly. A part that was taken to be lain on, watched or steadied gets none of it, and never becomes what a later hold refers to. (credits.stet, timing.stet) | Telling whose a part is, and whether it's lain on, watched or steadied. Also reading the times, and matching each to its part, which includes pauses and what comes before or after. |
-| Any imbalance is shown. | Just the areas whose two totals differ are listed. A script with no one-sided sentence comes out even, and both copies of a sentence are read alike. (balance.stet, sentence.stet) | That each credit reaches the right side's total, and what's drawn. |
+| Any imbalance is shown. | Just the areas whose two totals differ are listed. A script with no one-sided sentence comes out even, and both copies of a sentence are read alike. (balance.stet, sentence.stet) | Reading which side is worked, that each credit reaches the right side's total, and what's drawn. |
 
 The page goes by word lists, and doesn't understand English. It swaps a word only on evidence, but a sentence that can be read both ways, such as "Start with the right leg", is taken to mean the side. That's why every reading is shown, and can be overruled.
 

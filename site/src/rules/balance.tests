@@ -74,3 +74,23 @@ test "one side of any area on the midline shows as an imbalance, however that si
   expect report([only(passage, "Kneel {named} and press her {part} for 30s.")]) == "{area} 30/30"
   expect report([only(passage, "Press her {part} for 30s, kneeling {named}.")]) == "{area} 30/30"
 }
+
+test "work on each side in turn isn't an imbalance" {
+  text = each(
+    "Press her neck on the left and on the right for 30s.",
+    "Press her neck on the left and right sides for 30s.",
+    "Press her neck on the left for 30s and on the right for 30s.",
+    "Press her neck on the left side for 30s, then repeat on the right side for 30s.",
+  )
+  expect report([only(:left, text)]) == "neck 30/30"
+}
+
+test "a side that belongs to something else isn't the part's" {
+  text = each(
+    "Press her neck on your left for 30s.",
+    "Rest her neck on your left knee for 30s.",
+    "Kneeling at her neck on the left, press for 30s.",
+    "Press her neck on the right spot for 30s.",
+  )
+  expect report([only(:left, text)]) == "neck 30/30"
+}

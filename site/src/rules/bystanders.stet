@@ -4,11 +4,13 @@ import ./durations { Amount }
 import ./grammar { conjunctions, governing_verb, is_unbroken, plain_form, watchings }
 import ./mentions { Mention }
 import ./numbers
-import ./steadying { is_steadied }
+import ./reading { Reading }
+import ./steadying { steadied_parts }
 import ./terms { Terms, vocabulary }
 
 // The words next to a part have given it a role, and the rest of the sentence may overrule that.
-pub fn mark_bystanders(terms: Terms, stated: [Amount], edit named: List<Mention>) {
+pub fn mark_bystanders(reading: Reading, edit named: List<Mention>) {
+  terms = reading.terms
   for i in 0..named.size {
     if is_lain_on(terms, named, named[i]) {
       named[i].role = :lain_on
@@ -18,10 +20,9 @@ pub fn mark_bystanders(terms: Terms, stated: [Amount], edit named: List<Mention>
   }
 
   touched = named.filter(it => it.owner == :client and not it.role.is_bystander())
+  steadied = steadied_parts(reading, touched)
   for i in 0..named.size {
-    if named[i].role == :worked
-        and touched.has(named[i])
-        and is_steadied(terms, touched, stated, named[i]) {
+    if steadied.any(it => it.head == named[i].head) {
       named[i].role = :steadied
 
       // Nor is the hand in "your hand steadies her knee" being worked.

@@ -69,7 +69,7 @@ fn notes_on(parts: [Text], rulings: [Ruling], reading: Reading, named: [Mention]
 }
 
 fn whose_side(terms: Terms, at: Int, named: [Mention]) -> Meaning {
-  match named.first_where(it => it.first <= at <= it.head)?.owner else possessor(terms.at(at - 1)) {
+  match named.first_where(it => it.first <= at <= it.last)?.owner else possessor(terms.at(at - 1)) {
     some(:client) => :client
     some(:student) => :student
     none => :direction
@@ -92,7 +92,7 @@ pub fn spans(words: Wording) -> List<Span> {
       edit inks,
       reading.terms,
       mention.first,
-      mention.head,
+      mention.last,
       if mention.owner == :client { :client } else { :student },
     )
   }

@@ -1,8 +1,8 @@
 // Finds the parts of the body that a sentence names, and what it says of each.
 import ./anatomy { Area, areas_named, is_pair }
 import ./bystanders { mark_bystanders }
-import ./durations { durations }
 import ./grammar { is_determiner }
+import ./midline { other_side, take_side_after }
 import ./owners { Owner, is_posture, likely_owner, possessor, stated_owner }
 import ./reading { Reach, Reading, SideWord }
 import ./terms { Terms }
@@ -14,7 +14,8 @@ pub type Role = worked | passed | aside | lain_on | watched | steadied
 pub fn Role.is_bystander(self) -> Bool { self is :lain_on | :watched | :steadied }
 
 // A phrase such as "the sole of her left foot", which is the terms `first..=head`. `lead` is the
-// term ahead of it, or ahead of the whole list if it's in one.
+// term ahead of it, or ahead of the whole list if it's in one. It runs on to `last` if a side is
+// named after it.
 pub data Mention {
   owner: Owner,
   areas: List<Area>,
@@ -23,12 +24,14 @@ pub data Mention {
   lead: Int,
   first: Int,
   head: Int,
+  last: Int,
 }
 
 pub fn mentions(reading: Reading) -> List<Mention> {
   terms = reading.terms
   var found = List<Mention>()
   for head in 0..terms.size() {
+    if other_side(reading, head, found) is some(again) { found.push(again) }
     if not grammar.could_be_part(terms, head) or is_inside_phrase(terms, head) { continue }
     first = phrase_first(terms, head)
     listed_after = if found.last() is some(last) and is_listed(terms, last, first, head) {
@@ -39,10 +42,12 @@ pub fn mentions(reading: Reading) -> List<Mention> {
 
     is_bare = first == head or terms.at(first) == "left" and reading.side_at(first) is none
     if is_bare and is_acting_as_verb(terms, head, listed_after) { continue }
-    found.push(describe(reading, first, head, listed_after))
+    var mention = describe(reading, first, head, listed_after)
+    take_side_after(reading, edit mention)
+    found.push(mention)
   }
 
-  mark_bystanders(terms, durations(reading), edit found)
+  mark_bystanders(reading, edit found)
   found
 }
 
@@ -65,6 +70,7 @@ fn describe(reading: Reading, first: Int, head: Int, listed_after: Mention?) -> 
     lead: listed_after?.lead else first - 1,
     first,
     head,
+    last: head,
   }
 }
 
@@ -82,10 +88,11 @@ fn phrase_first(terms: Terms, head: Int) -> Int {
   if is_nested { phrase_first(terms, first - 2) } else { first }
 }
 
-// The back in "the back of her knee" and the thumb in "thumb pressure" aren't being worked.
+// No part is worked in "the back of", "thumb pressure" or "the left-hand side".
 fn is_inside_phrase(terms: Terms, at: Int) -> Bool {
   next = terms.at(at + 1)
   is_technique = next is "pressure" | "press" | "presses" | "circle" | "circles"
+  if terms.at(at) == "hand" and next == "side" and terms.at(at - 1) == "left" { return true }
   if is_technique and terms.at(at) is "thumb" | "palm" | "elbow" { return true }
 
   if next != "of" {

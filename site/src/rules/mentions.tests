@@ -66,6 +66,9 @@ test "a part is on one side or on both" {
   expect found("Rock her left and right hips.") == "client both hip"
   expect found("Circle her belly.") == "client both belly"
   expect found("Knead the right side of her neck.") == "client far neck"
+  expect found("Rest her head on her left hand.") == "client both head, client near hand"
+  expect found("Knead her neck on the left.", rulings: [:student]) == "client both neck"
+  expect found("Knead her neck on the left.", rulings: [:not_a_side]) == "client both neck"
   expect found("Straighten the other leg.") == "client far thigh+calf"
   expect found("Press the thigh of her left leg.") == "client near thigh"
 }

@@ -1,8 +1,9 @@
 // Decides whether "left" or "right" names a side. It takes evidence to say that it does, so a word
 // that these rules don't understand stays as it is, and the teacher is asked.
-import ./anatomy { is_body_part }
+import ./anatomy { areas_named, is_body_part }
 import ./followers
 import ./grammar { conjunctions, is_determiner, is_possessive, is_verb, prepositions }
+import ./numbers
 import ./sides { Side }
 import ./terms { Terms, vocabulary }
 
@@ -112,7 +113,19 @@ fn is_owned(terms: Terms, at: Int) -> Bool {
     is_placed and owner == "the"
   }
 
-  is_led and ends_phrase(terms, at + 1) and not may_be_a_choice(terms, at)
+  is_ended = ends_phrase(terms, at + 1) or is_side_of_midline(terms, at)
+  is_led and is_ended and not may_be_a_choice(terms, at)
+}
+
+// "Her neck on the left", followed by how it's worked, as in "gently" or "three times".
+fn is_side_of_midline(terms: Terms, at: Int) -> Bool {
+  next = terms.at(at + 1)
+  counted = terms.at(numbers.number_at(terms, at + 1)?.next else -1)
+  is_manner = grammar.is_adverb(next)
+    or prepositions.has(next)
+    or next is "using" | "twice" | "only"
+    or counted is "times" | "x" | "s" | "seconds" | "minute" | "minutes"
+  is_manner and terms.at(at - 2) == "on" and areas_named(terms.at(at - 3)).any(it => it.is_midline)
 }
 
 const turns = vocabulary("turn lean shift step rock roll look tilt slide move twist swing face")

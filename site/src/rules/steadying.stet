@@ -1,21 +1,36 @@
 // Tells a part that's held steady while another is worked from one whose work is the hold itself.
-import ./durations { Amount }
+import ./durations { Amount, durations }
 import ./grammar { governing_verb, holds, is_unbroken, opens_clause, plain_form }
 import ./mentions { Mention }
 import ./other_times { other_times }
+import ./reading { Reading }
 import ./terms { Terms, vocabulary }
 
-// `named` is the parts of the client that aren't lain on or watched.
-pub fn is_steadied(terms: Terms, named: [Mention], stated: [Amount], part: Mention) -> Bool {
-  verb = hold_on(terms, part) else return false
-  (from, to) = step_around(terms, part.head)
+// Which of these parts of the client are only steadied. None of them is lain on or watched.
+pub fn steadied_parts(reading: Reading, named: [Mention]) -> List<Mention> {
+  terms = reading.terms
+  held = named.filter(it => it.role == :worked and hold_on(terms, it) is not none)
+  if held.is_empty() { return [] }
+  stated = durations(reading)
   others = other_times(terms, named, stated)
-  here = named.filter(it => {
-    from <= it.head < to
-      and it.role != :aside
-      and others.all(other => other.has(it.head) == other.has(part.head))
-  })
+  phrases = named.map(it => others.find_where(other => other.has(it.head)))
 
+  held.filter(part => {
+    // What comes before or after isn't worked meanwhile.
+    phrase = others.find_where(other => other.has(part.head))
+    var alongside = List<Mention>()
+    for i, it in named {
+      if phrases[i] == phrase and it.role != :aside { alongside.push(it) }
+    }
+
+    is_steadied(terms, alongside, stated, part)
+  })
+}
+
+fn is_steadied(terms: Terms, named: [Mention], stated: [Amount], part: Mention) -> Bool {
+  verb = hold_on(terms, part) else return false
+  (from, to) = step_around(terms, verb, part.head)
+  here = named.filter(it => from <= it.head < to)
   if here.last_where(it => is_other_work(terms, it, part, verb)) is some(work) {
     end = named.last_where(it => it.lead == part.lead)?.head else part.head
 
@@ -63,10 +78,10 @@ fn hand_on(terms: Terms, part: Mention) -> Int? {
   if is_still { owner - 1 } else if opens_clause(terms, owner) { owner } else { none }
 }
 
-// The terms `from..to` that are done at one time.
-fn step_around(terms: Terms, at: Int) -> (Int, Int) {
-  from = terms.all[..at].find_last_where(it => step_ends.has(it.text)) else 0
-  to = at + (terms.all[at..].find_where(it => step_ends.has(it.text)) else terms.size() - at)
+// The terms `from..to` that are done at one time with `first..=last`.
+fn step_around(terms: Terms, first: Int, last: Int) -> (Int, Int) {
+  from = terms.all[..first].find_last_where(it => step_ends.has(it.text)) else 0
+  to = last + (terms.all[last..].find_where(it => step_ends.has(it.text)) else terms.size() - last)
   (from, to)
 }
 

@@ -230,6 +230,28 @@ test "any jumble of a teacher's words can be timed" (picks: List<u8>) {
   _ = spent([text, text])
 }
 
+const phrase_pool: List<Text> = [
+  "hold", "press", "watch", "steadies", "she lies", "with", "on her back", "her neck", "the knee",
+  "your hand", "on", "on the left", "on the right", "of", "and", "then", "while", "as", "before",
+  "after", ",", "for 10s",
+]
+
+type Picks = List<u8> where it.size <= 30
+
+test "any jumble of a teacher's phrases can be timed, and loses no second" (picks: Picks) {
+  chosen = picks.map(pick => phrase_pool[pick % phrase_pool.size])
+  reading = Reading(Wording { text: chosen.join(" ") }, :left)
+  var focus = List<Mention>()
+  timing = time_sentence(reading, edit focus)
+  expect timing.credits.sum(it => Int(it.seconds)) + timing.uncounted
+    == 10 * chosen.count(it => it == "for 10s")
+}
+
+test "a hold can go on to the other side" {
+  expect spent(["Hold her neck on the left for 10s, then on the right for 5s."])
+    == "near neck 10, far neck 5"
+}
+
 test "a sentence that names only the student's body credits nothing" (picks: List<(u8, u8)>) {
   verbs = "Press|Shake|Rest|Stretch|Lean on|Hold|Use".split('|').list()
   parts = "left hand|wrists|right knee|back|neck and shoulder|own feet".split('|').list()

@@ -1,0 +1,56 @@
+// Reads the side that's named after a part on the midline, as in "her back on the left side".
+import ./grammar { is_determiner }
+import ./mentions { Mention }
+import ./owners { possessor }
+import ./reading { Reach, Reading }
+
+// The words that name a side, which end at the term `last`.
+data NamedSide { reach: Reach, last: Int }
+
+// Gives a part the side that's named straight after it, if one is.
+pub fn take_side_after(reading: Reading, edit part: Mention) {
+  terms = reading.terms
+  on = if terms.at(part.head + 1) == "," { part.head + 2 } else { part.head + 1 }
+  if not part.areas[0].is_midline or part.reach != :both or terms.at(on) != "on" { return }
+  side = side_from(reading, on) else return
+
+  // "Kneeling at her head on the left" says where the student is.
+  verb = grammar.plain_form(terms.at(grammar.governing_verb(terms, part.lead) else -1))
+  if verb is "kneel" | "sit" | "stand" and part.role != :worked { return }
+  (part.reach, part.last) = (side.reach, side.last)
+
+  // "On the left and on the right."
+  var next = side.last + 1
+  while terms.at(next) is "," | "and" | "or" | "then" { next += 1 }
+  if side_from(reading, next) is some(second) and second.reach != side.reach {
+    (part.reach, part.last) = (:both, second.last)
+  }
+}
+
+// In "her neck on the left for 10s, then on the right for 10s", the neck is worked a second time.
+pub fn other_side(reading: Reading, at: Int, earlier: [Mention]) -> Mention? {
+  if reading.terms.at(at - 1) is not "and" | "then" | "repeat" { return none }
+  part = try earlier.last_where(it => it.owner == :client)
+  if not part.head < part.last < at { return none }
+  side = try side_from(reading, at)
+  Mention { ..part, reach: side.reach, first: at, head: side.last, last: side.last }
+}
+
+// "On her left side", or as little as "left".
+fn side_from(reading: Reading, from: Int) -> NamedSide? {
+  terms = reading.terms
+  var at = if terms.at(from) == "on" { from + 1 } else { from }
+  while is_determiner(terms.at(at)) { at += 1 }
+  if at >= terms.size() { return none }
+  word = try reading.side_at(at)
+  is_students =
+    word.ruling == :student or word.ruling == :unruled and possessor(terms.at(at - 1)) == :student
+  if is_students { return none }
+
+  noun = if terms.at(at + 1) == "hand" { at + 2 } else { at + 1 }
+  if terms.at(noun) is "side" | "sides" { return NamedSide { reach: word.reach, last: noun } }
+
+  // The side in "her head on the left knee" is the knee's.
+  is_of_a_part = grammar.could_be_part(terms, grammar.phrase_head(terms, at + 1))
+  if is_of_a_part { none } else { NamedSide { reach: word.reach, last: at } }
+}
