@@ -66,6 +66,11 @@ fn is_lain_on(terms: Terms, named: [Mention], part: Mention) -> Bool {
   while is_about_lying(terms, at) and not named.any(it => it.head == at) { at -= 1 }
   words = terms.all[at + 1..part.lead].map(it => plain_form(it.text))
 
+  // "With her head resting on her arms."
+  if named.any(it => it.head == at and it.areas == [:head] and terms.at(it.lead) == "with") {
+    return true
+  }
+
   // "Them" may well be the student's hands.
   is_client = clients.has(terms.at(at).cut('\'').0)
     or terms.at(at) is "they" | "them" and terms.at(part.lead + 1) == "their"

@@ -148,6 +148,7 @@ test "“on her back” is work unless it's the client who is on it" {
     "Look for a knot in her back and press for 20s.",
     "On her back, press for 20s.",
     "With the client on her stomach, press her back for 20s.",
+    "With her head resting on her arms, press her back for 20s.",
   )
   expect spent([text]) == "both back 20"
 }
