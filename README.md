@@ -29,15 +29,15 @@ An editor for massage teaching scripts. Write a sequence for one side, and the p
 
 ## Parts that are named but not worked
 
-- **What only comes before or after** an instruction gets none of its time: "Warm your hands for 15 seconds before touching her feet" isn't counted. The page knows "before", "after", "prior to" and "once", and takes the phrase as far as the next comma or instruction. A time inside the phrase is the phrase's own. "After stretching her hip, hold" holds the hip, and "just before her knee" is a place.
+- **What only comes before or after** an instruction gets none of its time: "Warm your hands for 15 seconds before touching her feet" isn't counted. The page knows "before", "after", "prior to" and "once", and takes the phrase as far as the next comma or instruction. A time inside the phrase is the phrase's own. "After stretching her hip, hold" holds the hip, and "just before her knee" is a place. A later hold refers to the phrase's part only if the instruction itself worked none.
 - **A time straight after "wait", "pause" or "rest"** isn't counted, unless it says where, as in "Pause for 5 seconds on her calf".
 - **A part that the client lies on** gets no time: "with the client on her back", "while she lies on her stomach", "let her rest on her back". The sentence has to say that it's the client who is on it, so "Press on her back" is still work.
 - **A part that the student watches** gets no time. The page knows "watch", "look", "observe", "monitor", "glance" and "keep an eye on", and for the face "check" and "notice" too.
 - **A part that's held steady while another is worked** gets no time: "as your left hand steadies her knee", "while you hold her ankle", "with one hand on her knee". The other work has to be in the same sentence, with no "then" between. A hold is work like any other if it's all that is done, as in "Hold her ankle for 20 seconds", or if it's a step of its own, as in "Press her thigh and hold her ankle for 20 seconds".
-- **A later "Hold for 20 seconds" never refers** to a part that was lain on, watched or steadied. A time that's stated of the watching or the steadying goes to the work that's done meanwhile, unless that has its own.
+- **A later "Hold for 20 seconds" never refers** to a part that was lain on, watched, or steadied during other work. A time that's stated of the watching or the steadying goes to the work that's done meanwhile, unless that has its own.
 - **"Back" is a direction** in "up the left calf and back down", and still a part in "down her neck and back".
 
-It stops at those words. "Having warmed her foot, press her calf" still shares its time, and so does "Warm your hands ready for her feet". Each row shows where its time went, and putting the remark in a sentence of its own ahead of the timed one takes it out.
+It stops at those words, and any other part that a timed instruction names is taken to be worked. So the foot in "Having warmed her foot, press her calf" still gets a share, as does the knee in "Press her thigh as her knee softens". Each row shows where its time went, and putting the remark in a sentence of its own ahead of the timed one takes it out.
 
 ## The rules, and how they're kept
 
@@ -46,10 +46,10 @@ The rules are in site/src/rules, which has no state or views. The proofs are abo
 | Rule | Proved, for any text | Only tested |
 |-|-|-|
 | Mirroring twice returns the original words exactly. | All of it, byte for byte. Mirroring changes only the words that were taken for sides, and whichever copy was edited, each is the mirror of the other. (wording.stet, sentence.stet) | |
-| "Right" meaning correct and "left" meaning remaining are never swapped. | A word that the teacher has called not a side is never swapped. Unless she says that it's a side, nor is one just after "time", "seconds", "minutes", "oil", "is" or "feels", or just before "pressure", "amount", "depth", "angle", "way" or "place". Nor is one that was found to be in doubt, like "the right neck support", and that one is classed as a word to check. (wording.stet, sense.stet) | Finding that a word is in doubt, on made-up words. Every other phrasing, on about 40 sentences. Also finding which word is next to which, and that rulings follow their words through edits. |
+| "Right" meaning correct and "left" meaning remaining are never swapped. | A word that the teacher has called not a side is never swapped. Unless she says that it's a side, nor is one just after "time", "seconds", "minutes", "oil", "is" or "feels", or just before "pressure", "amount", "depth", "angle", "way" or "place". Nor is one that was found to be in doubt, like "the right neck support", and that one is classed as a word to check. (wording.stet, sense.stet) | Finding that a word is in doubt, on made-up words, and showing the question. Every other phrasing, on about 40 sentences. Also finding which word is next to which, and that rulings follow their words through edits. |
 | One-sided sentences are never copied across. | A one-sided sentence has no words on the other side. Retyping it, splitting it, joining it or ruling on its words puts nothing there. (sentence.stet, script.stet) | That the columns, the handout and saved files keep to that. |
 | Time is credited only to the client's body, in whole seconds, and never to a part that she only lies on or that the student only watches. | A time is shared only among parts that were taken for the client's, in whole seconds that add up to it exactly. A part that was taken to be lain on, watched or steadied gets none of it, and never becomes what a later hold refers to. (credits.stet, timing.stet) | Telling whose a part is, and whether it's lain on, watched or steadied. Also reading the times, and matching each to its part, which includes pauses and what comes before or after. |
-| Any imbalance is shown. | Just the areas whose two totals differ are listed. A script with no one-sided sentence comes out even, and both copies of a sentence are read alike. (balance.stet, sentence.stet) | Reading which side is worked, that each credit reaches the right side's total, and what's drawn. |
+| Any imbalance is shown. | Just the areas whose two totals differ are listed. A script with no one-sided sentence comes out even, and both copies of a sentence are read alike. (balance.stet, sentence.stet) | Reading which side is worked. Also that each credit reaches the right side's total, and what's drawn. |
 
 The page goes by word lists, and doesn't understand English. It swaps a word only on evidence, but a sentence that can be read both ways, such as "Start with the right leg", is taken to mean the side. That's why every reading is shown, and can be overruled.
 
