@@ -107,3 +107,12 @@ test "work on one side of the back alone shows as an imbalance" {
   expect tab.texts(css(".gap"))
     == ["The right side of the back gets 30 seconds less than the left."]
 }
+
+test "“her left lower back”, kept to the left, shows as an imbalance" {
+  tab = open_with(["Press her left lower back for 30 seconds."])
+  expect tab.value("Right 1.1") == "Press her right lower back for 30 seconds."
+  tab.click("Left only, 1.1")
+  expect tab.texts(css(".side-totals dd")) == ["0:30", "0:00"]
+  expect tab.texts(css(".gap"))
+    == ["The right side of the back gets 30 seconds less than the left."]
+}

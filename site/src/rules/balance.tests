@@ -94,3 +94,15 @@ test "a side that belongs to something else isn't the part's" {
   )
   expect report([only(:left, text)]) == "neck 30/30"
 }
+
+test "one side of her upper or lower back shows as an imbalance, in either order of the words" {
+  (side, passage, level) = (each(Side.all), each(Side.all), each("lower", "upper", "mid"))
+  part = each("{side.name} {level} back", "{level} {side.name} back")
+  text = "Press {each("her ", "his ", "the client’s ", "the ", "")}{part} for 30 seconds."
+  expect report([only(passage, text)]) == if side == :left { "back 30/0" } else { "back 0/30" }
+  expect report([shared(text)]) == "back 30/30"
+}
+
+test "her lower back is a part, even ahead of what could be a verb's object" {
+  expect report([only(:left, "Press her left lower back the same way for 30s.")]) == "back 30/0"
+}

@@ -35,12 +35,6 @@ pub const conjunctions = vocabulary("and or but then while as so when if now not
 
 const articles = vocabulary("the a an each both either one")
 
-// The words that can come between "her" and "thigh". A side is always "left" or "l" by now.
-const modifiers = vocabulary("""
-  left l inner outer upper lower inside outside whole entire own other opposite same near far
-  top bottom front middle mid big little index ring bent straight raised extended free bare
-  """)
-
 const contractions = vocabulary("that's it's what's there's here's she's he's let's who's one's")
 
 // These parts of the body are verbs or directions too, as in "palm the thigh" and "lean back".
@@ -69,7 +63,14 @@ pub fn plain_form(word: Str) -> Text {
   word
 }
 
-pub fn is_modifier(word: Str) -> Bool { modifiers.has(word) }
+// The words that can come between "her" and "thigh". A side is always "left" or "l" by now.
+pub table is_modifier(word: Str) -> Bool {
+  "left" or "l" or "inner" or "outer" or "upper" or "lower" or "inside" or "outside" => true
+  "whole" or "entire" or "own" or "other" or "opposite" or "same" or "near" or "far" => true
+  "top" or "bottom" or "front" or "middle" or "mid" or "big" or "little" or "index" => true
+  "ring" or "bent" or "straight" or "raised" or "extended" or "free" or "bare" => true
+  else => false
+}
 
 pub fn is_possessive(word: Str) -> Bool {
   word is "her" | "his" | "their" | "your" | "my" | "our"
@@ -82,6 +83,9 @@ pub fn is_double_agent(word: Str) -> Bool { double_agents.has(word) }
 
 // Where the modifiers ahead of a word begin, which is at the word itself if it has none.
 pub fn phrase_start(terms: Terms, at: Int) -> Int {
+  claim result <= at and not is_modifier(terms.at(result - 1))
+  claim every i in result..at { is_modifier(terms.at(i)) }
+
   var start = at
   while is_modifier(terms.at(start - 1)) { start -= 1 }
   start
@@ -89,6 +93,9 @@ pub fn phrase_start(terms: Terms, at: Int) -> Int {
 
 // The first word from here on that isn't a modifier.
 pub fn phrase_head(terms: Terms, from: Int) -> Int {
+  claim result >= from and not is_modifier(terms.at(result))
+  claim every i in from..result { is_modifier(terms.at(i)) }
+
   var head = from
   while is_modifier(terms.at(head)) { head += 1 }
   head
@@ -98,8 +105,15 @@ pub fn phrase_head(terms: Terms, from: Int) -> Int {
 pub fn could_be_part(terms: Terms, at: Int) -> Bool {
   (word, next) = (terms.at(at), terms.at(at + 1))
   has_object = next == "the" or is_possessive(next)
-  is_body_part(word) and not (is_double_agent(word) and has_object)
+
+  // There's no verb in "her left lower back the same way".
+  is_lower_back = word == "back"
+    and is_level(terms.at(at - 1))
+    and (terms.at(at - 2) == "left" or is_determiner(terms.at(at - 2)))
+  is_body_part(word) and (is_lower_back or not (is_double_agent(word) and has_object))
 }
+
+pub fn is_level(word: Str) -> Bool { word is "lower" | "upper" | "mid" | "middle" }
 
 // Whether a new instruction could begin here. An adverb may come first, as in "gently press".
 pub fn opens_clause(terms: Terms, at: Int) -> Bool {

@@ -46,10 +46,7 @@ test "a word that the page doesn't know, after “the right” and a part, is ne
         // A ruling comes first, and so does "her" or "your".
         ruled = Wording { text, rulings: [:client] }
         expect ruled.mirrored().text != text
-
-        // "Her" is no evidence ahead of "back", because of "bring her right back".
-        expect meanings("Press her {side} {part} {word}.")
-          == [if part == "lower back" { :kept(:unsure) } else { :client }]
+        expect meanings("Press her {side} {part} {word}.") == [:client]
         expect meanings("Use your {side} {part} {word}.") == [:student]
       }
     }

@@ -2,7 +2,7 @@
 // that these rules don't understand stays as it is, and the teacher is asked.
 import ./anatomy { areas_named, is_body_part }
 import ./followers
-import ./grammar { conjunctions, is_determiner, is_possessive, is_verb, prepositions }
+import ./grammar { conjunctions, is_determiner, is_level, is_possessive, is_verb, prepositions }
 import ./numbers
 import ./sides { Side }
 import ./terms { Terms, vocabulary }
@@ -24,6 +24,9 @@ pub fn names_side(terms: Terms, at: Int) -> Bool {
   // Nor is "the right neck" when a word that the page doesn't know comes next.
   claim if is_in_doubt(terms, at) { not result }
 
+  // "Her left lower back" always has a side, or else one-sided work on it would look even.
+  claim if is_her_lower_back(terms, at) { result }
+
   match terms.at(at) {
     "leftward" | "leftwards" | "leftmost" => true
     "l" => describes_part(terms, at)
@@ -37,6 +40,13 @@ pub fn names_side(terms: Terms, at: Int) -> Bool {
   }
 }
 
+fn is_her_lower_back(terms: Terms, at: Int) -> Bool {
+  terms.at(at - 1) is "her" | "his" | "their"
+    and terms.at(at) == "left"
+    and terms.at(at + 1) is "lower" | "upper"
+    and terms.at(at + 2) == "back"
+}
+
 // No other evidence can outweigh these neighbors.
 table is_ruled_out(before: Str, after: Str) -> Bool {
   "time" or "seconds" or "minutes" or "oil" | _                                       => true
@@ -48,6 +58,8 @@ table is_ruled_out(before: Str, after: Str) -> Bool {
 
 // "The right neck support" may be the correct one, and only the teacher can say.
 fn is_in_doubt(terms: Terms, at: Int) -> Bool {
+  claim if terms.at(at - 1) is "her" | "his" | "their" | "your" { not result }
+
   (article, head) = (grammar.phrase_start(terms, at) - 1, grammar.phrase_head(terms, at + 1))
   terms.at(at) == "left"
     and terms.at(article) == "the"
@@ -64,17 +76,25 @@ const judged = vocabulary("""
 
 // "Press her left inner thigh."
 fn describes_part(terms: Terms, at: Int) -> Bool {
+  claim if is_her_lower_back(terms, at) { result }
+
   head = grammar.phrase_head(terms, at + 1)
   noun = terms.at(head)
   lead = grammar.phrase_start(terms, at) - 1
   if not (grammar.could_be_part(terms, head) or noun is "side" | "sides") { return false }
-  if is_possessive(terms.at(lead)) and noun != "back" { return true }
+
+  // "Bring her right back" has a direction in it, but a lower back is always a part.
+  is_lower_back = noun == "back" and (is_level(terms.at(head - 1)) or is_level(terms.at(at - 1)))
+  if is_possessive(terms.at(lead)) and (noun != "back" or is_lower_back) { return true }
 
   // "The right hand position" may well be the correct one.
   if judged.has(terms.at(head + 1)) or may_be_a_choice(terms, at) { return false }
 
   // Without an article these are "lean right back" and "covered and left face down".
-  if noun is "back" | "face" | "head" { return terms.at(lead) is "the" | "your" | "client's" }
+  if noun is "back" | "face" | "head" and not is_lower_back {
+    return terms.at(lead) is "the" | "your" | "client's"
+  }
+
   is_determiner(terms.at(lead)) or opens_phrase(terms, lead)
 }
 

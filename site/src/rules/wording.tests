@@ -63,6 +63,8 @@ test "“right” meaning correct is never swapped" {
     "Press right above the knee, right away.",
     "Lean right back.",
     "Bring her right back to the mat.",
+    "Lower her right back down.",
+    "Give her the right lower back support.",
     "Sit upright under a bright light.",
   )
   expect mirror(text) == text
@@ -104,4 +106,12 @@ test "mirroring twice gives back the words" (picks: List<(u8, Bool)>, rulings: L
   words = picks.map(((pick, is_spaced)) => word_pool[pick % 25] + if is_spaced { " " } else { "" })
   wording = Wording { text: words.join(""), rulings }
   expect wording.mirrored().mirrored() == wording
+}
+
+// A mirror that swapped nothing would keep every rule above.
+test "a side between “her” or “your” and a part is swapped, wherever the phrase stands" {
+  part = each("foot", "lower leg", "inner thigh", "palm", "neck", "lower back", "upper back")
+  (whose, after) = (each("her", "his", "your", "the client’s"), each("", " down", " position"))
+  before = each("", "Press ", "Make sure you have ", "With time left, choose ")
+  expect mirrors("{before}{whose} left {part}{after}.", "{before}{whose} right {part}{after}.")
 }
