@@ -20,13 +20,59 @@ pub fn Clause.has(self, at: Int) -> Bool {
   @from <= at < @to and not @gaps.any(((from, to)) => from <= at < to)
 }
 
+// How many of these clauses a term is in.
+pub spec fn holders(all: [Clause], at: Int) -> Int { all.count(it => it.has(at)) }
+
+// The same, of just the clauses that begin in `from..to`.
+spec fn holders_from(all: [Clause], from: Int, to: Int, at: Int) -> Int {
+  all.count(it => from <= it.from < to and it.from <= at < it.to)
+}
+
+// Where a run of clauses ends.
+spec fn end_of(run: [Clause]) -> Int {
+  if run.size == 0 { 0 } else { run[run.size - 1].to }
+}
+
+// Each clause begins where the last one ended, and they all have the same gaps.
+spec fn is_run(run: [Clause], gaps: [(Int, Int)]) -> Bool {
+  every i, it in run {
+    it.from == end_of(run[..i]) and it.from <= it.to and it.gaps == gaps
+  }
+}
+
 // The clauses of a sentence, in the order in which they're timed.
 pub fn clauses(terms: Terms, named: [Mention], stated: [Amount]) -> List<Clause> {
+  // Every term is in just one clause, so no time can be skipped or taken twice.
+  claim every at in 0..terms.size() { holders(result, at) == 1 }
+
   others = other_times(terms, named, stated)
+  mains = instructions(terms, named, stated, others)
   var found = List<Clause>()
-  for main in instructions(terms, named, stated, others) {
+  for i, main in mains {
+    invariant every at in 0..terms.size() {
+      holders(found, at)
+        == Int(at < end_of(mains[..i]) and holders(others, at) == 0)
+          + holders_from(others, 0, end_of(mains[..i]), at)
+    }
+
+    // A term that's in a gap belongs to that gap's own clause.
+    prove every at in 0..terms.size() {
+      main.has(at) == (main.from <= at < main.to and holders(others, at) == 0)
+    }
+
+    prove every at in 0..terms.size() {
+      holders_from(others, 0, main.to, at)
+        == holders_from(others, 0, main.from, at) + holders_from(others, main.from, main.to, at)
+    }
+
     var remarks = List<Clause>()
-    for other in others {
+    spec before = found
+    for j, other in others {
+      invariant every at in 0..terms.size() {
+        holders(found, at) + holders(remarks, at)
+          == holders(before, at) + holders_from(others[..j], main.from, main.to, at)
+      }
+
       if not main.from <= other.from < main.to { continue }
 
       // "After stretching her hip, hold" is a stretch and then a hold.
@@ -52,12 +98,16 @@ fn instructions(
   all_stated: [Amount],
   others: [Clause],
 ) -> List<Clause> {
+  claim is_run(result, others.map(it => (it.from, it.to))) and end_of(result) == terms.size()
+
   whole = Clause { from: 0, to: terms.size(), verb: none, gaps: others.map(it => (it.from, it.to)) }
   named = all_named.filter(it => whole.has(it.head))
   stated = all_stated.filter(it => whole.has(it.first))
   var found = List<Clause>(), from = 0
   var verb: Int? = none
   for at in 0..terms.size() {
+    invariant is_run(found, whole.gaps) and end_of(found) == from <= at
+
     if not whole.has(at) { continue }
     is_new_verb =
       is_instruction(terms, at, named) or others.any(it => it.to == at) and is_action(terms.at(at))
@@ -81,8 +131,16 @@ fn instructions(
 // "Press her thigh while you watch her face for 30 seconds" is one clause, whose time is the
 // thigh's.
 fn joined(terms: Terms, split: [Clause], named: [Mention], stated: [Amount]) -> List<Clause> {
+  claim if split.size > 0 and is_run(split, split[0].gaps) {
+    is_run(result, split[0].gaps) and end_of(result) == end_of(split)
+  }
+
   var found = List<Clause>()
-  for clause in split {
+  for i, clause in split {
+    invariant if split.size > 0 and is_run(split, split[0].gaps) {
+      is_run(found, split[0].gaps) and end_of(found) == end_of(split[..i])
+    }
+
     if edit found.last() is some(last)
         and work_of(terms, last, clause, named, stated) is some(work) {
       (last.to, last.verb) = (clause.to, work.verb)

@@ -7,8 +7,18 @@ import ./mentions { Mention }
 import ./terms { Terms }
 
 pub fn other_times(terms: Terms, named: [Mention], stated: [Amount]) -> List<Clause> {
+  // No two of them overlap.
+  claim every it in result { 0 <= it.from < it.to <= terms.size() and it.gaps.is_empty() }
+  claim every at in 0..terms.size() { clauses.holders(result, at) <= 1 }
+
   var found = List<Clause>()
   for at in 0..terms.size() {
+    invariant every it in found {
+      0 <= it.from < it.to <= found[found.size - 1].to <= terms.size() and it.gaps.is_empty()
+    }
+
+    invariant every term in 0..terms.size() { clauses.holders(found, term) <= 1 }
+
     if found.last() is some(last) and at < last.to { continue }
     if opening_end(terms, at, named) is some(start) {
       found.push(read_phrase(terms, at, start, named, stated))
