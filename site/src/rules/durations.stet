@@ -10,9 +10,17 @@ pub data Amount { value: Size, first: Int, last: Int }
 
 // The times that the sentence says to spend, each rounded to a whole second.
 pub fn durations(reading: Reading) -> List<Amount> {
+  claim every it in result { 0 <= it.first <= it.last and it.first < reading.terms.size() }
+
+  // No word is part of two of them.
+  claim every i in 1..result.size { result[i - 1].last < result[i].first }
+
   terms = reading.terms
   var found = List<Amount>(), at = 0
   while at < terms.size() {
+    invariant every it in found { 0 <= it.first <= it.last < at and it.first < terms.size() }
+    invariant every i in 1..found.size { found[i - 1].last < found[i].first }
+
     duration = duration_at(terms, at) else {
       at += 1
       continue
@@ -43,6 +51,8 @@ fn is_remaining(reading: Reading, duration: Amount) -> Bool {
 }
 
 fn duration_at(terms: Terms, at: Int) -> Amount? {
+  claim if result is some(it) { it.first == at <= it.last }
+
   var duration = clock_at(terms, at) else try quantity_at(terms, at)
 
   // "1 minute and 30 seconds" is one length of time.
@@ -110,20 +120,28 @@ table unit(word: Str) -> Size {
   else                  => 0
 }
 
-// The first count among the terms `from..to`: "three times", "twice", "x3" or "3 x".
+// The first count among the terms `from..to`.
 pub fn repeats(terms: Terms, from: Int, to: Int) -> Amount? {
-  for at in from..to {
-    if terms.at(at) == "twice" { return Amount { value: 2, first: at, last: at } }
-    number = number_at(terms, at) else continue
-    (value, last) = (number.thousandths / 1000, after_range(terms, number))
-    if terms.at(last) is "times" | "x" | "×" | "rounds" | "reps" {
-      return Amount { value, first: at, last }
-    }
+  claim result is none or any at in 0..terms.size() { count_at(terms, at) == result }
 
-    if terms.at(at - 1) is "x" | "×" and quantity_at(terms, at) is none {
-      return Amount { value, first: at - 1, last: number.next - 1 }
-    }
+  for at in from..to {
+    if count_at(terms, at) is some(count) { return count }
   }
 
   none
+}
+
+// "Three times", "twice", "x3" or "3 x", if its number is here.
+pub fn count_at(terms: Terms, at: Int) -> Amount? {
+  claim result is none or 0 <= at < terms.size()
+
+  if terms.at(at) == "twice" { return Amount { value: 2, first: at, last: at } }
+  number = try number_at(terms, at)
+  (value, last) = (number.thousandths / 1000, after_range(terms, number))
+  if terms.at(last) is "times" | "x" | "×" | "rounds" | "reps" {
+    return Amount { value, first: at, last }
+  }
+
+  is_after_sign = terms.at(at - 1) is "x" | "×" and quantity_at(terms, at) is none
+  if is_after_sign { Amount { value, first: at - 1, last: number.next - 1 } } else { none }
 }

@@ -1,8 +1,8 @@
 // Works out where the time in a sentence is spent.
 import ./bystanders { is_rest, timed_bystander }
-import ./clauses { Clause, clauses }
+import ./clauses { Clause, clauses, holders }
 import ./credits { Credit, credit }
-import ./durations { Amount, durations, repeats }
+import ./durations { Amount, count_at, durations, repeats }
 import ./grammar { placings, plain_form, techniques }
 import ./mentions { Mention, mentions }
 import ./numbers
@@ -12,7 +12,25 @@ import ./terms { Terms, vocabulary }
 // `uncounted` is the seconds that are stated but aren't spent on the client, such as a pause.
 pub data Timing { credits: List<Credit> = [], uncounted: Int = 0 }
 
-spec fn is_touched(part: Mention) -> Bool {
+pub spec fn Timing.seconds(self) -> Int { @credits.sum(it => Int(it.seconds)) + @uncounted }
+
+// What becomes of one stated time. It's multiplied by `count`, and its targets share it unless it's
+// for each of them. With no targets, it isn't counted.
+data Stint {
+  stated: Amount,
+  count: Amount? = none,
+  targets: List<Mention> = [],
+  is_for_each: Bool = false,
+}
+
+spec fn Stint.seconds(self) -> Int {
+  @stated.value * (@count?.value else 1) * if @is_for_each { @targets.size } else { 1 }
+}
+
+// A sentence's stints, and the focus that it leaves behind.
+data Plan { stints: List<Stint>, focus: List<Mention> }
+
+pub spec fn is_touched(part: Mention) -> Bool {
   part.owner == :client and part.role is :worked | :passed
 }
 
@@ -24,13 +42,99 @@ pub fn time_sentence(reading: Reading, edit focus: List<Mention>) -> Timing {
   claim every given in result.credits { credits.is_clients(given.place, allowed) }
   claim every it in focus { allowed.has(it) }
 
-  terms = reading.terms
-  (named, stated) = (mentions(reading), durations(reading))
+  // The counted and uncounted seconds add up to the stated times, each with its repeats.
+  spec planned = plan(reading.terms, mentions(reading), durations(reading), old focus).stints
+  claim result.seconds() == planned.sum(it => it.seconds())
+  claim is_permutation(planned.map(it => it.stated), durations(reading))
+
+  // So if nothing is repeated, they add up to just what's written.
+  claim if repeats_nothing(reading.terms) {
+    result.seconds() == durations(reading).sum(it => Int(it.value))
+  }
+
+  Plan { stints, focus: next } = plan(reading.terms, mentions(reading), durations(reading), focus)
+  focus = next
   var timing = Timing {}
+  for i, stint in stints {
+    invariant every given in timing.credits { credits.is_clients(given.place, allowed) }
+    invariant timing.seconds() == stints[..i].sum(it => it.seconds())
+
+    timing.spend(stint)
+  }
+
+  timing
+}
+
+fn Timing.spend(edit self, stint: Stint) {
+  claim @seconds() == (old self).seconds() + stint.seconds()
+  claim every given in @credits {
+    (old @credits).has(given) or credits.is_clients(given.place, stint.targets)
+  }
+
+  seconds = stint.stated.value * (stint.count?.value else 1)
+  if not stint.is_for_each { return @add(seconds, stint.targets) }
+  for i, target in stint.targets {
+    invariant @seconds() == (old self).seconds() + i * seconds
+    invariant every given in @credits {
+      (old @credits).has(given) or credits.is_clients(given.place, stint.targets)
+    }
+
+    @add(seconds, [target])
+  }
+}
+
+fn Timing.add(edit self, seconds: Size, targets: [Mention]) {
+  shares = credit(seconds, targets)
+  if shares.is_empty() { @uncounted += seconds }
+  @credits.append(shares)
+}
+
+// A time is multiplied only by a count that the sentence gives, or by "each" and its parts.
+spec fn is_repeated_as_written(terms: Terms, stint: Stint) -> Bool {
+  is_written(terms, stint.count)
+    and if stint.is_for_each {
+      stint.targets.size > 1
+        and any at in 0..terms.size() { at == stint.stated.last + 1 and terms.at(at) == "each" }
+    }
+}
+
+spec fn is_written(terms: Terms, count: Amount?) -> Bool {
+  count is none or any at in 0..terms.size() { count_at(terms, at) == count }
+}
+
+spec fn repeats_nothing(terms: Terms) -> Bool {
+  every at in 0..terms.size() { terms.at(at) != "each" and count_at(terms, at) is none }
+}
+
+fn plan(terms: Terms, named: [Mention], stated: [Amount], earlier: [Mention]) -> Plan {
+  proved require every it in stated { 0 <= it.first < terms.size() }
+
+  // Each stated time is spent just once.
+  claim is_permutation(result.stints.map(it => it.stated), stated)
+  claim every it in result.stints { is_repeated_as_written(terms, it) }
+  claim if repeats_nothing(terms) {
+    result.stints.sum(it => it.seconds()) == stated.sum(it => Int(it.value))
+  }
+
+  spec allowed = earlier + named.filter(it => is_touched(it))
+  claim every stint in result.stints {
+    every it in stint.targets { allowed.has(it) }
+  }
+
+  claim every it in result.focus { allowed.has(it) }
+
+  var stints = List<Stint>(), focus: List<Mention> = earlier
   var earlier_count: Amount? = none
   var has_worked = false
-  for clause in clauses(terms, named, stated) {
-    invariant every given in timing.credits { credits.is_clients(given.place, allowed) }
+  all = clauses(terms, named, stated)
+  for i, clause in all {
+    invariant stints.map(it => it.stated) == all[..i].flat_map(it => times_in(it, stated))
+    invariant every it in stints { is_repeated_as_written(terms, it) }
+    invariant is_written(terms, earlier_count)
+    invariant every stint in stints {
+      every it in stint.targets { allowed.has(it) }
+    }
+
     invariant every it in focus { allowed.has(it) }
 
     here = stated.filter(it => clause.has(it.first))
@@ -40,38 +144,57 @@ pub fn time_sentence(reading: Reading, edit focus: List<Mention>) -> Timing {
     targets = targets_of(terms, clause, named, edit focus)
     has_worked = not targets.is_empty()
     count = count_in(terms, clause)
-    for duration in here {
-      invariant every given in timing.credits { credits.is_clients(given.place, allowed) }
-
+    stints.append(here.map(duration => {
       // In "Press three times and hold for 5 seconds each", the count is a clause away.
       is_each = terms.at(duration.last + 1) == "each"
       times = count else if is_each { earlier_count } else { none }
-      if is_pause(terms, duration) or is_bystanders(terms, duration, here, named) {
-        timing.uncounted += total(terms, duration, times)
-      } else if is_each and times is none and targets.size > 1 {
-        for target in targets {
-          invariant every given in timing.credits { credits.is_clients(given.place, allowed) }
-
-          timing.add(duration.value, [target])
-        }
+      multiplier = if times is some(it) and is_whole_time(terms, duration, it) {
+        none
       } else {
-        timing.add(total(terms, duration, times), targets)
+        times
       }
-    }
+
+      if is_pause(terms, duration) or is_bystanders(terms, duration, here, named) {
+        Stint { stated: duration, count: multiplier }
+      } else {
+        is_for_each = is_each and times is none and targets.size > 1
+        Stint { stated: duration, count: multiplier, targets, is_for_each }
+      }
+    }))
 
     earlier_count = count
   }
 
-  timing
+  proof clauses_share_out(all, stated)
+  prove if repeats_nothing(terms) {
+    stints.sum(it => it.seconds()) == stated.sum(it => Int(it.value))
+  } by {
+    prove every it in stints { it.seconds() == it.stated.value }
+    prove stints.sum(it => it.seconds()) == stints.map(it => it.stated).sum(it => Int(it.value))
+    permutation_sum(stints.map(it => it.stated), stated, it => Int(it.value))
+  }
+
+  Plan { stints, focus }
 }
 
-fn Timing.add(edit self, seconds: Size, targets: [Mention]) {
-  shares = credit(seconds, targets)
-  if shares.is_empty() { @uncounted += seconds }
-  @credits.append(shares)
+spec fn times_in(clause: Clause, stated: [Amount]) -> [Amount] {
+  stated.filter(it => clause.has(it.first))
+}
+
+// If no time is in two clauses, then going through the clauses meets each of their times once.
+proof fn clauses_share_out(all: [Clause], stated: [Amount]) {
+  require every it in stated { holders(all, it.first) <= 1 }
+  claim is_permutation(
+    all.flat_map(it => times_in(it, stated)),
+    stated.filter(it => holders(all, it.first) == 1),
+  )
+
+  if all.size > 0 { clauses_share_out(all[..all.size - 1], stated) }
 }
 
 fn count_in(terms: Terms, clause: Clause) -> Amount? {
+  claim is_written(terms, result)
+
   var from = clause.from
   loop {
     count = try repeats(terms, from, clause.to)
@@ -99,17 +222,14 @@ fn is_bystanders(terms: Terms, duration: Amount, all: [Amount], named: [Mention]
 }
 
 // "Five times in 20 seconds" and "five times, about 20 seconds" already give the whole time.
-fn total(terms: Terms, duration: Amount, times: Amount?) -> Size {
+fn is_whole_time(terms: Terms, duration: Amount, count: Amount) -> Bool {
   (before, after) = (terms.at(duration.first - 1), terms.at(duration.last + 1))
-  is_whole = before is "in" | "over" | "within"
+  between = terms.all[min(count.last, duration.first)..duration.first]
+  before is "in" | "over" | "within"
     or terms.at(duration.first - 2) == "total"
     or after is "total" | "altogether"
     or terms.at(duration.last + 2) is "all" | "total"
-
-  count = times else return duration.value
-  between = terms.all[min(count.last, duration.first)..duration.first]
-  is_summed_up = after != "each" and between.any(term => term.text is "," | "(")
-  if is_whole or is_summed_up { duration.value } else { duration.value * count.value }
+    or after != "each" and between.any(term => term.text is "," | "(")
 }
 
 // The parts of the client that a clause works on. They become the focus.
