@@ -144,10 +144,11 @@ fn plan(terms: Terms, named: [Mention], stated: [Amount], earlier: [Mention]) ->
     targets = targets_of(terms, clause, named, edit focus)
     has_worked = not targets.is_empty()
     count = count_in(terms, clause)
+    has_own_parts = named.count(it => clause.has(it.head) and targets.has(it)) > 1
     stints.append(here.map(duration => {
       // In "Press three times and hold for 5 seconds each", the count is a clause away.
       is_each = terms.at(duration.last + 1) == "each"
-      times = count else if is_each { earlier_count } else { none }
+      times = count else if is_each and not has_own_parts { earlier_count } else { none }
       multiplier = if times is some(it) and is_whole_time(terms, duration, it) {
         none
       } else {
@@ -157,7 +158,9 @@ fn plan(terms: Terms, named: [Mention], stated: [Amount], earlier: [Mention]) ->
       if is_pause(terms, duration) or is_bystanders(terms, duration, here, named) {
         Stint { stated: duration, count: multiplier }
       } else {
-        is_for_each = is_each and times is none and targets.size > 1
+        // "Each" is about the count if that comes first, and otherwise about the parts.
+        is_counted_first = times is some(it) and it.first < duration.first
+        is_for_each = is_each and not is_counted_first and targets.size > 1
         Stint { stated: duration, count: multiplier, targets, is_for_each }
       }
     }))

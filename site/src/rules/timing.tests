@@ -218,6 +218,10 @@ test "repeats multiply the time of their own clause" {
   expect spent(["Circle her ankle five times, about 20 seconds."]) == "near foot 20"
   expect spent(["Press her calf 3 times, 10 seconds each."]) == "near calf 30"
   expect spent(["Circle her ankle five times in 20 seconds."]) == "near foot 20"
+  expect spent(["Press her calf and thigh for 10s each, three times."])
+    == "near calf 30, near thigh 30"
+  expect spent(["Rock her hip five times, then press her calf and thigh for 10s each."])
+    == "near calf 10, near thigh 10"
 }
 
 const word_pool = """
@@ -246,6 +250,74 @@ test "any jumble of a teacher's phrases can be timed, and loses no second" (pick
   timing = time_sentence(reading, edit focus)
   expect timing.credits.sum(it => Int(it.seconds)) + timing.uncounted
     == 10 * chosen.count(it => it == "for 10s")
+}
+
+// A step of a lesson, drawn as values so that its seconds are known without reading its words.
+type Length = Int where 1 <= it <= 150
+type Count = Int where 2 <= it <= 12
+type Unit = seconds | short | minutes | breaths | clock | mixed | range | halves
+
+type Repeat =
+  | once
+  | twice
+  | times_after(Count)
+  | times_ahead(Count)
+  | sign(Count)
+  | each_ahead(Count)
+
+type Doing = calf | leg | feet | each_part | own_hands | waiting | watching
+data Step { doing: Doing, length: Length, unit: Unit, repeat: Repeat }
+type Steps = List<Step> where 1 <= it.size <= 4
+
+table written(unit: Unit, n: Int) -> (Text, Int) {
+  :seconds | _ => ("{n} seconds", n)
+  :short   | _ => ("{n}s", n)
+  :minutes | _ => ("{n} min", n * 60)
+  :breaths | _ => ("{n} slow breaths", n * 5)
+  :clock   | _ => ("{n / 60}:{(n % 60).zero_pad(2)}", n)
+  :mixed   | _ => ("2 minutes and {n} seconds", 120 + n)
+  :range   | _ => ("{n}-{n + 5} seconds", n)
+  :halves  | _ => ("{n} and a half minutes", n * 60 + 30)
+}
+
+// A step's words, and the seconds that it states.
+fn Step.written(self) -> (Text, Int) {
+  (time, seconds) = written(@unit, @length)
+  (work, parts) = match @doing {
+    :calf => ("press her left calf", 1)
+    :leg => ("palm her right leg", 1)
+    :feet => ("squeeze both feet", 1)
+    :each_part => ("knead her hip, knee and shoulder", 3)
+    :own_hands => ("shake out your hands", 1)
+    :waiting => ("wait", 1)
+    :watching => ("watch her face", 1)
+  }
+
+  span = if parts > 1 { "for {time} each" } else { "for {time}" }
+  match @repeat {
+    :once => ("{work} {span}", seconds * parts)
+    :twice => ("{work} {span} twice", seconds * parts * 2)
+    :times_after(n) => ("{work} {span}, {n} times", seconds * parts * n)
+    :sign(n) => ("{work} {span} x{n}", seconds * parts * n)
+    :times_ahead(n) => ("{work} {n} times for {time}", seconds * n)
+    :each_ahead(n) => ("{work} {n} times, {time} each", seconds * n)
+  }
+}
+
+test "the counted and uncounted seconds are the stated times, with their repeats" (steps: Steps) {
+  var counted = 0, uncounted = 0
+  for step in steps {
+    is_work = step.doing is :calf | :leg | :feet | :each_part
+    if is_work { counted += step.written().1 } else { uncounted += step.written().1 }
+  }
+
+  for link in [", then ", "; ", ". "] {
+    text = steps.map(it => it.written().0).join(link)
+    var focus = List<Mention>()
+    timing = time_sentence(Reading(Wording { text }, :left), edit focus)
+    expect (text, timing.credits.sum(it => Int(it.seconds)), timing.uncounted)
+      == (text, counted, uncounted)
+  }
 }
 
 test "a hold can go on to the other side" {
