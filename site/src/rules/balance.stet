@@ -1,11 +1,11 @@
 // Totals the time on each area of the client's body, and compares the two sides.
 import ./anatomy { Area }
 import ./credits { Credit }
-import ./mentions { Mention }
+import ./mentions { Mention, mentions }
 import ./reading { Reach, Reading }
 import ./sentence { Sentence }
 import ./sides { Side }
-import ./timing { Timing, time_sentence }
+import ./timing { Timing, adds_up, is_touched, time_sentence, works_on }
 
 // The timing of each sentence of a sequence, in the passage for each side. A sentence that isn't in
 // a passage takes no time there.
@@ -14,6 +14,18 @@ pub data Timetable { left: List<Timing>, right: List<Timing> }
 pub fn Timetable.of(sentences: [Sentence]) -> Timetable {
   // Only a one-sided sentence can make the two passages differ.
   claim if every it in sentences { not it.is_one_sided } { result.left == result.right }
+
+  // Each passage is timed from just the sentences that are in it.
+  claim is_timed(
+    result.left,
+    sentences.map(it => it.reading()),
+    sentences.map(it => it.written_on == :left or not it.is_one_sided),
+  )
+  claim is_timed(
+    result.right,
+    sentences.map(it => it.reading()),
+    sentences.map(it => it.written_on == :right or not it.is_one_sided),
+  )
 
   readings = sentences.map(it => it.reading())
   (on_left, on_right) =
@@ -25,9 +37,32 @@ pub fn Timetable.on(self, side: Side) -> [Timing] {
   if side == :left { @left } else { @right }
 }
 
+spec fn is_timed(timings: [Timing], readings: [Reading], is_included: [Bool]) -> Bool {
+  timings.size == readings.size and every i, it in timings {
+    if is_included[i] {
+      adds_up(it, readings[i]) and every given in it.credits {
+        any earlier in 0..=i {
+          is_included[earlier] and works_on(readings[earlier], given.place)
+        }
+      }
+    } else {
+      it == Timing {}
+    }
+  }
+}
+
 fn time_passage(readings: [Reading], is_included: [Bool]) -> List<Timing> {
+  claim is_timed(result, readings, is_included)
+
   var timings = List<Timing>(), focus = List<Mention>()
   for i, reading in readings {
+    invariant is_timed(timings, readings[..i], is_included)
+    invariant every part in focus {
+      is_touched(part) and any earlier in 0..i {
+        is_included[earlier] and mentions(readings[earlier]).has(part)
+      }
+    }
+
     timings.push(if is_included[i] { time_sentence(reading, edit focus) } else { Timing {} })
   }
 
@@ -60,10 +95,27 @@ pub fn AreaTime.short_side(self) -> Side? {
 
 pub fn AreaTime.gap(self) -> Int { (@left - @right).abs() }
 
+// This is kept apart from `falls_on`, so that a slip in that table breaks the proofs.
+spec fn reaches(reach: Reach, passage: Side, side: Side) -> Bool {
+  reach == :both or (reach == :near) == (side == passage)
+}
+
+// The seconds that some credits in one side's passage give to an area on one side of the body.
 spec fn credited(given: [Credit], area: Area, passage: Side, side: Side) -> Int {
   given
-    .filter(it => it.place.area == area and falls_on(it.place.reach, passage, side))
+    .filter(it => it.place.area == area and reaches(it.place.reach, passage, side))
     .sum(it => Int(it.seconds))
+}
+
+// The same over a whole script, a sentence at a time.
+spec fn due(timetables: [Timetable], area: Area, side: Side) -> Int {
+  timetables.sum(
+    it => due_from(it.left, area, :left, side) + due_from(it.right, area, :right, side)
+  )
+}
+
+spec fn due_from(timings: [Timing], area: Area, passage: Side, side: Side) -> Int {
+  timings.sum(it => credited(it.credits, area, passage, side))
 }
 
 // The time on every area, from head to foot, given all the credits in each side's passages.
@@ -107,8 +159,29 @@ fn seconds_on(given: [Credit], area: Area, passage: Side, side: Side) -> Int {
 }
 
 pub fn totals(timetables: [Timetable]) -> List<AreaTime> {
+  // Every credit of every sentence reaches its own area, on the side that it falls on.
+  claim result.map(it => it.area) == Area.all
+  claim every it in result {
+    it.left == due(timetables, it.area, :left) and it.right == due(timetables, it.area, :right)
+  }
+
   claim if every it in timetables { it.left == it.right } {
     every it in result { it.left == it.right }
+  }
+
+  prove every area: Area, side: Side {
+    due(timetables, area, side)
+      == credited(timetables.flat_map(it => it.left).flat_map(it => it.credits), area, :left, side)
+        + credited(
+          timetables.flat_map(it => it.right).flat_map(it => it.credits),
+          area,
+          :right,
+          side,
+        )
+  } by {
+    gathering_keeps_sequences(timetables, area, side)
+    gathering_keeps_credits(timetables.flat_map(it => it.left), area, :left, side)
+    gathering_keeps_credits(timetables.flat_map(it => it.right), area, :right, side)
   }
 
   tally(
@@ -119,6 +192,17 @@ pub fn totals(timetables: [Timetable]) -> List<AreaTime> {
 
 fn all_credits(timings: [Timing]) -> List<Credit> { timings.flat_map(it => it.credits) }
 
+proof fn gathering_keeps_credits(timings: [Timing], area: Area, passage: Side, side: Side) {
+  claim credited(timings.flat_map(it => it.credits), area, passage, side)
+    == due_from(timings, area, passage, side)
+}
+
+proof fn gathering_keeps_sequences(timetables: [Timetable], area: Area, side: Side) {
+  claim due(timetables, area, side)
+    == due_from(timetables.flat_map(it => it.left), area, :left, side)
+      + due_from(timetables.flat_map(it => it.right), area, :right, side)
+}
+
 // The areas whose sides differ, even by a second, with the largest gap first.
 pub fn imbalances(times: [AreaTime]) -> List<AreaTime> {
   claim is_permutation(result, times.filter(it => it.left != it.right))
@@ -128,8 +212,19 @@ pub fn imbalances(times: [AreaTime]) -> List<AreaTime> {
 
 // The time that one sentence spends on an area, over both passages.
 pub fn Timetable.sentence_on(self, at: Int, area: Area) -> AreaTime {
+  claim result.area == area
+  claim every side: Side {
+    result.on(side)
+      == credited(@left[at].credits, area, :left, side)
+        + credited(@right[at].credits, area, :right, side)
+  }
+
   tally(@left[at].credits, @right[at].credits)[Int(area)]
 }
 
 // How long a passage spends on the client.
-pub fn length_of(timings: [Timing]) -> Int { all_credits(timings).sum(it => Int(it.seconds)) }
+pub fn length_of(timings: [Timing]) -> Int {
+  claim result == timings.sum(it => it.seconds() - it.uncounted)
+
+  all_credits(timings).sum(it => Int(it.seconds))
+}

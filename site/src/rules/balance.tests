@@ -106,3 +106,60 @@ test "one side of her upper or lower back shows as an imbalance, in either order
 test "her lower back is a part, even ahead of what could be a verb's object" {
   expect report([only(:left, "Press her left lower back the same way for 30s.")]) == "back 30/0"
 }
+
+// A sentence drawn as values. `named` is the side that its words name, in the copy that's written.
+type Work = calf | lower_back | neck_on | feet | belly | own_wrist | hold
+type Seconds = Int where 1 <= it <= 90
+data Line { work: Work, named: Side, seconds: Seconds, written_on: Side, is_one_sided: Bool }
+type Lines = List<Line> where it.size <= 6
+type Lesson = List<Lines> where it.size <= 3
+
+fn Line.sentence(self) -> Sentence {
+  work = match @work {
+    :calf => "Press her {@named.name} calf"
+    :lower_back => "Palm her {@named.name} lower back"
+    :neck_on => "Knead her neck on the {@named.name}"
+    :feet => "With your {@named.name} hand, rub both feet"
+    :belly => "Circle her belly"
+    :own_wrist => "Stretch your {@named.name} wrist"
+    :hold => "Hold"
+  }
+
+  wording = Wording { text: "{work} for {@seconds} seconds." }
+  Sentence { id: 0, written_on: @written_on, wording, is_one_sided: @is_one_sided }
+}
+
+// What a student's hands are on when she comes to this line of a passage.
+fn Line.touches(self, passage: Side, before: [(Area, Side)]) -> List<(Area, Side)> {
+  side = if passage == @written_on { @named } else { @named.other() }
+  match @work {
+    :calf => [(:calf, side)]
+    :lower_back => [(:back, side)]
+    :neck_on => [(:neck, side)]
+    :feet => [(:foot, :left), (:foot, :right)]
+    :belly => [(:belly, :left), (:belly, :right)]
+    :own_wrist => []
+    :hold => before
+  }
+}
+
+test "the totals are what a student would spend, going through each passage" (lesson: Lesson) {
+  var spent = Map<(Area, Side), Int>()
+  for lines in lesson {
+    for passage in Side.all {
+      var touched = List<(Area, Side)>()
+      for line in lines {
+        if line.is_one_sided and line.written_on != passage { continue }
+        touched = line.touches(passage, touched)
+        for place in touched { spent.get_or_insert(place, 0) += line.seconds }
+      }
+    }
+  }
+
+  found = totals(lesson.map(lines => Timetable.of(lines.map(it => it.sentence()))))
+  for area in Area.all {
+    (left, right) = (spent.get((area, :left)) else 0, spent.get((area, :right)) else 0)
+    expect found[Int(area)] == AreaTime { area, left, right }
+    expect imbalances(found).any(it => it.area == area) == (left != right)
+  }
+}

@@ -1,7 +1,7 @@
 // Works out where the time in a sentence is spent.
 import ./bystanders { is_rest, timed_bystander }
 import ./clauses { Clause, clauses, holders }
-import ./credits { Credit, credit }
+import ./credits { Credit, Place, credit }
 import ./durations { Amount, count_at, durations, repeats }
 import ./grammar { placings, plain_form, techniques }
 import ./mentions { Mention, mentions }
@@ -34,6 +34,17 @@ pub spec fn is_touched(part: Mention) -> Bool {
   part.owner == :client and part.role is :worked | :passed
 }
 
+pub spec fn works_on(reading: Reading, place: Place) -> Bool {
+  credits.is_clients(place, mentions(reading).filter(it => is_touched(it)))
+}
+
+// If nothing is repeated, the counted and uncounted seconds add up to just what's written.
+pub spec fn adds_up(timing: Timing, reading: Reading) -> Bool {
+  if repeats_nothing(reading.terms) {
+    timing.seconds() == durations(reading).sum(it => Int(it.value))
+  }
+}
+
 // `focus` is what the passage was working on, which is what "Hold for 10 seconds" refers to.
 pub fn time_sentence(reading: Reading, edit focus: List<Mention>) -> Timing {
   // Time goes only to a part of the client that this sentence works on, or that was the focus. So
@@ -46,11 +57,7 @@ pub fn time_sentence(reading: Reading, edit focus: List<Mention>) -> Timing {
   spec planned = plan(reading.terms, mentions(reading), durations(reading), old focus).stints
   claim result.seconds() == planned.sum(it => it.seconds())
   claim is_permutation(planned.map(it => it.stated), durations(reading))
-
-  // So if nothing is repeated, they add up to just what's written.
-  claim if repeats_nothing(reading.terms) {
-    result.seconds() == durations(reading).sum(it => Int(it.value))
-  }
+  claim adds_up(result, reading)
 
   Plan { stints, focus: next } = plan(reading.terms, mentions(reading), durations(reading), focus)
   focus = next
