@@ -3,7 +3,8 @@ import ./anatomy { Area, areas_named, is_pair }
 import ./bystanders { mark_bystanders }
 import ./grammar { is_determiner }
 import ./midline { other_side, take_side_after }
-import ./owners { Owner, is_posture, likely_owner, possessor, stated_owner }
+import ./owners { Owner, likely_owner, possessor, stated_owner }
+import ./postures { is_posed, is_stance }
 import ./reading { Reach, Reading, SideWord }
 import ./terms { Terms }
 
@@ -176,7 +177,7 @@ fn role_of(terms: Terms, first: Int, head: Int) -> Role {
   // "On her back, press" may say how she lies, so the back gets time only if nothing else does.
   is_scene = lead == "on" and grammar.opens_clause(terms, first - 1) and terms.at(head + 1) == ","
   if is_scene and terms.at(head) is "back" | "stomach" | "belly" { return :passed }
-  is_held_so = lead is "," | "keep" and is_posture(terms.at(head + 1))
+  is_held_so = is_posed(terms, first, head) or is_stance(terms, first, head)
   if is_held_so or grammar.is_forbidden(terms, first) { :aside } else { role_after(lead) }
 }
 

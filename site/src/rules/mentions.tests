@@ -72,3 +72,11 @@ test "a part is on one side or on both" {
   expect found("Straighten the other leg.") == "client far thigh+calf"
   expect found("Press the thigh of her left leg.") == "client near thigh"
 }
+
+test "advice on stance is about the student, unless it names the client or a side" {
+  expect found("Keep the back straight and the arms locked.")
+    == "student both back, student both upper_arm+forearm"
+  expect found("Press, elbows locked.") == "student both forearm"
+  expect found("Keep her back straight.") == "client both back"
+  expect found("Keep the left arm straight.") == "client near upper_arm+forearm"
+}

@@ -1,6 +1,7 @@
 // Tells the student's hands from the client's limbs. A phrase is the terms `first..=head`.
 import ./anatomy { singular }
 import ./grammar { is_possessive, techniques }
+import ./postures { is_position, is_stance }
 import ./reading { SideWord }
 import ./terms { Terms, vocabulary }
 
@@ -34,13 +35,14 @@ const hands = vocabulary("hand palm thumb finger fingertip fist knuckle")
 const other_tools = vocabulary("arm elbow forearm knee foot heel")
 
 // Nobody is named. Then a hand is the student's unless it's being massaged, and anything else is
-// the client's unless it's being used as a tool.
+// the client's unless it's being used as a tool, or the sentence is about the student's stance.
 pub fn likely_owner(terms: Terms, first: Int, head: Int) -> Owner {
+  if is_stance(terms, first, head) { return :student }
   noun = singular(terms.at(head))
   (earlier, lead, next) = (terms.at(first - 2), terms.at(first - 1), terms.at(head + 1))
   is_tool = hands.has(noun) or other_tools.has(noun)
   is_students = if lead is "with" | "using" | "use" | "uses" {
-    is_tool and not is_next_in_turn(earlier) and not is_posture(next)
+    is_tool and not is_next_in_turn(earlier) and not is_position(next)
   } else if hands.has(noun) {
     is_applied =
       next is "into" | "against" | "along" | "on" | "onto" | "over" | "up" | "down" | "together"
@@ -57,9 +59,4 @@ pub fn likely_owner(terms: Terms, first: Int, head: Int) -> Owner {
 // "Start with the left foot."
 fn is_next_in_turn(verb: Str) -> Bool {
   verb is "start" | "begin" | "continue" | "finish" | "end" | "repeat"
-}
-
-// "With the left knee bent."
-pub fn is_posture(word: Str) -> Bool {
-  word is "bent" | "straight" | "raised" | "flat" | "flexed" | "relaxed" | "turned" | "resting"
 }
