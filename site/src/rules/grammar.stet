@@ -101,6 +101,31 @@ pub fn phrase_head(terms: Terms, from: Int) -> Int {
   head
 }
 
+// Whether the word here could describe a part, as "tired" does in "your tired arms". No list of
+// such words could be complete, so this takes any that can't end the phrase.
+pub fn is_describing(terms: Terms, at: Int) -> Bool {
+  claim if result { not is_determiner(terms.at(at)) and 0 <= at < terms.size() }
+  claim if is_modifier(terms.at(at)) { result }
+
+  word = terms.at(at)
+  if is_modifier(word) { return true }
+  if terms.is_break(at) or is_determiner(word) or is_body_part(word) { return false }
+
+  // There's no verb in "your warm hands", but there is in "your weight presses".
+  is_its_verb = (is_action(word) or word.ends_with("s")) and not is_possessive(terms.at(at - 1))
+  not (prepositions.has(word)
+    or conjunctions.has(word)
+    or is_its_verb
+    or word is "using" | "keeping")
+}
+
+// The "your" of "your tired left arm", given any later word of the phrase.
+pub fn possessive_ahead(terms: Terms, at: Int) -> Int? {
+  var start = at
+  while is_describing(terms, start - 1) { start -= 1 }
+  if is_possessive(terms.at(start - 1)) { start - 1 } else { none }
+}
+
 // Whether the word here is a part of the body, and isn't a verb with an object of its own.
 pub fn could_be_part(terms: Terms, at: Int) -> Bool {
   (word, next) = (terms.at(at), terms.at(at + 1))

@@ -77,11 +77,16 @@ fn describe(reading: Reading, first: Int, head: Int, listed_after: Mention?) -> 
 
 fn range(from: Int, to: Int) -> List<Int> { List.filled_by(to - from, i => from + i) }
 
-// Goes back over "her left", and on through "the sole of" or "left and".
+// Goes back over "her tired left", and on through "the sole of" or "left and".
 fn phrase_first(terms: Terms, head: Int) -> Int {
   var first = grammar.phrase_start(terms, head)
   if terms.at(first) == "left" and terms.at(first - 1) == "and" and terms.at(first - 2) == "left" {
     first = grammar.phrase_start(terms, first - 2)
+  }
+
+  // "Your weight back" isn't a back.
+  if first < head or not grammar.is_double_agent(terms.at(head)) {
+    first = grammar.possessive_ahead(terms, first) else first
   }
 
   while is_determiner(terms.at(first - 1)) { first -= 1 }
@@ -89,12 +94,17 @@ fn phrase_first(terms: Terms, head: Int) -> Int {
   if is_nested { phrase_first(terms, first - 2) } else { first }
 }
 
-// No part is worked in "the back of", "thumb pressure" or "the left-hand side".
+// No part is worked in "the back of", "thumb pressure" or "the left-hand side", and the
+// "elbow" in "elbow her hip" is a verb.
 fn is_inside_phrase(terms: Terms, at: Int) -> Bool {
   next = terms.at(at + 1)
   is_technique = next is "pressure" | "press" | "presses" | "circle" | "circles"
   if terms.at(at) == "hand" and next == "side" and terms.at(at - 1) == "left" { return true }
   if is_technique and terms.at(at) is "thumb" | "palm" | "elbow" { return true }
+
+  if terms.at(at) == "elbow" and is_determiner(next) and grammar.opens_clause(terms, at) {
+    return true
+  }
 
   if next != "of" {
     return terms.at(at) == "back" and (anatomy.is_body_part(next) or next == "onto")
@@ -102,12 +112,16 @@ fn is_inside_phrase(terms: Terms, at: Int) -> Bool {
 
   var after = at + 2
   while is_determiner(terms.at(after)) { after += 1 }
+  is_owned = grammar.is_possessive(terms.at(after - 1))
+  while is_owned and grammar.is_describing(terms, after) { after += 1 }
   anatomy.is_body_part(terms.at(grammar.phrase_head(terms, after)))
 }
 
 // Whether a phrase goes on with a list. It doesn't in "press her calf, hands soft", or in "hold the
 // ankle with your hand and the knee with your foot".
 fn is_listed(terms: Terms, last: Mention, first: Int, head: Int) -> Bool {
+  // Both words of "your thigh adductors" are about the same part.
+  if head == last.head + 1 { return not grammar.is_double_agent(terms.at(head)) }
   between = range(last.head + 1, max(first, last.head + 1))
   if between.is_empty() or not between.all(at => terms.at(at) is "," | "and" | "or") {
     return false

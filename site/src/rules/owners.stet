@@ -40,6 +40,9 @@ pub fn likely_owner(terms: Terms, first: Int, head: Int) -> Owner {
   if is_stance(terms, first, head) { return :student }
   noun = singular(terms.at(head))
   (earlier, lead, next) = (terms.at(first - 2), terms.at(first - 1), terms.at(head + 1))
+
+  // The apostrophe of "the students' wrists" isn't among the terms.
+  if lead.ends_with("s") and student_nouns.has(singular(lead)) { return :student }
   is_tool = hands.has(noun) or other_tools.has(noun)
   is_students = if lead is "with" | "using" | "use" | "uses" {
     is_tool and not is_next_in_turn(earlier) and not is_position(next)

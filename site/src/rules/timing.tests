@@ -472,3 +472,27 @@ test "a part that's worked into a posture is still worked" {
   expect spent(["With your hands, press her foot flat for 30s."]) == "near foot 30"
   expect spent(["Press her calf, knee bent, for 30s."]) == "near calf 30"
 }
+
+// No list of describing words can be complete, so one of these is made up.
+test "a part that's called “your” gets no time, whatever words describe it" (letters: List<u8>) {
+  made_up = "zq" + letters.first_items(8).map(it => "{Char('a' + it % 26)}").join("") + "k"
+  for words in [made_up, "left {made_up}", "{made_up} left", "two", "warm", "strong working"] {
+    for part in ["arms", "wrist", "knee", "lower back", "thigh adductors"] {
+      expect spent(["Press her calf.", "Stretch your {words} {part} for 9s."]) == "uncounted 9"
+      expect spent(["Press her calf with your {words} {part} for 9s."]) == "near calf 9"
+      expect spent(["Rest her calf on the side of your {words} {part} for 9s."]) == "near calf 9"
+    }
+
+    // And hers is hers, though a hand with nobody named would be the student's.
+    expect spent(["Lift her {words} hand for 9s."]) == "near hand 9"
+    expect spent(["Press the back of her {words} knee for 9s."]) == "near knee 9"
+  }
+}
+
+test "a word for a part isn't always a part of the client" {
+  expect spent(["Elbow her left hip for 30s."]) == "near hip 30"
+  expect spent(["Stretch the students’ forearms for 30s."]) == "uncounted 30"
+  expect spent(["Pull her left foot.", "Lean your weight back for 30s."]) == "near foot 30"
+  expect spent(["Rock her using straight arms for 30s."]) == "uncounted 30"
+  expect spent(["Press her right thigh adductors for 30s."]) == "far thigh 30"
+}
