@@ -10,6 +10,13 @@ import ./terms { Terms, vocabulary }
 
 // The words next to a part have given it a role, and the rest of the sentence may overrule that.
 pub fn mark_bystanders(reading: Reading, edit named: List<Mention>) {
+  // Only roles change, and nothing becomes work that wasn't.
+  claim named.size == old named.size
+  claim every i, it in old named {
+    named[i] == Mention { ..it, role: named[i].role }
+      and if it.role is not :worked | :passed { named[i].role is not :worked | :passed }
+  }
+
   terms = reading.terms
   for i in 0..named.size {
     if is_lain_on(terms, named, named[i]) {

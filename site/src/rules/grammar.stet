@@ -33,6 +33,9 @@ pub const prepositions = vocabulary("""
 
 pub const conjunctions = vocabulary("and or but then while as so when if now not before after")
 
+// A proof can't read a vocabulary, so the build works this out.
+const has_joiners = conjunctions.has("and") and conjunctions.has("or")
+
 const articles = vocabulary("the a an each both either one")
 
 const contractions = vocabulary("that's it's what's there's here's she's he's let's who's one's")
@@ -106,7 +109,9 @@ pub fn phrase_head(terms: Terms, from: Int) -> Int {
 pub fn is_describing(terms: Terms, at: Int) -> Bool {
   claim if result { not is_determiner(terms.at(at)) and 0 <= at < terms.size() }
   claim if is_modifier(terms.at(at)) { result }
+  claim if terms.at(at) is "," | "and" | "or" { not result }
 
+  prove has_joiners
   word = terms.at(at)
   if is_modifier(word) { return true }
   if terms.is_break(at) or is_determiner(word) or is_body_part(word) { return false }
@@ -121,6 +126,15 @@ pub fn is_describing(terms: Terms, at: Int) -> Bool {
 
 // The "your" of "your tired left arm", given any later word of the phrase.
 pub fn possessive_ahead(terms: Terms, at: Int) -> Int? {
+  claim every it in 0..at {
+    if is_possessive(terms.at(it))
+        and (every between in it + 1..at { is_describing(terms, between) }) {
+      result == it
+    }
+  }
+
+  claim if result is some(it) { it < at }
+
   var start = at
   while is_describing(terms, start - 1) { start -= 1 }
   if is_possessive(terms.at(start - 1)) { start - 1 } else { none }

@@ -3,10 +3,13 @@ import ./anatomy { Area, areas_named, is_pair }
 import ./bystanders { mark_bystanders }
 import ./grammar { is_determiner }
 import ./midline { other_side, take_side_after }
-import ./owners { Owner, likely_owner, possessor, stated_owner }
+import ./owners {
+  Owner, has_its_possessive, is_called_hers, is_called_yours, likely_owner, possessor, stated_owner,
+}
 import ./postures { is_posed, is_stance }
 import ./reading { Reach, Reading, SideWord }
 import ./terms { Terms }
+import ./wording { Ruling }
 
 // In "Press her thigh down to the knee, avoiding the hip", the thigh is worked, the knee is passed
 // and the hip is aside.
@@ -28,10 +31,59 @@ pub data Mention {
   last: Int,
 }
 
+spec fn is_ruled(reading: Reading, part: Mention, ruling: Ruling) -> Bool {
+  any at in part.first..part.head { reading.side_at(at)?.ruling == ruling }
+}
+
+// The teacher's ruling says whose a part is. Without one, "your" and "her" do.
+spec fn is_owned_as_said(reading: Reading, part: Mention) -> Bool {
+  if is_ruled(reading, part, :student) {
+    part.owner == :student
+  } else if is_ruled(reading, part, :client) {
+    part.owner == :client
+  } else {
+    (if is_called_yours(reading.terms, part.head) { part.owner == :student })
+      and (if is_called_hers(reading.terms, part.head) { part.owner == :client })
+  }
+}
+
+// If its phrase names just one side, then that's the side that it's on.
+spec fn is_sided_as_said(reading: Reading, part: Mention) -> Bool {
+  every at in part.first..part.head {
+    if reading.side_at(at) is some(word) and word.reach != :both {
+      part.reach == word.reach or any other in part.first..part.head {
+        reading.side_at(other) is some(it) and it.reach != word.reach
+      }
+    }
+  }
+}
+
+// A part that's only said to be in a posture isn't worked, whoever's it is.
+spec fn is_posed_as_said(terms: Terms, part: Mention) -> Bool {
+  is_idle = part.role is not :worked | :passed
+  (if is_posed(terms, part.first, part.head) returns true { is_idle })
+    and (if is_stance(terms, part.first, part.head) returns true { is_idle })
+}
+
+spec fn is_read_as_said(reading: Reading, part: Mention) -> Bool {
+  is_owned_as_said(reading, part)
+    and is_sided_as_said(reading, part)
+    and is_posed_as_said(reading.terms, part)
+}
+
+// The second mention in "her neck on the left, then on the right" has no word for its part.
+spec fn is_only_a_side(reading: Reading, part: Mention) -> Bool {
+  reading.terms.at(part.head) is "side" | "sides" or reading.side_at(part.head) is not none
+}
+
 pub fn mentions(reading: Reading) -> List<Mention> {
+  claim every it in result { is_only_a_side(reading, it) or is_read_as_said(reading, it) }
+
   terms = reading.terms
   var found = List<Mention>()
   for head in 0..terms.size() {
+    invariant every it in found { is_only_a_side(reading, it) or is_read_as_said(reading, it) }
+
     if other_side(reading, head, found) is some(again) { found.push(again) }
     if not grammar.could_be_part(terms, head) or is_inside_phrase(terms, head) { continue }
     first = phrase_first(terms, head)
@@ -43,6 +95,7 @@ pub fn mentions(reading: Reading) -> List<Mention> {
 
     is_bare = first == head or terms.at(first) == "left" and reading.side_at(first) is none
     if is_bare and is_acting_as_verb(terms, head, listed_after) { continue }
+    prove has_its_possessive(terms, first, head)
     var mention = describe(reading, first, head, listed_after)
     take_side_after(reading, edit mention)
     found.push(mention)
@@ -54,20 +107,29 @@ pub fn mentions(reading: Reading) -> List<Mention> {
 
 // "Her left calf and thigh" says just once whose they are, and on which side.
 fn describe(reading: Reading, first: Int, head: Int, listed_after: Mention?) -> Mention {
+  claim result.first == first and result.head == head
+  claim if has_its_possessive(reading.terms, first, head) { is_read_as_said(reading, result) }
+
   terms = reading.terms
-  side_words = range(first, head).filter_map(at => reading.side_at(at))
+  side_words = side_words_in(reading, first, head)
   areas = areas_of(terms, first, head)
   is_bare = first == head or terms.at(first) == "the"
   shared_reach = if is_bare and not areas[0].is_midline { listed_after?.reach } else { none }
   usual_reach: Reach = if areas[0].is_midline { :both } else { :near }
+  is_advice = is_stance(terms, first, head)
+  usual_owner: Owner = if is_advice {
+    :student
+  } else {
+    listed_after?.owner else likely_owner(terms, first, head)
+  }
+
+  is_held_so = is_advice or is_posed(terms, first, head)
 
   Mention {
-    owner: stated_owner(terms, first, head, side_words)
-      else listed_after?.owner
-      else likely_owner(terms, first, head),
+    owner: stated_owner(terms, first, head, side_words) else usual_owner,
     areas,
     reach: stated_reach(terms, first, head, side_words) else shared_reach else usual_reach,
-    role: listed_after?.role else role_of(terms, first, head),
+    role: if is_held_so { :aside } else { listed_after?.role else role_of(terms, first, head) },
     lead: listed_after?.lead else first - 1,
     first,
     head,
@@ -75,10 +137,31 @@ fn describe(reading: Reading, first: Int, head: Int, listed_after: Mention?) -> 
   }
 }
 
+fn side_words_in(reading: Reading, from: Int, to: Int) -> List<SideWord> {
+  claim every word in result {
+    any at in from..to { reading.side_at(at) == word }
+  }
+
+  claim every at in from..to {
+    if reading.side_at(at) is some(word) { result.has(word) }
+  }
+
+  var words = List<SideWord>()
+  for at in from..to {
+    if reading.side_at(at) is some(word) { words.push(word) }
+  }
+
+  words
+}
+
 fn range(from: Int, to: Int) -> List<Int> { List.filled_by(to - from, i => from + i) }
 
 // Goes back over "her tired left", and on through "the sole of" or "left and".
 fn phrase_first(terms: Terms, head: Int) -> Int {
+  claim result <= head
+  claim has_its_possessive(terms, result, head)
+    or result == head and grammar.is_double_agent(terms.at(head))
+
   var first = grammar.phrase_start(terms, head)
   if terms.at(first) == "left" and terms.at(first - 1) == "and" and terms.at(first - 2) == "left" {
     first = grammar.phrase_start(terms, first - 2)
@@ -120,6 +203,10 @@ fn is_inside_phrase(terms: Terms, at: Int) -> Bool {
 // Whether a phrase goes on with a list. It doesn't in "press her calf, hands soft", or in "hold the
 // ankle with your hand and the knee with your foot".
 fn is_listed(terms: Terms, last: Mention, first: Int, head: Int) -> Bool {
+  claim if result and grammar.is_double_agent(terms.at(head)) {
+    terms.at(first - 1) is "," | "and" | "or"
+  }
+
   // Both words of "your thigh adductors" are about the same part.
   if head == last.head + 1 { return not grammar.is_double_agent(terms.at(head)) }
   between = range(last.head + 1, max(first, last.head + 1))
@@ -191,8 +278,7 @@ fn role_of(terms: Terms, first: Int, head: Int) -> Role {
   // "On her back, press" may say how she lies, so the back gets time only if nothing else does.
   is_scene = lead == "on" and grammar.opens_clause(terms, first - 1) and terms.at(head + 1) == ","
   if is_scene and terms.at(head) is "back" | "stomach" | "belly" { return :passed }
-  is_held_so = is_posed(terms, first, head) or is_stance(terms, first, head)
-  if is_held_so or grammar.is_forbidden(terms, first) { :aside } else { role_after(lead) }
+  if grammar.is_forbidden(terms, first) { :aside } else { role_after(lead) }
 }
 
 table role_after(lead: Str) -> Role {

@@ -9,6 +9,9 @@ data NamedSide { reach: Reach, last: Int }
 
 // Gives a part the side that's named straight after it, if one is.
 pub fn take_side_after(reading: Reading, edit part: Mention) {
+  claim part == Mention { ..old part, reach: part.reach, last: part.last }
+  claim old part.reach == :both or part.reach == old part.reach
+
   terms = reading.terms
   on = if terms.at(part.head + 1) == "," { part.head + 2 } else { part.head + 1 }
   if not part.areas[0].is_midline or part.reach != :both or terms.at(on) != "on" { return }
@@ -29,6 +32,13 @@ pub fn take_side_after(reading: Reading, edit part: Mention) {
 
 // In "her neck on the left for 10s, then on the right for 10s", the neck is worked a second time.
 pub fn other_side(reading: Reading, at: Int, earlier: [Mention]) -> Mention? {
+  claim if result is some(again) {
+    (reading.terms.at(again.head) is "side" | "sides" or reading.side_at(again.head) is not none)
+      and any it in earlier {
+        (it.owner, it.areas, it.role) == (again.owner, again.areas, again.role)
+      }
+  }
+
   if reading.terms.at(at - 1) is not "and" | "then" | "repeat" { return none }
   part = try earlier.last_where(it => it.owner == :client)
   if not part.head < part.last < at { return none }

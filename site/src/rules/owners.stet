@@ -1,7 +1,7 @@
 // Tells the student's hands from the client's limbs. A phrase is the terms `first..=head`.
 import ./anatomy { singular }
-import ./grammar { is_possessive, techniques }
-import ./postures { is_position, is_stance }
+import ./grammar { is_describing, is_possessive, techniques }
+import ./postures { is_position }
 import ./reading { SideWord }
 import ./terms { Terms, vocabulary }
 
@@ -16,8 +16,42 @@ pub fn possessor(word: Str) -> Owner? {
   if is_students { :student } else { :client }
 }
 
+// Whether "your" comes ahead of the part at `head`, with only describing words between.
+pub spec fn is_called_yours(terms: Terms, head: Int) -> Bool {
+  any at in 0..head {
+    terms.at(at) is "your" | "my" | "our" and describes_to(terms, at, head)
+  }
+}
+
+// The same of "her", in a sentence that has no student for it to refer to.
+pub spec fn is_called_hers(terms: Terms, head: Int) -> Bool {
+  (every it in terms.all { not student_nouns.has(singular(it.text)) }) and any at in 0..head {
+    terms.at(at) is "her" | "his" | "their" and describes_to(terms, at, head)
+  }
+}
+
+// Whether the phrase `first..=head` takes in any possessive that leads to its part.
+pub spec fn has_its_possessive(terms: Terms, first: Int, head: Int) -> Bool {
+  every at in 0..head {
+    if is_possessive(terms.at(at)) and describes_to(terms, at, head) { first <= at }
+  }
+}
+
+spec fn describes_to(terms: Terms, possessive: Int, head: Int) -> Bool {
+  every at in possessive + 1..head { is_describing(terms, at) }
+}
+
 // What the teacher's ruling says, or else the possessive that's nearest to the part.
 pub fn stated_owner(terms: Terms, first: Int, head: Int, side_words: [SideWord]) -> Owner? {
+  claim if any it in side_words { it.ruling == :student } {
+    result == :student
+  } else if any it in side_words { it.ruling == :client } {
+    result == :client
+  } else if has_its_possessive(terms, first, head) {
+    (if is_called_yours(terms, head) { result == :student })
+      and (if is_called_hers(terms, head) { result == :client })
+  }
+
   if side_words.any(word => word.ruling == :student) { return :student }
   if side_words.any(word => word.ruling == :client) { return :client }
   possessive = first + try terms.all[first..head].find_last_where(term => is_possessive(term.text))
@@ -35,9 +69,8 @@ const hands = vocabulary("hand palm thumb finger fingertip fist knuckle")
 const other_tools = vocabulary("arm elbow forearm knee foot heel")
 
 // Nobody is named. Then a hand is the student's unless it's being massaged, and anything else is
-// the client's unless it's being used as a tool, or the sentence is about the student's stance.
+// the client's unless it's being used as a tool.
 pub fn likely_owner(terms: Terms, first: Int, head: Int) -> Owner {
-  if is_stance(terms, first, head) { return :student }
   noun = singular(terms.at(head))
   (earlier, lead, next) = (terms.at(first - 2), terms.at(first - 1), terms.at(head + 1))
 

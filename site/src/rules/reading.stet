@@ -20,6 +20,15 @@ pub fn Reading.new(wording: Wording, side: Side) -> Reading {
 }
 
 fn side_words(parts: [Text], rulings: [Ruling], side: Side) -> List<SideWord?> {
+  // Just the words that the mirror swaps are sides, and "near" is the passage's own.
+  claim result.size == parts.size
+  claim every i, word in result {
+    (word is not none) == find_sides(blinded(parts), rulings)[i]
+      and if word is some(it) {
+        it.reach == if side_named(parts[i]) == side { :near } else { :far }
+      }
+  }
+
   blind_parts = blinded(parts)
   is_side = find_sides(blind_parts, rulings)
   List.filled_by(parts.size, i => {
