@@ -163,3 +163,32 @@ test "the totals are what a student would spend, going through each passage" (le
     expect imbalances(found).any(it => it.area == area) == (left != right)
   }
 }
+
+test "a side that's set off from its part, or comes after the time, shows as an imbalance" {
+  (part, area) = each(("back", "back"), ("neck", "neck"), ("shoulders", "shoulder"))
+  (side, passage) = (each(Side.all), each(Side.all))
+  ending = each(
+    " on the {side.name} for 30s",
+    " ({side.name} side) for 30s",
+    ", {side.name} side only, for 30s",
+    " for 30 seconds on the {side.name}",
+    " for half a minute, on her {side.name} side",
+    " for 30s ({side.name} side)",
+    " for 30s on the {side.name} with your {side.other().name} hand",
+  )
+  text = "Knead her {part}{ending}."
+  expect report([only(passage, text)]) == if side == :left { "{area} 30/0" } else { "{area} 0/30" }
+  expect report([shared(text)]) == "{area} 30/30"
+}
+
+test "such a side makes no imbalance if it isn't the only side that's worked" {
+  (text, answer) = each(
+    ("Knead her neck for 30s on the left and 30s on the right.", "neck 30/30"),
+    ("Knead her neck (left and right sides) for 30s.", "neck 30/30"),
+    ("Knead her neck, left hand on the mat, for 30s.", "neck 30/30"),
+    ("Knead her neck, left side up, for 30s.", "neck 30/30"),
+    ("Rest her hands on the left for 30s.", "hand 30/30"),
+    ("Knead both feet on the left for 30s.", "foot 30/30"),
+  )
+  expect report([only(:left, text)]) == answer
+}

@@ -50,7 +50,7 @@ fn is_remaining(reading: Reading, duration: Amount) -> Bool {
     or leads.any(term => term.text is "with" | "have" | "has" | "is" | "are" | "only")
 }
 
-fn duration_at(terms: Terms, at: Int) -> Amount? {
+pub fn duration_at(terms: Terms, at: Int) -> Amount? {
   claim if result is some(it) { it.first == at <= it.last }
 
   var duration = clock_at(terms, at) else try quantity_at(terms, at)
