@@ -4,7 +4,7 @@ import storage
 import extra/sortable
 import extra/undo
 import ./rules/example { example }
-import ./rules/markup
+import ./rules/questions { questions }
 import ./rules/script { Caret, Script, Sequence }
 import ./rules/sentence { Sentence }
 import ./rules/sides { Side }
@@ -20,11 +20,11 @@ live saved = storage.slot("script", example(), area: :unsent, on.outside_change:
 pub live script = @saved.value
 pub live is_unreadable = @saved.is_unreadable
 
-// Where each word is that the page can't tell whether to swap.
+// Where each word is that the teacher is asked about.
 pub live doubts = @script.sequences.flat_map(sequence => {
-  sequence.sentences.filter(it => not it.is_one_sided).flat_map(it => {
+  sequence.sentences.flat_map(it => {
     cell = Cell { sequence: sequence.id, sentence: it.id, side: it.written_on }
-    List.filled(markup.notes(it.wording).count(note => note.is_unsure()), cell)
+    List.filled(questions(it).size, cell)
   })
 })
 

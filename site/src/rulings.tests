@@ -56,7 +56,21 @@ test "saying that a limb is the student's takes its time off the outline" {
   expect tab.texts(css(".side-totals dd")) == ["0:00", "0:00"]
 }
 
-test "nothing is asked about a sentence that isn't mirrored" {
+test "a one-sided sentence is asked about if the answer could show an imbalance" {
+  tab = open_with(["Press her left back for 30 seconds."])
+  tab.click("Left only, 1.1")
+  expect tab.is_visible("1 word to check")
+  expect tab.texts(css(".question p"))
+    == ["Does “her left back” name a side? That decides where the time goes."]
+  tab.click("Handout")
+  expect tab.texts(css(".warnings")) == ["Before you hand this out: 1 word is still to be checked."]
+  tab.press("escape")
+  tab.click("Yes, the client’s")
+  expect tab.texts(css(".side-totals dd")) == ["0:30", "0:00"]
+  expect tab.count(css(".question")) == 0 and not tab.is_visible("1 word to check")
+}
+
+test "nothing is asked about a sentence that's neither mirrored nor timed" {
   tab = open_with(["Take the left one."])
   expect tab.is_visible("1 word to check")
   tab.click("Left only, 1.1")

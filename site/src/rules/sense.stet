@@ -187,7 +187,11 @@ pub type Kept = correct | remaining | other | unsure
 pub fn why_kept(terms: Terms, at: Int, word: Side) -> Kept {
   claim if is_in_doubt(terms, at) { result == :unsure }
 
-  if terms.at(at) == "l" { return :other }
+  // "Her L back" may well have a side, but "an L shape" doesn't.
+  if terms.at(at) == "l" {
+    return if is_body_part(terms.at(grammar.phrase_head(terms, at + 1))) { :unsure } else { :other }
+  }
+
   if is_in_doubt(terms, at) { return :unsure }
   if word == :left { why_left_is_kept(terms, at) } else { why_right_is_kept(terms, at) }
 }

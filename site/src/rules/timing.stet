@@ -54,17 +54,31 @@ pub fn time_sentence(reading: Reading, edit focus: List<Mention>) -> Timing {
   claim every it in focus { allowed.has(it) }
 
   // The counted and uncounted seconds add up to the stated times, each with its repeats.
-  spec planned = plan(reading.terms, mentions(reading), durations(reading), old focus).stints
-  claim result.seconds() == planned.sum(it => it.seconds())
-  claim is_permutation(planned.map(it => it.stated), durations(reading))
+  spec planned = plan(reading.terms, mentions(reading), durations(reading), old focus)
+  claim result.seconds() == planned.stints.sum(it => it.seconds())
+  claim is_permutation(planned.stints.map(it => it.stated), durations(reading))
   claim adds_up(result, reading)
+
+  // Nothing counts but the words, the parts and the times that are read.
+  claim result == Timing.of(planned.stints) and focus == planned.focus
 
   Plan { stints, focus: next } = plan(reading.terms, mentions(reading), durations(reading), focus)
   focus = next
+  Timing.of(stints)
+}
+
+fn Timing.of(stints: [Stint]) -> Timing {
+  claim result.seconds() == stints.sum(it => it.seconds())
+  claim every given in result.credits {
+    any it in stints { credits.is_clients(given.place, it.targets) }
+  }
+
   var timing = Timing {}
   for i, stint in stints {
-    invariant every given in timing.credits { credits.is_clients(given.place, allowed) }
     invariant timing.seconds() == stints[..i].sum(it => it.seconds())
+    invariant every given in timing.credits {
+      any it in stints { credits.is_clients(given.place, it.targets) }
+    }
 
     timing.spend(stint)
   }

@@ -28,8 +28,7 @@ pub view SentenceRow(
           cell={cell}
           words={words}
           timing={if side == :left { left } else { right }}
-          is_one_sided={sentence.is_one_sided}
-          asks={side == sentence.written_on and not sentence.is_one_sided}
+          sentence={sentence}
           number={number}
         />
       } else {
@@ -47,13 +46,15 @@ pub view SentenceRow(
   </button>
 }
 
-view Copy(cell: Cell, words: Wording, timing: Timing, is_one_sided: Bool, asks: Bool, number: Str) {
+view Copy(cell: Cell, words: Wording, timing: Timing, sentence: Sentence, number: Str) {
   live notes = markup.notes(words)
+
+  is_one_sided = sentence.is_one_sided
 
   <div class="copy" class.lit={timing.credits.any(it => it.place.area == times.spotlight)}>
     <span class="side-name" aria-hidden="true">{cell.side.title}</span>
     <CopyField cell={cell} words={words} label="{cell.side.title} {number}"/>
-    if asks { <Question cell={cell} notes={@notes}/> }
+    if cell.side == sentence.written_on { <Question cell={cell} sentence={sentence}/> }
     <footer>
       <ul class="credits">
         for i, credit in timing.credits key i { <li>{describe_credit(credit, cell.side)}</li> }

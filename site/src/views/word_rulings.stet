@@ -4,6 +4,8 @@ import widgets/floating
 import widgets/menus
 import ../editor { Cell }
 import ../rules/markup { Note, ink_of }
+import ../rules/questions { questions }
+import ../rules/sentence { Sentence }
 import ../rules/sides { opposite }
 import ../rules/wording { Ruling }
 
@@ -11,9 +13,9 @@ import ../rules/wording { Ruling }
 const pause = 1200ms
 
 // Asks about the first word that's in doubt.
-pub view Question(cell: Cell, notes: List<Note>) {
+pub view Question(cell: Cell, sentence: Sentence) {
   var is_due = true
-  live doubtful = notes.filter(note => note.is_unsure())
+  live doubtful = questions(sentence)
 
   task wait_for_pause {
     restart on @doubtful
@@ -29,8 +31,12 @@ pub view Question(cell: Cell, notes: List<Note>) {
   if @is_due and @doubtful.first() is some(note) {
     <div class="question" role="group" aria-label="A word to check">
       <p>
-        "Should “{note.in_context(note.word)}” be “{note.in_context(opposite(note.word))}” "
-        "on the {cell.side.other().name} side?"
+        if sentence.is_one_sided {
+          "Does “{note.in_context(note.word)}” name a side? That decides where the time goes."
+        } else {
+          "Should “{note.in_context(note.word)}” be “{note.in_context(opposite(note.word))}” "
+          "on the {cell.side.other().name} side?"
+        }
       </p>
       <button class="small" on.click={editor.rule(cell, note.nth, :client)}>
         "Yes, the client’s"
