@@ -1,5 +1,6 @@
 import test_tabs { css, open_tab }
 import ./helpers { open_with }
+import ./rules/sides { Side }
 
 with test_tabs
 
@@ -31,6 +32,26 @@ test "the handout has both passages, with a one-sided sentence in just one" {
     2. Find the right depth.
 
     """
+}
+
+test "the printed passages keep a one-sided sentence to its side, whichever side is first" {
+  (kept, first) = (each(Side.all), each(Side.all))
+  tab = open_with(["Mind her left knee.", "Press her left calf."])
+  tab.click("{kept.title} only, 1.1")
+  if first == :right {
+    tab.click("Options for sequence 1")
+    tab.click("Start on the right side")
+  }
+
+  tab.click("Handout")
+  var lines = List<Text>()
+  for side in [first, first.other()] {
+    lines.push(if side == first { "{side.title} side" } else { "Now the other side: {side.name}" })
+    if side == kept { lines.push("Mind her {side.name} knee.") }
+    lines.push("Press her {side.name} calf.")
+  }
+
+  expect tab.texts(css(".handout h4, .handout li")) == lines
 }
 
 test "a printout has the handout, and none of the editor" {

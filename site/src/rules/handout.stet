@@ -2,6 +2,7 @@
 import ./balance { Timetable, length_of }
 import ./phrasing { clock }
 import ./script { Script, Sequence }
+import ./sentence { Sentence }
 import ./sides { Side }
 
 pub data Passage { key side: Side, heading: Text, steps: List<Text> }
@@ -11,8 +12,38 @@ pub fn title_of(script: Script) -> Str {
   if script.title.is_blank() { "Untitled script" } else { script.title.trim() }
 }
 
+// What a sentence puts in one side's passage, which is nothing if it's kept to the other side.
+fn printed(sentence: Sentence, side: Side) -> Text? {
+  if sentence.is_one_sided and sentence.written_on != side { return none }
+  words = if sentence.written_on == side { sentence.wording } else { sentence.wording.mirrored() }
+  if words.text.trim().is_empty() { none } else { "{words.text.trim()}" }
+}
+
+spec fn steps_due(sequence: Sequence, side: Side) -> [Text] {
+  sequence.sentences.filter_map(it => printed(it, side))
+}
+
+// Each side that has any steps has one passage, of just those steps and in their order.
+spec fn are_passages_of(sequence: Sequence, written: [Passage]) -> Bool {
+  (every it in written { it.steps == steps_due(sequence, it.side) }) and every side: Side {
+    written.count(it => it.side == side) == Int(steps_due(sequence, side).size > 0)
+  }
+}
+
 // Whatever has nothing written in it is left out.
 pub fn chapters(script: Script) -> List<Chapter> {
+  claim every chapter in result {
+    any it in script.sequences {
+      it.id == chapter.id and are_passages_of(it, chapter.passages)
+    }
+  }
+
+  claim every it in script.sequences {
+    are_passages_of(it, []) or any chapter in result {
+      it.id == chapter.id and are_passages_of(it, chapter.passages)
+    }
+  }
+
   var found = List<Chapter>()
   for sequence in script.sequences {
     written = passages(sequence)
@@ -30,6 +61,8 @@ pub fn chapters(script: Script) -> List<Chapter> {
 }
 
 fn passages(sequence: Sequence) -> List<Passage> {
+  claim are_passages_of(sequence, result)
+
   timetable = Timetable.of(sequence.sentences)
   var found = List<Passage>()
   for side in sequence.sides() {
@@ -45,10 +78,13 @@ fn passages(sequence: Sequence) -> List<Passage> {
 }
 
 fn steps_on(sequence: Sequence, side: Side) -> List<Text> {
-  sequence.sentences
-    .filter_map(it => it.on(side))
-    .map(words => "{words.text.trim()}")
-    .filter(text => not text.is_empty())
+  claim result == steps_due(sequence, side)
+
+  sequence.sentences.filter_map(it => {
+    words = try it.on(side)
+    step = words.text.trim()
+    if step.is_empty() { none } else { "{step}" }
+  })
 }
 
 pub fn plain_text(script: Script) -> Text {

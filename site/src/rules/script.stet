@@ -24,6 +24,18 @@ pub fn Script.blank() -> Script {
 
 // The ids are given afresh, since a file that was edited by hand may repeat one.
 pub fn Script.from_file(text: Str) -> Script? {
+  // Nothing else is changed, so a sentence that's one-sided in the file stays on its side.
+  claim (result is none) == (json.try_decode<Script>(text) is none)
+  claim if result is some(opened) and json.try_decode<Script>(text) is some(saved) {
+    opened.sequences.size == saved.sequences.size and every i, sequence in saved.sequences {
+      opened.sequences[i].sentences.size == sequence.sentences.size
+        and every j, it in sequence.sentences {
+          opened.sequences[i].sentences[j]
+            == Sentence { ..it, id: opened.sequences[i].sentences[j].id }
+        }
+    }
+  }
+
   var script = try json.try_decode<Script>(text)
   for i, edit sequence in script.sequences {
     sequence.id = i + 1

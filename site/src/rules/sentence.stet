@@ -20,6 +20,7 @@ pub fn Sentence.on(self, side: Side) -> Wording? {
   // A one-sided sentence is never copied across, and any other is always on both sides.
   claim (result is none) == (@is_one_sided and side != @written_on)
   claim if side == @written_on { result == @wording }
+  claim if side != @written_on and not @is_one_sided { result == @wording.mirrored() }
 
   if side == @written_on { return @wording }
   if @is_one_sided { none } else { @wording.mirrored() }
