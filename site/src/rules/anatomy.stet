@@ -79,6 +79,9 @@ table area_of(part: Str) -> Area? {
 
 expect areas_named("leg") == [:thigh, :calf]
 expect areas_named("legs", before: "lower") == [:calf]
+expect areas_named("leg", before: "upper") == [:thigh]
+expect areas_named("arm", before: "lower") == [:forearm]
+expect areas_named("arches") == [:foot]
 expect areas_named("pelvis") == [:hip]
 expect areas_named("pressure").is_empty()
 expect is_pair("feet") and not is_pair("foot") and not is_pair("toes")

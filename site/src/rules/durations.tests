@@ -37,6 +37,7 @@ test "a time can be written in many ways" {
 test "words and fractions" {
   expect seconds("Hold forty-five seconds, then half a minute, then .5 min.") == [45, 30, 30]
   expect seconds("Press 10 seconds and 20 seconds.") == [10, 20]
+  expect seconds("Rest an hour, then a full minute, then 2 hours.") == [3600, 60, 7200]
 }
 
 test "a time is rounded to a whole second" {

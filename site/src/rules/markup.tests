@@ -13,6 +13,17 @@ test "each left and right is explained" {
     == [:kept(:remaining), :kept(:correct), :kept(:other)]
 }
 
+test "a word that plainly isn't a side raises no question" {
+  (text, why) = each(
+    ("Do it the right way.", Kept.correct),
+    ("Get it right.", :correct),
+    ("Ask if that feels right.", :correct),
+    ("Bend the knee to a right angle.", :other),
+    ("Make an L shape.", :other),
+  )
+  expect meanings(text) == [:kept(why)]
+}
+
 test "a word that could be a side is asked about" {
   text = each(
     "Take the left one.",

@@ -35,3 +35,24 @@ test "a word that bears on no time is asked about only if it's mirrored" {
   expect questions(only(:left, text)).is_empty()
   expect questions(Sentence { ..only(:left, text), is_one_sided: false }).size == 1
 }
+
+const jumble_pool: List<Text> = [
+  "press", "hold", "keep", "lock", "watch", "with", "on", "of", "and", "then", "as", "before", ",",
+  "(", ")", "her", "your", "the", "left", "right", "L", "side", "lower", "sore", "back", "arms",
+  "neck", "hand", "elbow", "straight", "locked", "down", "for 10s", "for 1:30", "3 times", "each",
+  "her back", "on the left", "your arm",
+]
+
+type Picks = List<u8> where it.size <= 20
+
+// The proofs are about calls that return, so this looks for a sentence that would blank its row.
+test "any jumble, with any rulings, can be timed, colored and asked about" (
+  picks: Picks,
+  rulings: List<Ruling>,
+) {
+  text = picks.map(pick => "{jumble_pool[pick % jumble_pool.size]}").join(" ")
+  sentence = Sentence { ..only(:left, text), wording: Wording { text, rulings } }
+  _ = totals([Timetable.of([sentence, sentence])])
+  expect markup.spans(sentence.wording).map(it => it.text).join("") == text
+  expect questions(sentence).all(it => it.ruling == :unruled)
+}
