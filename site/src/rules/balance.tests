@@ -79,6 +79,7 @@ test "work on each side in turn isn't an imbalance" {
   text = each(
     "Press her neck on the left and on the right for 30s.",
     "Press her neck on the left and right sides for 30s.",
+    "Press her left and right lower neck for 30s.",
     "Press her neck on the left for 30s and on the right for 30s.",
     "Press her neck on the left side for 30s, then repeat on the right side for 30s.",
   )

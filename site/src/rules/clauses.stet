@@ -3,6 +3,7 @@ import ./durations { Amount }
 import ./grammar { is_action, opens_clause, techniques, watchings }
 import ./mentions { Mention }
 import ./other_times { other_times }
+import ./postures { is_posed }
 import ./terms { Terms }
 
 // The terms `from..to`, less the `gaps`, which are clauses of their own. `verb` is where its verb
@@ -171,7 +172,15 @@ fn work_of(
   timed: read Clause = if is_time_last { second } else { first }
   other: read Clause = if is_time_last { first } else { second }
   verb = terms.at(other.verb else -1)
-  parts = named.filter(it => it.owner == :client and timed.has(it.head))
+
+  // "Press her thigh and keep the arms locked for 30 seconds."
+  kept = named.filter(it => timed.has(it.head))
+  is_posing = is_time_last and terms.at(timed.verb else -1) == "keep" and techniques.has(verb)
+  if is_posing and not kept.is_empty() and kept.all(it => is_posed(terms, it.first, it.head)) {
+    return other
+  }
+
+  parts = kept.filter(it => it.owner == :client)
   is_at_once = parts.all(it => match it.role {
     :worked | :passed => false
     :steadied => true

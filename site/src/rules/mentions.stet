@@ -6,7 +6,7 @@ import ./midline { other_side, take_side_after }
 import ./owners {
   Owner, has_its_possessive, is_called_hers, is_called_yours, likely_owner, possessor, stated_owner,
 }
-import ./postures { is_posed, is_stance }
+import ./postures { is_posed, is_posture, is_stance }
 import ./reading { Reach, Reading, SideWord }
 import ./terms { Terms }
 import ./wording { Ruling }
@@ -169,6 +169,7 @@ fn phrase_first(terms: Terms, head: Int) -> Int {
 
   // "Your weight back" isn't a back.
   if first < head or not grammar.is_double_agent(terms.at(head)) {
+    while is_posture(terms.at(first - 1)) { first -= 1 }
     first = grammar.possessive_ahead(terms, first) else first
   }
 

@@ -1,6 +1,6 @@
 // Reads what a sentence says of how a body is held, as in "keep the back straight and the arms
 // locked". That's advice to the student or a position for the client, and neither is work.
-import ./anatomy { singular }
+import ./anatomy { is_body_part, singular }
 import ./grammar { could_be_part, is_determiner, is_modifier }
 import ./terms { Terms }
 
@@ -9,7 +9,7 @@ pub fn is_position(word: Str) -> Bool {
   word is "bent" | "straight" | "raised" | "flat" | "flexed" | "relaxed" | "turned" | "resting"
 }
 
-fn is_posture(word: Str) -> Bool {
+pub fn is_posture(word: Str) -> Bool {
   is_position(word) or word is "locked" | "unlocked" | "extended" | "soft" | "loose" | "upright"
 }
 
@@ -20,13 +20,21 @@ fn is_level_kept(word: Str) -> Bool { word is "down" | "low" | "level" | "long" 
 pub fn is_posed(terms: Terms, first: Int, head: Int) -> Bool {
   end = list_end(terms, head)
   state = terms.at(end)
-  if not is_posture(state) and not is_level_kept(state) { return false }
-  lead = list_lead(terms, first)
-  if is_keeping(terms.at(lead)) { return is_posture(state) or terms.at(first) == "the" }
+  if keep_ahead(terms, first, head) is some(keep) {
+    // The first part may be held instead, as in "keep her knee still".
+    is_later = keep + 1 < first and not is_body_part(terms.at(first - 2))
+    return is_posture(state)
+      or is_level_kept(state) and terms.at(first) == "the"
+      or is_later and could_be_state(terms, end)
+  }
+
+  if not is_posture(state) { return false }
+  if terms.at(first - 1) == "," and end == head + 1 { return true }
 
   // "Arms locked, press" only sets the scene, but "Left leg raised: 30 seconds" is a stretch.
-  is_apart = terms.is_break(lead) and (lead >= 0 or terms.at(end + 1) is "," | "and")
-  is_posture(state) and (is_apart or terms.at(lead) == "with")
+  lead = list_lead(terms, first, head, at => is_posture(terms.at(at)))
+  terms.at(lead) == "with"
+    or terms.is_break(lead) and (lead >= 0 or terms.at(end + 1) is "," | "and")
 }
 
 // Whether it's advice on the student's own stance. Such advice names no side, and not the client.
@@ -35,30 +43,42 @@ pub fn is_stance(terms: Terms, first: Int, head: Int) -> Bool {
   if not terms.all[first..head].all(it => it.text is "the" | "both" | "your") { return false }
   is_braced = noun is "back" | "spine" | "shoulder" | "arm" | "elbow" | "wrist"
     and is_posed(terms, first, head)
-    and (is_keeping(terms.at(list_lead(terms, first)))
-      or terms.at(list_end(terms, head)) == "locked")
+    and (keep_ahead(terms, first, head) is not none or terms.at(list_end(terms, head)) == "locked")
   is_braced
     or noun is "arm" | "elbow" and lead is "lock" | "locking"
     or noun is "hip" | "waist" | "shoulder" and lead == "from" and earlier is "lean" | "leaning"
 }
 
-fn is_keeping(word: Str) -> Bool { word is "keep" | "keeps" | "keeping" }
+// The "keep" that opens the run of postures that a part is in.
+fn keep_ahead(terms: Terms, first: Int, head: Int) -> Int? {
+  lead = list_lead(terms, first, head, at => could_be_state(terms, at))
+  if terms.at(lead) is "keep" | "keeps" | "keeping" { lead } else { none }
+}
 
 // The term ahead of a run of postures, such as "the back straight, the neck long and".
-fn list_lead(terms: Terms, first: Int) -> Int {
-  var start = first
-  while terms.at(start - 1) is "," | "and" {
-    var at = if terms.at(start - 2) == "," { start - 3 } else { start - 2 }
-    is_stated = is_posture(terms.at(at)) or is_level_kept(terms.at(at))
-    if is_stated { at -= 1 }
+fn list_lead(terms: Terms, first: Int, head: Int, is_state: fn(Int) -> Bool) -> Int {
+  var start = first, is_stated = terms.at(head + 1) is not "and" | ","
+  while terms.at(start - 1) is "," | "and" | "but" {
+    end = if terms.at(start - 2) == "," { start - 2 } else { start - 1 }
+    var at = end - 1
+    while at > end - 3 and is_state(at) { at -= 1 }
 
     // The calf in "press her calf, arms locked" isn't one of them.
-    if not could_be_part(terms, at) or not is_stated and terms.at(start - 1) == "," { break }
-    start = grammar.phrase_start(terms, at)
+    is_apart = at + 1 == end and is_stated and terms.at(start - 1) == ","
+    if is_apart or not could_be_part(terms, at) { break }
+    (start, is_stated) = (grammar.phrase_start(terms, at), at + 1 < end)
     while is_determiner(terms.at(start - 1)) { start -= 1 }
   }
 
   start - 1
+}
+
+// No list of postures could be complete, so after "keep" this takes "neutral", "up" and the like.
+fn could_be_state(terms: Terms, at: Int) -> Bool {
+  word = terms.at(at)
+  is_posture(word)
+    or word is "up" | "down"
+    or grammar.is_describing(terms, at) and not word[0].is_digit()
 }
 
 // The term after "the back and arms", given its first part.

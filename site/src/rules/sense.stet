@@ -167,7 +167,9 @@ fn starts_pair(terms: Terms, at: Int) -> Bool {
     and terms.at(at + 1) is "to" | "and" | "or" | "then" | "/"
   before = terms.at(at - 1)
   is_led = is_determiner(before) or is_body_part(before) or opens_phrase(terms, at - 1)
-  is_led and is_pair and (ends_phrase(terms, at + 3) or is_body_part(terms.at(at + 3)))
+  is_led
+    and is_pair
+    and (ends_phrase(terms, at + 3) or is_body_part(terms.at(grammar.phrase_head(terms, at + 3))))
 }
 
 // Whether no noun is coming, as one is in "the right, steady pressure" or "her right to stop".
