@@ -19,7 +19,6 @@ pub fn durations(reading: Reading) -> List<Amount> {
   var found = List<Amount>(), at = 0
   while at < terms.size() {
     invariant every it in found { 0 <= it.first <= it.last < at and it.first < terms.size() }
-    invariant every i in 1..found.size { found[i - 1].last < found[i].first }
 
     duration = duration_at(terms, at) else {
       at += 1

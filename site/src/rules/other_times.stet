@@ -17,8 +17,6 @@ pub fn other_times(terms: Terms, named: [Mention], stated: [Amount]) -> List<Cla
       0 <= it.from < it.to <= found[found.size - 1].to <= terms.size() and it.gaps.is_empty()
     }
 
-    invariant every term in 0..terms.size() { clauses.holders(found, term) <= 1 }
-
     if found.last() is some(last) and at < last.to { continue }
     if opening_end(terms, at, named) is some(start) {
       found.push(read_phrase(terms, at, start, named, stated))

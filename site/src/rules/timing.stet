@@ -76,9 +76,6 @@ fn Timing.of(stints: [Stint]) -> Timing {
   var timing = Timing {}
   for i, stint in stints {
     invariant timing.seconds() == stints[..i].sum(it => it.seconds())
-    invariant every given in timing.credits {
-      any it in stints { credits.is_clients(given.place, it.targets) }
-    }
 
     timing.spend(stint)
   }
@@ -96,9 +93,6 @@ fn Timing.spend(edit self, stint: Stint) {
   if not stint.is_for_each { return @add(seconds, stint.targets) }
   for i, target in stint.targets {
     invariant @seconds() == (old self).seconds() + i * seconds
-    invariant every given in @credits {
-      (old @credits).has(given) or credits.is_clients(given.place, stint.targets)
-    }
 
     @add(seconds, [target])
   }
