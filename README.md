@@ -12,7 +12,7 @@ An editor for massage teaching scripts. Write a sequence for one side, and the p
 - **Type or paste in either column.** Each sentence gets a row. Enter starts a new one, and Backspace at the start of a row joins it to the one before.
 - **The colors show how it was read:** green for the client, purple for the student and blue for time. A shaded word is swapped in the other copy, and a dotted one isn't.
 - **If the page can't tell** whether a "left" or a "right" is a side, it leaves the word alone and asks. **Words** lets you overrule it on any of them. A ruling lasts until that word or one next to it is changed.
-- **Left only** and **Right only** keep a sentence to one side.
+- **Left only** and **Right only** keep a sentence to one side. The page then asks about a word only if the answer could change where time goes.
 - **The outline** totals the whole script, with the client's left on the left. An area is orange if its sides differ by even a second. Click one to mark the sentences that work on it.
 - **Handout** gives a clean copy to print. The script is kept in this browser, and **Script** saves it to a file.
 
@@ -20,11 +20,12 @@ An editor for massage teaching scripts. Write a sequence for one side, and the p
 
 - The mirror is a true one: the student changes hands when the client's side changes. "Clockwise" isn't reversed, since the belly is circled the same way from either side.
 - When "the left" or "the right" and a part of the body are followed by a word that the page doesn't know, as in "the right neck support", it leaves the side as written and asks. It knows small words, numbers, adverbs, directions, postures and the rest of a part's name, such as "blade" or "flexor". It knows a verb only where one is due, as in "the left hand holds". A ruling comes first. The rule stops at "the", so "her right neck support" and a bare "right neck support" are swapped, and so is "the right shoulder point", since "point" is known.
-- The script is in English and speaks to the student, so "your" is the student's, and "her", "his" and "their" are the client's. With nobody named, a hand is the student's unless it's being massaged, and anything else is the client's unless it's being used as a tool.
+- The script is in English and speaks to the student, so "your" is the student's, and "her", "his" and "their" are the client's. Each reaches its part over any describing words, as in "your tired left arm", but not over a comma or an "and". With nobody named, a hand is the student's unless it's being massaged, and anything else is the client's unless it's being used as a tool or the advice is about stance. The page knows "keep the back straight" and the like of the spine, shoulders, arms, elbows and wrists, "arms locked", "lock the elbows" and "lean from the hips". So "relax the shoulders" and "bend the knees" are the client's, and need a "your" if they aren't.
 - A time is shared equally among the areas that its clause works on, and odd seconds go to those named first. A leg is the thigh and the calf. "Both feet", or the belly, gives the time to each side.
-- For the head, neck, chest, back and belly, "on the left", "on the left side" or "on her left side" straight after the part names its side, and likewise for the right, "his" and "their". Where the student kneels says nothing of which side is worked. The rule stops at the part just ahead of those words, and at the end of the sentence: "Press her back for 30 seconds on the left" is both sides, and a following "Repeat on the right" has to name the part again.
+- For the head, neck, chest, back and belly, "on the left", "on the left side", "on her left side" or "(left side)" names the part's side, and likewise for the right, "his" and "their". It has to come straight after the part, or straight after its time, as in "her back for 30 seconds on the left". The same goes for a pair that's massaged, as in "Knead her shoulders on the left". Where the student kneels says nothing of which side is worked. The rule stops there: "Press her back gently on the left" is both sides, and a following "Repeat on the right" has to name the part again.
+- "Her left lower back" or "upper back" has a side. "Her left back" is asked about, because of "bring her right back".
 - "Hold for 10 seconds" goes to whatever was last worked in that passage. A pause, or time on the student's own body, is shown as not counted.
-- A breath is 5 seconds, a range counts as its shorter end, and a fraction is rounded to the nearest second. "Three times" multiplies a time in its own clause, and "Repeat three times" as a sentence by itself adds nothing.
+- A breath is 5 seconds, a range counts as its shorter end, and a fraction is rounded to the nearest second. "Three times" multiplies a time in its own clause, and "Repeat three times" as a sentence by itself adds nothing. "For 10 seconds each" is for each part, unless a count comes first, as in "three times, 10 seconds each".
 - A word that's kept isn't a side for timing either. To work the same limb in both passages, write a one-sided sentence in each.
 
 ## Parts that are named but not worked
@@ -34,22 +35,25 @@ An editor for massage teaching scripts. Write a sequence for one side, and the p
 - **A part that the client lies on** gets no time: "with the client on her back", "while she lies on her stomach", "let her rest on her back". The sentence has to say that it's the client who is on it, so "Press on her back" is still work.
 - **A part that the student watches** gets no time. The page knows "watch", "look", "observe", "monitor", "glance" and "keep an eye on", and for the face "check" and "notice" too.
 - **A part that's held steady while another is worked** gets no time: "as your left hand steadies her knee", "while you hold her ankle", "with one hand on her knee". The other work has to be in the same sentence, with no "then" between. A hold is work like any other if it's all that is done, as in "Hold her ankle for 20 seconds", or if it's a step of its own, as in "Press her thigh and hold her ankle for 20 seconds".
-- **A later "Hold for 20 seconds" never refers** to a part that was lain on, watched, or steadied during other work. A time that's stated of the watching or the steadying goes to the work that's done meanwhile, unless that has its own.
+- **A part that's only said to be in a posture** gets no time, whoever's it is: "keep her leg straight and her foot flexed", "with the knee bent", "arms locked". The page knows a dozen such words, and takes any for the later parts after "keep". "Pull her arm straight" is still work.
+- **A later "Hold for 20 seconds" never refers** to a part that was lain on, watched, in a posture, or steadied during other work. A time that's stated of the watching or the steadying goes to the work that's done meanwhile, unless that has its own.
 - **"Back" is a direction** in "up the left calf and back down", and still a part in "down her neck and back".
 
 It stops at those words, and any other part that a timed instruction names is taken to be worked. So the foot in "Having warmed her foot, press her calf" still gets a share, as does the knee in "Press her thigh as her knee softens". Each row shows where its time went, and putting the remark in a sentence of its own ahead of the timed one takes it out.
 
 ## The rules, and how they're kept
 
-The rules are in site/src/rules, which has no state or views. The proofs are about calls that return, so they don't rule out a panic.
+The rules are in site/src/rules, which has no state or views. The proofs are about calls that return, so they don't rule out a panic, which is looked for only by tests on jumbled words. No rule rests on a check at run time.
 
 | Rule | Proved, for any text | Only tested |
 |-|-|-|
 | Mirroring twice returns the original words exactly. | All of it, byte for byte. Mirroring changes only the words that were taken for sides, and whichever copy was edited, each is the mirror of the other. (wording.stet, sentence.stet) | |
 | "Right" meaning correct and "left" meaning remaining are never swapped. | A word that the teacher has called not a side is never swapped. Unless she says that it's a side, nor is one just after "time", "seconds", "minutes", "oil", "is" or "feels", or just before "pressure", "amount", "depth", "angle", "way" or "place". Nor is one that was found to be in doubt, like "the right neck support", and that one is classed as a word to check. (wording.stet, sense.stet) | Finding that a word is in doubt, on made-up words, and showing the question. Every other phrasing, on about 40 sentences. Also finding which word is next to which, and that rulings follow their words through edits. |
-| One-sided sentences are never copied across. | A one-sided sentence has no words on the other side. Retyping it, splitting it, joining it or ruling on its words puts nothing there. (sentence.stet, script.stet) | That the columns, the handout and saved files keep to that. |
-| Time is credited only to the client's body, in whole seconds, and never to a part that she only lies on or that the student only watches. | A time is shared only among parts that were taken for the client's, in whole seconds that add up to it exactly. A part that was taken to be lain on, watched or steadied gets none of it, and never becomes what a later hold refers to. (credits.stet, timing.stet) | Telling whose a part is, and whether it's lain on, watched or steadied. Also reading the times, and matching each to its part, which includes pauses and what comes before or after. |
-| Any imbalance is shown. | Just the areas whose two totals differ are listed. A script with no one-sided sentence comes out even, and both copies of a sentence are read alike. (balance.stet, sentence.stet) | Reading which side is worked. Also that each credit reaches the right side's total, and what's drawn. |
+| One-sided sentences are never copied across. | A one-sided sentence has no words and takes no time on the other side. Retyping it, splitting it, joining it or ruling on its words puts nothing there. Each passage of the handout has just its own side's sentences, in order. Opening a file leaves every sentence on the side that the file gives. (sentence.stet, script.stet, balance.stet, handout.stet) | Drawing the columns and the handout, the handout's headings and copied text, and saving a file. The last three are tried on drawn scripts. |
+| Time is credited only to the client's body. | A ruling says whose a part is. Failing that, a part after "your", "my" or "our" is the student's, and one after "her", "his" or "their" is the client's unless the sentence speaks of a student. Time goes only to a part that's the client's, and that its own sentence or an earlier one of the same passage works on. (mentions.stet, owners.stet, credits.stet, timing.stet, balance.stet) | Finding the parts, and whose one is when nobody is named. Also which words can come between "your" and its part, apart from a fixed list such as "left", "own" and "upper". |
+| None goes to a part that she only lies on, or that the student only watches. | A part that was taken to be lain on, watched, steadied or in a posture gets no time, and never becomes what a later hold refers to. (mentions.stet, timing.stet) | Recognizing each of those in a sentence, and matching each time to its part, which includes pauses and what comes before or after. |
+| Time is in whole seconds, and none is lost or made up. | A sentence's counted and uncounted seconds are whole, and add up to the times that were read in it. Each time is taken once, and is multiplied only by a count that was read in that sentence, or by "each" and its parts. (clauses.stet, timing.stet, credits.stet) | Reading the times and counts, which count goes with which time, and that work is counted and not left as uncounted. These are tried on drawn times and repeats. |
+| Any imbalance is shown. | Each area's total on each side is the sum of the credits that fall there, from every sentence of both passages. Just the areas whose two totals differ are listed. A script with no one-sided sentence comes out even, and both copies of a sentence are read alike. A part whose phrase has one word that's taken for a side is on that side, and the "left" of "her left lower back" is always taken for one unless she rules otherwise. A word that's found to be in doubt is among the questions, unless its sentence is one-sided and no answer on that word could move any time. (balance.stet, sentence.stet, mentions.stet, reading.stet, sense.stet, questions.stet) | Where a part's phrase begins, a side that's named after its part, and which other words are sides or in doubt. Also what's drawn. Drawn lessons are compared with a plain model, from their words to their totals. |
 
 The page goes by word lists, and doesn't understand English. It swaps a word only on evidence, but a sentence that can be read both ways, such as "Start with the right leg", is taken to mean the side. That's why every reading is shown, and can be overruled.
 
