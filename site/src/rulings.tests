@@ -99,3 +99,12 @@ test "the teacher's answer settles such a word, and is saved" {
   expect tab.value("Left 1.1") == "Give her the right neck support."
   expect tab.value("Right 1.1") == mirror and tab.count(css(".question")) == 0
 }
+
+test "an answer leaves the word as she wrote it, though the other copy was edited since" {
+  tab = open_with(["Knead her left hand along the left edge"])
+  tab.press_in("Right 1.1", "end")
+  tab.press(".")
+  tab.click("Yes, the client’s")
+  expect tab.value("Left 1.1") == "Knead her left hand along the left edge."
+  expect tab.value("Right 1.1") == "Knead her right hand along the right edge."
+}
