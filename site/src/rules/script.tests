@@ -60,3 +60,40 @@ test "a file that repeats an id still opens with every sentence its own" {
   expect script.sequences.map(it => it.id) == [1, 2]
   expect script.sequences[1].sentences.map(it => it.id) == [1, 2]
 }
+
+type Edit = type_ahead | type_after | split_off | rule_on_another | join_ahead | join_after
+type Edits = List<(Edit, Side)> where it.size <= 6
+
+// Edits one copy of a sequence's first sentence, and leaves the words that it had in the first row.
+fn Sequence.apply(edit self, change: Edit, side: Side) {
+  text = words(self, side)[0]
+  other = Sentence { id: @unused_id(), written_on: side, wording: Wording { text: "slowly" } }
+  match change {
+    :type_ahead => @sentences[0] = @sentences[0].retyped(side, "now {text}")
+    :type_after => @sentences[0] = @sentences[0].retyped(side, "{text} with your left palm")
+    :split_off => {
+      @sentences[0] = @sentences[0].retyped(side, "{text}\nRest.")
+      expect @split(0, 0) is not none and words(self, side)[0] == text
+    }
+    :rule_on_another => @sentences[0].rule(side, 0, :client)
+    :join_ahead | :join_after => {
+      @sentences.insert(if change == :join_ahead { 0 } else { 1 }, other)
+      expect @join_with_previous(1, side) is not none
+    }
+  }
+}
+
+test "a word in doubt belongs to the copy that it was written in, through any edits" (
+  written_on: Side,
+  edits: Edits,
+) {
+  wording = Wording { text: "knead her left hand along the left edge" }
+  var sequence = Sequence { id: 1, sentences: [Sentence { id: 1, written_on, wording }] }
+  for (change, side) in edits { sequence.apply(change, side) }
+
+  // The page asks under the copy that the sentence is written on.
+  asked_on = sequence.sentences[0].written_on
+  sequence.sentences[0].rule(asked_on, 1, :client)
+  expect words(sequence, written_on)[0].contains(wording.text)
+  expect words(sequence, written_on.other())[0].contains("her right hand along the right edge")
+}
