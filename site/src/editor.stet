@@ -109,7 +109,7 @@ pub fn retype(cell: Cell, text: Str, caret: Int?) {
   moved = change_sequence(cell.sequence, sequence => {
     at = try sequence.position_of(cell.sentence)
     sequence.sentences[at] = sequence.sentences[at].retyped(cell.side, text)
-    sequence.split(at, try caret)
+    sequence.split(at, cell.side, try caret)
   }, field: cell.id())
 
   if moved is some(some(place)) { move_caret(cell, place) }

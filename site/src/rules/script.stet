@@ -83,25 +83,22 @@ pub fn Sequence.add_sentence(edit self) -> Int {
 }
 
 // Gives each sentence that's been typed into one row a row of its own. `caret` is a byte offset in
-// the text, and the result says where that has gone, if the row was split.
-pub fn Sequence.split(edit self, at: Size, caret: Int) -> Caret? {
+// this side's copy, and the result says where that has gone, if the row was split.
+pub fn Sequence.split(edit self, at: Size, side: Side, caret: Int) -> Caret? {
   require at < @sentences.size
 
   // Whatever is typed or pasted into a one-sided sentence stays out of the other side's passage.
   spec row = old @sentences[at]
-  claim every side: Side {
-    row.is_on(side) or @passage(side) == (old self).passage(side)
-  }
+  claim every it: Side { row.is_on(it) or @passage(it) == (old self).passage(it) }
 
   whole = copy @sentences[at]
-  parts = retyping.split(whole.wording)
+  parts = retyping.split(try whole.on(side))
   if parts.size == 1 { return none }
   first_id = @unused_id()
   rows = List.filled_by(parts.size, i => {
     Sentence {
-      ..whole,
+      ..whole.reworded(side, parts[i].wording),
       id: if i == 0 { whole.id } else { first_id + i - 1 },
-      wording: parts[i].wording,
     }
   })
 
@@ -129,11 +126,9 @@ pub fn Sequence.join_with_previous(edit self, at: Size, side: Side) -> Caret? {
   (first, second) = (try previous.on(side), try current.on(side))
   if not current.wording.text.is_blank() {
     if previous.is_one_sided != current.is_one_sided { return none }
-    @sentences[at - 1] = Sentence {
-      ..previous,
-      written_on: side,
-      wording: retyping.joined(first, second),
-    }
+    words = retyping.joined(first, second)
+    origin: read Sentence = if previous.leaves_doubt_in(words) { previous } else { current }
+    @sentences[at - 1] = Sentence { ..origin.reworded(side, words), id: previous.id }
   }
 
   _ = @sentences.remove(at)

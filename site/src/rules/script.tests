@@ -27,10 +27,10 @@ test "a mirrored copy that's kept to its side keeps its words" {
 
 test "a split says where the caret has gone" {
   var sequence = sequence_of(["One. Two é. Three", "Four"])
-  expect sequence.split(0, 11) == Caret { sentence: 3, text_before: "Two é" }
+  expect sequence.split(0, :left, 11) == Caret { sentence: 3, text_before: "Two é" }
   expect words(sequence, :left) == ["One.", "Two é.", "Three", "Four"]
   expect sequence.sentences.map(it => it.id) == [1, 3, 4, 2]
-  expect sequence.split(3, 2) is none
+  expect sequence.split(3, :left, 2) is none
 }
 
 test "a one-sided sentence isn't joined to a shared one" {
@@ -73,7 +73,7 @@ fn Sequence.apply(edit self, change: Edit, side: Side) {
     :type_after => @sentences[0] = @sentences[0].retyped(side, "{text} with your left palm")
     :split_off => {
       @sentences[0] = @sentences[0].retyped(side, "{text}\nRest.")
-      expect @split(0, 0) is not none and words(self, side)[0] == text
+      expect @split(0, side, 0) is not none and words(self, side)[0] == text
     }
     :rule_on_another => @sentences[0].rule(side, 0, :client)
     :join_ahead | :join_after => {

@@ -1,6 +1,7 @@
-// One sentence of a sequence. Only the copy that was last edited is kept, and the other is worked
-// out from it whenever it's needed, so the two can't drift apart.
+// One sentence of a sequence. Only one copy is kept, and the other is worked out from it whenever
+// it's needed, so the two can't drift apart.
 import json { Json }
+import ./markup { notes }
 import ./reading { Reading }
 import ./retyping
 import ./sides { Side }
@@ -28,17 +29,38 @@ pub fn Sentence.on(self, side: Side) -> Wording? {
 
 pub fn Sentence.reading(self) -> Reading { Reading(@wording, @written_on) }
 
-// The same sentence, in the same passages, with new words typed into one side's copy.
+// The same sentence, in the same passages, with these words in one side's copy. A word in doubt reads
+// the same in both copies, so until it's settled, the one that it was written in is still kept.
+pub fn Sentence.reworded(self, side: Side, words: Wording) -> Sentence {
+  proved require @is_on(side)
+  claim result.id == @id and result.is_one_sided == @is_one_sided and result.is_on(side)
+  claim if result.on(side) returns shown { shown == words }
+
+  proof wording.mirroring_twice_changes_nothing(words)
+  if side != @written_on and @leaves_doubt_in(words) {
+    Sentence { ..self, wording: words.mirrored() }
+  } else {
+    Sentence { ..self, written_on: side, wording: words }
+  }
+}
+
+// Whether a word that's in doubt here is still in doubt among these words.
+pub fn Sentence.leaves_doubt_in(self, words: Wording) -> Bool {
+  doubts = notes(@wording).filter(it => it.is_unsure())
+  notes(words).any(note => note.is_unsure() and doubts.any(it => it.word == note.word))
+}
+
+// The same sentence, with new text typed into one side's copy.
 pub fn Sentence.retyped(self, side: Side, text: Str) -> Sentence {
   claim result.id == @id and result.is_one_sided == @is_one_sided
   claim if @is_on(side) {
-    result.written_on == side and result.wording.text == text
+    result.is_on(side) and if result.on(side) returns shown { shown?.text == text }
   } else {
     result == self
   }
 
   before = @on(side) else return self
-  Sentence { ..self, written_on: side, wording: retyping.retyped(before, text) }
+  @reworded(side, retyping.retyped(before, text))
 }
 
 // The copy in which a word is ruled on keeps its words, and the other copy follows.
@@ -46,7 +68,7 @@ pub fn Sentence.rule(edit self, side: Side, nth: Size, ruling: Ruling) {
   claim @is_on(:left) == (old self).is_on(:left) and @is_on(:right) == (old self).is_on(:right)
 
   before = @on(side) else return
-  (@written_on, @wording) = (side, retyping.ruled(before, nth, ruling))
+  self = @reworded(side, retyping.ruled(before, nth, ruling))
 }
 
 // Keeps the copy on this side as it reads now, and drops the other.
