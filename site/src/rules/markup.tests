@@ -114,3 +114,8 @@ test "the colors show as swapped just the words that the mirror swaps" (
   (here, there) = (spans(original), spans(original.mirrored()))
   for i, span in here { expect span.is_swapped == (span.text != there[i].text) }
 }
+
+test "a side that isn't swapped is asked about" {
+  expect meanings("Cross her left over her right.") == [:kept(:unsure), :client]
+  expect meanings("Press two fingers left of her navel for 30 seconds.") == [:kept(:unsure)]
+}
