@@ -119,3 +119,21 @@ test "a side that isn't swapped is asked about" {
   expect meanings("Cross her left over her right.") == [:kept(:unsure), :client]
   expect meanings("Press two fingers left of her navel for 30 seconds.") == [:kept(:unsure)]
 }
+
+test "a word that's used as a side is swapped or asked about, and never just kept" {
+  side = each(sides.Side.all)
+  (word, initial) = (side.name, side.title.first_bytes(1))
+  lead = each("two fingers", "one inch", "just", "about", "the next is", "for 10 seconds")
+  longer = each("ward", "wards", "most", "hand")
+  text = match each(0..5) {
+    0 => "With {each("her", "your", "the client’s")} {each(word, initial)} "
+      + each("over hers", "off the mat", "grip her ankle", "touch it", "place it", "trap")
+    1 => "Press {lead} {word} {each("of her navel", "of the spine", "inner thigh", "side")}"
+    2 => "{each("Take two steps", "Move a little further", "Slide three inches")} {word}."
+    3 => "Press her neck {each("on the {initial}", "({initial})", "{initial} 30s")}"
+    else => "Sweep " + each(word + longer, side.title + longer, (word + longer).upper_ascii())
+  }
+
+  expect (text, meanings(text).map(it => it is :kept(:correct | :remaining | :other)))
+    == (text, [false])
+}

@@ -189,6 +189,9 @@ pub type Kept = correct | remaining | other | unsure
 pub fn why_kept(terms: Terms, at: Int, word: Side) -> Kept {
   claim if is_in_doubt(terms, at) { result == :unsure }
 
+  // Somebody's left or right is never kept without a question.
+  claim if terms.at(at - 1) is "her" | "his" | "their" | "your" { result == :unsure }
+
   // "Her L back" may well have a side, but "an L shape" doesn't.
   if terms.at(at) == "l" {
     return if is_body_part(terms.at(grammar.phrase_head(terms, at + 1))) { :unsure } else { :other }
