@@ -28,7 +28,7 @@ pub fn names_side(terms: Terms, at: Int) -> Bool {
   claim if is_her_lower_back(terms, at) { result }
 
   match terms.at(at) {
-    "leftward" | "leftwards" | "leftmost" => true
+    "leftward" | "leftwards" | "leftmost" | "lefthand" => true
     "l" => describes_part(terms, at)
     "left" if is_ruled_out(terms.at(at - 1), terms.at(at + 1)) => false
     "left" if is_in_doubt(terms, at) => false
@@ -192,13 +192,28 @@ pub fn why_kept(terms: Terms, at: Int, word: Side) -> Kept {
   // Somebody's left or right is never kept without a question.
   claim if terms.at(at - 1) is "her" | "his" | "their" | "your" { result == :unsure }
 
-  // "Her L back" may well have a side, but "an L shape" doesn't.
-  if terms.at(at) == "l" {
-    return if is_body_part(terms.at(grammar.phrase_head(terms, at + 1))) { :unsure } else { :other }
-  }
-
-  if is_in_doubt(terms, at) { return :unsure }
+  if is_in_doubt(terms, at) or stands_like_a_side(terms, at) { return :unsure }
+  if terms.at(at) == "l" { return why_initial_is_kept(terms, at) }
   if word == :left { why_left_is_kept(terms, at) } else { why_right_is_kept(terms, at) }
+}
+
+// "Your right", "left inner thigh" or "left of her navel", whatever else is next to it.
+fn stands_like_a_side(terms: Terms, at: Int) -> Bool {
+  var next = at + 1
+  if terms.at(next) == "of" { next += if is_determiner(terms.at(next + 1)) { 2 } else { 1 } }
+  head = grammar.phrase_head(terms, next)
+  noun = terms.at(head)
+
+  // There's no part in "right back" or "left face down".
+  is_part = is_body_part(noun) and (head > at + 1 or noun is not "back" | "face")
+  is_possessive(terms.at(at - 1)) or is_part or noun is "side" | "sides"
+}
+
+// There's no side in "an L shape" or "L4".
+fn why_initial_is_kept(terms: Terms, at: Int) -> Kept {
+  is_run_on = terms.all.get(at + 1)?.first == terms.all[at].last + 1 and not terms.is_break(at + 1)
+  is_shape = terms.at(at - 1) is "a" | "an" or terms.at(at + 1) is "shape" | "shaped"
+  if is_run_on or is_shape { :other } else { :unsure }
 }
 
 const before_remaining = vocabulary("""
@@ -209,9 +224,12 @@ const before_remaining = vocabulary("""
 
 fn why_left_is_kept(terms: Terms, at: Int) -> Kept {
   next = terms.at(at + 1)
-  if is_body_part(next) and next != "face" { return :unsure }
-  is_counted =
-    terms.at(at - 2) is "one" | "two" | "three" | "any" | "no" | "some" | "little" | "much"
+  if next == "back" { return :unsure }
+
+  // "There are two steps left" counts them, but "take two steps left" goes that way.
+  is_counted = terms.at(at - 2) is "any" | "no" | "some" | "much"
+    or terms.at(at - 2) is "one" | "two" | "three" | "little"
+      and terms.at(at - 3) is "is" | "are" | "there's" | "have" | "has" | "with" | "only"
   is_abandoned = next is "over" | "alone" | "untouched" | "off"
   if before_remaining.has(terms.at(at - 1)) or is_counted or is_abandoned {
     :remaining
