@@ -115,3 +115,8 @@ test "a side between “her” or “your” and a part is swapped, wherever the
   before = each("", "Press ", "Make sure you have ", "With time left, choose ")
   expect mirrors("{before}{whose} left {part}{after}.", "{before}{whose} right {part}{after}.")
 }
+
+test "the correct leg is still the correct one if the sentence goes on" {
+  text = "Make sure you are on the right leg before you start."
+  expect mirror(text) == text
+}
