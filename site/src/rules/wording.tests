@@ -120,3 +120,29 @@ test "the correct leg is still the correct one if the sentence goes on" {
   text = "Make sure you are on the right leg before you start."
   expect mirror(text) == text
 }
+
+test "a word that means correct or remaining is kept, however its sentence begins and ends" {
+  check =
+    each("make sure", "be sure", "check that", "check", "ensure", "confirm that", "ask whether")
+  choice = each("choose", "pick", "select", "find", "locate", "practice choosing", "try finding")
+  part = each("leg", "shoulder point", "inner thigh line")
+  for phrase in [
+    "{check} you are on the right {part}",
+    "{check} you’re working the right {part}",
+    "{choice} the right {part}",
+    "lay the mat the right side up",
+    "stay on the right side of her pain threshold",
+    "attend to her right of refusal",
+    "sink to the right, firm and steady pressure",
+    "sink to the right (not too deep) depth",
+    "go on with one foot left and right now",
+    "make an L hand shape",
+  ] {
+    for opening in ["", "First, ", "Kneel and "] {
+      for ending in [".", " before you start.", " for this.", " each time, then rest."] {
+        text = "{opening}{phrase}{ending}"
+        expect mirror(text) == text
+      }
+    }
+  }
+}
