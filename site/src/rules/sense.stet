@@ -29,7 +29,7 @@ pub fn names_side(terms: Terms, at: Int) -> Bool {
 
   match terms.at(at) {
     "leftward" | "leftwards" | "leftmost" | "lefthand" => true
-    "l" => describes_part(terms, at)
+    "l" => terms.at(at - 1) != "an" and describes_part(terms, at)
     "left" if is_ruled_out(terms.at(at - 1), terms.at(at + 1)) => false
     "left" if is_in_doubt(terms, at) => false
     "left" => describes_part(terms, at)
@@ -112,15 +112,24 @@ fn opens_phrase(terms: Terms, lead: Int) -> Bool {
 // Whether "the right leg" might be the correct one here, as in "choose the right leg", "make sure
 // you're on the right leg", or "get off on the right foot".
 fn may_be_a_choice(terms: Terms, at: Int) -> Bool {
-  lead = terms.at(at - 2)
-  is_chosen = lead is "choose" | "select" | "pick" | "is" | "this" | "that" | "that's" | "it's"
-    or lead is "have" | "got"
-    or (terms.at(at - 3), lead) == ("off", "on")
-
-  is_checked =
-    terms.is_break(at + 2) and terms.all[..at].any(term => term.text is "sure" | "whether")
+  (earlier, lead) = (terms.at(at - 3), terms.at(at - 2))
+  is_saying = (earlier, lead) == ("off", "on")
+    or terms.at(at + 1) == "side" and terms.at(at + 2) is "up" | "out"
+    or earlier is "stay" | "keep" and (lead, terms.at(at + 1), terms.at(at + 2)) == ("on", "side", "of")
   terms.at(at - 1) == "the"
-    and (is_chosen or is_checked or terms.all.any(term => term.text == "wrong"))
+    and (choosings.has(lead) or is_saying or is_checked(terms, at) or terms.all.any(it => it.text == "wrong"))
+}
+
+const choosings = vocabulary("""
+  choose choosing select selecting pick picking find finding locate locating is this that that's
+  it's have got
+  """)
+
+// "Make sure the left hip stays down" checks on the hip, and not on which one you have.
+fn is_checked(terms: Terms, at: Int) -> Bool {
+  check = terms.all[..at].find_last_where(it => it.text is "sure" | "whether" | "check" | "ensure" | "confirm") else return false
+  is_question = terms.at(check) is "sure" | "whether" and terms.is_break(at + 2)
+  is_question or terms.all[check..at].any(it => it.text is "you" | "you're" | "you've")
 }
 
 // "Kneel on her left", or "then the right."
@@ -134,7 +143,21 @@ fn is_owned(terms: Terms, at: Int) -> Bool {
   }
 
   is_ended = ends_phrase(terms, at + 1) or is_side_of_midline(terms, at)
-  is_led and is_ended and not may_be_a_choice(terms, at)
+  is_hers_by_right = is_possessive(owner) and terms.at(at + 1) == "of"
+  is_led and is_ended and not (is_hers_by_right or may_be_a_choice(terms, at) or is_judged_further_on(terms, at))
+}
+
+// "The right, firm and steady pressure."
+fn is_judged_further_on(terms: Terms, at: Int) -> Bool {
+  if terms.at(at - 1) != "the" or terms.at(at + 1) is not "," | "(" { return false }
+  for next in at + 2..terms.size() {
+    word = terms.at(next)
+    if judged.has(word) { return true }
+    goes_on = word is "," | ")" | "and" | "but" | "not" | "steady" or grammar.is_describing(terms, next)
+    if not goes_on { break }
+  }
+
+  false
 }
 
 // "Her neck on the left", followed by how it's worked, as in "gently" or "three times".
@@ -166,10 +189,13 @@ fn starts_pair(terms: Terms, at: Int) -> Bool {
     and terms.at(at + 2) == "left"
     and terms.at(at + 1) is "to" | "and" | "or" | "then" | "/"
   before = terms.at(at - 1)
-  is_led = is_determiner(before) or is_body_part(before) or opens_phrase(terms, at - 1)
-  is_led
-    and is_pair
-    and (ends_phrase(terms, at + 3) or is_body_part(terms.at(grammar.phrase_head(terms, at + 3))))
+  is_led = is_determiner(before) or opens_phrase(terms, at - 1)
+  is_of_a_part = is_led and is_body_part(terms.at(grammar.phrase_head(terms, at + 3)))
+
+  // "Rock her hips left and right", but not "with one foot left and right now".
+  is_timely = terms.at(at + 1) != "to" and terms.at(at + 3) is "now" | "after" | "before"
+  is_a_way = ends_phrase(terms, at + 3) and (is_led or is_body_part(before) and not is_timely)
+  is_pair and (is_of_a_part or is_a_way)
 }
 
 // Whether no noun is coming, as one is in "the right, steady pressure" or "her right to stop".

@@ -22,6 +22,7 @@ test "a direction changes sides" {
   expect mirrors("Lean to the left, then the right.", "Lean to the right, then the left.")
   expect mirrors("Cross her left leg over her right.", "Cross her right leg over her left.")
   expect mirrors("Rock her hips left to right.", "Rock her hips right to left.")
+  expect mirrors("Rock her hips left to right now.", "Rock her hips right to left now.")
   expect mirrors("Press her left and right hips.", "Press her right and left hips.")
   expect mirrors("Now turn left and sweep leftward.", "Now turn right and sweep rightward.")
 }
