@@ -70,3 +70,9 @@ test "repeats" {
   expect count("Hold 10s x4") == 4 and count("Hold 5 × 10s") == 5 and count("3-5 times") == 3
   expect count("Hold 10s") is none
 }
+
+test "a number is read whole" {
+  expect seconds("Hold for one hundred twenty seconds.") == [120]
+  expect seconds(".5 min on her calf") == [30]
+  expect seconds("Hold for 1/4 minute, then 1,000 seconds.") == [15, 1000]
+}
