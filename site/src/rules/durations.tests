@@ -76,3 +76,56 @@ test "a number is read whole" {
   expect seconds(".5 min on her calf") == [30]
   expect seconds("Hold for 1/4 minute, then 1,000 seconds.") == [15, 1000]
 }
+
+// A number up to 999, spelled out with no help from the code that reads it.
+fn spelled(n: Int, link: Str) -> Text {
+  small = """
+    zero one two three four five six seven eight nine ten eleven twelve thirteen fourteen fifteen
+    sixteen seventeen eighteen nineteen
+    """.words()
+    .list()
+  round = "twenty thirty forty fifty sixty seventy eighty ninety".words().list()
+  if n < 20 { return small[n] }
+  if n < 100 {
+    return "{round[n / 10 - 2]}" + if n % 10 == 0 { "" } else { "-{small[n % 10]}" }
+  }
+
+  "{small[n / 100]} hundred" + if n % 100 == 0 { "" } else { "{link}{spelled(n % 100, link)}" }
+}
+
+test "every whole number reads back, in words or in digits" {
+  n = each(1..1000)
+  for number in [spelled(n, " "), spelled(n, " and ").replace("one hundred", "a hundred")] {
+    expect (number, seconds("Hold for {number} seconds.")) == (number, [n])
+  }
+
+  expect seconds("Hold for {n % 9 + 1},{n.zero_pad(3)} seconds.") == [(n % 9 + 1) * 1000 + n]
+}
+
+test "a fraction reads back, however it's written and wherever it stands" {
+  (quarters, point, slash, sign, words) = each(
+    (1, ".25", "1/4", "¼", "a quarter"),
+    (2, ".5", "1/2", "½", "a half"),
+    (3, ".75", "3/4", "¾", "three quarters"),
+  )
+  (name, article, length) = each(("minute", "a", 60), ("hour", "an", 3600), ("hr", "an", 3600))
+  (opening, whole) = (each("", "Hold for ", "Hold (", "It should last "), each(1, 12))
+  part = quarters * length / 4
+  for number in [point, slash, sign, words, "{words} of {article}", "{slash} of one"] {
+    expect (number, seconds("{opening}{number} {name}")) == (number, [part])
+  }
+
+  for number in ["{whole}{point}", "{whole} {slash}", "{whole}{sign}", "{whole} and {words}"] {
+    expect (number, seconds("{opening}{number} {name}s")) == (number, [whole * length + part])
+  }
+}
+
+test "a number reaches its unit or its repeats over the words between" {
+  n = each(2, 5, 12)
+  number = each("{n}", spelled(n, " "))
+  manner = each("easy", "extra", "slow, deep", "long and even", "more calm")
+  expect seconds("Hold for {number} {manner} breaths.") == [n * 5]
+  for text in ["{number} sets of 10s", "10s, {number} repetitions", "{number} 10-second presses"] {
+    expect (text, count(text), seconds(text)) == (text, n, [10])
+  }
+}
