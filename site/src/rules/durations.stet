@@ -1,7 +1,8 @@
 // Finds the lengths of time in a sentence, and how often they're repeated.
-import ./numbers { Number, number_at, skip_half }
+import ./grammar { is_determiner }
+import ./numbers { Number, and_a_fraction, number_at }
 import ./reading { Reading }
-import ./terms { Terms }
+import ./terms { Terms, vocabulary }
 
 pub const seconds_in_a_breath = 5
 
@@ -37,7 +38,8 @@ fn is_spent(reading: Reading, duration: Amount) -> Bool {
   (before, after) = (reading.terms.at(duration.first - 1), reading.terms.at(duration.last + 1))
   not is_remaining(reading, duration)
     and after is not "remaining" | "remain" | "later" | "ago" | "earlier"
-    and before is not "every" | "after" | "last" | "first" | "final" | "at"
+    and before is not "every" | "after" | "first" | "final" | "at"
+    and not (before == "last" and is_determiner(reading.terms.at(duration.first - 2)))
 }
 
 // A reading has "right" as "left" too, and "for 10 seconds right above the knee" is time spent.
@@ -78,17 +80,24 @@ fn clock_at(terms: Terms, at: Int) -> Amount? {
   Amount { value, first: at, last: if unit(terms.at(at + 1)) == 60 { at + 1 } else { at } }
 }
 
+// These can come between a number and its unit, as in "five slow, deep breaths".
+const manners = vocabulary("slow deep long full more extra further easy even calm gentle steady")
+
 // A number and its unit. Of a range such as "20-30 seconds", the shorter time counts.
 fn quantity_at(terms: Terms, at: Int) -> Amount? {
   number = number_at(terms, at) else try article_at(terms, at)
   var last = after_range(terms, number)
-  while terms.at(last) is "slow" | "deep" | "long" | "full" | "more" { last += 1 }
+  while manners.has(terms.at(last)) {
+    is_listed = terms.at(last + 1) is "," | "and" and manners.has(terms.at(last + 2))
+    last += if is_listed { 2 } else { 1 }
+  }
+
   seconds = unit(terms.at(last))
   if seconds == 0 { return none }
 
   var thousandths = number.thousandths
-  if skip_half(terms, last + 1) is some(next) {
-    (thousandths, last) = (thousandths + 500, next - 1)
+  if and_a_fraction(terms, last + 1) is some(fraction) {
+    (thousandths, last) = (thousandths + fraction.thousandths, fraction.next - 1)
   }
 
   Amount { value: (thousandths * seconds + 500) / 1000, first: at, last }
@@ -113,10 +122,10 @@ fn is_range_mark(word: Str) -> Bool { word is "-" | "–" | "to" | "or" }
 // How many seconds a word stands for, which is 0 if it isn't a unit.
 table unit(word: Str) -> Size {
   "s" or "sec" or "secs" or "second" or "seconds" => 1
-  "breath" or "breaths" => seconds_in_a_breath
+  "breath" or "breaths"              => seconds_in_a_breath
   "m" or "min" or "mins" or "minute" or "minutes" => 60
-  "hour" or "hours"     => 3600
-  else                  => 0
+  "hr" or "hrs" or "hour" or "hours" => 3600
+  else                               => 0
 }
 
 // The first count among the terms `from..to`.
@@ -137,8 +146,16 @@ pub fn count_at(terms: Terms, at: Int) -> Amount? {
   if terms.at(at) == "twice" { return Amount { value: 2, first: at, last: at } }
   number = try number_at(terms, at)
   (value, last) = (number.thousandths / 1000, after_range(terms, number))
-  if terms.at(last) is "times" | "x" | "×" | "rounds" | "reps" {
+  if terms.at(last) is "times" | "x" | "×" | "rounds" | "reps" | "repetitions" | "sets" {
     return Amount { value, first: at, last }
+  }
+
+  // "Three 10-second presses."
+  if terms.at(last).to_int() is not none
+      and terms.at(last + 1) is "second" | "minute"
+      and terms.at(last + 2).ends_with("s")
+      and not terms.at(last + 2).ends_with("ss") {
+    return Amount { value, first: at, last: last - 1 }
   }
 
   is_after_sign = terms.at(at - 1) is "x" | "×" and quantity_at(terms, at) is none

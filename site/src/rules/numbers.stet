@@ -10,31 +10,53 @@ pub fn number_at(terms: Terms, at: Int) -> Number? {
     return none
   }
 
-  if terms.at(at) is "half" | "½" | "1/2" {
-    return Number {
-      thousandths: 500,
-      next: if terms.at(at + 1) is "a" | "an" { at + 2 } else { at + 1 },
-    }
+  if fraction_at(terms, at) is some(fraction) {
+    // "A quarter of an hour."
+    var next = fraction.next
+    if terms.at(next) == "of" and terms.at(next + 1) is "a" | "an" | "one" { next += 1 }
+    if terms.at(next) is "a" | "an" | "one" { next += 1 }
+    return Number { ..fraction, next }
   }
 
   whole = in_digits(terms, at) else try in_words(terms, at)
-  after_half = skip_half(terms, whole.next) else return whole
-  Number { thousandths: whole.thousandths + 500, next: after_half }
+  whole.plus(fraction_sign(terms, whole.next) else and_a_fraction(terms, whole.next))
 }
 
-// The term after "and a half", if that's what is here.
-pub fn skip_half(terms: Terms, at: Int) -> Int? {
-  if terms.at(at) is "½" | "1/2" { return at + 1 }
-  if (terms.at(at), terms.at(at + 1), terms.at(at + 2)) == ("and", "a", "half") {
-    at + 3
-  } else {
-    none
+fn Number.plus(self, rest: Number?) -> Number {
+  more = rest else return self
+  Number { thousandths: @thousandths + more.thousandths, next: more.next }
+}
+
+// "And a half."
+pub fn and_a_fraction(terms: Terms, at: Int) -> Number? {
+  if terms.at(at) == "and" and terms.at(at + 1) != "half" { fraction_at(terms, at + 1) } else { none }
+}
+
+fn fraction_at(terms: Terms, at: Int) -> Number? {
+  match (terms.at(at), terms.at(at + 1)) {
+    ("half", _) => Number { thousandths: 500, next: at + 1 }
+    ("a" | "one", "half") => Number { thousandths: 500, next: at + 2 }
+    ("a" | "one", "quarter") => Number { thousandths: 250, next: at + 2 }
+    ("three", "quarters") => Number { thousandths: 750, next: at + 2 }
+    else => fraction_sign(terms, at)
   }
+}
+
+fn fraction_sign(terms: Terms, at: Int) -> Number? {
+  thousandths = match terms.at(at) {
+    "¼" | "1/4" => 250
+    "½" | "1/2" => 500
+    "¾" | "3/4" => 750
+    else => return none
+  }
+
+  Number { thousandths, next: at + 1 }
 }
 
 // More than four digits is no length of a massage, and keeping to that keeps the totals small.
 fn in_digits(terms: Terms, at: Int) -> Number? {
-  (whole, fraction) = terms.at(at).cut('.')
+  (grouped, fraction) = terms.at(at).cut('.')
+  whole: Text = if grouped.cut(',').1?.size == 3 { grouped.replace(",", "") } else { grouped }
   if not 1 <= whole.size <= 4 { return none }
   places = (fraction else "").pad_end(3, '0')
   Number { thousandths: try "{whole}{places.first_bytes(3)}".parse_digits(10), next: at + 1 }
@@ -50,6 +72,13 @@ const tens: List<Text> = [
 ]
 
 fn in_words(terms: Terms, at: Int) -> Number? {
+  if terms.at(at + 1) != "hundred" { return below_hundred(terms, at) }
+  how_many = if terms.at(at) == "a" { 1 } else { try below_twenty.find(terms.at(at)) }
+  hundreds = Number { thousandths: how_many * 100_000, next: at + 2 }
+  hundreds.plus(below_hundred(terms, if terms.at(at + 2) == "and" { at + 3 } else { at + 2 }))
+}
+
+fn below_hundred(terms: Terms, at: Int) -> Number? {
   if below_twenty.find(terms.at(at)) is some(n) {
     return Number { thousandths: n * 1000, next: at + 1 }
   }

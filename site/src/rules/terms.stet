@@ -60,7 +60,9 @@ fn is_glue(parts: [Text], i: Int) -> Bool {
 
 // Without its point, the number in "for .5 min" would be ten times too large.
 fn is_bare_fraction(parts: [Text], i: Int) -> Bool {
-  i > 0 and kind(parts[i][0]) == :digit and parts[i - 1].ends_with(" .")
+  if i == 0 or kind(parts[i][0]) != :digit { return false }
+  ahead = parts[i - 1].strip_suffix(".") else return false
+  if ahead.is_empty() { i == 1 } else { ahead.last_bytes(1) is " " | "(" | "~" }
 }
 
 // The hyphen in "left-hand" or "30-second" reads as a space, but the one in "20-30" is a range.
