@@ -129,3 +129,8 @@ test "a number reaches its unit or its repeats over the words between" {
     expect (text, count(text), seconds(text)) == (text, n, [10])
   }
 }
+
+test "one length of time is counted once, though it's written with two numbers" {
+  expect seconds("Hold for 0:30-1:00.") == [30]
+  expect seconds("Hold for 30 seconds (about six breaths).") == [30]
+}
