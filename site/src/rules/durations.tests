@@ -134,3 +134,44 @@ test "one length of time is counted once, though it's written with two numbers" 
   expect seconds("Hold for 0:30-1:00.") == [30]
   expect seconds("Hold for 30 seconds (about six breaths).") == [30]
 }
+
+type Length = Int where 1 <= it <= 600
+type Form = plain | clock | mixed
+type Link = hyphen | dash | long_dash | to | either | between
+
+table written(form: Form, n: Int) -> Text {
+  :plain | _ => "{n} seconds"
+  :clock | _ => "{n / 60}:{(n % 60).zero_pad(2)}"
+  :mixed | _ => "{n / 60} min {n % 60} sec"
+}
+
+table ranged(link: Link, from: Str, to: Str) -> Text {
+  :hyphen    | _ | _ => "{from}-{to}"
+  :dash      | _ | _ => "{from} – {to}"
+  :long_dash | _ | _ => "{from}—{to}"
+  :to        | _ | _ => "{from} to {to}"
+  :either    | _ | _ => "{from} or {to}"
+  :between   | _ | _ => "between {from} and {to}"
+}
+
+test "any range counts as its shorter end" (a: Length, b: Length, forms: (Form, Form), link: Link) {
+  in_full = ranged(link, written(forms.0, a), written(forms.1, b))
+  for text in [in_full, ranged(link, "{a}", "{b} seconds")] {
+    expect (text, seconds("Hold for {text}.")) == (text, [min(a, b)])
+  }
+}
+
+test "saying a time again, or its total or its limit, adds nothing" (a: Length, form: Form) {
+  (time, total) = (written(form, a), written(form, a * 3))
+  for remark in [" ({a}s)", " (about {a / 5} breaths)", ", never more than {total}"] {
+    expect (remark, seconds("Hold for {time}{remark}.")) == (remark, [Int(a)])
+  }
+
+  for sum in [", for a total of {total}", " ({total} total)", ", {total} in all"] {
+    expect (sum, seconds("Hold for {time}, three times{sum}.")) == (sum, [a * 3])
+    expect seconds("Press her calf for {time} and her thigh for {a * 2}s{sum}.") == [a, a * 2]
+
+    // The total of another step is a time of its own.
+    expect seconds("Hold for {time}, then rock her hip three times{sum}.") == [a, a * 3]
+  }
+}
