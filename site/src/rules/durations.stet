@@ -1,5 +1,6 @@
 // Finds the lengths of time in a sentence, and how often they're repeated.
-import ./grammar { is_determiner }
+import ./anatomy { is_body_part }
+import ./grammar { is_action, is_determiner }
 import ./numbers { Number, and_a_fraction, number_at }
 import ./reading { Reading }
 import ./terms { Terms, vocabulary }
@@ -26,11 +27,39 @@ pub fn durations(reading: Reading) -> List<Amount> {
       continue
     }
 
-    if is_spent(reading, duration) { found.push(duration) }
     at = duration.last + 1
+    if not is_spent(reading, duration) { continue }
+    if found.is_empty() or not restates(terms, found[found.size - 1], duration) {
+      found.push(duration)
+    } else if found.size == 1 and is_total(terms, duration) {
+      // The total takes in any repeats, even those that the page can't read.
+      found[0] = duration
+    }
   }
 
   found
+}
+
+// "30 seconds (about six breaths)", or a total or a limit for the same step.
+fn restates(terms: Terms, earlier: Amount, duration: Amount) -> Bool {
+  between = terms.all[earlier.last + 1..duration.first].map(it => it.text)
+  if between.any(
+    it => it == "then" or is_body_part(it) or is_action(it) and it is not "repeat" | "release"
+  ) {
+    return false
+  }
+
+  is_gloss = between.join(" ") is "(" | "( about" | "( roughly" | "( or"
+    and terms.at(duration.last + 1) == ")"
+  is_gloss or is_total(terms, duration) or terms.at(duration.first - 1) == "than"
+}
+
+// "A total of 30 seconds", or "30 seconds in all".
+pub fn is_total(terms: Terms, duration: Amount) -> Bool {
+  (after, then) = (terms.at(duration.last + 1), terms.at(duration.last + 2))
+  terms.at(duration.first - 2) == "total"
+    or after is "total" | "altogether"
+    or after == "in" and then is "all" | "total"
 }
 
 // "With 10 seconds left" and "every 5 seconds" say when, and not for how long.
@@ -51,25 +80,25 @@ fn is_remaining(reading: Reading, duration: Amount) -> Bool {
     or leads.any(term => term.text is "with" | "have" | "has" | "is" | "are" | "only")
 }
 
+// Of a range, such as "30 seconds to 1 minute", the shorter time counts.
 pub fn duration_at(terms: Terms, at: Int) -> Amount? {
   claim if result is some(it) { it.first == at <= it.last }
 
-  var duration = clock_at(terms, at) else try quantity_at(terms, at)
+  length = try length_at(terms, at)
+  if not is_range_mark(terms, at, length.last + 1) { return length }
+  other = length_at(terms, length.last + 2) else return length
+  Amount { value: min(length.value, other.value), first: at, last: other.last }
+}
 
-  // "1 minute and 30 seconds" is one length of time.
-  next = duration.last + if terms.at(duration.last + 1) == "and" { 2 } else { 1 }
-  if quantity_at(terms, next) is some(rest)
-      and unit(terms.at(rest.last)) < unit(terms.at(duration.last)) {
-    duration = Amount { value: duration.value + rest.value, first: at, last: rest.last }
-  }
+// "1 minute and 30 seconds" is one length of time.
+fn length_at(terms: Terms, at: Int) -> Amount? {
+  claim if result is some(it) { it.first == at <= it.last }
 
-  // "30 seconds to 1 minute" is a range too.
-  if is_range_mark(terms.at(duration.last + 1))
-      and quantity_at(terms, duration.last + 2) is some(upper) {
-    duration.last = upper.last
-  }
-
-  duration
+  length = clock_at(terms, at) else try quantity_at(terms, at)
+  is_joined = terms.at(length.last + 1) == "and" and terms.at(at - 1) != "between"
+  rest = quantity_at(terms, length.last + if is_joined { 2 } else { 1 }) else return length
+  if unit(terms.at(rest.last)) >= unit(terms.at(length.last)) { return length }
+  Amount { value: length.value + rest.value, first: at, last: rest.last }
 }
 
 // "1:30", or "1:30 min".
@@ -83,10 +112,10 @@ fn clock_at(terms: Terms, at: Int) -> Amount? {
 // These can come between a number and its unit, as in "five slow, deep breaths".
 const manners = vocabulary("slow deep long full more extra further easy even calm gentle steady")
 
-// A number and its unit. Of a range such as "20-30 seconds", the shorter time counts.
+// A number and its unit.
 fn quantity_at(terms: Terms, at: Int) -> Amount? {
-  number = number_at(terms, at) else try article_at(terms, at)
-  var last = after_range(terms, number)
+  number = least_at(terms, at) else try article_at(terms, at)
+  var last = number.next
   while manners.has(terms.at(last)) {
     is_listed = terms.at(last + 1) is "," | "and" and manners.has(terms.at(last + 2))
     last += if is_listed { 2 } else { 1 }
@@ -112,12 +141,19 @@ fn article_at(terms: Terms, at: Int) -> Number? {
   if is_one { Number { thousandths: 1000, next: at + 1 } } else { none }
 }
 
-fn after_range(terms: Terms, number: Number) -> Int {
-  if not is_range_mark(terms.at(number.next)) { return number.next }
-  number_at(terms, number.next + 1)?.next else number.next
+// A number, or the smaller end of a range such as "20-30".
+fn least_at(terms: Terms, at: Int) -> Number? {
+  number = try number_at(terms, at)
+  if not is_range_mark(terms, at, number.next) { return number }
+  other = number_at(terms, number.next + 1) else return number
+  Number { thousandths: min(number.thousandths, other.thousandths), next: other.next }
 }
 
-fn is_range_mark(word: Str) -> Bool { word is "-" | "–" | "to" | "or" }
+// Whether the term at `mark` could join the ends of a range that begins at `first`.
+fn is_range_mark(terms: Terms, first: Int, mark: Int) -> Bool {
+  terms.at(mark) is "-" | "–" | "to" | "or"
+    or (terms.at(first - 1), terms.at(mark)) == ("between", "and")
+}
 
 // How many seconds a word stands for, which is 0 if it isn't a unit.
 table unit(word: Str) -> Size {
@@ -144,8 +180,8 @@ pub fn count_at(terms: Terms, at: Int) -> Amount? {
   claim result is none or 0 <= at < terms.size()
 
   if terms.at(at) == "twice" { return Amount { value: 2, first: at, last: at } }
-  number = try number_at(terms, at)
-  (value, last) = (number.thousandths / 1000, after_range(terms, number))
+  number = try least_at(terms, at)
+  (value, last) = (number.thousandths / 1000, number.next)
   if terms.at(last) is "times" | "x" | "×" | "rounds" | "reps" | "repetitions" | "sets" {
     return Amount { value, first: at, last }
   }

@@ -20,7 +20,9 @@ pub fn Terms.new(parts: [Text]) -> Terms {
       all.push(Term { text: "0.{part}", first: i, last: i })
     } else if kind(part[0]) != :other {
       all.push(Term { text: part.lower_ascii(), first: i, last: i })
-    } else if not is_hyphen(parts, i) {
+    } else if is_range_dash(parts, i) {
+      all.push(Term { text: "-", first: i, last: i })
+    } else if part != "-" {
       for mark in part.chars {
         if is_punctuation(mark) { all.push(Term { text: "{mark}", first: i, last: i }) }
       }
@@ -65,8 +67,10 @@ fn is_bare_fraction(parts: [Text], i: Int) -> Bool {
   if ahead.is_empty() { i == 1 } else { ahead.last_bytes(1) is " " | "(" | "~" }
 }
 
-// The hyphen in "left-hand" or "30-second" reads as a space, but the one in "20-30" is a range.
-fn is_hyphen(parts: [Text], i: Int) -> Bool { parts[i] == "-" and not is_between(parts, i, :digit) }
+// The hyphen in "left-hand" or "30-second" reads as a space, but the one in "20s-30s" is a range.
+fn is_range_dash(parts: [Text], i: Int) -> Bool {
+  parts[i] is "-" | "—" and i + 1 < parts.size and kind(parts[i + 1][0]) == :digit
+}
 
 // Quotes and the marks of emphasis are left out, since they can come anywhere in a phrase.
 fn is_punctuation(mark: Char) -> Bool {

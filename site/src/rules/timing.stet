@@ -2,7 +2,7 @@
 import ./bystanders { is_rest, timed_bystander }
 import ./clauses { Clause, clauses, holders }
 import ./credits { Credit, Place, credit }
-import ./durations { Amount, count_at, durations, repeats }
+import ./durations { Amount, count_at, durations, is_total, repeats }
 import ./grammar { placings, plain_form, techniques }
 import ./mentions { Mention, mentions }
 import ./numbers
@@ -244,9 +244,7 @@ fn is_whole_time(terms: Terms, duration: Amount, count: Amount) -> Bool {
   (before, after) = (terms.at(duration.first - 1), terms.at(duration.last + 1))
   between = terms.all[min(count.last, duration.first)..duration.first]
   before is "in" | "over" | "within"
-    or terms.at(duration.first - 2) == "total"
-    or after is "total" | "altogether"
-    or terms.at(duration.last + 2) is "all" | "total"
+    or is_total(terms, duration)
     or after != "each" and between.any(term => term.text is "," | "(")
 }
 
