@@ -517,3 +517,13 @@ test "a word for a part isn't always a part of the client" {
   expect spent(["Rock her using straight arms for 30s."]) == "uncounted 30"
   expect spent(["Press her right thigh adductors for 30s."]) == "far thigh 30"
 }
+
+test "the student's arms get no time, though two words describe them" {
+  expect spent(["Shake out your strong, steady arms for 30 seconds."]) == "uncounted 30"
+  expect spent(["Stretch your left or right wrist for 30 seconds."]) == "uncounted 30"
+}
+
+test "her low back is her back" {
+  expect spent(["Press her left low back for 30 seconds."]) == "near back 30"
+  expect spent(["Press her calf.", "Press into her sore back for 30 seconds."]) == "both back 30"
+}
