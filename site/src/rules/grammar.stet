@@ -124,6 +124,42 @@ pub fn is_describing(terms: Terms, at: Int) -> Bool {
     or word is "using" | "keeping")
 }
 
+// The describing words that can't be taken for a noun.
+const qualities = vocabulary("""
+  strong steady firm gentle soft loose warm cold cool dry clean open flat heavy light tight tense
+  stiff sore tender weak aching bent straight upper lower inner outer
+  """)
+
+pub fn is_quality(word: Str) -> Bool { qualities.has(word) or word.size > 4 and word.ends_with("ed") }
+
+fn is_link(word: Str) -> Bool { word is "," | "/" | "and" | "or" | "but" | "then" }
+
+// Whether the word here adds to a list of describing words, as in "her cold, tired hand".
+fn adds_description(terms: Terms, at: Int) -> Bool {
+  claim if result { not is_determiner(terms.at(at)) and not is_double_agent(terms.at(at)) }
+
+  word = terms.at(at)
+  if not is_link(terms.at(at - 1)) or is_determiner(word) or is_double_agent(word) { return false }
+  earlier = if is_link(terms.at(at - 2)) { at - 3 } else { at - 2 }
+
+  // The student's time mustn't reach the client, so after "your" an unknown word counts too.
+  is_students = terms.at(earlier - 1) == "your"
+    and terms.at(earlier) is not "weight" | "body" | "breath" | "balance" | "time" | "grip"
+  (is_students or is_quality(terms.at(earlier))) and (is_quality(word) or is_describing(terms, at))
+}
+
+// Whether the term here is a describing word, or a part of a list of them.
+pub fn is_in_description(terms: Terms, at: Int) -> Bool {
+  claim if result { not is_possessive(terms.at(at)) and 0 <= at < terms.size() }
+  claim if is_describing(terms, at) { result }
+  claim if terms.at(at) is "," | "and" | "or" and is_double_agent(terms.at(at + 1)) { not result }
+
+  if is_describing(terms, at) { return true }
+  if terms.at(at) == "" or is_possessive(terms.at(at)) { return false }
+  if not is_link(terms.at(at)) { return adds_description(terms, at) }
+  not is_double_agent(terms.at(at + 1)) and adds_description(terms, if is_link(terms.at(at + 1)) { at + 2 } else { at + 1 })
+}
+
 // The "your" of "your tired left arm", given any later word of the phrase.
 pub fn possessive_ahead(terms: Terms, at: Int) -> Int? {
   claim every it in 0..at {

@@ -1,6 +1,6 @@
 // Tells the student's hands from the client's limbs. A phrase is the terms `first..=head`.
 import ./anatomy { singular }
-import ./grammar { is_describing, is_possessive, techniques }
+import ./grammar { is_in_description, is_possessive, techniques }
 import ./postures { is_position }
 import ./reading { SideWord }
 import ./terms { Terms, vocabulary }
@@ -38,7 +38,7 @@ pub spec fn has_its_possessive(terms: Terms, first: Int, head: Int) -> Bool {
 }
 
 spec fn describes_to(terms: Terms, possessive: Int, head: Int) -> Bool {
-  every at in possessive + 1..head { is_describing(terms, at) }
+  every at in possessive + 1..head { is_in_description(terms, at) }
 }
 
 // What the teacher's ruling says, or else the possessive that's nearest to the part.

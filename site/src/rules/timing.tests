@@ -527,3 +527,28 @@ test "her low back is her back" {
   expect spent(["Press her left low back for 30 seconds."]) == "near back 30"
   expect spent(["Press her calf.", "Press into her sore back for 30 seconds."]) == "both back 30"
 }
+
+test "a list of describing words changes neither whose a part is nor where its time goes" {
+  (a, b) = (each("strong", "tired", "sore"), each("steady", "warm", "zqk"))
+  words = each("{a}, {b}", "{a} and {b}", "{a} but {b}", "{a}/{b}", "cold, {a}, and {b}")
+  for part in ["arms", "wrist", "hand", "knee", "lower back"] {
+    for frame in ["Lift her ", "Stretch your ", "Avoid her ", "Press her calf with your "] {
+      text = "{frame}{words} {part} for 9s."
+      expect (text, spent([text])) == (text, spent(["{frame}{part} for 9s."]))
+    }
+
+    for unknown in ["zqk, {b}", "left/right", "left, then right"] {
+      expect spent(["Stretch your {unknown} {part} for 9s."]) == "uncounted 9"
+    }
+  }
+}
+
+test "a part whose name is a verb too is still a part when it's described" {
+  (part, words) =
+    (each("back", "head", "face", "palm", "thumb"), each("sore", "open", "tired, stiff"))
+  for whose in ["her", "the client’s", "your clients’", "your"] {
+    text = "Knead {whose} {words} {part} for 9s."
+    plain = "Knead {if whose == "your" { "your" } else { "her" }} {part} for 9s."
+    expect (text, spent(["Press her calf.", text])) == (text, spent([plain]))
+  }
+}
