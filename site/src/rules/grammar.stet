@@ -71,7 +71,7 @@ pub table is_modifier(word: Str) -> Bool {
   "left" or "l" or "inner" or "outer" or "upper" or "lower" or "inside" or "outside" => true
   "whole" or "entire" or "own" or "other" or "opposite" or "same" or "near" or "far" => true
   "top" or "bottom" or "front" or "middle" or "mid" or "big" or "little" or "index" => true
-  "ring" or "bent" or "straight" or "raised" or "extended" or "free" or "bare" => true
+  "ring" or "bent" or "straight" or "raised" or "extended" or "free" or "bare" or "low" => true
   else => false
 }
 
@@ -130,21 +130,29 @@ const qualities = vocabulary("""
   stiff sore tender weak aching bent straight upper lower inner outer
   """)
 
-pub fn is_quality(word: Str) -> Bool { qualities.has(word) or word.size > 4 and word.ends_with("ed") }
+pub fn is_quality(word: Str) -> Bool {
+  qualities.has(word) or word.size > 4 and word.ends_with("ed")
+}
 
 fn is_link(word: Str) -> Bool { word is "," | "/" | "and" | "or" | "but" | "then" }
 
 // Whether the word here adds to a list of describing words, as in "her cold, tired hand".
 fn adds_description(terms: Terms, at: Int) -> Bool {
-  claim if result { not is_determiner(terms.at(at)) and not is_double_agent(terms.at(at)) }
+  claim if result {
+    not is_determiner(terms.at(at)) and not is_double_agent(terms.at(at))
+  }
 
   word = terms.at(at)
   if not is_link(terms.at(at - 1)) or is_determiner(word) or is_double_agent(word) { return false }
   earlier = if is_link(terms.at(at - 2)) { at - 3 } else { at - 2 }
 
+  // The hand in "keep her warm, left hand on her belly" isn't hers.
+  if terms.at(earlier - 1) == "her" and plain_form(terms.at(earlier - 2)) == "keep" { return false }
+
   // The student's time mustn't reach the client, so after "your" an unknown word counts too.
   is_students = terms.at(earlier - 1) == "your"
-    and terms.at(earlier) is not "weight" | "body" | "breath" | "balance" | "time" | "grip"
+    and terms.at(earlier) is not "weight" | "body" | "breath" | "balance" | "time" | "grip" | "lap"
+      | "side"
   (is_students or is_quality(terms.at(earlier))) and (is_quality(word) or is_describing(terms, at))
 }
 
@@ -157,14 +165,15 @@ pub fn is_in_description(terms: Terms, at: Int) -> Bool {
   if is_describing(terms, at) { return true }
   if terms.at(at) == "" or is_possessive(terms.at(at)) { return false }
   if not is_link(terms.at(at)) { return adds_description(terms, at) }
-  not is_double_agent(terms.at(at + 1)) and adds_description(terms, if is_link(terms.at(at + 1)) { at + 2 } else { at + 1 })
+  not is_double_agent(terms.at(at + 1))
+    and adds_description(terms, if is_link(terms.at(at + 1)) { at + 2 } else { at + 1 })
 }
 
 // The "your" of "your tired left arm", given any later word of the phrase.
 pub fn possessive_ahead(terms: Terms, at: Int) -> Int? {
   claim every it in 0..at {
     if is_possessive(terms.at(it))
-        and (every between in it + 1..at { is_describing(terms, between) }) {
+        and (every between in it + 1..at { is_in_description(terms, between) }) {
       result == it
     }
   }
@@ -172,7 +181,7 @@ pub fn possessive_ahead(terms: Terms, at: Int) -> Int? {
   claim if result is some(it) { it < at }
 
   var start = at
-  while is_describing(terms, start - 1) { start -= 1 }
+  while is_in_description(terms, start - 1) { start -= 1 }
   if is_possessive(terms.at(start - 1)) { start - 1 } else { none }
 }
 
@@ -188,7 +197,7 @@ pub fn could_be_part(terms: Terms, at: Int) -> Bool {
   is_body_part(word) and (is_lower_back or not (is_double_agent(word) and has_object))
 }
 
-pub fn is_level(word: Str) -> Bool { word is "lower" | "upper" | "mid" | "middle" }
+pub fn is_level(word: Str) -> Bool { word is "low" | "lower" | "upper" | "mid" | "middle" }
 
 // Whether a new instruction could begin here. An adverb may come first, as in "gently press".
 pub fn opens_clause(terms: Terms, at: Int) -> Bool {

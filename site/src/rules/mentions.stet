@@ -167,8 +167,10 @@ fn phrase_first(terms: Terms, head: Int) -> Int {
     first = grammar.phrase_start(terms, first - 2)
   }
 
-  // "Your weight back" isn't a back.
-  if first < head or not grammar.is_double_agent(terms.at(head)) {
+  // "Her sore back" is a back, but "your weight back" isn't.
+  is_described =
+    grammar.is_quality(terms.at(head - 1)) and grammar.possessive_ahead(terms, head) is not none
+  if first < head or is_described or not grammar.is_double_agent(terms.at(head)) {
     while is_posture(terms.at(first - 1)) { first -= 1 }
     first = grammar.possessive_ahead(terms, first) else first
   }
@@ -197,7 +199,7 @@ fn is_inside_phrase(terms: Terms, at: Int) -> Bool {
   var after = at + 2
   while is_determiner(terms.at(after)) { after += 1 }
   is_owned = grammar.is_possessive(terms.at(after - 1))
-  while is_owned and grammar.is_describing(terms, after) { after += 1 }
+  while is_owned and grammar.is_in_description(terms, after) { after += 1 }
   anatomy.is_body_part(terms.at(grammar.phrase_head(terms, after)))
 }
 

@@ -54,6 +54,7 @@ test "a list shares its owner and its side" {
 }
 
 test "a list ends where the owner changes" {
+  expect found("Keep her warm, left hand on her belly.") == "student near hand, client both belly"
   expect found("Press her calf, left hand on the mat.") == "client near calf, student near hand"
   expect found("Hold the ankle with your hand and the knee with your foot.")
     == "client near foot, student near hand, client near knee, student near foot"

@@ -16,6 +16,9 @@ pub fn Terms.new(parts: [Text]) -> Terms {
     } else if part == "band" and edit all.last() is some(term) and term.text == "it" {
       // The IT band is a part of the thigh, and its "it" isn't a pronoun.
       (term.text, term.last) = ("it band", i)
+    } else if part == "clients" and parts.get(i + 1) is some("' " | "’ ") {
+      // Quotes are dropped, and "your clients' feet" aren't the student's.
+      all.push(Term { text: "client's", first: i, last: i })
     } else if is_bare_fraction(parts, i) {
       all.push(Term { text: "0.{part}", first: i, last: i })
     } else if kind(part[0]) != :other {
