@@ -193,3 +193,12 @@ test "such a side makes no imbalance if it isn't the only side that's worked" {
   )
   expect report([only(:left, text)]) == answer
 }
+
+test "time goes to the side that the sentence names for it" {
+  expect report([only(:left, "Press her back gently on the left for 30s.")]) == "back 30/0"
+  expect report([only(:left, "Press her calf on the right for 30s.")]) == "calf 0/30"
+  expect report([
+    only(:left, "Press her left calf for 30s."),
+    only(:left, "Repeat on the right for 20s."),
+  ]) == "calf 30/20"
+}
