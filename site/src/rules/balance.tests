@@ -202,3 +202,68 @@ test "time goes to the side that the sentence names for it" {
     only(:left, "Repeat on the right for 20s."),
   ]) == "calf 30/20"
 }
+
+test "a side counts alike ahead of its part and after it, whatever is said of the manner" {
+  (side, passage) = (each(Side.all), each(Side.all))
+  part = each("lower back", "neck", "calf", "inner thigh", "shoulder blade")
+  manner = each(
+    "",
+    " gently",
+    " slowly and firmly",
+    " with your palms",
+    " with your left thumb",
+    " twice",
+    " very deeply",
+  )
+  answer = report([only(passage, "Press her {side.name} {part}{manner} for 30s.")])
+  for ending in [" on the {side.name} for 30s", " for 30s on her {side.name} side"] {
+    text = "Press her {part}{manner}{ending}."
+    expect (text, report([only(passage, text)])) == (text, answer)
+  }
+
+  // A side of its own comes first.
+  text = "Press her {side.name} {part}{manner} on the {side.other().name} side for 30s."
+  expect (text, report([only(passage, text)])) == (text, answer)
+}
+
+test "going on to the other side counts as naming the part again" {
+  (side, passage, part) = (each(Side.all), each(Side.all), each("calf", "leg", "lower back"))
+  (work, other) = ("Press her {side.name} {part} for 30s", side.other().name)
+  hold = only(passage, "Hold for 4s.")
+  answer = report([only(passage, work), only(passage, "Press her {other} {part} for 20s"), hold])
+  for again in [
+    "repeat on the {other} for 20s", "repeat for 20s on her {other} side",
+    "press gently on the other side for 20s", "do the same on the {other} for 20s",
+    "on the {other} for 20s", "20s on the {other}", "now the {other} for 20s",
+  ] {
+    expect (again, report([only(passage, work), only(passage, again), hold])) == (again, answer)
+    for link in [", then ", " and ", "; "] {
+      text = "{work}{link}{again}"
+      expect (text, report([only(passage, text), hold])) == (text, answer)
+    }
+  }
+}
+
+test "a side that isn't where the work is moves no time" {
+  text = each(
+    "Kneel on her right.",
+    "Stay on her right side.",
+    "Lean to the left, then the right.",
+    "Kneel on her left, then on her right.",
+    "She lies on her right side.",
+    "Press with your left hand, then the right.",
+    "Hold, kneeling on her right.",
+    "Rest her foot on the right.",
+    "On the right, kneel down.",
+  )
+  sentences = ["Press her left foot.", text, "Hold for 5s."].map(it => only(:left, it))
+  expect report(sentences) == "foot 5/0"
+}
+
+test "“both” is both sides, whatever the part" {
+  (part, area) =
+    each(("hamstrings", "thigh"), ("big toes", "foot"), ("shoulder blades", "shoulder"))
+  text = "Press {each("both", "both her", "both of her")} {part} for 30s."
+  expect report([only(:left, text)]) == "{area} 30/30"
+  expect report([only(:left, "Press both sides of her calf for 30s.")]) == "calf 30/0"
+}
