@@ -1,11 +1,11 @@
 // Totals the time on each area of the client's body, and compares the two sides.
 import ./anatomy { Area }
 import ./credits { Credit }
-import ./mentions { Mention, mentions }
+import ./mentions { Mention }
 import ./reading { Reach, Reading }
 import ./sentence { Sentence }
 import ./sides { Side }
-import ./timing { Timing, adds_up, is_touched, time_sentence, works_on }
+import ./timing { Timing, adds_up, crosses, is_among, is_on, time_sentence, touched }
 
 // The timing of each sentence of a sequence, in the passage for each side. A sentence that isn't in
 // a passage takes no time there.
@@ -42,13 +42,23 @@ spec fn is_timed(timings: [Timing], readings: [Reading], is_included: [Bool]) ->
     if is_included[i] {
       adds_up(it, readings[i]) and every given in it.credits {
         any earlier in 0..=i {
-          is_included[earlier] and works_on(readings[earlier], given.place)
+          is_included[earlier]
+            and is_on(
+              given.place,
+              touched(readings[earlier]),
+              crosses_in(readings, is_included, earlier, i + 1),
+            )
         }
       }
     } else {
       it == Timing {}
     }
   }
+}
+
+// Whether any sentence of the passage in `from..to` goes on to another side.
+spec fn crosses_in(readings: [Reading], is_included: [Bool], from: Int, to: Int) -> Bool {
+  any at in from..to { is_included[at] and crosses(readings[at]) }
 }
 
 fn time_passage(readings: [Reading], is_included: [Bool]) -> List<Timing> {
@@ -58,8 +68,13 @@ fn time_passage(readings: [Reading], is_included: [Bool]) -> List<Timing> {
   for i, reading in readings {
     invariant is_timed(timings, readings[..i], is_included)
     invariant every part in focus {
-      is_touched(part) and any earlier in 0..i {
-        is_included[earlier] and mentions(readings[earlier]).has(part)
+      any earlier in 0..i {
+        is_included[earlier]
+          and is_among(
+            part,
+            touched(readings[earlier]),
+            crosses_in(readings, is_included, earlier, i),
+          )
       }
     }
 

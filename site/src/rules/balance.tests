@@ -255,6 +255,9 @@ test "a side that isn't where the work is moves no time" {
     "Hold, kneeling on her right.",
     "Rest her foot on the right.",
     "On the right, kneel down.",
+    "Press the other side of the tendon.",
+    "Press on the other side of her ankle.",
+    "Press her foot on the right side of the bone.",
   )
   sentences = ["Press her left foot.", text, "Hold for 5s."].map(it => only(:left, it))
   expect report(sentences) == "foot 5/0"

@@ -1,4 +1,5 @@
 // Splits a sentence into its instructions, so that each time is matched with the right limb.
+import ./crossings { Crossing }
 import ./durations { Amount }
 import ./grammar { is_action, opens_clause, techniques, watchings }
 import ./mentions { Mention }
@@ -42,12 +43,12 @@ spec fn is_run(run: [Clause], gaps: [(Int, Int)]) -> Bool {
 }
 
 // The clauses of a sentence, in the order in which they're timed.
-pub fn clauses(terms: Terms, named: [Mention], stated: [Amount]) -> List<Clause> {
+pub fn clauses(terms: Terms, named: [Mention], stated: [Amount], crossed: [Crossing]) -> List<Clause> {
   // Every term is in just one clause, so no time can be skipped or taken twice.
   claim every at in 0..terms.size() { holders(result, at) == 1 }
 
   others = other_times(terms, named, stated)
-  mains = instructions(terms, named, stated, others)
+  mains = instructions(terms, named, stated, crossed, others)
   var found = List<Clause>()
   for i, main in mains {
     invariant every at in 0..terms.size() {
@@ -97,6 +98,7 @@ fn instructions(
   terms: Terms,
   all_named: [Mention],
   all_stated: [Amount],
+  crossed: [Crossing],
   others: [Clause],
 ) -> List<Clause> {
   claim is_run(result, others.map(it => (it.from, it.to))) and end_of(result) == terms.size()
@@ -116,7 +118,8 @@ fn instructions(
       or terms.at(at) == "as" and watchings.has(terms.at(verb else -1))
       or terms.at(at) == "and" and others.any(it => it.from == at + 1)
       or starts_next_item(terms, from, at, named, stated)
-    has_content = verb is not none or named.any(it => from <= it.head < at and it.role != :aside)
+      or crossed.any(it => it.opening == at) and stated.any(it => from <= it.first < at)
+    has_content = verb is not none or named.any(it => from <= it.head < at and it.role != :aside) or crossed.any(it => from <= it.last < at)
     if is_turn and has_content or is_new_verb and verb is not none and terms.at(at) != "repeat" {
       found.push(Clause { ..whole, from, to: at, verb })
       (from, verb) = (at, none)

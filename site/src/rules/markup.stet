@@ -1,4 +1,5 @@
 // Shows the teacher how a sentence has been read, so that she can see a mistake and put it right.
+import ./crossings { crossings }
 import ./durations { durations }
 import ./mentions { Mention, mentions }
 import ./owners { possessor }
@@ -48,6 +49,7 @@ pub fn notes(words: Wording) -> List<Note> {
 }
 
 fn notes_on(parts: [Text], rulings: [Ruling], reading: Reading, named: [Mention]) -> List<Note> {
+  crossed = crossings(reading, named)
   var found = List<Note>()
   for piece, word in parts {
     side = side_named(word) else continue
@@ -57,6 +59,7 @@ fn notes_on(parts: [Text], rulings: [Ruling], reading: Reading, named: [Mention]
       :student => :student
       :not_a_side => :kept(:other)
       :unruled if not reading.is_side(piece) => :kept(why_kept(reading.terms, at, side))
+      :unruled if crossed.any(it => it.first <= at <= it.last) => :client
       :unruled => whose_side(reading.terms, at, named)
     }
 

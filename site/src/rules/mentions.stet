@@ -1,8 +1,9 @@
 // Finds the parts of the body that a sentence names, and what it says of each.
 import ./anatomy { Area, areas_named, is_pair }
 import ./bystanders { mark_bystanders }
+import ./followers
 import ./grammar { is_determiner }
-import ./midline { other_side, take_side_after }
+import ./later_sides { take_side_after }
 import ./owners {
   Owner, has_its_possessive, is_called_hers, is_called_yours, likely_owner, possessor, stated_owner,
 }
@@ -71,20 +72,14 @@ spec fn is_read_as_said(reading: Reading, part: Mention) -> Bool {
     and is_posed_as_said(reading.terms, part)
 }
 
-// The second mention in "her neck on the left, then on the right" has no word for its part.
-spec fn is_only_a_side(reading: Reading, part: Mention) -> Bool {
-  reading.terms.at(part.head) is "side" | "sides" or reading.side_at(part.head) is not none
-}
-
 pub fn mentions(reading: Reading) -> List<Mention> {
-  claim every it in result { is_only_a_side(reading, it) or is_read_as_said(reading, it) }
+  claim every it in result { is_read_as_said(reading, it) }
 
   terms = reading.terms
   var found = List<Mention>()
   for head in 0..terms.size() {
-    invariant every it in found { is_only_a_side(reading, it) or is_read_as_said(reading, it) }
+    invariant every it in found { is_read_as_said(reading, it) }
 
-    if other_side(reading, head, found) is some(again) { found.push(again) }
     if not grammar.could_be_part(terms, head) or is_inside_phrase(terms, head) { continue }
     first = phrase_first(terms, head)
     listed_after = if found.last() is some(last) and is_listed(terms, last, first, head) {
@@ -270,7 +265,18 @@ fn stated_reach(terms: Terms, first: Int, head: Int, side_words: [SideWord]) -> 
 
   noun = terms.at(head)
   if is_pair(noun) or terms.at(head - 1) == "each" and anatomy.comes_in_pairs(noun) { return :both }
-  if range(first, head).any(at => terms.at(at) is "other" | "opposite") { :far } else { none }
+
+  // "Both of her hamstrings" are a pair, but "both sides of her calf" aren't.
+  has_outer_noun = first + 2 < head and range(first + 2, head).any(at => terms.at(at) == "of")
+  if terms.at(first) == "both"
+      and not has_outer_noun
+      and terms.at(followers.after_part(terms, head) - 1).ends_with("s") {
+    return :both
+  }
+
+  // "The other side of her shin" is on the same leg.
+  from = if areas_named(noun)[0].is_midline { first } else { grammar.phrase_start(terms, head) }
+  if range(from, head).any(at => terms.at(at) is "other" | "opposite") { :far } else { none }
 }
 
 fn role_of(terms: Terms, first: Int, head: Int) -> Role {

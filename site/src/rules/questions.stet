@@ -1,4 +1,5 @@
 // Picks the words that the teacher is asked about.
+import ./crossings { crossings }
 import ./durations { durations }
 import ./markup { Note, notes }
 import ./mentions { Mention, mentions }
@@ -35,6 +36,7 @@ fn changes_no_time(sentence: Sentence, nth: Size, answer: Ruling) -> Bool {
   before.terms == after.terms
     and mentions(before) == mentions(after)
     and durations(before) == durations(after)
+    and crossings(before, mentions(before)) == crossings(after, mentions(after))
 }
 
 // Such an answer leaves this sentence's time as it was, and what a later hold refers to. Only the

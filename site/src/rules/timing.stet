@@ -2,6 +2,7 @@
 import ./bystanders { is_rest, timed_bystander }
 import ./clauses { Clause, clauses, holders }
 import ./credits { Credit, Place, credit }
+import ./crossings { Crossing, crossings }
 import ./durations { Amount, count_at, durations, is_total, repeats }
 import ./grammar { placings, plain_form, techniques }
 import ./mentions { Mention, mentions }
@@ -34,8 +35,25 @@ pub spec fn is_touched(part: Mention) -> Bool {
   part.owner == :client and part.role is :worked | :passed
 }
 
-pub spec fn works_on(reading: Reading, place: Place) -> Bool {
-  credits.is_clients(place, mentions(reading).filter(it => is_touched(it)))
+// Whether a sentence has words such as "repeat on the right".
+pub spec fn crosses(reading: Reading) -> Bool { crossings(reading, mentions(reading)).size > 0 }
+
+// Whether a part is one of these, though after a crossing it may be on another side.
+pub spec fn is_among(part: Mention, parts: [Mention], has_crossed: Bool) -> Bool {
+  any it in parts {
+    it.owner == part.owner and it.areas == part.areas and (it.reach == part.reach or has_crossed)
+  }
+}
+
+// The same of a place on the client.
+pub spec fn is_on(place: Place, parts: [Mention], has_crossed: Bool) -> Bool {
+  any it in parts {
+    it.owner == :client and it.areas.has(place.area) and (it.reach == place.reach or has_crossed)
+  }
+}
+
+pub spec fn touched(reading: Reading) -> [Mention] {
+  mentions(reading).filter(it => is_touched(it))
 }
 
 // If nothing is repeated, the counted and uncounted seconds add up to just what's written.
@@ -49,12 +67,18 @@ pub spec fn adds_up(timing: Timing, reading: Reading) -> Bool {
 pub fn time_sentence(reading: Reading, edit focus: List<Mention>) -> Timing {
   // Time goes only to a part of the client that this sentence works on, or that was the focus. So
   // one that's lain on, watched or steadied gets none, and a later hold can't give it any.
-  spec allowed = (old focus) + mentions(reading).filter(it => is_touched(it))
-  claim every given in result.credits { credits.is_clients(given.place, allowed) }
-  claim every it in focus { allowed.has(it) }
+  spec allowed = (old focus) + touched(reading)
+  claim every given in result.credits { is_on(given.place, allowed, crosses(reading)) }
+  claim every it in focus { is_among(it, allowed, crosses(reading)) }
 
   // The counted and uncounted seconds add up to the stated times, each with its repeats.
-  spec planned = plan(reading.terms, mentions(reading), durations(reading), old focus)
+  spec planned = plan(
+    reading.terms,
+    mentions(reading),
+    durations(reading),
+    crossings(reading, mentions(reading)),
+    old focus,
+  )
   claim result.seconds() == planned.stints.sum(it => it.seconds())
   claim is_permutation(planned.stints.map(it => it.stated), durations(reading))
   claim adds_up(result, reading)
@@ -62,7 +86,9 @@ pub fn time_sentence(reading: Reading, edit focus: List<Mention>) -> Timing {
   // Nothing counts but the words, the parts and the times that are read.
   claim result == Timing.of(planned.stints) and focus == planned.focus
 
-  Plan { stints, focus: next } = plan(reading.terms, mentions(reading), durations(reading), focus)
+  named = mentions(reading)
+  Plan { stints, focus: next } =
+    plan(reading.terms, named, durations(reading), crossings(reading, named), focus)
   focus = next
   Timing.of(stints)
 }
@@ -121,7 +147,13 @@ spec fn repeats_nothing(terms: Terms) -> Bool {
   every at in 0..terms.size() { terms.at(at) != "each" and count_at(terms, at) is none }
 }
 
-fn plan(terms: Terms, named: [Mention], stated: [Amount], earlier: [Mention]) -> Plan {
+fn plan(
+  terms: Terms,
+  named: [Mention],
+  stated: [Amount],
+  crossed: [Crossing],
+  earlier: [Mention],
+) -> Plan {
   proved require every it in stated { 0 <= it.first < terms.size() }
 
   // Each stated time is spent just once.
@@ -133,30 +165,30 @@ fn plan(terms: Terms, named: [Mention], stated: [Amount], earlier: [Mention]) ->
 
   spec allowed = earlier + named.filter(it => is_touched(it))
   claim every stint in result.stints {
-    every it in stint.targets { allowed.has(it) }
+    every it in stint.targets { is_among(it, allowed, crossed.size > 0) }
   }
 
-  claim every it in result.focus { allowed.has(it) }
+  claim every it in result.focus { is_among(it, allowed, crossed.size > 0) }
 
   var stints = List<Stint>(), focus: List<Mention> = earlier
   var earlier_count: Amount? = none
   var has_worked = false
-  all = clauses(terms, named, stated)
+  all = clauses(terms, named, stated, crossed)
   for i, clause in all {
     invariant stints.map(it => it.stated) == all[..i].flat_map(it => times_in(it, stated))
     invariant every it in stints { is_repeated_as_written(terms, it) }
     invariant is_written(terms, earlier_count)
     invariant every stint in stints {
-      every it in stint.targets { allowed.has(it) }
+      every it in stint.targets { is_among(it, allowed, crossed.size > 0) }
     }
 
-    invariant every it in focus { allowed.has(it) }
+    invariant every it in focus { is_among(it, allowed, crossed.size > 0) }
 
     here = stated.filter(it => clause.has(it.first))
 
     // After "Press her calf before stretching her hip", a hold is still on the calf.
     if clause.is_remark and here.is_empty() and has_worked { continue }
-    targets = targets_of(terms, clause, named, edit focus)
+    targets = targets_of(terms, clause, named, crossed, edit focus)
     has_worked = not targets.is_empty()
     count = count_in(terms, clause)
     has_own_parts = named.count(it => clause.has(it.head) and targets.has(it)) > 1
@@ -253,9 +285,11 @@ fn targets_of(
   terms: Terms,
   clause: Clause,
   named: [Mention],
+  crossed: [Crossing],
   edit focus: List<Mention>,
 ) -> List<Mention> {
-  claim every it in result + focus { (old focus).has(it) or named.has(it) and is_touched(it) }
+  spec allowed = (old focus) + named.filter(it => is_touched(it))
+  claim every it in result + focus { is_among(it, allowed, crossed.size > 0) }
 
   here = named.filter(it => clause.has(it.head))
   verb = plain_form(terms.at(clause.verb else -1))
@@ -264,11 +298,20 @@ fn targets_of(
     targets = here.filter(it => it.owner == :client and it.role == :passed)
   }
 
+  crossing = crossed.first_where(it => clause.has(it.last))
   if not targets.is_empty() {
+    // "Press her left calf and her right."
+    if crossing is some(it) and terms.at(it.opening) == "and" and targets[0].last < it.opening {
+      targets.append(targets.map(part => it.applied_to(part)))
+    }
+
     focus = copy targets
   } else if here.any(it => it.owner == :student and it.role == :worked) {
     // After "Shake out your hands", a "Continue for 10 seconds" isn't about the client either.
     if techniques.has(verb) { focus.clear() }
+  } else if crossing is some(it) and (clause.verb is none or techniques.has(verb)) {
+    targets = focus.map(part => it.applied_to(part))
+    focus = copy targets
   } else if carries_on(terms, clause) {
     targets = focus
   }

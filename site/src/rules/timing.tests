@@ -323,6 +323,11 @@ test "the counted and uncounted seconds are the stated times, with their repeats
 test "a hold can go on to the other side" {
   expect spent(["Hold her neck on the left for 10s, then on the right for 5s."])
     == "near neck 10, far neck 5"
+  expect spent(["Hold her left hip for 10s, then the right for 5s, then the left for 2s."])
+    == "near hip 10, far hip 5, near hip 2"
+  expect spent(["Hold her left hip and her right for 10s."]) == "near hip 5, far hip 5"
+  expect spent(["Press her back with one hand on the left and one on the right for 10s."])
+    == "both back 10"
 }
 
 test "a sentence that names only the student's body credits nothing" (picks: List<(u8, u8)>) {

@@ -1,0 +1,105 @@
+// Reads the side that's named after a part, as in "her back on the left side".
+import ./durations { count_at, duration_at }
+import ./followers { after_part }
+import ./grammar { is_adverb, is_determiner }
+import ./mentions { Mention }
+import ./owners { possessor }
+import ./reading { Reach, Reading }
+import ./terms { Terms }
+
+// The words that name a side, which end at the term `last`.
+pub data NamedSide { reach: Reach, last: Int }
+
+// Gives a part the side that's named after it, unless it has one of its own.
+pub fn take_side_after(reading: Reading, edit part: Mention) {
+  claim part == Mention { ..old part, reach: part.reach, last: part.last }
+  claim if any at in part.first..part.head { reading.side_at(at) is not none } { part.reach == old part.reach }
+
+  terms = reading.terms
+  if part.reach == :far { return }
+  for at in part.first..part.head {
+    if reading.side_at(at) is not none { return }
+  }
+
+  end = after_manner(terms, after_part(terms, part.head)) - 1
+  side = side_after(reading, end) else return
+  if is_one_of_two_hands(reading, end, side) { return }
+
+  // "Kneeling at her head on the left" says where the student is.
+  verb = grammar.plain_form(terms.at(grammar.governing_verb(terms, part.lead) else -1))
+  if verb is "kneel" | "sit" | "stand" and part.role != :worked { return }
+
+  // "Knead her shoulders on the left" is one of them, but "rest her hands on the left" is both.
+  is_massaged = part.role == :worked and grammar.techniques.has(verb) and verb != "hold"
+  is_limbs = is_massaged and terms.at(part.first) != "both" and terms.at(side.last + 1) != "of"
+  if not part.areas[0].is_midline and not is_limbs { return }
+  (part.reach, part.last) = (side.reach, side.last)
+
+  // "On the left and on the right", unless each has a time of its own.
+  var next = side.last + 1
+  while terms.at(next) is "," | "and" | "or" | "then" | "repeat" { next += 1 }
+  second = side_from(reading, next) else return
+  has_own_time = terms.at(second.last + 1) == "for" and terms.all[part.head..=end].any(it => it.text == "for")
+  if second.reach != side.reach and not has_own_time { (part.reach, part.last) = (:both, second.last) }
+}
+
+// "On the left", ", left side," or "(left)", straight after the term at `end`.
+fn side_after(reading: Reading, end: Int) -> NamedSide? {
+  terms = reading.terms
+  is_set_off = terms.at(end + 1) is "," | "("
+  from = if is_set_off { end + 2 } else { end + 1 }
+  if terms.at(from) == "on" { return side_from(reading, from) }
+  if not is_set_off { return none }
+  side = try side_from(reading, from)
+  next = side.last + 1
+  if terms.is_break(next) or terms.at(next) is "only" | "for" | "and" { side } else { none }
+}
+
+// "With one hand on the left and one hand on the right" works both sides.
+fn is_one_of_two_hands(reading: Reading, end: Int, side: NamedSide) -> Bool {
+  terms = reading.terms
+  hand = grammar.phrase_head(terms, side.last + 3)
+  terms.at(end) is "hand" | "palm" | "thumb"
+    and terms.at(side.last + 1) is "and" | ","
+    and side_from(reading, if terms.at(hand) == terms.at(end) { hand + 1 } else { hand }) is not none
+}
+
+// The term after any words that say how work is done: "gently", "with your palms", "for 30 seconds".
+pub fn after_manner(terms: Terms, from: Int) -> Int {
+  var at = from
+  while manner_at(terms, at) is some(last) { at = last + 1 }
+  at
+}
+
+// The last term of one such phrase, if it begins here.
+fn manner_at(terms: Terms, at: Int) -> Int? {
+  word = terms.at(at)
+  if (duration_at(terms, at) else count_at(terms, at)) is some(amount) { return amount.last }
+  if word is "with" | "using" and terms.at(at + 1) is "your" | "both" | "one" {
+    return grammar.phrase_head(terms, at + 2)
+  }
+
+  is_manner = is_adverb(word)
+    or word is "very" | "again" | "for" | "about" | "another"
+    or word == "and" and is_adverb(terms.at(at - 1)) and is_adverb(terms.at(at + 1))
+  if is_manner { at } else { none }
+}
+
+// "On her left side", or as little as "left".
+pub fn side_from(reading: Reading, from: Int) -> NamedSide? {
+  terms = reading.terms
+  var at = if terms.at(from) == "on" { from + 1 } else { from }
+  while is_determiner(terms.at(at)) { at += 1 }
+  if at >= terms.size() { return none }
+  word = try reading.side_at(at)
+  is_students =
+    word.ruling == :student or word.ruling == :unruled and possessor(terms.at(at - 1)) == :student
+  if is_students { return none }
+
+  noun = if terms.at(at + 1) == "hand" { at + 2 } else { at + 1 }
+  if terms.at(noun) is "side" | "sides" { return NamedSide { reach: word.reach, last: noun } }
+
+  // The side in "her head on the left knee" is the knee's.
+  is_of_a_part = grammar.could_be_part(terms, grammar.phrase_head(terms, at + 1))
+  if is_of_a_part { none } else { NamedSide { reach: word.reach, last: at } }
+}
