@@ -557,3 +557,8 @@ test "a part whose name is a verb too is still a part when it's described" {
     expect (text, spent(["Press her calf.", text])) == (text, spent([plain]))
   }
 }
+
+test "time on the oil or the wall isn't the client's" {
+  expect spent(["Press her left calf.", "Warm up the oil for 30 seconds."]) == "uncounted 30"
+  expect spent(["Press her left calf.", "Lean against the wall for 30 seconds."]) == "uncounted 30"
+}
