@@ -562,3 +562,38 @@ test "time on the oil or the wall isn't the client's" {
   expect spent(["Press her left calf.", "Warm up the oil for 30 seconds."]) == "uncounted 30"
   expect spent(["Press her left calf.", "Lean against the wall for 30 seconds."]) == "uncounted 30"
 }
+
+// No list of the things in a room can be complete, so the thing is made up.
+test "time that's spent on anything else never goes to the last part" (letters: List<u8>) {
+  thing = "zq" + letters.first_items(8).map(it => "{Char('a' + it % 26)}").join("") + "k"
+  for verb in ["Warm", "Lean", "Press firmly", "Walk slowly"] {
+    for way in ["", " up", " out", " on", " down on", " back against", " around", " over to"] {
+      for object in ["the {thing}", "a {thing}", "her {thing}"] {
+        text = "{verb}{way} {object} for 9s."
+        expect (text, spent(["Press her calf.", text])) == (text, "uncounted 9")
+      }
+
+      // The work does go on in the same words, if they point back to it.
+      for object in ["it", "the inner line", "that point", "the tender spot"] {
+        text = "{verb}{way} {object} for 9s."
+        expect (text, spent(["Press her calf.", text])) == (text, "near calf 9")
+      }
+    }
+  }
+}
+
+test "a warm-up or a rest isn't work, and a hold still is, however it's timed" {
+  idle =
+    each("Warm up for 9s.", "Press again with 9 seconds rest.", "Repeat with a 9-second pause.")
+  expect spent(["Press her calf.", idle]) == "uncounted 9"
+  work = each(
+    "Hold on the exhale",
+    "Press into the mat",
+    "Press in a circle",
+    "Hold against your knee",
+    "Work up and down",
+    "Hold at the top",
+  )
+  expect spent(["Press her calf.", "{work} for 9s."]) == "near calf 9"
+  expect spent(["Press her calf.", "Hold up to a minute."]) == "near calf 60"
+}
