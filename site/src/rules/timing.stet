@@ -1,14 +1,14 @@
 // Works out where the time in a sentence is spent.
 import ./bystanders { is_rest, timed_bystander }
+import ./carrying_on { carries_on }
 import ./clauses { Clause, clauses, holders }
 import ./credits { Credit, Place, credit }
 import ./crossings { Crossing, crossings }
 import ./durations { Amount, count_at, durations, is_total, repeats }
 import ./grammar { placings, plain_form, techniques }
 import ./mentions { Mention, mentions }
-import ./numbers
 import ./reading { Reading }
-import ./terms { Terms, vocabulary }
+import ./terms { Terms }
 
 // `uncounted` is the seconds that are stated but aren't spent on the client, such as a pause.
 pub data Timing { credits: List<Credit> = [], uncounted: Int = 0 }
@@ -258,6 +258,7 @@ fn is_pause(terms: Terms, duration: Amount) -> Bool {
   var lead = duration.first - 1
   while terms.at(lead) is "for" | "about" | "another" { lead -= 1 }
   next = terms.at(duration.last + 1)
+  if terms.at(lead) is "with" | "a" and next is "rest" | "pause" | "break" { return true }
   is_placed = grammar.prepositions.has(next) and next is not "for" | "until" | "to" | "between"
   plain_form(terms.at(lead)) is "wait" | "pause" | "rest"
     and terms.at(lead - 1) != "the"
@@ -317,38 +318,4 @@ fn targets_of(
   }
 
   targets
-}
-
-// The words that can stand for whatever is being worked, as in "hold the stretch".
-const stand_ins = vocabulary("""
-  it this that there here again back forward deeper stretch pressure position pose twist weight
-  point points line lines sen spot area muscle muscles first second third more still steady
-  """)
-
-// Whether a clause goes on with the focus. "Hold the stretch" does, and "Warm the oil" doesn't.
-fn carries_on(terms: Terms, clause: Clause) -> Bool {
-  verb = clause.verb else return is_only_a_time(terms, clause)
-  if grammar.is_forbidden(terms, verb) { return false }
-  var object = verb + 1
-  while grammar.is_determiner(terms.at(object)) { object += 1 }
-  word = terms.at(grammar.phrase_head(terms, object))
-  has_no_object = terms.is_break(verb + 1)
-    or grammar.prepositions.has(terms.at(verb + 1))
-    or grammar.conjunctions.has(word)
-    or word.ends_with("ly")
-    or word == "twice"
-    or numbers.number_at(terms, verb + 1) is not none
-
-  techniques.has(plain_form(terms.at(verb))) and (has_no_object or stand_ins.has(word))
-}
-
-// "Press her calf. 30 seconds."
-fn is_only_a_time(terms: Terms, clause: Clause) -> Bool {
-  var at = clause.from
-  while at < clause.to
-      and (not clause.has(at) or terms.is_break(at) or terms.at(at) is "for" | "about" | "then") {
-    at += 1
-  }
-
-  numbers.number_at(terms, at) is some(number) and number.next + 2 >= clause.to
 }

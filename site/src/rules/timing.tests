@@ -568,7 +568,7 @@ test "time that's spent on anything else never goes to the last part" (letters: 
   thing = "zq" + letters.first_items(8).map(it => "{Char('a' + it % 26)}").join("") + "k"
   for verb in ["Warm", "Lean", "Press firmly", "Walk slowly"] {
     for way in ["", " up", " out", " on", " down on", " back against", " around", " over to"] {
-      for object in ["the {thing}", "a {thing}", "her {thing}"] {
+      for object in ["the {thing}", "a {thing}", "her {thing}", "the edge of the {thing}s"] {
         text = "{verb}{way} {object} for 9s."
         expect (text, spent(["Press her calf.", text])) == (text, "uncounted 9")
       }

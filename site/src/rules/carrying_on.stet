@@ -1,0 +1,62 @@
+// Decides whether a clause that names no part of the client goes on with the one last worked.
+import ./anatomy { is_body_part }
+import ./clauses { Clause }
+import ./durations { duration_at }
+import ./grammar { is_adverb, is_determiner, plain_form, techniques }
+import ./numbers
+import ./terms { Terms, vocabulary }
+
+// The words that can stand for whatever is being worked, as in "hold the stretch", or say when.
+const stand_ins = vocabulary("""
+  it this that there here again back forward deeper stretch pressure position pose twist weight
+  point points line lines sen spot area muscle muscles first second third more still steady
+  edge knot tendon joint bone end length limit way bit inhale exhale
+  """)
+
+// These lead from a verb to what it's done to. "Into the mat" only says which way.
+const ways = vocabulary("up down out back forward over on onto to against around across")
+
+// "Hold the stretch" goes on, and "Warm the oil" or "Lean back against the wall" doesn't.
+pub fn carries_on(terms: Terms, clause: Clause) -> Bool {
+  verb = clause.verb else return is_only_a_time(terms, clause)
+  if not techniques.has(plain_form(terms.at(verb))) or grammar.is_forbidden(terms, verb) { return false }
+
+  var at = verb + 1
+  while ways.has(terms.at(at)) or is_adverb(terms.at(at)) { at += 1 }
+  if is_determiner(terms.at(at)) and duration_at(terms, at) is none { return is_the_work(terms, at) }
+  if (terms.at(verb), terms.at(verb + 1)) == ("warm", "up") { return stand_ins.has(terms.at(at)) }
+
+  word = terms.at(grammar.phrase_head(terms, at))
+  at > verb + 1
+    or terms.is_break(at)
+    or grammar.prepositions.has(terms.at(at))
+    or grammar.conjunctions.has(word)
+    or word == "twice"
+    or numbers.number_at(terms, at) is not none
+    or duration_at(terms, at) is not none
+    or stand_ins.has(word)
+}
+
+// Whether the phrase that this article opens is about the work, as "the tender spot" is.
+fn is_the_work(terms: Terms, article: Int) -> Bool {
+  var end = article + 1
+  while grammar.is_describing(terms, end) { end += 1 }
+  if terms.at(end) == "of" { return not is_determiner(terms.at(end + 1)) or is_the_work(terms, end + 1) }
+
+  // There's no noun in "on the inside" or "rock her gently".
+  noun = grammar.phrase_head(terms, article + 1)
+  has_no_noun = noun == end and not grammar.is_action(terms.at(end)) and not terms.at(end).ends_with("s") or is_adverb(terms.at(noun))
+  words = terms.all[article + 1..min(end + 1, terms.size())]
+  has_no_noun or words.any(it => stand_ins.has(it.text) or is_body_part(it.text))
+}
+
+// "Press her calf. 30 seconds."
+fn is_only_a_time(terms: Terms, clause: Clause) -> Bool {
+  var at = clause.from
+  while at < clause.to
+      and (not clause.has(at) or terms.is_break(at) or terms.at(at) is "for" | "about" | "then") {
+    at += 1
+  }
+
+  numbers.number_at(terms, at) is some(number) and number.next + 2 >= clause.to
+}
