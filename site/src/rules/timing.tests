@@ -597,3 +597,18 @@ test "a warm-up or a rest isn't work, and a hold still is, however it's timed" {
   expect spent(["Press her calf.", "{work} for 9s."]) == "near calf 9"
   expect spent(["Press her calf.", "Hold up to a minute."]) == "near calf 60"
 }
+
+test "a part that the student is warned off gets no time" {
+  text = "Press her left thigh for 30 seconds without putting any weight on her knee."
+  expect spent([text]) == "near thigh 30"
+  expect spent(["Do not press directly on her left knee for 30 seconds."]) == "uncounted 30"
+}
+
+test "nor does one that was worked earlier, that only responds, or that's the student's stance" {
+  text = each(
+    "Having warmed her foot, press her thigh for 30s.",
+    "Press her thigh for 30s as her knee softens.",
+    "Relax the shoulders as you press her thigh for 30s.",
+  )
+  expect spent([text]) == "near thigh 30"
+}
