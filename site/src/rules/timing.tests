@@ -612,3 +612,52 @@ test "nor does one that was worked earlier, that only responds, or that's the st
   )
   expect spent([text]) == "near thigh 30"
 }
+
+test "a warning changes no time, now or later, however far it is from its part" {
+  (act, acting) =
+    each(("press", "pressing"), ("put any weight", "putting any weight"), ("dig", "digging"))
+  place = each(" on", " directly on", " too hard or deep into")
+    + each(" her knee", " the back of her knee")
+  work = "Press her thigh for 30s"
+  for warning in [
+    "do not {act}", "don’t ever {act}", "never {act}", "be careful not to {act}", "avoid {acting}",
+    "without {acting}", "with no pressure",
+  ] {
+    for text in ["{work}, {warning}{place}.", "{warning}{place}, and {work}."] {
+      expect (text, spent([text])) == (text, "near thigh 30")
+    }
+
+    expect spent([work, "{warning}{place}.", "Hold for 30s."]) == "near thigh 30"
+  }
+}
+
+test "a “not” that's about something else leaves the work its time" {
+  opening = each(
+    "Don’t forget to",
+    "If it does not hurt",
+    "Without lifting your hands",
+    "Do not be afraid to",
+  )
+  expect spent(["{opening} lean slowly into her thigh for 30s."]) == "near thigh 30"
+  expect spent(["Press her thigh.", "{opening}, hold for 30s."]) == "near thigh 30"
+  expect spent(["Press firmly but not too hard on her thigh for 30s."]) == "near thigh 30"
+}
+
+test "a remark on what was done, on how she responds or on stance changes no time" {
+  work = "press her left thigh"
+  done = "having {each("warmed", "gently stretched", "held")} {each("her foot", "both hands")}"
+  response = each("as ", "while ", "until ")
+    + each("her knee softens", "her shoulders relax", "the hip lets go", "her belly rises")
+  stance = each("relax the shoulders", "bend the knees")
+  for text in [
+    "{done}, {work} for 30s.", "{work} for 30s, {done}.", "{response}, {work} for 30s.",
+    "{work} for 30s {response}.", "{work} {response} for 30s.", "{stance} as you {work} for 30s.",
+    "{stance} while you {work} for 30s.",
+  ] {
+    expect (text, spent([text])) == (text, "near thigh 30")
+    expect (text, spent([text, "Hold for 30s."])) == (text, "near thigh 30")
+  }
+
+  // If nothing else is worked, the part that responds is where the work is.
+  expect spent(["Press for 30s until her knee softens, then rock her hip."]) == "near knee 30"
+}
