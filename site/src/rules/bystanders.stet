@@ -5,7 +5,7 @@ import ./grammar { conjunctions, governing_verb, is_unbroken, plain_form, watchi
 import ./mentions { Mention }
 import ./numbers
 import ./reading { Reading }
-import ./steadying { steadied_parts }
+import ./steadying { steadied_parts, step_around }
 import ./terms { Terms, vocabulary }
 
 // The words next to a part have given it a role, and the rest of the sentence may overrule that.
@@ -21,7 +21,7 @@ pub fn mark_bystanders(reading: Reading, edit named: List<Mention>) {
   for i in 0..named.size {
     if is_lain_on(terms, named, named[i]) {
       named[i].role = :lain_on
-    } else if is_watched(terms, named[i]) or is_watching(terms, named[i].head) {
+    } else if is_watched(terms, named[i]) or is_watching(terms, named[i].head) or only_responds(terms, named, named[i]) {
       named[i].role = :watched
     }
   }
@@ -108,6 +108,20 @@ fn is_watched(terms: Terms, part: Mention) -> Bool {
   is_check = verb is "check" | "notice" or verb == "look" and terms.at(at + 1) == "for"
   if is_check { part.areas == [:head] } else { watchings.has(verb) }
 }
+
+// The knee in "press her thigh as her knee softens" is only watched, since another part is worked.
+fn only_responds(terms: Terms, named: [Mention], part: Mention) -> Bool {
+  if part.owner != :client or not is_responding(terms, part) { return false }
+  (from, to) = step_around(terms, part.first, part.head)
+  named.any(it => from <= it.head < to and it.owner == :client and it.role == :worked and not is_responding(terms, it))
+}
+
+fn is_responding(terms: Terms, part: Mention) -> Bool {
+  verb = terms.at(part.head + 1)
+  terms.at(part.lead) is "as" | "while" | "until" and (responses.has(verb) or responses.has(verb.trim_suffix("s")) or verb == "relaxes")
+}
+
+const responses = vocabulary("soften relax release loosen open let settle sink drop rise fall melt")
 
 // The eye in "keep an eye on".
 fn is_watching(terms: Terms, at: Int) -> Bool {

@@ -78,7 +78,7 @@ pub fn clauses(terms: Terms, named: [Mention], stated: [Amount], crossed: [Cross
       if not main.from <= other.from < main.to { continue }
 
       // "After stretching her hip, hold" is a stretch and then a hold.
-      if terms.at(other.from) is "after" | "once" and other.from < (main.verb else main.to) {
+      if terms.at(other.from) is "after" | "once" | "having" and other.from < (main.verb else main.to) {
         found.push(other)
       } else {
         remarks.push(Clause { ..other, is_remark: true })

@@ -231,17 +231,36 @@ pub fn is_unbroken(terms: Terms, first: Int, last: Int) -> Bool {
   true
 }
 
-// Whether this comes just after a warning, as the knee does in "do not press on her knee".
+// Whether this is within a warning, as the knee is in "do not press directly on her knee".
 pub fn is_forbidden(terms: Terms, at: Int) -> Bool {
-  for before in reverse at - 3..at {
-    if terms.at(before) is "not" | "never" | "don't" | "without" | "avoid" | "avoiding" {
-      return true
-    }
+  warning = warning_ahead(terms, at) else return false
+  var verb = warning + 1
+  while is_adverb(terms.at(verb)) or terms.at(verb) is "ever" | "try" | "to" { verb += 1 }
 
-    if terms.is_break(before) or conjunctions.has(terms.at(before)) { return false }
+  // It ends at the next verb, as in "without lifting your hands press her calf".
+  for next in verb..at {
+    is_next_verb = next > verb and is_doing(terms, next) and terms.at(next - 1) != "or"
+    if is_next_verb or terms.at(next) is "forget" | "afraid" { return false }
   }
 
-  false
+  // With no verb of its own, as in "not too hard on her calf", it doesn't reach far.
+  at - warning <= 3 or match terms.at(warning) {
+    "not" => terms.at(warning - 1) is "do" | "should" | "must" or terms.at(warning + 1) == "to"
+    "without" => terms.at(verb).ends_with("ing")
+    else => true
+  }
+}
+
+fn warning_ahead(terms: Terms, at: Int) -> Int? {
+  for before in reverse 0..at {
+    word = terms.at(before)
+    is_warning = word is "not" | "never" | "don't" | "without" | "avoid" | "avoiding"
+      or word == "no" and terms.at(before + 1) is "pressure" | "weight"
+    if is_warning { return before }
+    if terms.is_break(before) or conjunctions.has(word) and word != "or" { break }
+  }
+
+  none
 }
 
 fn terms_of(text: Str) -> Terms { Terms(pieces.pieces(text)) }

@@ -37,11 +37,18 @@ fn opening_end(terms: Terms, at: Int, named: [Mention]) -> Int? {
       is_empty = terms.is_break(at + 1) or grammar.conjunctions.has(next) or next == "for"
       if is_place or is_empty { none } else { at + 1 }
     }
+    "having" if is_done(terms, at + 1) => at + 1
     "prior" if next == "to" => at + 2
     "once" if is_subject(terms, at + 1) => at + 1
     "once" if is_determiner(next) and grammar.opens_clause(terms, at) => at + 1
     else => none
   }
+}
+
+// "Warmed", or "gently stretched".
+fn is_done(terms: Terms, at: Int) -> Bool {
+  verb = terms.at(if grammar.is_adverb(terms.at(at)) { at + 1 } else { at })
+  verb.ends_with("ed") or verb is "held" | "done" | "bent" | "shaken"
 }
 
 fn is_subject(terms: Terms, at: Int) -> Bool {
@@ -51,7 +58,7 @@ fn is_subject(terms: Terms, at: Int) -> Bool {
 
 fn read_phrase(terms: Terms, from: Int, start: Int, named: [Mention], stated: [Amount]) -> Clause {
   first = if terms.at(start).ends_with("ly") { start + 1 } else { start }
-  is_event = terms.at(first).ends_with("ing") or is_subject(terms, first)
+  is_event = terms.at(first).ends_with("ing") or is_subject(terms, first) or terms.at(from) == "having"
   var verb: Int? = if terms.at(first).ends_with("ing") { first } else { none }
   for at in start..terms.size() {
     if is_event and verb is none and is_action(plain_form(terms.at(at))) { verb = at }

@@ -44,7 +44,9 @@ pub fn is_stance(terms: Terms, first: Int, head: Int) -> Bool {
   is_braced = noun is "back" | "spine" | "shoulder" | "arm" | "elbow" | "wrist"
     and is_posed(terms, first, head)
     and (keep_ahead(terms, first, head) is not none or terms.at(list_end(terms, head)) == "locked")
+  is_while_working = terms.at(head + 1) is "as" | "while" and terms.at(head + 2) == "you"
   is_braced
+    or is_while_working and (lead, terms.at(head)) is ("relax" | "drop", "shoulders") | ("bend" | "soften", "knees")
     or noun is "arm" | "elbow" and lead is "lock" | "locking"
     or noun is "hip" | "waist" | "shoulder" and lead == "from" and earlier is "lean" | "leaning"
 }

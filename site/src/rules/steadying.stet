@@ -79,7 +79,7 @@ fn hand_on(terms: Terms, part: Mention) -> Int? {
 }
 
 // The terms `from..to` that are done at one time with `first..=last`.
-fn step_around(terms: Terms, first: Int, last: Int) -> (Int, Int) {
+pub fn step_around(terms: Terms, first: Int, last: Int) -> (Int, Int) {
   from = terms.all[..first].find_last_where(it => step_ends.has(it.text)) else 0
   to = last + (terms.all[last..].find_where(it => step_ends.has(it.text)) else terms.size() - last)
   (from, to)
