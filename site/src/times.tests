@@ -116,3 +116,10 @@ test "“her left lower back”, kept to the left, shows as an imbalance" {
   expect tab.texts(css(".gap"))
     == ["The right side of the back gets 30 seconds less than the left."]
 }
+
+test "the keyboard can find out why a time isn't counted" {
+  tab = open_with(["Wait for 10s."])
+  tab.press_in("Left 1.1", "tab")
+  wait(1s)
+  expect tab.is_visible("No part of the client’s body is worked for this time")
+}
