@@ -86,3 +86,9 @@ test "the colored words that show are the words in the fields" {
   expect tab.texts(css(".painted .swapped.ink-student")) == ["right", "left"]
   expect tab.texts(css(".painted .ink-kept")) == ["right", "right"]
 }
+
+test "everything that has a tooltip can be reached with Tab" {
+  tab = open_tab("/")
+  expect tab.count(css("[data-tip]")) > 0
+  expect tab.count(css("[data-tip]:not(button):not([tabindex='0'])")) == 0
+}
