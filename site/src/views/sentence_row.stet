@@ -59,7 +59,11 @@ view Copy(cell: Cell, words: Wording, timing: Timing, sentence: Sentence, number
       <ul class="credits">
         for i, credit in timing.credits key i { <li>{describe_credit(credit, cell.side)}</li> }
         if timing.uncounted > 0 {
-          <li class="uncounted" data-tip="No part of the client’s body is worked for this time">
+          <li
+            class="uncounted"
+            tabindex="0"
+            data-tip="No part of the client’s body is worked for this time"
+          >
             "{clock(timing.uncounted)} not counted"
           </li>
         }
