@@ -21,7 +21,9 @@ pub fn mark_bystanders(reading: Reading, edit named: List<Mention>) {
   for i in 0..named.size {
     if is_lain_on(terms, named, named[i]) {
       named[i].role = :lain_on
-    } else if is_watched(terms, named[i]) or is_watching(terms, named[i].head) or only_responds(terms, named, named[i]) {
+    } else if is_watched(terms, named[i])
+        or is_watching(terms, named[i].head)
+        or only_responds(terms, named, named[i]) {
       named[i].role = :watched
     }
   }
@@ -113,12 +115,18 @@ fn is_watched(terms: Terms, part: Mention) -> Bool {
 fn only_responds(terms: Terms, named: [Mention], part: Mention) -> Bool {
   if part.owner != :client or not is_responding(terms, part) { return false }
   (from, to) = step_around(terms, part.first, part.head)
-  named.any(it => from <= it.head < to and it.owner == :client and it.role == :worked and not is_responding(terms, it))
+  named.any(
+    it => from <= it.head < to
+      and it.owner == :client
+      and it.role == :worked
+      and not is_responding(terms, it)
+  )
 }
 
 fn is_responding(terms: Terms, part: Mention) -> Bool {
   verb = terms.at(part.head + 1)
-  terms.at(part.lead) is "as" | "while" | "until" and (responses.has(verb) or responses.has(verb.trim_suffix("s")) or verb == "relaxes")
+  terms.at(part.lead) is "as" | "while" | "until"
+    and (responses.has(verb) or responses.has(verb.trim_suffix("s")) or verb == "relaxes")
 }
 
 const responses = vocabulary("soften relax release loosen open let settle sink drop rise fall melt")

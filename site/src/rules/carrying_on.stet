@@ -19,11 +19,16 @@ const ways = vocabulary("up down out back forward over on onto to against around
 // "Hold the stretch" goes on, and "Warm the oil" or "Lean back against the wall" doesn't.
 pub fn carries_on(terms: Terms, clause: Clause) -> Bool {
   verb = clause.verb else return is_only_a_time(terms, clause)
-  if not techniques.has(plain_form(terms.at(verb))) or grammar.is_forbidden(terms, verb) { return false }
+  if not techniques.has(plain_form(terms.at(verb))) or grammar.is_forbidden(terms, verb) {
+    return false
+  }
 
   var at = verb + 1
   while ways.has(terms.at(at)) or is_adverb(terms.at(at)) { at += 1 }
-  if is_determiner(terms.at(at)) and duration_at(terms, at) is none { return is_the_work(terms, at) }
+  if is_determiner(terms.at(at)) and duration_at(terms, at) is none {
+    return is_the_work(terms, at)
+  }
+
   if (terms.at(verb), terms.at(verb + 1)) == ("warm", "up") { return stand_ins.has(terms.at(at)) }
 
   word = terms.at(grammar.phrase_head(terms, at))
@@ -41,11 +46,16 @@ pub fn carries_on(terms: Terms, clause: Clause) -> Bool {
 fn is_the_work(terms: Terms, article: Int) -> Bool {
   var end = article + 1
   while grammar.is_describing(terms, end) { end += 1 }
-  if terms.at(end) == "of" { return not is_determiner(terms.at(end + 1)) or is_the_work(terms, end + 1) }
+  if terms.at(end) == "of" {
+    return not is_determiner(terms.at(end + 1)) or is_the_work(terms, end + 1)
+  }
 
   // There's no noun in "on the inside" or "rock her gently".
   noun = grammar.phrase_head(terms, article + 1)
-  has_no_noun = noun == end and not grammar.is_action(terms.at(end)) and not terms.at(end).ends_with("s") or is_adverb(terms.at(noun))
+  has_no_noun = noun == end
+      and not grammar.is_action(terms.at(end))
+      and not terms.at(end).ends_with("s")
+    or is_adverb(terms.at(noun))
   words = terms.all[article + 1..min(end + 1, terms.size())]
   has_no_noun or words.any(it => stand_ins.has(it.text) or is_body_part(it.text))
 }

@@ -43,7 +43,12 @@ spec fn is_run(run: [Clause], gaps: [(Int, Int)]) -> Bool {
 }
 
 // The clauses of a sentence, in the order in which they're timed.
-pub fn clauses(terms: Terms, named: [Mention], stated: [Amount], crossed: [Crossing]) -> List<Clause> {
+pub fn clauses(
+  terms: Terms,
+  named: [Mention],
+  stated: [Amount],
+  crossed: [Crossing],
+) -> List<Clause> {
   // Every term is in just one clause, so no time can be skipped or taken twice.
   claim every at in 0..terms.size() { holders(result, at) == 1 }
 
@@ -78,7 +83,8 @@ pub fn clauses(terms: Terms, named: [Mention], stated: [Amount], crossed: [Cross
       if not main.from <= other.from < main.to { continue }
 
       // "After stretching her hip, hold" is a stretch and then a hold.
-      if terms.at(other.from) is "after" | "once" | "having" and other.from < (main.verb else main.to) {
+      if terms.at(other.from) is "after" | "once" | "having"
+          and other.from < (main.verb else main.to) {
         found.push(other)
       } else {
         remarks.push(Clause { ..other, is_remark: true })
@@ -119,7 +125,9 @@ fn instructions(
       or terms.at(at) == "and" and others.any(it => it.from == at + 1)
       or starts_next_item(terms, from, at, named, stated)
       or crossed.any(it => it.opening == at) and stated.any(it => from <= it.first < at)
-    has_content = verb is not none or named.any(it => from <= it.head < at and it.role != :aside) or crossed.any(it => from <= it.last < at)
+    has_content = verb is not none
+      or named.any(it => from <= it.head < at and it.role != :aside)
+      or crossed.any(it => from <= it.last < at)
     if is_turn and has_content or is_new_verb and verb is not none and terms.at(at) != "repeat" {
       found.push(Clause { ..whole, from, to: at, verb })
       (from, verb) = (at, none)

@@ -30,12 +30,15 @@ pub fn crossings(reading: Reading, named: [Mention]) -> List<Crossing> {
     // No step begins in "slowly and firmly".
     if after_manner(terms, opening) > opening { continue }
     from = after_verb(terms, opening + 1)
-    crossing = crossing_at(reading, opening, after_manner(terms, from else opening + 1)) else continue
+    crossing =
+      crossing_at(reading, opening, after_manner(terms, from else opening + 1)) else continue
 
     // "The other side of the tendon" is on the same limb.
     if terms.at(crossing.last + 1) == "of" { continue }
     if named.any(it => it.first <= crossing.last <= it.last) { continue }
-    if from is not none or goes_on_from_work(reading, crossing, named, found) { found.push(crossing) }
+    if from is not none or goes_on_from_work(reading, crossing, named, found) {
+      found.push(crossing)
+    }
   }
 
   found
@@ -63,8 +66,14 @@ fn crossing_at(reading: Reading, opening: Int, first: Int) -> Crossing? {
   Crossing { reach: side.reach, opening, first, last: side.last }
 }
 
-// With no verb, "then the right" is about whatever last had a side, which may be the student's hand.
-fn goes_on_from_work(reading: Reading, crossing: Crossing, named: [Mention], earlier: [Crossing]) -> Bool {
+// With no verb, "then the right" is about whatever last had a side, which may be the student's
+// hand.
+fn goes_on_from_work(
+  reading: Reading,
+  crossing: Crossing,
+  named: [Mention],
+  earlier: [Crossing],
+) -> Bool {
   terms = reading.terms
   end = after_manner(terms, crossing.last + 1)
   if not (terms.is_break(end) or conjunctions.has(terms.at(end))) { return false }
@@ -73,7 +82,8 @@ fn goes_on_from_work(reading: Reading, crossing: Crossing, named: [Mention], ear
   is_bare = crossing.first == crossing.opening + 1 and end == crossing.last + 1
   if is_bare and terms.at(crossing.opening) is "," | "(" { return false }
   if crossing.opening <= 0 { return true }
-  part = named.last_where(it => it.last < crossing.opening and it.owner == :client) else return false
+  part =
+    named.last_where(it => it.last < crossing.opening and it.owner == :client) else return false
   for at in max(part.last, earlier.last()?.last else 0) + 1..crossing.opening {
     if reading.side_at(at) is not none { return false }
   }

@@ -13,7 +13,9 @@ pub data NamedSide { reach: Reach, last: Int }
 // Gives a part the side that's named after it, unless it has one of its own.
 pub fn take_side_after(reading: Reading, edit part: Mention) {
   claim part == Mention { ..old part, reach: part.reach, last: part.last }
-  claim if any at in part.first..part.head { reading.side_at(at) is not none } { part.reach == old part.reach }
+  claim if any at in part.first..part.head { reading.side_at(at) is not none } {
+    part.reach == old part.reach
+  }
 
   terms = reading.terms
   if part.reach == :far { return }
@@ -39,8 +41,11 @@ pub fn take_side_after(reading: Reading, edit part: Mention) {
   var next = side.last + 1
   while terms.at(next) is "," | "and" | "or" | "then" | "repeat" { next += 1 }
   second = side_from(reading, next) else return
-  has_own_time = terms.at(second.last + 1) == "for" and terms.all[part.head..=end].any(it => it.text == "for")
-  if second.reach != side.reach and not has_own_time { (part.reach, part.last) = (:both, second.last) }
+  has_own_time =
+    terms.at(second.last + 1) == "for" and terms.all[part.head..=end].any(it => it.text == "for")
+  if second.reach != side.reach and not has_own_time {
+    (part.reach, part.last) = (:both, second.last)
+  }
 }
 
 // "On the left", ", left side," or "(left)", straight after the term at `end`.
@@ -61,10 +66,12 @@ fn is_one_of_two_hands(reading: Reading, end: Int, side: NamedSide) -> Bool {
   hand = grammar.phrase_head(terms, side.last + 3)
   terms.at(end) is "hand" | "palm" | "thumb"
     and terms.at(side.last + 1) is "and" | ","
-    and side_from(reading, if terms.at(hand) == terms.at(end) { hand + 1 } else { hand }) is not none
+    and side_from(reading, if terms.at(hand) == terms.at(end) { hand + 1 } else { hand })
+      is not none
 }
 
-// The term after any words that say how work is done: "gently", "with your palms", "for 30 seconds".
+// The term after any words that say how work is done: "gently", "with your palms", "for 30
+// seconds".
 pub fn after_manner(terms: Terms, from: Int) -> Int {
   var at = from
   while manner_at(terms, at) is some(last) { at = last + 1 }

@@ -29,7 +29,11 @@ fn Number.plus(self, rest: Number?) -> Number {
 
 // "And a half."
 pub fn and_a_fraction(terms: Terms, at: Int) -> Number? {
-  if terms.at(at) == "and" and terms.at(at + 1) != "half" { fraction_at(terms, at + 1) } else { none }
+  if terms.at(at) == "and" and terms.at(at + 1) != "half" {
+    fraction_at(terms, at + 1)
+  } else {
+    none
+  }
 }
 
 fn fraction_at(terms: Terms, at: Int) -> Number? {

@@ -7,7 +7,8 @@ import ./terms { Terms, vocabulary }
 
 pub type Owner = client | student
 
-const student_nouns = vocabulary("student giver therapist practitioner teacher instructor masseur masseuse")
+const student_nouns =
+  vocabulary("student giver therapist practitioner teacher instructor masseur masseuse")
 
 // Whose a word such as "your" or "the client's" says that something is.
 pub fn possessor(word: Str) -> Owner? {

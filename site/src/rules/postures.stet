@@ -46,7 +46,8 @@ pub fn is_stance(terms: Terms, first: Int, head: Int) -> Bool {
     and (keep_ahead(terms, first, head) is not none or terms.at(list_end(terms, head)) == "locked")
   is_while_working = terms.at(head + 1) is "as" | "while" and terms.at(head + 2) == "you"
   is_braced
-    or is_while_working and (lead, terms.at(head)) is ("relax" | "drop", "shoulders") | ("bend" | "soften", "knees")
+    or is_while_working
+      and (lead, terms.at(head)) is ("relax" | "drop", "shoulders") | ("bend" | "soften", "knees")
     or noun is "arm" | "elbow" and lead is "lock" | "locking"
     or noun is "hip" | "waist" | "shoulder" and lead == "from" and earlier is "lean" | "leaning"
 }

@@ -115,9 +115,13 @@ fn may_be_a_choice(terms: Terms, at: Int) -> Bool {
   (earlier, lead) = (terms.at(at - 3), terms.at(at - 2))
   is_saying = (earlier, lead) == ("off", "on")
     or terms.at(at + 1) == "side" and terms.at(at + 2) is "up" | "out"
-    or earlier is "stay" | "keep" and (lead, terms.at(at + 1), terms.at(at + 2)) == ("on", "side", "of")
+    or earlier is "stay" | "keep"
+      and (lead, terms.at(at + 1), terms.at(at + 2)) == ("on", "side", "of")
   terms.at(at - 1) == "the"
-    and (choosings.has(lead) or is_saying or is_checked(terms, at) or terms.all.any(it => it.text == "wrong"))
+    and (choosings.has(lead)
+      or is_saying
+      or is_checked(terms, at)
+      or terms.all.any(it => it.text == "wrong"))
 }
 
 const choosings = vocabulary("""
@@ -127,7 +131,9 @@ const choosings = vocabulary("""
 
 // "Make sure the left hip stays down" checks on the hip, and not on which one you have.
 fn is_checked(terms: Terms, at: Int) -> Bool {
-  check = terms.all[..at].find_last_where(it => it.text is "sure" | "whether" | "check" | "ensure" | "confirm") else return false
+  check = terms.all[..at].find_last_where(
+    it => it.text is "sure" | "whether" | "check" | "ensure" | "confirm"
+  ) else return false
   is_question = terms.at(check) is "sure" | "whether" and terms.is_break(at + 2)
   is_question or terms.all[check..at].any(it => it.text is "you" | "you're" | "you've")
 }
@@ -144,7 +150,9 @@ fn is_owned(terms: Terms, at: Int) -> Bool {
 
   is_ended = ends_phrase(terms, at + 1) or is_side_of_midline(terms, at)
   is_hers_by_right = is_possessive(owner) and terms.at(at + 1) == "of"
-  is_led and is_ended and not (is_hers_by_right or may_be_a_choice(terms, at) or is_judged_further_on(terms, at))
+  is_led
+    and is_ended
+    and not (is_hers_by_right or may_be_a_choice(terms, at) or is_judged_further_on(terms, at))
 }
 
 // "The right, firm and steady pressure."
@@ -153,7 +161,8 @@ fn is_judged_further_on(terms: Terms, at: Int) -> Bool {
   for next in at + 2..terms.size() {
     word = terms.at(next)
     if judged.has(word) { return true }
-    goes_on = word is "," | ")" | "and" | "but" | "not" | "steady" or grammar.is_describing(terms, next)
+    goes_on =
+      word is "," | ")" | "and" | "but" | "not" | "steady" or grammar.is_describing(terms, next)
     if not goes_on { break }
   }
 
@@ -226,7 +235,10 @@ pub fn why_kept(terms: Terms, at: Int, word: Side) -> Kept {
 // "Your right", "left inner thigh" or "left of her navel", whatever else is next to it.
 fn stands_like_a_side(terms: Terms, at: Int) -> Bool {
   var next = at + 1
-  if terms.at(next) == "of" { next += if is_determiner(terms.at(next + 1)) { 2 } else { 1 } }
+  if terms.at(next) == "of" {
+    next += if is_determiner(terms.at(next + 1)) { 2 } else { 1 }
+  }
+
   head = grammar.phrase_head(terms, next)
   noun = terms.at(head)
 

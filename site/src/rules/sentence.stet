@@ -29,8 +29,9 @@ pub fn Sentence.on(self, side: Side) -> Wording? {
 
 pub fn Sentence.reading(self) -> Reading { Reading(@wording, @written_on) }
 
-// The same sentence, in the same passages, with these words in one side's copy. A word in doubt reads
-// the same in both copies, so until it's settled, the one that it was written in is still kept.
+// The same sentence, in the same passages, with these words in one side's copy. A word in doubt
+// reads the same in both copies, so until it's settled, the one that it was written in is still
+// kept.
 pub fn Sentence.reworded(self, side: Side, words: Wording) -> Sentence {
   proved require @is_on(side)
   claim result.id == @id and result.is_one_sided == @is_one_sided and result.is_on(side)

@@ -18,16 +18,16 @@ table Spelling | left: Str   | right: Str {
   initial      | "L"         | "R"
   ward         | "leftward"  | "rightward"
   title_ward   | "Leftward"  | "Rightward"
-  upper_ward | "LEFTWARD" | "RIGHTWARD"
+  upper_ward   | "LEFTWARD"  | "RIGHTWARD"
   wards        | "leftwards" | "rightwards"
   title_wards  | "Leftwards" | "Rightwards"
-  upper_wards | "LEFTWARDS" | "RIGHTWARDS"
+  upper_wards  | "LEFTWARDS" | "RIGHTWARDS"
   most         | "leftmost"  | "rightmost"
-  title_most | "Leftmost" | "Rightmost"
-  upper_most | "LEFTMOST" | "RIGHTMOST"
-  hand | "lefthand" | "righthand"
-  title_hand | "Lefthand" | "Righthand"
-  upper_hand | "LEFTHAND" | "RIGHTHAND"
+  title_most   | "Leftmost"  | "Rightmost"
+  upper_most   | "LEFTMOST"  | "RIGHTMOST"
+  hand         | "lefthand"  | "righthand"
+  title_hand   | "Lefthand"  | "Righthand"
+  upper_hand   | "LEFTHAND"  | "RIGHTHAND"
 }
 
 // The side that a word would name, if it's being used to name one.
