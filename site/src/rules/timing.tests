@@ -661,3 +661,17 @@ test "a remark on what was done, on how she responds or on stance changes no tim
   // If nothing else is worked, the part that responds is where the work is.
   expect spent(["Press for 30s until her knee softens, then rock her hip."]) == "near knee 30"
 }
+
+test "everyday work keeps its time, near words that could take it away" {
+  text = each(
+    "Rock her calf for 9s, left and right.",
+    "Press her calf with your thumbs, right and left, for 9s.",
+    "Sit on your right, warm left calf for 9s.",
+    "Never rush the work on her left calf for 9s.",
+    "Work across the fibres for 9s.",
+    "Repeat one last time for 9s.",
+    "Press on the same side for 9s.",
+  )
+  expect spent(["Press her calf.", text]) == "near calf 9"
+  expect spent(["Press her calf.", "Walk around to the other side for 9s."]) == "uncounted 9"
+}
