@@ -10,7 +10,7 @@ import ./terms { Terms, vocabulary }
 const stand_ins = vocabulary("""
   it this that there here again back forward deeper stretch pressure position pose twist weight
   point points line lines sen spot area muscle muscles first second third more still steady
-  edge knot tendon joint bone end length limit way bit inhale exhale
+  edge knot tendon joint bone end length fibres fibers limit way bit time inhale exhale
   """)
 
 // These lead from a verb to what it's done to. "Into the mat" only says which way.
@@ -52,6 +52,7 @@ fn is_the_work(terms: Terms, article: Int) -> Bool {
 
   // There's no noun in "on the inside" or "rock her gently".
   noun = grammar.phrase_head(terms, article + 1)
+  if terms.at(noun) is "side" | "sides" { return terms.at(article - 1) == "on" }
   has_no_noun = noun == end
       and not grammar.is_action(terms.at(end))
       and not terms.at(end).ends_with("s")

@@ -151,6 +151,7 @@ fn adds_description(terms: Terms, at: Int) -> Bool {
 
   // The student's time mustn't reach the client, so after "your" an unknown word counts too.
   is_students = terms.at(earlier - 1) == "your"
+    and (terms.at(earlier) != "left" or word == "left")
     and terms.at(earlier) is not "weight" | "body" | "breath" | "balance" | "time" | "grip" | "lap"
       | "side"
   (is_students or is_quality(terms.at(earlier))) and (is_quality(word) or is_describing(terms, at))
@@ -240,7 +241,7 @@ pub fn is_forbidden(terms: Terms, at: Int) -> Bool {
   // It ends at the next verb, as in "without lifting your hands press her calf".
   for next in verb..at {
     is_next_verb = next > verb and is_doing(terms, next) and terms.at(next - 1) != "or"
-    if is_next_verb or terms.at(next) is "forget" | "afraid" { return false }
+    if is_next_verb or terms.at(next) is "forget" | "afraid" | "rush" | "hurry" { return false }
   }
 
   // With no verb of its own, as in "not too hard on her calf", it doesn't reach far.

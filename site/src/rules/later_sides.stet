@@ -35,6 +35,12 @@ pub fn take_side_after(reading: Reading, edit part: Mention) {
   is_massaged = part.role == :worked and grammar.techniques.has(verb) and verb != "hold"
   is_limbs = is_massaged and terms.at(part.first) != "both" and terms.at(side.last + 1) != "of"
   if not part.areas[0].is_midline and not is_limbs { return }
+
+  // "Rotate her ankle, left and right" says which way.
+  if part.reach == :near and not terms.all[end..=side.last].any(it => it.text is "on" | "side") {
+    return
+  }
+
   (part.reach, part.last) = (side.reach, side.last)
 
   // "On the left and on the right", unless each has a time of its own.
