@@ -175,3 +175,5 @@ test "saying a time again, or its total or its limit, adds nothing" (a: Length, 
     expect seconds("Hold for {time}, then rock her hip three times{sum}.") == [a, a * 3]
   }
 }
+
+test "the seconds after a minute needn't be named" { expect seconds("Hold for 1 min 30.") == [90] }
