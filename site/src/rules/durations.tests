@@ -177,3 +177,42 @@ test "saying a time again, or its total or its limit, adds nothing" (a: Length, 
 }
 
 test "the seconds after a minute needn't be named" { expect seconds("Hold for 1 min 30.") == [90] }
+
+test "a time reads the same without the word “seconds”, whatever is said next" (length: Length) {
+  (minutes, rest) = (length / 60 + 1, length % 60)
+  for time in [
+    "{minutes} min {rest}",
+    "{minutes}m{rest.zero_pad(2)}",
+    "{minutes} minutes {spelled(rest % 50 + 10, "")}",
+  ] {
+    for next in [
+      "", ".", ", then rest", " on each side", " and release", " using your thumbs", " gently",
+      " 3 times", " x3", " total", " to warm it", " - 20 min", " or 20 minutes",
+    ] {
+      (short, full) = ("Hold for {time}{next}", "Hold for {time} seconds{next}")
+      expect (short, seconds(short), count(short)) == (short, seconds(full), count(full))
+    }
+  }
+}
+
+test "a number after the minutes isn't seconds if it counts something else" {
+  next = each(
+    "3 times",
+    "12 times",
+    "3 x",
+    "10-12 times",
+    "2 or 3 times",
+    "10 more times",
+    "10 slow circles",
+    "2 inches above her knee",
+    "2-3 finger widths below it",
+    "15 cm from the mat",
+    "45° from the mat",
+    "one at a time",
+    "one hand on her knee",
+    "90",
+    "1.5",
+  )
+  expect seconds("Hold for 1 minute {next}.") == [60]
+  expect count("Hold for 1 minute {next}.") == count("Hold {next}.")
+}
