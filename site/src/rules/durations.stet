@@ -1,5 +1,6 @@
 // Finds the lengths of time in a sentence, and how often they're repeated.
 import ./anatomy { is_body_part }
+import ./followers
 import ./grammar { is_action, is_determiner }
 import ./numbers { Number, and_a_fraction, number_at }
 import ./reading { Reading }
@@ -96,9 +97,40 @@ fn length_at(terms: Terms, at: Int) -> Amount? {
 
   length = clock_at(terms, at) else try quantity_at(terms, at)
   is_joined = terms.at(length.last + 1) == "and" and terms.at(at - 1) != "between"
-  rest = quantity_at(terms, length.last + if is_joined { 2 } else { 1 }) else return length
+  rest = bare_seconds_at(terms, length.last + 1)
+    else quantity_at(terms, length.last + if is_joined { 2 } else { 1 })
+    else return length
   if unit(terms.at(rest.last)) >= unit(terms.at(length.last)) { return length }
   Amount { value: length.value + rest.value, first: at, last: rest.last }
+}
+
+const measures = vocabulary("cm mm inch percent % °")
+
+// The 30 of "1 min 30", unless it counts something else, as in "1 minute 12 times".
+fn bare_seconds_at(terms: Terms, at: Int) -> Amount? {
+  if unit(terms.at(at - 1)) != 60 { return none }
+  number = try number_at(terms, at)
+  seconds = number.thousandths / 1000
+  if seconds >= 60 or number.thousandths % 1000 != 0 { return none }
+
+  var next = (try least_at(terms, at)).next
+  is_range = next > number.next
+  while manners.has(terms.at(next)) { next += 1 }
+  word = terms.at(next)
+  is_seconds = if unit(word) > 0 {
+    // "1 min 30 - 2 min."
+    is_range and unit(word) >= 60
+  } else if word is "x" | "×" {
+    number_at(terms, next + 1) is not none
+  } else if seconds < 10 {
+    // A small number may well be "one at a time" or "2 finger widths".
+    terms.at(at)[0].is_digit() and (followers.is_known(terms, next) or word is "total" | "per")
+  } else {
+    followers.is_known(terms, next) or not word.ends_with("s")
+  }
+
+  if not is_seconds or measures.has(word) { return none }
+  Amount { value: seconds, first: at, last: number.next - 1 }
 }
 
 // "1:30", or "1:30 min".
@@ -181,6 +213,12 @@ pub fn count_at(terms: Terms, at: Int) -> Amount? {
 
   if terms.at(at) == "twice" { return Amount { value: 2, first: at, last: at } }
   number = try least_at(terms, at)
+
+  // The count in "1 min 45 x 3" is the 3, and so it is if the 45 is two words.
+  if (bare_seconds_at(terms, at) else bare_seconds_at(terms, at - 1))?.last == number.next - 1 {
+    return none
+  }
+
   (value, last) = (number.thousandths / 1000, number.next)
   if terms.at(last) is "times" | "x" | "×" | "rounds" | "reps" | "repetitions" | "sets" {
     return Amount { value, first: at, last }
