@@ -123,3 +123,17 @@ test "the keyboard can find out why a time isn't counted" {
   wait(1s)
   expect tab.is_visible("No part of the client’s body is worked for this time")
 }
+
+test "a time that can't be read is marked in both copies, and adds nothing" {
+  text = each(
+    "Press her left calf for a few minutes.",
+    "Hold for a count of ten.",
+    "Hold for 1,5 minutes.",
+    "Release after 10 seconds.",
+    "Repeat on the right.",
+    "Do this three more times.",
+  )
+  tab = open_with(["Press her left calf for 30 seconds.", text])
+  expect tab.texts(css(".credits li"))
+    == ["0:30 left calf", "0:30 right calf", "time not read", "time not read"]
+}
