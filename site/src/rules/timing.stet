@@ -11,7 +11,8 @@ import ./reading { Reading }
 import ./terms { Terms }
 
 // `uncounted` is the seconds that are stated but aren't spent on the client, such as a pause.
-pub data Timing { credits: List<Credit> = [], uncounted: Int = 0 }
+// `unread` is how many times and repeats are written, and add nothing because they weren't read.
+pub data Timing { credits: List<Credit> = [], uncounted: Int = 0, unread: Size = 0 }
 
 pub spec fn Timing.seconds(self) -> Int { @credits.sum(it => Int(it.seconds)) + @uncounted }
 
