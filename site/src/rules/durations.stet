@@ -42,7 +42,7 @@ pub fn durations(reading: Reading) -> List<Amount> {
 }
 
 // "30 seconds (about six breaths)", or a total or a limit for the same step.
-fn restates(terms: Terms, earlier: Amount, duration: Amount) -> Bool {
+pub fn restates(terms: Terms, earlier: Amount, duration: Amount) -> Bool {
   between = terms.all[earlier.last + 1..duration.first].map(it => it.text)
   if between.any(
     it => it == "then" or is_body_part(it) or is_action(it) and it is not "repeat" | "release"
@@ -142,7 +142,7 @@ fn clock_at(terms: Terms, at: Int) -> Amount? {
 }
 
 // These can come between a number and its unit, as in "five slow, deep breaths".
-const manners = vocabulary("slow deep long full more extra further easy even calm gentle steady")
+pub const manners = vocabulary("slow deep long full more extra further easy even calm gentle steady")
 
 // A number and its unit.
 fn quantity_at(terms: Terms, at: Int) -> Amount? {

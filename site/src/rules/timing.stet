@@ -9,6 +9,7 @@ import ./grammar { placings, plain_form, techniques }
 import ./mentions { Mention, mentions }
 import ./reading { Reading }
 import ./terms { Terms }
+import ./unread { unread_lengths, unread_repeats }
 
 // `uncounted` is the seconds that are stated but aren't spent on the client, such as a pause.
 // `unread` is how many times and repeats are written, and add nothing because they weren't read.
@@ -18,7 +19,7 @@ pub spec fn Timing.seconds(self) -> Int { @credits.sum(it => Int(it.seconds)) + 
 
 // What becomes of one stated time. It's multiplied by `count`, and its targets share it unless it's
 // for each of them. With no targets, it isn't counted.
-data Stint {
+pub data Stint {
   stated: Amount,
   count: Amount? = none,
   targets: List<Mention> = [],
@@ -29,8 +30,8 @@ spec fn Stint.seconds(self) -> Int {
   @stated.value * (@count?.value else 1) * if @is_for_each { @targets.size } else { 1 }
 }
 
-// A sentence's stints, and the focus that it leaves behind.
-data Plan { stints: List<Stint>, focus: List<Mention> }
+// A sentence's stints, how many of its times weren't read, and the focus that it leaves behind.
+data Plan { stints: List<Stint>, unread: Size, focus: List<Mention> }
 
 pub spec fn is_touched(part: Mention) -> Bool {
   part.owner == :client and part.role is :worked | :passed
@@ -85,22 +86,22 @@ pub fn time_sentence(reading: Reading, edit focus: List<Mention>) -> Timing {
   claim adds_up(result, reading)
 
   // Nothing counts but the words, the parts and the times that are read.
-  claim result == Timing.of(planned.stints) and focus == planned.focus
+  claim result == Timing.of(planned.stints, planned.unread) and focus == planned.focus
 
   named = mentions(reading)
-  Plan { stints, focus: next } =
+  Plan { stints, unread, focus: next } =
     plan(reading.terms, named, durations(reading), crossings(reading, named), focus)
   focus = next
-  Timing.of(stints)
+  Timing.of(stints, unread)
 }
 
-fn Timing.of(stints: [Stint]) -> Timing {
+fn Timing.of(stints: [Stint], unread: Size) -> Timing {
   claim result.seconds() == stints.sum(it => it.seconds())
   claim every given in result.credits {
     any it in stints { credits.is_clients(given.place, it.targets) }
   }
 
-  var timing = Timing {}
+  var timing = Timing { unread }
   for i, stint in stints {
     invariant timing.seconds() == stints[..i].sum(it => it.seconds())
 
@@ -225,7 +226,8 @@ fn plan(
     permutation_sum(stints.map(it => it.stated), stated, it => Int(it.value))
   }
 
-  Plan { stints, focus }
+  unread = unread_lengths(terms, stated) + unread_repeats(terms, named, all, stints)
+  Plan { stints, unread, focus }
 }
 
 spec fn times_in(clause: Clause, stated: [Amount]) -> [Amount] {
@@ -255,7 +257,7 @@ fn count_in(terms: Terms, clause: Clause) -> Amount? {
 }
 
 // "Wait 30 seconds for her calf to soften" is a pause, but "pause 5 seconds on her calf" is work.
-fn is_pause(terms: Terms, duration: Amount) -> Bool {
+pub fn is_pause(terms: Terms, duration: Amount) -> Bool {
   var lead = duration.first - 1
   while terms.at(lead) is "for" | "about" | "another" { lead -= 1 }
   next = terms.at(duration.last + 1)

@@ -15,6 +15,7 @@ test timed {
   "Press her left calf for 30 seconds, then repeat three times." => (30, 1)
   "Press her left calf for 30 seconds and repeat three times." => (90, 0)
   "Hold for 30 seconds (about six breaths)."                   => (30, 0)
+  "Press her calf two more times, 10 seconds each."            => (10, 1)
   "Hold for 1 min 30."                                         => (90, 0)
   "Work the second line."                                      => (0, 0)
   "Take a deep breath."                                        => (0, 0)
@@ -31,6 +32,7 @@ const endings: List<(Text, Int, Int)> = [
   ("for 20 seconds, never more than 1 minute", 20, 0),
   ("for 10 seconds and repeat twice", 20, 0),
   ("for 10 seconds, repeating 3 times", 30, 0),
+  ("twice, for a total of 30 seconds", 30, 0),
   ("a second time for 5 seconds", 5, 0),
   ("one more time for 5 seconds", 5, 0),
   ("for a second pass", 0, 0),
@@ -52,7 +54,7 @@ const endings: List<(Text, Int, Int)> = [
   ("for 20 seconds and repeat three more times", 20, 1),
   ("for 20 seconds, twice, and repeat 3 times", 40, 1),
   ("for 20 seconds, and one more time", 20, 1),
-  ("two more times, 10 seconds each", 10, 1),
+  ("two more times for 10 seconds", 10, 1),
   ("for a few seconds and repeat", 0, 2),
 ]
 

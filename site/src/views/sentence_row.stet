@@ -67,6 +67,15 @@ view Copy(cell: Cell, words: Wording, timing: Timing, sentence: Sentence, number
             "{clock(timing.uncounted)} not counted"
           </li>
         }
+        if timing.unread > 0 {
+          <li
+            class="unread"
+            tabindex="0"
+            data-tip="A time or a repeat here isn’t in the totals. Write it out, as in “for 30 seconds”"
+          >
+            "time not read"
+          </li>
+        }
       </ul>
       if not @notes.is_empty() {
         <WordsButton
