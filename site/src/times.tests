@@ -137,3 +137,29 @@ test "a time that can't be read is marked in both copies, and adds nothing" {
   expect tab.texts(css(".credits li"))
     == ["0:30 left calf", "0:30 right calf", "time not read", "time not read"]
 }
+
+test "the sides aren't called even while a one-sided time isn't read" {
+  tab = open_with([
+    "Press her left thigh for 30 seconds.",
+    "Press her left calf for a few minutes.",
+  ])
+  tab.click("Left only, 1.2")
+  expect tab.texts(css(".credits li")) == ["0:30 left thigh", "0:30 right thigh", "time not read"]
+  expect tab.texts(css(".label")) == ["0:30 thigh", "thigh 0:30"]
+  expect tab.texts(css(".verdict h2")) == ["1 one-sided time wasn’t read"]
+  expect not tab.screen().contains("are even")
+  tab.click("Handout")
+  expect tab.texts(css(".warnings")) == ["Before you hand this out: 1 one-sided time wasn’t read."]
+  tab.press("escape")
+
+  tab.click("Left only, 1.2")
+  expect tab.count(css(".credits .unread")) == 2 and tab.is_visible("Both sides are even")
+  tab.click("Handout")
+  expect tab.count(css(".warnings")) == 0
+  tab.press("escape")
+
+  tab.click("Left only, 1.2")
+  tab.type("Left 1.2", "Press her left calf for 2 minutes.")
+  expect tab.count(css(".credits .unread")) == 0
+  expect tab.texts(css(".gap")) == ["The right calf gets 2 minutes less than the left."]
+}
