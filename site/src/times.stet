@@ -2,19 +2,18 @@
 import ./editor { Cell }
 import ./rules/anatomy { Area }
 import ./rules/balance { Timetable }
+import ./rules/verdict { Verdict }
 
 // There's one for each sequence.
 pub live timetables = editor.script.sequences.map(it => Timetable.of(it.sentences))
 pub live totals = balance.totals(@timetables)
 pub live imbalances = balance.imbalances(@totals)
-pub live has_time = @totals.any(it => it.left + it.right > 0)
+pub live standing = Verdict.of(@timetables, @totals)
 
-pub live verdict = if not @has_time {
-  "Nothing is timed yet"
-} else if @imbalances.is_empty() {
-  "Both sides are even"
-} else {
-  "{@imbalances.size.with_noun("area is", "areas are")} uneven"
+pub live verdict = match @standing {
+  :untimed | :unknown => "Nothing is timed yet"
+  :even => "Both sides are even"
+  :uneven(areas) => "{areas.with_noun("area is", "areas are")} uneven"
 }
 
 var picked: Area? = none

@@ -8,8 +8,9 @@ import ./sides { Side }
 import ./timing { Timing, adds_up, crosses, is_among, is_on, time_sentence, touched }
 
 // The timing of each sentence of a sequence, in the passage for each side. A sentence that isn't in
-// a passage takes no time there.
-pub data Timetable { left: List<Timing>, right: List<Timing> }
+// a passage takes no time there. `missing` has, for each sentence, how many of its times weren't
+// read and would go to one passage alone.
+pub data Timetable { left: List<Timing>, right: List<Timing>, missing: List<Size> }
 
 pub fn Timetable.of(sentences: [Sentence]) -> Timetable {
   // Only a one-sided sentence can make the two passages differ.
@@ -27,10 +28,27 @@ pub fn Timetable.of(sentences: [Sentence]) -> Timetable {
     sentences.map(it => it.written_on == :right or not it.is_one_sided),
   )
 
+  // Every mark on a one-sided sentence is a missing time, and no mark on a mirrored one is.
+  claim result.missing.size == sentences.size and every i, it in sentences {
+    result.missing[i]
+      == if it.is_one_sided { result.left[i].unread + result.right[i].unread } else { 0 }
+  }
+
   readings = sentences.map(it => it.reading())
   (on_left, on_right) =
     (sentences.map(it => it.is_on(:left)), sentences.map(it => it.is_on(:right)))
-  Timetable { left: time_passage(readings, on_left), right: time_passage(readings, on_right) }
+  (left, right) = (time_passage(readings, on_left), time_passage(readings, on_right))
+  missing = List.filled_by(sentences.size, i => {
+    if on_left[i] and on_right[i] {
+      0
+    } else if on_left[i] {
+      left[i].unread
+    } else {
+      right[i].unread
+    }
+  })
+
+  Timetable { left, right, missing }
 }
 
 pub fn Timetable.on(self, side: Side) -> [Timing] {

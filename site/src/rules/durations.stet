@@ -142,7 +142,8 @@ fn clock_at(terms: Terms, at: Int) -> Amount? {
 }
 
 // These can come between a number and its unit, as in "five slow, deep breaths".
-pub const manners = vocabulary("slow deep long full more extra further easy even calm gentle steady")
+pub const manners =
+  vocabulary("slow deep long full more extra further easy even calm gentle steady")
 
 // A number and its unit.
 fn quantity_at(terms: Terms, at: Int) -> Amount? {

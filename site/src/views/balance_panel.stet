@@ -30,17 +30,13 @@ view Verdict() {
   <div
     class="verdict"
     class.uneven={not times.imbalances.is_empty()}
-    class.untimed={not times.has_time}
+    class.untimed={times.standing == :untimed}
   >
     <h2 aria-live="polite">
-      <Icon
-        name={
-          if times.has_time and times.imbalances.is_empty() { icons.check } else { icons.scale }
-        }
-      />
+      <Icon name={if times.standing == :even { icons.check } else { icons.scale }}/>
       {times.verdict}
     </h2>
-    if not times.has_time {
+    if times.standing == :untimed {
       <p>"Give a sentence a time, as in “Palm her left calf for 30 seconds.”"</p>
     }
     for time in times.imbalances key time.area {
