@@ -119,7 +119,7 @@
 
 /* On a narrow screen the outline is below the script, and this link stands in for it. */
 .verdict-link { display: none; align-items: center; gap: 0.4rem; margin-top: 0.75rem; font-weight: 600; }
-.verdict-link.uneven { color: var(--attention); }
+.verdict-link.attention { color: var(--attention); }
 
 @media (max-width: 62rem) {
   .verdict-link { display: flex; }

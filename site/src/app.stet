@@ -28,8 +28,8 @@ view Page() {
           on.input={editor.set_title(value)}
         />
         <Legend/>
-        <a class="verdict-link" class.uneven={not times.imbalances.is_empty()} href="#balance">
-          <Icon name={icons.person_standing}/>"{times.verdict}: see the outline"
+        <a class="verdict-link" class.attention={times.verdict.is_warning()} href="#balance">
+          <Icon name={icons.person_standing}/>"{times.headline}: see the outline"
         </a>
         for i, sequence in editor.script.sequences {
           // allow(old-index): the position is only shown, and every handler goes by the id.

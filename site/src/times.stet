@@ -8,12 +8,31 @@ import ./rules/verdict { Verdict }
 pub live timetables = editor.script.sequences.map(it => Timetable.of(it.sentences))
 pub live totals = balance.totals(@timetables)
 pub live imbalances = balance.imbalances(@totals)
-pub live standing = Verdict.of(@timetables, @totals)
+pub live verdict = Verdict.of(@timetables, @totals)
 
-pub live verdict = match @standing {
-  :untimed | :unknown => "Nothing is timed yet"
+// Where each one-sided time is that wasn't read.
+pub live missing = missing_times()
+
+pub live missing_notice =
+  "{@missing.size.with_noun("one-sided time wasn’t", "one-sided times weren’t")} read"
+
+pub live headline = match @verdict {
+  :untimed => "Nothing is timed yet"
   :even => "Both sides are even"
+  :unknown => @missing_notice
   :uneven(areas) => "{areas.with_noun("area is", "areas are")} uneven"
+}
+
+fn missing_times() -> List<Cell> {
+  var found = List<Cell>()
+  for i, sequence in editor.script.sequences {
+    for j, sentence in sequence.sentences {
+      cell = Cell { sequence: sequence.id, sentence: sentence.id, side: sentence.written_on }
+      found.grow_by(@timetables[i].missing[j], cell)
+    }
+  }
+
+  found
 }
 
 var picked: Area? = none

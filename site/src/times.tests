@@ -163,3 +163,31 @@ test "the sides aren't called even while a one-sided time isn't read" {
   expect tab.count(css(".credits .unread")) == 0
   expect tab.texts(css(".gap")) == ["The right calf gets 2 minutes less than the left."]
 }
+
+test "unread times are counted beside any imbalance, and the first can be reached" {
+  tab = open_with([
+    "Rock her left hip for a few seconds.",
+    "Press her left thigh for a few breaths, then her knee for a count of five.",
+    "Press her left calf for 30 seconds, then repeat three times.",
+  ])
+  expect tab.is_visible("Both sides are even")
+  tab.click("Left only, 1.3")
+  tab.click("Right only, 1.2")
+  expect tab.texts(css(".verdict h2")) == ["1 area is uneven"]
+  expect tab.texts(css(".gap")) == ["The right calf gets 30 seconds less than the left."]
+  expect tab.texts(css(".missing")) == ["3 one-sided times weren’t read. Go there"]
+  tab.click("Go there, to the first time that wasn’t read")
+  expect tab.is_focused("Right 1.2")
+  tab.click("Handout")
+  expect tab.texts(css(".warnings"))
+    == ["Before you hand this out: 1 area is uneven. 3 one-sided times weren’t read."]
+}
+
+test "an unread time is reported though nothing else is timed, if it's one-sided" {
+  tab = open_with(["Press her left calf for a few minutes."])
+  expect tab.is_visible("Nothing is timed yet")
+  tab.click("Left only, 1.1")
+  expect tab.texts(css(".verdict h2")) == ["1 one-sided time wasn’t read"]
+  tab.click("Go there, to the first time that wasn’t read")
+  expect tab.is_focused("Left 1.1")
+}

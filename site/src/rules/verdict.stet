@@ -4,6 +4,8 @@ import ./balance { AreaTime, Timetable, imbalances }
 // `unknown` is for totals that don't differ, but leave out a time that only one side gets.
 pub type Verdict = untimed | even | unknown | uneven(areas: Size)
 
+pub fn Verdict.is_warning(self) -> Bool { self is :unknown | :uneven(_) }
+
 pub fn Verdict.of(timetables: [Timetable], totals: [AreaTime]) -> Verdict {
   spec differs = any it in totals { it.left != it.right }
   spec is_missing = any it in timetables {
@@ -21,5 +23,6 @@ pub fn Verdict.of(timetables: [Timetable], totals: [AreaTime]) -> Verdict {
 
   areas = imbalances(totals).size
   if areas > 0 { return :uneven(areas) }
+  if timetables.any(it => it.missing.any(times => times > 0)) { return :unknown }
   if totals.any(it => it.left + it.right > 0) { :even } else { :untimed }
 }

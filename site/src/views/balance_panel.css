@@ -12,7 +12,7 @@ aside {
 }
 
 .verdict { padding: 0.7rem 0.85rem; border-radius: 9px; background: color-mix(in srgb, currentcolor 10%, transparent); color: var(--client); }
-.verdict.uneven { background: var(--attention-wash); color: var(--attention); }
+.verdict.attention { background: var(--attention-wash); color: var(--attention); }
 .verdict.untimed { color: var(--muted-foreground); }
 .verdict h2 { display: flex; align-items: center; gap: 0.5rem; margin: 0; color: inherit; font-size: 1.1rem; }
 .verdict p { margin: 0.35rem 0 0; color: var(--foreground); }

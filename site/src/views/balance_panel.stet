@@ -29,14 +29,14 @@ pub view BalancePanel() {
 view Verdict() {
   <div
     class="verdict"
-    class.uneven={not times.imbalances.is_empty()}
-    class.untimed={times.standing == :untimed}
+    class.attention={times.verdict.is_warning()}
+    class.untimed={times.verdict == :untimed}
   >
     <h2 aria-live="polite">
-      <Icon name={if times.standing == :even { icons.check } else { icons.scale }}/>
-      {times.verdict}
+      <Icon name={if times.verdict == :even { icons.check } else { icons.scale }}/>
+      {times.headline}
     </h2>
-    if times.standing == :untimed {
+    if times.verdict == :untimed {
       <p>"Give a sentence a time, as in “Palm her left calf for 30 seconds.”"</p>
     }
     for time in times.imbalances key time.area {
@@ -49,6 +49,22 @@ view Verdict() {
           aria-pressed={times.spotlight == time.area}
         >
           if times.spotlight == time.area { "Hide" } else { "Show why" }
+        </button>
+      </p>
+    }
+    if times.missing.first() is some(cell) {
+      <p class="missing">
+        if times.verdict == :unknown {
+          "The totals may hide an imbalance. "
+        } else {
+          "{times.missing_notice}. "
+        }
+        <button
+          class="link"
+          aria-label="Go there, to the first time that wasn’t read"
+          on.click={Window.focus(cell.id())}
+        >
+          "Go there"
         </button>
       </p>
     }

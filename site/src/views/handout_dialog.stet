@@ -47,10 +47,11 @@ pub view HandoutDialog(on.close) {
 }
 
 view Warnings() {
-  if not times.imbalances.is_empty() or not editor.doubts.is_empty() {
+  if times.verdict.is_warning() or not editor.doubts.is_empty() {
     <p class="warnings">
       "Before you hand this out:"
-      if not times.imbalances.is_empty() { " {times.verdict}." }
+      if not times.imbalances.is_empty() { " {times.headline}." }
+      if not times.missing.is_empty() { " {times.missing_notice}." }
       if not editor.doubts.is_empty() {
         " {editor.doubts.size.with_noun("word is", "words are")} still to be checked."
       }
