@@ -675,3 +675,7 @@ test "everyday work keeps its time, near words that could take it away" {
   expect spent(["Press her calf.", text]) == "near calf 9"
   expect spent(["Press her calf.", "Walk around to the other side for 9s."]) == "uncounted 9"
 }
+
+test "a part that the student stays off gets no time" {
+  expect spent(["Press her left thigh for 30 seconds, staying off her knee."]) == "near thigh 30"
+}
