@@ -679,3 +679,26 @@ test "everyday work keeps its time, near words that could take it away" {
 test "a part that the student stays off gets no time" {
   expect spent(["Press her left thigh for 30 seconds, staying off her knee."]) == "near thigh 30"
 }
+
+test "keeping off a part changes no time, now or later, however it's put" {
+  (keep, keeping) =
+    each(("stay", "staying"), ("keep", "keeping"), ("keep your weight", "keeping your weight"))
+  place = each(" off", " well off", " off of", " clear of", " away from")
+    + each(" her knee", " the back of her knee", " her sore knee and ankle")
+  work = "press her left thigh"
+  for text in [
+    "{work} for 30s, {keeping}{place}.", "{work}, {keeping}{place}, for 30s.",
+    "{keeping}{place}, {work} for 30s.", "{keep}{place} and {work} for 30s.",
+    "{work} for 30s, but {keep}{place}.",
+  ] {
+    expect (text, spent([text])) == (text, "near thigh 30")
+    expect (text, spent([text, "Hold for 30s."])) == (text, "near thigh 30")
+  }
+
+  expect spent([work, "{keep}{place}.", "Hold for 30s."]) == "near thigh 30"
+}
+
+test "a part is still worked if the student stays on it, or presses just off it" {
+  text = each("Stay on her back", "Press just off her spine", "Thumb away from her spine")
+  expect spent(["{text} for 30s."]) == "both back 30"
+}
