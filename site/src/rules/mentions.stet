@@ -287,7 +287,21 @@ fn role_of(terms: Terms, first: Int, head: Int) -> Role {
   // "On her back, press" may say how she lies, so the back gets time only if nothing else does.
   is_scene = lead == "on" and grammar.opens_clause(terms, first - 1) and terms.at(head + 1) == ","
   if is_scene and terms.at(head) is "back" | "stomach" | "belly" { return :passed }
-  if grammar.is_forbidden(terms, first) { :aside } else { role_after(lead) }
+  if grammar.is_forbidden(terms, first) or is_kept_off(terms, first, head) {
+    :aside
+  } else {
+    role_after(lead)
+  }
+}
+
+// "Staying off her knee". After "clear of", the phrase reaches back over those words.
+fn is_kept_off(terms: Terms, first: Int, head: Int) -> Bool {
+  range(first - 1, head).any(at => {
+    is_off = terms.at(at) == "off"
+      or (terms.at(at - 1), terms.at(at)) is ("clear", "of") | ("away", "from")
+    is_off
+      and grammar.plain_form(terms.at(grammar.governing_verb(terms, at) else -1)) is "stay" | "keep"
+  })
 }
 
 table role_after(lead: Str) -> Role {
