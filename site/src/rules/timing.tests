@@ -702,3 +702,8 @@ test "a part is still worked if the student stays on it, or presses just off it"
   text = each("Stay on her back", "Press just off her spine", "Thumb away from her spine")
   expect spent(["{text} for 30s."]) == "both back 30"
 }
+
+test "pressing down to the mat goes on with the last part" {
+  expect spent(["Bend her left knee.", "Press down to the mat for 20 seconds."]) == "near knee 20"
+  expect spent(["Bend her left knee.", "Lean against the wall for 20 seconds."]) == "uncounted 20"
+}
