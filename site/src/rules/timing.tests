@@ -707,3 +707,13 @@ test "pressing down to the mat goes on with the last part" {
   expect spent(["Bend her left knee.", "Press down to the mat for 20 seconds."]) == "near knee 20"
   expect spent(["Bend her left knee.", "Lean against the wall for 20 seconds."]) == "uncounted 20"
 }
+
+test "“to the mat” and “to the floor” make no difference to where a step's time goes" {
+  step = each("Press", "Push", "Lean", "Sink slowly", "Lower it", "Kneel")
+    + each("", " down", " gently down")
+  (way, rest) = (each("mat", "floor"), each("", " with your palms", " against the wall", " again"))
+  text = "{step} to the {way}{rest} for 9s."
+  expect (text, spent(["Bend her knee.", text]))
+    == (text, spent(["Bend her knee.", "{step}{rest} for 9s."]))
+  expect spent(["Bend her knee.", "Walk over to the {way} cushion for 9s."]) == "uncounted 9"
+}
