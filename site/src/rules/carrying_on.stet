@@ -2,6 +2,7 @@
 import ./anatomy { is_body_part }
 import ./clauses { Clause }
 import ./durations { duration_at }
+import ./followers
 import ./grammar { is_adverb, is_determiner, plain_form, techniques }
 import ./numbers
 import ./terms { Terms, vocabulary }
@@ -24,7 +25,10 @@ pub fn carries_on(terms: Terms, clause: Clause) -> Bool {
   }
 
   var at = verb + 1
-  while ways.has(terms.at(at)) or is_adverb(terms.at(at)) { at += 1 }
+  while ways.has(terms.at(at)) or is_adverb(terms.at(at)) {
+    at += if is_to_the_floor(terms, at) { 3 } else { 1 }
+  }
+
   if is_determiner(terms.at(at)) and duration_at(terms, at) is none {
     return is_the_work(terms, at)
   }
@@ -40,6 +44,12 @@ pub fn carries_on(terms: Terms, clause: Clause) -> Bool {
     or numbers.number_at(terms, at) is not none
     or duration_at(terms, at) is not none
     or stand_ins.has(word)
+}
+
+// "To the mat" only says which way, but "to the floor cushion" names a thing.
+fn is_to_the_floor(terms: Terms, at: Int) -> Bool {
+  (terms.at(at), terms.at(at + 1), terms.at(at + 2)) is ("to", "the", "mat" | "floor")
+    and followers.is_known(terms, at + 3)
 }
 
 // Whether the phrase that this article opens is about the work, as "the tender spot" is.
