@@ -92,3 +92,13 @@ test "everything that has a tooltip can be reached with Tab" {
   expect tab.count(css("[data-tip]")) > 0
   expect tab.count(css("[data-tip]:not(button):not([tabindex='0'])")) == 0
 }
+
+test "pasted sentences are split at a no-break space, and ahead of a bracket or a quote" {
+  tab = open_with([""])
+  tab.paste(
+    "Left 1.1",
+    "Lift her left leg.\u{a0}Rock her left hip. (Go gently.) “Breathe out,” you say.",
+  )
+  expect column(tab, "Right")
+    == ["Lift her right leg.", "Rock her right hip.", "(Go gently.)", "“Breathe out,” you say."]
+}
