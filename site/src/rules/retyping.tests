@@ -48,3 +48,35 @@ test "a ruling on the last word outlasts the end of its sentence" {
   ending = each(".", ". ", ".\n", "\n", ". Then")
   expect retyped(before, before.text + ending).rulings == [:client]
 }
+
+const gaps: List<Text> = [" ", "\u{a0}", "\u{202f}", "\u{2007}", " \u{a0}", "\u{a0} ", "\n"]
+
+const wrappers: List<(Text, Text)> = [
+  ("", ""), ("(", ")"), ("[", "]"), ("\"", "\""), ("'", "'"), ("“", "”"), ("‘", "’"), ("«", "»"),
+  ("(“", "”)"),
+]
+
+test "each pasted sentence gets a row, whatever parts or encloses them" (
+  picks: List<(u8, u8, u8)>,
+) {
+  var text = "Begin.", rows: List<Text> = ["Begin."]
+  for (gap, wrapper, kind) in picks {
+    (open, close) = wrappers[wrapper % wrappers.size]
+    row = "{open}{["Rock her hip.", "Ready?", "Étirez !"][kind % 3]}{close}"
+    text.add("{gaps[gap % gaps.size]}{row}")
+    rows.push(row)
+  }
+
+  expect sentences(text) == rows
+}
+
+test "no kind of space or bracket splits a single sentence" {
+  text = each(
+    "Hold for 30 sec. (about six breaths)",
+    "Ask “Is it good?” and wait.",
+    "2. (Gently) press",
+    "Work a line (e.g. “Sen Sumana”) on L. Leg",
+    "Ask Dr. Lek.",
+  ).replace(" ", each(" ", "\u{a0}"))
+  expect sentences(text) == [text]
+}
