@@ -87,17 +87,20 @@ pub fn split(whole: Wording) -> List<Part> {
   parts
 }
 
-const spaces = ascii_set(" \t")
+// A word processor often puts in a no-break space, of one width or another.
+fn is_space(mark: Char) -> Bool { mark is ' ' | '\u{a0}' | '\u{2007}' | '\u{202f}' }
 
 // Where each sentence but the last ends, and where the next one starts.
 fn breaks(text: Str) -> List<(Size, Size)> {
-  var found = List<(Size, Size)>(), start = 0
-  for at in 0..text.size {
-    if at < start or text[at] is not '\n' | ' ' { continue }
-    next = text.bytes.skip(at + 1, spaces)
-    if text[at] == '\n' or ends_sentence(text[start..at]) and starts_sentence(text[next..]) {
-      found.push((at, next))
-      start = next
+  var found = List<(Size, Size)>(), start = 0, rest = text
+  loop {
+    at = text.size - rest.size
+    mark = rest.next_char() else break
+    if mark != '\n' and not is_space(mark) { continue }
+    rest = unicode.split_prefix_where(rest, it => is_space(it) or it == '\t').1
+    if mark == '\n' or ends_sentence(text[start..at]) and starts_sentence(rest) {
+      start = text.size - rest.size
+      found.push((at, start))
     }
   }
 
@@ -106,8 +109,8 @@ fn breaks(text: Str) -> List<(Size, Size)> {
 
 // The full stop in "2. Press" or "e.g. Sen" doesn't end anything.
 fn ends_sentence(text: Str) -> Bool {
-  closed = unicode.split_suffix_where(text, mark => "\"')”’".contains("{mark}")).0
-  last_word = closed.cut_last(' ').1 else closed
+  closed = unicode.split_suffix_where(text, mark => "\"')]”’»".contains("{mark}")).0
+  last_word = without_openers(unicode.split_suffix_where(closed, mark => not is_space(mark)).1)
   is_short_form =
     last_word.lower_ascii() is "e.g." | "i.e." | "dr." | "mr." | "ms." | "mrs." | "l." | "r."
   is_number = closed.trim_suffix(".").to_int() is not none
@@ -115,6 +118,10 @@ fn ends_sentence(text: Str) -> Bool {
 }
 
 fn starts_sentence(text: Str) -> Bool {
-  var rest = text
+  var rest = without_openers(text)
   if rest.next_char() is some(first) { unicode.is_upper(first) } else { false }
+}
+
+fn without_openers(text: Str) -> Str {
+  unicode.split_prefix_where(text, mark => "\"'([“‘«".contains("{mark}")).1
 }
