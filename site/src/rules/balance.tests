@@ -109,7 +109,7 @@ test "her lower back is a part, even ahead of what could be a verb's object" {
 }
 
 // A sentence drawn as values. `named` is the side that its words name, in the copy that's written.
-type Work = calf | lower_back | neck_on | feet | belly | own_wrist | hold
+type Work = calf | lower_back | neck_on | feet | belly | own_wrist | hold | repeat_on | other_side
 type Seconds = Int where 1 <= it <= 90
 data Line { work: Work, named: Side, seconds: Seconds, written_on: Side, is_one_sided: Bool }
 type Lines = List<Line> where it.size <= 6
@@ -124,6 +124,8 @@ fn Line.sentence(self) -> Sentence {
     :belly => "Circle her belly"
     :own_wrist => "Stretch your {@named.name} wrist"
     :hold => "Hold"
+    :repeat_on => "Repeat on the {@named.name}"
+    :other_side => "Repeat on the other side"
   }
 
   wording = Wording { text: "{work} for {@seconds} seconds." }
@@ -141,6 +143,8 @@ fn Line.touches(self, passage: Side, before: [(Area, Side)]) -> List<(Area, Side
     :belly => [(:belly, :left), (:belly, :right)]
     :own_wrist => []
     :hold => before
+    :repeat_on => before.first_items(1).map(it => (it.0, side))
+    :other_side => before.map(it => (it.0, it.1.other()))
   }
 }
 
@@ -269,4 +273,18 @@ test "“both” is both sides, whatever the part" {
   text = "Press {each("both", "both her", "both of her")} {part} for 30s."
   expect report([only(:left, text)]) == "{area} 30/30"
   expect report([only(:left, "Press both sides of her calf for 30s.")]) == "calf 30/0"
+}
+
+test "a repeat on the side that's just been worked stays there" {
+  expect report([
+    only(:left, "Press her left calf for 30 seconds."),
+    only(:left, "Repeat on the left for 20 seconds."),
+  ]) == "calf 50/0"
+}
+
+test "the other side of both sides is still both" {
+  expect report([
+    only(:left, "Knead both shoulders for 30 seconds."),
+    only(:left, "Repeat on the other side for 20 seconds."),
+  ]) == "shoulder 50/50"
 }
