@@ -1,11 +1,12 @@
 // Totals the time on each area of the client's body, and compares the two sides.
 import ./anatomy { Area }
 import ./credits { Credit }
+import ./focus { is_one_of, worked_after }
 import ./mentions { Mention }
 import ./reading { Reach, Reading }
 import ./sentence { Sentence }
 import ./sides { Side }
-import ./timing { Timing, adds_up, crosses, is_among, is_on, time_sentence, touched }
+import ./timing { Timing, adds_up, is_in, is_on, time_sentence, touched, turns_in }
 
 // The timing of each sentence of a sequence, in the passage for each side. A sentence that isn't in
 // a passage takes no time there. `missing` has, for each sentence, how many of its times weren't
@@ -56,27 +57,30 @@ pub fn Timetable.on(self, side: Side) -> [Timing] {
 }
 
 spec fn is_timed(timings: [Timing], readings: [Reading], is_included: [Bool]) -> Bool {
-  timings.size == readings.size and every i, it in timings {
-    if is_included[i] {
-      adds_up(it, readings[i]) and every given in it.credits {
-        any earlier in 0..=i {
-          is_included[earlier]
-            and is_on(
-              given.place,
-              touched(readings[earlier]),
-              crosses_in(readings, is_included, earlier, i + 1),
-            )
+  timings.size == readings.size
+    and every i, it in timings { is_timed_at(i, it, readings, is_included) }
+}
+
+// Time goes to an area that this sentence or an earlier one works on, and to the side that the
+// passage has come to.
+spec fn is_timed_at(at: Int, timing: Timing, readings: [Reading], is_included: [Bool]) -> Bool {
+  if is_included[at] {
+    adds_up(timing, readings[at]) and every given in timing.credits {
+      is_on(given.place, worked_before(at, readings, is_included), turns_in(readings[at]))
+        and any earlier in 0..=at {
+          is_included[earlier] and is_in(given.place.area, touched(readings[earlier]))
         }
-      }
-    } else {
-      it == Timing {}
     }
+  } else {
+    timing == Timing {}
   }
 }
 
-// Whether any sentence of the passage in `from..to` goes on to another side.
-spec fn crosses_in(readings: [Reading], is_included: [Bool], from: Int, to: Int) -> Bool {
-  any at in from..to { is_included[at] and crosses(readings[at]) }
+// What a passage is working on, and on which side, when it comes to the sentence at `at`.
+spec fn worked_before(at: Int, readings: [Reading], is_included: [Bool]) -> [Mention] {
+  if not 0 < at <= min(readings.size, is_included.size) { return [] }
+  before = worked_before(at - 1, readings, is_included)
+  if is_included[at - 1] { worked_after(before, turns_in(readings[at - 1])) } else { before }
 }
 
 fn time_passage(readings: [Reading], is_included: [Bool]) -> List<Timing> {
@@ -84,15 +88,12 @@ fn time_passage(readings: [Reading], is_included: [Bool]) -> List<Timing> {
 
   var timings = List<Timing>(), focus = List<Mention>()
   for i, reading in readings {
-    invariant is_timed(timings, readings[..i], is_included)
+    invariant timings.size == i
+      and every at, it in timings { is_timed_at(at, it, readings, is_included) }
+    invariant focus == worked_before(i, readings, is_included)
     invariant every part in focus {
       any earlier in 0..i {
-        is_included[earlier]
-          and is_among(
-            part,
-            touched(readings[earlier]),
-            crosses_in(readings, is_included, earlier, i),
-          )
+        is_included[earlier] and is_one_of(part, touched(readings[earlier]))
       }
     }
 

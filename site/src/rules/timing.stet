@@ -1,11 +1,12 @@
 // Works out where the time in a sentence is spent.
+import ./anatomy { Area }
 import ./bystanders { is_rest, timed_bystander }
-import ./carrying_on { carries_on }
 import ./clauses { Clause, clauses, holders }
 import ./credits { Credit, Place, credit }
 import ./crossings { Crossing, crossings }
 import ./durations { Amount, count_at, durations, is_total, repeats }
-import ./grammar { placings, plain_form, techniques }
+import ./focus { Turn, is_one_of, is_touched, turns, worked_after }
+import ./grammar { plain_form }
 import ./mentions { Mention, mentions }
 import ./reading { Reading }
 import ./terms { Terms }
@@ -33,25 +34,27 @@ spec fn Stint.seconds(self) -> Int {
 // A sentence's stints, how many of its times weren't read, and the focus that it leaves behind.
 data Plan { stints: List<Stint>, unread: Size, focus: List<Mention> }
 
-pub spec fn is_touched(part: Mention) -> Bool {
-  part.owner == :client and part.role is :worked | :passed
+// Whether a part is being worked, on this very side, once these turns have followed `earlier`.
+spec fn is_among(part: Mention, earlier: [Mention], taken: [Turn]) -> Bool {
+  worked_after(earlier, taken).has(part)
 }
 
-// Whether a sentence has words such as "repeat on the right".
-pub spec fn crosses(reading: Reading) -> Bool { crossings(reading, mentions(reading)).size > 0 }
-
-// Whether a part is one of these, though after a crossing it may be on another side.
-pub spec fn is_among(part: Mention, parts: [Mention], has_crossed: Bool) -> Bool {
-  any it in parts {
-    it.owner == part.owner and it.areas == part.areas and (it.reach == part.reach or has_crossed)
+// Whether a place on the client is being worked, on this very side, after one of these turns.
+pub spec fn is_on(place: Place, earlier: [Mention], taken: [Turn]) -> Bool {
+  any i in 0..taken.size {
+    credits.is_clients(place, worked_after(earlier, taken[..i + 1]))
   }
 }
 
-// The same of a place on the client.
-pub spec fn is_on(place: Place, parts: [Mention], has_crossed: Bool) -> Bool {
-  any it in parts {
-    it.owner == :client and it.areas.has(place.area) and (it.reach == place.reach or has_crossed)
-  }
+// Whether an area is in one of these parts of the client, on whichever side.
+pub spec fn is_in(area: Area, parts: [Mention]) -> Bool {
+  any it in parts { it.owner == :client and it.areas.has(area) }
+}
+
+pub spec fn turns_in(reading: Reading) -> [Turn] {
+  (named, stated) = (mentions(reading), durations(reading))
+  crossed = crossings(reading, named)
+  turns(reading.terms, clauses(reading.terms, named, stated, crossed), named, stated, crossed)
 }
 
 pub spec fn touched(reading: Reading) -> [Mention] {
@@ -70,8 +73,13 @@ pub fn time_sentence(reading: Reading, edit focus: List<Mention>) -> Timing {
   // Time goes only to a part of the client that this sentence works on, or that was the focus. So
   // one that's lain on, watched or steadied gets none, and a later hold can't give it any.
   spec allowed = (old focus) + touched(reading)
-  claim every given in result.credits { is_on(given.place, allowed, crosses(reading)) }
-  claim every it in focus { is_among(it, allowed, crosses(reading)) }
+  claim every given in result.credits { is_in(given.place.area, allowed) }
+  claim every it in focus { is_one_of(it, allowed) }
+
+  // It goes to the side that's being worked. After a crossing, that's the side that was named, or
+  // across from the last one for "the other side".
+  claim every given in result.credits { is_on(given.place, old focus, turns_in(reading)) }
+  claim focus == worked_after(old focus, turns_in(reading))
 
   // The counted and uncounted seconds add up to the stated times, each with its repeats.
   spec planned = plan(
@@ -149,6 +157,13 @@ spec fn repeats_nothing(terms: Terms) -> Bool {
   every at in 0..terms.size() { terms.at(at) != "each" and count_at(terms, at) is none }
 }
 
+spec fn is_in_turn(stint: Stint, earlier: [Mention], all: [Clause], taken: [Turn]) -> Bool {
+  any i in 0..taken.size {
+    all[i].has(stint.stated.first)
+      and every it in stint.targets { is_among(it, earlier, taken[..i + 1]) }
+  }
+}
+
 fn plan(
   terms: Terms,
   named: [Mention],
@@ -167,34 +182,40 @@ fn plan(
 
   spec allowed = earlier + named.filter(it => is_touched(it))
   claim every stint in result.stints {
-    every it in stint.targets { is_among(it, allowed, crossed.size > 0) }
+    every it in stint.targets { is_one_of(it, allowed) }
   }
 
-  claim every it in result.focus { is_among(it, allowed, crossed.size > 0) }
+  claim every it in result.focus { is_one_of(it, allowed) }
+
+  // Each time goes to what's being worked in its own clause.
+  spec in_order = clauses(terms, named, stated, crossed)
+  spec due = turns(terms, in_order, named, stated, crossed)
+  claim every it in result.stints { is_in_turn(it, earlier, in_order, due) }
+  claim result.focus == worked_after(earlier, due)
 
   var stints = List<Stint>(), focus: List<Mention> = earlier
   var earlier_count: Amount? = none
-  var has_worked = false
   all = clauses(terms, named, stated, crossed)
+  taken = turns(terms, all, named, stated, crossed)
   for i, clause in all {
     invariant stints.map(it => it.stated) == all[..i].flat_map(it => times_in(it, stated))
     invariant every it in stints { is_repeated_as_written(terms, it) }
     invariant is_written(terms, earlier_count)
     invariant every stint in stints {
-      every it in stint.targets { is_among(it, allowed, crossed.size > 0) }
+      every it in stint.targets { is_one_of(it, allowed) }
     }
 
-    invariant every it in focus { is_among(it, allowed, crossed.size > 0) }
+    invariant every it in focus { is_one_of(it, allowed) }
+    invariant every it in stints { is_in_turn(it, earlier, all, taken) }
+    invariant focus == worked_after(earlier, taken[..i])
 
+    if taken[i] is :foretells(_) and not focus.is_empty() { continue }
+    targets = taken[i].follow(edit focus)
+    prove focus == worked_after(earlier, taken[..i + 1])
     here = stated.filter(it => clause.has(it.first))
-
-    // After "Press her calf before stretching her hip", a hold is still on the calf.
-    if clause.is_remark and here.is_empty() and has_worked { continue }
-    targets = targets_of(terms, clause, named, crossed, edit focus)
-    has_worked = not targets.is_empty()
     count = count_in(terms, clause)
     has_own_parts = named.count(it => clause.has(it.head) and targets.has(it)) > 1
-    stints.append(here.map(duration => {
+    added = here.map(duration => {
       // In "Press three times and hold for 5 seconds each", the count is a clause away.
       is_each = terms.at(duration.last + 1) == "each"
       times = count else if is_each and not has_own_parts { earlier_count } else { none }
@@ -212,8 +233,15 @@ fn plan(
         is_for_each = is_each and not is_counted_first and targets.size > 1
         Stint { stated: duration, count: multiplier, targets, is_for_each }
       }
-    }))
+    })
 
+    prove every it in added {
+      all[i].has(it.stated.first)
+        and every part in it.targets { is_among(part, earlier, taken[..i + 1]) }
+    }
+
+    prove every it in added { is_in_turn(it, earlier, all, taken) }
+    stints.append(added)
     earlier_count = count
   }
 
@@ -282,43 +310,4 @@ fn is_whole_time(terms: Terms, duration: Amount, count: Amount) -> Bool {
   before is "in" | "over" | "within"
     or is_total(terms, duration)
     or after != "each" and between.any(term => term.text is "," | "(")
-}
-
-// The parts of the client that a clause works on. They become the focus.
-fn targets_of(
-  terms: Terms,
-  clause: Clause,
-  named: [Mention],
-  crossed: [Crossing],
-  edit focus: List<Mention>,
-) -> List<Mention> {
-  spec allowed = (old focus) + named.filter(it => is_touched(it))
-  claim every it in result + focus { is_among(it, allowed, crossed.size > 0) }
-
-  here = named.filter(it => clause.has(it.head))
-  verb = plain_form(terms.at(clause.verb else -1))
-  var targets = here.filter(it => it.owner == :client and it.role == :worked)
-  if targets.is_empty() and (techniques.has(verb) or placings.has(verb) or clause.verb is none) {
-    targets = here.filter(it => it.owner == :client and it.role == :passed)
-  }
-
-  crossing = crossed.first_where(it => clause.has(it.last))
-  if not targets.is_empty() {
-    // "Press her left calf and her right."
-    if crossing is some(it) and terms.at(it.opening) == "and" and targets[0].last < it.opening {
-      targets.append(targets.map(part => it.applied_to(part)))
-    }
-
-    focus = copy targets
-  } else if here.any(it => it.owner == :student and it.role == :worked) {
-    // After "Shake out your hands", a "Continue for 10 seconds" isn't about the client either.
-    if techniques.has(verb) { focus.clear() }
-  } else if crossing is some(it) and (clause.verb is none or techniques.has(verb)) {
-    targets = focus.map(part => it.applied_to(part))
-    focus = copy targets
-  } else if carries_on(terms, clause) {
-    targets = focus
-  }
-
-  targets
 }

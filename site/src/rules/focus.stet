@@ -1,0 +1,150 @@
+// Follows the focus, which is what a passage is working on, from clause to clause.
+import ./carrying_on { carries_on }
+import ./clauses { Clause }
+import ./credits { Place }
+import ./crossings { Crossing }
+import ./durations { Amount }
+import ./grammar { placings, plain_form, techniques }
+import ./mentions { Mention }
+import ./reading { Reach }
+import ./terms { Terms }
+
+// What a clause does with the focus. One that `foretells` only says what comes next, as in "before
+// stretching her hip", so its parts become the focus only if there's none.
+pub type Turn =
+  | works(List<Mention>)
+  | foretells(List<Mention>)
+  | crosses(Crossing)
+  | goes_on
+  | leaves
+  | waits
+
+// A part after a crossing, which is on the side that's named, or else across from where it was.
+// This is kept apart from `applied_to`, so that a slip there breaks the proofs.
+spec fn crossed_over(part: Mention, crossing: Crossing) -> Mention {
+  across: Reach = if part.reach == :both {
+    :both
+  } else if part.reach == :near {
+    :far
+  } else {
+    :near
+  }
+
+  Mention { ..part, reach: crossing.reach else across }
+}
+
+// What's being worked after these turns, and on which side, if `earlier` was before them.
+pub spec fn worked_after(earlier: [Mention], turns: [Turn]) -> [Mention] {
+  if turns.size == 0 { return earlier }
+  before = worked_after(earlier, turns[..turns.size - 1])
+  match turns[turns.size - 1] {
+    :works(parts) => parts
+    :foretells(parts) => if before.size == 0 { parts } else { before }
+    :crosses(crossing) => before.map(it => crossed_over(it, crossing))
+    :goes_on | :waits => before
+    :leaves => []
+  }
+}
+
+pub spec fn is_touched(part: Mention) -> Bool {
+  part.owner == :client and part.role is :worked | :passed
+}
+
+// Whether a part is one of these, on whichever side.
+pub spec fn is_one_of(part: Mention, parts: [Mention]) -> Bool {
+  any it in parts { it.owner == part.owner and it.areas == part.areas }
+}
+
+// A clause that names a part to work takes up that part, on its own side. It adds another side only
+// by a crossing of its own, and it can't go on with the work and pass over such a crossing.
+spec fn is_turn_of(turn: Turn, clause: Clause, named: [Mention], crossed: [Crossing]) -> Bool {
+  own = named.filter(it => clause.has(it.head) and is_touched(it))
+  crossing = crossed.first_where(it => clause.has(it.last))
+  match turn {
+    :works(parts) | :foretells(parts) => (every it in own { it.role != :worked or parts.has(it) })
+      and every part in parts {
+        any it in own {
+          part == it or crossing is some(way) and part == crossed_over(it, way)
+        }
+      }
+    else => (every it in own { it.role != :worked })
+      and (if turn is :crosses(way) { crossing == way })
+      and (if turn is :goes_on { crossing is none })
+  }
+}
+
+// The turn that each clause takes.
+pub fn turns(
+  terms: Terms,
+  all: [Clause],
+  named: [Mention],
+  stated: [Amount],
+  crossed: [Crossing],
+) -> List<Turn> {
+  claim result.size == all.size
+  claim every i, it in result { is_turn_of(it, all[i], named, crossed) }
+  claim every i, it in result {
+    if it is :foretells(_) {
+      all[i].is_remark and stated.all(time => not all[i].has(time.first))
+    }
+  }
+
+  var found = List<Turn>(), has_worked = false
+  for clause in all {
+    turn = turn_of(terms, clause, named, crossed)
+
+    // After "Press her calf before stretching her hip", a hold is still on the calf.
+    if has_worked and clause.is_remark and not stated.any(it => clause.has(it.first)) {
+      found.push(:foretells(if turn is :works(parts) { parts } else { [] }))
+    } else {
+      has_worked = turn is not :leaves | :waits
+      found.push(turn)
+    }
+  }
+
+  found
+}
+
+fn turn_of(terms: Terms, clause: Clause, named: [Mention], crossed: [Crossing]) -> Turn {
+  claim is_turn_of(result, clause, named, crossed) and result is not :foretells(_)
+
+  here = named.filter(it => clause.has(it.head))
+  verb = plain_form(terms.at(clause.verb else -1))
+  var parts = here.filter(it => it.owner == :client and it.role == :worked)
+  if parts.is_empty() and (techniques.has(verb) or placings.has(verb) or clause.verb is none) {
+    parts = here.filter(it => it.owner == :client and it.role == :passed)
+  }
+
+  crossing = crossed.first_where(it => clause.has(it.last))
+  if not parts.is_empty() {
+    // "Press her left calf and her right."
+    if crossing is some(it) and terms.at(it.opening) == "and" and parts[0].last < it.opening {
+      parts.append(parts.map(part => it.applied_to(part)))
+    }
+
+    :works(parts)
+  } else if here.any(it => it.owner == :student and it.role == :worked) {
+    // After "Shake out your hands", a "Continue for 10 seconds" isn't about the client either.
+    if techniques.has(verb) { :leaves } else { :waits }
+  } else if crossing is some(it) {
+    if clause.verb is none or techniques.has(verb) { :crosses(it) } else { :waits }
+  } else if carries_on(terms, clause) {
+    :goes_on
+  } else {
+    :waits
+  }
+}
+
+// Moves the focus on, and returns the parts that get the clause's time.
+pub fn Turn.follow(self, edit focus: List<Mention>) -> List<Mention> {
+  match self {
+    :works(parts) => focus = copy parts
+    :foretells(parts) => if focus.is_empty() { focus = copy parts }
+    :crosses(crossing) => focus = focus.map(it => crossing.applied_to(it))
+    :goes_on => {}
+    :leaves => focus.clear()
+    :waits => return []
+  }
+
+  copy focus
+}
