@@ -288,3 +288,11 @@ test "the other side of both sides is still both" {
     only(:left, "Repeat on the other side for 20 seconds."),
   ]) == "shoulder 50/50"
 }
+
+test "the other side of an ankle isn't the other foot" {
+  text = "Press one side of her left ankle for 30 seconds, then the other side for 30 seconds."
+  expect report([only(:left, text)]) == "foot 60/0"
+  expect imbalances(totals([Timetable.of([only(:left, text)])])).map(it => it.area) == [:foot]
+  text_of_calf = "Press her left calf for 30 seconds, then the other side for 30 seconds."
+  expect report([only(:left, text_of_calf)]) == "calf 30/30"
+}
