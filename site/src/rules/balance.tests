@@ -109,7 +109,18 @@ test "her lower back is a part, even ahead of what could be a verb's object" {
 }
 
 // A sentence drawn as values. `named` is the side that its words name, in the copy that's written.
-type Work = calf | lower_back | neck_on | feet | belly | own_wrist | hold | repeat_on | other_side
+type Work =
+  | calf
+  | ankle_side
+  | lower_back
+  | neck_on
+  | feet
+  | belly
+  | own_wrist
+  | hold
+  | repeat_on
+  | other_side
+
 type Seconds = Int where 1 <= it <= 90
 data Line { work: Work, named: Side, seconds: Seconds, written_on: Side, is_one_sided: Bool }
 type Lines = List<Line> where it.size <= 6
@@ -118,6 +129,7 @@ type Lesson = List<Lines> where it.size <= 3
 fn Line.sentence(self) -> Sentence {
   work = match @work {
     :calf => "Press her {@named.name} calf"
+    :ankle_side => "Press one side of her {@named.name} ankle"
     :lower_back => "Palm her {@named.name} lower back"
     :neck_on => "Knead her neck on the {@named.name}"
     :feet => "With your {@named.name} hand, rub both feet"
@@ -133,10 +145,17 @@ fn Line.sentence(self) -> Sentence {
 }
 
 // What a student's hands are on when she comes to this line of a passage.
-fn Line.touches(self, passage: Side, before: [(Area, Side)]) -> List<(Area, Side)> {
+// `has_two_sides` is whether the last part that was named came with "one side of".
+fn Line.touches(
+  self,
+  passage: Side,
+  before: [(Area, Side)],
+  has_two_sides: Bool,
+) -> List<(Area, Side)> {
   side = if passage == @written_on { @named } else { @named.other() }
   match @work {
     :calf => [(:calf, side)]
+    :ankle_side => [(:foot, side)]
     :lower_back => [(:back, side)]
     :neck_on => [(:neck, side)]
     :feet => [(:foot, :left), (:foot, :right)]
@@ -144,6 +163,7 @@ fn Line.touches(self, passage: Side, before: [(Area, Side)]) -> List<(Area, Side
     :own_wrist => []
     :hold => before
     :repeat_on => before.first_items(1).map(it => (it.0, side))
+    :other_side if has_two_sides => before
     :other_side => before.map(it => (it.0, it.1.other()))
   }
 }
@@ -152,10 +172,14 @@ test "the totals are what a student would spend, going through each passage" (le
   var spent = Map<(Area, Side), Int>()
   for lines in lesson {
     for passage in Side.all {
-      var touched = List<(Area, Side)>()
+      var touched = List<(Area, Side)>(), has_two_sides = false
       for line in lines {
         if line.is_one_sided and line.written_on != passage { continue }
-        touched = line.touches(passage, touched)
+        touched = line.touches(passage, touched, has_two_sides)
+        if line.work is not :hold | :repeat_on | :other_side {
+          has_two_sides = line.work == :ankle_side
+        }
+
         for place in touched { spent.get_or_insert(place, 0) += line.seconds }
       }
     }
@@ -295,4 +319,21 @@ test "the other side of an ankle isn't the other foot" {
   expect imbalances(totals([Timetable.of([only(:left, text)])])).map(it => it.area) == [:foot]
   text_of_calf = "Press her left calf for 30 seconds, then the other side for 30 seconds."
   expect report([only(:left, text_of_calf)]) == "calf 30/30"
+}
+
+test "after one side of a limb's part, the other side is more work on that part" {
+  (side, passage) = (each(Side.all), each(Side.all))
+  part = "her {side.name} {each("shin", "upper arm", "leg", "calf and thigh", "shoulder blade")}"
+  work = "{each("Press", "Thumb along")} one side of {part} for 30s"
+  hold = only(passage, "Hold for 4s.")
+  answer = report([only(passage, "Press {part} for 50s."), hold])
+  for again in ["the other side for 20s", "repeat on the opposite side for 20s"] {
+    expect (again, report([only(passage, "{work}, then {again}."), hold])) == (again, answer)
+    expect (again, report([only(passage, work), only(passage, again), hold])) == (again, answer)
+  }
+}
+
+test "on the midline, the other side is still across the body" {
+  text = "Press one side of her left lower back for 30s, then the other side for 20s."
+  expect report([only(:left, text)]) == "back 30/20"
 }
