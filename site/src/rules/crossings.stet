@@ -12,7 +12,8 @@ pub data Crossing { reach: Reach?, opening: Int, first: Int, last: Int }
 
 // The same part, on the side that's crossed to.
 pub fn Crossing.applied_to(self, part: Mention) -> Mention {
-  Mention { ..part, reach: @reach else across_from(part.reach) }
+  other_side = if part.is_one_side_of_limb { part.reach } else { across_from(part.reach) }
+  Mention { ..part, reach: @reach else other_side }
 }
 
 table across_from(reach: Reach) -> Reach {

@@ -19,11 +19,11 @@ pub type Turn =
   | leaves
   | waits
 
-// A part after a crossing, which is on the side that's named, or else across from where it was.
-// This is kept apart from `applied_to`, so that a slip there breaks the proofs.
+// A part after a crossing, which is on the side that's named, or else across from where it was,
+// unless just one side of it had been worked. This is kept apart from `applied_to`, so that a slip there breaks the proofs.
 spec fn crossed_over(part: Mention, crossing: Crossing) -> Mention {
-  across: Reach = if part.reach == :both {
-    :both
+  across: Reach = if part.reach == :both or part.is_one_side_of_limb {
+    part.reach
   } else if part.reach == :near {
     :far
   } else {

@@ -20,7 +20,8 @@ pub fn Role.is_bystander(self) -> Bool { self is :lain_on | :watched | :steadied
 
 // A phrase such as "the sole of her left foot", which is the terms `first..=head`. `lead` is the
 // term ahead of it, or ahead of the whole list if it's in one. It runs on to `last` if a side is
-// named after it.
+// named after it. `is_one_side_of_limb` marks "one side of her ankle", whose other side is on the
+// same limb.
 pub data Mention {
   owner: Owner,
   areas: List<Area>,
@@ -30,6 +31,7 @@ pub data Mention {
   first: Int,
   head: Int,
   last: Int,
+  is_one_side_of_limb: Bool,
 }
 
 spec fn is_ruled(reading: Reading, part: Mention, ruling: Ruling) -> Bool {
@@ -119,6 +121,8 @@ fn describe(reading: Reading, first: Int, head: Int, listed_after: Mention?) -> 
   }
 
   is_held_so = is_advice or is_posed(terms, first, head)
+  is_one_side = listed_after?.is_one_side_of_limb == true
+    or range(first, head).any(at => (terms.at(at), terms.at(at + 1), terms.at(at + 2)) is ("one", "side", "of"))
 
   Mention {
     owner: stated_owner(terms, first, head, side_words) else usual_owner,
@@ -129,6 +133,7 @@ fn describe(reading: Reading, first: Int, head: Int, listed_after: Mention?) -> 
     first,
     head,
     last: head,
+    is_one_side_of_limb: is_one_side and not areas[0].is_midline,
   }
 }
 
