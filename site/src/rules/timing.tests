@@ -717,3 +717,19 @@ test "“to the mat” and “to the floor” make no difference to where a step
     == (text, spent(["Bend her knee.", "{step}{rest} for 9s."]))
   expect spent(["Bend her knee.", "Walk over to the {way} cushion for 9s."]) == "uncounted 9"
 }
+
+test "a part with no side of its own is on the one that its sentence names for it" {
+  expect spent(["Take her right foot and press the sole for 30 seconds."]) == "far foot 30"
+  expect spent(["Lift her right leg and press the calf for 30 seconds."]) == "far calf 30"
+  expect spent(["On the left side, press her back for 30 seconds."]) == "near back 30"
+  expect spent(["Press the calf for 30 seconds on each side."]) == "both calf 30"
+}
+
+test "another limb, where the student kneels and “each side” don't move the left knee" {
+  text = each(
+    "Hold her right shoulder down and press the knee for 30 seconds.",
+    "Kneel on her right side and press the knee for 30 seconds.",
+    "Press her left knee for 30 seconds on each side.",
+  )
+  expect spent([text]) == "near knee 30"
+}
