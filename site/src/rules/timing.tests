@@ -1,3 +1,4 @@
+import ./sides { Side }
 import ./wording { Wording }
 
 // Where the time in the last of these sentences goes.
@@ -732,4 +733,85 @@ test "another limb, where the student kneels and “each side” don't move the 
     "Press her left knee for 30 seconds on each side.",
   )
   expect spent([text]) == "near knee 30"
+}
+
+// A sentence drawn as values. Each side is none if it isn't named.
+table Part   | words: Str   | area: Str  | limb: Str {
+  sole       | "sole"       | "foot"     | "leg"
+  knee       | "knee"       | "knee"     | "leg"
+  hip        | "hip"        | "hip"      | "leg"
+  wrist      | "wrist"      | "hand"     | "arm"
+  shoulder   | "shoulder"   | "shoulder" | "arm"
+  lower_back | "lower back" | "back"     | ""
+}
+
+data Named { part: Part, side: Side? }
+data Ahead { named: Named, is_students: Bool }
+type Aheads = List<Ahead> where it.size <= 3
+
+fn Named.words(self) -> Text {
+  if @side is some(side) { "{side.name} {@part.words}" } else { @part.words }
+}
+
+// The side that a part is on, given the client's parts that were named ahead of it.
+fn Named.due(self, ahead: [Named], opening: Side?) -> Side? {
+  same_limb = ahead.find_last_where(it => @part.limb != "" and it.part.limb == @part.limb)
+  @side else if same_limb is some(at) { ahead[at].due(ahead[..at], opening) } else { opening }
+}
+
+test "a part's side is its own, or each, or its limb's, or the opening's, in that order" (
+  opening: Side?,
+  aheads: Aheads,
+  worked: Named,
+  is_on_each_side: Bool,
+) {
+  var text = if opening is some(side) { "On the {side.name} side, " } else { "" }
+  for it in aheads {
+    text.add("lift {if it.is_students { "your" } else { "her" }} {it.named.words()} and ")
+  }
+
+  text.add(
+    "press her {worked.words()} for 30s{if is_on_each_side { " on each side" } else { "" }}."
+  )
+  reach = match worked.due(aheads.filter(it => not it.is_students).map(it => it.named), opening) {
+    _ if is_on_each_side and worked.side is none => "both"
+    some(:left) => "near"
+    some(:right) => "far"
+    none => if worked.part == :lower_back { "both" } else { "near" }
+  }
+
+  expect (text, spent([text])) == (text, "{reach} {worked.part.area} 30")
+  expect (text, spent([text, "Hold for 5s."])) == (text, "{reach} {worked.part.area} 5")
+}
+
+test spent {
+  // How far "on each side" reaches.
+  ["Press the calf and thigh on each side for 30s."]                                => "both calf 15, both thigh 15"
+  ["Press the calf for 10s, then the hip for 20s on each side."]                    => "near calf 10, both hip 20"
+  ["On each side, press the calf for 10s, then the hip for 20s."]                   => "both calf 10, both hip 20"
+  ["Stretch the hip and hold for 30s on each side."]                                => "both hip 30"
+  ["Stretch the hip.", "Hold for 30s on each side."]                                => "both hip 30"
+  ["Stretch her right hip.", "Hold for 30s on each side."]                          => "far hip 30"
+  ["Press her right calf and thigh for 30s on each side."]                          => "far calf 15, far thigh 15"
+  ["Press the calf on the right for 30s on each side."]                             => "far calf 30"
+  ["Press the calf on each side of the bone for 30s."]                              => "near calf 30"
+  ["Squeeze the calf for 30s with one hand on each side."]                          => "near calf 30"
+
+  // A limb lends its side within one sentence, and only if it has just one.
+  ["Lift her right leg.", "Press the calf for 30s."]                                => "near calf 30"
+  ["Kneel at her feet and press the calf for 30s."]                                 => "near calf 30"
+  ["Lift her right leg and press the calf on the left for 30s."]                    => "near calf 30"
+  ["Lift her right leg, then palm her feet for 30s."]                               => "both foot 30"
+  ["Lift her right arm and press her elbow and knee for 30s."]                      => "far forearm 15, near knee 15"
+
+  // What counts as an opening.
+  ["2. Now, on the right, press the calf for 30s."]                                 => "far calf 30"
+  ["On the right side press her neck and shoulder for 30s."]                        => "far neck 15, far shoulder 15"
+  ["On the right, knead her shoulders for 30s."]                                    => "far shoulder 30"
+  ["On the right, knead both shoulders for 30s."]                                   => "both shoulder 30"
+  ["On the right, rest her hands for 30s."]                                         => "both hand 30"
+  ["On your right, press her back for 30s."]                                        => "both back 30"
+  ["On the left, then on the right, press her back for 30s."]                       => "both back 30"
+  ["On the left, press her back for 10s, then on the right for 20s."]               => "near back 10, far back 20"
+  ["On the left, press the hip for 10s, then on the right, press the hip for 20s."] => "near hip 10, far hip 20"
 }
