@@ -19,6 +19,14 @@ pub table Area | label: Str  | is_midline: Bool {
   foot         | "foot"      | false
 }
 
+pub type Limb = arm | leg
+
+pub table limb_of(area: Area) -> Limb? {
+  :shoulder or :upper_arm or :forearm or :hand => :arm
+  :hip or :thigh or :knee or :calf or :foot    => :leg
+  :head or :neck or :chest or :back or :belly  => none
+}
+
 // The areas that a word covers, which are none if it isn't a part of the body. `before` is the word
 // ahead of it, which tells a lower leg from a whole one.
 pub fn areas_named(word: Str, before: Str = "") -> List<Area> {

@@ -16,11 +16,13 @@ pub type Turn =
   | foretells(List<Mention>)
   | crosses(Crossing)
   | goes_on
+  | goes_to_each_side
   | leaves
   | waits
 
 // A part after a crossing, which is on the side that's named, or else across from where it was,
-// unless just one side of it had been worked. This is kept apart from `applied_to`, so that a slip there breaks the proofs.
+// unless just one side of it had been worked. This is kept apart from `applied_to`, so that a slip
+// there breaks the proofs.
 spec fn crossed_over(part: Mention, crossing: Crossing) -> Mention {
   across: Reach = if part.reach == :both or part.is_one_side_of_limb {
     part.reach
@@ -33,6 +35,11 @@ spec fn crossed_over(part: Mention, crossing: Crossing) -> Mention {
   Mention { ..part, reach: crossing.reach else across }
 }
 
+// "On each side" puts a part on both, unless it has a side of its own.
+fn on_each_side(part: Mention) -> Mention {
+  if part.has_own_side { part } else { Mention { ..part, reach: :both } }
+}
+
 // What's being worked after these turns, and on which side, if `earlier` was before them.
 pub spec fn worked_after(earlier: [Mention], turns: [Turn]) -> [Mention] {
   if turns.size == 0 { return earlier }
@@ -41,6 +48,7 @@ pub spec fn worked_after(earlier: [Mention], turns: [Turn]) -> [Mention] {
     :works(parts) => parts
     :foretells(parts) => if before.size == 0 { parts } else { before }
     :crosses(crossing) => before.map(it => crossed_over(it, crossing))
+    :goes_to_each_side => before.map(it => on_each_side(it))
     :goes_on | :waits => before
     :leaves => []
   }
@@ -56,9 +64,19 @@ pub spec fn is_one_of(part: Mention, parts: [Mention]) -> Bool {
 }
 
 // A clause that names a part to work takes up that part, on its own side. It adds another side only
-// by a crossing of its own, and it can't go on with the work and pass over such a crossing.
-spec fn is_turn_of(turn: Turn, clause: Clause, named: [Mention], crossed: [Crossing]) -> Bool {
-  own = named.filter(it => clause.has(it.head) and is_touched(it))
+// by "on each side" or a crossing of its own, and it can't go on with the work and pass over such a
+// crossing.
+spec fn is_turn_of(
+  turn: Turn,
+  terms: Terms,
+  clause: Clause,
+  named: [Mention],
+  crossed: [Crossing],
+) -> Bool {
+  is_each = says_each_side(terms, clause)
+  own = named
+    .filter(it => clause.has(it.head) and is_touched(it))
+    .map(it => if is_each { on_each_side(it) } else { it })
   crossing = crossed.first_where(it => clause.has(it.last))
   match turn {
     :works(parts) | :foretells(parts) => (every it in own { it.role != :worked or parts.has(it) })
@@ -69,7 +87,9 @@ spec fn is_turn_of(turn: Turn, clause: Clause, named: [Mention], crossed: [Cross
       }
     else => (every it in own { it.role != :worked })
       and (if turn is :crosses(way) { crossing == way })
-      and (if turn is :goes_on { crossing is none })
+      and (if turn is :goes_on | :goes_to_each_side {
+        crossing is none and is_each == (turn is :goes_to_each_side)
+      })
   }
 }
 
@@ -82,7 +102,7 @@ pub fn turns(
   crossed: [Crossing],
 ) -> List<Turn> {
   claim result.size == all.size
-  claim every i, it in result { is_turn_of(it, all[i], named, crossed) }
+  claim every i, it in result { is_turn_of(it, terms, all[i], named, crossed) }
   claim every i, it in result {
     if it is :foretells(_) {
       all[i].is_remark and stated.all(time => not all[i].has(time.first))
@@ -106,7 +126,7 @@ pub fn turns(
 }
 
 fn turn_of(terms: Terms, clause: Clause, named: [Mention], crossed: [Crossing]) -> Turn {
-  claim is_turn_of(result, clause, named, crossed) and result is not :foretells(_)
+  claim is_turn_of(result, terms, clause, named, crossed) and result is not :foretells(_)
 
   here = named.filter(it => clause.has(it.head))
   verb = plain_form(terms.at(clause.verb else -1))
@@ -117,6 +137,9 @@ fn turn_of(terms: Terms, clause: Clause, named: [Mention], crossed: [Crossing]) 
 
   crossing = crossed.first_where(it => clause.has(it.last))
   if not parts.is_empty() {
+    if says_each_side(terms, clause) { parts = parts.map(it => on_each_side(it)) }
+    prove is_turn_of(:works(parts), terms, clause, named, crossed)
+
     // "Press her left calf and her right."
     if crossing is some(it) and terms.at(it.opening) == "and" and parts[0].last < it.opening {
       parts.append(parts.map(part => it.applied_to(part)))
@@ -129,10 +152,29 @@ fn turn_of(terms: Terms, clause: Clause, named: [Mention], crossed: [Crossing]) 
   } else if crossing is some(it) {
     if clause.verb is none or techniques.has(verb) { :crosses(it) } else { :waits }
   } else if carries_on(terms, clause) {
-    :goes_on
+    if says_each_side(terms, clause) { :goes_to_each_side } else { :goes_on }
   } else {
     :waits
   }
+}
+
+// Whether "on each side" is in this clause, or opens its sentence.
+fn says_each_side(terms: Terms, clause: Clause) -> Bool {
+  for at in clause.from..clause.to {
+    if is_each_side(terms, at) and clause.has(at) { return true }
+  }
+
+  is_each_side(terms, 0)
+}
+
+// "On each side of the bone" and "with one hand on each side" are within the same limb.
+fn is_each_side(terms: Terms, at: Int) -> Bool {
+  terms.at(at) == "on"
+    and terms.at(at + 1) == "each"
+    and terms.at(at + 2) == "side"
+    and terms.at(at + 3) != "of"
+    and not (terms.at(at - 2) is "one" | "a"
+      and terms.at(at - 1) is "hand" | "palm" | "thumb" | "finger")
 }
 
 // Moves the focus on, and returns the parts that get the clause's time.
@@ -142,6 +184,7 @@ pub fn Turn.follow(self, edit focus: List<Mention>) -> List<Mention> {
     :foretells(parts) => if focus.is_empty() { focus = copy parts }
     :crosses(crossing) => focus = focus.map(it => crossing.applied_to(it))
     :goes_on => {}
+    :goes_to_each_side => focus = focus.map(it => on_each_side(it))
     :leaves => focus.clear()
     :waits => return []
   }

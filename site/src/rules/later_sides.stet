@@ -12,10 +12,9 @@ pub data NamedSide { reach: Reach, last: Int }
 
 // Gives a part the side that's named after it, unless it has one of its own.
 pub fn take_side_after(reading: Reading, edit part: Mention) {
-  claim part == Mention { ..old part, reach: part.reach, last: part.last }
-  claim if any at in part.first..part.head { reading.side_at(at) is not none } {
-    part.reach == old part.reach
-  }
+  claim part
+    == Mention { ..old part, reach: part.reach, last: part.last, has_own_side: part.has_own_side }
+  claim if any at in part.first..part.head { reading.side_at(at) is not none } { part == old part }
 
   terms = reading.terms
   if part.reach == :far { return }
@@ -28,12 +27,11 @@ pub fn take_side_after(reading: Reading, edit part: Mention) {
   if is_one_of_two_hands(reading, end, side) { return }
 
   // "Kneeling at her head on the left" says where the student is.
-  verb = grammar.plain_form(terms.at(grammar.governing_verb(terms, part.lead) else -1))
-  if verb is "kneel" | "sit" | "stand" and part.role != :worked { return }
+  if verb_of(terms, part) is "kneel" | "sit" | "stand" and part.role != :worked { return }
 
   // "Knead her shoulders on the left" is one of them, but "rest her hands on the left" is both.
-  is_massaged = part.role == :worked and grammar.techniques.has(verb) and verb != "hold"
-  is_limbs = is_massaged and terms.at(part.first) != "both" and terms.at(side.last + 1) != "of"
+  is_limbs =
+    is_massaged(terms, part) and terms.at(part.first) != "both" and terms.at(side.last + 1) != "of"
   if not part.areas[0].is_midline and not is_limbs { return }
 
   // "Rotate her ankle, left and right" says which way.
@@ -41,7 +39,7 @@ pub fn take_side_after(reading: Reading, edit part: Mention) {
     return
   }
 
-  (part.reach, part.last) = (side.reach, side.last)
+  (part.reach, part.last, part.has_own_side) = (side.reach, side.last, true)
 
   // "On the left and on the right", unless each has a time of its own.
   var next = side.last + 1
@@ -52,6 +50,15 @@ pub fn take_side_after(reading: Reading, edit part: Mention) {
   if second.reach != side.reach and not has_own_time {
     (part.reach, part.last) = (:both, second.last)
   }
+}
+
+fn verb_of(terms: Terms, part: Mention) -> Text {
+  grammar.plain_form(terms.at(grammar.governing_verb(terms, part.lead) else -1))
+}
+
+pub fn is_massaged(terms: Terms, part: Mention) -> Bool {
+  verb = verb_of(terms, part)
+  part.role == :worked and grammar.techniques.has(verb) and verb != "hold"
 }
 
 // "On the left", ", left side," or "(left)", straight after the term at `end`.

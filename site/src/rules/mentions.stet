@@ -1,6 +1,7 @@
 // Finds the parts of the body that a sentence names, and what it says of each.
 import ./anatomy { Area, areas_named, is_pair }
 import ./bystanders { mark_bystanders }
+import ./earlier_sides { take_sides_ahead }
 import ./followers
 import ./grammar { is_determiner }
 import ./later_sides { take_side_after }
@@ -20,7 +21,8 @@ pub fn Role.is_bystander(self) -> Bool { self is :lain_on | :watched | :steadied
 
 // A phrase such as "the sole of her left foot", which is the terms `first..=head`. `lead` is the
 // term ahead of it, or ahead of the whole list if it's in one. It runs on to `last` if a side is
-// named after it. `is_one_side_of_limb` marks "one side of her ankle", whose other side is on the
+// named after it. `has_own_side` is false if its side was only assumed, or came from elsewhere in
+// the sentence. `is_one_side_of_limb` marks "one side of her ankle", whose other side is on the
 // same limb.
 pub data Mention {
   owner: Owner,
@@ -31,6 +33,7 @@ pub data Mention {
   first: Int,
   head: Int,
   last: Int,
+  has_own_side: Bool,
   is_one_side_of_limb: Bool,
 }
 
@@ -54,9 +57,10 @@ spec fn is_owned_as_said(reading: Reading, part: Mention) -> Bool {
 spec fn is_sided_as_said(reading: Reading, part: Mention) -> Bool {
   every at in part.first..part.head {
     if reading.side_at(at) is some(word) and word.reach != :both {
-      part.reach == word.reach or any other in part.first..part.head {
-        reading.side_at(other) is some(it) and it.reach != word.reach
-      }
+      part.has_own_side
+        and (part.reach == word.reach or any other in part.first..part.head {
+          reading.side_at(other) is some(it) and it.reach != word.reach
+        })
     }
   }
 }
@@ -99,6 +103,7 @@ pub fn mentions(reading: Reading) -> List<Mention> {
   }
 
   mark_bystanders(reading, edit found)
+  take_sides_ahead(reading, edit found)
   found
 }
 
@@ -113,6 +118,12 @@ fn describe(reading: Reading, first: Int, head: Int, listed_after: Mention?) -> 
   is_bare = first == head or terms.at(first) == "the"
   shared_reach = if is_bare and not areas[0].is_midline { listed_after?.reach } else { none }
   usual_reach: Reach = if areas[0].is_midline { :both } else { :near }
+  own_reach = stated_reach(terms, first, head, side_words)
+
+  // "Her shoulders" can still be given one side, unlike "both shoulders".
+  is_only_plural = side_words.is_empty()
+    and is_pair(terms.at(head))
+    and not range(first, head).any(at => terms.at(at) == "both")
   is_advice = is_stance(terms, first, head)
   usual_owner: Owner = if is_advice {
     :student
@@ -122,17 +133,23 @@ fn describe(reading: Reading, first: Int, head: Int, listed_after: Mention?) -> 
 
   is_held_so = is_advice or is_posed(terms, first, head)
   is_one_side = listed_after?.is_one_side_of_limb == true
-    or range(first, head).any(at => (terms.at(at), terms.at(at + 1), terms.at(at + 2)) is ("one", "side", "of"))
+    or range(first, head)
+      .any(at => (terms.at(at), terms.at(at + 1), terms.at(at + 2)) is ("one", "side", "of"))
 
   Mention {
     owner: stated_owner(terms, first, head, side_words) else usual_owner,
     areas,
-    reach: stated_reach(terms, first, head, side_words) else shared_reach else usual_reach,
+    reach: own_reach else shared_reach else usual_reach,
     role: if is_held_so { :aside } else { listed_after?.role else role_of(terms, first, head) },
     lead: listed_after?.lead else first - 1,
     first,
     head,
     last: head,
+    has_own_side: if own_reach is none {
+      shared_reach is not none and listed_after?.has_own_side == true
+    } else {
+      not is_only_plural
+    },
     is_one_side_of_limb: is_one_side and not areas[0].is_midline,
   }
 }

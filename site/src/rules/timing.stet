@@ -212,6 +212,7 @@ fn plan(
     if taken[i] is :foretells(_) and not focus.is_empty() { continue }
     targets = taken[i].follow(edit focus)
     prove focus == worked_after(earlier, taken[..i + 1])
+    prove every it in targets + focus { is_one_of(it, allowed) }
     here = stated.filter(it => clause.has(it.first))
     count = count_in(terms, clause)
     has_own_parts = named.count(it => clause.has(it.head) and targets.has(it)) > 1
