@@ -690,7 +690,7 @@ test "keeping off a part changes no time, now or later, however it's put" {
   for text in [
     "{work} for 30s, {keeping}{place}.", "{work}, {keeping}{place}, for 30s.",
     "{keeping}{place}, {work} for 30s.", "{keep}{place} and {work} for 30s.",
-    "{work} for 30s, but {keep}{place}.",
+    "{work} for 30s, but {keep}{place}.", "{work} and {keep}{place} for 30s.",
   ] {
     expect (text, spent([text])) == (text, "near thigh 30")
     expect (text, spent([text, "Hold for 30s."])) == (text, "near thigh 30")
