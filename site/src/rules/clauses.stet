@@ -2,7 +2,7 @@
 import ./crossings { Crossing }
 import ./durations { Amount }
 import ./grammar { is_action, opens_clause, techniques, watchings }
-import ./mentions { Mention }
+import ./mentions { Mention, is_kept_off }
 import ./other_times { other_times }
 import ./postures { is_posed }
 import ./terms { Terms }
@@ -184,10 +184,15 @@ fn work_of(
   other: read Clause = if is_time_last { first } else { second }
   verb = terms.at(other.verb else -1)
 
-  // "Press her thigh and keep the arms locked for 30 seconds."
+  // "Press her thigh and keep the arms locked for 30 seconds", or "and stay off her knee".
   kept = named.filter(it => timed.has(it.head))
-  is_posing = is_time_last and terms.at(timed.verb else -1) == "keep" and techniques.has(verb)
-  if is_posing and not kept.is_empty() and kept.all(it => is_posed(terms, it.first, it.head)) {
+  is_posing =
+    is_time_last and terms.at(timed.verb else -1) is "keep" | "stay" and techniques.has(verb)
+  if is_posing
+      and not kept.is_empty()
+      and kept.all(
+        it => is_posed(terms, it.first, it.head) or is_kept_off(terms, it.lead + 1, it.head)
+      ) {
     return other
   }
 

@@ -317,7 +317,7 @@ fn role_of(terms: Terms, first: Int, head: Int) -> Role {
 }
 
 // "Staying off her knee". After "clear of", the phrase reaches back over those words.
-fn is_kept_off(terms: Terms, first: Int, head: Int) -> Bool {
+pub fn is_kept_off(terms: Terms, first: Int, head: Int) -> Bool {
   range(first - 1, head).any(at => {
     is_off = terms.at(at) == "off"
       or (terms.at(at - 1), terms.at(at)) is ("clear", "of") | ("away", "from")
