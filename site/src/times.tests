@@ -117,6 +117,15 @@ test "“her left lower back”, kept to the left, shows as an imbalance" {
     == ["The right side of the back gets 30 seconds less than the left."]
 }
 
+test "both sides of one ankle, kept to the left, show the feet as uneven" {
+  tab = open_with([
+    "Press one side of her left ankle for 30 seconds, then the other side for 30 seconds.",
+  ])
+  tab.click("Left only, 1.1")
+  expect tab.texts(css(".label")) == ["1:00 foot", "foot 0:00"]
+  expect tab.texts(css(".gap")) == ["The right foot gets 1 minute less than the left."]
+}
+
 test "the keyboard can find out why a time isn't counted" {
   tab = open_with(["Wait for 10s."])
   tab.press_in("Left 1.1", "tab")

@@ -40,7 +40,8 @@ const jumble_pool: List<Text> = [
   "press", "hold", "keep", "lock", "watch", "with", "on", "of", "and", "then", "as", "before", ",",
   "(", ")", "her", "your", "the", "left", "right", "L", "side", "lower", "sore", "back", "arms",
   "neck", "hand", "elbow", "straight", "locked", "down", "for 10s", "for 1:30", "3 times", "each",
-  "her back", "on the left", "your arm",
+  "her back", "on the left", "your arm", "on each side", "one side of", "the other side", "repeat",
+  "1 min", "30", "a few seconds", "more times", "total", "staying off", "to the mat",
 ]
 
 type Picks = List<u8> where it.size <= 20
