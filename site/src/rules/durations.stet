@@ -189,7 +189,7 @@ fn is_range_mark(terms: Terms, first: Int, mark: Int) -> Bool {
 }
 
 // How many seconds a word stands for, which is 0 if it isn't a unit.
-table unit(word: Str) -> Size {
+pub table unit(word: Str) -> Size {
   "s" or "sec" or "secs" or "second" or "seconds" => 1
   "breath" or "breaths"              => seconds_in_a_breath
   "m" or "min" or "mins" or "minute" or "minutes" => 60

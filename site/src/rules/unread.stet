@@ -1,6 +1,6 @@
 // Finds the times that a sentence gives and the page can't read, so that the teacher can be told.
 import ./clauses { Clause }
-import ./durations { Amount, duration_at, is_total, manners, restates }
+import ./durations { Amount, duration_at, is_total, manners, restates, unit }
 import ./followers
 import ./mentions { Mention }
 import ./terms { Terms }
@@ -8,6 +8,7 @@ import ./timing { Stint, is_pause }
 
 // How many lengths of time are written, and are accounted for by none of the `stated` ones.
 pub fn unread_lengths(terms: Terms, stated: [Amount]) -> Size {
+  if not has_stray_unit(terms, stated) { return 0 }
   var unread = 0, at = 0
   while at < terms.size() {
     length = duration_at(terms, at) else vague_length_at(terms, at) else {
@@ -22,6 +23,16 @@ pub fn unread_lengths(terms: Terms, stated: [Amount]) -> Size {
   }
 
   unread
+}
+
+// Most sentences have no word of time outside the stated ones, and needn't be read again.
+fn has_stray_unit(terms: Terms, stated: [Amount]) -> Bool {
+  for at, term in terms.all {
+    is_of_time = unit(term.text) > 0 or term.text.has(':') or term.text == "count"
+    if is_of_time and not stated.any(it => it.first <= at <= it.last) { return true }
+  }
+
+  false
 }
 
 // The word that shows a time whose number wasn't read, as in "a few minutes" or "a count of ten".
@@ -39,12 +50,12 @@ fn vague_length_at(terms: Terms, at: Int) -> Amount? {
 }
 
 // "Hold for a deep breath" has a time, but "take a deep breath" and "for a second pass" don't.
-fn is_one_to_wait(terms: Terms, unit: Int) -> Bool {
-  var article = unit - 1
+fn is_one_to_wait(terms: Terms, at: Int) -> Bool {
+  var article = at - 1
   while manners.has(terms.at(article)) or terms.at(article) == "," { article -= 1 }
   terms.at(article) is "a" | "an" | "another"
     and terms.at(article - 1) is "for" | "about" | "after" | "hold" | "wait" | "pause"
-    and followers.is_known(terms, unit + 1)
+    and followers.is_known(terms, at + 1)
 }
 
 // Whether it's one of the stated times, says the last one again, or is summed by the next.
@@ -64,12 +75,11 @@ fn is_time_of_day(terms: Terms, length: Amount) -> Bool {
 
 // How many clauses say to repeat something, and add no time by it.
 pub fn unread_repeats(terms: Terms, named: [Mention], all: [Clause], stints: [Stint]) -> Size {
-  work = stints.filter(it => not is_pause(terms, it.stated))
   all.count(clause => {
     for at in clause.from..clause.to {
       if says_again(terms, at)
           and clause.has(at)
-          and not adds_time(terms, at, clause, named, work) {
+          and not adds_time(terms, at, clause, named, stints) {
         return true
       }
     }
@@ -87,9 +97,10 @@ fn says_again(terms: Terms, at: Int) -> Bool {
   }
 }
 
-// Whether the word at `at`, which says to do something again, has a part in any of this work.
-fn adds_time(terms: Terms, at: Int, clause: Clause, named: [Mention], work: [Stint]) -> Bool {
-  work.any(stint => {
+// Whether the word at `at`, which says to do something again, has a part in any time but a pause.
+fn adds_time(terms: Terms, at: Int, clause: Clause, named: [Mention], stints: [Stint]) -> Bool {
+  stints.any(stint => {
+    if is_pause(terms, stint.stated) { return false }
     is_multiplied = stint.count is some(count) and at < count.first and clause.has(count.first)
 
     // "Two more times, 10 seconds each" is read as just one of them, so that takes a total.
