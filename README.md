@@ -9,23 +9,21 @@ An editor for massage teaching scripts. Write a sequence for one side, and the p
 
 ## Open questions
 
-The spec doesn't settle these, and each can make the totals or the mirror differ from what the teacher meant.
+The spec doesn't settle these, and each can make the totals differ from what the teacher meant.
 
-1. **Should a time that can't be read be flagged?** "A few seconds", "a count of ten" and "1,5 minutes" add nothing, and "1 min 30" is a minute. The only sign is that they aren't blue, so one-sided work that's written that way looks even. The row could say "time not read".
-2. **Should "Repeat" with no time add the step's time again?** "Repeat on the right", "then repeat three times" and "three more times" add nothing. To count them, the page would have to guess how far back a repeat goes.
-3. **Whose is a part with nobody named?** "Relax the shoulders for 30 seconds" is credited to the client. The page could ask, as it does of a left or a right.
-4. **Which side is a part with none named?** A limb is on the passage's side, even in "Lift her right leg and press the calf" or "Press the calf for 30 seconds on each side". "On the left side, press her back" is both. The part could take the last side that was named.
-5. **Should "the right" and a part always be asked about?** "Use the right finger for the job" is swapped. Asking would catch it, at the cost of a question on every "Press the right calf".
-6. **Should each word remember its copy?** A sentence remembers one. So a doubtful word that's typed into the second copy while the first has a question open is asked about under the first. Keeping the sentence to the second side and mirroring it again moves its questions there. **Words** settles a word in either copy. Remembering more would change what's saved.
+1. **Should a pair lend its sides to a later part?** "Kneel at her feet and press the calf" stays on the passage's side, since giving it both would make one-sided work look even. So does "Lift both legs and press the calf".
+2. **When does "the other side" cross again after "one side of her ankle"?** Not until another part is named. So a "Repeat on the other side" that follows both sides of the ankle is still on that foot.
+3. **Should the mark be left off where no time is missing?** "Don't repeat this on the right", "a count of ten seconds" and "with 10 seconds left" are all marked "time not read".
 
 ## Using it
 
-- **Type or paste in either column.** Each sentence gets a row. Enter starts a new one, and Backspace at the start of a row joins it to the one before.
+- **Type or paste in either column.** Each sentence gets a row, even after a no-break space, or if it opens with a quote or a bracket. Enter starts a new one, and Backspace at the start of a row joins it to the one before.
 - **The colors show how it was read:** green for the client, purple for the student and blue for time. A shaded word is swapped in the other copy, and a dotted one isn't.
 - **If the page can't tell** whether a "left" or a "right" is a side, it leaves the word alone and asks. **Words** lets you overrule it on any of them. A ruling lasts until that word or one next to it is changed. A question stays under the copy that the word was written in, even if you edit the other.
 - **Left only** and **Right only** keep a sentence to one side. The page then asks about a word only if the answer could change where time goes.
 - **The outline** totals the whole script, with the client's left on the left. An area is orange if its sides differ by even a second. Click one to mark the sentences that work on it.
-- **Handout** gives a clean copy to print. The script is kept in this browser, and **Script** saves it to a file.
+- **"Time not read"** marks a row with a time or a repeat that isn't in the totals. While a one-sided sentence has that mark, the page doesn't call the sides even. It says how many such times there are, has a link to the first, and still lists any imbalance. A mark on a mirrored sentence leaves the verdict alone.
+- **Handout** gives a clean copy to print, and first warns of any imbalance, unread one-sided time or word to check. The script is kept in this browser, and **Script** saves it to a file.
 
 ## What it decides for you
 
@@ -34,10 +32,16 @@ The spec doesn't settle these, and each can make the totals or the mirror differ
 - The script is in English and speaks to the student, so "your" is the student's, and "her", "his" and "their" are the client's. Each reaches its part over any describing words, as in "your tired left arm" or "your strong, steady arms". To get past a comma or an "and", the word ahead of it has to be a known one such as "sore", end in "ed", or come straight after "your". With nobody named, a hand is the student's unless it's being massaged, and anything else is the client's unless it's being used as a tool or the advice is about stance. The page knows "keep the back straight" and the like of the spine, shoulders, arms, elbows and wrists, "arms locked", "lock the elbows" and "lean from the hips". "Relax the shoulders" and "bend the knees" are the student's only ahead of "as you" or "while you".
 - A time is shared equally among the areas that its clause works on, and odd seconds go to those named first. A leg is the thigh and the calf. "Both feet", or the belly, gives the time to each side.
 - "On the left", "on her left side" or "(left side)" after a part names its side, unless it has one already. Only words of manner and time can come between, as in "her back gently with your palms for 30 seconds on the left". A limb takes such a side only if it's being massaged. Where the student kneels says nothing of which side is worked.
-- A step that names only a side, as in "Repeat on the right for 20 seconds" or "then on the other side", goes on with the last part on that side, and so does a later hold.
+- A part with no side of its own takes the first of these that applies.
+  1. Each side, for the whole time, if "on each side" is in its clause or opens the sentence. That goes for a later "Hold for 30 seconds on each side" too, but not for "on each side of the bone" or "one hand on each side".
+  2. The side of the client's last part of the same limb that its sentence named, as in "Take her right foot and press the sole". The hip is a part of the leg, and the shoulder of the arm. A pair such as "her feet" neither lends a side nor takes one this way.
+  3. The side that opens the sentence, as in "On the left side, press her back" or "On her right, knead her shoulders". A later "then on the right, press" begins afresh.
+  4. The passage's side for a limb, and both for the midline or a pair.
+- A step that names only a side, as in "Repeat on the right for 20 seconds" or "then on the other side", goes on with the last part on that side, and so does a later hold. After "one side of" a limb's part, "the other side" stays on that part.
 - "Her left lower back" or "upper back" has a side. "Her left back" is asked about, because of "bring her right back".
-- "Hold for 10 seconds" goes to whatever was last worked in that passage. A pause, or time on the student's own body, is shown as not counted. So is time on a thing or a part that the page doesn't know, as in "Warm up the oil" or "Press on her traps". After "into", "along" or "at" the work is taken to go on, as in "Press into the mat".
-- A breath is 5 seconds, a range counts as its shorter end, and a fraction is rounded to the nearest second. A time that's restated in brackets counts once, and a total takes the place of the time that it sums. "Three times" multiplies a time in its own clause, and "Repeat three times" as a sentence by itself adds nothing. "For 10 seconds each" is for each part, unless a count comes first, as in "three times, 10 seconds each".
+- "Hold for 10 seconds" goes to whatever was last worked in that passage. A pause, or time on the student's own body, is shown as not counted. So is time on a thing or a part that the page doesn't know, as in "Warm up the oil" or "Press on her traps". After "into", "along" or "at" the work is taken to go on, as in "Press into the mat". "To the mat" and "to the floor" only say which way.
+- A breath is 5 seconds, "1 min 30" is 1:30 unless the number counts something else, a range counts as its shorter end, and a fraction is rounded to the nearest second. A time that's restated in brackets counts once, and a total takes the place of the time that it sums. "Three times" multiplies a time in its own clause, and "Repeat three times" as a sentence by itself adds nothing. "For 10 seconds each" is for each part, unless a count comes first, as in "three times, 10 seconds each".
+- The page never guesses a time. It marks a row "time not read" for seconds, minutes or breaths that it hasn't accounted for, as in "a few minutes" or "Release after 10 seconds", and for "a count of". It also marks a "repeat", "more times" or "one more time" that adds nothing, or that only multiplies a pause. A range, a restated time, a total and whatever that sums get no mark.
 - A word that's kept isn't a side for timing either. To work the same limb in both passages, write a one-sided sentence in each.
 
 ## Parts that are named but not worked
@@ -47,13 +51,22 @@ The spec doesn't settle these, and each can make the totals or the mirror differ
 - **A part that the client lies on** gets no time: "with the client on her back", "while she lies on her stomach", "let her rest on her back". The sentence has to say that it's the client who is on it, so "Press on her back" is still work.
 - **A part that the student watches** gets no time. The page knows "watch", "look", "observe", "monitor", "glance" and "keep an eye on", and for the face "check" and "notice" too.
 - **A part that only responds** gets none while another is worked: "as her knee softens", "until her hip lets go".
-- **A part that the student is warned off** gets none: "do not press directly on her knee", "with no pressure on her knee". A warning reaches as far as the next verb, comma or "and".
+- **A part that the student is warned off** gets none: "do not press directly on her knee", "with no pressure on her knee". A warning reaches as far as the next verb, comma or "and". Nor does a part that the student stays or keeps "off", "clear of" or "away from".
 - **A part that's held steady while another is worked** gets no time: "as your left hand steadies her knee", "while you hold her ankle", "with one hand on her knee". The other work has to be in the same sentence, with no "then" between. A hold is work like any other if it's all that is done, as in "Hold her ankle for 20 seconds", or if it's a step of its own, as in "Press her thigh and hold her ankle for 20 seconds".
 - **A part that's only said to be in a posture** gets no time, whoever's it is: "keep her leg straight and her foot flexed", "with the knee bent", "arms locked". The page knows a dozen such words, and takes any for the later parts after "keep". "Pull her arm straight" is still work.
 - **A later "Hold for 20 seconds" never refers** to a part that was lain on, watched, in a posture, or steadied during other work. A time that's stated of the watching or the steadying goes to the work that's done meanwhile, unless that has its own.
 - **"Back" is a direction** in "up the left calf and back down", and still a part in "down her neck and back".
 
-It stops at those words, and any other part that a timed instruction names is taken to be worked. So the knee in "Press her thigh, staying off her knee" still gets a share. Each row shows where its time went, and putting the remark in a sentence of its own ahead of the timed one takes it out.
+It stops at those words, and any other part that a timed instruction names is taken to be worked. So the knee in "Press her thigh, sparing her knee" still gets a share. Each row shows where its time went, and putting the remark in a sentence of its own ahead of the timed one takes it out.
+
+## Limits
+
+- **The page doesn't ask whose a part is.** With nobody named, "Relax the shoulders for 30 seconds" is credited to the client.
+- **It doesn't always ask about "the right" and a part.** "Use the right finger for the job" is swapped, unless it's overruled in **Words**.
+- **A sentence remembers one copy, and its words don't.** So a doubtful word that's typed into the second copy while the first has a question open is asked about under the first. Keeping the sentence to the second side and mirroring it again moves its questions there. **Words** settles a word in either copy.
+- **Only "one side of" keeps "the other side" on the same limb.** After "Press the inside of her ankle" or "her ankle on one side", it crosses to the other foot.
+- **Only "on each side" gives a limb's time to both.** "Per side", "on both sides" and a bare "each side" don't.
+- **A time in other words gets no mark,** as in "for a while" or "do it again".
 
 ## The rules, and how they're kept
 
@@ -64,10 +77,12 @@ The rules are in site/src/rules, which has no state or views. The proofs are abo
 | Mirroring twice returns the original words exactly. | All of it, byte for byte. Mirroring changes only the words that were taken for sides, and whichever copy was edited, each is the mirror of the other. Retyping a sentence leaves just the typed words in that copy. (wording.stet, sentence.stet) | That an answer changes the copy that the word wasn't written in, on drawn edits. |
 | "Right" meaning correct and "left" meaning remaining are never swapped. | A word that the teacher has called not a side is never swapped. Unless she says that it's a side, nor is one just after "time", "seconds", "minutes", "oil", "is" or "feels", or just before "pressure", "amount", "depth", "angle", "way" or "place". Nor is one that was found to be in doubt, like "the right neck support", and that one is classed as a word to check. (wording.stet, sense.stet) | Finding that a word is in doubt, on made-up words, and showing the question. Every other phrasing, on about 40 sentences. Also finding which word is next to which, and that rulings follow their words through edits. |
 | One-sided sentences are never copied across. | A one-sided sentence has no words and takes no time on the other side. Retyping it, splitting it, joining it or ruling on its words puts nothing there. Each passage of the handout has just its own side's sentences, in order. Opening a file leaves every sentence on the side that the file gives. (sentence.stet, script.stet, balance.stet, handout.stet) | Drawing the columns and the handout, the handout's headings and copied text, and saving a file. The last three are tried on drawn scripts. |
-| Time is credited only to the client's body. | A ruling says whose a part is. Failing that, a part after "your", "my" or "our" is the student's, and one after "her", "his" or "their" is the client's unless the sentence speaks of a student. Time goes only to a part that's the client's, and that its own sentence or an earlier one of the same passage works on. It's on the side that was worked, unless that sentence or one since has words such as "repeat on the right". (mentions.stet, owners.stet, credits.stet, timing.stet, balance.stet) | Finding the parts, and whose one is when nobody is named. Also which words can come between "your" and its part, apart from a fixed list such as "left", "own" and "upper". The proof lets any time go to an earlier part, so telling "Hold it" from "Warm up the oil" is only tested. |
+| Time is credited only to the client's body. | A ruling says whose a part is. Failing that, a part after "your", "my" or "our" is the student's, and one after "her", "his" or "their" is the client's unless the sentence speaks of a student. Time goes only to a part that's the client's, and that its own sentence or an earlier one of the same passage works on. (mentions.stet, owners.stet, credits.stet, timing.stet, balance.stet) | Finding the parts, and whose one is when nobody is named. Also which words can come between "your" and its part, apart from a fixed list such as "left", "own" and "upper". The proof lets any time go to an earlier part, so telling "Hold it" from "Warm up the oil" is only tested. |
+| Time lands on the side that's named for it. | A part whose phrase has one word that's taken for a side is on that side, and no limb or opening ahead of it moves it. Each time goes to what its own clause is working on, and a hold stays on the side that was last worked. After a crossing, time is on the side that was named. For "the other side" it's across from the last one, except that both sides stay both, and "one side of her ankle" stays on its limb. "On each side" moves only a part with no side of its own. This holds through a whole passage. (mentions.stet, earlier_sides.stet, focus.stet, timing.stet, balance.stet) | Finding a crossing, the side that it names, and whether its step goes on with the work. Finding "one side of" and "on each side". Which side a part takes from after it, from its limb or from an opening. Drawn sentences and lessons are compared with plain models. |
 | None goes to a part that she only lies on, or that the student only watches. | A part that was taken to be lain on, watched, steadied or in a posture gets no time, and never becomes what a later hold refers to. (mentions.stet, timing.stet) | Recognizing each of those in a sentence, and matching each time to its part, which includes pauses and what comes before or after. |
 | Time is in whole seconds, and none is lost or made up. | A sentence's counted and uncounted seconds are whole, and add up to the times that were read in it. Each time is taken once, and is multiplied only by a count that was read in that sentence, or by "each" and its parts. (clauses.stet, timing.stet, credits.stet) | Reading the times and counts, each just once, so a time that isn't read is outside the proof. Also which count goes with which time, and that work is counted and not left as uncounted. These are tried on drawn times and repeats. |
-| Any imbalance is shown. | Each area's total on each side is the sum of the credits that fall there, from every sentence of both passages. Just the areas whose two totals differ are listed. A script with no one-sided sentence comes out even, and both copies of a sentence are read alike. A part whose phrase has one word that's taken for a side is on that side, and the "left" of "her left lower back" is always taken for one unless she rules otherwise. A word that the page keeps after "her", "his", "their" or "your" is classed as in doubt. A word that's found to be in doubt is among the questions, unless its sentence is one-sided and no answer on that word could move any time. (balance.stet, sentence.stet, mentions.stet, reading.stet, sense.stet, questions.stet) | Where a part's phrase begins, a side that's named after its part, which side "repeat on the right" goes to, and which other words are sides or in doubt. Also what's drawn. Drawn lessons are compared with a plain model, from their words to their totals. |
+| Any imbalance is shown. | Each area's total on each side is the sum of the credits that fall there, from every sentence of both passages. Just the areas whose two totals differ are listed. A script with no one-sided sentence comes out even, and both copies of a sentence are read alike. The "left" of "her left lower back" is always taken for one unless she rules otherwise. A word that the page keeps after "her", "his", "their" or "your" is classed as in doubt. A word that's found to be in doubt is among the questions, unless its sentence is one-sided and no answer on that word could move any time. (balance.stet, sentence.stet, mentions.stet, reading.stet, sense.stet, questions.stet) | Where a part's phrase begins, and which other words are sides or in doubt. Also what's drawn. Drawn lessons are compared with a plain model, from their words to their totals. |
+| The sides are never called even while a one-sided time is marked as not read. | The verdict is "even" just when some time is counted, no area differs, and no one-sided sentence has the mark. A mark never hides an imbalance, and one on a mirrored sentence doesn't count. (balance.stet, verdict.stet) | Which times get the mark, on drawn sentences and made-up amounts. Also the words on the page and the handout, the count that they give, and the link. |
 
 The page goes by word lists, and doesn't understand English. It swaps a word only on evidence, but a sentence that can be read both ways, such as "Start with the right leg", is taken to mean the side. That's why every reading is shown, and can be overruled.
 
