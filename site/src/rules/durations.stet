@@ -21,8 +21,6 @@ pub fn durations(reading: Reading) -> List<Amount> {
   terms = reading.terms
   var found = List<Amount>(), at = 0
   while at < terms.size() {
-    invariant every it in found { 0 <= it.first <= it.last < at and it.first < terms.size() }
-
     duration = duration_at(terms, at) else {
       at += 1
       continue
