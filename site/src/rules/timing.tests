@@ -815,3 +815,8 @@ test spent {
   ["On the left, press her back for 10s, then on the right for 20s."]               => "near back 10, far back 20"
   ["On the left, press the hip for 10s, then on the right, press the hip for 20s."] => "near hip 10, far hip 20"
 }
+
+test "“on each side” doesn't let an earlier count multiply a time that's for each part" {
+  expect spent(["Rock five times, then press the calf and thigh on each side for 10s each."])
+    == "both calf 10, both thigh 10"
+}

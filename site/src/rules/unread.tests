@@ -100,3 +100,8 @@ test "a pause isn't a repeat's own time" {
 }
 
 test "the time of day isn't a time to read" { expect timed("Class starts at 10:30.") == (0, 0) }
+
+test "a repeat doesn't own the time of a step whose verb the page doesn't know" {
+  step = each("Effleurage her calf for 30 seconds", "Left calf: 30 seconds")
+  expect timed("{step}{each(", repeat.", " and repeat.")}") == (30, 1)
+}
