@@ -2,6 +2,7 @@
 import ./clauses { Clause }
 import ./durations { Amount, duration_at, is_total, manners, restates, unit }
 import ./followers
+import ./grammar { opens_clause }
 import ./mentions { Mention }
 import ./terms { Terms }
 import ./timing { Stint, is_pause }
@@ -103,9 +104,13 @@ fn adds_time(terms: Terms, at: Int, clause: Clause, named: [Mention], stints: [S
     if is_pause(terms, stint.stated) { return false }
     is_multiplied = stint.count is some(count) and at < count.first and clause.has(count.first)
 
+    // "For 30 seconds, repeat the stretch."
+    lead = stint.stated.first - 1
+    is_led_by_it = at == clause.verb and terms.at(lead) == "for" and opens_clause(terms, lead)
+
     // "Two more times, 10 seconds each" is read as just one of them, so that takes a total.
     has_own_time = clause.has(stint.stated.first)
-      and (at < stint.stated.first or at == clause.verb)
+      and (at < stint.stated.first or is_led_by_it)
       and (terms.at(at) != "times" or is_total(terms, stint.stated))
 
     // "Her neck for 30 seconds on the left, then repeat on the right" is read as both sides.
