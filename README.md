@@ -65,7 +65,7 @@ It stops at those words, and any other part that a timed instruction names is ta
 - **It doesn't always ask about "the right" and a part.** "Use the right finger for the job" is swapped, unless it's overruled in **Words**.
 - **A sentence remembers one copy, and its words don't.** So a doubtful word that's typed into the second copy while the first has a question open is asked about under the first. Keeping the sentence to the second side and mirroring it again moves its questions there. **Words** settles a word in either copy.
 - **Only "one side of" keeps "the other side" on the same limb.** After "Press the inside of her ankle" or "her ankle on one side", it crosses to the other foot.
-- **Only "on each side" gives a limb's time to both.** "Per side", "on both sides" and a bare "each side" don't.
+- **"On each side" is known only in those words.** After "the calf", "per side", "on both sides" and a bare "each side" leave the time on one calf.
 - **A time in other words gets no mark,** as in "for a while" or "do it again".
 
 ## The rules, and how they're kept
