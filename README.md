@@ -7,14 +7,6 @@ An editor for massage teaching scripts. Write a sequence for one side, and the p
     stet prove          # proves the claims
     stet release        # writes the site to site/dist
 
-## Open questions
-
-The spec doesn't settle these, and each can make the totals differ from what the teacher meant.
-
-1. **Should a pair lend its sides to a later part?** "Kneel at her feet and press the calf" stays on the passage's side, since giving it both would make one-sided work look even. So does "Lift both legs and press the calf".
-2. **When does "the other side" cross again after "one side of her ankle"?** Not until another part is named. So a "Repeat on the other side" that follows both sides of the ankle is still on that foot.
-3. **Should the mark be left off where no time is missing?** "Don't repeat this on the right", "a count of ten seconds" and "with 10 seconds left" are all marked "time not read".
-
 ## Using it
 
 - **Type or paste in either column.** Each sentence gets a row, even after a no-break space, or if it opens with a quote or a bracket. Enter starts a new one, and Backspace at the start of a row joins it to the one before.
@@ -23,7 +15,18 @@ The spec doesn't settle these, and each can make the totals differ from what the
 - **Left only** and **Right only** keep a sentence to one side. The page then asks about a word only if the answer could change where time goes.
 - **The outline** totals the whole script, with the client's left on the left. An area is orange if its sides differ by even a second. Click one to mark the sentences that work on it.
 - **"Time not read"** marks a row with a time or a repeat that isn't in the totals. While a one-sided sentence has that mark, the page doesn't call the sides even. It says how many such times there are, has a link to the first, and still lists any imbalance. A mark on a mirrored sentence leaves the verdict alone.
-- **Handout** gives a clean copy to print, and first warns of any imbalance, unread one-sided time or word to check. The script is kept in this browser, and **Script** saves it to a file.
+- **Time** lets you say what a row takes, where the page has missed or misplaced it. See "Setting a row's time".
+- **Handout** gives a clean copy to print, and first warns of any imbalance, any one-sided time that's unread or needs checking, and any word to check. The script is kept in this browser, and **Script** saves it to a file.
+
+## Setting a row's time
+
+- **Time**, under either copy of a row with words, opens a list of lines that starts as what the row is credited now. Each has a length, an area and the client's left, right or both sides. Change, add or remove lines, and **Apply**. With no lines, the row takes no time. **Let the page decide** drops the set time. Applying or dropping is one step to undo, and changes no words.
+- A length is whole seconds ("90") or minutes and two digits of seconds ("1:30"), from 1 second to 60:00. If any line has something else, nothing is applied, and a file with a length outside those limits is refused. Lines for the same place are listed as you gave them and add up, even past 60:00. "Both sides" gives the whole length to each.
+- A set time replaces all that was read in the row, including "not counted" and "time not read", and is shown as "set by you". The other copy gets its mirror, unless the row is one-sided. A one-sided row with a set time asks about no word.
+- A later "Hold" or "Repeat on the other side" goes on from the places that were set, which share it equally, with odd seconds to the first. Each has a side of its own, so "on each side" doesn't move it. A row that's set to no time is passed over.
+- **"Check time"** marks a row whose words differ from those that its time was set for. It keeps the time. Applying again clears the mark, and so does typing the words back. Spaces at the ends aren't a difference, and nor is what a ruling changes, when it's made or when it lapses.
+- While a one-sided row has that mark, the page doesn't call the sides even. It says how many such set times need checking, has a link to the first, and still lists any imbalance and unread times. A mark on a mirrored row leaves the verdict alone, and isn't in that count.
+- When a row is split, the first piece with words keeps the set time. Joining two rows with words keeps the lines of both, and marks the row if either had a set time. If both had, only applying again clears the mark. A row that's emptied loses its set time.
 
 ## What it decides for you
 
@@ -67,6 +70,9 @@ It stops at those words, and any other part that a timed instruction names is ta
 - **Only "one side of" keeps "the other side" on the same limb.** After "Press the inside of her ankle" or "her ankle on one side", it crosses to the other foot.
 - **"On each side" is known only in those words.** After "the calf", "per side", "on both sides" and a bare "each side" leave the time on one calf.
 - **A time in other words gets no mark,** as in "for a while" or "do it again".
+- **A pair doesn't lend its sides to a later part.** "Kneel at her feet and press the calf" stays on the passage's side, since giving it both would make one-sided work look even. So does "Lift both legs and press the calf".
+- **After "one side of her ankle", "the other side" doesn't cross until another part is named.** So a "Repeat on the other side" that follows both sides of the ankle is still on that foot.
+- **A row can be marked "time not read" though no time is missing,** as in "Don't repeat this on the right", "a count of ten seconds" and "with 10 seconds left".
 
 ## The rules, and how they're kept
 
