@@ -5,6 +5,7 @@ import ./focus { is_one_of, worked_after }
 import ./mentions { Mention }
 import ./reading { Reach, Reading }
 import ./sentence { Sentence }
+import ./set_times { SetLine, is_timed_as_set, parts_of, time_lines }
 import ./sides { Side }
 import ./timing { Timing, adds_up, is_in, is_on, time_sentence, touched, turns_in }
 
@@ -13,6 +14,15 @@ import ./timing { Timing, adds_up, is_in, is_on, time_sentence, touched, turns_i
 // read and would go to one passage alone.
 pub data Timetable { left: List<Timing>, right: List<Timing>, missing: List<Size> }
 
+// What a sentence's time comes from.
+type Source = words(Reading) | set(List<SetLine>)
+
+fn Source.of(sentence: Sentence) -> Source {
+  claim if sentence.set_time is none { result == :words(sentence.reading()) }
+
+  if sentence.set_time is some(time) { :set(time.lines) } else { :words(sentence.reading()) }
+}
+
 pub fn Timetable.of(sentences: [Sentence]) -> Timetable {
   // Only a one-sided sentence can make the two passages differ.
   claim if every it in sentences { not it.is_one_sided } { result.left == result.right }
@@ -20,14 +30,28 @@ pub fn Timetable.of(sentences: [Sentence]) -> Timetable {
   // Each passage is timed from just the sentences that are in it.
   claim is_timed(
     result.left,
-    sentences.map(it => it.reading()),
+    sentences.map(it => Source.of(it)),
     sentences.map(it => it.written_on == :left or not it.is_one_sided),
   )
   claim is_timed(
     result.right,
-    sentences.map(it => it.reading()),
+    sentences.map(it => Source.of(it)),
     sentences.map(it => it.written_on == :right or not it.is_one_sided),
   )
+
+  // A set time is all that its sentence takes, in each passage that it's in, whatever its words
+  // say.
+  claim every i, it in sentences {
+    if it.set_time is some(time) {
+      every side: Side {
+        if it.is_one_sided and it.written_on != side {
+          result.on(side)[i] == Timing {}
+        } else {
+          is_timed_as_set(result.on(side)[i], time.lines)
+        }
+      }
+    }
+  }
 
   // Every mark on a one-sided sentence is a missing time, and no mark on a mirrored one is.
   claim result.missing.size == sentences.size and every i, it in sentences {
@@ -35,10 +59,10 @@ pub fn Timetable.of(sentences: [Sentence]) -> Timetable {
       == if it.is_one_sided { result.left[i].unread + result.right[i].unread } else { 0 }
   }
 
-  readings = sentences.map(it => it.reading())
+  sources = sentences.map(it => Source.of(it))
   (on_left, on_right) =
     (sentences.map(it => it.is_on(:left)), sentences.map(it => it.is_on(:right)))
-  (left, right) = (time_passage(readings, on_left), time_passage(readings, on_right))
+  (left, right) = (time_passage(sources, on_left), time_passage(sources, on_right))
   missing = List.filled_by(sentences.size, i => {
     if on_left[i] and on_right[i] {
       0
@@ -56,48 +80,63 @@ pub fn Timetable.on(self, side: Side) -> [Timing] {
   if side == :left { @left } else { @right }
 }
 
-spec fn is_timed(timings: [Timing], readings: [Reading], is_included: [Bool]) -> Bool {
-  timings.size == readings.size
-    and every i, it in timings { is_timed_at(i, it, readings, is_included) }
+spec fn is_timed(timings: [Timing], sources: [Source], is_included: [Bool]) -> Bool {
+  timings.size == sources.size
+    and every i, it in timings { is_timed_at(i, it, sources, is_included) }
 }
 
-// Time goes to an area that this sentence or an earlier one works on, and to the side that the
-// passage has come to.
-spec fn is_timed_at(at: Int, timing: Timing, readings: [Reading], is_included: [Bool]) -> Bool {
-  if is_included[at] {
-    adds_up(timing, readings[at]) and every given in timing.credits {
-      is_on(given.place, worked_before(at, readings, is_included), turns_in(readings[at]))
+// Time that's read goes to an area that this sentence or an earlier one works on, and to the side
+// that the passage has come to.
+spec fn is_timed_at(at: Int, timing: Timing, sources: [Source], is_included: [Bool]) -> Bool {
+  if not is_included[at] { return timing == Timing {} }
+  match sources[at] {
+    :set(lines) => is_timed_as_set(timing, lines)
+    :words(reading) => adds_up(timing, reading) and every given in timing.credits {
+      is_on(given.place, worked_before(at, sources, is_included), turns_in(reading))
         and any earlier in 0..=at {
-          is_included[earlier] and is_in(given.place.area, touched(readings[earlier]))
+          is_included[earlier] and is_in(given.place.area, worked_in(sources[earlier]))
         }
     }
-  } else {
-    timing == Timing {}
+  }
+}
+
+spec fn worked_in(source: Source) -> [Mention] {
+  match source {
+    :words(reading) => touched(reading)
+    :set(lines) => parts_of(lines)
   }
 }
 
 // What a passage is working on, and on which side, when it comes to the sentence at `at`.
-spec fn worked_before(at: Int, readings: [Reading], is_included: [Bool]) -> [Mention] {
-  if not 0 < at <= min(readings.size, is_included.size) { return [] }
-  before = worked_before(at - 1, readings, is_included)
-  if is_included[at - 1] { worked_after(before, turns_in(readings[at - 1])) } else { before }
+spec fn worked_before(at: Int, sources: [Source], is_included: [Bool]) -> [Mention] {
+  if not 0 < at <= min(sources.size, is_included.size) { return [] }
+  before = worked_before(at - 1, sources, is_included)
+  if not is_included[at - 1] { return before }
+  match sources[at - 1] {
+    :words(reading) => worked_after(before, turns_in(reading))
+    :set(lines) => if lines.size == 0 { before } else { parts_of(lines) }
+  }
 }
 
-fn time_passage(readings: [Reading], is_included: [Bool]) -> List<Timing> {
-  claim is_timed(result, readings, is_included)
+fn time_passage(sources: [Source], is_included: [Bool]) -> List<Timing> {
+  claim is_timed(result, sources, is_included)
 
   var timings = List<Timing>(), focus = List<Mention>()
-  for i, reading in readings {
+  for i, source in sources {
     invariant timings.size == i
-      and every at, it in timings { is_timed_at(at, it, readings, is_included) }
-    invariant focus == worked_before(i, readings, is_included)
+      and every at, it in timings { is_timed_at(at, it, sources, is_included) }
+    invariant focus == worked_before(i, sources, is_included)
     invariant every part in focus {
       any earlier in 0..i {
-        is_included[earlier] and is_one_of(part, touched(readings[earlier]))
+        is_included[earlier] and is_one_of(part, worked_in(sources[earlier]))
       }
     }
 
-    timings.push(if is_included[i] { time_sentence(reading, edit focus) } else { Timing {} })
+    timings.push(match source {
+      _ if not is_included[i] => Timing {}
+      :words(reading) => time_sentence(reading, edit focus)
+      :set(lines) => time_lines(lines, edit focus)
+    })
   }
 
   timings

@@ -1,3 +1,5 @@
+import ./credits { Place }
+import ./set_times { Length }
 import ./wording { Wording }
 
 fn shared(text: Str) -> Sentence {
@@ -6,6 +8,15 @@ fn shared(text: Str) -> Sentence {
 
 fn only(side: Side, text: Str) -> Sentence {
   Sentence { id: 0, written_on: side, wording: Wording { text }, is_one_sided: true }
+}
+
+fn set_line(seconds: Length, area: Area, reach: Reach) -> SetLine {
+  SetLine { seconds, place: Place { area, reach } }
+}
+
+fn set_to(take sentence: Sentence, lines: List<SetLine>) -> Sentence {
+  sentence.set_lines(lines)
+  sentence
 }
 
 fn report(sentences: [Sentence]) -> Text {
@@ -122,7 +133,24 @@ type Work =
   | other_side
 
 type Seconds = Int where 1 <= it <= 90
-data Line { work: Work, named: Side, seconds: Seconds, written_on: Side, is_one_sided: Bool }
+
+// A line of a set time, as it shows in the copy that's written. With no side, it's for both.
+data Given { seconds: Length, is_calf: Bool, side: Side? }
+type Givens = List<Given> where it.size <= 3
+
+fn Given.area(self) -> Area {
+  if @is_calf { :calf } else { :back }
+}
+
+data Line {
+  work: Work,
+  named: Side,
+  seconds: Seconds,
+  written_on: Side,
+  is_one_sided: Bool,
+  set: Givens?,
+}
+
 type Lines = List<Line> where it.size <= 6
 type Lesson = List<Lines> where it.size <= 3
 
@@ -141,46 +169,89 @@ fn Line.sentence(self) -> Sentence {
   }
 
   wording = Wording { text: "{work} for {@seconds} seconds." }
-  Sentence { id: 0, written_on: @written_on, wording, is_one_sided: @is_one_sided }
+  var sentence = Sentence { id: 0, written_on: @written_on, wording, is_one_sided: @is_one_sided }
+  sentence.set_lines(@set.map(all => all.map(it => {
+    set_line(
+      it.seconds,
+      it.area(),
+      if it.side is none { :both } else if it.side == @written_on { :near } else { :far },
+    )
+  })))
+
+  sentence
+}
+
+// An area that a student's hands are on. With no side, they're on both.
+type Spot = (Area, Side?)
+
+fn across(side: Side?) -> Side? { side.map(it => it.other()) }
+
+fn distinct(spots: [Spot]) -> List<Spot> {
+  var found = List<Spot>()
+  for it in spots {
+    if not found.has(it) { found.push(it) }
+  }
+
+  found
+}
+
+fn spend(edit spent: Map<(Area, Side), Int>, spot: Spot, seconds: Int) {
+  for side in Side.all {
+    if spot.1 != side.other() { spent.get_or_insert((spot.0, side), 0) += seconds }
+  }
 }
 
 // What a student's hands are on when she comes to this line of a passage.
 // `has_two_sides` is whether the last part that was named came with "one side of".
-fn Line.touches(
-  self,
-  passage: Side,
-  before: [(Area, Side)],
-  has_two_sides: Bool,
-) -> List<(Area, Side)> {
+fn Line.touches(self, passage: Side, before: [Spot], has_two_sides: Bool) -> List<Spot> {
   side = if passage == @written_on { @named } else { @named.other() }
   match @work {
     :calf => [(:calf, side)]
     :ankle_side => [(:foot, side)]
     :lower_back => [(:back, side)]
     :neck_on => [(:neck, side)]
-    :feet => [(:foot, :left), (:foot, :right)]
-    :belly => [(:belly, :left), (:belly, :right)]
+    :feet => [(:foot, none)]
+    :belly => [(:belly, none)]
     :own_wrist => []
     :hold => before
-    :repeat_on => before.first_items(1).map(it => (it.0, side))
+    :repeat_on => distinct(before.map(it => (it.0, some(side))))
     :other_side if has_two_sides => before
-    :other_side => before.map(it => (it.0, it.1.other()))
+    :other_side => before.map(it => (it.0, across(it.1)))
   }
 }
 
 test "the totals are what a student would spend, going through each passage" (lesson: Lesson) {
+  expect_totals_as_spent(lesson.map(lines => lines.map(it => Line { ..it, set: none })))
+}
+
+test "they still are when some rows have a set time" (lesson: Lesson) {
+  expect_totals_as_spent(lesson)
+}
+
+fn expect_totals_as_spent(lesson: [List<Line>]) {
   var spent = Map<(Area, Side), Int>()
   for lines in lesson {
     for passage in Side.all {
-      var touched = List<(Area, Side)>(), has_two_sides = false
+      var touched = List<Spot>(), has_two_sides = false
       for line in lines {
         if line.is_one_sided and line.written_on != passage { continue }
+        if line.set is some(given) {
+          spots = given.map(
+            it => (it.area(), if passage == line.written_on { it.side } else { across(it.side) })
+          )
+          for i, spot in spots { spend(edit spent, spot, given[i].seconds) }
+          if not given.is_empty() { (touched, has_two_sides) = (distinct(spots), false) }
+          continue
+        }
+
         touched = line.touches(passage, touched, has_two_sides)
         if line.work is not :hold | :repeat_on | :other_side {
           has_two_sides = line.work == :ankle_side
         }
 
-        for place in touched { spent.get_or_insert(place, 0) += line.seconds }
+        // The seconds are dealt out one at a time, from the first place.
+        if touched.is_empty() { continue }
+        for second in 0..line.seconds { spend(edit spent, touched[second % touched.size], 1) }
       }
     }
   }
@@ -336,4 +407,30 @@ test "after one side of a limb's part, the other side is more work on that part"
 test "on the midline, the other side is still across the body" {
   text = "Press one side of her left lower back for 30s, then the other side for 20s."
   expect report([only(:left, text)]) == "back 30/20"
+}
+
+test "a set time replaces all that was read, counted or not" {
+  text = "Press her left calf for 30s, wait 10 seconds, then rock her hip for a few minutes."
+  sentence = set_to(only(:left, text), [set_line(5, :foot, :far)])
+  expect report([sentence]) == "foot 0/5"
+  timetable = Timetable.of([sentence])
+  expect timetable.left[0].uncounted == 0 and timetable.left[0].unread == 0
+  expect timetable.missing == [0] and length_of(timetable.left) == 5
+}
+
+test "lines for the same place add up, even past the longest length" {
+  lines = [set_line(3600, :calf, :near), set_line(15, :calf, :near), set_line(1, :calf, :both)]
+  expect report([set_to(only(:left, "Press."), lines)]) == "calf 3616/1"
+}
+
+test "a later hold counts each place that was set once, and leaves it on its side" {
+  lines = [set_line(1, :calf, :near), set_line(1, :hip, :near), set_line(1, :calf, :near)]
+  (text, answer) = each(
+    ("Hold for 11 seconds.", "hip 6/0, calf 8/0"),
+    ("Hold for 10 seconds each.", "hip 11/0, calf 12/0"),
+    ("Hold for 10 seconds on each side.", "hip 6/0, calf 7/0"),
+    ("Repeat on the other side for 11 seconds.", "hip 1/5, calf 2/6"),
+  )
+  work = set_to(only(:left, "Press one side of her ankle."), lines)
+  expect report([work, only(:left, text)]) == answer
 }

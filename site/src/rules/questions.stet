@@ -9,7 +9,8 @@ import ./timing { time_sentence }
 import ./wording { Ruling }
 
 // A one-sided sentence has no mirror to get wrong, but a side that's missed there can hide an
-// imbalance. So its words are asked about if the answer matters to the time.
+// imbalance. So its words are asked about if the answer matters to the time, which it can't once
+// that has been set.
 pub fn questions(sentence: Sentence) -> List<Note> {
   claim every it in result {
     notes(sentence.wording).has(it) and it.meaning == :kept(:unsure)
@@ -18,10 +19,15 @@ pub fn questions(sentence: Sentence) -> List<Note> {
   // A word in doubt is passed over only if it isn't mirrored, and no answer could move any time.
   claim every it in notes(sentence.wording) {
     if it.meaning == :kept(:unsure) and not result.has(it) {
-      sentence.is_one_sided and every answer: Ruling { changes_no_time(sentence, it.nth, answer) }
+      sentence.is_one_sided
+        and (sentence.set_time is not none
+          or every answer: Ruling { changes_no_time(sentence, it.nth, answer) })
     }
   }
 
+  claim if sentence.is_one_sided and sentence.set_time is not none { result.is_empty() }
+
+  if sentence.is_one_sided and sentence.set_time is not none { return [] }
   notes(sentence.wording).filter(it => {
     it.is_unsure()
       and not (sentence.is_one_sided

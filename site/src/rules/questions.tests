@@ -57,3 +57,13 @@ test "any jumble, with any rulings, can be timed, colored and asked about" (
   expect markup.spans(sentence.wording).map(it => it.text).join("") == text
   expect questions(sentence).all(it => it.ruling == :unruled)
 }
+
+test "a one-sided sentence with a set time asks about no word, until it's mirrored or dropped" {
+  var sentence = only(:left, "Press her left piriformis for 30 seconds.")
+  expect questions(sentence).size == 1
+  sentence.set_lines(some([]))
+  expect questions(sentence).is_empty()
+  expect questions(Sentence { ..sentence, is_one_sided: false }).size == 1
+  sentence.set_lines(none)
+  expect questions(sentence).size == 1
+}

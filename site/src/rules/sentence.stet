@@ -4,6 +4,7 @@ import json { Json }
 import ./markup { notes }
 import ./reading { Reading }
 import ./retyping
+import ./set_times { SetLine, SetTime }
 import ./sides { Side }
 import ./wording { Ruling, Wording }
 
@@ -12,6 +13,7 @@ pub data Sentence is Json {
   written_on: Side,
   wording: Wording = Wording {},
   is_one_sided: Bool = false,
+  set_time: SetTime? = none,
 }
 
 pub fn Sentence.is_on(self, side: Side) -> Bool { side == @written_on or not @is_one_sided }
@@ -80,6 +82,15 @@ pub fn Sentence.keep_to(edit self, side: Side) {
 
   kept = @on(side) else return
   (@written_on, @wording, @is_one_sided) = (side, kept, true)
+}
+
+// Says what the sentence takes, or with none, leaves that to the page again.
+pub fn Sentence.set_lines(edit self, lines: List<SetLine>?) {
+  // No words change, and a one-sided sentence stays on its side.
+  claim self == Sentence { ..old self, set_time: @set_time }
+  claim lines is some(_) and @wording.text.is_blank() or @set_time?.lines == lines
+
+  @set_time = if lines is some(given) and not @wording.text.is_blank() { SetTime { lines: given } } else { none }
 }
 
 // Whichever copy was edited, each is the mirror of the other.
