@@ -25,6 +25,22 @@ pub fn retyped(before: Wording, text: Str) -> Wording {
   Wording { text, rulings }
 }
 
+// Gives another text these words' rulings, each on a word that has the same neighbors.
+pub fn ruled_like(words: Wording, text: Str) -> Wording {
+  var places = neighbors(pieces(words.text)), unused = all_rulings(words)
+  var rulings = List<Ruling>()
+  for place in neighbors(pieces(text)) {
+    if places.find(place) is some(at) {
+      _ = places.remove(at)
+      rulings.push(unused.remove(at))
+    } else {
+      rulings.push(:unruled)
+    }
+  }
+
+  Wording { text, rulings }
+}
+
 // The word on each side of every left and right. Punctuation counts as no word.
 fn neighbors(parts: [Text]) -> List<(Text, Text)> {
   terms = Terms(parts)

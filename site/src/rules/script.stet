@@ -2,6 +2,7 @@
 import json { Json }
 import ./retyping
 import ./sentence { Sentence }
+import ./set_times { SetLine }
 import ./sides { Side }
 
 pub data Script is Json { title: Text = "", sequences: List<Sequence> }
@@ -82,6 +83,14 @@ pub fn Sequence.add_sentence(edit self) -> Int {
   id
 }
 
+spec fn has_words(sentence: Sentence, side: Side) -> Bool {
+  sentence.on(side) is some(words) and not words.text.is_blank()
+}
+
+spec fn lines_in(sentence: Sentence) -> [SetLine] {
+  if sentence.set_time is some(time) { time.lines } else { [] }
+}
+
 // Gives each sentence that's been typed into one row a row of its own. `caret` is a byte offset in
 // this side's copy, and the result says where that has gone, if the row was split.
 pub fn Sequence.split(edit self, at: Size, side: Side, caret: Int) -> Caret? {
@@ -91,14 +100,30 @@ pub fn Sequence.split(edit self, at: Size, side: Side, caret: Int) -> Caret? {
   spec row = old @sentences[at]
   claim every it: Side { row.is_on(it) or @passage(it) == (old self).passage(it) }
 
+  // The first piece with words keeps the set time, and no other piece has one.
+  claim if result is not none {
+    every i in at..=at + @sentences.size - (old @sentences).size {
+      @sentences[i].set_time?.lines
+        == if has_words(@sentences[i], side)
+            and every earlier in at..i { not has_words(@sentences[earlier], side) } {
+              row.set_time?.lines
+            } else {
+              none
+            }
+    }
+  }
+
   whole = copy @sentences[at]
   parts = retyping.split(try whole.on(side))
   if parts.size == 1 { return none }
   first_id = @unused_id()
+  with_time = parts.find_where(part => not part.wording.text.is_blank())
   rows = List.filled_by(parts.size, i => {
+    piece = whole.reworded(side, parts[i].wording)
     Sentence {
-      ..whole.reworded(side, parts[i].wording),
+      ..piece,
       id: if i == 0 { whole.id } else { first_id + i - 1 },
+      set_time: if i == with_time { piece.set_time } else { none },
     }
   })
 
@@ -121,6 +146,18 @@ pub fn Sequence.join_with_previous(edit self, at: Size, side: Side) -> Caret? {
 
   claim every it: Side { row.is_on(it) or @passage(it) == (old self).passage(it) }
 
+  // Two rows with words keep the lines of both, and are marked if either had a set time.
+  claim if result is not none and not row.wording.text.is_blank() {
+    ahead = old @sentences[at - 1]
+    if has_words(ahead, side) {
+      lines_in(@sentences[at - 1]) == lines_in(ahead) + lines_in(row)
+        and @sentences[at - 1].needs_check()
+          == (ahead.set_time is not none or row.set_time is not none)
+    } else {
+      @sentences[at - 1].set_time == row.set_time
+    }
+  }
+
   if at == 0 { return none }
   (previous, current) = (copy @sentences[at - 1], copy @sentences[at])
   (first, second) = (try previous.on(side), try current.on(side))
@@ -128,7 +165,8 @@ pub fn Sequence.join_with_previous(edit self, at: Size, side: Side) -> Caret? {
     if previous.is_one_sided != current.is_one_sided { return none }
     words = retyping.joined(first, second)
     origin: read Sentence = if previous.leaves_doubt_in(words) { previous } else { current }
-    @sentences[at - 1] = Sentence { ..origin.reworded(side, words), id: previous.id }
+    set_time = set_times.joined(side, previous.set_time, first, current.set_time, second)
+    @sentences[at - 1] = Sentence { ..origin.reworded(side, words), id: previous.id, set_time }
   }
 
   _ = @sentences.remove(at)

@@ -1,6 +1,7 @@
 // One sentence of a sequence. Only one copy is kept, and the other is worked out from it whenever
 // it's needed, so the two can't drift apart.
 import json { Json }
+import unicode
 import ./markup { notes }
 import ./reading { Reading }
 import ./retyping
@@ -17,6 +18,9 @@ pub data Sentence is Json {
 }
 
 pub fn Sentence.is_on(self, side: Side) -> Bool { side == @written_on or not @is_one_sided }
+
+// Whether it's marked "check time".
+pub fn Sentence.needs_check(self) -> Bool { @set_time is some(time) and time.needs_check() }
 
 // What the sentence says in one side's passage.
 pub fn Sentence.on(self, side: Side) -> Wording? {
@@ -39,11 +43,23 @@ pub fn Sentence.reworded(self, side: Side, words: Wording) -> Sentence {
   claim result.id == @id and result.is_one_sided == @is_one_sided and result.is_on(side)
   claim if result.on(side) returns shown { shown == words }
 
+  // A set time is kept unless the sentence is emptied. Other words mark it, and the same words leave
+  // its mark as it was.
+  claim result.set_time?.lines == if words.text.is_blank() { none } else { @set_time?.lines }
+  claim if result.set_time is not none and @on(side) returns some(before) {
+    if unicode.trim(words.text) == unicode.trim(before.text) {
+      result.needs_check() == @needs_check()
+    } else {
+      result.needs_check() or @needs_check()
+    }
+  }
+
   proof wording.mirroring_twice_changes_nothing(words)
+  set_time = if @set_time is some(time) and @on(side) is some(before) { time.reworded(side, before, words) } else { none }
   if side != @written_on and @leaves_doubt_in(words) {
-    Sentence { ..self, wording: words.mirrored() }
+    Sentence { ..self, wording: words.mirrored(), set_time }
   } else {
-    Sentence { ..self, written_on: side, wording: words }
+    Sentence { ..self, written_on: side, wording: words, set_time }
   }
 }
 
@@ -70,6 +86,11 @@ pub fn Sentence.retyped(self, side: Side, text: Str) -> Sentence {
 pub fn Sentence.rule(edit self, side: Side, nth: Size, ruling: Ruling) {
   claim @is_on(:left) == (old self).is_on(:left) and @is_on(:right) == (old self).is_on(:right)
 
+  // A ruling neither drops a set time, nor makes or clears its mark.
+  claim if (old self).on(side) returns some(before) and not before.text.is_blank() {
+    @set_time?.lines == (old @set_time)?.lines and @needs_check() == (old self).needs_check()
+  }
+
   before = @on(side) else return
   self = @reworded(side, retyping.ruled(before, nth, ruling))
 }
@@ -80,6 +101,8 @@ pub fn Sentence.keep_to(edit self, side: Side) {
     @is_on(side) and not @is_on(side.other()) and @wording == before
   }
 
+  claim @set_time == old @set_time
+
   kept = @on(side) else return
   (@written_on, @wording, @is_one_sided) = (side, kept, true)
 }
@@ -89,6 +112,7 @@ pub fn Sentence.set_lines(edit self, lines: List<SetLine>?) {
   // No words change, and a one-sided sentence stays on its side.
   claim self == Sentence { ..old self, set_time: @set_time }
   claim lines is some(_) and @wording.text.is_blank() or @set_time?.lines == lines
+  claim not @needs_check()
 
   @set_time = if lines is some(given) and not @wording.text.is_blank() { SetTime { lines: given } } else { none }
 }
