@@ -10,6 +10,10 @@ pub fn open_with(texts: [Str]) -> BrowserTab {
     Sentence { id: i + 1, written_on: :left, wording: Wording { text: texts[i] } }
   })
 
+  open_on(sentences)
+}
+
+pub fn open_on(sentences: List<Sentence>) -> BrowserTab {
   script = Script { title: "Test", sequences: [Sequence { id: 1, title: "Legs", sentences }] }
   tab = open_blank_tab()
   tab.visit("/")

@@ -11,24 +11,31 @@ pub live imbalances = balance.imbalances(@totals)
 pub live verdict = Verdict.of(@timetables, @totals)
 
 // Where each one-sided time is that wasn't read.
-pub live missing = missing_times()
+pub live missing = cells_by((timetable, at) => timetable.missing[at])
 
 pub live missing_notice =
   "{@missing.size.with_noun("one-sided time wasn’t", "one-sided times weren’t")} read"
 
+// Where each one-sided row is that's marked "check time".
+pub live unchecked = cells_by((timetable, at) => if timetable.unchecked[at] { 1 } else { 0 })
+
+pub live unchecked_notice =
+  "{@unchecked.size.with_noun("set time needs", "set times need")} checking"
+
 pub live headline = match @verdict {
   :untimed => "Nothing is timed yet"
   :even => "Both sides are even"
-  :unknown => @missing_notice
+  :unknown => if @missing.is_empty() { @unchecked_notice } else { @missing_notice }
   :uneven(areas) => "{areas.with_noun("area is", "areas are")} uneven"
 }
 
-fn missing_times() -> List<Cell> {
+// Lists each sentence as many times as `count` says, given its timetable and its place in that.
+fn cells_by(count: fn(Timetable, Int) -> Size) -> List<Cell> {
   var found = List<Cell>()
   for i, sequence in editor.script.sequences {
     for j, sentence in sequence.sentences {
       cell = Cell { sequence: sequence.id, sentence: sentence.id, side: sentence.written_on }
-      found.grow_by(@timetables[i].missing[j], cell)
+      found.grow_by(count(@timetables[i], j), cell)
     }
   }
 

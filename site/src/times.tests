@@ -1,5 +1,9 @@
 import test_tabs { css, open_tab, wait }
-import ./helpers { open_with }
+import ./helpers { open_on, open_with }
+import ./rules/credits { Place }
+import ./rules/sentence { Sentence }
+import ./rules/set_times { SetLine }
+import ./rules/wording { Wording }
 
 with test_tabs
 
@@ -199,4 +203,49 @@ test "an unread time is reported though nothing else is timed, if it's one-sided
   expect tab.texts(css(".verdict h2")) == ["1 one-sided time wasn’t read"]
   tab.click("Go there, to the first time that wasn’t read")
   expect tab.is_focused("Left 1.1")
+}
+
+// A mirrored sentence that's set to a minute on both feet.
+fn set_to_a_minute(id: Int, text: Str) -> Sentence {
+  var sentence = Sentence { id, written_on: :left, wording: Wording { text } }
+  sentence.set_lines(some([SetLine { seconds: 60, place: Place { area: :foot, reach: :both } }]))
+  sentence
+}
+
+test "set times to check are counted beside unread ones and any imbalance, if they're one-sided" {
+  tab = open_on([
+    set_to_a_minute(1, "Palm both feet."),
+    set_to_a_minute(2, "Rub both feet."),
+    set_to_a_minute(3, "Pull both feet."),
+    Sentence { id: 4, written_on: :left, wording: Wording { text: "Breathe." } },
+  ])
+  for row in 1..=3 { tab.type("Left 1.{row}", "Hold both feet.") }
+  expect tab.count(css(".credits .unchecked")) == 6 and tab.is_visible("Both sides are even")
+  tab.click("Right only, 1.2")
+  tab.click("Left only, 1.3")
+  expect tab.texts(css(".verdict h2")) == ["2 set times need checking"]
+  expect tab.texts(css(".verdict p")) == ["The totals may hide an imbalance. Go there"]
+  expect not tab.screen().contains("are even")
+  tab.click("Go there, to the first set time that needs checking")
+  expect tab.is_focused("Right 1.2")
+
+  tab.click("Left only, 1.4")
+  tab.type("Left 1.4", "Press her left calf for a few minutes.")
+  expect tab.texts(css(".verdict h2, .verdict p")) == [
+    "1 one-sided time wasn’t read",
+    "The totals may hide an imbalance. Go there",
+    "2 set times need checking. Go there",
+  ]
+
+  tab.type("Left 1.4", "Press her left calf for 30 seconds, then repeat three times.")
+  expect tab.texts(css(".verdict h2, .verdict p")) == [
+    "1 area is uneven",
+    "The right calf gets 30 seconds less than the left. Show why",
+    "1 one-sided time wasn’t read. Go there",
+    "2 set times need checking. Go there",
+  ]
+  tab.click("Handout")
+  expect tab.texts(css(".warnings")) == [
+    "Before you hand this out: 1 area is uneven. 1 one-sided time wasn’t read. 2 set times need checking.",
+  ]
 }

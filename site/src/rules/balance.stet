@@ -11,8 +11,9 @@ import ./timing { Timing, adds_up, is_in, is_on, time_sentence, touched, turns_i
 
 // The timing of each sentence of a sequence, in the passage for each side. A sentence that isn't in
 // a passage takes no time there. `missing` has, for each sentence, how many of its times weren't
-// read and would go to one passage alone.
-pub data Timetable { left: List<Timing>, right: List<Timing>, missing: List<Size> }
+// read and would go to one passage alone. `unchecked` says whether each is one-sided and marked
+// "check time".
+pub data Timetable { left: List<Timing>, right: List<Timing>, missing: List<Size>, unchecked: List<Bool> }
 
 // What a sentence's time comes from.
 type Source = words(Reading) | set(List<SetLine>)
@@ -59,6 +60,10 @@ pub fn Timetable.of(sentences: [Sentence]) -> Timetable {
       == if it.is_one_sided { result.left[i].unread + result.right[i].unread } else { 0 }
   }
 
+  claim result.unchecked.size == sentences.size and every i, it in sentences {
+    result.unchecked[i] == (it.is_one_sided and it.needs_check())
+  }
+
   sources = sentences.map(it => Source.of(it))
   (on_left, on_right) =
     (sentences.map(it => it.is_on(:left)), sentences.map(it => it.is_on(:right)))
@@ -73,7 +78,8 @@ pub fn Timetable.of(sentences: [Sentence]) -> Timetable {
     }
   })
 
-  Timetable { left, right, missing }
+  unchecked = sentences.map(it => it.is_one_sided and it.needs_check())
+  Timetable { left, right, missing, unchecked }
 }
 
 pub fn Timetable.on(self, side: Side) -> [Timing] {

@@ -1,6 +1,6 @@
 // The verdict on the whole script: do both sides of the client get the same time?
 import icons { Icon }
-import ../editor
+import ../editor { Cell }
 import ../rules/phrasing { clock, describe_gap }
 import ../rules/sides { Side }
 import ../times
@@ -53,20 +53,20 @@ view Verdict() {
       </p>
     }
     if times.missing.first() is some(cell) {
-      <p class="missing">
-        if times.verdict == :unknown {
-          "The totals may hide an imbalance. "
-        } else {
-          "{times.missing_notice}. "
-        }
-        <button
-          class="link"
-          aria-label="Go there, to the first time that wasn’t read"
-          on.click={Window.focus(cell.id())}
-        >
-          "Go there"
-        </button>
-      </p>
+      <Caveat class="missing" notice={times.missing_notice} first={cell} what="time that wasn’t read"/>
+    }
+    if times.unchecked.first() is some(cell) {
+      <Caveat class="unchecked" notice={times.unchecked_notice} first={cell} what="set time that needs checking"/>
     }
   </div>
+}
+
+// A reason not to trust the totals, with a link to the first sentence that it's about.
+view Caveat(notice: Str, first: Cell, what: Str, ...p) {
+  <p ...>
+    if notice == times.headline { "The totals may hide an imbalance. " } else { "{notice}. " }
+    <button class="link" aria-label="Go there, to the first {what}" on.click={Window.focus(first.id())}>
+      "Go there"
+    </button>
+  </p>
 }

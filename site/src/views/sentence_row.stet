@@ -58,6 +58,19 @@ view Copy(cell: Cell, words: Wording, timing: Timing, sentence: Sentence, number
     <footer>
       <ul class="credits">
         for i, credit in timing.credits key i { <li>{describe_credit(credit, cell.side)}</li> }
+        if sentence.set_time is some(time) {
+          if time.lines.is_empty() { <li class="uncounted">"takes no time"</li> }
+          <li class="by-you">"set by you"</li>
+          if time.needs_check() {
+            <li
+              class="unchecked"
+              tabindex="0"
+              data-tip="The words have changed since this time was set. If it’s still right, open Time and apply it again"
+            >
+              "check time"
+            </li>
+          }
+        }
         if timing.uncounted > 0 {
           <li
             class="uncounted"
