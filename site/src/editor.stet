@@ -7,6 +7,7 @@ import ./rules/example { example }
 import ./rules/questions { questions }
 import ./rules/script { Caret, Script, Sequence }
 import ./rules/sentence { Sentence }
+import ./rules/set_times { SetLine }
 import ./rules/sides { Side }
 import ./rules/wording { Ruling }
 
@@ -132,6 +133,11 @@ pub fn mirror_again(cell: Cell) { change_sentence(cell, it => it.is_one_sided = 
 
 pub fn rule(cell: Cell, nth: Size, ruling: Ruling) {
   change_sentence(cell, it => it.rule(cell.side, nth, ruling))
+}
+
+// With none, the page decides the time again.
+pub fn set_time(cell: Cell, lines: List<SetLine>?) {
+  change_sentence(cell, it => it.set_lines(lines))
 }
 
 pub fn add_sentence(sequence: Int) {

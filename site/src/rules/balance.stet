@@ -13,7 +13,12 @@ import ./timing { Timing, adds_up, is_in, is_on, time_sentence, touched, turns_i
 // a passage takes no time there. `missing` has, for each sentence, how many of its times weren't
 // read and would go to one passage alone. `unchecked` says whether each is one-sided and marked
 // "check time".
-pub data Timetable { left: List<Timing>, right: List<Timing>, missing: List<Size>, unchecked: List<Bool> }
+pub data Timetable {
+  left: List<Timing>,
+  right: List<Timing>,
+  missing: List<Size>,
+  unchecked: List<Bool>,
+}
 
 // What a sentence's time comes from.
 type Source = words(Reading) | set(List<SetLine>)

@@ -11,7 +11,7 @@ import ./sides { Side }
 pub table Sides | title: Str {
   left          | "Left"
   right         | "Right"
-  both          | "Both sides"
+  both          | "Both"
 }
 
 pub data Draft { key id: Int, length: Text, area: Area, sides: Sides }

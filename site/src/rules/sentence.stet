@@ -43,8 +43,8 @@ pub fn Sentence.reworded(self, side: Side, words: Wording) -> Sentence {
   claim result.id == @id and result.is_one_sided == @is_one_sided and result.is_on(side)
   claim if result.on(side) returns shown { shown == words }
 
-  // A set time is kept unless the sentence is emptied. Other words mark it, and the same words leave
-  // its mark as it was.
+  // A set time is kept unless the sentence is emptied. Other words mark it, and the same words
+  // leave its mark as it was.
   claim result.set_time?.lines == if words.text.is_blank() { none } else { @set_time?.lines }
   claim if result.set_time is not none and @on(side) returns some(before) {
     if unicode.trim(words.text) == unicode.trim(before.text) {
@@ -55,7 +55,12 @@ pub fn Sentence.reworded(self, side: Side, words: Wording) -> Sentence {
   }
 
   proof wording.mirroring_twice_changes_nothing(words)
-  set_time = if @set_time is some(time) and @on(side) is some(before) { time.reworded(side, before, words) } else { none }
+  set_time = if @set_time is some(time) and @on(side) is some(before) {
+    time.reworded(side, before, words)
+  } else {
+    none
+  }
+
   if side != @written_on and @leaves_doubt_in(words) {
     Sentence { ..self, wording: words.mirrored(), set_time }
   } else {
@@ -111,10 +116,14 @@ pub fn Sentence.keep_to(edit self, side: Side) {
 pub fn Sentence.set_lines(edit self, lines: List<SetLine>?) {
   // No words change, and a one-sided sentence stays on its side.
   claim self == Sentence { ..old self, set_time: @set_time }
-  claim lines is some(_) and @wording.text.is_blank() or @set_time?.lines == lines
+  claim lines is not none and @wording.text.is_blank() or @set_time?.lines == lines
   claim not @needs_check()
 
-  @set_time = if lines is some(given) and not @wording.text.is_blank() { SetTime { lines: given } } else { none }
+  @set_time = if lines is some(given) and not @wording.text.is_blank() {
+    SetTime { lines: given }
+  } else {
+    none
+  }
 }
 
 // Whichever copy was edited, each is the mirror of the other.

@@ -25,7 +25,10 @@ pub fn Verdict.of(timetables: [Timetable], totals: [AreaTime]) -> Verdict {
 
   areas = imbalances(totals).size
   if areas > 0 { return :uneven(areas) }
-  if timetables.any(it => it.missing.any(times => times > 0) or it.unchecked.has(true)) { return :unknown }
+  if timetables.any(it => it.missing.any(times => times > 0) or it.unchecked.has(true)) {
+    return :unknown
+  }
+
   if totals.any(it => it.left + it.right > 0) { :even } else { :untimed }
 }
 
@@ -35,7 +38,9 @@ pub proof fn never_even_while_unchecked(script: Script, totals: [AreaTime]) {
     if any sequence in script.sequences {
       any it in sequence.sentences { it.is_one_sided and it.needs_check() }
     } {
-      if Verdict.of(timetables, totals) returns verdict { verdict != :even and verdict.is_warning() }
+      if Verdict.of(timetables, totals) returns verdict {
+        verdict != :even and verdict.is_warning()
+      }
     }
   }
 }

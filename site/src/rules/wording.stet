@@ -67,7 +67,7 @@ pub fn swap_sides(parts: [Text], rulings: [Ruling]) -> List<Text> {
 pub fn Wording.mirrored(self) -> Wording {
   claim result.text == swap_sides(pieces(@text), @rulings).join("") and result.rulings == @rulings
 
-  Wording { text: swap_sides(pieces(@text), @rulings).join(""), rulings: @rulings }
+  Wording { text: swap_sides(pieces(@text), @rulings).join(""), rulings: copy @rulings }
 }
 
 pub proof fn mirroring_twice_changes_nothing(original: Wording) {

@@ -53,10 +53,20 @@ view Verdict() {
       </p>
     }
     if times.missing.first() is some(cell) {
-      <Caveat class="missing" notice={times.missing_notice} first={cell} what="time that wasn’t read"/>
+      <Caveat
+        class="missing"
+        notice={times.missing_notice}
+        first={cell}
+        what="time that wasn’t read"
+      />
     }
     if times.unchecked.first() is some(cell) {
-      <Caveat class="unchecked" notice={times.unchecked_notice} first={cell} what="set time that needs checking"/>
+      <Caveat
+        class="unchecked"
+        notice={times.unchecked_notice}
+        first={cell}
+        what="set time that needs checking"
+      />
     }
   </div>
 }
@@ -65,7 +75,11 @@ view Verdict() {
 view Caveat(notice: Str, first: Cell, what: Str, ...p) {
   <p ...>
     if notice == times.headline { "The totals may hide an imbalance. " } else { "{notice}. " }
-    <button class="link" aria-label="Go there, to the first {what}" on.click={Window.focus(first.id())}>
+    <button
+      class="link"
+      aria-label="Go there, to the first {what}"
+      on.click={Window.focus(first.id())}
+    >
       "Go there"
     </button>
   </p>

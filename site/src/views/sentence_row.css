@@ -20,13 +20,14 @@
 
 footer {
   display: flex;
+  flex-wrap: wrap;
   align-items: end;
   justify-content: end;
   margin-top: auto;
   padding: 0 0.3rem 0.3rem 0.8rem;
 }
 
-.credits { display: flex; flex: 1; flex-wrap: wrap; gap: 0 0.9rem; margin: 0 0 0.2rem; padding: 0; list-style: none; }
+.credits { display: flex; flex: 1 1 9rem; flex-wrap: wrap; gap: 0 0.9rem; margin: 0 0 0.2rem; padding: 0; list-style: none; }
 .credits li { margin: 0; color: var(--muted-foreground); font-size: 0.78rem; font-variant-numeric: tabular-nums; }
 .credits li::before { content: ""; display: inline-block; width: 0.45rem; height: 0.45rem; margin-right: 0.35rem; border: 1px solid var(--client); border-radius: 50%; background: var(--client); }
 .credits .by-you { font-style: italic; }
@@ -34,6 +35,7 @@ footer {
 .credits :is(.unread, .unchecked) { color: var(--attention); font-weight: 600; }
 .credits :is(.uncounted, .unread, .unchecked)::before { border-color: currentcolor; background: none; }
 
+.tools { display: flex; }
 .tool { flex: none; height: 1.6rem; min-height: 0; padding: 0 0.4rem; color: var(--muted-foreground); font-size: 0.75rem; }
 .tool[aria-pressed="true"] { background: var(--attention-wash); color: var(--attention); }
 .remove { justify-self: center; margin-top: 0.55rem; color: var(--muted-foreground); }

@@ -9,6 +9,7 @@ import ../rules/timing { Timing }
 import ../rules/wording { Wording }
 import ../times
 import ./copy_field { CopyField }
+import ./time_dialog { TimeDialog }
 import ./word_rulings { Question, WordsButton }
 
 // `number` is such as "1.2", for the second sentence of the first sequence.
@@ -47,6 +48,7 @@ pub view SentenceRow(
 }
 
 view Copy(cell: Cell, words: Wording, timing: Timing, sentence: Sentence, number: Str) {
+  var is_setting_time = false
   live notes = markup.notes(words)
 
   is_one_sided = sentence.is_one_sided
@@ -84,35 +86,59 @@ view Copy(cell: Cell, words: Wording, timing: Timing, sentence: Sentence, number
           <li
             class="unread"
             tabindex="0"
-            data-tip="A time or a repeat here isn’t in the totals. Write it out, as in “for 30 seconds”"
+            data-tip="A time or a repeat here isn’t in the totals. Write it out, as in “for 30 seconds”, or set it with Time"
           >
             "time not read"
           </li>
         }
       </ul>
-      if not @notes.is_empty() {
-        <WordsButton
-          class="ghost small tool"
-          cell={cell}
-          notes={@notes}
-          label="{cell.side.title} {number}"
-        />
-      }
-      <button
-        class="ghost small tool"
-        aria-label="{cell.side.title} only, {number}"
-        aria-pressed={is_one_sided}
-        data-tip={
-          if is_one_sided {
-            "Put it on both sides again"
-          } else {
-            "Keep this sentence to this side"
-          }
+      <div class="tools">
+        if not words.text.is_blank() {
+          <button
+            class="ghost small tool"
+            aria-label="Time of {cell.side.title} {number}"
+            aria-haspopup="dialog"
+            on.click={@is_setting_time = true}
+          >
+            <Icon name={icons.timer}/>"Time"
+          </button>
         }
-        on.click={if is_one_sided { editor.mirror_again(cell) } else { editor.keep_to_side(cell) }}
-      >
-        <Icon name={icons.pin}/>"{cell.side.title} only"
-      </button>
+        if not @notes.is_empty() {
+          <WordsButton
+            class="ghost small tool"
+            cell={cell}
+            notes={@notes}
+            label="{cell.side.title} {number}"
+          />
+        }
+        <button
+          class="ghost small tool"
+          aria-label="{cell.side.title} only, {number}"
+          aria-pressed={is_one_sided}
+          data-tip={
+            if is_one_sided {
+              "Put it on both sides again"
+            } else {
+              "Keep this sentence to this side"
+            }
+          }
+          on.click={
+            if is_one_sided { editor.mirror_again(cell) } else { editor.keep_to_side(cell) }
+          }
+        >
+          <Icon name={icons.pin}/>"{cell.side.title} only"
+        </button>
+      </div>
     </footer>
+    if @is_setting_time {
+      <TimeDialog
+        cell={cell}
+        label="{cell.side.title} {number}"
+        text={words.text}
+        credits={timing.credits}
+        is_set={sentence.set_time is not none}
+        on.close={@is_setting_time = false}
+      />
+    }
   </div>
 }
