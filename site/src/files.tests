@@ -54,3 +54,18 @@ test "damaged storage is reported" {
   tab.reload()
   expect tab.has_text(css(".alert"), "couldn’t be read")
 }
+
+test "a script that was saved before times could be set opens as it did" {
+  sentence = `{"id":1,"written_on":"right","wording":{"text":"Press her right calf for 30s.","rulings":["client"]},"is_one_sided":true}`
+  saved = "\{\"title\":\"Old\",\"sequences\":[\{\"id\":1,\"sentences\":[{sentence}]}]}"
+  tab = open_tab("/")
+  if each(true, false) {
+    tab.store(:unsent, "script", saved)
+    tab.reload()
+  } else {
+    tab.add_file("Old.json", "application/json", saved.bytes)
+    tab.type("Open a file", "Old.json")
+  }
+
+  expect tab.texts(css(".credits li")) == ["0:30 right calf"]
+}
