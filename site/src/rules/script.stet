@@ -1,6 +1,6 @@
 // A script is a list of sequences, and a sequence is a list of sentences that's done on each side.
 import json { Json }
-import ./retyping
+import ./retyping { Part }
 import ./sentence { Sentence }
 import ./set_times { SetLine }
 import ./sides { Side }
@@ -83,12 +83,13 @@ pub fn Sequence.add_sentence(edit self) -> Int {
   id
 }
 
-spec fn has_words(sentence: Sentence, side: Side) -> Bool {
-  sentence.on(side) is some(words) and not words.text.is_blank()
-}
-
-spec fn lines_in(sentence: Sentence) -> [SetLine] {
-  if sentence.set_time is some(time) { time.lines } else { [] }
+// The first piece with words keeps the set time, and no other piece has one.
+spec fn has_set_time_of(whole: Sentence, parts: [Part], rows: [Sentence]) -> Bool {
+  every i, row in rows {
+    is_first = not parts[i].wording.text.is_blank()
+      and every earlier in 0..i { parts[earlier].wording.text.is_blank() }
+    row.set_time?.lines == if is_first { whole.set_time?.lines } else { none }
+  }
 }
 
 // Gives each sentence that's been typed into one row a row of its own. `caret` is a byte offset in
@@ -100,37 +101,42 @@ pub fn Sequence.split(edit self, at: Size, side: Side, caret: Int) -> Caret? {
   spec row = old @sentences[at]
   claim every it: Side { row.is_on(it) or @passage(it) == (old self).passage(it) }
 
-  // The first piece with words keeps the set time, and no other piece has one.
-  claim if result is not none {
-    every i in at..=at + @sentences.size - (old @sentences).size {
-      @sentences[i].set_time?.lines
-        == if has_words(@sentences[i], side)
-            and every earlier in at..i { not has_words(@sentences[earlier], side) } {
-              row.set_time?.lines
-            } else {
-              none
-            }
+  claim if result is not none and row.on(side) returns some(words) {
+    if retyping.split(words) returns cut {
+      has_set_time_of(row, cut, @sentences[at..at + cut.size])
     }
   }
 
   whole = copy @sentences[at]
   parts = retyping.split(try whole.on(side))
   if parts.size == 1 { return none }
-  first_id = @unused_id()
-  with_time = parts.find_where(part => not part.wording.text.is_blank())
-  rows = List.filled_by(parts.size, i => {
-    piece = whole.reworded(side, parts[i].wording)
-    Sentence {
-      ..piece,
-      id: if i == 0 { whole.id } else { first_id + i - 1 },
-      set_time: if i == with_time { piece.set_time } else { none },
-    }
-  })
-
+  rows = rows_of(whole, side, parts, @unused_id())
   with_caret = parts.find_last_where(part => part.start <= caret) else 0
   text_before = parts[with_caret].wording.text.first_bytes(max(0, caret - parts[with_caret].start))
   @sentences = @sentences[..at] + rows + @sentences[at + 1..]
   Caret { sentence: rows[with_caret].id, text_before }
+}
+
+// A row for each part of one side's copy. The first has the whole's id, and the rest have new ones.
+fn rows_of(whole: Sentence, side: Side, parts: [Part], first_id: Int) -> List<Sentence> {
+  proved require whole.is_on(side)
+  claim result.size == parts.size and has_set_time_of(whole, parts, result)
+  claim every row in result { row.is_on(side) and row.is_one_sided == whole.is_one_sided }
+
+  with_time = parts.find_where(part => not part.wording.text.is_blank())
+  var rows = List<Sentence>()
+  for i, part in parts {
+    var row = whole.reworded(side, part.wording)
+    if i > 0 { row.id = first_id + i - 1 }
+    if i != with_time { row.set_time = none }
+    rows.push(row)
+  }
+
+  rows
+}
+
+spec fn lines_in(sentence: Sentence) -> [SetLine] {
+  if sentence.set_time is some(time) { time.lines } else { [] }
 }
 
 // What Backspace does at the start of a sentence. It returns none if it has changed nothing.
@@ -149,7 +155,7 @@ pub fn Sequence.join_with_previous(edit self, at: Size, side: Side) -> Caret? {
   // Two rows with words keep the lines of both, and are marked if either had a set time.
   claim if result is not none and not row.wording.text.is_blank() {
     ahead = old @sentences[at - 1]
-    if has_words(ahead, side) {
+    if ahead.on(side) is some(its) and not its.text.is_blank() {
       lines_in(@sentences[at - 1]) == lines_in(ahead) + lines_in(row)
         and @sentences[at - 1].needs_check()
           == (ahead.set_time is not none or row.set_time is not none)

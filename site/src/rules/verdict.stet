@@ -33,14 +33,21 @@ pub fn Verdict.of(timetables: [Timetable], totals: [AreaTime]) -> Verdict {
 }
 
 // However the totals come out, the page warns while a one-sided row is marked "check time".
-pub proof fn never_even_while_unchecked(script: Script, totals: [AreaTime]) {
-  claim if script.sequences.map(it => Timetable.of(it.sentences)) returns timetables {
-    if any sequence in script.sequences {
-      any it in sequence.sentences { it.is_one_sided and it.needs_check() }
-    } {
-      if Verdict.of(timetables, totals) returns verdict {
-        verdict != :even and verdict.is_warning()
-      }
-    }
+pub proof fn never_even_while_unchecked(
+  script: Script,
+  timetables: [Timetable],
+  totals: [AreaTime],
+) {
+  require timetables.size == script.sequences.size
+  require every i, it in script.sequences {
+    Timetable.of(it.sentences) returns _ and timetables[i] == Timetable.of(it.sentences)
+  }
+
+  require any sequence in script.sequences {
+    any it in sequence.sentences { it.is_one_sided and it.needs_check() }
+  }
+
+  claim if Verdict.of(timetables, totals) returns verdict {
+    verdict != :even and verdict.is_warning()
   }
 }
