@@ -7,6 +7,11 @@ An editor for massage teaching scripts. Write a sequence for one side, and the p
     stet prove          # proves the claims
     stet release        # writes the site to site/dist
 
+## Open questions
+
+1. **Should two joined rows get their own set times back when they're parted?** A joined row that holds two sentences is split again as soon as it's typed in. The first then keeps all the lines and the second is read afresh, so its time can count twice. The first is marked "check time" until she sees to it.
+2. **Should marks on mirrored rows be counted too?** "2 set times need checking" counts only one-sided rows, as the unread times do. So a marked mirrored row shows in the script alone, and the handout doesn't warn of it.
+
 ## Using it
 
 - **Type or paste in either column.** Each sentence gets a row, even after a no-break space, or if it opens with a quote or a bracket. Enter starts a new one, and Backspace at the start of a row joins it to the one before.
@@ -22,6 +27,7 @@ An editor for massage teaching scripts. Write a sequence for one side, and the p
 
 - **Time**, under either copy of a row with words, opens a list of lines that starts as what the row is credited now. Each has a length, an area and the client's left, right or both sides. Change, add or remove lines, and **Apply**. With no lines, the row takes no time. **Let the page decide** drops the set time. Applying or dropping is one step to undo, and changes no words.
 - A length is whole seconds ("90") or minutes and two digits of seconds ("1:30"), from 1 second to 60:00. If any line has something else, nothing is applied, and a file with a length outside those limits is refused. Lines for the same place are listed as you gave them and add up, even past 60:00. "Both sides" gives the whole length to each.
+- A place that's credited 0:00 gets no line to start with. One that's credited over 60:00 has to be shortened or cut into several lines before it can be applied.
 - A set time replaces all that was read in the row, including "not counted" and "time not read", and is shown as "set by you". The other copy gets its mirror, unless the row is one-sided. A one-sided row with a set time asks about no word.
 - A later "Hold" or "Repeat on the other side" goes on from the places that were set, which share it equally, with odd seconds to the first. Each has a side of its own, so "on each side" doesn't move it. A row that's set to no time is passed over.
 - **"Check time"** marks a row whose words differ from those that its time was set for. It keeps the time. Applying again clears the mark, and so does typing the words back. Spaces at the ends aren't a difference, and nor is what a ruling changes, when it's made or when it lapses.
@@ -83,12 +89,15 @@ The rules are in site/src/rules, which has no state or views. The proofs are abo
 | Mirroring twice returns the original words exactly. | All of it, byte for byte. Mirroring changes only the words that were taken for sides, and whichever copy was edited, each is the mirror of the other. Retyping a sentence leaves just the typed words in that copy. (wording.stet, sentence.stet) | That an answer changes the copy that the word wasn't written in, on drawn edits. |
 | "Right" meaning correct and "left" meaning remaining are never swapped. | A word that the teacher has called not a side is never swapped. Unless she says that it's a side, nor is one just after "time", "seconds", "minutes", "oil", "is" or "feels", or just before "pressure", "amount", "depth", "angle", "way" or "place". Nor is one that was found to be in doubt, like "the right neck support", and that one is classed as a word to check. (wording.stet, sense.stet) | Finding that a word is in doubt, on made-up words, and showing the question. Every other phrasing, on about 40 sentences. Also finding which word is next to which, and that rulings follow their words through edits. |
 | One-sided sentences are never copied across. | A one-sided sentence has no words and takes no time on the other side. Retyping it, splitting it, joining it or ruling on its words puts nothing there. Each passage of the handout has just its own side's sentences, in order. Opening a file leaves every sentence on the side that the file gives. (sentence.stet, script.stet, balance.stet, handout.stet) | Drawing the columns and the handout, the handout's headings and copied text, and saving a file. The last three are tried on drawn scripts. |
-| Time is credited only to the client's body. | A ruling says whose a part is. Failing that, a part after "your", "my" or "our" is the student's, and one after "her", "his" or "their" is the client's unless the sentence speaks of a student. Time goes only to a part that's the client's, and that its own sentence or an earlier one of the same passage works on. (mentions.stet, owners.stet, credits.stet, timing.stet, balance.stet) | Finding the parts, and whose one is when nobody is named. Also which words can come between "your" and its part, apart from a fixed list such as "left", "own" and "upper". The proof lets any time go to an earlier part, so telling "Hold it" from "Warm up the oil" is only tested. |
+| Time is credited only to the client's body. | A ruling says whose a part is. Failing that, a part after "your", "my" or "our" is the student's, and one after "her", "his" or "their" is the client's unless the sentence speaks of a student. Time goes only to a part that's the client's, and that its own sentence or an earlier one of the same passage works on or has a time set for. (mentions.stet, owners.stet, credits.stet, timing.stet, balance.stet) | Finding the parts, and whose one is when nobody is named. Also which words can come between "your" and its part, apart from a fixed list such as "left", "own" and "upper". The proof lets any time go to an earlier part, so telling "Hold it" from "Warm up the oil" is only tested. |
 | Time lands on the side that's named for it. | A part whose phrase has one word that's taken for a side is on that side, and no limb or opening ahead of it moves it. Each time goes to what its own clause is working on, and a hold stays on the side that was last worked. After a crossing, time is on the side that was named. For "the other side" it's across from the last one, except that both sides stay both, and "one side of her ankle" stays on its limb. "On each side" moves only a part with no side of its own. This holds through a whole passage. (mentions.stet, earlier_sides.stet, focus.stet, timing.stet, balance.stet) | Finding a crossing, the side that it names, and whether its step goes on with the work. Finding "one side of" and "on each side". Which side a part takes from after it, from its limb or from an opening. Drawn sentences and lessons are compared with plain models. |
-| None goes to a part that she only lies on, or that the student only watches. | A part that was taken to be lain on, watched, steadied or in a posture gets no time, and never becomes what a later hold refers to. (mentions.stet, timing.stet) | Recognizing each of those in a sentence, and matching each time to its part, which includes pauses and what comes before or after. |
-| Time is in whole seconds, and none is lost or made up. | A sentence's counted and uncounted seconds are whole, and add up to the times that were read in it. Each time is taken once, and is multiplied only by a count that was read in that sentence, or by "each" and its parts. (clauses.stet, timing.stet, credits.stet) | Reading the times and counts, each just once, so a time that isn't read is outside the proof. Also which count goes with which time, and that work is counted and not left as uncounted. These are tried on drawn times and repeats. |
-| Any imbalance is shown. | Each area's total on each side is the sum of the credits that fall there, from every sentence of both passages. Just the areas whose two totals differ are listed. A script with no one-sided sentence comes out even, and both copies of a sentence are read alike. The "left" of "her left lower back" is always taken for one unless she rules otherwise. A word that the page keeps after "her", "his", "their" or "your" is classed as in doubt. A word that's found to be in doubt is among the questions, unless its sentence is one-sided and no answer on that word could move any time. (balance.stet, sentence.stet, mentions.stet, reading.stet, sense.stet, questions.stet) | Where a part's phrase begins, and which other words are sides or in doubt. Also what's drawn. Drawn lessons are compared with a plain model, from their words to their totals. |
-| The sides are never called even while a one-sided time is marked as not read. | The verdict is "even" just when some time is counted, no area differs, and no one-sided sentence has the mark. A mark never hides an imbalance, and one on a mirrored sentence doesn't count. (balance.stet, verdict.stet) | Which times get the mark, on drawn sentences and made-up amounts. Also the words on the page and the handout, the count that they give, and the link. |
+| None goes to a part that she only lies on, or that the student only watches. | A part that was taken to be lain on, watched, steadied or in a posture gets no time, and never becomes what a later hold refers to, unless the teacher sets a time for it. (mentions.stet, timing.stet) | Recognizing each of those in a sentence, and matching each time to its part, which includes pauses and what comes before or after. |
+| Time is in whole seconds, and none is lost or made up. | Unless its time is set, a sentence's counted and uncounted seconds are whole, and add up to the times that were read in it. Each time is taken once, and is multiplied only by a count that was read in that sentence, or by "each" and its parts. (clauses.stet, timing.stet, credits.stet) | Reading the times and counts, each just once, so a time that isn't read is outside the proof. Also which count goes with which time, and that work is counted and not left as uncounted. These are tried on drawn times and repeats. |
+| Any imbalance is shown. | Each area's total on each side is the sum of the credits that fall there, from every sentence of both passages. Just the areas whose two totals differ are listed. A script with no one-sided sentence comes out even, and both copies of a sentence are read alike. The "left" of "her left lower back" is always taken for one unless she rules otherwise. A word that the page keeps after "her", "his", "their" or "your" is classed as in doubt. A word that's found to be in doubt is among the questions, unless its sentence is one-sided and either has a set time, or no answer on that word could move any time. (balance.stet, sentence.stet, mentions.stet, reading.stet, sense.stet, questions.stet) | Where a part's phrase begins, and which other words are sides or in doubt. Also what's drawn. Drawn lessons are compared with a plain model, from their words to their totals. |
+| The sides are never called even while a one-sided row is marked "time not read" or "check time". | The verdict is "even" just when some time is counted, no area differs, and no one-sided sentence has either mark. A mark never hides an imbalance, and one on a mirrored sentence doesn't count. (balance.stet, verdict.stet) | Which times are marked as not read, on drawn sentences and made-up amounts. Also the words on the page and the handout, the count that they give, and the link. |
+| A row with a set time gives exactly those seconds to exactly those places, whatever its words say. | Each line gives its seconds to its area in every passage that the row is in, and nothing is left uncounted or unread. A line falls on the sides that were chosen in its copy, and on their mirror in the other. If any length is refused, there are no lines to apply. A later hold goes on from the places that were set, and passes over a row with no lines. (drafts.stet, set_times.stet, balance.stet) | Reading a length, on every one that's allowed and some that aren't, and refusing a file. Which of the set places gets a hold's odd second. The dialog, and what the row shows. Drawn lessons are compared with a plain model. |
+| Setting or dropping a time changes no words, and copies nothing across. | It changes nothing in the sentence but its set time. (sentence.stet) | That it's one step to undo. |
+| A set time is kept through edits, and marked while its words differ. | Rewording keeps the lines unless the row is emptied, and marks an unmarked row just when its words change other than by spaces at the ends. In the copy that was edited, typing the old words back clears the mark and other words don't. A ruling, or keeping the row to one side, changes neither the lines nor the mark, and applying clears the mark. A split leaves the lines with the first piece that has words, and with no other. Joining two rows with words keeps the lines of both, and marks the row just when either had a set time. (set_times.stet, sentence.stet, script.stet) | Clearing the mark once the other copy has been edited or ruled on too, on drawn edits. The mark after a split, moving a row, and keeping set times in the browser and in a file. |
 
 The page goes by word lists, and doesn't understand English. It swaps a word only on evidence, but a sentence that can be read both ways, such as "Start with the right leg", is taken to mean the side. That's why every reading is shown, and can be overruled.
 
@@ -98,6 +107,6 @@ Editing, undo, saving and two tabs at once are covered by page tests alone.
 
 It uses the look, icons, dialogs, menus, toasts, tooltips, uploads, extra/sortable and extra/undo. Three that might have fitted were left:
 
-- extra/data_table, because the totals are labels on a drawing, and the sentences are fields to edit and drag, with nothing to sort or filter.
+- extra/data_table, because the totals are labels on a drawing, and the sentences and the lines of a time are fields to edit, with nothing to sort or filter.
 - widgets/shortcuts, because it leaves Ctrl+Z to a text field, and here that has to undo both copies.
 - extra/panes, because the page scrolls as one document, and the outline has no use for more width.
