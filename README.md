@@ -7,11 +7,6 @@ An editor for massage teaching scripts. Write a sequence for one side, and the p
     stet prove          # proves the claims
     stet release        # writes the site to site/dist
 
-## Open questions
-
-1. **Should two joined rows get their own set times back when they're parted?** A joined row that holds two sentences is split again as soon as it's typed in. The first then keeps all the lines and the second is read afresh, so its time can count twice. The first is marked "check time" until she sees to it.
-2. **Should marks on mirrored rows be counted too?** "2 set times need checking" counts only one-sided rows, as the unread times do. So a marked mirrored row shows in the script alone, and the handout doesn't warn of it.
-
 ## Using it
 
 - **Type or paste in either column.** Each sentence gets a row, even after a no-break space, or if it opens with a quote or a bracket. Enter starts a new one, and Backspace at the start of a row joins it to the one before.
@@ -34,9 +29,17 @@ An editor for massage teaching scripts. Write a sequence for one side, and the p
 - While a one-sided row has that mark, the page doesn't call the sides even. It says how many such set times need checking, has a link to the first, and still lists any imbalance and unread times. A mark on a mirrored row leaves the verdict alone, and isn't in that count.
 - When a row is split, the first piece with words keeps the set time. Joining two rows with words keeps the lines of both, and marks the row if either had a set time. If both had, only applying again clears the mark. A row that's emptied loses its set time.
 
+## Circles
+
+- In the other copy, "clockwise" becomes "counterclockwise". That becomes "clockwise", and so do "counter-clockwise", "anticlockwise" and "anti-clockwise". An "an" just ahead of one becomes "a". A first capital, or all capitals, carries over. This works from either copy, in the handout too, and in a sentence with no "left" or "right".
+- Mirroring twice still returns the original words. So a "clockwise" that came from "anticlockwise" goes back to "anticlockwise", with its "an", even once that copy has been edited or kept to its side.
+- The belly is always circled the same way. Nothing is reversed in a sentence that names the client's belly, abdomen, stomach, navel or waist, unless she's only lying on it.
+- A reversed direction is shaded, and a kept one is dotted. The page never asks about one, and **Words** doesn't list it. Reversing one moves no time.
+- An older script keeps the copy that it saved, and the other follows these rules.
+
 ## What it decides for you
 
-- The mirror is a true one: the student changes hands when the client's side changes. "Clockwise" isn't reversed, since the belly is circled the same way from either side.
+- The mirror is a true one: the student changes hands when the client's side changes. Circles turn the other way too. See "Circles".
 - When "the left" or "the right" and a part of the body are followed by a word that the page doesn't know, as in "the right neck support", it leaves the side as written and asks. It knows small words, numbers, adverbs, directions, postures and the rest of a part's name, such as "blade" or "flexor". It knows a verb only where one is due, as in "the left hand holds". A ruling comes first. The rule stops at "the", so "her right neck support" and a bare "right neck support" are swapped, and so is "press the right shoulder point", since "point" is known. It also asks after "find", "choose" or "make sure you", and about a word that it keeps after "her" or "your", or ahead of a part.
 - The script is in English and speaks to the student, so "your" is the student's, and "her", "his" and "their" are the client's. Each reaches its part over any describing words, as in "your tired left arm" or "your strong, steady arms". To get past a comma or an "and", the word ahead of it has to be a known one such as "sore", end in "ed", or come straight after "your". With nobody named, a hand is the student's unless it's being massaged, and anything else is the client's unless it's being used as a tool or the advice is about stance. The page knows "keep the back straight" and the like of the spine, shoulders, arms, elbows and wrists, "arms locked", "lock the elbows" and "lean from the hips". "Relax the shoulders" and "bend the knees" are the student's only ahead of "as you" or "while you".
 - A time is shared equally among the areas that its clause works on, and odd seconds go to those named first. A leg is the thigh and the calf. "Both feet", or the belly, gives the time to each side.
@@ -79,6 +82,9 @@ It stops at those words, and any other part that a timed instruction names is ta
 - **A pair doesn't lend its sides to a later part.** "Kneel at her feet and press the calf" stays on the passage's side, since giving it both would make one-sided work look even. So does "Lift both legs and press the calf".
 - **After "one side of her ankle", "the other side" doesn't cross until another part is named.** So a "Repeat on the other side" that follows both sides of the ankle is still on that foot.
 - **A row can be marked "time not read" though no time is missing,** as in "Don't repeat this on the right", "a count of ten seconds" and "with 10 seconds left".
+- **A direction goes by its own sentence alone.** A bare "Circle clockwise." is reversed even after a sentence about the belly. Naming the belly in it keeps it.
+- **Two joined rows don't get their own set times back when they're parted.** A joined row that holds two sentences is split again as soon as it's typed in. The first then keeps all the lines and the second is read afresh, so its time can count twice. The first is marked "check time" until she sees to it.
+- **Marks on mirrored rows aren't counted.** "2 set times need checking" counts only one-sided rows, as the unread times do. So a marked mirrored row shows in the script alone, and the handout doesn't warn of it.
 
 ## The rules, and how they're kept
 
