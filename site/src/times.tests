@@ -249,3 +249,14 @@ test "set times to check are counted beside unread ones and any imbalance, if th
     "Before you hand this out: 1 area is uneven. 1 one-sided time wasn’t read. 2 set times need checking.",
   ]
 }
+
+test "on a desktop, a row's credits use the width of their column" {
+  tab = open_with(["Palm her left leg for 20 seconds."])
+  for width in [1100, 1200, 1280, 1440] {
+    tab.resize(width, 800)
+    tops = ["left thigh", "left calf", "right thigh", "right calf"].map(
+      it => tab.bounding_box(css(".credits li", text: "0:10 {it}")).y
+    )
+    expect tops.all(it => it == tops[0])
+  }
+}

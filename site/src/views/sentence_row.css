@@ -21,13 +21,13 @@
 footer {
   display: flex;
   flex-wrap: wrap;
-  align-items: end;
+  align-items: start;
   justify-content: end;
-  margin-top: auto;
   padding: 0 0.3rem 0.3rem 0.8rem;
 }
 
-.credits { display: flex; flex: 1 1 9rem; flex-wrap: wrap; gap: 0 0.9rem; margin: 0 0 0.2rem; padding: 0; list-style: none; }
+/* The credits get the column's whole width, and the tools go under them if there's no room beside. */
+.credits { display: flex; flex: auto; flex-wrap: wrap; gap: 0 0.9rem; margin: 0.25rem 0 0.2rem; padding: 0; list-style: none; }
 .credits li { margin: 0; color: var(--muted-foreground); font-size: 0.78rem; font-variant-numeric: tabular-nums; }
 .credits li::before { content: ""; display: inline-block; width: 0.45rem; height: 0.45rem; margin-right: 0.35rem; border: 1px solid var(--client); border-radius: 50%; background: var(--client); }
 .credits .by-you { font-style: italic; }
