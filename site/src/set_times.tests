@@ -275,3 +275,11 @@ test "lines that are applied after another tab has edited the row don't undo tha
   expect column(second, "Left") == ["Knead her left calf.", "Breathe."]
   expect credits(second) == ["0:45 left calf", "set by you", "0:45 right calf", "set by you"]
 }
+
+test "Time is headed by the passage that it was opened in" {
+  (label, heading) =
+    each(("Left 1.1", "Time in the left passage"), ("Right 1.1", "Time in the right passage"))
+  tab = open_with(["Press her left calf."])
+  tab.click("Time of {label}")
+  expect tab.texts(css("dialog h2")) == [heading]
+}

@@ -133,7 +133,6 @@ view Copy(cell: Cell, words: Wording, timing: Timing, sentence: Sentence, number
     if @is_setting_time {
       <TimeDialog
         cell={cell}
-        label="{cell.side.title} {number}"
         text={words.text}
         credits={timing.credits}
         is_set={sentence.set_time is not none}

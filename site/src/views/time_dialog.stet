@@ -9,7 +9,6 @@ import ../rules/drafts { Draft, Sides, drafts_of, lines_of, read_length }
 // `credits` is what this copy is credited now. Nothing is changed until she applies her lines.
 pub view TimeDialog(
   cell: Cell,
-  label: Str,
   text: Str,
   credits: List<Credit>,
   is_set: Bool,
@@ -49,7 +48,7 @@ pub view TimeDialog(
   }
 
   <dialog.Dialog class="time-dialog" aria-labelledby="time-title" on.close={on.close()}>
-    <h2 id="time-title">"What {label} takes"</h2>
+    <h2 id="time-title">"Time in the {cell.side.name} passage"</h2>
     <p class="words">{text}</p>
     <form on.submit={apply()}>
       if @lines.is_empty() {
