@@ -1,5 +1,6 @@
 // Cuts text into pieces without losing a byte, so that one word can be changed and the rest put
 // back exactly as it was written.
+import ./directions { is_compound, is_spelled_apart }
 
 pub type Kind = letter | digit | other
 
@@ -13,10 +14,12 @@ pub spec fn is_run(piece: [u8]) -> Bool {
   piece.size > 0 and every byte in piece { kind(byte) == kind(piece[0]) }
 }
 
-// Each piece is all of one kind, and goes on for as long as that kind does.
+// Each piece is all of one kind, and goes on for as long as that kind does. The exception is that
+// "counter-clockwise" is always one piece, like the word that it mirrors to.
 pub spec fn is_cut(parts: [Text]) -> Bool {
-  (every part in parts { is_run(part) })
-    and every i in 1..parts.size { kind(parts[i - 1][0]) != kind(parts[i][0]) }
+  (every part in parts { is_run(part) or is_compound(part) })
+    and (every i in 1..parts.size { kind(parts[i - 1][0]) != kind(parts[i][0]) })
+    and every i in 2..parts.size { not is_spelled_apart(parts[i - 2], parts[i - 1], parts[i]) }
 }
 
 // "Hold 30s." is cut into "Hold", " ", "30", "s" and ".".
@@ -35,6 +38,11 @@ pub fn pieces(text: Str) -> List<Text> {
     end = end_of_run(text, start)
     parts.push(text[start..end])
     start = end
+    if parts is [.., prefix, gap, word] and is_spelled_apart(prefix, gap, word) {
+      whole = "{prefix}{gap}{word}"
+      parts.truncate(parts.size - 3)
+      parts.push(whole)
+    }
   }
 
   parts
@@ -66,4 +74,6 @@ pub proof fn cut_is_unique(a: [Text], b: [Text]) {
 
 expect pieces("Hold 30s.") == ["Hold", " ", "30", "s", "."]
 expect pieces("left—ซ้าย leg") == ["left", "—ซ้าย ", "leg"]
+expect pieces("Go anti-clockwise-ish") == ["Go", " ", "anti-clockwise", "-", "ish"]
+expect pieces("counter-pressure") == ["counter", "-", "pressure"]
 expect pieces("").is_empty()

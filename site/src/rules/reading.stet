@@ -1,5 +1,5 @@
 // A sentence with its sides taken out. In their place it says "the side being worked" or "the other
-// side", so both copies of a sentence have one and the same reading.
+// side", and all its circles turn one way, so both copies have one and the same reading.
 import ./pieces { cut_is_unique, pieces }
 import ./sides { Side, side_named }
 import ./terms { Terms }
@@ -66,4 +66,11 @@ test "both copies of a sentence read the same" {
   left = Wording { text: "With your right hand, find the right pressure on her left calf." }
   expect Reading(left, :left) == Reading(left.mirrored(), :right)
   expect Reading(left, :left) != Reading(left, :right)
+}
+
+test "a sentence reads the same whichever way it turns, and however that's spelled" {
+  form = each("Rotate the left ankle # for 20s.", "Make an # circle on her left hip for 5s.")
+  word = each("counterclockwise", "Counter-Clockwise", "ANTICLOCKWISE", "anti clockwise")
+  expect Reading(Wording { text: form.replace("#", word) }, :left)
+    == Reading(Wording { text: form.replace("an #", "a #").replace("#", "clockwise") }, :left)
 }

@@ -1,5 +1,6 @@
 // The words of one copy of a sentence, and their mirror image.
 import json { Json }
+import ./directions { is_article, is_direction }
 import ./pieces { cut_is_unique, is_cut, pieces }
 import ./sense
 import ./sides { blind, opposite, side_named }
@@ -43,7 +44,18 @@ pub fn find_sides(blind_parts: [Text], rulings: [Ruling]) -> List<Bool> {
   })
 }
 
-pub fn blinded(parts: [Text]) -> List<Text> { parts.map(part => blind(part)) }
+// Writes both sides as "left", and every direction as "clockwise", with "a" for its "an".
+pub fn blinded(parts: [Text]) -> List<Text> {
+  List.filled_by(parts.size, i => {
+    if is_direction(parts[i]) {
+      "clockwise"
+    } else if is_article(parts, i) {
+      "a"
+    } else {
+      blind(parts[i])
+    }
+  })
+}
 
 pub fn swap_sides(parts: [Text], rulings: [Ruling]) -> List<Text> {
   // The words that name a side are swapped, and not a byte of anything else is touched.

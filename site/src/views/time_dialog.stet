@@ -7,13 +7,7 @@ import ../rules/credits { Credit }
 import ../rules/drafts { Draft, Sides, drafts_of, lines_of, read_length }
 
 // `credits` is what this copy is credited now. Nothing is changed until she applies her lines.
-pub view TimeDialog(
-  cell: Cell,
-  text: Str,
-  credits: List<Credit>,
-  is_set: Bool,
-  on.close,
-) {
+pub view TimeDialog(cell: Cell, text: Str, credits: List<Credit>, is_set: Bool, on.close) {
   var lines = drafts_of(credits, cell.side)
 
   // The lines that Apply has refused. Any other may only be half typed, so it gets no message yet.
