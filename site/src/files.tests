@@ -69,3 +69,13 @@ test "a script that was saved before times could be set opens as it did" {
 
   expect tab.texts(css(".credits li")) == ["0:30 right calf"]
 }
+
+test "a script that was saved before circles were reversed keeps the copy that it saved" {
+  text = "Make an anti-clockwise turn of her right ankle."
+  sentence = `{"id":1,"written_on":"right","wording":{"text":"#","rulings":[]}}`.replace("#", text)
+  tab = open_tab("/")
+  tab.store(:unsent, "script", "\{\"sequences\":[\{\"id\":1,\"sentences\":[{sentence}]}]}")
+  tab.reload()
+  expect column(tab, "Right") == [text]
+  expect column(tab, "Left") == ["Make a clockwise turn of her left ankle."]
+}

@@ -1,5 +1,4 @@
 // Clockwise and counterclockwise, and the ways in which they're written.
-import ./pieces { kind }
 
 pub type Way = clockwise | counterclockwise
 
@@ -16,10 +15,9 @@ fn is_word(piece: [u8], word: [u8]) -> Bool { piece.equals_no_case_ascii(word) }
 
 fn is_prefix(piece: [u8]) -> Bool { is_word(piece, "counter") or is_word(piece, "anti") }
 
-// Spaces, hyphens or quotes, and nothing that ends a phrase.
+// Spaces, hyphens, quotes or marks of emphasis, in their typeset forms too.
 fn is_gap(piece: [u8]) -> Bool {
-  piece.size > 0
-    and piece.all(it => kind(it) == :other and it is not '.' | ',' | ';' | ':' | '!' | '?' | '\n')
+  piece.size > 0 and piece.all(it => it is ' ' | '-' | '"' | '\'' | '*' | '_' | 0x80..=0xff)
 }
 
 // "Counter", "-" and "clockwise".
@@ -46,3 +44,78 @@ pub fn is_article(parts: [Text], at: Int) -> Bool {
 }
 
 fn is_a_or_an(piece: Str) -> Bool { is_word(piece, "a") or is_word(piece, "an") }
+
+// A direction as one copy writes it, with any "a" or "an" that's just ahead of it.
+pub data Direction { word: Text, article: Text = "" }
+
+fn direction_at(parts: [Text], at: Int) -> Direction {
+  Direction { word: parts[at], article: if is_article(parts, at - 2) { parts[at - 2] } else { "" } }
+}
+
+pub fn directions(parts: [Text]) -> List<Direction> {
+  var found = List<Direction>()
+  for at, part in parts {
+    if is_direction(part) { found.push(direction_at(parts, at)) }
+  }
+
+  found
+}
+
+// Nobody can say which way "anti-counterclockwise" goes, so it's left alone.
+pub fn is_reversible(parts: [Text], at: Int) -> Bool {
+  is_direction(parts[at]) and not (at >= 2 and is_prefix(parts[at - 2]) and is_gap(parts[at - 1]))
+}
+
+// `counterparts` says how the other copy wrote each direction in turn, as far as that's known.
+pub fn reverse_directions(parts: [Text], counterparts: [Direction]) -> List<Text> {
+  List.filled_by(parts.size, i => {
+    if is_reversible(parts, i) {
+      reversed_at(parts, counterparts, i).word
+    } else if is_article(parts, i) {
+      reversed_at(parts, counterparts, i + 2).article
+    } else {
+      parts[i]
+    }
+  })
+}
+
+fn reversed_at(parts: [Text], counterparts: [Direction], at: Int) -> Direction {
+  direction_at(parts, at).reversed(counterparts.get(parts[..at].count(it => is_direction(it))))
+}
+
+// A counterpart only picks the spelling, so it's ignored unless it turns the other way.
+fn Direction.reversed(self, counterpart: Direction?) -> Direction {
+  if counterpart is some(it) and is_direction(it.word) and way_named(it.word) != way_named(@word) {
+    if is_a_or_an(it.article) { return it }
+    return Direction { word: it.word, article: fitted(@article, it.word) }
+  }
+
+  word = usual_opposite(way_named(@word) == :clockwise, capitals_of(@word))
+  Direction { word, article: fitted(@article, word) }
+}
+
+type Capitals = no_capital | first_capital | all_capitals
+
+fn capitals_of(word: Str) -> Capitals {
+  if word == word.upper_ascii() { return :all_capitals }
+  if word[0] is 'A'..='Z' { :first_capital } else { :no_capital }
+}
+
+table usual_opposite(is_clockwise: Bool, capitals: Capitals) -> Str {
+  true  | :no_capital    => "counterclockwise"
+  true  | :first_capital => "Counterclockwise"
+  true  | :all_capitals  => "COUNTERCLOCKWISE"
+  false | :no_capital    => "clockwise"
+  false | :first_capital => "Clockwise"
+  false | :all_capitals  => "CLOCKWISE"
+}
+
+// Whichever of "a" and "an" goes ahead of this word, with the capital that the article had.
+fn fitted(article: Str, word: Str) -> Str {
+  is_capital = article.starts_with("A")
+  if word[0] is not 'a' | 'A' {
+    return if is_capital { "A" } else { "a" }
+  }
+
+  if not is_capital { "an" } else if capitals_of(word) == :all_capitals { "AN" } else { "An" }
+}

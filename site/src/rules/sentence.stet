@@ -7,7 +7,7 @@ import ./reading { Reading }
 import ./retyping
 import ./set_times { SetLine, SetTime }
 import ./sides { Side }
-import ./wording { Ruling, Wording }
+import ./wording { Ruling, Wording, says_the_same }
 
 pub data Sentence is Json {
   key id: Int,
@@ -41,7 +41,7 @@ pub fn Sentence.reading(self) -> Reading { Reading(@wording, @written_on) }
 pub fn Sentence.reworded(self, side: Side, words: Wording) -> Sentence {
   proved require @is_on(side)
   claim result.id == @id and result.is_one_sided == @is_one_sided and result.is_on(side)
-  claim if result.on(side) returns shown { shown == words }
+  claim if result.on(side) returns shown { shown is some(it) and says_the_same(it, words) }
 
   // A set time is kept unless the sentence is emptied. Other words mark it, and the same words
   // leave its mark as it was.
@@ -130,7 +130,7 @@ pub fn Sentence.set_lines(edit self, lines: List<SetLine>?) {
 pub proof fn copies_mirror_each_other(sentence: Sentence, side: Side) {
   claim if sentence.on(side) returns some(here) {
     if sentence.on(side.other()) returns some(there) {
-      if here.mirrored() returns image { image == there }
+      if here.mirrored() returns image { says_the_same(image, there) }
     }
   }
 

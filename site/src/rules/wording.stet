@@ -1,7 +1,9 @@
 // The words of one copy of a sentence, and their mirror image.
 import json { Json }
-import ./directions { is_article, is_direction }
+import ./belly
+import ./directions { Direction, directions, is_article, is_direction, reverse_directions }
 import ./pieces { cut_is_unique, is_cut, pieces }
+import ./reading { Reading }
 import ./sense
 import ./sides { blind, opposite, side_named }
 import ./terms { Terms }
@@ -10,7 +12,13 @@ import ./terms { Terms }
 pub type Ruling = unruled | client | student | not_a_side
 
 // The rulings are for each "left" or "right" in turn. Any past the end of the list is unruled.
-pub data Wording is Json { text: Text = "", rulings: List<Ruling> = [] }
+// "Clockwise" is the mirror of several spellings, so a copy that came from the other has its
+// `counterparts`: how the other wrote each direction in turn. They let it be mirrored back exactly.
+pub data Wording is Json {
+  text: Text = "",
+  rulings: List<Ruling> = [],
+  counterparts: List<Direction> = [],
+}
 
 pub fn is_side_word(piece: Str) -> Bool { side_named(piece) is not none }
 
@@ -76,15 +84,55 @@ pub fn swap_sides(parts: [Text], rulings: [Ruling]) -> List<Text> {
   List.filled_by(parts.size, i => if swaps[i] { opposite(parts[i]) } else { parts[i] })
 }
 
-pub fn Wording.mirrored(self) -> Wording {
-  claim result.text == swap_sides(pieces(@text), @rulings).join("") and result.rulings == @rulings
+// Whether there are directions here for the mirror to reverse. The belly is looked for in the blind
+// pieces, so this says the same of both copies.
+pub fn turns_other_way(parts: [Text], rulings: [Ruling]) -> Bool {
+  parts.any(part => is_direction(part)) and not is_about_belly(blinded(parts), rulings)
+}
 
-  Wording { text: swap_sides(pieces(@text), @rulings).join(""), rulings: copy @rulings }
+fn is_about_belly(blind_parts: [Text], rulings: [Ruling]) -> Bool {
+  belly.is_about_belly(Reading(Wording { text: blind_parts.join(""), rulings }, :left))
+}
+
+pub fn mirror_pieces(parts: [Text], rulings: [Ruling], counterparts: [Direction]) -> List<Text> {
+  // The words that name a side are swapped, and not a byte of anything else is touched but
+  // directions and their articles.
+  spec is_side = find_sides(blinded(parts), rulings)
+  claim result.size == parts.size
+  claim every i, part in parts {
+    is_direction(part)
+      or is_article(parts, i)
+      or result[i] == if is_side[i] { opposite(part) } else { part }
+  }
+
+  swapped = swap_sides(parts, rulings)
+  if turns_other_way(parts, rulings) { reverse_directions(swapped, counterparts) } else { swapped }
+}
+
+pub fn Wording.mirrored(self) -> Wording {
+  claim result.text == mirror_pieces(pieces(@text), @rulings, @counterparts).join("")
+    and result.rulings == @rulings
+
+  parts = pieces(@text)
+  Wording {
+    text: mirror_pieces(parts, @rulings, @counterparts).join(""),
+    rulings: copy @rulings,
+    counterparts: if turns_other_way(parts, @rulings) {
+      directions(parts)
+    } else {
+      copy @counterparts
+    },
+  }
+}
+
+// The same text with the same rulings. Only one of the two may have come from the other copy.
+pub spec fn says_the_same(a: Wording, b: Wording) -> Bool {
+  a.text == b.text and a.rulings == b.rulings
 }
 
 pub proof fn mirroring_twice_changes_nothing(original: Wording) {
   claim if original.mirrored() returns once {
-    if once.mirrored() returns twice { twice == original }
+    if once.mirrored() returns twice { says_the_same(twice, original) }
   }
 
   if original.mirrored() returns once {

@@ -1,0 +1,76 @@
+import test_tabs { BrowserTab, css }
+import ./helpers { column, open_with }
+
+with test_tabs
+
+const left_ankle = "Rotate her left ankle clockwise for 20 seconds."
+const right_ankle = "Rotate her right ankle counterclockwise for 20 seconds."
+
+// What shows under each copy, row by row.
+fn credits(tab: BrowserTab) -> List<Text> { tab.texts(css(".credits li")) }
+
+test "a circle turns the other way on the other side, in the handout too, and nothing is asked" {
+  tab = open_with([left_ankle])
+  expect column(tab, "Right") == [right_ankle]
+  expect tab.count(css(".question, .doubts")) == 0
+  expect tab.texts(css(".label")) == ["0:20 foot", "foot 0:20"]
+  tab.click("Lefts and rights in Left 1.1")
+  expect tab.texts(css(".rulings .phrase > span")) == ["left"]
+  tab.press("escape")
+  tab.click("Handout")
+  expect tab.texts(css(".handout li")) == [left_ankle, right_ankle]
+}
+
+test "every direction is reversed with its capitals, even in a sentence with no side" {
+  tab = open_with([
+    "Circle her left wrist clockwise, then counterclockwise.",
+    "Now counterclockwise.",
+    "Clockwise circles loosen her left hip.",
+    "Go CLOCKWISE.",
+  ])
+  expect column(tab, "Right") == [
+    "Circle her right wrist counterclockwise, then clockwise.",
+    "Now clockwise.",
+    "Counterclockwise circles loosen her right hip.",
+    "Go COUNTERCLOCKWISE.",
+  ]
+  expect tab.is_visible("Lefts and rights in Left 1.1")
+    and not tab.is_visible("Lefts and rights in Left 1.2")
+}
+
+test "the belly is circled the same way from either side, but only in its own sentence" {
+  belly = each("belly", "abdomen")
+  tab = open_with([
+    "Circle her {belly} clockwise with your left hand for 1 minute.",
+    "Circle clockwise.",
+  ])
+  expect column(tab, "Right") == [
+    "Circle her {belly} clockwise with your right hand for 1 minute.",
+    "Circle counterclockwise.",
+  ]
+  expect credits(tab) == ["1:00 belly, both sides", "1:00 belly, both sides"]
+}
+
+test "a belly that she only lies on keeps no direction" {
+  tab = open_with([
+    "With the client on her stomach, rotate her left ankle clockwise for 10 seconds.",
+  ])
+  expect column(tab, "Right")
+    == ["With the client on her stomach, rotate her right ankle counterclockwise for 10 seconds."]
+  expect tab.texts(css(".label")) == ["0:10 foot", "foot 0:10"]
+}
+
+test "a direction that's changed in the other copy turns the first one round, until it's undone" {
+  tab = open_with([left_ankle])
+  tab.type("Right 1.1", "Rotate her right ankle clockwise for 20 seconds.")
+  expect column(tab, "Left") == ["Rotate her left ankle counterclockwise for 20 seconds."]
+  tab.click("Undo")
+  expect column(tab, "Left") == [left_ankle] and column(tab, "Right") == [right_ankle]
+}
+
+test "a copy that's kept to its side keeps its direction" {
+  tab = open_with([left_ankle])
+  tab.click("Right only, 1.1")
+  expect column(tab, "Right") == [right_ankle] and column(tab, "Left").is_empty()
+  expect tab.texts(css(".gap")) == ["The left foot gets 20 seconds less than the right."]
+}

@@ -1,0 +1,64 @@
+import ./reading { Reading }
+import ./wording { Ruling, Wording }
+
+fn mirror(text: Str) -> Text { Wording { text }.mirrored().text }
+
+test "a direction is reversed, with its capitals and its article, and comes back as it was" {
+  (text, image) = each(
+    ("Go clockwise.", "Go counterclockwise."),
+    ("Go counterclockwise.", "Go clockwise."),
+    ("Go counter-clockwise.", "Go clockwise."),
+    ("Go anticlockwise.", "Go clockwise."),
+    ("Go anti-clockwise.", "Go clockwise."),
+    ("Go counter clockwise or anti\u{2011}clockwise.", "Go clockwise or clockwise."),
+    ("Clockwise, then Anti-Clockwise.", "Counterclockwise, then Clockwise."),
+    ("CLOCKWISE, then COUNTER-CLOCKWISE.", "COUNTERCLOCKWISE, then CLOCKWISE."),
+    ("ANTIclockwise, then anti-CLOCKWISE.", "Clockwise, then clockwise."),
+    ("clockwise-counterclockwise", "counterclockwise-clockwise"),
+    ("Make a clockwise circle.", "Make a counterclockwise circle."),
+    ("Make an anticlockwise circle.", "Make a clockwise circle."),
+    ("An anti-clockwise turn of an ankle", "A clockwise turn of an ankle"),
+    ("AN ANTICLOCKWISE TURN", "A CLOCKWISE TURN"),
+    ("Make an\u{a0}“anticlockwise” circle.", "Make a\u{a0}“clockwise” circle."),
+    ("an counterclockwise, a anticlockwise", "a clockwise, a clockwise"),
+    ("Ask An, anticlockwise or not.", "Ask An, clockwise or not."),
+    ("Wipe the counter, clockwise.", "Wipe the counter, counterclockwise."),
+    ("Turn the left ankle anti-clockwise.", "Turn the right ankle clockwise."),
+  )
+  expect mirror(text) == image
+  expect Wording { text }.mirrored().mirrored().text == text
+}
+
+test "only a whole direction is reversed" {
+  text = each("Use counter-pressure.", "Watch the clock.", "anti-counterclockwise", "clockwisest")
+  expect mirror(text) == text
+}
+
+test "nothing is reversed in a sentence about her belly, though its sides are swapped" {
+  text = "Make an anti-clockwise turn of her left hip, then circle her belly Clockwise."
+  expect mirror(text) == text.replace("left", "right")
+}
+
+test "a counterpart from a file that was edited by hand can't keep a direction" {
+  counterparts: List<Direction> = [
+    Direction { word: each("Clockwise", "belly", ""), article: "the" },
+  ]
+  expect Wording { text: "a clockwise turn", counterparts }.mirrored().text
+    == "a counterclockwise turn"
+}
+
+const jumble: List<Text> = [
+  "clockwise", "CLOCKWISE", "counterclockwise", "Anticlockwise", "anti", "Counter", "a", "an", "AN",
+  "her", "your", "left", "right", "belly", "ankle", "on", "she", "of", "circle", "10", "s",
+]
+
+test "jumbled directions come back as they were, and both copies read alike" (
+  picks: List<(u8, u8)>,
+  rulings: List<Ruling>,
+) {
+  gaps = [" ", " ", " ", "-", "-", ", ", "’", ""]
+  text = picks.map(it => "{jumble[it.0 % jumble.size]}{gaps[it.1 % gaps.size]}").join("")
+  words = Wording { text, rulings }
+  expect words.mirrored().mirrored().text == text
+  expect Reading(words.mirrored(), :right) == Reading(words, :left)
+}
