@@ -74,3 +74,16 @@ test "a copy that's kept to its side keeps its direction" {
   expect column(tab, "Right") == [right_ankle] and column(tab, "Left").is_empty()
   expect tab.texts(css(".gap")) == ["The left foot gets 20 seconds less than the right."]
 }
+
+test "the teacher's own spelling comes back after the other copy is edited or kept to its side" {
+  text = "Make an anticlockwise turn of her left {each("ankle", "ankle along the left edge")}"
+  tab = open_with([text])
+  expect tab.value("Right 1.1").starts_with("Make a clockwise turn of her right ankle")
+  tab.press_in("Right 1.1", "end")
+  tab.press(".")
+  expect column(tab, "Left") == ["{text}."]
+  tab.click("Right only, 1.1")
+  tab.reload()
+  tab.click("Right only, 1.1")
+  expect column(tab, "Left") == ["{text}."]
+}

@@ -45,17 +45,24 @@ pub fn is_article(parts: [Text], at: Int) -> Bool {
 
 fn is_a_or_an(piece: Str) -> Bool { is_word(piece, "a") or is_word(piece, "an") }
 
-// A direction as one copy writes it, with any "a" or "an" that's just ahead of it.
-pub data Direction { word: Text, article: Text = "" }
+// A direction as one copy writes it, with any "a" or "an" that's just ahead of it. Either is
+// empty if it isn't known.
+pub data Direction { word: Text = "", article: Text = "" }
 
 fn direction_at(parts: [Text], at: Int) -> Direction {
   Direction { word: parts[at], article: if is_article(parts, at - 2) { parts[at - 2] } else { "" } }
 }
 
+// A word that's typed just ahead of a direction runs into it at first, as in "slowclockwise". That
+// still counts in turn, so that its counterpart isn't lost.
+pub fn has_direction(piece: Str) -> Bool {
+  is_direction(piece) or piece.size > "clockwise".size and piece.lower_ascii().contains("clockwise")
+}
+
 pub fn directions(parts: [Text]) -> List<Direction> {
   var found = List<Direction>()
   for at, part in parts {
-    if is_direction(part) { found.push(direction_at(parts, at)) }
+    if has_direction(part) { found.push(direction_at(parts, at)) }
   }
 
   found
@@ -80,12 +87,20 @@ pub fn reverse_directions(parts: [Text], counterparts: [Direction]) -> List<Text
 }
 
 fn reversed_at(parts: [Text], counterparts: [Direction], at: Int) -> Direction {
-  direction_at(parts, at).reversed(counterparts.get(parts[..at].count(it => is_direction(it))))
+  direction_at(parts, at).reversed(counterparts.get(parts[..at].count(it => has_direction(it))))
 }
 
-// A counterpart only picks the spelling, so it's ignored unless it turns the other way.
+// Whether one word turns the other way from another, and has the same capitals.
+pub fn is_reverse_of(image: Str, word: Str) -> Bool {
+  is_direction(image)
+    and way_named(image) != way_named(word)
+    and capitals_of(image) == capitals_of(word)
+}
+
+// A counterpart only picks the spelling, so it's ignored once this copy's word has been turned
+// round.
 fn Direction.reversed(self, counterpart: Direction?) -> Direction {
-  if counterpart is some(it) and is_direction(it.word) and way_named(it.word) != way_named(@word) {
+  if counterpart is some(it) and is_reverse_of(it.word, @word) {
     if is_a_or_an(it.article) { return it }
     return Direction { word: it.word, article: fitted(@article, it.word) }
   }

@@ -1,5 +1,7 @@
-// What an edit does to the words of a sentence, and to the teacher's rulings on them.
+// What an edit does to the words of a sentence, to the teacher's rulings on them, and to how the
+// other copy spells their directions.
 import unicode
+import ./directions { Direction, directions, has_direction }
 import ./pieces { pieces }
 import ./terms { Terms }
 import ./wording { Ruling, Wording, is_side_word }
@@ -22,7 +24,28 @@ pub fn retyped(before: Wording, text: Str) -> Wording {
     if is_same { before.rulings.get(former) else :unruled } else { Ruling.unruled }
   })
 
-  Wording { text, rulings }
+  counterparts = lasting_counterparts(before, old_parts, new_parts, same_start, same_end)
+  Wording { text, rulings, counterparts }
+}
+
+// The other copy keeps its spelling of a direction until that's deleted here, and its "a" or "an"
+// until that's changed.
+fn lasting_counterparts(
+  before: Wording,
+  old_parts: [Text],
+  new_parts: [Text],
+  same_start: [Text],
+  same_end: [Text],
+) -> List<Direction> {
+  (was, now) = (directions(old_parts), directions(new_parts))
+  (early, late) = (direction_words(same_start), direction_words(same_end))
+  List.filled_by(now.size, nth => {
+    is_in_place = nth < early or was.size == now.size
+    if not is_in_place and nth < now.size - late { return Direction {} }
+    former = if is_in_place { nth } else { nth + was.size - now.size }
+    known = before.counterparts.get(former) else return Direction {}
+    if was[former].article == now[nth].article { known } else { Direction { word: known.word } }
+  })
 }
 
 // Gives another text these words' rulings, each on a word that has the same neighbors.
@@ -64,18 +87,29 @@ pub fn ruled(before: Wording, nth: Size, ruling: Ruling) -> Wording {
 
   var rulings = all_rulings(before)
   if nth < rulings.size { rulings[nth] = ruling }
-  Wording { text: before.text, rulings }
+  Wording { ..before, rulings }
 }
 
 pub fn joined(first: Wording, second: Wording) -> Wording {
   space = if first.text.is_blank() or second.text.is_blank() { "" } else { " " }
-  Wording { text: "{first.text}{space}{second.text}", rulings: all_rulings(first) + second.rulings }
+  Wording {
+    text: "{first.text}{space}{second.text}",
+    rulings: all_rulings(first) + second.rulings,
+    counterparts: all_counterparts(first) + second.counterparts,
+  }
 }
 
 fn side_words(parts: [Text]) -> Size { parts.count(part => is_side_word(part)) }
 
 fn all_rulings(wording: Wording) -> List<Ruling> {
   List.filled_by(side_words(pieces(wording.text)), i => wording.rulings.get(i) else :unruled)
+}
+
+fn direction_words(parts: [Text]) -> Size { parts.count(part => has_direction(part)) }
+
+fn all_counterparts(wording: Wording) -> List<Direction> {
+  count = direction_words(pieces(wording.text))
+  List.filled_by(count, i => wording.counterparts.get(i) else Direction {})
 }
 
 // One sentence of a longer text. It begins `start` bytes in.
@@ -87,19 +121,27 @@ pub fn split(whole: Wording) -> List<Part> {
   claim result.size > 0
 
   var parts = List<Part>(), start = 0
-  var rulings = all_rulings(whole)
+  var rulings = all_rulings(whole), counterparts = all_counterparts(whole)
   for (end, next) in breaks(whole.text) {
     text = unicode.trim(whole.text[start..end])
-    count = side_words(pieces(text))
+    words = pieces(text)
+    (sides, turns) = (side_words(words), direction_words(words))
     if parts.is_empty() or not text.is_empty() {
-      parts.push(Part { start, wording: Wording { text, rulings: rulings.first_items(count) } })
+      wording = Wording {
+        text,
+        rulings: rulings.first_items(sides),
+        counterparts: counterparts.first_items(turns),
+      }
+
+      parts.push(Part { start, wording })
     }
 
-    rulings.remove_range(0, count)
+    rulings.remove_range(0, sides)
+    counterparts.remove_range(0, turns)
     start = next
   }
 
-  parts.push(Part { start, wording: Wording { text: whole.text[start..], rulings } })
+  parts.push(Part { start, wording: Wording { text: whole.text[start..], rulings, counterparts } })
   parts
 }
 

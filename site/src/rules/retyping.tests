@@ -80,3 +80,49 @@ test "no kind of space or bracket splits a single sentence" {
   ).replace(" ", each(" ", "\u{a0}"))
   expect sentences(text) == [text]
 }
+
+test "the other copy keeps its spelling of a direction through edits" {
+  image = Wording { text: "Make an anticlockwise turn, then go counter-clockwise." }.mirrored()
+  (from, to, answer) = each(
+    ("turn", "circle", "Make an anticlockwise circle, then go counter-clockwise."),
+    ("Make a", "Begin the", "Begin the anticlockwise turn, then go counter-clockwise."),
+    ("Make a", "A", "An anticlockwise turn, then go counter-clockwise."),
+    ("Make a", "Make a slow", "Make a slow anticlockwise turn, then go counter-clockwise."),
+    ("Make a clockwise turn, then", "Now", "Now go counter-clockwise."),
+    (", then go clockwise", "", "Make an anticlockwise turn."),
+    (
+      "then",
+      "then clockwise,",
+      "Make an anticlockwise turn, then counterclockwise, go counter-clockwise.",
+    ),
+    ("a clockwise", "a counterclockwise", "Make a clockwise turn, then go counter-clockwise."),
+    ("go clockwise", "go CLOCKWISE", "Make an anticlockwise turn, then go COUNTERCLOCKWISE."),
+  )
+  expect retyped(image, image.text.replace(from, to)).mirrored().text == answer
+}
+
+test "a spelling outlasts a word that runs into its direction, or a change that's taken back" {
+  var words = Wording { text: "Make an anticlockwise turn." }.mirrored()
+  slip = each("a slowclockwise turn", "a clockwiseturn", "a counterclockwise turn", "a Clockwise")
+  words = retyped(retyped(words, "Make {slip}."), "Make a clockwise turn.")
+  expect words.mirrored().text == "Make an anticlockwise turn."
+}
+
+test "a direction that's deleted and typed afresh has the usual mirror" {
+  image = Wording { text: "Go anticlockwise." }.mirrored()
+  expect retyped(retyped(image, "Go ."), "Go clockwise.").mirrored().text == "Go counterclockwise."
+}
+
+test "an “an” goes with its direction, even if it's typed again as “a” in the other copy" {
+  image = Wording { text: "Make the anticlockwise turn." }.mirrored()
+  expect retyped(image, "Make a clockwise turn.").mirrored().text == "Make an anticlockwise turn."
+}
+
+test "spellings follow their directions through a ruling, a split and a join" {
+  texts: List<Text> = ["Go anticlockwise.", "Rest.", "Take the left one counter-clockwise."]
+  image = ruled(Wording { text: texts.join(" ") }.mirrored(), 0, :not_a_side)
+  parts = split(image).map(part => copy part.wording)
+  expect parts.map(it => it.mirrored().text) == texts
+  expect joined(Wording { text: "Go clockwise." }, joined(parts[2], parts[0])).mirrored().text
+    == "Go counterclockwise. {texts[2]} {texts[0]}"
+}
