@@ -87,3 +87,17 @@ test "the teacher's own spelling comes back after the other copy is edited or ke
   tab.click("Right only, 1.1")
   expect column(tab, "Left") == ["{text}."]
 }
+
+test "a set time is marked when its direction is changed, and not when that's mirrored" {
+  set: List<Text> = ["0:30 left foot", "set by you", "0:30 right foot", "set by you"]
+  tab = open_with([left_ankle])
+  tab.click("Time of Right 1.1")
+  expect tab.texts(css("dialog h2")) == ["Time in the right passage"]
+  tab.type("Length of line 1", "0:30")
+  tab.click("Apply")
+  expect credits(tab) == set and tab.texts(css(".label")) == ["0:30 foot", "foot 0:30"]
+  tab.type("Left 1.1", "Rotate her left ankle counterclockwise for 20 seconds.")
+  expect tab.texts(css(".credits .unchecked")) == ["check time", "check time"]
+  tab.type("Left 1.1", left_ankle)
+  expect credits(tab) == set
+}

@@ -4,7 +4,7 @@ import unicode
 import ./directions { Direction, directions, has_direction }
 import ./pieces { pieces }
 import ./terms { Terms }
-import ./wording { Ruling, Wording, is_side_word }
+import ./wording { Ruling, Wording, blinded, is_side_word }
 
 // A ruling was made about a word among its neighbors, so it lapses if one of those changes.
 // Otherwise "the right one" could be edited to "the right pressure" and still be swapped.
@@ -48,11 +48,12 @@ fn lasting_counterparts(
   })
 }
 
-// Gives another text these words' rulings, each on a word that has the same neighbors.
+// Gives another text these words' rulings, each on a word that has the same neighbors. The
+// text may be the other copy's, so they're compared blind.
 pub fn ruled_like(words: Wording, text: Str) -> Wording {
-  var places = neighbors(pieces(words.text)), unused = all_rulings(words)
+  var places = neighbors(blinded(pieces(words.text))), unused = all_rulings(words)
   var rulings = List<Ruling>()
-  for place in neighbors(pieces(text)) {
+  for place in neighbors(blinded(pieces(text))) {
     if places.find(place) is some(at) {
       _ = places.remove(at)
       rulings.push(unused.remove(at))

@@ -1,6 +1,7 @@
 // A time that the teacher has set for a sentence, in place of whatever the page reads in it.
 import unicode
 import ./credits { Credit, Place }
+import ./directions { Direction }
 import ./mentions { Mention }
 import ./retyping
 import ./sides { Side }
@@ -19,8 +20,9 @@ pub data SetLine { seconds: Length, place: Place }
 // two sentences that were `joined` were never set for any one text.
 pub type Fit = fits | changed(side: Side, was: Text) | joined
 
-// With no lines, the sentence takes no time.
-pub data SetTime { lines: List<SetLine>, fit: Fit = :fits }
+// With no lines, the sentence takes no time. `counterparts` go with the text that a `changed` fit
+// keeps, so that it can be mirrored back exactly.
+pub data SetTime { lines: List<SetLine>, fit: Fit = :fits, counterparts: List<Direction> = [] }
 
 pub fn SetTime.needs_check(self) -> Bool { @fit != :fits }
 
@@ -28,17 +30,21 @@ pub fn SetTime.needs_check(self) -> Bool { @fit != :fits }
 fn SetTime.marked(self, side: Side, words: Wording) -> SetTime {
   claim result.lines == @lines and result.needs_check()
 
-  fit: Fit = match @fit {
-    :fits => :changed(side, unicode.trim(words.text))
+  earlier = match @fit {
+    :fits => Wording { ..words, text: unicode.trim(words.text) }
 
     // A ruling changes only the copy that it isn't made in. So mirroring the old words by today's
     // rulings keeps what those have changed from counting as a difference.
     :changed(other, was) if other != side =>
-      :changed(side, retyping.ruled_like(words, was).mirrored().text)
-    else => @fit
+      Wording { ..retyping.ruled_like(words, was), counterparts: copy @counterparts }.mirrored()
+    else => return copy self
   }
 
-  SetTime { lines: copy @lines, fit }
+  SetTime {
+    lines: copy @lines,
+    fit: :changed(side, earlier.text),
+    counterparts: earlier.counterparts,
+  }
 }
 
 // What's left of the time when one side's copy goes from some words to others.
@@ -66,7 +72,7 @@ pub fn SetTime.reworded(self, side: Side, before: Wording, after: Wording) -> Se
     marked.fit == :changed(side, text)
   }
 
-  if fits { SetTime { lines: copy @lines } } else { marked }
+  if fits { SetTime { lines: copy @lines, counterparts: [] } } else { marked }
 }
 
 // The time of two sentences once they're joined, given each one's time and its words on this side.
@@ -82,7 +88,7 @@ pub fn joined(
     (none, none) => none
     (some(time), none) => time.marked(side, first_words)
     (none, some(time)) => time.marked(side, second_words)
-    (some(a), some(b)) => SetTime { lines: a.lines + b.lines, fit: :joined }
+    (some(a), some(b)) => SetTime { lines: a.lines + b.lines, fit: :joined, counterparts: [] }
   }
 }
 

@@ -199,3 +199,28 @@ test "a file with a length outside the limits is refused" {
   expect Script.from_file(file.replace(":40", ":41")) is not none
   expect Script.from_file(file.replace(":40", each(":0", ":-5", ":3601", ":1.5", ":null"))) is none
 }
+
+test "typing the words back clears the mark, whichever copy has been turned round meanwhile" {
+  text = each(
+    "Make an anticlockwise turn of her left ankle for a while.",
+    "Turn her left ankle Counter-Clockwise for a while.",
+    "Circle her belly anticlockwise for a while.",
+  )
+  var sequence = rows([(text, 40)])
+  side = each(Side.all)
+  original = text_on(sequence, side)
+  retype(edit sequence, each(Side.all), each("Go clockwise.", "Go anti-clockwise.", "Rest."))
+  swap_in(edit sequence, each(Side.all), ".", "!")
+  expect report(sequence) == "40?"
+  retype(edit sequence, side, original)
+  expect report(sequence) == "40"
+}
+
+test "a ruled word next to a direction is no difference, though the direction differs in each copy" {
+  var sequence = rows([("Roll it left clockwise for a while.", 40)])
+  sequence.sentences[0].rule(:left, 0, :client)
+  side = each(Side.all)
+  swap_in(edit sequence, side, "while", "bit")
+  swap_in(edit sequence, side.other(), "bit", "while")
+  expect report(sequence) == "40"
+}
