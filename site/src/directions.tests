@@ -12,7 +12,8 @@ fn credits(tab: BrowserTab) -> List<Text> { tab.texts(css(".credits li")) }
 test "a circle turns the other way on the other side, in the handout too, and nothing is asked" {
   tab = open_with([left_ankle])
   expect column(tab, "Right") == [right_ankle]
-  expect tab.count(css(".question, .doubts")) == 0
+  expect tab.texts(css(".painted .swapped")) == ["left", "clockwise", "right", "counterclockwise"]
+  expect tab.count(css(".question, .doubts, .painted .ink-kept")) == 0
   expect tab.texts(css(".label")) == ["0:20 foot", "foot 0:20"]
   tab.click("Lefts and rights in Left 1.1")
   expect tab.texts(css(".rulings .phrase > span")) == ["left"]
@@ -48,6 +49,8 @@ test "the belly is circled the same way from either side, but only in its own se
     "Circle her {belly} clockwise with your right hand for 1 minute.",
     "Circle counterclockwise.",
   ]
+  expect tab.texts(css(".painted .ink-kept")) == ["clockwise", "clockwise"]
+  expect tab.texts(css(".painted .swapped")) == ["left", "right", "clockwise", "counterclockwise"]
   expect credits(tab) == ["1:00 belly, both sides", "1:00 belly, both sides"]
 }
 

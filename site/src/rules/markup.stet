@@ -1,5 +1,6 @@
 // Shows the teacher how a sentence has been read, so that she can see a mistake and put it right.
 import ./crossings { crossings }
+import ./directions { is_direction, is_reversible }
 import ./durations { durations }
 import ./mentions { Mention, mentions }
 import ./owners { possessor }
@@ -8,7 +9,7 @@ import ./reading { Reading }
 import ./sense { Kept, why_kept }
 import ./sides { side_named }
 import ./terms { Terms }
-import ./wording { Ruling, Wording, ruling_at }
+import ./wording { Ruling, Wording, ruling_at, turns_other_way }
 
 // What a "left" or a "right" was taken to mean. It's swapped unless it's kept.
 pub type Meaning = client | student | direction | kept(Kept)
@@ -108,6 +109,13 @@ pub fn spans(words: Wording) -> List<Span> {
   for note in notes_on(parts, words.rulings, reading, named) {
     inks[note.piece] = ink_of(note.meaning)
     is_swapped[note.piece] = note.meaning is not :kept(_)
+  }
+
+  is_turned = turns_other_way(parts, words.rulings)
+  for piece, part in parts {
+    if not is_direction(part) { continue }
+    is_swapped[piece] = is_turned and is_reversible(parts, piece)
+    inks[piece] = if is_swapped[piece] { :plain } else { :kept }
   }
 
   List.filled_by(parts.size, i => Span { text: parts[i], ink: inks[i], is_swapped: is_swapped[i] })

@@ -104,15 +104,25 @@ test "the colors show as swapped just the words that the mirror swaps" (
   picks: List<(u8, u8)>,
   rulings: List<Ruling>,
 ) {
-  words = "left Right L the her your to leg hand of and press 10 s one".words().list()
+  words = "left Right L the her your to leg hand of and press 10 s one clockwise Anti counterclockwise belly".words()
+    .list()
   gaps = [" ", " ", " ", ", ", "-", "’", "."]
   original = Wording {
-    text: picks.map(it => "{words[it.0 % 15]}{gaps[it.1 % 7]}").join(""),
+    text: picks.map(it => "{words[it.0 % words.size]}{gaps[it.1 % 7]}").join(""),
     rulings,
   }
 
   (here, there) = (spans(original), spans(original.mirrored()))
   for i, span in here { expect span.is_swapped == (span.text != there[i].text) }
+}
+
+test "a direction is shaded or dotted as a whole, and is never a word to rule on" {
+  word = each("clockwise", "Counter-clockwise", "anti clockwise")
+  (turned, kept) = ("Circle her knee {word}.", "Circle her navel {word}.")
+  expect spans(Wording { text: turned }).filter(it => it.is_swapped).map(it => it.text) == [word]
+  expect not spans(Wording { text: kept }).any(it => it.is_swapped)
+  expect inked(turned, :kept) == "" and inked(kept, :kept) == word
+  expect meanings(turned).is_empty() and meanings(kept).is_empty()
 }
 
 test "a side that isn't swapped is asked about" {
