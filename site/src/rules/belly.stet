@@ -1,15 +1,32 @@
 // Tells whether a sentence is about the client's belly, which is always circled the same way.
 import ./anatomy { areas_named }
-import ./mentions { Mention, mentions }
+import ./mentions { Mention, is_owned_as_said, mentions }
+import ./owners { is_called_hers }
 import ./reading { Reading }
 import ./terms { Terms }
 
 // Circling a belly the wrong way does the more harm, so a word for it counts unless there's a
 // reason that it shouldn't.
 pub fn is_about_belly(reading: Reading) -> Bool {
+  // It takes a word for the belly to keep a direction.
+  claim if result {
+    any it in reading.terms.all { is_belly_word(it.text) }
+  }
+
+  // "Her belly" always counts, unless she could be lying on it, or it could be a muscle's or a
+  // student's.
+  claim if any at in 1..reading.terms.size() { is_plainly_hers(reading, at) } { result }
+
   terms = reading.terms
   if not terms.all.any(it => is_belly_word(it.text)) { return false }
   named = mentions(reading)
+  prove every it in named { is_owned_as_said(reading, it) }
+  prove every it in named {
+    if 1 <= it.head < terms.size() and is_plainly_hers(reading, it.head) { it.owner == :client }
+  } by {
+    nobody_else_owns(reading, it)
+  }
+
   for at in 0..terms.size() {
     if is_belly_word(terms.at(at)) and not named.any(it => rules_out(terms, it, at)) { return true }
   }
@@ -17,7 +34,31 @@ pub fn is_about_belly(reading: Reading) -> Bool {
   false
 }
 
-fn is_belly_word(word: Str) -> Bool { areas_named(word.trim_suffix("'s")) == [:belly] }
+spec fn is_plainly_hers(reading: Reading, at: Int) -> Bool {
+  terms = reading.terms
+  terms.at(at) is "belly" | "abdomen" | "stomach" | "navel" | "waist"
+    and terms.at(at + 1) != "of"
+    and is_called_hers(terms, at)
+    and every ahead in 0..at {
+      terms.at(ahead) is not "on" | "onto" | "to" | "or"
+        and reading.side_at(ahead)?.ruling != :student
+    }
+}
+
+proof fn nobody_else_owns(reading: Reading, part: Mention) {
+  claim if is_owned_as_said(reading, part)
+      and part.first >= 0
+      and 1 <= part.head < reading.terms.size()
+      and is_plainly_hers(reading, part.head) {
+    part.owner == :client
+  }
+}
+
+fn is_belly_word(word: Str) -> Bool {
+  claim if word is "belly" | "abdomen" | "stomach" | "navel" | "waist" { result }
+
+  areas_named(word.trim_suffix("'s")) == [:belly]
+}
 
 // Whether this phrase shows that the word at `at` is a muscle's belly, the student's, or only lain
 // on.

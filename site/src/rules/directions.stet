@@ -1,4 +1,6 @@
 // Clockwise and counterclockwise, and the ways in which they're written.
+import ./pieces { is_cut, is_run, kind }
+import ./sides { side_named }
 
 pub type Way = clockwise | counterclockwise
 
@@ -13,7 +15,7 @@ pub fn is_direction(piece: Str) -> Bool { way_named(piece) is not none }
 
 fn is_word(piece: [u8], word: [u8]) -> Bool { piece.equals_no_case_ascii(word) }
 
-fn is_prefix(piece: [u8]) -> Bool { is_word(piece, "counter") or is_word(piece, "anti") }
+pub fn is_prefix(piece: [u8]) -> Bool { is_word(piece, "counter") or is_word(piece, "anti") }
 
 // Spaces, hyphens, quotes or marks of emphasis, in their typeset forms too.
 fn is_gap(piece: [u8]) -> Bool {
@@ -31,8 +33,17 @@ pub fn is_compound(piece: [u8]) -> Bool {
   gap < word and is_spelled_apart(piece[..gap], piece[gap..word], piece[word..])
 }
 
-fn gap_start(piece: [u8]) -> Int {
+pub fn gap_start(piece: [u8]) -> Int {
   if piece.first() is some('a' | 'A') { "anti".size } else { "counter".size }
+}
+
+pub proof fn compound_is_three_runs(piece: [u8]) {
+  claim if is_compound(piece) {
+    every i, byte in piece {
+      kind(byte)
+        == if gap_start(piece) <= i < piece.size - "clockwise".size { :other } else { :letter }
+    }
+  }
 }
 
 // Whether there's an "a" or an "an" here, just ahead of a direction.
@@ -59,9 +70,21 @@ pub fn has_direction(piece: Str) -> Bool {
   is_direction(piece) or piece.size > "clockwise".size and piece.lower_ascii().contains("clockwise")
 }
 
+// How many directions come ahead of this place.
+fn nth_at(parts: [Text], at: Int) -> Size { parts[..at].count(it => has_direction(it)) }
+
 pub fn directions(parts: [Text]) -> List<Direction> {
+  claim every at, part in parts {
+    if has_direction(part) { result.get(nth_at(parts, at)) == direction_at(parts, at) }
+  }
+
   var found = List<Direction>()
   for at, part in parts {
+    invariant found.size == nth_at(parts, at)
+    invariant every i in 0..at {
+      if has_direction(parts[i]) { found.get(nth_at(parts, i)) == direction_at(parts, i) }
+    }
+
     if has_direction(part) { found.push(direction_at(parts, at)) }
   }
 
@@ -73,8 +96,23 @@ pub fn is_reversible(parts: [Text], at: Int) -> Bool {
   is_direction(parts[at]) and not (at >= 2 and is_prefix(parts[at - 2]) and is_gap(parts[at - 1]))
 }
 
+pub spec fn are_reversed(image: [Text], parts: [Text]) -> Bool {
+  image.size == parts.size and every i, part in parts {
+    if is_reversible(parts, i) {
+      is_reverse_of(image[i], part)
+    } else if is_article(parts, i) {
+      is_a_or_an(image[i])
+    } else {
+      image[i] == part
+    }
+  }
+}
+
 // `counterparts` says how the other copy wrote each direction in turn, as far as that's known.
 pub fn reverse_directions(parts: [Text], counterparts: [Direction]) -> List<Text> {
+  // Each direction turns the other way with its capitals, and only its article changes with it.
+  claim are_reversed(result, parts)
+
   List.filled_by(parts.size, i => {
     if is_reversible(parts, i) {
       reversed_at(parts, counterparts, i).word
@@ -87,7 +125,7 @@ pub fn reverse_directions(parts: [Text], counterparts: [Direction]) -> List<Text
 }
 
 fn reversed_at(parts: [Text], counterparts: [Direction], at: Int) -> Direction {
-  direction_at(parts, at).reversed(counterparts.get(parts[..at].count(it => has_direction(it))))
+  direction_at(parts, at).reversed(counterparts.get(nth_at(parts, at)))
 }
 
 // Whether one word turns the other way from another, and has the same capitals.
@@ -100,6 +138,9 @@ pub fn is_reverse_of(image: Str, word: Str) -> Bool {
 // A counterpart only picks the spelling, so it's ignored once this copy's word has been turned
 // round.
 fn Direction.reversed(self, counterpart: Direction?) -> Direction {
+  claim if is_direction(@word) { is_reverse_of(result.word, @word) }
+  claim is_a_or_an(result.article)
+
   if counterpart is some(it) and is_reverse_of(it.word, @word) {
     if is_a_or_an(it.article) { return it }
     return Direction { word: it.word, article: fitted(@article, it.word) }
@@ -133,4 +174,77 @@ fn fitted(article: Str, word: Str) -> Str {
   }
 
   if not is_capital { "an" } else if capitals_of(word) == :all_capitals { "AN" } else { "An" }
+}
+
+// What a piece can be in a direction. Nothing else about it decides where one is found.
+pub spec fn is_like(a: Str, b: Str) -> Bool {
+  is_direction(a) == is_direction(b)
+    and has_direction(a) == has_direction(b)
+    and is_prefix(a) == is_prefix(b)
+    and is_gap(a) == is_gap(b)
+    and is_a_or_an(a) == is_a_or_an(b)
+}
+
+pub spec fn are_alike(a: [Text], b: [Text]) -> Bool {
+  a.size == b.size and every i, it in a { is_like(it, b[i]) }
+}
+
+spec fn is_letters(word: Str) -> Bool {
+  (is_run(word) or is_compound(word)) and kind(word[0]) == :letter
+}
+
+// No word is two of these things, and each is a whole piece.
+pub proof fn words_differ(word: Str) {
+  claim if is_direction(word) {
+    is_letters(word) and not (is_prefix(word) or is_gap(word) or is_a_or_an(word))
+  }
+
+  claim if is_a_or_an(word) {
+    is_letters(word) and not (is_prefix(word) or is_gap(word) or has_direction(word))
+  }
+
+  claim if side_named(word) is not none {
+    is_letters(word)
+      and not (is_prefix(word) or is_gap(word) or has_direction(word) or is_a_or_an(word))
+  }
+}
+
+pub proof fn reversing_keeps_the_cut(image: [Text], parts: [Text]) {
+  require are_reversed(image, parts)
+  claim are_alike(image, parts)
+  claim if is_cut(parts) { is_cut(image) }
+
+  prove every i, part in parts {
+    is_like(image[i], part) and (image[i] == part or is_letters(image[i]) and is_letters(part))
+  } by {
+    words_differ(part)
+    words_differ(image[i])
+  }
+}
+
+pub proof fn reversing_twice_changes_nothing(
+  image: [Text],
+  parts: [Text],
+  counterparts: [Direction],
+) {
+  require are_reversed(image, parts)
+  require every at, part in parts {
+    if has_direction(part) {
+      counterparts.get(nth_at(parts, at)) == direction_at(parts, at)
+    }
+  }
+
+  claim if reverse_directions(image, counterparts) returns back { back == parts }
+
+  reversing_keeps_the_cut(image, parts)
+  prove every at in 0..parts.size { nth_at(image, at) == nth_at(parts, at) } by {
+    counted_alike(image, parts, at)
+  }
+}
+
+proof fn counted_alike(a: [Text], b: [Text], at: Int) {
+  require are_alike(a, b), 0 <= at <= a.size
+  claim nth_at(a, at) == nth_at(b, at)
+
+  if at > 0 { counted_alike(a, b, at - 1) }
 }

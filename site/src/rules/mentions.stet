@@ -42,7 +42,7 @@ spec fn is_ruled(reading: Reading, part: Mention, ruling: Ruling) -> Bool {
 }
 
 // The teacher's ruling says whose a part is. Without one, "your" and "her" do.
-spec fn is_owned_as_said(reading: Reading, part: Mention) -> Bool {
+pub spec fn is_owned_as_said(reading: Reading, part: Mention) -> Bool {
   if is_ruled(reading, part, :student) {
     part.owner == :student
   } else if is_ruled(reading, part, :client) {
@@ -80,6 +80,9 @@ spec fn is_read_as_said(reading: Reading, part: Mention) -> Bool {
 
 pub fn mentions(reading: Reading) -> List<Mention> {
   claim every it in result { is_read_as_said(reading, it) }
+
+  // This part is stated again for proofs that know nothing of postures.
+  claim every it in result { it.first >= 0 and is_owned_as_said(reading, it) }
 
   terms = reading.terms
   var found = List<Mention>()
@@ -176,6 +179,7 @@ fn range(from: Int, to: Int) -> List<Int> { List.filled_by(to - from, i => from 
 // Goes back over "her tired left", and on through "the sole of" or "left and".
 fn phrase_first(terms: Terms, head: Int) -> Int {
   claim result <= head
+  claim if head >= 0 { result >= 0 }
   claim has_its_possessive(terms, result, head)
     or result == head and grammar.is_double_agent(terms.at(head))
 

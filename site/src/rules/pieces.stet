@@ -1,6 +1,6 @@
 // Cuts text into pieces without losing a byte, so that one word can be changed and the rest put
 // back exactly as it was written.
-import ./directions { is_compound, is_spelled_apart }
+import ./directions { gap_start, is_compound, is_prefix, is_spelled_apart }
 
 pub type Kind = letter | digit | other
 
@@ -65,10 +65,62 @@ pub proof fn cut_is_unique(a: [Text], b: [Text]) {
   claim a == b
 
   if a.size > 0 and b.size > 0 {
-    prove a.join("") == a[0] + a[1..].join("")
-    prove b.join("") == b[0] + b[1..].join("")
-    prove a[0].size == b[0].size
+    first_piece(a)
+    first_piece(b)
+    if is_compound(a[0]) {
+      opens_with_compound(b, a[0], a[1..].join(""))
+    } else if is_compound(b[0]) {
+      opens_with_compound(a, b[0], b[1..].join(""))
+    } else {
+      opens_with_run(b, a[0], a[1..].join(""))
+    }
+
+    prove a[0] == b[0]
     cut_is_unique(a[1..], b[1..])
+  }
+}
+
+// Whether a piece that opens with this byte would stop ahead of the rest.
+spec fn stops_at(first: u8, rest: [u8]) -> Bool { rest.size == 0 or kind(rest[0]) != kind(first) }
+
+proof fn first_piece(parts: [Text]) {
+  require is_cut(parts), parts.size > 0
+  claim parts.join("") == parts[0] + parts[1..].join("")
+  claim is_cut(parts[1..]) and stops_at(parts[0][0], parts[1..].join(""))
+}
+
+// The run that a text opens with is its first piece, or else the prefix of that.
+proof fn opens_with_run(parts: [Text], run: [u8], rest: [u8]) {
+  require is_cut(parts), parts.join("") == run + rest, is_run(run), stops_at(run[0], rest)
+  claim parts.size > 0
+  claim if is_compound(parts[0]) {
+    is_prefix(run) and run.size == gap_start(parts[0])
+  } else {
+    parts[0] == run and parts[1..].join("") == rest
+  }
+
+  first_piece(parts)
+  directions.compound_is_three_runs(parts[0])
+}
+
+proof fn opens_with_compound(parts: [Text], compound: [u8], rest: [u8]) {
+  require is_cut(parts), parts.join("") == compound + rest
+  require is_compound(compound), stops_at(compound[0], rest)
+  claim parts.size > 0 and parts[0] == compound
+
+  (gap, word) = (gap_start(compound), compound.size - "clockwise".size)
+  directions.compound_is_three_runs(compound)
+  first_piece(parts)
+  opens_with_run(parts, compound[..gap], compound[gap..] + rest)
+  if is_compound(parts[0]) {
+    directions.compound_is_three_runs(parts[0])
+    prove parts[0].size == compound.size
+  } else {
+    // Otherwise its three runs would have been left apart.
+    opens_with_run(parts[1..], compound[gap..word], compound[word..] + rest)
+    first_piece(parts[1..])
+    opens_with_run(parts[1..][1..], compound[word..], rest)
+    prove is_spelled_apart(parts[0], parts[1], parts[2])
   }
 }
 

@@ -3,7 +3,7 @@
 import ./pieces { cut_is_unique, pieces }
 import ./sides { Side, side_named }
 import ./terms { Terms }
-import ./wording { Ruling, Wording, blinded, find_sides, ruling_at, swap_sides }
+import ./wording { Ruling, Wording, blinded, find_sides, mirror_pieces, ruling_at }
 
 // Near is the side that the passage is working on, and far is the other one.
 pub type Reach = near | far | both
@@ -54,7 +54,7 @@ pub proof fn mirror_reads_alike(original: Wording, side: Side) {
     if Reading(image, side.other()) returns _ {
       if Reading(original, side) returns _ {
         (parts, rulings) = (pieces(original.text), original.rulings)
-        swapped = swap_sides(parts, rulings)
+        swapped = mirror_pieces(parts, rulings, original.counterparts)
         cut_is_unique(swapped, pieces(image.text))
         prove side_words(swapped, rulings, side.other()) == side_words(parts, rulings, side)
       }

@@ -1,7 +1,10 @@
 // The words of one copy of a sentence, and their mirror image.
 import json { Json }
 import ./belly
-import ./directions { Direction, directions, is_article, is_direction, reverse_directions }
+import ./directions {
+  Direction, are_alike, are_reversed, directions, is_article, is_direction, is_reverse_of,
+  is_reversible, reverse_directions,
+}
 import ./pieces { cut_is_unique, is_cut, pieces }
 import ./reading { Reading }
 import ./sense
@@ -75,10 +78,16 @@ pub fn swap_sides(parts: [Text], rulings: [Ruling]) -> List<Text> {
 
   // So the mirror is cut in the same places, and is read in the same way.
   claim if is_cut(parts) { is_cut(result) }
-  claim blinded(result) == blinded(parts)
+  claim blinded(result) == blinded(parts) and are_alike(result, parts)
 
   // Stating this for each word keeps the proof quick.
-  prove every part in parts { blind(opposite(part)) == blind(part) } by { sides.opposites(part) }
+  prove every part in parts {
+    blind(opposite(part)) == blind(part) and directions.is_like(opposite(part), part)
+  } by {
+    sides.opposites(part)
+    directions.words_differ(part)
+    directions.words_differ(opposite(part))
+  }
 
   swaps = find_sides(blinded(parts), rulings)
   List.filled_by(parts.size, i => if swaps[i] { opposite(parts[i]) } else { parts[i] })
@@ -100,18 +109,53 @@ pub fn mirror_pieces(parts: [Text], rulings: [Ruling], counterparts: [Direction]
   spec is_side = find_sides(blinded(parts), rulings)
   claim result.size == parts.size
   claim every i, part in parts {
-    is_direction(part)
-      or is_article(parts, i)
-      or result[i] == if is_side[i] { opposite(part) } else { part }
+    if is_direction(part) or is_article(parts, i) {
+      not is_side[i]
+    } else {
+      result[i] == if is_side[i] { opposite(part) } else { part }
+    }
+  }
+
+  claim if turns_other_way(parts, rulings) {
+    every i, part in parts {
+      if is_reversible(parts, i) {
+        is_reverse_of(result[i], part)
+      } else if is_direction(part) {
+        result[i] == part
+      }
+    }
+  } else {
+    every i, part in parts {
+      if is_direction(part) or is_article(parts, i) { result[i] == part }
+    }
+  }
+
+  // So the mirror is cut in the same places, and is read in the same way.
+  claim if is_cut(parts) { is_cut(result) }
+  claim blinded(result) == blinded(parts) and are_alike(result, parts)
+
+  prove every i, part in parts {
+    if is_direction(part) or is_article(parts, i) { not is_side_word(blinded(parts)[i]) }
   }
 
   swapped = swap_sides(parts, rulings)
-  if turns_other_way(parts, rulings) { reverse_directions(swapped, counterparts) } else { swapped }
+  if not turns_other_way(parts, rulings) { return swapped }
+  image = reverse_directions(swapped, counterparts)
+  proof directions.reversing_keeps_the_cut(image, swapped)
+  prove every i, part in swapped {
+    is_direction(image[i]) == is_direction(part) and is_article(image, i) == is_article(swapped, i)
+  }
+
+  prove blinded(image) == blinded(swapped)
+  image
 }
 
 pub fn Wording.mirrored(self) -> Wording {
   claim result.text == mirror_pieces(pieces(@text), @rulings, @counterparts).join("")
     and result.rulings == @rulings
+  claim if turns_other_way(pieces(@text), @rulings) {
+    result.counterparts == directions(pieces(@text))
+  }
 
   parts = pieces(@text)
   Wording {
@@ -137,9 +181,43 @@ pub proof fn mirroring_twice_changes_nothing(original: Wording) {
 
   if original.mirrored() returns once {
     if once.mirrored() returns _ {
-      swapped = swap_sides(pieces(original.text), original.rulings)
-      cut_is_unique(swapped, pieces(once.text))
-      prove swap_sides(swapped, original.rulings) == pieces(original.text)
+      (parts, rulings) = (pieces(original.text), original.rulings)
+      image = mirror_pieces(parts, rulings, original.counterparts)
+      cut_is_unique(image, pieces(once.text))
+      prove turns_other_way(image, rulings) == turns_other_way(parts, rulings)
+      if turns_other_way(parts, rulings) {
+        prove are_reversed(swap_sides(image, rulings), parts)
+        directions.reversing_twice_changes_nothing(
+          swap_sides(image, rulings),
+          parts,
+          once.counterparts,
+        )
+      }
+
+      prove mirror_pieces(image, rulings, once.counterparts) == parts
     }
+  }
+}
+
+// The two copies turn opposite ways, unless they're about her belly, and then the same way.
+pub proof fn copies_turn_opposite_ways(original: Wording) {
+  claim if original.mirrored() returns image and pieces(image.text) returns there {
+    here = pieces(original.text)
+    here.size == there.size and every i, word in here {
+      if is_direction(word) {
+        if is_about_belly(blinded(here), original.rulings) {
+          there[i] == word
+        } else {
+          is_reverse_of(there[i], word) or not is_reversible(here, i)
+        }
+      }
+    }
+  }
+
+  if original.mirrored() returns image and pieces(image.text) returns there {
+    cut_is_unique(
+      mirror_pieces(pieces(original.text), original.rulings, original.counterparts),
+      there,
+    )
   }
 }
