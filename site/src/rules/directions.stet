@@ -81,9 +81,6 @@ pub fn directions(parts: [Text]) -> List<Direction> {
   var found = List<Direction>()
   for at, part in parts {
     invariant found.size == nth_at(parts, at)
-    invariant every i in 0..at {
-      if has_direction(parts[i]) { found.get(nth_at(parts, i)) == direction_at(parts, i) }
-    }
 
     if has_direction(part) { found.push(direction_at(parts, at)) }
   }

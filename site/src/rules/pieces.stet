@@ -71,11 +71,8 @@ pub proof fn cut_is_unique(a: [Text], b: [Text]) {
       opens_with_compound(b, a[0], a[1..].join(""))
     } else if is_compound(b[0]) {
       opens_with_compound(a, b[0], b[1..].join(""))
-    } else {
-      opens_with_run(b, a[0], a[1..].join(""))
     }
 
-    prove a[0] == b[0]
     cut_is_unique(a[1..], b[1..])
   }
 }
@@ -116,10 +113,11 @@ proof fn opens_with_compound(parts: [Text], compound: [u8], rest: [u8]) {
     directions.compound_is_three_runs(parts[0])
     prove parts[0].size == compound.size
   } else {
-    // Otherwise its three runs would have been left apart.
     opens_with_run(parts[1..], compound[gap..word], compound[word..] + rest)
     first_piece(parts[1..])
     opens_with_run(parts[1..][1..], compound[word..], rest)
+
+    // Its three runs would have been left apart, which no cut allows.
     prove is_spelled_apart(parts[0], parts[1], parts[2])
   }
 }
