@@ -1,4 +1,7 @@
+import ./mentions { Mention }
 import ./reading { Reading }
+import ./sides { Side }
+import ./timing { Timing, time_sentence }
 import ./wording { Ruling, Wording }
 
 fn mirror(text: Str) -> Text { Wording { text }.mirrored().text }
@@ -61,4 +64,50 @@ test "jumbled directions come back as they were, and both copies read alike" (
   words = Wording { text, rulings }
   expect words.mirrored().mirrored().text == text
   expect Reading(words.mirrored(), :right) == Reading(words, :left)
+}
+
+// Each spelling and its mirror, as the rules give them.
+const turns: List<(Text, Text)> = [
+  ("a clockwise", "a counterclockwise"),
+  ("a counterclockwise", "a clockwise"),
+  ("a counter-clockwise", "a clockwise"),
+  ("an anticlockwise", "a clockwise"),
+  ("an Anti-clockwise", "a Clockwise"),
+  ("A CLOCKWISE", "A COUNTERCLOCKWISE"),
+]
+
+// Each step, and whether it's about her belly.
+const steps: List<(Text, Bool)> = [
+  ("give her left ankle # turn for 20 seconds", false),
+  ("with the client on her stomach, give the left hip # turn", false),
+  ("move from your belly in # circle", false),
+  ("rub the belly of her left calf in # circle for 5 seconds", false),
+  ("hold for 10 seconds after # turn", false),
+  ("rub her abdomen in # circle for 1 minute", true),
+  ("make # circle below her navel with your left hand", true),
+]
+
+type Picks = List<(u8, u8)> where it.size <= 4
+
+test "drawn sentences are mirrored as a plain model says, and no time moves" (picks: Picks) {
+  is_belly = picks.any(it => steps[it.0 % steps.size].1)
+  var written = List<Text>(), due = List<Text>(), unturned = List<Text>()
+  for (step, turn) in picks {
+    (form, (here, there)) = (steps[step % steps.size].0, turns[turn % turns.size])
+    written.push(form.replace("#", here))
+    due.push(form.replace("left", "right").replace("#", if is_belly { here } else { there }))
+    unturned.push(form.replace("#", "a clockwise"))
+  }
+
+  words = Wording { text: written.join(", then ") }
+  expect words.mirrored().text == due.join(", then ")
+  timing = timing_of(words, :left)
+  expect timing == timing_of(words.mirrored(), :right)
+    and timing == timing_of(Wording { text: unturned.join(", then ") }, :left)
+  expect is_belly or not timing.credits.any(it => it.place.area == :belly)
+}
+
+fn timing_of(words: Wording, side: Side) -> Timing {
+  var focus = List<Mention>()
+  time_sentence(Reading(words, side), edit focus)
 }
