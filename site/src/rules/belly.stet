@@ -1,5 +1,6 @@
 // Tells whether a sentence is about the client's belly, which is always circled the same way.
 import ./anatomy { areas_named }
+import ./grammar
 import ./mentions { Mention, is_owned_as_said, mentions }
 import ./owners { is_called_hers }
 import ./reading { Reading }
@@ -28,7 +29,10 @@ pub fn is_about_belly(reading: Reading) -> Bool {
   }
 
   for at in 0..terms.size() {
-    if is_belly_word(terms.at(at)) and not named.any(it => rules_out(terms, it, at)) { return true }
+    if not is_belly_word(terms.at(at)) { continue }
+    if not named.any(it => rules_out(terms, it, at) or sets_scene_for(terms, it, at)) {
+      return true
+    }
   }
 
   false
@@ -68,9 +72,22 @@ fn rules_out(terms: Terms, part: Mention, at: Int) -> Bool {
 
   // "Your belly strokes" are on hers.
   is_students = part.owner == :student
-    and terms.at(at + 1) is not "circle" | "circles" | "stroke" | "strokes" | "massage" | "work"
+    and terms.at(at + 1) is not "circle" | "circles" | "stroke" | "strokes" | "rub" | "rubs"
+      | "massage" | "work"
 
   // The belly in "on her back and her belly bare" only takes its role from the back.
   is_lain_on = part.role == :lain_on and terms.at(part.first - 1) is "on" | "onto" | "to" | "or"
   is_students or is_lain_on
+}
+
+// "On her stomach, rotate her left ankle" says how she lies, since the very next verb is done to a
+// limb of hers. Her hand doesn't show that, as it may be guided over her belly.
+fn sets_scene_for(terms: Terms, part: Mention, at: Int) -> Bool {
+  part.lead == at + 2
+    and at >= 2
+    and (terms.at(at - 2), terms.at(at + 1)) == ("on", ",")
+    and grammar.opens_clause(terms, at - 2)
+    and grammar.is_verb(terms.at(part.lead))
+    and terms.at(part.first) is "her" | "his" | "their"
+    and part.areas.all(it => not it.is_midline and it != :hand)
 }

@@ -10,6 +10,10 @@ test "the client's belly is known by each of its words, whatever is done with it
     "# circles come next.",
     "Press on her #.",
     "On her #, circle slowly.",
+    "On her #, circle around her left hip.",
+    "On her #, move her left hand in circles.",
+    "Circle on her #, lift her left knee.",
+    "Your slow # rub comes last.",
     "Circle your client’s #.",
     "Circle the left side of his #.",
     "Trace her #’s edge.",
@@ -35,6 +39,7 @@ test "a belly that's only lain on, or isn't the client's, doesn't count" {
     "Have her roll onto her stomach, and circle her left hip.",
     "Lying on her stomach, she circles her left foot.",
     "With the client on her back or stomach, rotate her left ankle.",
+    "On her stomach, rotate her left ankle.",
     "Move from your belly as you rotate her left ankle.",
     "Lean from the waist and rotate her left ankle.",
     "Circle the belly of her left calf.",
