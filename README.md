@@ -7,6 +7,10 @@ An editor for massage teaching scripts. Write a sequence for one side, and the p
     stet prove          # proves the claims
     stet release        # writes the site to site/dist
 
+## Open questions
+
+1. **May "clockwise" mirror to "anticlockwise"?** It's meant to become "counterclockwise", but mirroring twice has to return the original words, and for "anticlockwise" both can't hold. The second rule wins, so a teacher's own spelling is never rewritten. See "Circles".
+
 ## Using it
 
 - **Type or paste in either column.** Each sentence gets a row, even after a no-break space, or if it opens with a quote or a bracket. Enter starts a new one, and Backspace at the start of a row joins it to the one before.
@@ -31,9 +35,10 @@ An editor for massage teaching scripts. Write a sequence for one side, and the p
 
 ## Circles
 
-- In the other copy, "clockwise" becomes "counterclockwise". That becomes "clockwise", and so do "counter-clockwise", "anticlockwise" and "anti-clockwise". An "an" just ahead of one becomes "a". A first capital, or all capitals, carries over. This works from either copy, in the handout too, and in a sentence with no "left" or "right".
-- Mirroring twice still returns the original words. So a "clockwise" that came from "anticlockwise" goes back to "anticlockwise", with its "an", even once that copy has been edited or kept to its side.
-- The belly is always circled the same way. Nothing is reversed in a sentence that names the client's belly, abdomen, stomach, navel or waist, unless she's only lying on it.
+- In the other copy, "clockwise" becomes "counterclockwise". That becomes "clockwise", and so do "counter-clockwise", "anticlockwise" and "anti-clockwise". A space can stand for the hyphen. An "an" just ahead of one becomes "a". A first capital, or all capitals, carries over. This works from either copy, in the handout too, and in a sentence with no "left" or "right".
+- Mirroring twice still returns the original words. So a "clockwise" that came from "anticlockwise" goes back to "anticlockwise", with its "an", even once that copy has been edited or kept to its side. The same goes for any other spelling. If the word is deleted and typed afresh, it has the usual mirror.
+- The belly is always circled the same way. Nothing is reversed in a sentence that names the client's belly, abdomen, stomach, navel or waist, unless she's only lying on it. A belly that's watched, steadied or avoided keeps the direction too. The student's own doesn't, as in "move from your belly", and nor does "the belly of her calf".
+- She's lying on it where the sentence says so, as under "Parts that are named but not worked". So she is in "On her stomach, rotate her left ankle", where the next verb is done to any limb of hers but the hand.
 - A reversed direction is shaded, and a kept one is dotted. The page never asks about one, and **Words** doesn't list it. Reversing one moves no time.
 - An older script keeps the copy that it saved, and the other follows these rules.
 
@@ -82,7 +87,8 @@ It stops at those words, and any other part that a timed instruction names is ta
 - **A pair doesn't lend its sides to a later part.** "Kneel at her feet and press the calf" stays on the passage's side, since giving it both would make one-sided work look even. So does "Lift both legs and press the calf".
 - **After "one side of her ankle", "the other side" doesn't cross until another part is named.** So a "Repeat on the other side" that follows both sides of the ankle is still on that foot.
 - **A row can be marked "time not read" though no time is missing,** as in "Don't repeat this on the right", "a count of ten seconds" and "with 10 seconds left".
-- **A direction goes by its own sentence alone.** A bare "Circle clockwise." is reversed even after a sentence about the belly. Naming the belly in it keeps it.
+- **A direction goes by its own sentence alone.** A bare "Circle clockwise." is reversed even after a sentence about the belly. Naming the belly in it keeps it. Two sentences that are joined in one row count as one.
+- **Directions and the belly are known only in those words.** "Circle her tummy clockwise" is reversed. "Clock-wise" isn't a direction, and "anti-counterclockwise" is kept. So is the direction in "Lie her on her stomach and rotate her ankle clockwise", since the page doesn't know that way of saying how she lies. **Words** can't overrule any of these, so reword the sentence, or write a one-sided one in each passage.
 - **Two joined rows don't get their own set times back when they're parted.** A joined row that holds two sentences is split again as soon as it's typed in. The first then keeps all the lines and the second is read afresh, so its time can count twice. The first is marked "check time" until she sees to it.
 - **Marks on mirrored rows aren't counted.** "2 set times need checking" counts only one-sided rows, as the unread times do. So a marked mirrored row shows in the script alone, and the handout doesn't warn of it.
 
@@ -92,7 +98,10 @@ The rules are in site/src/rules, which has no state or views. The proofs are abo
 
 | Rule | Proved, for any text | Only tested |
 |-|-|-|
-| Mirroring twice returns the original words exactly. | All of it, byte for byte. Mirroring changes only the words that were taken for sides, and whichever copy was edited, each is the mirror of the other. Retyping a sentence leaves just the typed words in that copy. (wording.stet, sentence.stet) | That an answer changes the copy that the word wasn't written in, on drawn edits. |
+| Mirroring twice returns the original words exactly. | All of it, byte for byte. Mirroring changes only the words that were taken for sides, directions and the "a" or "an" ahead of those, and whichever copy was edited, each is the mirror of the other. Retyping a sentence leaves just the typed words in that copy. (wording.stet, directions.stet, sentence.stet) | That an answer changes the copy that the word wasn't written in, on drawn edits. That the other copy keeps its spelling of a direction through an edit, a split, a join or a reload. |
+| The two copies of a row turn opposite ways, unless it's about the client's belly. | In a sentence that wasn't taken to be about her belly, each word that's taken for a direction turns the other way in the mirror, with the same first capital or all capitals. The exception is one with a second prefix, as in "anti-counterclockwise". A sentence with no word for the belly is never taken to be about it. (wording.stet, directions.stet, belly.stet) | Which words are directions, which way each turns, and how its mirror and its "a" are spelled. That a belly is only lain on, the student's or a muscle's. The shading. Drawn sentences are compared with a plain model. |
+| A direction in a sentence about her belly is never reversed. | In a sentence that's taken to be about her belly, each direction is the same in both copies. "Her", "his" or "their" belly, abdomen, stomach, navel or waist is always taken so, unless "of" comes next, "on", "onto", "to", "or" or a word ruled the student's comes anywhere ahead, or the sentence speaks of a student. (wording.stet, belly.stet) | Every other way of naming it, on about 20 phrasings of each word. Also cutting the sentence into the words that this looks at. |
+| Reversing a direction moves no time. | Both copies of a sentence have one and the same reading, and time is worked out from that or from a set time. (reading.stet, sentence.stet, balance.stet) | That the time is the same whichever way the teacher writes the circle, on drawn sentences. |
 | "Right" meaning correct and "left" meaning remaining are never swapped. | A word that the teacher has called not a side is never swapped. Unless she says that it's a side, nor is one just after "time", "seconds", "minutes", "oil", "is" or "feels", or just before "pressure", "amount", "depth", "angle", "way" or "place". Nor is one that was found to be in doubt, like "the right neck support", and that one is classed as a word to check. (wording.stet, sense.stet) | Finding that a word is in doubt, on made-up words, and showing the question. Every other phrasing, on about 40 sentences. Also finding which word is next to which, and that rulings follow their words through edits. |
 | One-sided sentences are never copied across. | A one-sided sentence has no words and takes no time on the other side. Retyping it, splitting it, joining it or ruling on its words puts nothing there. Each passage of the handout has just its own side's sentences, in order. Opening a file leaves every sentence on the side that the file gives. (sentence.stet, script.stet, balance.stet, handout.stet) | Drawing the columns and the handout, the handout's headings and copied text, and saving a file. The last three are tried on drawn scripts. |
 | Time is credited only to the client's body. | A ruling says whose a part is. Failing that, a part after "your", "my" or "our" is the student's, and one after "her", "his" or "their" is the client's unless the sentence speaks of a student. Time goes only to a part that's the client's, and that its own sentence or an earlier one of the same passage works on or has a time set for. (mentions.stet, owners.stet, credits.stet, timing.stet, balance.stet) | Finding the parts, and whose one is when nobody is named. Also which words can come between "your" and its part, apart from a fixed list such as "left", "own" and "upper". The proof lets any time go to an earlier part, so telling "Hold it" from "Warm up the oil" is only tested. |
