@@ -38,7 +38,7 @@ An editor for massage teaching scripts. Write a sequence for one side, and the p
 - In the other copy, "clockwise" becomes "counterclockwise". That becomes "clockwise", and so do "counter-clockwise", "anticlockwise" and "anti-clockwise". A space can stand for the hyphen. An "an" just ahead of one becomes "a". A first capital, or all capitals, carries over. This works from either copy, in the handout too, and in a sentence with no "left" or "right".
 - Mirroring twice still returns the original words. So a "clockwise" that came from "anticlockwise" goes back to "anticlockwise", with its "an", even once that copy has been edited or kept to its side. The same goes for any other spelling. If the word is deleted and typed afresh, it has the usual mirror.
 - The belly is always circled the same way. Nothing is reversed in a sentence that names the client's belly, abdomen, stomach, navel or waist, unless she's only lying on it. A belly that's watched, steadied or avoided keeps the direction too. The student's own doesn't, as in "move from your belly", and nor does "the belly of her calf".
-- She's lying on it where the sentence says so, as under "Parts that are named but not worked". So she is in "On her stomach, rotate her left ankle", where the next verb is done to any limb of hers but the hand.
+- She's lying on it where the sentence says so, as under "Parts that are named but not worked". An opening such as "On her stomach, rotate her left ankle" says so too, if its verb is done to any limb of hers but the hand.
 - A reversed direction is shaded, and a kept one is dotted. The page never asks about one, and **Words** doesn't list it. Reversing one moves no time.
 - An older script keeps the copy that it saved, and the other follows these rules.
 
