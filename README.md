@@ -94,29 +94,69 @@ It stops at those words, and any other part that a timed instruction names is ta
 
 ## The rules, and how they're kept
 
-The rules are in site/src/rules, which has no state or views. The proofs are about calls that return, so they don't rule out a panic, which is looked for only by tests on jumbled words. No rule rests on a check at run time.
+The page goes by word lists, and doesn't understand English. **The proofs mostly start from how it has read a sentence, and that reading is only tested.** So it can misread a side, a part, a time or a belly with no mark or question, and then mirror wrongly or call uneven work even. [REVIEWS.md](REVIEWS.md) has cases. Check each row's colors and times, and use **Words** or **Time** to overrule them. A sentence that can be read both ways, such as "Start with the right leg", is taken to mean the side.
 
-| Rule | Proved, for any text | Only tested |
-|-|-|-|
-| Mirroring twice returns the original words exactly. | All of it, byte for byte. Mirroring changes only the words that were taken for sides, directions and the "a" or "an" ahead of those, and whichever copy was edited, each is the mirror of the other. Retyping a sentence leaves just the typed words in that copy. (wording.stet, directions.stet, sentence.stet) | That an answer changes the copy that the word wasn't written in, on drawn edits. That the other copy keeps its spelling of a direction through an edit, a split, a join or a reload. |
-| The two copies of a row turn opposite ways, unless it's about the client's belly. | In a sentence that wasn't taken to be about her belly, each word that's taken for a direction turns the other way in the mirror, with the same first capital or all capitals. The exception is one with a second prefix, as in "anti-counterclockwise". A sentence with no word for the belly is never taken to be about it. (wording.stet, directions.stet, belly.stet) | Which words are directions, which way each turns, and how its mirror and its "a" are spelled. That a belly is only lain on, the student's or a muscle's. The shading. Drawn sentences are compared with a plain model. |
-| A direction in a sentence about her belly is never reversed. | In a sentence that's taken to be about her belly, each direction is the same in both copies. "Her", "his" or "their" belly, abdomen, stomach, navel or waist is always taken so, unless "of" comes next, "on", "onto", "to", "or" or a word ruled the student's comes anywhere ahead, or the sentence speaks of a student. (wording.stet, belly.stet) | Every other way of naming it, on about 20 phrasings of each word. Also cutting the sentence into the words that this looks at. |
-| Reversing a direction moves no time. | Both copies of a sentence have one and the same reading, and time is worked out from that or from a set time. (reading.stet, sentence.stet, balance.stet) | That the time is the same whichever way the teacher writes the circle, on drawn sentences. |
-| "Right" meaning correct and "left" meaning remaining are never swapped. | A word that the teacher has called not a side is never swapped. Unless she says that it's a side, nor is one just after "time", "seconds", "minutes", "oil", "is" or "feels", or just before "pressure", "amount", "depth", "angle", "way" or "place". Nor is one that was found to be in doubt, like "the right neck support", and that one is classed as a word to check. (wording.stet, sense.stet) | Finding that a word is in doubt, on made-up words, and showing the question. Every other phrasing, on about 40 sentences. Also finding which word is next to which, and that rulings follow their words through edits. |
-| One-sided sentences are never copied across. | A one-sided sentence has no words and takes no time on the other side. Retyping it, splitting it, joining it or ruling on its words puts nothing there. Each passage of the handout has just its own side's sentences, in order. Opening a file leaves every sentence on the side that the file gives. (sentence.stet, script.stet, balance.stet, handout.stet) | Drawing the columns and the handout, the handout's headings and copied text, and saving a file. The last three are tried on drawn scripts. |
-| Time is credited only to the client's body. | A ruling says whose a part is. Failing that, a part after "your", "my" or "our" is the student's, and one after "her", "his" or "their" is the client's unless the sentence speaks of a student. Time goes only to a part that's the client's, and that its own sentence or an earlier one of the same passage works on or has a time set for. (mentions.stet, owners.stet, credits.stet, timing.stet, balance.stet) | Finding the parts, and whose one is when nobody is named. Also which words can come between "your" and its part, apart from a fixed list such as "left", "own" and "upper". The proof lets any time go to an earlier part, so telling "Hold it" from "Warm up the oil" is only tested. |
-| Time lands on the side that's named for it. | A part whose phrase has one word that's taken for a side is on that side, and no limb or opening ahead of it moves it. Each time goes to what its own clause is working on, and a hold stays on the side that was last worked. After a crossing, time is on the side that was named. For "the other side" it's across from the last one, except that both sides stay both, and "one side of her ankle" stays on its limb. "On each side" moves only a part with no side of its own. This holds through a whole passage. (mentions.stet, earlier_sides.stet, focus.stet, timing.stet, balance.stet) | Finding a crossing, the side that it names, and whether its step goes on with the work. Finding "one side of" and "on each side". Which side a part takes from after it, from its limb or from an opening. Drawn sentences and lessons are compared with plain models. |
-| None goes to a part that she only lies on, or that the student only watches. | A part that was taken to be lain on, watched, steadied or in a posture gets no time, and never becomes what a later hold refers to, unless the teacher sets a time for it. (mentions.stet, timing.stet) | Recognizing each of those in a sentence, and matching each time to its part, which includes pauses and what comes before or after. |
-| Time is in whole seconds, and none is lost or made up. | Unless its time is set, a sentence's counted and uncounted seconds are whole, and add up to the times that were read in it. Each time is taken once, and is multiplied only by a count that was read in that sentence, or by "each" and its parts. (clauses.stet, timing.stet, credits.stet) | Reading the times and counts, each just once, so a time that isn't read is outside the proof. Also which count goes with which time, and that work is counted and not left as uncounted. These are tried on drawn times and repeats. |
-| Any imbalance is shown. | Each area's total on each side is the sum of the credits that fall there, from every sentence of both passages. Just the areas whose two totals differ are listed. A script with no one-sided sentence comes out even, and both copies of a sentence are read alike. The "left" of "her left lower back" is always taken for one unless she rules otherwise. A word that the page keeps after "her", "his", "their" or "your" is classed as in doubt. A word that's found to be in doubt is among the questions, unless its sentence is one-sided and either has a set time, or no answer on that word could move any time. (balance.stet, sentence.stet, mentions.stet, reading.stet, sense.stet, questions.stet) | Where a part's phrase begins, and which other words are sides or in doubt. Also what's drawn. Drawn lessons are compared with a plain model, from their words to their totals. |
-| The sides are never called even while a one-sided row is marked "time not read" or "check time". | The verdict is "even" just when some time is counted, no area differs, and no one-sided sentence has either mark. A mark never hides an imbalance, and one on a mirrored sentence doesn't count. (balance.stet, verdict.stet) | Which times are marked as not read, on drawn sentences and made-up amounts. Also the words on the page and the handout, the count that they give, and the link. |
-| A row with a set time gives exactly those seconds to exactly those places, whatever its words say. | Each line gives its seconds to its area in every passage that the row is in, and nothing is left uncounted or unread. A line falls on the sides that were chosen in its copy, and on their mirror in the other. If any length is refused, there are no lines to apply. A later hold goes on from the places that were set, and passes over a row with no lines. (drafts.stet, set_times.stet, balance.stet) | Reading a length, on every one that's allowed and some that aren't, and refusing a file. Which of the set places gets a hold's odd second. The dialog, and what the row shows. Drawn lessons are compared with a plain model. |
-| Setting or dropping a time changes no words, and copies nothing across. | It changes nothing in the sentence but its set time. (sentence.stet) | That it's one step to undo. |
-| A set time is kept through edits, and marked while its words differ. | Rewording keeps the lines unless the row is emptied, and marks an unmarked row just when its words change other than by spaces at the ends. In the copy that was edited, typing the old words back clears the mark and other words don't. A ruling, or keeping the row to one side, changes neither the lines nor the mark, and applying clears the mark. A split leaves the lines with the first piece that has words, and with no other. Joining two rows with words keeps the lines of both, and marks the row just when either had a set time. (set_times.stet, sentence.stet, script.stet) | Clearing the mark once the other copy has been edited or ruled on too, on drawn edits. The mark after a split, moving a row, and keeping set times in the browser and in a file. |
+The proofs are about the rules in site/src/rules, and hold for any text. Passing an edit to those rules and showing their answers is only tested, as are undo, saving and two tabs at once. The proofs don't rule out a panic, which is looked for by tests on jumbled words. No rule rests on a check at run time.
 
-The page goes by word lists, and doesn't understand English. It swaps a word only on evidence, but a sentence that can be read both ways, such as "Start with the right leg", is taken to mean the side. That's why every reading is shown, and can be overruled.
+**Mirroring twice returns the original words exactly.** (wording.stet, directions.stet, sentence.stet)
+- Proved: all of it, byte for byte. Each copy is the mirror of the other, whichever was edited, and the edited one has just what was typed. Mirroring changes only words that are read as sides, directions, and an "a" or "an" ahead of a direction.
+- Only tested: that answering a question changes the copy that the word wasn't written in. That a spelling such as "anticlockwise" survives an edit, a split, a join or a reload.
 
-Editing, undo, saving and two tabs at once are covered by page tests alone.
+**The two copies of a row turn opposite ways, unless it's about the client's belly.** (wording.stet, directions.stet, belly.stet)
+- Proved: unless the sentence is read as being about her belly, each direction is reversed and keeps its capitals. A doubled one, such as "anti-counterclockwise", is left alone. A sentence with no word for the belly is never read that way.
+- Only tested: which words are directions or name the belly, and how a reversed direction is spelled. Telling that a belly is only lain on, the student's or a muscle's.
+
+**A direction in a sentence about her belly is never reversed.** (wording.stet, belly.stet)
+- Proved: this holds once the sentence is read as being about her belly. A plain "Circle her belly" always is, and so is one with "his" or "their", or with "abdomen", "stomach", "navel" or "waist".
+- Only tested: every other wording, including the common "on her belly" and "the belly". The proof leaves out any sentence that speaks of a student, has "of" just after the belly, or has "on", "onto", "to", "or" or a word ruled the student's anywhere ahead of it.
+
+**Reversing a direction moves no time.** (reading.stet, sentence.stet, balance.stet)
+- Proved: both copies of a sentence are read alike, and time comes from that reading or from a set time.
+- Only tested: that the time is the same whichever way the teacher writes the circle. Adding a direction to a sentence can change its time.
+
+**"Right" meaning correct and "left" meaning remaining are never swapped.** (wording.stet, sense.stet)
+- Proved: a word that the teacher has called not a side is never swapped. Unless she calls it a side, nor is one that's found to be in doubt, one just after "time", "seconds", "minutes", "oil", "is" or "feels", or one just before "pressure", "amount", "depth", "angle", "way" or "place".
+- Only tested: every other wording, on about 40 sentences. Finding that a word is in doubt, as in "the right neck support", and that rulings follow their words through edits.
+
+**One-sided sentences are never copied across.** (sentence.stet, script.stet, balance.stet, handout.stet)
+- Proved: a one-sided sentence has no words and no time in the other passage, even after it's retyped, split, joined or ruled on. Each passage of the handout has just its own sentences, in order. Opening a file leaves each sentence on the side that the file gives.
+- Only tested: the handout's headings and its copied text.
+
+**Time is credited only to the client's body.** (mentions.stet, owners.stet, credits.stet, timing.stet, balance.stet)
+- Proved: time goes only to a part that's read as the client's, and that this row or an earlier one in the passage works on or has a time set for. A part after "your", "my" or "our" is the student's. One after "her", "his" or "their" is the client's, unless the sentence speaks of a student. A ruling on the "left" or "right" ahead of a part overrides both.
+- Only tested: finding the parts, and whose one is when nobody is named. Which words can come between "your" and its part, beyond a few such as "left" and "own". Telling "Hold it", which goes on with the last part, from "Warm up the oil", which doesn't.
+
+**Time lands on the side that's named for it.** (mentions.stet, earlier_sides.stet, focus.stet, timing.stet, balance.stet)
+- Proved: a part with one side in its name, as in "her left calf", is on that side, and "on each side" doesn't move it. Time that's counted goes to what its own clause works on, and a hold stays on the side that was last worked. Once "on the right" or "the other side" is read as a change of side, the time follows it. "The other side" leaves both sides as both, and stays on the limb after "one side of her ankle".
+- Only tested: recognizing those phrases. Any side that's named apart from its part, as in "her back on the left" or "take her right foot and press the sole".
+
+**None goes to a part that she only lies on, or that the student only watches.** (mentions.stet, timing.stet)
+- Proved: a part that's read as lain on, watched, steadied or in a posture gets no time for that, and a later hold doesn't refer to it. The teacher can still set a time for it.
+- Only tested: recognizing each of those, and matching each time to its part.
+
+**Time is in whole seconds, and none is lost or made up.** (clauses.stet, timing.stet, credits.stet)
+- Proved: unless its time is set, a row's counted and "not counted" seconds are whole, and add up to the times that were read in it. Each is taken once, and is multiplied only by a count in that sentence, or by "each" and its parts.
+- Only tested: reading the times and counts rightly, and which count goes with which time. That real work is counted, and isn't shown as "not counted".
+
+**Any imbalance is shown.** (balance.stet, sentence.stet, mentions.stet, reading.stet, sense.stet, questions.stet)
+- Proved: each area's total on each side is the sum of what the rows are credited there, and just the areas whose totals differ are listed. A script with no one-sided sentence has no imbalance. "Her left lower back" has a side, unless the teacher rules otherwise.
+- Proved, of questions: a "left" or "right" that the page keeps after "her", "his", "their" or "your" is in doubt. A word in doubt is asked about, except in a one-sided row where no answer could move any time.
+- Only tested: that the credits are right, and which other words are sides or in doubt.
+
+**The sides are never called even while a one-sided row is marked "time not read" or "check time".** (balance.stet, verdict.stet)
+- Proved: they're called even just when some time is counted, no area differs, and no one-sided row has either mark. A mark never hides an imbalance. A mark on a mirrored row doesn't stop them being called even, and nor does time that's "not counted".
+- Only tested: which rows are marked "time not read".
+
+**A row with a set time gives exactly those seconds to exactly those places, whatever its words say.** (drafts.stet, set_times.stet, balance.stet)
+- Proved: each line gives its seconds to its area, on the sides that were chosen, and to their mirror in the other copy. Nothing is left uncounted or unread. If any length is refused, no line is applied. A later hold goes on from the places that were set, and passes over a row with no lines.
+- Only tested: reading a length, refusing a file with a bad one, and which place gets a hold's odd second.
+
+**Setting or dropping a time changes no words, and copies nothing across.** (sentence.stet)
+- Proved: all of it.
+
+**A set time is kept through edits, and marked while its words differ.** (set_times.stet, sentence.stet, script.stet)
+- Proved: rewording keeps the time unless the row is emptied. It marks the row just when the words change, apart from spaces at the ends, and applying again clears the mark. A ruling, or keeping the row to one side, changes neither the time nor the mark. A split leaves the time with the first piece that has words. Joining two rows with words keeps the lines of both, and marks the row just when either had a set time.
+- Only tested: that a marked row stays marked through further edits, until its old words are typed back. The mark after a split, and that moving a row keeps its time.
 
 ## Stet's parts
 
