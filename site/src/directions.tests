@@ -104,3 +104,36 @@ test "a set time is marked when its direction is changed, and not when that's mi
   tab.type("Left 1.1", left_ankle)
   expect credits(tab) == set
 }
+
+test "a circle on her belly keeps its direction, whatever the belly is called" {
+  texts: List<Text> = [
+    "Finish the abdominal massage with clockwise circles.",
+    "Stack your hands, place them on their abdomen and circle clockwise for 1 minute.",
+    "Keep your belly movements clockwise.",
+    "Begin your abdomen routine with slow clockwise circles.",
+    "Follow the colon clockwise.",
+    "Circle her tummy clockwise for 1 minute.",
+  ]
+  expect column(open_with(texts), "Right") == texts
+}
+
+test "the belly gets its time by those names too" {
+  tab = open_with(["Circle her {each("tummy", "abs", "hara")} clockwise for 1 minute."])
+  expect credits(tab) == ["1:00 belly, both sides", "1:00 belly, both sides"]
+  expect column(tab, "Right") == column(tab, "Left")
+}
+
+test "a belly that's lain on, the student's or a muscle's leaves a limb's circle to be reversed" {
+  texts = [
+    "With the client on her tummy, rotate her left ankle clockwise for 10 seconds.",
+    "Move from your belly as you rotate her left hip clockwise.",
+    "Hold her left foot against your belly and rotate the ankle clockwise.",
+    "Lean from the waist and rotate her left ankle clockwise.",
+    "Circle the belly of her left calf clockwise.",
+    "Press her left calf for 30 seconds, using abdominal breathing.",
+  ]
+  tab = open_with(texts)
+  expect column(tab, "Right")
+    == texts.map(it => it.replace("left", "right").replace("clockwise", "counterclockwise"))
+  expect credits(tab) == ["0:10 left foot", "0:10 right foot", "0:30 left calf", "0:30 right calf"]
+}
