@@ -14,6 +14,10 @@ pub fn is_about_belly(reading: Reading) -> Bool {
     any it in reading.terms.all { is_belly_word(it.text) }
   }
 
+  // Any name for the belly counts, whoever's it's said to be, unless there's a sign that it may be
+  // lain on, a muscle's or the student's.
+  claim if any at in 0..reading.terms.size() { has_no_excuse(reading, at) } { result }
+
   // "Her belly" always counts, unless she could be lying on it, or it could be a muscle's or a
   // student's.
   claim if any at in 1..reading.terms.size() { is_plainly_hers(reading, at) } { result }
@@ -38,9 +42,23 @@ pub fn is_about_belly(reading: Reading) -> Bool {
   false
 }
 
+// This is kept apart from the table of areas, so that a slip there breaks the proofs.
+spec fn names_belly(word: Str) -> Bool {
+  word is "belly" | "bellies" | "abdomen" | "abdominal" | "abdominals" | "abs" | "stomach" | "tummy"
+    | "tummies" | "navel" | "waist" | "hara" | "colon"
+}
+
+spec fn has_no_excuse(reading: Reading, at: Int) -> Bool {
+  terms = reading.terms
+  names_belly(terms.at(at)) and terms.at(at + 1) != "of" and every ahead in 0..at {
+    terms.at(ahead) is not "on" | "onto" | "to" | "or" | "from" | "against"
+      and reading.side_at(ahead)?.ruling != :student
+  }
+}
+
 spec fn is_plainly_hers(reading: Reading, at: Int) -> Bool {
   terms = reading.terms
-  terms.at(at) is "belly" | "abdomen" | "stomach" | "navel" | "waist"
+  names_belly(terms.at(at))
     and terms.at(at + 1) != "of"
     and is_called_hers(terms, at)
     and every ahead in 0..at {
@@ -59,7 +77,7 @@ proof fn nobody_else_owns(reading: Reading, part: Mention) {
 }
 
 fn is_belly_word(word: Str) -> Bool {
-  claim if word is "belly" | "abdomen" | "stomach" | "navel" | "waist" { result }
+  claim if names_belly(word) { result }
 
   areas_named(word.trim_suffix("'s")) == [:belly]
 }

@@ -54,3 +54,64 @@ test "a ruling says whose a belly is" {
   expect is_about(text)
   expect not is_about_belly(Reading(Wording { text, rulings: [:student] }, :left))
 }
+
+const names: List<Text> = [
+  "belly", "bellies", "abdomen", "abdominal", "abdominals", "abs", "stomach", "tummy", "tummies",
+  "navel", "waist", "hara", "colon",
+]
+
+// No list of the things that a teacher calls her work could be complete, so the noun is made up.
+test "a belly that only describes the student's work is the client's" (letters: List<u8>) {
+  noun = "zq" + letters.first_items(8).map(it => "{Char('a' + it % 26)}").join("") + "k"
+  for name in names {
+    for lead in ["Keep", "Begin with", "Move on from", "Weigh this against", "In"] {
+      text = "{lead} your {name} {noun} and go clockwise."
+      expect (text, is_about(text)) == (text, true)
+    }
+  }
+}
+
+test "“your belly” is the student's after “from” or “against”, and nowhere else" {
+  (name, lead) = (names[each(0..names.size)], each("from", "against", "on", "over", "with", "use"))
+  phrase = each("your #", "your own lower #", "your hips and #", "the side of your #")
+  for ending in [", then rotate", " as you rotate", " rotate"] {
+    text = "Work {lead} {phrase.replace("#", name)}{ending} her left ankle clockwise."
+    expect (text, is_about(text)) == (text, lead is not "from" | "against")
+  }
+
+  expect is_about("Circle clockwise {lead} {each("her", "the")} {name}.")
+}
+
+test "whatever is put on her belly, and however she's told to lie, a circle there is kept" {
+  name = names[each(0..names.size)]
+  for opening in ["", "Warm your hands, ", "Take the compresses and "] {
+    for verb in ["place them", "keep them", "with them", "let them rest", "roll them"] {
+      for circle in ["circle clockwise", "work clockwise toward their left hip"] {
+        text = "{opening}{verb} on their {name} and {circle}."
+        expect (text, is_about(text)) == (text, true)
+      }
+    }
+  }
+
+  expect is_about("Stack your hands, lay them on their {name} and circle their ribs clockwise.")
+  expect is_about(
+    "On her {name}, bend her knees {each("and circle", "then make circles")} clockwise."
+  )
+}
+
+test "a limb's circle is still reversed where the words show that she's lying on her belly" {
+  text = each(
+    "Have them lie on their # and circle clockwise.",
+    "Warm your hands, roll them onto their # and rotate their left ankle clockwise.",
+    "Place them on their # and rotate their left ankle clockwise.",
+    "With the client on her #, circle clockwise.",
+    "On her #, rotate her left ankle clockwise, then counterclockwise.",
+    "On her #, lift her left leg and rotate the ankle in a slow, clockwise circle.",
+    "On her #, take her left ankle and rotate it clockwise.",
+  )
+  expect not is_about(text.replace("#", each("stomach", "tummy", "bellies")))
+}
+
+test "a muscle's bellies aren't hers" {
+  expect not is_about("Circle the bellies of her calves clockwise.")
+}

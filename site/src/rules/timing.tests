@@ -820,3 +820,22 @@ test "“on each side” doesn't let an earlier count multiply a time that's for
   expect spent(["Rock five times, then press the calf and thigh on each side for 10s each."])
     == "both calf 10, both thigh 10"
 }
+
+test "the belly is timed alike by each of its names" {
+  name = each("tummy", "abs", "abdominals", "abdominal muscles", "bellies", "hara", "colon")
+  expect spent(["Press her {name} for 30s."]) == "both belly 30"
+  expect spent(["Stack your hands, place them on their {name} and press for 30s."]) == "both belly 30"
+  expect spent(["Press her calf.", "Rub your {name} for 30s."]) == "uncounted 30"
+}
+
+test "a name for the belly takes no time from other work, where it isn't worked" {
+  text = each(
+    "On her tummy, press her left calf for 30s.",
+    "On their bellies, press the left calf for 30s.",
+    "Press her left calf for 30s and encourage abdominal breathing.",
+    "Press her left calf for 30s during slow tummy breaths.",
+    "Press her left calf along the muscle bellies for 30s.",
+    "Engage the abs and press her left calf for 30s.",
+  )
+  expect spent([text]) == "near calf 30"
+}
