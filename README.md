@@ -37,8 +37,9 @@ An editor for massage teaching scripts. Write a sequence for one side, and the p
 
 - In the other copy, "clockwise" becomes "counterclockwise". That becomes "clockwise", and so do "counter-clockwise", "anticlockwise" and "anti-clockwise". A space can stand for the hyphen. An "an" just ahead of one becomes "a". A first capital, or all capitals, carries over. This works from either copy, in the handout too, and in a sentence with no "left" or "right".
 - Mirroring twice still returns the original words. So a "clockwise" that came from "anticlockwise" goes back to "anticlockwise", with its "an", even once that copy has been edited or kept to its side. The same goes for any other spelling. If the word is deleted and typed afresh, it has the usual mirror.
-- The belly is always circled the same way. Nothing is reversed in a sentence that names the client's belly, abdomen, stomach, navel or waist, unless she's only lying on it. A belly that's watched, steadied or avoided keeps the direction too. The student's own doesn't, as in "move from your belly", and nor does "the belly of her calf".
-- She's lying on it where the sentence says so, as under "Parts that are named but not worked". An opening such as "On her stomach, rotate her left ankle" says so too, if its verb is done to any limb of hers but the hand.
+- The belly is always circled the same way. Nothing is reversed in a sentence that names the client's belly, unless she's only lying on it. Its names are "belly", "abdomen", "abdominal", "abs", "stomach", "tummy", "navel", "waist", "hara" and "colon", and their plurals. A belly that's watched, steadied or avoided keeps the direction too, and so does "abdominal breathing". "The belly of her calf" doesn't.
+- A belly is the student's only by a ruling, or where "your" follows "from" or "against", as in "move from your belly". "Lean from the waist" counts too. Where words can't settle it, the direction is kept, as in "keep your belly movements clockwise", "move on from your belly routine" and "move from the hara".
+- She's lying on it where the sentence says so, as under "Parts that are named but not worked". An opening such as "On her stomach, rotate her left ankle" says so too, if its verb is done to any limb of hers but the hand, and the circle is said of a limb. It isn't in "bend her knees and circle clockwise". "Place them on their stomach" may mean the hands, so that needs a limb's circle too.
 - A reversed direction is shaded, and a kept one is dotted. The page never asks about one, and **Words** doesn't list it. Reversing one moves no time.
 - An older script keeps the copy that it saved, and the other follows these rules.
 
@@ -46,7 +47,7 @@ An editor for massage teaching scripts. Write a sequence for one side, and the p
 
 - The mirror is a true one: the student changes hands when the client's side changes. Circles turn the other way too. See "Circles".
 - When "the left" or "the right" and a part of the body are followed by a word that the page doesn't know, as in "the right neck support", it leaves the side as written and asks. It knows small words, numbers, adverbs, directions, postures and the rest of a part's name, such as "blade" or "flexor". It knows a verb only where one is due, as in "the left hand holds". A ruling comes first. The rule stops at "the", so "her right neck support" and a bare "right neck support" are swapped, and so is "press the right shoulder point", since "point" is known. It also asks after "find", "choose" or "make sure you", and about a word that it keeps after "her" or "your", or ahead of a part.
-- The script is in English and speaks to the student, so "your" is the student's, and "her", "his" and "their" are the client's. Each reaches its part over any describing words, as in "your tired left arm" or "your strong, steady arms". To get past a comma or an "and", the word ahead of it has to be a known one such as "sore", end in "ed", or come straight after "your". With nobody named, a hand is the student's unless it's being massaged, and anything else is the client's unless it's being used as a tool or the advice is about stance. The page knows "keep the back straight" and the like of the spine, shoulders, arms, elbows and wrists, "arms locked", "lock the elbows" and "lean from the hips". "Relax the shoulders" and "bend the knees" are the student's only ahead of "as you" or "while you".
+- The script is in English and speaks to the student, so "your" is the student's, and "her", "his" and "their" are the client's. Each reaches its part over any describing words, as in "your tired left arm" or "your strong, steady arms". To get past a comma or an "and", the word ahead of it has to be a known one such as "sore", end in "ed", or come straight after "your". With nobody named, a hand is the student's unless it's being massaged, and anything else is the client's unless it's being used as a tool or the advice is about stance. The page knows "keep the back straight" and the like of the spine, shoulders, arms, elbows and wrists, "arms locked", "lock the elbows", "engage the abs" and "lean from the hips". "Relax the shoulders" and "bend the knees" are the student's only ahead of "as you" or "while you".
 - A time is shared equally among the areas that its clause works on, and odd seconds go to those named first. A leg is the thigh and the calf. "Both feet", or the belly, gives the time to each side.
 - "On the left", "on her left side" or "(left side)" after a part names its side, unless it has one already. Only words of manner and time can come between, as in "her back gently with your palms for 30 seconds on the left". A limb takes such a side only if it's being massaged. Where the student kneels says nothing of which side is worked.
 - A part with no side of its own takes the first of these that applies.
@@ -66,6 +67,7 @@ An editor for massage teaching scripts. Write a sequence for one side, and the p
 - **What only comes before or after** an instruction gets none of its time: "Warm your hands for 15 seconds before touching her feet" isn't counted. The page knows "before", "after", "prior to", "once" and "having warmed", and takes the phrase as far as the next comma or instruction. A time inside the phrase is the phrase's own. "After stretching her hip, hold" holds the hip, and "just before her knee" is a place. A later hold refers to the phrase's part only if the instruction itself worked none.
 - **A time straight after "wait", "pause" or "rest"** isn't counted, unless it says where, as in "Pause for 5 seconds on her calf".
 - **A part that the client lies on** gets no time: "with the client on her back", "while she lies on her stomach", "let her rest on her back". The sentence has to say that it's the client who is on it, so "Press on her back" is still work.
+- **"Abdominal breathing" and "the muscle bellies"** give the belly no time.
 - **A part that the student watches** gets no time. The page knows "watch", "look", "observe", "monitor", "glance" and "keep an eye on", and for the face "check" and "notice" too.
 - **A part that only responds** gets none while another is worked: "as her knee softens", "until her hip lets go".
 - **A part that the student is warned off** gets none: "do not press directly on her knee", "with no pressure on her knee". A warning reaches as far as the next verb, comma or "and". Nor does a part that the student stays or keeps "off", "clear of" or "away from".
@@ -88,7 +90,7 @@ It stops at those words, and any other part that a timed instruction names is ta
 - **After "one side of her ankle", "the other side" doesn't cross until another part is named.** So a "Repeat on the other side" that follows both sides of the ankle is still on that foot.
 - **A row can be marked "time not read" though no time is missing,** as in "Don't repeat this on the right", "a count of ten seconds" and "with 10 seconds left".
 - **A direction goes by its own sentence alone.** A bare "Circle clockwise." is reversed even after a sentence about the belly. Naming the belly in it keeps it. Two sentences that are joined in one row count as one.
-- **Directions and the belly are known only in those words.** "Circle her tummy clockwise" is reversed. "Clock-wise" isn't a direction, and "anti-counterclockwise" is kept. So is the direction in "Lie her on her stomach and rotate her ankle clockwise", since the page doesn't know that way of saying how she lies. **Words** can't overrule any of these, so reword the sentence, or write a one-sided one in each passage.
+- **Directions and the belly are known only in those words.** "Circle her gut clockwise" is reversed. "Clock-wise" isn't a direction, and "anti-counterclockwise" is kept. So is the direction in "Lie her on her stomach and rotate her ankle clockwise", since the page doesn't know that way of saying how she lies. **Words** can't overrule any of these, so reword the sentence, or write a one-sided one in each passage.
 - **Two joined rows don't get their own set times back when they're parted.** A joined row that holds two sentences is split again as soon as it's typed in. The first then keeps all the lines and the second is read afresh, so its time can count twice. The first is marked "check time" until she sees to it.
 - **Marks on mirrored rows aren't counted.** "2 set times need checking" counts only one-sided rows, as the unread times do. So a marked mirrored row shows in the script alone, and the handout doesn't warn of it.
 
@@ -107,8 +109,8 @@ The proofs are about the rules in site/src/rules, and hold for any text. Passing
 - Only tested: which words are directions or name the belly, and how a reversed direction is spelled. Telling that a belly is only lain on, the student's or a muscle's.
 
 **A direction in a sentence about her belly is never reversed.** (wording.stet, belly.stet)
-- Proved: this holds once the sentence is read as being about her belly. A plain "Circle her belly" always is, and so is one with "his" or "their", or with "abdomen", "stomach", "navel" or "waist".
-- Only tested: every other wording, including the common "on her belly" and "the belly". The proof leaves out any sentence that speaks of a student, has "of" just after the belly, or has "on", "onto", "to", "or" or a word ruled the student's anywhere ahead of it.
+- Proved: this holds once the sentence is read as being about her belly. A sentence with any of the belly's names always is, whether that's called "her", "your" or "the", unless it has "of" just after the name, or "on", "onto", "to", "or", "from", "against" or a word ruled the student's anywhere ahead of it. "From" and "against" make no difference to "her belly", "his" or "their", unless the sentence speaks of a student.
+- Only tested: the sentences that this leaves out, including the common "on her belly".
 
 **Reversing a direction moves no time.** (reading.stet, sentence.stet, balance.stet)
 - Proved: both copies of a sentence are read alike, and time comes from that reading or from a set time.

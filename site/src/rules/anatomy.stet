@@ -53,6 +53,8 @@ pub fn singular(word: Str) -> Str {
     "feet" => "foot"
     "calves" => "calf"
     "arches" => "arch"
+    "bellies" => "belly"
+    "tummies" => "tummy"
     else => word.trim_suffix("s")
   }
 }
@@ -72,6 +74,7 @@ table area_of(part: Str) -> Area? {
   "bicep" or "tricep"                         => :upper_arm
   "back" or "spine" or "sacrum"               => :back
   "belly" or "abdomen" or "stomach" or "navel" or "waist" => :belly
+  "tummy" or "ab" or "abdominal" or "hara" or "colon" => :belly
   "forearm" or "elbow"                        => :forearm
   "hip" or "glute" or "buttock" or "pelvi" or "groin" or "psoa" => :hip
   "hand" or "wrist" or "palm" or "thumb" or "fist" => :hand

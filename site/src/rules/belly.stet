@@ -1,6 +1,8 @@
 // Tells whether a sentence is about the client's belly, which is always circled the same way.
 import ./anatomy { areas_named }
+import ./followers
 import ./grammar
+import ./later_sides { after_manner }
 import ./mentions { Mention, is_owned_as_said, mentions }
 import ./owners { is_called_hers }
 import ./reading { Reading }
@@ -34,7 +36,9 @@ pub fn is_about_belly(reading: Reading) -> Bool {
 
   for at in 0..terms.size() {
     if not is_belly_word(terms.at(at)) { continue }
-    if not named.any(it => rules_out(terms, it, at) or sets_scene_for(terms, it, at)) {
+    if not named.any(
+      it => rules_out(reading, named, it, at) or sets_scene_for(terms, named, it, at)
+    ) {
       return true
     }
   }
@@ -84,28 +88,69 @@ fn is_belly_word(word: Str) -> Bool {
 
 // Whether this phrase shows that the word at `at` is a muscle's belly, the student's, or only lain
 // on.
-fn rules_out(terms: Terms, part: Mention, at: Int) -> Bool {
-  if not part.first <= at <= part.head { return false }
-  if at < part.head { return (terms.at(at), terms.at(at + 1)) == ("belly", "of") }
-
-  // "Your belly strokes" are on hers.
-  is_students = part.owner == :student
-    and terms.at(at + 1) is not "circle" | "circles" | "stroke" | "strokes" | "rub" | "rubs"
-      | "massage" | "work"
+fn rules_out(reading: Reading, named: [Mention], part: Mention, at: Int) -> Bool {
+  terms = reading.terms
+  if not part.lead < part.first <= at <= part.head { return false }
+  if at < part.head {
+    return terms.at(at) is "belly" | "bellies" and terms.at(at + 1) == "of"
+  }
 
   // The belly in "on her back and her belly bare" only takes its role from the back.
-  is_lain_on = part.role == :lain_on and terms.at(part.first - 1) is "on" | "onto" | "to" | "or"
-  is_students or is_lain_on
+  is_lain_on = part.role == :lain_on
+    and terms.at(part.first - 1) is "on" | "onto" | "to" | "or"
+    and (not may_be_things(terms, part) or circles_a_limb(terms, named))
+  is_lain_on or is_students(reading, part)
+}
+
+// "Your belly routine" is done on hers, and no list of such nouns could be complete.
+fn is_students(reading: Reading, part: Mention) -> Bool {
+  for at in part.first..part.head {
+    if reading.side_at(at)?.ruling == :student { return true }
+  }
+
+  (terms, next) = (reading.terms, followers.after_part(reading.terms, part.head))
+  is_next_step = grammar.is_action(terms.at(next)) and grammar.is_determiner(terms.at(next + 1))
+  part.owner == :student
+    and terms.at(part.lead) is "from" | "against"
+    and (followers.is_known(terms, next) or is_next_step)
+}
+
+// In "place them on their belly", it may not be the client who is on it.
+fn may_be_things(terms: Terms, part: Mention) -> Bool {
+  ahead = terms.all[..part.first].map(it => it.text)
+  at = ahead.find_last_where(it => it is "they" | "them") else return false
+  terms.at(part.first) == "their"
+    and (terms.at(at - 1) == "let" or not ahead[at..].any(it => it is "lie" | "lying"))
 }
 
 // "On her stomach, rotate her left ankle" says how she lies, since the very next verb is done to a
-// limb of hers. Her hand doesn't show that, as it may be guided over her belly.
-fn sets_scene_for(terms: Terms, part: Mention, at: Int) -> Bool {
+// limb of hers.
+fn sets_scene_for(terms: Terms, named: [Mention], part: Mention, at: Int) -> Bool {
   part.lead == at + 2
     and at >= 2
     and (terms.at(at - 2), terms.at(at + 1)) == ("on", ",")
     and grammar.opens_clause(terms, at - 2)
     and grammar.is_verb(terms.at(part.lead))
     and terms.at(part.first) is "her" | "his" | "their"
-    and part.areas.all(it => not it.is_midline and it != :hand)
+    and is_limb(part)
+    and circles_a_limb(terms, named)
+}
+
+// Her hand doesn't count, as it may be guided over her belly.
+fn is_limb(part: Mention) -> Bool { part.areas.all(it => not it.is_midline and it != :hand) }
+
+// Whether the first direction, if there is one, is said of a limb of hers. It is in "take her ankle
+// and rotate it clockwise", and may not be in "bend her knees and circle clockwise".
+fn circles_a_limb(terms: Terms, named: [Mention]) -> Bool {
+  direction = terms.all.find_where(it => it.text == "clockwise") else return true
+  limb = named.last_where(
+    it => it.head < direction and it.owner == :client and it.role == :worked and is_limb(it)
+  ) else return false
+
+  for at in reverse after_manner(terms, limb.head + 1)..direction {
+    if terms.at(at) == "it" { return true }
+    if terms.at(at) is "and" | "then" or grammar.is_doing(terms, at) { return false }
+  }
+
+  true
 }

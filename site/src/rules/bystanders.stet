@@ -74,6 +74,7 @@ fn is_lain_on(terms: Terms, named: [Mention], part: Mention) -> Bool {
   var at = part.lead - 1
   while is_about_lying(terms, at) and not named.any(it => it.head == at) { at -= 1 }
   words = terms.all[at + 1..part.lead].map(it => plain_form(it.text))
+  says_lie = words.any(it => it is "lie" | "lying")
 
   // "With her head resting on her arms."
   if named.any(it => it.head == at and it.areas == [:head] and terms.at(it.lead) == "with") {
@@ -82,15 +83,21 @@ fn is_lain_on(terms: Terms, named: [Mention], part: Mention) -> Bool {
 
   // "Them" may well be the student's hands.
   is_client = clients.has(terms.at(at).cut('\'').0)
-    or terms.at(at) is "they" | "them" and terms.at(part.lead + 1) == "their"
-  if not is_client {
-    return grammar.opens_clause(terms, at + 1) and words.any(it => it is "lie" | "lying")
-  }
+    or terms.at(at) is "they" | "them"
+      and terms.at(part.lead + 1) == "their"
+      and (says_lie or not is_hands(terms, named, at))
+  if not is_client { return grammar.opens_clause(terms, at + 1) and says_lie }
 
   start = if terms.at(at - 1) is "the" | "your" { at - 1 } else { at }
   words.any(it => postures.has(it))
     or grammar.opens_clause(terms, start)
     or positionings.has(plain_form(terms.at(start - 1)))
+}
+
+// The "them" in "stack your hands and place them", but not in "warm your hands and turn them over".
+fn is_hands(terms: Terms, named: [Mention], at: Int) -> Bool {
+  named.any(it => it.head < at and it.owner == :student and terms.at(it.head).ends_with("s"))
+    and plain_form(terms.at(at - 1)) is not "have" | "get" | "help" | "ask" | "roll" | "turn"
 }
 
 fn is_about_lying(terms: Terms, at: Int) -> Bool {

@@ -1,5 +1,5 @@
 // Finds the parts of the body that a sentence names, and what it says of each.
-import ./anatomy { Area, areas_named, is_pair }
+import ./anatomy { Area, areas_named, is_pair, singular }
 import ./bystanders { mark_bystanders }
 import ./earlier_sides { take_sides_ahead }
 import ./followers
@@ -201,13 +201,15 @@ fn phrase_first(terms: Terms, head: Int) -> Int {
   if is_nested { phrase_first(terms, first - 2) } else { first }
 }
 
-// No part is worked in "the back of", "thumb pressure" or "the left-hand side", and the
-// "elbow" in "elbow her hip" is a verb.
+// No part is worked in "the back of", "thumb pressure", "abdominal breathing" or "the left-hand
+// side", and the "elbow" in "elbow her hip" is a verb.
 fn is_inside_phrase(terms: Terms, at: Int) -> Bool {
   next = terms.at(at + 1)
   is_technique = next is "pressure" | "press" | "presses" | "circle" | "circles"
   if terms.at(at) == "hand" and next == "side" and terms.at(at - 1) == "left" { return true }
   if is_technique and terms.at(at) is "thumb" | "palm" | "elbow" { return true }
+  is_not_her_belly = next is "breathing" | "breath" | "breaths" or terms.at(at - 1) == "muscle"
+  if is_not_her_belly and areas_named(terms.at(at)) == [:belly] { return true }
 
   if terms.at(at) == "elbow" and is_determiner(next) and grammar.opens_clause(terms, at) {
     return true
@@ -312,7 +314,10 @@ fn role_of(terms: Terms, first: Int, head: Int) -> Role {
 
   // "On her back, press" may say how she lies, so the back gets time only if nothing else does.
   is_scene = lead == "on" and grammar.opens_clause(terms, first - 1) and terms.at(head + 1) == ","
-  if is_scene and terms.at(head) is "back" | "stomach" | "belly" { return :passed }
+  if is_scene and singular(terms.at(head)) is "back" | "stomach" | "belly" | "tummy" {
+    return :passed
+  }
+
   if grammar.is_forbidden(terms, first) or is_kept_off(terms, first, head) {
     :aside
   } else {

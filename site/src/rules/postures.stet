@@ -49,6 +49,7 @@ pub fn is_stance(terms: Terms, first: Int, head: Int) -> Bool {
     or is_while_working
       and (lead, terms.at(head)) is ("relax" | "drop", "shoulders") | ("bend" | "soften", "knees")
     or noun is "arm" | "elbow" and lead is "lock" | "locking"
+    or noun is "ab" | "abdominal" and lead is "engage" | "engaging"
     or noun is "hip" | "waist" | "shoulder" and lead == "from" and earlier is "lean" | "leaning"
 }
 

@@ -824,7 +824,8 @@ test "“on each side” doesn't let an earlier count multiply a time that's for
 test "the belly is timed alike by each of its names" {
   name = each("tummy", "abs", "abdominals", "abdominal muscles", "bellies", "hara", "colon")
   expect spent(["Press her {name} for 30s."]) == "both belly 30"
-  expect spent(["Stack your hands, place them on their {name} and press for 30s."]) == "both belly 30"
+  expect spent(["Stack your hands, place them on their {name} and press for 30s."])
+    == "both belly 30"
   expect spent(["Press her calf.", "Rub your {name} for 30s."]) == "uncounted 30"
 }
 
