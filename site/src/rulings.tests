@@ -1,4 +1,4 @@
-import test_tabs { css, open_tab, wait }
+import test_tabs { BrowserTab, css, open_tab, wait }
 import ./helpers { column, open_with }
 
 with test_tabs
@@ -107,4 +107,42 @@ test "an answer leaves the word as she wrote it, though the other copy was edite
   tab.click("Yes, the client’s")
   expect tab.value("Left 1.1") == "Knead her left hand along the left edge."
   expect tab.value("Right 1.1") == "Knead her right hand along the right edge."
+}
+
+const correct_finger = "Use the right finger for the job."
+
+fn open_ruled() -> BrowserTab {
+  tab = open_with([correct_finger])
+  tab.click("Lefts and rights in Left 1.1")
+  tab.type("Meaning of “the right finger”", "Not a side: keep “right” in both")
+  tab.press("escape")
+  tab
+}
+
+fn copies(tab: BrowserTab) -> List<Text> { column(tab, "Left") + column(tab, "Right") }
+
+test "a ruling holds while a word is typed key by key ahead of its neighbor, in either copy" {
+  (tab, field) = (open_ruled(), each("Left 1.1", "Right 1.1"))
+  tab.press_in(field, "home")
+  for _ in 0.."Use ".size { tab.press("right") }
+  for key in ["o", "n", "l", "y", "space"] { tab.press(key) }
+  typed = "Use only the right finger for the job."
+  expect copies(tab) == [typed, typed]
+  tab.reload()
+  expect copies(tab) == [typed, typed]
+}
+
+test "a ruling holds when its sentence is pasted over" {
+  (tab, pasted) = (open_ruled(), "Always use the right finger for this job.")
+  tab.type("Left 1.1", pasted)
+  expect copies(tab) == [pasted, pasted]
+}
+
+test "a ruling lapses while a neighbor differs, and is back with it, even after a reload" {
+  tab = open_ruled()
+  tab.type("Left 1.1", "Use the right foot for the job.")
+  expect column(tab, "Right") == ["Use the left foot for the job."]
+  tab.reload()
+  tab.type("Left 1.1", correct_finger)
+  expect copies(tab) == [correct_finger, correct_finger]
 }
