@@ -1,4 +1,5 @@
-import ./wording { Wording }
+import ./markup
+import ./wording { Ruling, Wording }
 
 fn sequence_of(texts: [Str]) -> Sequence {
   sentences = List.filled_by(texts.size, i => {
@@ -96,4 +97,101 @@ test "a word in doubt belongs to the copy that it was written in, through any ed
   sequence.sentences[0].rule(asked_on, 1, :client)
   expect words(sequence, written_on)[0].contains(wording.text)
   expect words(sequence, written_on.other())[0].contains("her right hand along the right edge")
+}
+
+// Puts new text in one copy of a row, as the editor does.
+fn Sequence.paste(edit self, row: Size, side: Side, text: Str) {
+  @sentences[row] = @sentences[row].retyped(side, text)
+  _ = @split(row, side, 0)
+}
+
+// Gets there by deleting what differs and typing the rest, a key at a time.
+fn Sequence.type(edit self, side: Side, text: Str) {
+  was = words(self, side)[0]
+  start = was.bytes.common_prefix(text.bytes).size
+  end = was.bytes[start..].common_suffix(text.bytes[start..]).size
+  for at in reverse start..was.size - end { @paste(0, side, was[..at] + was.last_bytes(end)) }
+  for at in start + 1..=text.size - end { @paste(0, side, text[..at] + text.last_bytes(end)) }
+}
+
+fn ruled_finger(ruling: Ruling) -> Sequence {
+  var sequence = sequence_of(["Use the right finger for the job."])
+  sequence.sentences[0].rule(:left, 0, ruling)
+  sequence
+}
+
+const openings: List<Text> = [
+  "",
+  "Use ",
+  "Use only ",
+  "With your left hand, use ",
+  "Lift her right leg by ",
+]
+
+const endings: List<Text> = [
+  "",
+  ".",
+  " for the job.",
+  " on her left calf",
+  " and turn left, then right.",
+]
+
+const slips: List<Text> = ["", "the right foot", "a right finger", "the rite finger", "the finger"]
+
+// A rewording that ends with the ruled word between its neighbors. It may go by way of a slip.
+data Rewording { side: Side, opening: u8, ending: u8, slip: u8?, is_pasted: Bool }
+type Rewordings = List<Rewording> where it.size <= 4
+
+test "a ruling holds through any edits that end with its word between the same neighbors" (
+  ruling: Ruling,
+  edits: Rewordings,
+) {
+  var sequence = ruled_finger(ruling)
+  for it in edits {
+    (opening, ending) = (openings[it.opening % openings.size], endings[it.ending % endings.size])
+    is_swapped = ruling != :not_a_side
+    (here, there) = if it.side == :left { ("right", "left") } else { ("left", "right") }
+    phrase = "the {if is_swapped { here } else { "right" }} finger"
+    for middle in [if it.slip is some(slip) { slips[slip % slips.size] } else { phrase }, phrase] {
+      text = "{opening}{middle}{ending}"
+      if it.is_pasted { sequence.paste(0, it.side, text) } else { sequence.type(it.side, text) }
+    }
+
+    expect words(sequence, it.side.other())[0]
+      .contains("the {if is_swapped { there } else { "right" }} finger")
+    for note in markup.notes(sequence.sentences[0].wording) {
+      expect note.ruling == if note.after == " finger" { ruling } else { :unruled }
+    }
+  }
+}
+
+test "a ruling stays on its own word, beside another with the same neighbors" {
+  var sequence = ruled_finger(:not_a_side)
+  sequence.type(:left, "Use the right finger or the right finger for the job.")
+  sequence.type(:left, "Use only the right finger or the right finger for the job.")
+  sequence.type(:left, "Use only the right finger or just the right finger for the job.")
+  sequence.type(:left, "Use only the right finger the right finger or just the right finger")
+  expect sequence.sentences[0].wording.rulings.count(it => it == :not_a_side) == 1
+  expect words(sequence, :right)[0].starts_with("Use only the right finger the left finger")
+}
+
+test "a ruling that has lapsed goes with its word through a split or a join, and to no other row" {
+  var sequence = ruled_finger(:not_a_side)
+  sequence.paste(0, :left, "Lift her left foot. Nthe right finger.\nPress")
+  sequence.paste(1, :left, "Now the right fin.")
+  for row in [0, 2] { sequence.paste(row, :left, "Press the right finger") }
+  sequence.paste(1, :left, "Now the right")
+  sequence.paste(2, :left, "finger")
+  expect sequence.join_with_previous(2, :left) is not none
+  expect words(sequence, :right) == ["Press the left finger", "Now the right finger"]
+}
+
+test "a ruling that she has taken back, or whose word is turned round, isn't applied" {
+  var sequence = ruled_finger(:not_a_side)
+  sequence.type(:left, "Use only the left finger for the job.")
+  expect words(sequence, :right) == ["Use only the right finger for the job."]
+  sequence.type(:left, "Use only the right finger for the job.")
+  sequence.sentences[0].rule(:left, 0, :unruled)
+  sequence.type(:left, "Use just the right finger for the job.")
+  expect words(sequence, :right) == ["Use just the left finger for the job."]
 }
