@@ -15,7 +15,7 @@ An editor for massage teaching scripts. Write a sequence for one side, and the p
 
 - **Type or paste in either column.** Each sentence gets a row, even after a no-break space, or if it opens with a quote or a bracket. Enter starts a new one, and Backspace at the start of a row joins it to the one before.
 - **The colors show how it was read:** green for the client, purple for the student and blue for time. A shaded word is swapped in the other copy, and a dotted one isn't.
-- **If the page can't tell** whether a "left" or a "right" is a side, it leaves the word alone and asks. **Words** lets you overrule it on any of them. A ruling lasts until that word or one next to it is changed. A question stays under the copy that the word was written in, even if you edit the other.
+- **If the page can't tell** whether a "left" or a "right" is a side, it leaves the word alone and asks. **Words** lets you overrule it on any of them. A ruling holds while the word is between the same two neighbors, however you type or paste around it. It lapses while the word or a neighbor differs, and is back once they're put back in that row. A question stays under the copy that the word was written in, even if you edit the other.
 - **Left only** and **Right only** keep a sentence to one side. The page then asks about a word only if the answer could change where time goes.
 - **The outline** totals the whole script, with the client's left on the left. An area is orange if its sides differ by even a second. Click one to mark the sentences that work on it.
 - **"Time not read"** marks a row with a time or a repeat that isn't in the totals. While a one-sided sentence has that mark, the page doesn't call the sides even. It says how many such times there are, has a link to the first, and still lists any imbalance. A mark on a mirrored sentence leaves the verdict alone.

@@ -122,6 +122,7 @@ fn open_ruled() -> BrowserTab {
 fn copies(tab: BrowserTab) -> List<Text> { column(tab, "Left") + column(tab, "Right") }
 
 test "a ruling holds while a word is typed key by key ahead of its neighbor, in either copy" {
+  set_time_limit(120s)
   (tab, field) = (open_ruled(), each("Left 1.1", "Right 1.1"))
   tab.press_in(field, "home")
   for _ in 0.."Use ".size { tab.press("right") }

@@ -3,29 +3,66 @@
 import unicode
 import ./directions { Direction, directions, has_direction }
 import ./pieces { pieces }
+import ./sides { side_named }
 import ./terms { Terms }
-import ./wording { Ruling, Wording, blinded, is_side_word }
+import ./wording { Precedent, Ruling, Setting, Wording, blinded, is_side_word }
 
 // A ruling was made about a word among its neighbors, so it lapses if one of those changes.
-// Otherwise "the right one" could be edited to "the right pressure" and still be swapped.
+// Otherwise "the right one" could be edited to "the right pressure" and still be swapped. But any
+// key may change a neighbor for a moment, so the ruling is kept, to hold again once they're back.
 pub fn retyped(before: Wording, text: Str) -> Wording {
   claim result.text == text
 
   (old_parts, new_parts) = (pieces(before.text), pieces(text))
   same_start = old_parts.common_prefix(new_parts)
   same_end = old_parts[same_start.size..].common_suffix(new_parts[same_start.size..])
-  (was, now) = (neighbors(old_parts), neighbors(new_parts))
+  (was, now) = (settings(old_parts), settings(new_parts))
+  (early, late) = (side_words(same_start), side_words(same_end))
 
-  rulings = List.filled_by(now.size, nth => {
-    is_early = nth < side_words(same_start)
-    is_late = nth >= now.size - side_words(same_end)
-    former = if is_early { nth } else { nth + was.size - now.size }
-    is_same = (is_early or is_late) and was[former] == now[nth]
-    if is_same { before.rulings.get(former) else :unruled } else { Ruling.unruled }
+  // The unruled words are among these too, so that none of them takes a twin's ruling.
+  standing = List.filled_by(was.size, nth => {
+    Precedent { ruling: before.rulings.get(nth) else :unruled, setting: was[nth], nth }
   })
 
+  moved = (standing + before.lapsed).map(it => {
+    nth = it.nth else return copy it
+    if nth < early or was.size == now.size { return copy it }
+    if nth >= was.size - late {
+      it.moved_by(now.size - was.size)
+    } else {
+      Precedent { ..it, nth: none }
+    }
+  })
+
+  (rulings, lapsed) = apply_precedents(moved, now)
   counterparts = lasting_counterparts(before, old_parts, new_parts, same_start, same_end)
-  Wording { text, rulings, counterparts }
+  Wording { text, rulings, counterparts, lapsed }
+}
+
+// The ruling on each word, and the rulings that are left over. Each goes to its own word if that's
+// in its setting, and otherwise to the first such word that has no precedent of its own.
+fn apply_precedents(precedents: [Precedent], words: [Setting]) -> (List<Ruling>, List<Precedent>) {
+  var rulings = List.filled(words.size, Ruling.unruled), is_taken = List.filled(words.size, false)
+  var displaced = List<Precedent>(), lapsed = List<Precedent>()
+  for it in precedents {
+    if it.nth is some(nth) and words.get(nth) == it.setting {
+      if rulings[nth] == :unruled { rulings[nth] = it.ruling }
+      is_taken[nth] = true
+    } else {
+      displaced.push(it)
+    }
+  }
+
+  for it in displaced {
+    is_free = List.filled_by(words.size, nth => not is_taken[nth] and words[nth] == it.setting)
+    if is_free.find(true) is some(nth) {
+      (rulings[nth], is_taken[nth]) = (it.ruling, true)
+    } else if it.ruling != :unruled {
+      lapsed.push(it)
+    }
+  }
+
+  (rulings, lapsed)
 }
 
 // The other copy keeps its spelling of a direction until that's deleted here, and its "a" or "an"
@@ -49,12 +86,12 @@ fn lasting_counterparts(
 }
 
 // Gives another text these words' rulings, each on a word that has the same neighbors. The
-// text may be the other copy's, so they're compared blind.
+// text may be the other copy's, so the word itself isn't compared.
 pub fn ruled_like(words: Wording, text: Str) -> Wording {
-  var places = neighbors(blinded(pieces(words.text))), unused = all_rulings(words)
+  var places = settings(pieces(words.text)), unused = all_rulings(words)
   var rulings = List<Ruling>()
-  for place in neighbors(blinded(pieces(text))) {
-    if places.find(place) is some(at) {
+  for place in settings(pieces(text)) {
+    if places.find_where(it => it.before == place.before and it.after == place.after) is some(at) {
       _ = places.remove(at)
       rulings.push(unused.remove(at))
     } else {
@@ -65,14 +102,15 @@ pub fn ruled_like(words: Wording, text: Str) -> Wording {
   Wording { text, rulings }
 }
 
-// The word on each side of every left and right. Punctuation counts as no word.
-fn neighbors(parts: [Text]) -> List<(Text, Text)> {
-  terms = Terms(parts)
-  var found = List<(Text, Text)>()
+// Every left and right, with the word on each side of it. Punctuation counts as no word.
+fn settings(parts: [Text]) -> List<Setting> {
+  terms = Terms(blinded(parts))
+  var found = List<Setting>()
   for piece, part in parts {
-    if not is_side_word(part) { continue }
+    side = side_named(part) else continue
     at = terms.holding(piece)
-    found.push((word_at(terms, at - 1), word_at(terms, at + 1)))
+    (before, after) = (word_at(terms, at - 1), word_at(terms, at + 1))
+    found.push(Setting { before, word: word_at(terms, at), after, side })
   }
 
   found
@@ -93,11 +131,16 @@ pub fn ruled(before: Wording, nth: Size, ruling: Ruling) -> Wording {
 
 pub fn joined(first: Wording, second: Wording) -> Wording {
   space = if first.text.is_blank() or second.text.is_blank() { "" } else { " " }
-  Wording {
+  ahead = all_rulings(first)
+  whole = Wording {
     text: "{first.text}{space}{second.text}",
-    rulings: all_rulings(first) + second.rulings,
+    rulings: ahead + second.rulings,
     counterparts: all_counterparts(first) + second.counterparts,
+    lapsed: first.lapsed + second.lapsed.map(it => it.moved_by(ahead.size)),
   }
+
+  // The join may have put a word back between its neighbors.
+  if whole.lapsed.is_empty() { whole } else { retyped(whole, whole.text) }
 }
 
 fn side_words(parts: [Text]) -> Size { parts.count(part => is_side_word(part)) }
@@ -142,8 +185,25 @@ pub fn split(whole: Wording) -> List<Part> {
     start = next
   }
 
-  parts.push(Part { start, wording: Wording { text: whole.text[start..], rulings, counterparts } })
+  last = Wording { text: whole.text[start..], rulings, counterparts, lapsed: [] }
+  parts.push(Part { start, wording: last })
+  for it in whole.lapsed { hand_on(it, edit parts) }
   parts
+}
+
+// A lapsed ruling goes with its word, or if that's gone, to the first sentence with words.
+fn hand_on(lapsed: Precedent, edit parts: List<Part>) {
+  claim parts.size == old parts.size
+
+  var ahead = 0
+  for edit part in parts {
+    through = ahead + part.wording.rulings.size
+    if not part.wording.text.is_blank() and (lapsed.nth else -1) < through {
+      return part.wording.lapsed.push(lapsed.moved_by(-ahead))
+    }
+
+    ahead = through
+  }
 }
 
 // A word processor often puts in a no-break space, of one width or another.

@@ -177,8 +177,8 @@ test "a ruling stays on its own word, beside another with the same neighbors" {
 
 test "a ruling that has lapsed goes with its word through a split or a join, and to no other row" {
   var sequence = ruled_finger(:not_a_side)
-  sequence.paste(0, :left, "Lift her left foot. Nthe right finger.\nPress")
-  sequence.paste(1, :left, "Now the right fin.")
+  sequence.paste(0, :left, "Lift her left foot. Nthe right finger for the job.")
+  sequence.paste(1, :left, "Now the right fin.\nPress")
   for row in [0, 2] { sequence.paste(row, :left, "Press the right finger") }
   sequence.paste(1, :left, "Now the right")
   sequence.paste(2, :left, "finger")

@@ -8,19 +8,38 @@ import ./directions {
 import ./pieces { cut_is_unique, is_cut, pieces }
 import ./reading { Reading }
 import ./sense
-import ./sides { blind, opposite, side_named }
+import ./sides { Side, blind, opposite, side_named }
 import ./terms { Terms }
 
 // What the teacher has said that a "left" or a "right" means.
 pub type Ruling = unruled | client | student | not_a_side
 
+// A "left" or a "right" between its neighbors. The three words are blind and in lowercase, and
+// `side` says which of the two it is.
+pub data Setting { before: Text, word: Text, after: Text, side: Side }
+
+// A ruling and the setting that it was made in. `nth` is where its word is now, unless that's gone.
+pub data Precedent { ruling: Ruling, setting: Setting, nth: Size? }
+
+pub fn Precedent.moved_by(self, words: Int) -> Precedent {
+  Precedent { ..self, nth: if @nth is some(nth) { Size.of(nth + words) } else { none } }
+}
+
+// The same, as it stands in the other copy.
+fn Precedent.mirrored(self) -> Precedent {
+  if @ruling == :not_a_side { return copy self }
+  Precedent { ..self, setting: Setting { ..@setting, side: @setting.side.other() } }
+}
+
 // The rulings are for each "left" or "right" in turn. Any past the end of the list is unruled.
 // "Clockwise" is the mirror of several spellings, so a copy that came from the other has its
 // `counterparts`: how the other wrote each direction in turn. They let it be mirrored back exactly.
+// The `lapsed` rulings have no effect until a word is back in their setting.
 pub data Wording is Json {
   text: Text = "",
   rulings: List<Ruling> = [],
   counterparts: List<Direction> = [],
+  lapsed: List<Precedent> = [],
 }
 
 pub fn is_side_word(piece: Str) -> Bool { side_named(piece) is not none }
@@ -166,6 +185,7 @@ pub fn Wording.mirrored(self) -> Wording {
     } else {
       copy @counterparts
     },
+    lapsed: @lapsed.map(it => it.mirrored()),
   }
 }
 
