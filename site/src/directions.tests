@@ -1,13 +1,10 @@
-import test_tabs { BrowserTab, css }
-import ./helpers { column, open_with }
+import test_tabs { css }
+import ./helpers { column, credits, open_left_only, open_with }
 
 with test_tabs
 
 const left_ankle = "Rotate her left ankle clockwise for 20 seconds."
 const right_ankle = "Rotate her right ankle counterclockwise for 20 seconds."
-
-// What shows under each copy, row by row.
-fn credits(tab: BrowserTab) -> List<Text> { tab.texts(css(".credits li")) }
 
 test "a circle turns the other way on the other side, in the handout too, and nothing is asked" {
   tab = open_with([left_ankle])
@@ -136,4 +133,34 @@ test "a belly that's lain on, the student's or a muscle's leaves a limb's circle
   expect column(tab, "Right")
     == texts.map(it => it.replace("left", "right").replace("clockwise", "counterclockwise"))
   expect credits(tab) == ["0:10 left foot", "0:10 right foot", "0:30 left calf", "0:30 right calf"]
+}
+
+test "one-sided work with a direction is counted, and shows as an imbalance" {
+  tab = open_left_only(["Take her left ankle and rotate clockwise for 20 seconds."])
+  expect credits(tab) == ["0:20 left foot"]
+  expect tab.texts(css(".gap")) == ["The right foot gets 20 seconds less than the left."]
+}
+
+test "a direction neither loses time nor moves it to another side" {
+  (text, answer) = each(
+    ("Rub her back clockwise on the left side for 20 seconds.", "0:20 left side of the back"),
+    (
+      "Place your left hand on her belly and circle clockwise for 1 minute.",
+      "1:00 belly, both sides",
+    ),
+    ("Rotate her ankle clockwise on the right for 20 seconds.", "0:20 right foot"),
+    (
+      "Rotate her left ankle clockwise for 20 seconds, then counterclockwise for 20 seconds.",
+      "0:20 left foot, 0:20 left foot",
+    ),
+  )
+  expect credits(open_left_only([text])).join(", ") == answer
+}
+
+test "a hold on the exhalation goes on with the last part" {
+  tab = open_left_only([
+    "Press her left calf for 30 seconds.",
+    "Hold on the exhalation for 20 seconds.",
+  ])
+  expect credits(tab) == ["0:30 left calf", "0:20 left calf"]
 }

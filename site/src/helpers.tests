@@ -30,3 +30,13 @@ pub fn column(tab: BrowserTab, side: Str) -> List<Text> {
     .filter(it => tab.is_visible(it))
     .map(it => tab.value(it))
 }
+
+// The same, with every sentence kept to the left.
+pub fn open_left_only(texts: [Str]) -> BrowserTab {
+  tab = open_with(texts)
+  for row in 1..=texts.size { tab.click("Left only, 1.{row}") }
+  tab
+}
+
+// What shows under each copy, row by row.
+pub fn credits(tab: BrowserTab) -> List<Text> { tab.texts(css(".credits li")) }

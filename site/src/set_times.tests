@@ -1,10 +1,7 @@
 import test_tabs { BrowserTab, css, open_tab, wait }
-import ./helpers { column, open_with }
+import ./helpers { column, credits, open_with }
 
 with test_tabs
-
-// What shows under each copy, row by row.
-fn credits(tab: BrowserTab) -> List<Text> { tab.texts(css(".credits li")) }
 
 // The outline's labels: the client's left from head to foot, and then her right.
 fn outline(tab: BrowserTab) -> List<Text> { tab.texts(css(".label")) }
