@@ -111,3 +111,85 @@ fn timing_of(words: Wording, side: Side) -> Timing {
   var focus = List<Mention>()
   time_sentence(Reading(words, side), edit focus)
 }
+
+// Each "#" stands for a word that says how the work is done.
+const phrases: List<Text> = [
+  "#",
+  "#",
+  "rotate #",
+  "and circle #",
+  ", then #",
+  "rub her back",
+  "take her right ankle",
+  "her calf",
+  "place your hand on her belly",
+  "hold",
+  "repeat",
+  "before",
+  "turning",
+  "she lies",
+  "on her back",
+  "on the left",
+  "on the right side",
+  "the other side",
+  "in a # circle",
+  "and",
+  ",",
+  "for 10s",
+  "for 20 seconds",
+  "3 times",
+  "each",
+]
+
+type Phrases = List<u8> where it.size <= 12
+
+fn timed_after_a_knee(text: Str) -> List<Timing> {
+  var focus = List<Mention>(), timings = List<Timing>()
+  for it in ["Bend her left knee.", text, "Hold for 5s."] {
+    timings.push(time_sentence(Reading(Wording { text: it }, :left), edit focus))
+  }
+
+  timings
+}
+
+test "any sentence is timed as if its directions said “slowly”, and so is a later hold" (
+  picks: Phrases,
+  turn: u8,
+) {
+  direction = ["clockwise", "Counterclockwise", "anti-clockwise"][turn % 3]
+  text = picks.map(it => phrases[it % phrases.size]).join(" ")
+  expect (text, timed_after_a_knee(text.replace("#", direction)))
+    == (text, timed_after_a_knee(text.replace("#", "slowly")))
+}
+
+test "a step that's only a direction and a time is timed as a hold is" {
+  lead = each("", "Now ", "Then ", "And then ", "Then gently ")
+  time = each("20 seconds", "a minute", "1:30", "1 minute 30 seconds", "20-30s", "5s, three times")
+  for step in ["# for {time}", "#: {time}", "{time} #", "for {time}, #", "# again for {time}"] {
+    text = "{lead}{step.replace("#", "counterclockwise")}."
+    expect (text, timed_after_a_knee(text)) == (text, timed_after_a_knee("Hold for {time}."))
+  }
+}
+
+test "a direction doesn't make work of a step that has something else in it" {
+  text = each("Stir the oil clockwise", "Clockwise stirring", "Kneel clockwise", "Wait clockwise")
+  expect timed_after_a_knee("{text} for 20s.")[1] == Timing { uncounted: 20 }
+}
+
+test "a hold on a breath goes on with the work, and holding one's breath doesn't" {
+  breath = each("exhalation", "inhalation", "next exhalation", "out-breath")
+  expect timed_after_a_knee("Hold on {each("the", "her", "each")} {breath} for 20s.")
+    == timed_after_a_knee("Hold for 20s.")
+  expect timed_after_a_knee("Hold your {breath} for 20s.")[1] == Timing { uncounted: 20 }
+}
+
+test "the other way round of something that isn't work on her isn't work either" {
+  first = each("Rotate your wrists", "Swing your arms", "Stir the oil")
+  text = "{first} clockwise for 5s, then counterclockwise for 5s, then clockwise for 5s."
+  expect timed_after_a_knee(text)[1] == Timing { uncounted: 15 }
+}
+
+test "the work goes on the other way after a pause" {
+  text = "Rotate it for 5s, pause briefly for 3s, then counterclockwise for 5s."
+  expect timed_after_a_knee(text)[1].uncounted == 3
+}
