@@ -41,6 +41,7 @@ An editor for massage teaching scripts. Write a sequence for one side, and the p
 - A belly is the student's only by a ruling, or where "your" follows "from" or "against", as in "move from your belly". "Lean from the waist" counts too. Where words can't settle it, the direction is kept, as in "keep your belly movements clockwise", "move on from your belly routine" and "move from the hara".
 - She's lying on it where the sentence says so, as under "Parts that are named but not worked". An opening such as "On her stomach, rotate her left ankle" says so too, if its verb is done to any limb of hers but the hand, and the circle is said of a limb. It isn't in "bend her knees and circle clockwise". "Place them on their stomach" may mean the hands, so that needs a limb's circle too.
 - A reversed direction is shaded, and a kept one is dotted. The page never asks about one, and **Words** doesn't list it. Reversing one moves no time.
+- A direction only says how the work is done, so a sentence is timed as if it said "slowly" there. A step that's only a direction, or a word such as "slowly", and a time goes on with the last part, as in "then counterclockwise for 20 seconds". It doesn't if its sentence has just timed something else, as in "Stir the oil for 10 seconds". "Then the other way" isn't counted.
 - An older script keeps the copy that it saved, and the other follows these rules.
 
 ## What it decides for you
@@ -57,7 +58,7 @@ An editor for massage teaching scripts. Write a sequence for one side, and the p
   4. The passage's side for a limb, and both for the midline or a pair.
 - A step that names only a side, as in "Repeat on the right for 20 seconds" or "then on the other side", goes on with the last part on that side, and so does a later hold. After "one side of" a limb's part, "the other side" stays on that part.
 - "Her left lower back" or "upper back" has a side. "Her left back" is asked about, because of "bring her right back".
-- "Hold for 10 seconds" goes to whatever was last worked in that passage. A pause, or time on the student's own body, is shown as not counted. So is time on a thing or a part that the page doesn't know, as in "Warm up the oil" or "Press on her traps". After "into", "along" or "at" the work is taken to go on, as in "Press into the mat". "To the mat" and "to the floor" only say which way.
+- "Hold for 10 seconds" goes to whatever was last worked in that passage, and so does "Hold on the exhalation" or "on the inhalation". A pause, or time on the student's own body, is shown as not counted. So is time on a thing or a part that the page doesn't know, as in "Warm up the oil" or "Press on her traps". After "into", "along" or "at" the work is taken to go on, as in "Press into the mat". "To the mat" and "to the floor" only say which way.
 - A breath is 5 seconds, "1 min 30" is 1:30 unless the number counts something else, a range counts as its shorter end, and a fraction is rounded to the nearest second. A time that's restated in brackets counts once, and a total takes the place of the time that it sums. "Three times" multiplies a time in its own clause, and "Repeat three times" as a sentence by itself adds nothing. "For 10 seconds each" is for each part, unless a count comes first, as in "three times, 10 seconds each".
 - The page never guesses a time. It marks a row "time not read" for seconds, minutes or breaths that it hasn't accounted for, as in "a few minutes" or "Release after 10 seconds", and for "a count of". It also marks a "repeat", "more times" or "one more time" that adds nothing, or that only multiplies a pause. A range, a restated time, a total and whatever that sums get no mark.
 - A word that's kept isn't a side for timing either. To work the same limb in both passages, write a one-sided sentence in each.
@@ -114,7 +115,7 @@ The proofs are about the rules in site/src/rules, and hold for any text. Passing
 
 **Reversing a direction moves no time.** (reading.stet, sentence.stet, balance.stet)
 - Proved: both copies of a sentence are read alike, and time comes from that reading or from a set time.
-- Only tested: that the time is the same whichever way the teacher writes the circle. Adding a direction to a sentence can change its time.
+- Only tested: that the time is the same whichever way the teacher writes the circle, and the same as with "slowly" in its place.
 
 **"Right" meaning correct and "left" meaning remaining are never swapped.** (wording.stet, sense.stet)
 - Proved: a word that the teacher has called not a side is never swapped. Unless she calls it a side, nor is one that's found to be in doubt, one just after "time", "seconds", "minutes", "oil", "is" or "feels", or one just before "pressure", "amount", "depth", "angle", "way" or "place".

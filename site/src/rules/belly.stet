@@ -95,9 +95,11 @@ fn rules_out(reading: Reading, named: [Mention], part: Mention, at: Int) -> Bool
     return terms.at(at) is "belly" | "bellies" and terms.at(at + 1) == "of"
   }
 
-  // The belly in "on her back and her belly bare" only takes its role from the back.
+  // The belly in "on her back and her belly bare" only takes its role from the back, and
+  // "clockwise on her belly" says where the circle goes.
   is_lain_on = part.role == :lain_on
     and terms.at(part.first - 1) is "on" | "onto" | "to" | "or"
+    and terms.at(part.first - 2) != "clockwise"
     and (not may_be_things(terms, part) or circles_a_limb(terms, named))
   is_lain_on or is_students(reading, part)
 }

@@ -112,6 +112,11 @@ test "a limb's circle is still reversed where the words show that she's lying on
   expect not is_about(text.replace("#", each("stomach", "tummy", "bellies")))
 }
 
+test "a direction just ahead of “on her belly” is about it, however she lies" {
+  lead = each("Circle as she relaxes", "Roll her", "Stack your hands and turn them", "Now")
+  expect is_about("{lead} clockwise on {each("her", "their")} belly, lift her left knee.")
+}
+
 test "a muscle's bellies aren't hers" {
   expect not is_about("Circle the bellies of her calves clockwise.")
 }

@@ -1,9 +1,10 @@
 // Decides whether a clause that names no part of the client goes on with the one last worked.
-import ./anatomy { is_body_part }
+import ./anatomy { is_body_part, singular }
 import ./clauses { Clause }
 import ./durations { duration_at }
 import ./followers
 import ./grammar { is_adverb, is_determiner, plain_form, techniques }
+import ./later_sides { after_manner }
 import ./numbers
 import ./terms { Terms, vocabulary }
 
@@ -14,12 +15,14 @@ const stand_ins = vocabulary("""
   edge knot tendon joint bone end length fibres fibers limit way bit time inhale exhale
   """)
 
+const breaths = vocabulary("inhalation exhalation breath")
+
 // These lead from a verb to what it's done to. "Into the mat" only says which way.
 const ways = vocabulary("up down out back forward over on onto to against around across")
 
 // "Hold the stretch" goes on, and "Warm the oil" or "Lean back against the wall" doesn't.
 pub fn carries_on(terms: Terms, clause: Clause) -> Bool {
-  verb = clause.verb else return is_only_a_time(terms, clause)
+  verb = clause.verb else return is_only_a_time(terms, clause) or only_says_how(terms, clause)
   if not techniques.has(plain_form(terms.at(verb))) or grammar.is_forbidden(terms, verb) {
     return false
   }
@@ -68,7 +71,10 @@ fn is_the_work(terms: Terms, article: Int) -> Bool {
       and not terms.at(end).ends_with("s")
     or is_adverb(terms.at(noun))
   words = terms.all[article + 1..min(end + 1, terms.size())]
-  has_no_noun or words.any(it => stand_ins.has(it.text) or is_body_part(it.text))
+
+  // "Hold on the exhalation" says when, but "hold your exhalation" isn't work.
+  is_when = terms.at(article - 1) == "on" and words.any(it => breaths.has(singular(it.text)))
+  has_no_noun or is_when or words.any(it => stand_ins.has(it.text) or is_body_part(it.text))
 }
 
 // "Press her calf. 30 seconds."
@@ -80,4 +86,17 @@ fn is_only_a_time(terms: Terms, clause: Clause) -> Bool {
   }
 
   numbers.number_at(terms, at) is some(number) and number.next + 2 >= clause.to
+}
+
+// "Then counterclockwise for 20 seconds."
+fn only_says_how(terms: Terms, clause: Clause) -> Bool {
+  var at = clause.from
+  while at < clause.to {
+    next = after_manner(terms, at)
+    is_link = terms.is_break(at) or terms.at(at) is "and" | "then" | "now" | "each"
+    if next == at and clause.has(at) and not is_link { return false }
+    at = max(next, at + 1)
+  }
+
+  terms.all[clause.from..clause.to].any(it => is_adverb(it.text))
 }

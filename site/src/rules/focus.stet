@@ -109,9 +109,16 @@ pub fn turns(
     }
   }
 
-  var found = List<Turn>(), has_worked = false
+  var found = List<Turn>(), has_worked = false, is_elsewhere = false
   for clause in all {
-    turn = turn_of(terms, clause, named, crossed)
+    var turn = turn_of(terms, clause, named, crossed)
+
+    // After "Stir the oil for 10 seconds", a "then clockwise" is still about the oil.
+    if is_elsewhere and clause.verb is none and turn is :goes_on {
+      turn = :waits
+    } else {
+      is_elsewhere = turn is :waits and times_a_thing(terms, clause, stated)
+    }
 
     // After "Press her calf before stretching her hip", a hold is still on the calf.
     if has_worked and clause.is_remark and not stated.any(it => clause.has(it.first)) {
@@ -123,6 +130,12 @@ pub fn turns(
   }
 
   found
+}
+
+// Whether a clause that works nothing spends time on something else, and isn't just a pause.
+fn times_a_thing(terms: Terms, clause: Clause, stated: [Amount]) -> Bool {
+  stated.any(it => clause.has(it.first))
+    and terms.all[clause.from..clause.to].any(it => it.text is "the" | "your")
 }
 
 fn turn_of(terms: Terms, clause: Clause, named: [Mention], crossed: [Crossing]) -> Turn {

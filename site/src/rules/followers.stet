@@ -14,7 +14,7 @@ const details = vocabulary("""
 
 const everyday = vocabulary("""
   again once twice x first next last too also instead only just very more less well here there away
-  aside out off apart together back forth sideways clockwise counter
+  aside out off apart together back forth sideways counter
   halfway high higher low lower deep deeper hard harder firm slow slower longer further closer close
   wide open still steady loose limp soft heavy warm free bare straight bent flat comfortable alone
   left it itself yourself this that these those all some several another about you she he they we

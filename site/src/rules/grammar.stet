@@ -50,7 +50,10 @@ pub fn is_verb(word: Str) -> Bool {
 // A verb that matters to timing. Fewer than these are evidence that a "left" is a side.
 pub fn is_action(word: Str) -> Bool { is_verb(word) or watchings.has(word) or holds.has(word) }
 
-pub fn is_adverb(word: Str) -> Bool { word.ends_with("ly") and not is_body_part(word) }
+// A word that only says how something is done. Every direction is "clockwise" by now.
+pub fn is_adverb(word: Str) -> Bool {
+  word.ends_with("ly") and not is_body_part(word) or word == "clockwise"
+}
 
 // "Press", given "presses", "pressing" or "pressed". Any word but a known verb stays as it is.
 pub fn plain_form(word: Str) -> Text {

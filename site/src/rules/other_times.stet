@@ -57,7 +57,7 @@ fn is_subject(terms: Terms, at: Int) -> Bool {
 }
 
 fn read_phrase(terms: Terms, from: Int, start: Int, named: [Mention], stated: [Amount]) -> Clause {
-  first = if terms.at(start).ends_with("ly") { start + 1 } else { start }
+  first = if grammar.is_adverb(terms.at(start)) { start + 1 } else { start }
   is_event =
     terms.at(first).ends_with("ing") or is_subject(terms, first) or terms.at(from) == "having"
   var verb: Int? = if terms.at(first).ends_with("ing") { first } else { none }
