@@ -1,5 +1,5 @@
 import test_tabs { css, open_tab, wait }
-import ./helpers { open_on, open_with }
+import ./helpers { open_left_only, open_on, open_with }
 import ./rules/credits { Place }
 import ./rules/sentence { Sentence }
 import ./rules/set_times { SetLine }
@@ -259,4 +259,34 @@ test "on a desktop, a row's credits use the width of their column" {
     )
     expect tops.all(it => it == tops[0])
   }
+}
+
+test "“on her right foot” after a part of it only names that part's side" {
+  tab = open_left_only(["Press the sole on her right foot for 30 seconds."])
+  expect helpers.credits(tab) == ["0:30 right foot"]
+  expect tab.texts(css(".gap")) == ["The left foot gets 30 seconds less than the right."]
+}
+
+test "so does “on her right leg”, and “on each leg” gives it each side" {
+  (text, answer) = each(
+    ("Press the calf on her right leg for 30 seconds.", "0:30 right calf"),
+    ("Press her calf for 30 seconds on each leg.", "0:30 calf, both sides"),
+  )
+  expect helpers.credits(open_left_only([text])).join(", ") == answer
+}
+
+test "“then her right” is the same part on that side, and shares the time" {
+  (first, second) = each(("left", "right"), ("right", "left"))
+  (ending, time) = each((" each", "0:30"), ("", "0:15"))
+  tab = open_left_only(["Press her {first} calf, then her {second}, for 30 seconds{ending}."])
+  expect helpers.credits(tab) == ["{time} {first} calf", "{time} {second} calf"]
+  expect tab.is_visible("Both sides are even")
+}
+
+test "“Switch sides” takes a hold across" {
+  tab = open_left_only([
+    "Press her left calf for 30 seconds.",
+    "Switch sides and hold for 20 seconds.",
+  ])
+  expect helpers.credits(tab) == ["0:30 left calf", "0:20 right calf"]
 }
