@@ -840,3 +840,127 @@ test "a name for the belly takes no time from other work, where it isn't worked"
   )
   expect spent([text]) == "near calf 30"
 }
+
+// Each part, and a foot, hand, leg or arm that it belongs to.
+const belongings: List<(Text, Text)> = [
+  ("sole", "foot"), ("heel", "foot"), ("big toe", "foot"), ("ankle", "leg"), ("calf muscle", "leg"),
+  ("knee", "leg"), ("inner thigh", "leg"), ("hip", "leg"), ("foot", "leg"), ("wrist", "hand"),
+  ("forearm", "arm"), ("elbow", "arm"), ("shoulder", "arm"), ("thigh and calf", "leg"),
+  ("heel, arch and toes", "foot"), ("calf and foot", "leg"),
+]
+
+test "a side that's named by a part's limb is timed as one that's named with the part" {
+  (part, whole) = belongings[each(0..belongings.size)]
+  (side, verb) = (each("left", "right"), each("Press", "Hold", "Press just above", "Do not press"))
+  for whose in ["her", "the"] {
+    due = "{verb} her {side} {part} for 30s."
+    for text in [
+      "{verb} {whose} {part} on {whose} {side} {whole} for 30s.",
+      "{verb} {whose} {part} gently with your thumbs for 30s on her {side} {whole}.",
+      "{verb} {whose} {part} for 30s, on her {side} {whole}.",
+    ] {
+      expect (text, spent([text])) == (text, spent([due]))
+      expect (text, spent([text, "Hold for 9s."])) == (text, spent([due, "Hold for 9s."]))
+    }
+  }
+}
+
+test "“on each leg” is timed as “on each side” is" {
+  (part, whole) = belongings[each(0..belongings.size)]
+  pair = if whole == "foot" { "feet" } else { "{whole}s" }
+  for limbs in ["each {whole}", "both {pair}", "her {pair}", "her left and right {pair}"] {
+    text = "Press her {part} for 30s on {limbs}."
+    expect (text, spent([text])) == (text, spent(["Press her {part} for 30s on each side."]))
+  }
+}
+
+test "“on” and a limb still get time, where they do more than name a side" {
+  (text, answer) = each(
+    ("Press her wrist on her right leg for 30s.", "near hand 10, far thigh 10, far calf 10"),
+    ("Rest her foot on her right leg for 30s.", "near foot 10, far thigh 10, far calf 10"),
+    ("Press her left heel on her right foot for 30s.", "near foot 15, far foot 15"),
+    ("Press your knee on her right leg for 30s.", "far thigh 15, far calf 15"),
+    ("Press her heel on your right foot for 30s.", "near foot 30"),
+    ("Press beside the knee on her right leg for 30s.", "far thigh 15, far calf 15"),
+    (
+      "Press her calf, on her right leg rub the hip for 30s.",
+      "near calf 8, far thigh 8, far calf 7, far hip 7",
+    ),
+  )
+  expect spent([text]) == answer
+}
+
+test "each limb that's listed after a part names another side of it" {
+  expect spent(["Press the calf on her right leg and on her left leg for 30s."])
+    == "far calf 15, near calf 15"
+  expect spent(["Press the calf on her right leg for 30s, then on her left leg for 20s."])
+    == "far calf 30, near calf 20"
+}
+
+test "a part and then its other side share a time as two parts in a list do" {
+  (first, second) = each(("left", "right"), ("right", "left"))
+  (part, ending) = (each("calf", "leg", "lower back", "hip and knee"), each("", " each"))
+  both = "press her {first} {part} and her {second} {part}"
+  for next in ["her {second}", "the {second}", "the other side", "her {second} {part}"] {
+    for link in [", then", " then", " and then"] {
+      work = "press her {first} {part}{link} {next}"
+      for form in [
+        "#, for 40s{ending}.",
+        "# for 40s{ending}.",
+        "For 40s{ending}, #.",
+        "Rock five times, then #, for 40s{ending}, then rest for 5s.",
+      ] {
+        text = form.replace("#", work)
+        expect (text, spent([text])) == (text, spent([form.replace("#", both)]))
+      }
+    }
+  }
+}
+
+test "a side that has a time of its own, or a step of its own, doesn't share" {
+  (text, answer) = each(
+    ("Press her left calf for 30s, then her right for 20s.", "near calf 30, far calf 20"),
+    ("Press her left calf for 30s, then her right.", "near calf 30"),
+    ("Press her left calf, then repeat on the right for 20s.", "far calf 20"),
+    ("Press her left calf, then her right, then hold for 20s.", "far calf 20"),
+    ("Press her left calf, then her right, and hold for 20s each.", "near calf 20, far calf 20"),
+    ("Press her left calf, then her right, and shake your hands for 20s each.", "uncounted 20"),
+    ("Press her left calf, then her thigh for 20s.", "near thigh 20"),
+    ("Press her calf with your left hand, then the right, for 20s.", "uncounted 20"),
+  )
+  expect spent([text]) == answer
+}
+
+test "“switch sides” crosses just as “repeat on the other side” does" {
+  work = each(
+    "Press her left calf",
+    "Press her right hip and knee",
+    "Rub both feet",
+    "Press one side of her ankle",
+    "Press her left lower back",
+    "Shake your hands",
+  )
+  for form in [
+    "# and hold for 20s.",
+    "Now # for 20s.",
+    "#.",
+    "Hold for 5s, then #, and hold for 20s.",
+  ] {
+    (text, due) = (form.replace("#", "switch sides"), form.replace("#", "repeat on the other side"))
+    expect (text, spent([work, text])) == (text, spent([work, due]))
+    expect (text, spent(["{work} for 9s; {text}"])) == (text, spent(["{work} for 9s; {due}"]))
+    expect spent([work, text, "Hold for 5s."]) == spent([work, due, "Hold for 5s."])
+  }
+}
+
+test "a switch that's said twice crosses once, and one that isn't the work's doesn't cross" {
+  (text, answer) = each(
+    ("Switch sides and repeat on the other side for 20s.", "far calf 20"),
+    ("Switch sides and repeat on the right for 20s.", "far calf 20"),
+    ("Switch sides, hold for 20s, then on the other side for 5s.", "far calf 20, near calf 5"),
+    ("Do not switch sides, and hold for 20s.", "near calf 20"),
+    ("Switch sides of the mat and hold for 20s.", "near calf 20"),
+    ("Switch hands and hold for 20s.", "near calf 20"),
+  )
+  expect spent(["Press her left calf.", text]) == answer
+}
