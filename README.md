@@ -51,6 +51,7 @@ An editor for massage teaching scripts. Write a sequence for one side, and the p
 - The script is in English and speaks to the student, so "your" is the student's, and "her", "his" and "their" are the client's. Each reaches its part over any describing words, as in "your tired left arm" or "your strong, steady arms". To get past a comma or an "and", the word ahead of it has to be a known one such as "sore", end in "ed", or come straight after "your". With nobody named, a hand is the student's unless it's being massaged, and anything else is the client's unless it's being used as a tool or the advice is about stance. The page knows "keep the back straight" and the like of the spine, shoulders, arms, elbows and wrists, "arms locked", "lock the elbows", "engage the abs" and "lean from the hips". "Relax the shoulders" and "bend the knees" are the student's only ahead of "as you" or "while you".
 - A time is shared equally among the areas that its clause works on, and odd seconds go to those named first. A leg is the thigh and the calf. "Both feet", or the belly, gives the time to each side.
 - "On the left", "on her left side" or "(left side)" after a part names its side, unless it has one already. Only words of manner and time can come between, as in "her back gently with your palms for 30 seconds on the left". A limb takes such a side only if it's being massaged. Where the student kneels says nothing of which side is worked.
+- "On" and the foot, hand, leg or arm that a part belongs to only names its side, as in "the sole on her right foot" or "the thigh and calf for 30 seconds on her right leg". "On each leg" or "on both legs" gives it each side, and a later "then on her left leg" is the same part. The limb still gets a share if the part has a side of its own, is placed on it, as in "rest her foot on her right leg", or comes after it, as in "On her right leg, press the calf". "The hand on her right arm" is the student's hand.
 - A part with no side of its own takes the first of these that applies.
   1. Each side, for the whole time, if "on each side" is in its clause or opens the sentence. That goes for a later "Hold for 30 seconds on each side" too, but not for "on each side of the bone" or "one hand on each side".
   2. The side of the client's last part of the same limb that its sentence named, as in "Take her right foot and press the sole". The hip is a part of the leg, and the shoulder of the arm. A pair such as "her feet" neither lends a side nor takes one this way.

@@ -119,7 +119,8 @@ pub fn side_from(reading: Reading, from: Int) -> NamedSide? {
   noun = if terms.at(at + 1) == "hand" { at + 2 } else { at + 1 }
   if terms.at(noun) is "side" | "sides" { return NamedSide { reach: word.reach, last: noun } }
 
-  // The side in "her head on the left knee" is the knee's.
-  is_of_a_part = grammar.could_be_part(terms, grammar.phrase_head(terms, at + 1))
+  // The side in "her head on the left knee" is the knee's, and so is "the left and right knees".
+  next = if (terms.at(at + 1), terms.at(at + 2)) == ("and", "left") { at + 2 } else { at + 1 }
+  is_of_a_part = grammar.could_be_part(terms, grammar.phrase_head(terms, next))
   if is_of_a_part { none } else { NamedSide { reach: word.reach, last: at } }
 }

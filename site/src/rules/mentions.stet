@@ -5,6 +5,7 @@ import ./earlier_sides { take_sides_ahead }
 import ./followers
 import ./grammar { is_determiner }
 import ./later_sides { take_side_after }
+import ./limb_sides { with_limbs_as_sides }
 import ./owners {
   Owner, has_its_possessive, is_called_hers, is_called_yours, likely_owner, possessor, stated_owner,
 }
@@ -105,6 +106,7 @@ pub fn mentions(reading: Reading) -> List<Mention> {
     found.push(mention)
   }
 
+  found = with_limbs_as_sides(terms, found)
   mark_bystanders(reading, edit found)
   take_sides_ahead(reading, edit found)
   found
