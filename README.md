@@ -58,6 +58,7 @@ An editor for massage teaching scripts. Write a sequence for one side, and the p
   3. The side that opens the sentence, as in "On the left side, press her back" or "On her right, knead her shoulders". A later "then on the right, press" begins afresh.
   4. The passage's side for a limb, and both for the midline or a pair.
 - A step that names only a side, as in "Repeat on the right for 20 seconds" or "then on the other side", goes on with the last part on that side, and so does a later hold. After "one side of" a limb's part, "the other side" stays on that part.
+- "Then her right" after a part is the same part on that side. It shares a time that comes after both or opens the sentence, so "her left calf, then her right, for 30 seconds" is 15 seconds for each, or 30 with "each". So do "then the other side" and "then her right calf". A time that comes between the two is the first side's alone, and "then her thigh" or "then repeat on the right" is a step of its own. Only two sides share, so give a third its own time.
 - "Her left lower back" or "upper back" has a side. "Her left back" is asked about, because of "bring her right back".
 - "Hold for 10 seconds" goes to whatever was last worked in that passage, and so does "Hold on the exhalation" or "on the inhalation". A pause, or time on the student's own body, is shown as not counted. So is time on a thing or a part that the page doesn't know, as in "Warm up the oil" or "Press on her traps". After "into", "along" or "at" the work is taken to go on, as in "Press into the mat". "To the mat" and "to the floor" only say which way.
 - A breath is 5 seconds, "1 min 30" is 1:30 unless the number counts something else, a range counts as its shorter end, and a fraction is rounded to the nearest second. A time that's restated in brackets counts once, and a total takes the place of the time that it sums. "Three times" multiplies a time in its own clause, and "Repeat three times" as a sentence by itself adds nothing. "For 10 seconds each" is for each part, unless a count comes first, as in "three times, 10 seconds each".

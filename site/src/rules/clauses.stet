@@ -137,12 +137,18 @@ fn instructions(
   }
 
   found.push(Clause { ..whole, from, verb })
-  joined(terms, found, named, stated)
+  joined(terms, found, named, stated, crossed)
 }
 
 // "Press her thigh while you watch her face for 30 seconds" is one clause, whose time is the
-// thigh's.
-fn joined(terms: Terms, split: [Clause], named: [Mention], stated: [Amount]) -> List<Clause> {
+// thigh's. So is "Press her left calf, then her right, for 30 seconds".
+fn joined(
+  terms: Terms,
+  split: [Clause],
+  named: [Mention],
+  stated: [Amount],
+  crossed: [Crossing],
+) -> List<Clause> {
   claim if split.size > 0 and is_run(split, split[0].gaps) {
     is_run(result, split[0].gaps) and end_of(result) == end_of(split)
   }
@@ -156,6 +162,10 @@ fn joined(terms: Terms, split: [Clause], named: [Mention], stated: [Amount]) -> 
     if edit found.last() is some(last)
         and work_of(terms, last, clause, named, stated) is some(work) {
       (last.to, last.verb) = (clause.to, work.verb)
+    } else if edit found.last() is some(last)
+        and is_second_side(terms, last, clause, named, crossed)
+        and has_shared_time(terms, last, clause, stated) {
+      last.to = clause.to
     } else {
       found.push(clause)
     }
@@ -206,6 +216,34 @@ fn work_of(
 
   has_work = is_time_last or named.any(it => other.has(it.head) and it.role == :worked)
   if is_at_once and has_work and not parts.is_empty() { other } else { none }
+}
+
+// Whether the second clause is "then her right" or "then her right calf", after work on her calf.
+fn is_second_side(
+  terms: Terms,
+  first: Clause,
+  second: Clause,
+  named: [Mention],
+  crossed: [Crossing],
+) -> Bool {
+  if terms.at(second.from) != "then" { return false }
+  parts = named.filter(it => first.has(it.head) and it.owner == :client and it.role == :worked)
+  again = named.filter(it => second.has(it.head) and it.role == :worked)
+  next = again.first()
+    else return not parts.is_empty() and crossed.any(it => it.first == second.from + 1)
+
+  next.first == second.from + 1 and again.all(it => {
+    it.owner == :client and parts.any(part => part.areas == it.areas and part.reach != it.reach)
+  })
+}
+
+// Whether two clauses have a time that comes ahead of both or after both, and is neither's own.
+fn has_shared_time(terms: Terms, first: Clause, second: Clause, stated: [Amount]) -> Bool {
+  (early, late) =
+    (stated.filter(it => first.has(it.first)), stated.filter(it => second.has(it.first)))
+  if early.is_empty() == late.is_empty() { return false }
+  early.all(it => it.first < (first.verb else -1))
+    and (second.verb is none or late.any(it => terms.at(it.last + 1) == "each"))
 }
 
 pub fn is_instruction(terms: Terms, at: Int, named: [Mention]) -> Bool {

@@ -77,7 +77,9 @@ fn goes_on_from_work(
 ) -> Bool {
   terms = reading.terms
   end = after_manner(terms, crossing.last + 1)
-  if not (terms.is_break(end) or conjunctions.has(terms.at(end))) { return false }
+  if not (terms.is_break(end) or conjunctions.has(terms.at(end)) or terms.at(end) == "each") {
+    return false
+  }
 
   // "Her left calf, on the right side" only says more of where.
   is_bare = crossing.first == crossing.opening + 1 and end == crossing.last + 1

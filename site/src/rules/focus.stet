@@ -153,8 +153,10 @@ fn turn_of(terms: Terms, clause: Clause, named: [Mention], crossed: [Crossing]) 
     if says_each_side(terms, clause) { parts = parts.map(it => on_each_side(it)) }
     prove is_turn_of(:works(parts), terms, clause, named, crossed)
 
-    // "Press her left calf and her right."
-    if crossing is some(it) and terms.at(it.opening) == "and" and parts[0].last < it.opening {
+    // "Press her left calf and her right", or "then her right".
+    if crossing is some(it)
+        and terms.at(it.opening) is "and" | "then"
+        and parts[0].last < it.opening {
       parts.append(parts.map(part => it.applied_to(part)))
     }
 

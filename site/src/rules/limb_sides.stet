@@ -42,7 +42,7 @@ pub fn with_limbs_as_sides(terms: Terms, named: [Mention]) -> List<Mention> {
       }
 
       found[at].last = next.last
-      last_limb = next
+      last_limb = copy next
     } else if last_limb is some(limb) and is_its_pair(terms, limb, next) {
       areas = found.filter(it => it.lead == part.lead).flat_map(it => it.areas)
       found.push(Mention { ..next, areas })

@@ -215,8 +215,7 @@ fn plan(
     prove every it in targets + focus { is_one_of(it, allowed) }
     here = stated.filter(it => clause.has(it.first))
     count = count_in(terms, clause)
-    has_own_parts =
-      taken[i] is :works(_) and named.count(it => targets.any(part => part.head == it.head)) > 1
+    has_own_parts = taken[i] is :works(_) and targets.size > 1
     added = here.map(duration => {
       // In "Press three times and hold for 5 seconds each", the count is a clause away.
       is_each = terms.at(duration.last + 1) == "each"
