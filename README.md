@@ -57,7 +57,7 @@ An editor for massage teaching scripts. Write a sequence for one side, and the p
   2. The side of the client's last part of the same limb that its sentence named, as in "Take her right foot and press the sole". The hip is a part of the leg, and the shoulder of the arm. A pair such as "her feet" neither lends a side nor takes one this way.
   3. The side that opens the sentence, as in "On the left side, press her back" or "On her right, knead her shoulders". A later "then on the right, press" begins afresh.
   4. The passage's side for a limb, and both for the midline or a pair.
-- A step that names only a side, as in "Repeat on the right for 20 seconds" or "then on the other side", goes on with the last part on that side, and so does a later hold. After "one side of" a limb's part, "the other side" stays on that part.
+- A step that names only a side, as in "Repeat on the right for 20 seconds" or "then on the other side", goes on with the last part on that side, and so does a later hold. "Switch sides" crosses as "the other side" does. After "one side of" a limb's part, "the other side" stays on that part.
 - "Then her right" after a part is the same part on that side. It shares a time that comes after both or opens the sentence, so "her left calf, then her right, for 30 seconds" is 15 seconds for each, or 30 with "each". So do "then the other side" and "then her right calf". A time that comes between the two is the first side's alone, and "then her thigh" or "then repeat on the right" is a step of its own. Only two sides share, so give a third its own time.
 - "Her left lower back" or "upper back" has a side. "Her left back" is asked about, because of "bring her right back".
 - "Hold for 10 seconds" goes to whatever was last worked in that passage, and so does "Hold on the exhalation" or "on the inhalation". A pause, or time on the student's own body, is shown as not counted. So is time on a thing or a part that the page doesn't know, as in "Warm up the oil" or "Press on her traps". After "into", "along" or "at" the work is taken to go on, as in "Press into the mat". "To the mat" and "to the floor" only say which way.
@@ -91,6 +91,7 @@ It stops at those words, and any other part that a timed instruction names is ta
 - **A time in other words gets no mark,** as in "for a while" or "do it again".
 - **A pair doesn't lend its sides to a later part.** "Kneel at her feet and press the calf" stays on the passage's side, since giving it both would make one-sided work look even. So does "Lift both legs and press the calf".
 - **After "one side of her ankle", "the other side" doesn't cross until another part is named.** So a "Repeat on the other side" that follows both sides of the ankle is still on that foot.
+- **"Switch sides" is known only in those words,** and like "the other side" it moves a hold, but not a part that's named again. So write "Switch sides and press her right calf". Each row crosses afresh, so "Switch sides." and then "Repeat on the other side." is back where it began. In one sentence they cross once.
 - **A row can be marked "time not read" though no time is missing,** as in "Don't repeat this on the right", "a count of ten seconds" and "with 10 seconds left".
 - **A direction goes by its own sentence alone.** A bare "Circle clockwise." is reversed even after a sentence about the belly. Naming the belly in it keeps it. Two sentences that are joined in one row count as one.
 - **Directions and the belly are known only in those words.** "Circle her gut clockwise" is reversed. "Clock-wise" isn't a direction, and "anti-counterclockwise" is kept. So is the direction in "Lie her on her stomach and rotate her ankle clockwise", since the page doesn't know that way of saying how she lies. **Words** can't overrule any of these, so reword the sentence, or write a one-sided one in each passage.

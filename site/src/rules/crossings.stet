@@ -6,8 +6,9 @@ import ./mentions { Mention }
 import ./reading { Reach, Reading }
 import ./terms { Terms }
 
-// The side is named in the terms `first..=last`, and `reach` is none if it's "the other side".
-// `opening` is the comma or conjunction ahead of the step, or -1 at the start of a sentence.
+// The side is named in the terms `first..=last`, and `reach` is none if it's "the other side" or
+// "switch sides". `opening` is the comma or conjunction ahead of the step, or -1 at the start of a
+// sentence.
 pub data Crossing { reach: Reach?, opening: Int, first: Int, last: Int }
 
 // The same part, on the side that's crossed to.
@@ -37,6 +38,7 @@ pub fn crossings(reading: Reading, named: [Mention]) -> List<Crossing> {
     // "The other side of the tendon" is on the same limb.
     if terms.at(crossing.last + 1) == "of" { continue }
     if named.any(it => it.first <= crossing.last <= it.last) { continue }
+    if found.last() is some(last) and restates_switch(terms, last, crossing) { continue }
     if from is not none or goes_on_from_work(reading, crossing, named, found) {
       found.push(crossing)
     }
@@ -45,10 +47,23 @@ pub fn crossings(reading: Reading, named: [Mention]) -> List<Crossing> {
   found
 }
 
-// The term after a verb that goes on with the work. "Stay on her right" says where the student is.
+fn is_switch(terms: Terms, at: Int) -> Bool {
+  (terms.at(at), terms.at(at + 1)) == ("switch", "sides")
+}
+
+// "Switch sides, then repeat on the other side" crosses just once.
+fn restates_switch(terms: Terms, earlier: Crossing, crossing: Crossing) -> Bool {
+  is_switch(terms, earlier.first)
+    and crossing.opening <= earlier.last + 2
+    and crossing.reach is none
+}
+
+// Where a side may be named, after a verb that goes on with the work. "Stay on her right" says
+// where the student is.
 fn after_verb(terms: Terms, from: Int) -> Int? {
   at = if grammar.is_adverb(terms.at(from)) { from + 1 } else { from }
   verb = terms.at(at)
+  if is_switch(terms, at) { return at }
   if verb == "do" and terms.at(at + 2) == "same" { return at + 3 }
   is_work = techniques.has(verb) and verb is not "stay" | "lean" | "roll" | "walk"
   if not is_work { return none }
@@ -57,6 +72,10 @@ fn after_verb(terms: Terms, from: Int) -> Int? {
 
 fn crossing_at(reading: Reading, opening: Int, first: Int) -> Crossing? {
   terms = reading.terms
+  if is_switch(terms, first) {
+    return Crossing { reach: none, opening, first, last: first + 1 }
+  }
+
   article = if terms.at(first) == "on" { first + 1 } else { first }
   if not is_determiner(terms.at(article)) { return none }
   if terms.at(article + 1) is "other" | "opposite" and terms.at(article + 2) == "side" {

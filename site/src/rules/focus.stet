@@ -165,7 +165,11 @@ fn turn_of(terms: Terms, clause: Clause, named: [Mention], crossed: [Crossing]) 
     // After "Shake out your hands", a "Continue for 10 seconds" isn't about the client either.
     if techniques.has(verb) { :leaves } else { :waits }
   } else if crossing is some(it) {
-    if clause.verb is none or techniques.has(verb) { :crosses(it) } else { :waits }
+    if clause.verb is none or techniques.has(verb) or verb == "switch" {
+      :crosses(it)
+    } else {
+      :waits
+    }
   } else if carries_on(terms, clause) {
     if says_each_side(terms, clause) { :goes_to_each_side } else { :goes_on }
   } else {

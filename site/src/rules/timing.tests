@@ -956,8 +956,9 @@ test "“switch sides” crosses just as “repeat on the other side” does" {
 test "a switch that's said twice crosses once, and one that isn't the work's doesn't cross" {
   (text, answer) = each(
     ("Switch sides and repeat on the other side for 20s.", "far calf 20"),
+    ("Switch sides, then repeat on the other side for 20s.", "far calf 20"),
     ("Switch sides and repeat on the right for 20s.", "far calf 20"),
-    ("Switch sides, hold for 20s, then on the other side for 5s.", "far calf 20, near calf 5"),
+    ("Switch sides for 20s, then repeat on the other side for 5s.", "far calf 20, near calf 5"),
     ("Do not switch sides, and hold for 20s.", "near calf 20"),
     ("Switch sides of the mat and hold for 20s.", "near calf 20"),
     ("Switch hands and hold for 20s.", "near calf 20"),
