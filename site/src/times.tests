@@ -290,3 +290,33 @@ test "“Switch sides” takes a hold across" {
   ])
   expect helpers.credits(tab) == ["0:30 left calf", "0:20 right calf"]
 }
+
+test "the student's limb and a thing get none of the client's time" {
+  (text, answer) = each(
+    ("Apply forearm pressure to her left thigh for 30 seconds.", "0:30 left thigh"),
+    ("Place one foot on her left thigh and press for 30 seconds.", "0:30 left thigh"),
+    ("Stretch your left wrist and the forearm for 10 seconds.", "0:10 not counted"),
+    ("Warm the neck pillow for 2 minutes.", "2:00 not counted"),
+  )
+  expect helpers.credits(open_left_only([text])).join(", ") == answer
+}
+
+test "a break isn't counted, and the work goes on after it" {
+  tab = open_left_only([
+    "Press her left calf for 30 seconds.",
+    "5 minute break",
+    "Hold for 20 seconds.",
+  ])
+  expect helpers.credits(tab) == ["0:30 left calf", "5:00 not counted", "0:20 left calf"]
+  expect tab.texts(css(".label.left")) == ["0:50 calf"]
+}
+
+test "work on the client keeps its time, beside those same words" {
+  (text, answer) = each(
+    ("Apply pressure to her left forearm for 30 seconds.", "0:30 left forearm"),
+    ("Press with your thumbs and stretch the forearm for 20 seconds.", "0:20 left forearm"),
+    ("Lift one foot and shake it for 10 seconds.", "0:10 left foot"),
+    ("Press her left calf for 30 seconds without a break.", "0:30 left calf"),
+  )
+  expect helpers.credits(open_left_only([text])).join(", ") == answer
+}
