@@ -965,3 +965,129 @@ test "a switch that's said twice crosses once, and one that isn't the work's doe
   )
   expect spent(["Press her left calf.", text]) == answer
 }
+
+// A word for each area.
+const part_names: List<Text> = [
+  "head", "neck", "shoulder", "chest", "upper arm", "back", "belly", "forearm", "hip", "hand",
+  "thigh", "knee", "calf", "heel", "neck and shoulder", "forearm or elbow",
+]
+
+test "a part that only describes pressure or a pillow makes no difference to the time" {
+  part = part_names[each(0..part_names.size)]
+  for form in [
+    "Apply #pressure to her right thigh for 9s.",
+    "Press her right thigh for 9s, adding #pressure.",
+    "Hold the #pressure for 9s.",
+    "Warm the #pillow for 9s.",
+    "Shake out her #pillows for 9s.",
+    "Press her right thigh against the #pillow for 9s.",
+    "Lean on the edge of the #pillow for 9s.",
+  ] {
+    (text, due) = (form.replace("#", "{part} "), form.replace("#", ""))
+    expect (text, spent(["Press her calf.", text])) == (text, spent(["Press her calf.", due]))
+    expect spent(["Press her calf.", text, "Hold 5s."])
+      == spent(["Press her calf.", due, "Hold 5s."])
+  }
+}
+
+test "a part is still worked where the pressure is put on it" {
+  text = each(
+    "Press her right foot pressure points for 9s.",
+    "Give her right foot pressure for 9s.",
+    "Press her right foot, pressure light, for 9s.",
+    "Rest her right foot on the pillow for 9s.",
+  )
+  expect spent([text]) == "far foot 9"
+}
+
+test "“one foot” or “one knee” that's placed on her is timed as the student's own is" {
+  limb = each("foot", "knee", "bent knee")
+  place =
+    each("on her right thigh", "gently onto the back of the calf", "against your client’s hip")
+  for form in [
+    "Place # for 9s.",
+    "Put # and press for 9s.",
+    "Rest #, then hold for 9s.",
+    "#, lean in for 9s.",
+    "Pull her arm for 9s, placing #.",
+    "Put one hand on her shoulder and # and press for 9s.",
+  ] {
+    (text, due) =
+      (form.replace("#", "one {limb} {place}"), form.replace("#", "your {limb} {place}"))
+    expect (text, spent([text])) == (text, spent([due]))
+  }
+}
+
+test "“one foot” or “one knee” is hers if anything else is done with it" {
+  (text, answer) = each(
+    ("Place one foot on your thigh for 8s.", "near foot 8"),
+    ("Place one foot on the mat beside her hip for 8s.", "near foot 8"),
+    ("Place one foot on the knee pillow for 8s.", "near foot 8"),
+    ("Bend one knee onto her chest for 8s.", "near knee 4, both chest 4"),
+    ("Fold one knee onto her chest for 8s.", "near knee 4, both chest 4"),
+    ("Place one of her feet on her hip for 8s.", "both foot 4, near hip 4"),
+  )
+  expect spent([text]) == answer
+}
+
+test "“the” goes on with a list of the student's parts as “your” does" {
+  (first, second) = each(("left wrist", "forearm"), ("hands", "left elbow"), ("knee", "calf"))
+  for form in [
+    "Stretch # for 9s.", "Warm up # for 9s.", "Stretch # with your other hand for 9s.",
+    "Press her thigh with # for 9s.", "Rest her arm on # for 9s.",
+  ] {
+    text = form.replace("#", "your {first} and the {second}")
+    due = form.replace("#", "your {first} and your {second}")
+    expect (text, spent(["Press her hip.", text])) == (text, spent(["Press her hip.", due]))
+  }
+
+  expect spent(["Stretch your {first}, the neck and the {second} for 9s."]) == "uncounted 9"
+}
+
+test "“the” after the student's part is hers where it starts something new" {
+  (text, answer) = each(
+    (
+      "Press her hand with your thumb and the forearm with your palm for 8s.",
+      "near hand 4, near forearm 4",
+    ),
+    (
+      "Press her hand for 4s with your thumb and the forearm for 8s.",
+      "near hand 4, near forearm 8",
+    ),
+    ("Press her calf with your thumb and the thigh for 8s.", "near calf 4, near thigh 4"),
+    ("Take the hand and the forearm for 8s.", "near forearm 8"),
+  )
+  expect spent([text]) == answer
+}
+
+test "a break is never credited, however it's put, and the work goes on after it" {
+  (length, seconds) = each(("5 minute", 300), ("5-minute", 300), ("90 seconds", 90), ("2 min", 120))
+  for form in [
+    "# break", "# Break.", "# rest", "# pause", "a # break", "take a # water break", "break for #",
+    "take a short break for #", "give her calf a break for #", "# of rest",
+  ] {
+    pause = form.replace("#", length)
+    expect (pause, spent(["Press her calf.", pause])) == (pause, "uncounted {seconds}")
+    expect (pause, spent(["Press her calf.", pause, "Hold 9s."])) == (pause, "near calf 9")
+    for link in [", ", ", then ", " and "] {
+      text = "Press her calf for 9s{link}{pause}"
+      expect (text, spent([text])) == (text, "near calf 9, uncounted {seconds}")
+    }
+  }
+}
+
+test "work with no break in it, or next to one, keeps its time" {
+  text = each(
+    "Press her calf without a break for 9s.",
+    "Press her calf without taking a break for 9s.",
+    "Press her calf with no break for 9s.",
+    "Press her calf 9s no break",
+    "Press her calf after a break for 9s.",
+    "Press her calf for 9s before a break.",
+    "Press her calf 9s break up the knots.",
+    "Break up the knots in her calf for 9s.",
+    "9s rest your hands on her calf",
+    "9 second hold",
+  )
+  expect spent(["Press her calf.", text]) == "near calf 9"
+}
