@@ -68,7 +68,10 @@ An editor for massage teaching scripts. Write a sequence for one side, and the p
 ## Parts that are named but not worked
 
 - **What only comes before or after** an instruction gets none of its time: "Warm your hands for 15 seconds before touching her feet" isn't counted. The page knows "before", "after", "prior to", "once" and "having warmed", and takes the phrase as far as the next comma or instruction. A time inside the phrase is the phrase's own. "After stretching her hip, hold" holds the hip, and "just before her knee" is a place. A later hold refers to the phrase's part only if the instruction itself worked none.
-- **A time straight after "wait", "pause" or "rest"** isn't counted, unless it says where, as in "Pause for 5 seconds on her calf".
+- **A time straight after "wait", "pause", "rest" or "break"** isn't counted, unless it says where, as in "Pause for 5 seconds on her calf". Nor is a "5 minute break", "rest" or "pause" that opens a step or follows "a" or "with". "Without a break" and "after a break" leave the work its time. Other words aren't known, so a row that says only "5 minute lunch" goes to the last part, unless it ends in a full stop.
+- **A part that only describes "pressure" or a "pillow"** isn't worked, as in "apply forearm pressure" or "warm the neck and shoulder pillow". "Her foot pressure points" and "give her left foot pressure" are still work. It stops at those two words, so "the neck cushion" gives her neck time.
+- **"One foot" or "one knee" that's placed on a part of hers** is the student's. The page knows "on", "onto" and "against", after "place", "put", "rest", "lay", "set", "keep", "plant", "position", "brace", "press" or no verb. It's still hers in "lift one foot", "bend one knee onto her chest" and "place one foot behind her knee", so write "your" there.
+- **"The forearm" in "your wrist and the forearm"** is the student's, as is any such part in a list after "your". If the list follows a word such as "with" or "on", the part has to be on the same limb, so the thigh is hers in "press her calf with your thumb and the thigh". It's hers too if it has a verb, a time or a "with" of its own.
 - **A part that the client lies on** gets no time: "with the client on her back", "while she lies on her stomach", "let her rest on her back". The sentence has to say that it's the client who is on it, so "Press on her back" is still work.
 - **"Abdominal breathing" and "the muscle bellies"** give the belly no time.
 - **A part that the student watches** gets no time. The page knows "watch", "look", "observe", "monitor", "glance" and "keep an eye on", and for the face "check" and "notice" too.

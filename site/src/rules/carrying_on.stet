@@ -38,7 +38,8 @@ pub fn carries_on(terms: Terms, clause: Clause) -> Bool {
 
   if (terms.at(verb), terms.at(verb + 1)) == ("warm", "up") { return stand_ins.has(terms.at(at)) }
 
-  word = terms.at(grammar.phrase_head(terms, at))
+  head = grammar.phrase_head(terms, at)
+  word = terms.at(grammar.thing_described(terms, head) else head)
   at > verb + 1
     or terms.is_break(at)
     or grammar.prepositions.has(terms.at(at))
@@ -59,6 +60,7 @@ fn is_to_the_floor(terms: Terms, at: Int) -> Bool {
 fn is_the_work(terms: Terms, article: Int) -> Bool {
   var end = article + 1
   while grammar.is_describing(terms, end) { end += 1 }
+  if grammar.thing_described(terms, end) is some(thing) { return stand_ins.has(terms.at(thing)) }
   if terms.at(end) == "of" {
     return not is_determiner(terms.at(end + 1)) or is_the_work(terms, end + 1)
   }

@@ -247,12 +247,14 @@ fn has_shared_time(terms: Terms, first: Clause, second: Clause, stated: [Amount]
 }
 
 pub fn is_instruction(terms: Terms, at: Int, named: [Mention]) -> Bool {
-  // Teachers often leave out the comma in "with your free hand, press".
+  // Teachers often leave out the comma in "with your free hand, press". But there's no verb in
+  // "forearm or elbow pressure".
   follows_tool = named.any(it => it.head == at - 1 and it.role == :aside)
   is_action(terms.at(at))
     and (terms.at(at) != "steady" or grammar.is_doing(terms, at))
     and (opens_clause(terms, at) or follows_tool)
     and not named.any(it => it.first <= at <= it.head)
+    and grammar.thing_described(terms, at - 2) != at + 1
 }
 
 // "Her calf for 10 seconds and her thigh for 20 seconds" has two items, each with its own time.

@@ -201,6 +201,21 @@ pub fn could_be_part(terms: Terms, at: Int) -> Bool {
   is_body_part(word) and (is_lower_back or not (is_double_agent(word) and has_object))
 }
 
+// The noun that the part here only describes, as in "forearm pressure" or "the neck and shoulder
+// pillow".
+pub fn thing_described(terms: Terms, at: Int) -> Int? {
+  if not is_body_part(terms.at(at)) { return none }
+  is_listed = terms.at(at + 1) is "and" | "or" and is_body_part(terms.at(at + 2))
+  (start, noun) = (phrase_start(terms, at), if is_listed { at + 3 } else { at + 1 })
+  if terms.at(noun) is "pillow" | "pillows" { return noun }
+
+  // The foot is worked in "her foot pressure points" and in "give her left foot pressure".
+  is_worked = terms.at(noun + 1) is "point" | "points"
+    or start < at and terms.at(start - 2) == "give"
+    or is_listed and terms.at(start - 1) is "her" | "his" | "their"
+  if terms.at(noun) == "pressure" and not is_worked { noun } else { none }
+}
+
 pub fn is_level(word: Str) -> Bool { word is "low" | "lower" | "upper" | "mid" | "middle" }
 
 // Whether a new instruction could begin here. An adverb may come first, as in "gently press".

@@ -1,5 +1,5 @@
 // Finds the parts of the body that a sentence names, and what it says of each.
-import ./anatomy { Area, areas_named, is_pair, singular }
+import ./anatomy { Area, areas_named, is_pair, limb_of, singular }
 import ./bystanders { mark_bystanders }
 import ./earlier_sides { take_sides_ahead }
 import ./followers
@@ -203,13 +203,14 @@ fn phrase_first(terms: Terms, head: Int) -> Int {
   if is_nested { phrase_first(terms, first - 2) } else { first }
 }
 
-// No part is worked in "the back of", "thumb pressure", "abdominal breathing" or "the left-hand
-// side", and the "elbow" in "elbow her hip" is a verb.
+// No part is worked in "the back of", "thumb circles", "the neck pillow", "abdominal breathing" or
+// "the left-hand side", and the "elbow" in "elbow her hip" is a verb.
 fn is_inside_phrase(terms: Terms, at: Int) -> Bool {
   next = terms.at(at + 1)
   is_technique = next is "pressure" | "press" | "presses" | "circle" | "circles"
   if terms.at(at) == "hand" and next == "side" and terms.at(at - 1) == "left" { return true }
   if is_technique and terms.at(at) is "thumb" | "palm" | "elbow" { return true }
+  if grammar.thing_described(terms, at) is not none { return true }
   is_not_her_belly = next is "breathing" | "breath" | "breaths" or terms.at(at - 1) == "muscle"
   if is_not_her_belly and areas_named(terms.at(at)) == [:belly] { return true }
 
@@ -250,9 +251,27 @@ fn is_listed(terms: Terms, last: Mention, first: Int, head: Int) -> Bool {
     return false
   }
 
-  owner = possessor(terms.at(first))
-    else if terms.at(first) == "the" { :client } else { last.owner }
-  owner == last.owner
+  if owners.is_placed_on_her(terms, first, head) { return last.owner == :student }
+  if terms.at(first) == "the" {
+    return last.owner == :client or is_also_yours(terms, last, head)
+  }
+
+  (possessor(terms.at(first)) else last.owner) == last.owner
+}
+
+// The forearm in "your wrist and the forearm". After "with" or "on", it has to be on the same limb,
+// and have no "with", "on" or time of its own.
+fn is_also_yours(terms: Terms, last: Mention, head: Int) -> Bool {
+  if not range(last.lead + 1, last.head).any(at => possessor(terms.at(at)) == :student) {
+    return false
+  }
+
+  (lead, next) = (terms.at(last.lead), terms.at(head + 1))
+  if last.role == :worked and (lead == "up" or not grammar.prepositions.has(lead)) { return true }
+  has_own_time = next == "for" and terms.all[..last.first].any(it => it.text == "for")
+  limb_of(last.areas[0]) == limb_of(areas_named(terms.at(head))[0])
+    and next != lead
+    and not has_own_time
 }
 
 // With no article, "palm" is a verb unless it's in a list such as "her wrist and palm".

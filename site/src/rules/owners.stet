@@ -1,6 +1,6 @@
 // Tells the student's hands from the client's limbs. A phrase is the terms `first..=head`.
-import ./anatomy { singular }
-import ./grammar { is_in_description, is_possessive, techniques }
+import ./anatomy { is_body_part, singular }
+import ./grammar { is_determiner, is_in_description, is_possessive, techniques }
 import ./postures { is_position }
 import ./reading { SideWord }
 import ./terms { Terms, vocabulary }
@@ -77,6 +77,7 @@ pub fn likely_owner(terms: Terms, first: Int, head: Int) -> Owner {
 
   // The apostrophe of "the students' wrists" isn't among the terms.
   if lead.ends_with("s") and student_nouns.has(singular(lead)) { return :student }
+  if is_placed_on_her(terms, first, head) { return :student }
   is_tool = hands.has(noun) or other_tools.has(noun)
   is_students = if lead is "with" | "using" | "use" | "uses" {
     is_tool and not is_next_in_turn(earlier) and not is_position(next)
@@ -91,6 +92,35 @@ pub fn likely_owner(terms: Terms, first: Int, head: Int) -> Owner {
   }
 
   if is_students { :student } else { :client }
+}
+
+// "Place one foot on her thigh", but not "bend one knee onto her chest".
+pub fn is_placed_on_her(terms: Terms, first: Int, head: Int) -> Bool {
+  is_one = terms.at(first) == "one" and grammar.phrase_start(terms, head) == first + 1
+  if not is_one or terms.at(head) is not "foot" | "knee" { return false }
+  verb = grammar.governing_verb(terms, first - 1)
+  is_placed = settings_down.has(grammar.plain_form(terms.at(verb else first - 1)))
+    or verb is none and grammar.opens_clause(terms, first)
+
+  var on = head + 1
+  while grammar.is_adverb(terms.at(on)) or is_position(terms.at(on)) { on += 1 }
+  is_placed and terms.at(on) is "on" | "onto" | "against" and names_her_part(terms, on + 1)
+}
+
+const settings_down = vocabulary("place put rest lay set keep plant position brace press")
+
+// Whether the phrase that begins here is a part of the client, such as "the back of her thigh".
+fn names_her_part(terms: Terms, from: Int) -> Bool {
+  var at = from, owner = Owner.client
+  while is_determiner(terms.at(at))
+      or is_in_description(terms, at)
+      or terms.at(at) == "of"
+      or terms.at(at + 1) == "of" {
+    owner = possessor(terms.at(at)) else owner
+    at += 1
+  }
+
+  owner == :client and is_body_part(terms.at(at)) and grammar.thing_described(terms, at) is none
 }
 
 // "Start with the left foot."

@@ -6,8 +6,8 @@ import ./credits { Credit, Place, credit }
 import ./crossings { Crossing, crossings }
 import ./durations { Amount, count_at, durations, is_total, repeats }
 import ./focus { Turn, is_one_of, is_touched, turns, worked_after }
-import ./grammar { plain_form }
 import ./mentions { Mention, mentions }
+import ./pauses { is_pause }
 import ./reading { Reading }
 import ./terms { Terms }
 import ./unread { unread_lengths, unread_repeats }
@@ -283,18 +283,6 @@ fn count_in(terms: Terms, clause: Clause) -> Amount? {
     if clause.has(count.first) { return count }
     from = count.last + 1
   }
-}
-
-// "Wait 30 seconds for her calf to soften" is a pause, but "pause 5 seconds on her calf" is work.
-pub fn is_pause(terms: Terms, duration: Amount) -> Bool {
-  var lead = duration.first - 1
-  while terms.at(lead) is "for" | "about" | "another" { lead -= 1 }
-  next = terms.at(duration.last + 1)
-  if terms.at(lead) is "with" | "a" and next is "rest" | "pause" | "break" { return true }
-  is_placed = grammar.prepositions.has(next) and next is not "for" | "until" | "to" | "between"
-  plain_form(terms.at(lead)) is "wait" | "pause" | "rest"
-    and terms.at(lead - 1) != "the"
-    and not is_placed
 }
 
 // A time that's stated of a bystander is the work's too, unless it's a rest or the work has its

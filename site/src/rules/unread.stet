@@ -4,8 +4,9 @@ import ./durations { Amount, duration_at, is_total, manners, restates, unit }
 import ./followers
 import ./grammar { opens_clause }
 import ./mentions { Mention }
+import ./pauses { is_pause }
 import ./terms { Terms }
-import ./timing { Stint, is_pause }
+import ./timing { Stint }
 
 // How many lengths of time are written, and are accounted for by none of the `stated` ones.
 pub fn unread_lengths(terms: Terms, stated: [Amount]) -> Size {
