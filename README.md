@@ -41,7 +41,7 @@ An editor for massage teaching scripts. Write a sequence for one side, and the p
 - A belly is the student's only by a ruling, or where "your" follows "from" or "against", as in "move from your belly". "Lean from the waist" counts too. Where words can't settle it, the direction is kept, as in "keep your belly movements clockwise", "move on from your belly routine" and "move from the hara".
 - She's lying on it where the sentence says so, as under "Parts that are named but not worked". An opening such as "On her stomach, rotate her left ankle" says so too, if its verb is done to any limb of hers but the hand, and the circle is said of a limb. It isn't in "bend her knees and circle clockwise". "Place them on their stomach" may mean the hands, so that needs a limb's circle too.
 - A reversed direction is shaded, and a kept one is dotted. The page never asks about one, and **Words** doesn't list it. Reversing one moves no time.
-- A direction only says how the work is done, so a sentence is timed as if it said "slowly" there. A step that's only a direction, or a word such as "slowly", and a time goes on with the last part, as in "then counterclockwise for 20 seconds". It doesn't if its sentence has just timed something else, as in "Stir the oil for 10 seconds". "Then the other way" isn't counted.
+- A direction only says how the work is done, so a sentence is timed as if it said "slowly" there. "In a clockwise direction" and "in clockwise circles" only say how too. A step that's only a direction, or a word such as "slowly", and a time goes on with the last part, as in "then counterclockwise for 20 seconds". It doesn't if its sentence has just timed something else, as in "Stir the oil for 10 seconds". "Then the other way" isn't counted.
 - An older script keeps the copy that it saved, and the other follows these rules.
 
 ## What it decides for you

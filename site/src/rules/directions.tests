@@ -193,3 +193,12 @@ test "the work goes on the other way after a pause" {
   text = "Rotate it for 5s, pause briefly for 3s, then counterclockwise for 5s."
   expect timed_after_a_knee(text)[1].uncounted == 3
 }
+
+test "a direction doesn't part the work from its side, in a phrase or after “then her right”" {
+  how = each("in a clockwise direction", "in clockwise circles", "in an anticlockwise motion")
+  expect timed_after_a_knee("Rub her back {how} on the left side for 20s.")
+    == timed_after_a_knee("Rub her back on the left side for 20s.")
+  expect timed_after_a_knee(
+    "Rub her left hip clockwise, then her right anticlockwise, for 9s each."
+  ) == timed_after_a_knee("Rub her left hip, then her right, for 9s each.")
+}

@@ -99,6 +99,11 @@ fn manner_at(terms: Terms, at: Int) -> Int? {
     return grammar.phrase_head(terms, at + 2)
   }
 
+  // "In a clockwise direction."
+  noun = if terms.at(at + 1) == "a" { at + 3 } else { at + 2 }
+  is_way = terms.at(noun) is "direction" | "motion" | "circle" | "circles"
+  if word == "in" and is_adverb(terms.at(noun - 1)) and is_way { return noun }
+
   is_manner = is_adverb(word)
     or word is "very" | "again" | "for" | "about" | "another"
     or word == "and" and is_adverb(terms.at(at - 1)) and is_adverb(terms.at(at + 1))

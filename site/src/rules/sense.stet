@@ -138,7 +138,7 @@ fn is_checked(terms: Terms, at: Int) -> Bool {
   is_question or terms.all[check..at].any(it => it.text is "you" | "you're" | "you've")
 }
 
-// "Kneel on her left", or "then the right."
+// "Kneel on her left", "then the right." or "then her right gently".
 fn is_owned(terms: Terms, at: Int) -> Bool {
   (lead, owner) = (terms.at(at - 2), terms.at(at - 1))
   is_placed = lead is "on" | "to" | "toward" | "towards" | "at" | "from" | "then" | "and" | "now"
@@ -148,7 +148,9 @@ fn is_owned(terms: Terms, at: Int) -> Bool {
     is_placed and owner == "the"
   }
 
-  is_ended = ends_phrase(terms, at + 1) or is_side_of_midline(terms, at)
+  is_ended = ends_phrase(terms, at + 1)
+    or is_side_of_midline(terms, at)
+    or lead == "then" and is_possessive(owner) and grammar.is_adverb(terms.at(at + 1))
   is_hers_by_right = is_possessive(owner) and terms.at(at + 1) == "of"
   is_led
     and is_ended
