@@ -205,6 +205,12 @@ pub proof fn mirroring_twice_changes_nothing(original: Wording) {
       image = mirror_pieces(parts, rulings, original.counterparts)
       cut_is_unique(image, pieces(once.text))
       prove turns_other_way(image, rulings) == turns_other_way(parts, rulings)
+      prove every part in parts { opposite(opposite(part)) == part } by { sides.opposites(part) }
+      prove every i, part in parts {
+        swap_sides(image, rulings)[i]
+          == if is_direction(part) or is_article(parts, i) { image[i] } else { part }
+      }
+
       if turns_other_way(parts, rulings) {
         prove are_reversed(swap_sides(image, rulings), parts)
         directions.reversing_twice_changes_nothing(
