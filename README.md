@@ -7,9 +7,10 @@ An editor for massage teaching scripts. Write a sequence for one side, and the p
     stet prove          # proves the claims
     stet release        # writes the site to site/dist
 
-## Open questions
+## Two habits that keep a script right
 
-1. **May "clockwise" mirror to "anticlockwise"?** It's meant to become "counterclockwise", but mirroring twice has to return the original words, and for "anticlockwise" both can't hold. The second rule wins, so a teacher's own spelling is never rewritten. See "Circles".
+- **Correct a doubtful word in the copy that you wrote.** The copy that you type in keeps its words, and the other follows. So if "her left traps" is asked about and you make it "trapezius" in the right copy, your own left copy changes to "her right trapezius". Naming the belly in the right copy of "Circle clockwise." leaves both copies counterclockwise in the same way.
+- **Use Words to keep a side that's a fact.** "Pregnant clients must lie on their left side." is mirrored to "their right side" without a question, and so is "Her liver is on the right side". Open **Words** under the copy that's correct, and choose "Not a side".
 
 ## Using it
 
@@ -36,7 +37,7 @@ An editor for massage teaching scripts. Write a sequence for one side, and the p
 ## Circles
 
 - In the other copy, "clockwise" becomes "counterclockwise". That becomes "clockwise", and so do "counter-clockwise", "anticlockwise" and "anti-clockwise". A space can stand for the hyphen. An "an" just ahead of one becomes "a". A first capital, or all capitals, carries over. This works from either copy, in the handout too, and in a sentence with no "left" or "right".
-- Mirroring twice still returns the original words. So a "clockwise" that came from "anticlockwise" goes back to "anticlockwise", with its "an", even once that copy has been edited or kept to its side. The same goes for any other spelling. If the word is deleted and typed afresh, it has the usual mirror.
+- Mirroring twice still returns the original words. So a "clockwise" that came from "anticlockwise" goes back to "anticlockwise", with its "an", even once that copy has been edited or kept to its side. The same goes for any other spelling, since a teacher's own is never rewritten. If the word is deleted and typed afresh, it has the usual mirror.
 - The belly is always circled the same way. Nothing is reversed in a sentence that names the client's belly, unless she's only lying on it. Its names are "belly", "abdomen", "abdominal", "abs", "stomach", "tummy", "navel", "waist", "hara" and "colon", and their plurals. A belly that's watched, steadied or avoided keeps the direction too, and so does "abdominal breathing". "The belly of her calf" doesn't.
 - A belly is the student's only by a ruling, or where "your" follows "from" or "against", as in "move from your belly". "Lean from the waist" counts too. Where words can't settle it, the direction is kept, as in "keep your belly movements clockwise", "move on from your belly routine" and "move from the hara".
 - She's lying on it where the sentence says so, as under "Parts that are named but not worked". An opening such as "On her stomach, rotate her left ankle" says so too, if its verb is done to any limb of hers but the hand, and the circle is said of a limb. It isn't in "bend her knees and circle clockwise". "Place them on their stomach" may mean the hands, so that needs a limb's circle too.
@@ -71,7 +72,7 @@ An editor for massage teaching scripts. Write a sequence for one side, and the p
 - **A time straight after "wait", "pause", "rest" or "break"** isn't counted, unless it says where, as in "Pause for 5 seconds on her calf". Nor is a "5 minute break", "rest" or "pause" that opens a step or follows "a" or "with". "Without a break" and "after a break" leave the work its time. Other words aren't known, so a row that says only "5 minute lunch" goes to the last part, unless it ends in a full stop.
 - **A part that only describes "pressure" or a "pillow"** isn't worked, as in "apply forearm pressure" or "warm the neck and shoulder pillow". "Her foot pressure points" and "give her left foot pressure" are still work. It stops at those two words, so "the neck cushion" gives her neck time.
 - **"One foot" or "one knee" that's placed on a part of hers** is the student's. The page knows "on", "onto" and "against", after "place", "put", "rest", "lay", "set", "keep", "plant", "position", "brace", "press" or no verb. It's still hers in "lift one foot", "bend one knee onto her chest" and "place one foot behind her knee", so write "your" there.
-- **"The forearm" in "your wrist and the forearm"** is the student's, as is any such part in a list after "your". If the list follows a word such as "with" or "on", the part has to be on the same limb, so the thigh is hers in "press her calf with your thumb and the thigh". It's hers too if it has a verb, a time or a "with" of its own.
+- **"The forearm" in "your wrist and the forearm"** is the student's, as is any such part in a list after "your". If the list follows a word such as "with" or "on", the part has to be on the same limb, so the thigh is hers in "press her calf with your thumb and the thigh". There it's also hers if it has a time of its own, or repeats that word. A verb or a time between the two ends the list.
 - **A part that the client lies on** gets no time: "with the client on her back", "while she lies on her stomach", "let her rest on her back". The sentence has to say that it's the client who is on it, so "Press on her back" is still work.
 - **"Abdominal breathing" and "the muscle bellies"** give the belly no time.
 - **A part that the student watches** gets no time. The page knows "watch", "look", "observe", "monitor", "glance" and "keep an eye on", and for the face "check" and "notice" too.
@@ -86,24 +87,50 @@ It stops at those words, and any other part that a timed instruction names is ta
 
 ## Limits
 
-- **The page doesn't ask whose a part is.** With nobody named, "Relax the shoulders for 30 seconds" is credited to the client.
-- **It doesn't always ask about "the right" and a part.** "Use the right finger for the job" is swapped, unless it's overruled in **Words**.
+Most of these come with no mark or question, so check each row's colors and times. **Time** overrules any wrong time, and **Words** any wrong "left" or "right". [REVIEWS.md](REVIEWS.md) has more cases, some since mended.
+
+**Sides in the mirror**
+- **It doesn't always ask about "the right" and a part.** "Use the right finger for the job", "In the right hands" and "the right side of comfortable" are swapped. Choose "Not a side" in **Words**.
+- **"Lt" and "Rt" aren't sides,** and are copied unchanged. Write "left", "right", "L" or "R".
+- **A lapsed ruling is kept by its row.** So it doesn't follow words that are cut and pasted into another, and it does apply to the same three words if they're written in that row later. If the other copy swapped the word meanwhile, mending the neighbor there doesn't bring it back, so mend it in the copy that you changed.
 - **A sentence remembers one copy, and its words don't.** So a doubtful word that's typed into the second copy while the first has a question open is asked about under the first. Keeping the sentence to the second side and mirroring it again moves its questions there. **Words** settles a word in either copy.
-- **Only "one side of" keeps "the other side" on the same limb.** After "Press the inside of her ankle" or "her ankle on one side", it crosses to the other foot.
-- **"On each side" is known only in those words.** After "the calf", "per side", "on both sides" and a bare "each side" leave the time on one calf.
-- **A time in other words gets no mark,** as in "for a while" or "do it again".
-- **A pair doesn't lend its sides to a later part.** "Kneel at her feet and press the calf" stays on the passage's side, since giving it both would make one-sided work look even. So does "Lift both legs and press the calf".
-- **After "one side of her ankle", "the other side" doesn't cross until another part is named.** So a "Repeat on the other side" that follows both sides of the ankle is still on that foot.
+
+**Circles**
+- **A direction goes by its own sentence alone.** A bare "Circle clockwise." is reversed even after a sentence about the belly. Naming the belly in it, in the copy that you wrote, keeps it. Two sentences that are joined in one row count as one.
+- **Directions and the belly are known only in those words.** "Circle her gut clockwise" is reversed. "CW" and "clock-wise" aren't directions, and "anti-counterclockwise" is kept. **Words** can't overrule a direction, so reword the sentence, or write a one-sided one in each passage.
+- **A limb's circle is kept if the page can't tell that the belly isn't worked,** and the belly may get a share of the time. That's so after "Lie her on her stomach", "Flip her onto her stomach", "lying on the mat on her stomach", "On her stomach, gently", "Kneel at her waist" and "the belly of the muscle". Put that remark in a sentence of its own.
+- **A belly circle's sides are still swapped,** so "clockwise, up the right side and down the left" is mirrored into a path that runs the other way. Keep both sides with **Words**.
+- **"Counter" just ahead of "clockwise" is read as part of it,** even across a dash, so the mirror of "on the counter — clockwise circles" drops a word. Use a comma or a full stop.
+
+**Where time goes**
+- **The page doesn't ask whose a part is.** With nobody named, "Relax the shoulders", "kneeling on one knee" and "the wrist on your right arm" are credited to the client. Write "your" ahead of the part.
+- **A side doesn't carry over to a part in the next row.** After "Take her right foot.", "Press the sole" and "the same foot" are on the passage's side. Name the side again.
+- **Some ways of naming a side are missed,** and uneven work can then be called even: "then the other foot", "the other side of her neck", "Left side only:", "Working on the left side,", "along the left side" and "Turn her head to the left". Put the side with its part, as in "her left foot" or "her neck on the left".
+- **"On each side" is known only in those words, or as "on each leg" and the like.** After "the calf", "per side", "on both sides" and a bare "each side" leave the time on one calf. "Hold for 30 seconds on each leg" goes to the whole of both legs.
 - **"Switch sides" is known only in those words,** and like "the other side" it moves a hold, but not a part that's named again. So write "Switch sides and press her right calf". Each row crosses afresh, so "Switch sides." and then "Repeat on the other side." is back where it began. In one sentence they cross once.
-- **A row can be marked "time not read" though no time is missing,** as in "Don't repeat this on the right", "a count of ten seconds" and "with 10 seconds left".
-- **A direction goes by its own sentence alone.** A bare "Circle clockwise." is reversed even after a sentence about the belly. Naming the belly in it keeps it. Two sentences that are joined in one row count as one.
-- **Directions and the belly are known only in those words.** "Circle her gut clockwise" is reversed. "Clock-wise" isn't a direction, and "anti-counterclockwise" is kept. So is the direction in "Lie her on her stomach and rotate her ankle clockwise", since the page doesn't know that way of saying how she lies. **Words** can't overrule any of these, so reword the sentence, or write a one-sided one in each passage.
-- **Two joined rows don't get their own set times back when they're parted.** A joined row that holds two sentences is split again as soon as it's typed in. The first then keeps all the lines and the second is read afresh, so its time can count twice. The first is marked "check time" until she sees to it.
-- **Marks on mirrored rows aren't counted.** "2 set times need checking" counts only one-sided rows, as the unread times do. So a marked mirrored row shows in the script alone, and the handout doesn't warn of it.
+- **Only "one side of" keeps "the other side" on the same limb.** After "Press the inside of her ankle" or "her ankle on one side", it crosses to the other foot. After "one side of her ankle", it doesn't cross until another part is named. Name the foot to be sure.
+- **A pair doesn't lend its sides to a later part.** "Kneel at her feet and press the calf" stays on the passage's side, since giving it both would make one-sided work look even. So does "Lift both legs and press the calf". Write "both calves".
+- **One-sided work can be called even** if its time is "not counted", as with "her left traps" or "Left hand: 30 seconds", or goes to both sides, as with "her ear" or "her pec". Write "her left" and a part that's on the outline, or set the time.
+- **A hold skips work that the page doesn't know.** After the calf and then "Lift her into a cobra.", it goes to the calf. Name the part in the hold.
+
+**How long it takes**
+- **Another number can be taken for the time, or added to it.** "SP6 - 30 seconds", "x3 - 30 seconds", "2-1/2 minutes", "30 — 45 seconds", "30 seconds (3 x 10 seconds)", "(around 6 breaths)", "or 1 minute if it's tight", "instead of 20 seconds", "in her 70s", "a 90-minute session", "not eaten for 2 hours" and "diluted 1:20" are all misread. So are counts in "rocking it 10 times" and "twice as hard". Give a sentence one time, as "for 30 seconds" or "for 2:30", and put the rest in another, with its time set to none if it gets any.
+- **The full stop of "sec.", "min." or "approx." ends the step,** which parts the time from its side, its count or its part. Leave the stop out.
+- **Some repeats count once:** "Three times, press", "and release, three times", "three times, holding for", "3 passes of", "five points for 10 seconds each", "each for 10 seconds" and "each way". Write "for 10 seconds, three times".
+- **A time in other words gets no mark,** as in "for a while", "for 5 exhales", "then the right for 20" or "do it again". Give it in seconds.
+- **A row can be marked "time not read" though no time is missing,** as in "Don't repeat this on the right", "a count of ten seconds" and "with 10 seconds left". Setting its time clears the mark.
+
+**Set times, printing and size**
+- **Two joined rows don't get their own set times back when they're parted.** A joined row that holds two sentences is split again as soon as it's typed in. The first then keeps all the lines and the second is read afresh, so its time can count twice. A sentence that's pasted ahead of one with a set time takes that time too. The first is marked "check time" either way, so set both again.
+- **Marks on mirrored rows aren't counted.** "2 set times need checking" counts only one-sided rows, as the unread times do. So a marked mirrored row shows in the script alone, and the handout doesn't warn of it. Look down the script before you print.
+- **Time can be applied to words that another tab has changed** while it was open, with no mark. Edit in one tab at a time.
+- **A pasted list keeps its numbers,** so the handout numbers it twice. Delete them.
+- **A printed handout can end in blank sheets.** Print just the pages that have text.
+- **A very long row can freeze the page,** above all if it's kept to one side. Sentences with no capitals stay in one row, so begin each with a capital, or put each on its own line.
 
 ## The rules, and how they're kept
 
-The page goes by word lists, and doesn't understand English. **The proofs mostly start from how it has read a sentence, and that reading is only tested.** So it can misread a side, a part, a time or a belly with no mark or question, and then mirror wrongly or call uneven work even. [REVIEWS.md](REVIEWS.md) has cases. Check each row's colors and times, and use **Words** or **Time** to overrule them. A sentence that can be read both ways, such as "Start with the right leg", is taken to mean the side.
+The page goes by word lists, and doesn't understand English. **The proofs mostly start from how it has read a sentence, and that reading is only tested.** So it can misread a side, a part, a time or a belly with no mark or question, and then mirror wrongly or call uneven work even. "Limits" has cases. Check each row's colors and times, and use **Words** or **Time** to overrule them. A sentence that can be read both ways, such as "Start with the right leg", is taken to mean the side.
 
 The proofs are about the rules in site/src/rules, and hold for any text. Passing an edit to those rules and showing their answers is only tested, as are undo, saving and two tabs at once. The proofs don't rule out a panic, which is looked for by tests on jumbled words. No rule rests on a check at run time.
 
@@ -125,7 +152,7 @@ The proofs are about the rules in site/src/rules, and hold for any text. Passing
 
 **"Right" meaning correct and "left" meaning remaining are never swapped.** (wording.stet, sense.stet)
 - Proved: a word that the teacher has called not a side is never swapped. Unless she calls it a side, nor is one that's found to be in doubt, one just after "time", "seconds", "minutes", "oil", "is" or "feels", or one just before "pressure", "amount", "depth", "angle", "way" or "place".
-- Only tested: every other wording, on about 40 sentences. Finding that a word is in doubt, as in "the right neck support", and that rulings follow their words through edits.
+- Only tested: every other wording, on about 40 sentences. Finding that a word is in doubt, as in "the right neck support", and that a ruling holds through edits, or is back, whenever its word is between the same neighbors.
 
 **One-sided sentences are never copied across.** (sentence.stet, script.stet, balance.stet, handout.stet)
 - Proved: a one-sided sentence has no words and no time in the other passage, even after it's retyped, split, joined or ruled on. Each passage of the handout has just its own sentences, in order. Opening a file leaves each sentence on the side that the file gives.
@@ -133,11 +160,11 @@ The proofs are about the rules in site/src/rules, and hold for any text. Passing
 
 **Time is credited only to the client's body.** (mentions.stet, owners.stet, credits.stet, timing.stet, balance.stet)
 - Proved: time goes only to a part that's read as the client's, and that this row or an earlier one in the passage works on or has a time set for. A part after "your", "my" or "our" is the student's. One after "her", "his" or "their" is the client's, unless the sentence speaks of a student. A ruling on the "left" or "right" ahead of a part overrides both.
-- Only tested: finding the parts, and whose one is when nobody is named. Which words can come between "your" and its part, beyond a few such as "left" and "own". Telling "Hold it", which goes on with the last part, from "Warm up the oil", which doesn't.
+- Only tested: finding the parts, and whose one is when nobody is named. Which words can come between "your" and its part, beyond a few such as "left" and "own". Telling "Hold it", which goes on with the last part, from "Warm up the oil", which doesn't. Telling a part from "forearm pressure" or "the neck pillow", and work from a break.
 
-**Time lands on the side that's named for it.** (mentions.stet, earlier_sides.stet, focus.stet, timing.stet, balance.stet)
+**Time lands on the side that's named for it.** (mentions.stet, limb_sides.stet, earlier_sides.stet, focus.stet, timing.stet, balance.stet)
 - Proved: a part with one side in its name, as in "her left calf", is on that side, and "on each side" doesn't move it. Time that's counted goes to what its own clause works on, and a hold stays on the side that was last worked. Once "on the right" or "the other side" is read as a change of side, the time follows it. "The other side" leaves both sides as both, and stays on the limb after "one side of her ankle".
-- Only tested: recognizing those phrases. Any side that's named apart from its part, as in "her back on the left" or "take her right foot and press the sole".
+- Only tested: recognizing those phrases and "switch sides". Any side that's named apart from its part, as in "her back on the left", "the sole on her right foot" or "take her right foot and press the sole". That "then her right" shares the time.
 
 **None goes to a part that she only lies on, or that the student only watches.** (mentions.stet, timing.stet)
 - Proved: a part that's read as lain on, watched, steadied or in a posture gets no time for that, and a later hold doesn't refer to it. The teacher can still set a time for it.
