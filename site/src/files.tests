@@ -79,3 +79,15 @@ test "a script that was saved before circles were reversed keeps the copy that i
   expect column(tab, "Right") == [text]
   expect column(tab, "Left") == ["Make a clockwise turn of her left ankle."]
 }
+
+test "a script that was saved before rulings could lapse keeps its ruling and its set time" {
+  wording = `{"text":"Use the right finger.","rulings":["not_a_side"],"counterparts":[]}`
+  time = `{"lines":[{"seconds":40,"place":{"area":"calf","reach":"near"}}],"fit":"fits","counterparts":[]}`
+  sentence = "\{\"id\":1,\"written_on\":\"left\",\"wording\":{wording},\"set_time\":{time}}"
+  tab = open_tab("/")
+  tab.store(:unsent, "script", "\{\"sequences\":[\{\"id\":1,\"sentences\":[{sentence}]}]}")
+  tab.reload()
+  for text in ["Use othe right finger.", "Use the right finger."] { tab.type("Right 1.1", text) }
+  expect column(tab, "Left") == ["Use the right finger."]
+  expect helpers.credits(tab) == ["0:40 left calf", "set by you", "0:40 right calf", "set by you"]
+}

@@ -42,6 +42,9 @@ const jumble_pool: List<Text> = [
   "neck", "hand", "elbow", "straight", "locked", "down", "for 10s", "for 1:30", "3 times", "each",
   "her back", "on the left", "your arm", "on each side", "one side of", "the other side", "repeat",
   "1 min", "30", "a few seconds", "more times", "total", "staying off", "to the mat",
+  "clockwise", "tummy", "them on their", "from", "one foot", "place", "on her right leg",
+  "the calf", "on each leg",
+  "then her right", "switch sides", "pressure", "pillow", "break", "a", "in",
 ]
 
 type Picks = List<u8> where it.size <= 20
