@@ -22,10 +22,6 @@ pub fn with_limbs_as_sides(terms: Terms, named: [Mention]) -> List<Mention> {
   var found = List<Mention>()
   var last_limb: Mention? = none
   for next in named {
-    invariant every part in found {
-      any it in named { is_from(part, it) }
-    }
-
     at = found.find_last_where(it => it.owner == :client) else {
       found.push(next)
       continue

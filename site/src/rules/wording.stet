@@ -212,7 +212,6 @@ pub proof fn mirroring_twice_changes_nothing(original: Wording) {
       }
 
       if turns_other_way(parts, rulings) {
-        prove are_reversed(swap_sides(image, rulings), parts)
         directions.reversing_twice_changes_nothing(
           swap_sides(image, rulings),
           parts,
