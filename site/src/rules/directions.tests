@@ -190,7 +190,8 @@ test "the other way round of something that isn't work on her isn't work either"
 }
 
 test "the work goes on the other way after a pause" {
-  text = "Rotate it for 5s, pause briefly for 3s, then counterclockwise for 5s."
+  pause = each("pause briefly for 3s", "wait 3s for the joint to settle")
+  text = "Rotate it for 5s, {pause}, then counterclockwise for 5s."
   expect timed_after_a_knee(text)[1].uncounted == 3
 }
 

@@ -6,6 +6,7 @@ import ./crossings { Crossing }
 import ./durations { Amount }
 import ./grammar { placings, plain_form, techniques }
 import ./mentions { Mention }
+import ./pauses { is_pause }
 import ./reading { Reach }
 import ./terms { Terms }
 
@@ -134,7 +135,7 @@ pub fn turns(
 
 // Whether a clause that works nothing spends time on something else, and isn't just a pause.
 fn times_a_thing(terms: Terms, clause: Clause, stated: [Amount]) -> Bool {
-  stated.any(it => clause.has(it.first))
+  stated.any(it => clause.has(it.first) and not is_pause(terms, it))
     and terms.all[clause.from..clause.to].any(it => it.text is "the" | "your")
 }
 

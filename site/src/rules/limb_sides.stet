@@ -1,10 +1,10 @@
 // Reads a limb that's named only to give a part its side, as in "the sole on her right foot".
 import ./anatomy { limb_of, singular }
 import ./followers { after_part }
+import ./grammar
 import ./later_sides { after_manner }
 import ./mentions { Mention }
 import ./terms { Terms }
-import ./grammar
 
 // The same phrase with the same owner and role, and the same side if it had one of its own.
 spec fn is_from(part: Mention, original: Mention) -> Bool {
@@ -53,14 +53,14 @@ pub fn with_limbs_as_sides(terms: Terms, named: [Mention]) -> List<Mention> {
 fn names_side_of(terms: Terms, limb: Mention, part: Mention) -> Bool {
   // "Rest her foot on her right leg" puts one on the other, and "beside the knee" isn't at the
   // knee.
-  is_placed = grammar.plain_form(terms.at(part.lead)) is "place" | "put" | "rest" | "lay" | "set"
+  is_apart = grammar.plain_form(terms.at(part.lead)) is "place" | "put" | "rest" | "lay" | "set"
     | "cross" | "hook" | "with" | "beside" | "by" | "near"
   end = after_manner(terms, after_part(terms, part.head))
   is_set_off = terms.at(end) == "," and terms.is_break(after_manner(terms, limb.last + 1))
   terms.at(limb.lead) == "on"
     and limb.first == end + (if is_set_off { 2 } else { 1 })
     and takes_side(terms, part, limb)
-    and not is_placed
+    and not is_apart
 }
 
 // Whether a part of the client has no side yet, and belongs to this foot, hand, leg or arm of hers.

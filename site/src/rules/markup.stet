@@ -73,7 +73,7 @@ fn notes_on(parts: [Text], rulings: [Ruling], reading: Reading, named: [Mention]
 }
 
 fn whose_side(terms: Terms, at: Int, named: [Mention]) -> Meaning {
-  match named.first_where(it => it.first <= at <= it.last)?.owner else possessor(terms.at(at - 1)) {
+  match named.last_where(it => it.first <= at <= it.last)?.owner else possessor(terms.at(at - 1)) {
     some(:client) => :client
     some(:student) => :student
     none => :direction

@@ -147,3 +147,8 @@ test "a word that's used as a side is swapped or asked about, and never just kep
   expect (text, meanings(text).map(it => it is :kept(:correct | :remaining | :other)))
     == (text, [false])
 }
+
+test "the student's hand stays the student's, between a part and the limb that names its side" {
+  words = Wording { text: "Press the sole with your left thumb on her right foot." }
+  expect notes(words).map(it => it.meaning) == [:student, :client]
+}
