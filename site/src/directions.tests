@@ -51,6 +51,27 @@ test "the belly is circled the same way from either side, but only in its own se
   expect credits(tab) == ["1:00 belly, both sides", "1:00 belly, both sides"]
 }
 
+test "naming the belly in the copy that she wrote turns the other copy's circle back" {
+  tab = open_with(["Circle clockwise."])
+  expect column(tab, "Right") == ["Circle counterclockwise."]
+  tab.type("Left 1.1", "Circle her belly clockwise.")
+  expect column(tab, "Left") == ["Circle her belly clockwise."]
+  expect column(tab, "Right") == ["Circle her belly clockwise."]
+}
+
+test "a belly circle's sides are swapped until both are ruled not to be sides" {
+  text = "Circle her belly clockwise, up the right side and down the left side, for 1 minute."
+  tab = open_with([text])
+  expect column(tab, "Right")
+    == ["Circle her belly clockwise, up the left side and down the right side, for 1 minute."]
+  tab.click("Lefts and rights in Left 1.1")
+  tab.type("Meaning of “the right side”", "Not a side: keep “right” in both")
+  tab.type("Meaning of “the left side”", "Not a side: keep “left” in both")
+  tab.press("escape")
+  expect column(tab, "Left") == [text] and column(tab, "Right") == [text]
+  expect credits(tab) == ["1:00 belly, both sides", "1:00 belly, both sides"]
+}
+
 test "a belly that she only lies on keeps no direction" {
   tab = open_with([
     "With the client on her stomach, rotate her left ankle clockwise for 10 seconds.",

@@ -34,6 +34,15 @@ test "a sequence can be added, moved, removed and brought back" {
   expect tab.texts(css(".side-totals dd")) == ["4:25", "4:05"]
 }
 
+test "a sequence that's moved down comes later in the handout, and keeps its times" {
+  tab = open_tab("/")
+  tab.click("Options for sequence 1")
+  tab.click("Move down")
+  expect tab.texts(css(".side-totals dd")) == ["4:25", "4:05"]
+  tab.click("Handout")
+  expect tab.texts(css(".handout h3")) == ["Arm and shoulder", "Foot and leg lines"]
+}
+
 test "starting on the right changes the order of the columns, and not the words" {
   tab = open_with(["Press her left calf for 10s."])
   tab.click("Left only, 1.1")

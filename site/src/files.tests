@@ -41,6 +41,17 @@ test "the teacher's own work is replaced only if she agrees" {
   expect column(tab, "Left") == ["Lift her left foot."]
 }
 
+test "the example can take the place of her script, until that's undone" {
+  tab = open_with(["Lift her left foot."])
+  tab.click("Script")
+  tab.click("Show the example")
+  tab.click("Replace")
+  expect tab.value("Name of the script") == "Supine basics, week two"
+  expect tab.texts(css(".side-totals dd")) == ["4:25", "4:05"]
+  tab.click("Undo")
+  expect column(tab, "Left") == ["Lift her left foot."]
+}
+
 test "the untouched example makes way without a question" {
   tab = open_tab("/")
   tab.click("start your own")

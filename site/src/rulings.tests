@@ -1,5 +1,5 @@
 import test_tabs { BrowserTab, css, open_tab, wait }
-import ./helpers { column, open_with }
+import ./helpers { column, credits, open_with }
 
 with test_tabs
 
@@ -36,6 +36,18 @@ test "a new question waits until the typing pauses" {
   expect tab.count(css(".question")) == 0
 }
 
+test "a doubtful word that's corrected in the copy that she wrote is swapped and timed" {
+  text = "Press her left traps for 30 seconds."
+  tab = open_with([text])
+  expect copies(tab) == [text, text] and tab.count(css(".question")) == 1
+  expect credits(tab) == ["0:30 not counted", "0:30 not counted"]
+  tab.type("Left 1.1", "Press her left trapezius for 30 seconds.")
+  expect tab.count(css(".question, .doubts")) == 0
+  expect copies(tab)
+    == ["Press her left trapezius for 30 seconds.", "Press her right trapezius for 30 seconds."]
+  expect credits(tab) == ["0:30 left shoulder", "0:30 right shoulder"]
+}
+
 test "a word that shouldn't be swapped can be kept, through later edits" {
   tab = open_with(["Hold the oil in your right hand."])
   expect tab.value("Right 1.1") == "Hold the oil in your left hand."
@@ -46,6 +58,18 @@ test "a word that shouldn't be swapped can be kept, through later edits" {
   tab.press_in("Right 1.1", "end")
   tab.paste("Right 1.1", " Lift her right foot.")
   expect column(tab, "Left") == ["Hold the oil in your right hand.", "Lift her left foot."]
+}
+
+test "a side that's a fact is mirrored until it's ruled not a side, and the handout then keeps it" {
+  fact = "Pregnant clients must lie on their left side."
+  tab = open_with([fact])
+  expect column(tab, "Right") == ["Pregnant clients must lie on their right side."]
+  expect tab.count(css(".question, .doubts")) == 0
+  tab.click("Lefts and rights in Left 1.1")
+  tab.type("Meaning of “their left side”", "Not a side: keep “left” in both")
+  tab.reload()
+  tab.click("Handout")
+  expect tab.texts(css(".handout li")) == [fact, fact]
 }
 
 test "saying that a limb is the student's takes its time off the outline" {

@@ -67,6 +67,16 @@ test "a hold and a repeat go on from the places that were set, in either copy" {
   expect outline(tab) == ["0:33 hip", "0:22 knee", "hip 0:33", "knee 0:22"]
 }
 
+test "“Switch sides” takes a hold across from the place that was set" {
+  tab = open_with(["Press her left calf for 30 seconds.", "Switch sides.", "Hold for 20 seconds."])
+  tab.click("Time of Left 1.1")
+  tab.type("Area of line 1", "hip")
+  tab.click("Apply")
+  expect tab.texts(css(".copy:first-child .credits li"))
+    == ["0:30 left hip", "set by you", "0:20 right hip"]
+  expect outline(tab) == ["0:50 hip", "hip 0:50"] and tab.is_visible("Both sides are even")
+}
+
 test "a one-sided set time counts in its own passage alone" {
   tab = open_with([
     "Press her left thigh for 30 seconds.",
@@ -204,6 +214,21 @@ test "any other length is refused beside its line, and nothing is applied" {
   expect credits(tab) == before and tab.is_disabled("Undo")
   tab.click("Time of Left 1.1")
   expect lines(tab) == ["0:05 thigh left", "0:05 calf left"]
+}
+
+test "a time of over an hour is refused as it's read, and can be set as two lines" {
+  tab = open_with(["Press her left calf for 90 minutes."])
+  tab.click("Time of Left 1.1")
+  expect lines(tab) == ["90:00 calf left"]
+  tab.click("Apply")
+  expect tab.count(css(".refusal")) == 1 and credits(tab) == ["90:00 left calf", "90:00 right calf"]
+  tab.type("Length of line 1", "60:00")
+  tab.click("Add a line")
+  tab.type("Length of line 2", "30:00")
+  tab.click("Apply")
+  expect tab.texts(css(".copy:first-child .credits li"))
+    == ["60:00 left calf", "30:00 left calf", "set by you"]
+  expect outline(tab) == ["90:00 calf", "calf 90:00"]
 }
 
 test "a set time silences a one-sided question, and outlasts a ruling and a file" {
