@@ -1,5 +1,5 @@
 import test_tabs { css }
-import ./helpers { column, credits, open_left_only, open_with }
+import ./helpers { column, credits, open_left_only, open_with, outline }
 
 with test_tabs
 
@@ -11,7 +11,7 @@ test "a circle turns the other way on the other side, in the handout too, and no
   expect column(tab, "Right") == [right_ankle]
   expect tab.texts(css(".painted .swapped")) == ["left", "clockwise", "right", "counterclockwise"]
   expect tab.count(css(".question, .doubts, .painted .ink-kept")) == 0
-  expect tab.texts(css(".label")) == ["0:20 foot", "foot 0:20"]
+  expect outline(tab) == ["0:20 foot", "foot 0:20"]
   tab.click("Lefts and rights in Left 1.1")
   expect tab.texts(css(".rulings .phrase > span")) == ["left"]
   tab.press("escape")
@@ -78,7 +78,7 @@ test "a belly that she only lies on keeps no direction" {
   ])
   expect column(tab, "Right")
     == ["With the client on her stomach, rotate her right ankle counterclockwise for 10 seconds."]
-  expect tab.texts(css(".label")) == ["0:10 foot", "foot 0:10"]
+  expect outline(tab) == ["0:10 foot", "foot 0:10"]
 }
 
 test "a direction that's changed in the other copy turns the first one round, until it's undone" {
@@ -116,7 +116,7 @@ test "a set time is marked when its direction is changed, and not when that's mi
   expect tab.texts(css("dialog h2")) == ["Time in the right passage"]
   tab.type("Length of line 1", "0:30")
   tab.click("Apply")
-  expect credits(tab) == set and tab.texts(css(".label")) == ["0:30 foot", "foot 0:30"]
+  expect credits(tab) == set and outline(tab) == ["0:30 foot", "foot 0:30"]
   tab.type("Left 1.1", "Rotate her left ankle counterclockwise for 20 seconds.")
   expect tab.texts(css(".credits .unchecked")) == ["check time", "check time"]
   tab.type("Left 1.1", left_ankle)

@@ -1,5 +1,5 @@
 import test_tabs { css, open_tab, wait }
-import ./helpers { column, open_with }
+import ./helpers { column, credits, open_with }
 
 with test_tabs
 
@@ -58,7 +58,7 @@ test "a sentence is moved on both sides, and a hold then follows its new neighbo
   tab.press("down")
   tab.press("space")
   expect column(tab, "Right") == ["Press her right hip.", "Lift her right foot.", "Hold 10s."]
-  expect tab.texts(css(".credits li")) == ["0:10 left foot", "0:10 right foot"]
+  expect credits(tab) == ["0:10 left foot", "0:10 right foot"]
 }
 
 test "two tabs share one script, and Undo can't erase the other's work" {

@@ -1,5 +1,5 @@
 import test_tabs { css, open_tab }
-import ./helpers { column, open_with }
+import ./helpers { column, credits, open_with }
 
 with test_tabs
 
@@ -78,7 +78,7 @@ test "a script that was saved before times could be set opens as it did" {
     tab.type("Open a file", "Old.json")
   }
 
-  expect tab.texts(css(".credits li")) == ["0:30 right calf"]
+  expect credits(tab) == ["0:30 right calf"]
 }
 
 test "a script that was saved before circles were reversed keeps the copy that it saved" {
@@ -100,5 +100,5 @@ test "a script that was saved before rulings could lapse keeps its ruling and it
   tab.reload()
   for text in ["Use othe right finger.", "Use the right finger."] { tab.type("Right 1.1", text) }
   expect column(tab, "Left") == ["Use the right finger."]
-  expect helpers.credits(tab) == ["0:40 left calf", "set by you", "0:40 right calf", "set by you"]
+  expect credits(tab) == ["0:40 left calf", "set by you", "0:40 right calf", "set by you"]
 }

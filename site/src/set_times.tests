@@ -1,10 +1,7 @@
 import test_tabs { BrowserTab, css, open_tab, wait }
-import ./helpers { column, credits, open_with }
+import ./helpers { column, credits, first_credits, open_with, outline }
 
 with test_tabs
-
-// The outline's labels: the client's left from head to foot, and then her right.
-fn outline(tab: BrowserTab) -> List<Text> { tab.texts(css(".label")) }
 
 fn lines(tab: BrowserTab) -> List<Text> {
   List.filled_by(tab.count(css("dialog input")), i => {
@@ -60,7 +57,7 @@ test "a hold and a repeat go on from the places that were set, in either copy" {
     "Repeat on the other side for 10 seconds.",
   ])
   set_time(tab, "Right 1.1", [("0:20", "hip", "Right"), ("0:10", "knee", "Right")])
-  expect tab.texts(css(".copy:first-child .credits li")) == [
+  expect first_credits(tab) == [
     "0:20 left hip", "0:10 left knee", "set by you", "0:08 left hip", "0:07 left knee",
     "0:05 right hip", "0:05 right knee",
   ]
@@ -72,8 +69,7 @@ test "“Switch sides” takes a hold across from the place that was set" {
   tab.click("Time of Left 1.1")
   tab.type("Area of line 1", "hip")
   tab.click("Apply")
-  expect tab.texts(css(".copy:first-child .credits li"))
-    == ["0:30 left hip", "set by you", "0:20 right hip"]
+  expect first_credits(tab) == ["0:30 left hip", "set by you", "0:20 right hip"]
   expect outline(tab) == ["0:50 hip", "hip 0:50"] and tab.is_visible("Both sides are even")
 }
 
@@ -108,8 +104,7 @@ test "a hold passes over a row that's set to no time" {
   tab.click("Remove line 2")
   tab.click("Remove line 1")
   tab.click("Apply")
-  expect tab.texts(css(".copy:first-child .credits li"))
-    == ["0:30 left calf", "takes no time", "set by you", "0:10 left calf"]
+  expect first_credits(tab) == ["0:30 left calf", "takes no time", "set by you", "0:10 left calf"]
   expect outline(tab) == ["0:40 calf", "calf 0:40"]
 }
 
@@ -178,13 +173,12 @@ test "a sentence that's typed after a set row is read, and joining them keeps bo
     tab.press(if key == ' ' { "space" } else { "{key}" })
   }
 
-  left = css(".copy:first-child .credits li")
-  expect tab.texts(left) == ["0:40 left calf", "set by you", "0:20 left hip"]
+  expect first_credits(tab) == ["0:40 left calf", "set by you", "0:20 left hip"]
   set_time(tab, "Left 1.2", [("0:25", "hip", "Left")])
   tab.press_in("Left 1.2", "home")
   tab.press("backspace")
   expect column(tab, "Left").size == 1
-  expect tab.texts(left) == ["0:40 left calf", "0:25 left hip", "set by you", "check time"]
+  expect first_credits(tab) == ["0:40 left calf", "0:25 left hip", "set by you", "check time"]
 }
 
 test "lengths are taken in either form, and lines for the same place add up" {
@@ -226,8 +220,7 @@ test "a time of over an hour is refused as it's read, and can be set as two line
   tab.click("Add a line")
   tab.type("Length of line 2", "30:00")
   tab.click("Apply")
-  expect tab.texts(css(".copy:first-child .credits li"))
-    == ["60:00 left calf", "30:00 left calf", "set by you"]
+  expect first_credits(tab) == ["60:00 left calf", "30:00 left calf", "set by you"]
   expect outline(tab) == ["90:00 calf", "calf 90:00"]
 }
 
@@ -260,8 +253,7 @@ test "a set time moves with its row" {
   tab.press_in("Move Breathe.", "space")
   tab.press("down")
   tab.press("space")
-  expect tab.texts(css(".copy:first-child .credits li"))
-    == ["0:10 not counted", "0:05 right upper arm", "set by you"]
+  expect first_credits(tab) == ["0:10 not counted", "0:05 right upper arm", "set by you"]
 }
 
 test "a time can be set by the keyboard alone" {

@@ -1,9 +1,7 @@
 import test_tabs { css, open_tab, wait }
-import ./helpers { open_left_only, open_on, open_with }
-import ./rules/credits { Place }
+import ./helpers { credits, open_left_only, open_on, open_with, outline }
+import ./rules/fixtures { set_line, set_to, shared }
 import ./rules/sentence { Sentence }
-import ./rules/set_times { SetLine }
-import ./rules/wording { Wording }
 
 with test_tabs
 
@@ -44,9 +42,9 @@ test "sides with the same total can still be uneven" {
 test "each copy says where its time goes, and the student gets none" {
   tab = open_with(["Shake your left hand for 10s."])
   expect tab.is_visible("Nothing is timed yet") and tab.count(css(".area.timed")) == 0
-  expect tab.texts(css(".credits li")) == ["0:10 not counted", "0:10 not counted"]
+  expect credits(tab) == ["0:10 not counted", "0:10 not counted"]
   tab.type("Left 1.1", "Press her right hip for 10s, then her belly for 5s.")
-  expect tab.texts(css(".credits li"))
+  expect credits(tab)
     == ["0:10 right hip", "0:05 belly, both sides", "0:10 left hip", "0:05 belly, both sides"]
 }
 
@@ -64,7 +62,7 @@ test "an area can be picked, to mark the sentences that work on it" {
 test "a hold after a one-sided sentence goes to a different place in each copy" {
   tab = open_with(["Press her left calf.", "Lift her left foot.", "Hold 5s."])
   tab.click("Right only, 1.2")
-  expect tab.texts(css(".credits li")) == ["0:05 left calf", "0:05 right foot"]
+  expect credits(tab) == ["0:05 left calf", "0:05 right foot"]
 }
 
 test "time on the client's right is shaded on the right of the outline, by its label" {
@@ -95,7 +93,7 @@ test "the student's own time, or a pause, doesn't go to the part that's worked n
     "Wait 30 seconds before pressing her left calf again.",
     "Let her rest on her back for 2 minutes.",
   ])
-  expect tab.texts(css(".credits li")) == [
+  expect credits(tab) == [
     "0:15 not counted", "0:15 not counted", "0:30 not counted", "0:30 not counted",
     "2:00 not counted", "2:00 not counted",
   ]
@@ -126,7 +124,7 @@ test "both sides of one ankle, kept to the left, show the feet as uneven" {
     "Press one side of her left ankle for 30 seconds, then the other side for 30 seconds.",
   ])
   tab.click("Left only, 1.1")
-  expect tab.texts(css(".label")) == ["1:00 foot", "foot 0:00"]
+  expect outline(tab) == ["1:00 foot", "foot 0:00"]
   expect tab.texts(css(".gap")) == ["The right foot gets 1 minute less than the left."]
 }
 
@@ -147,8 +145,7 @@ test "a time that can't be read is marked in both copies, and adds nothing" {
     "Do this three more times.",
   )
   tab = open_with(["Press her left calf for 30 seconds.", text])
-  expect tab.texts(css(".credits li"))
-    == ["0:30 left calf", "0:30 right calf", "time not read", "time not read"]
+  expect credits(tab) == ["0:30 left calf", "0:30 right calf", "time not read", "time not read"]
 }
 
 test "the sides aren't called even while a one-sided time isn't read" {
@@ -157,8 +154,8 @@ test "the sides aren't called even while a one-sided time isn't read" {
     "Press her left calf for a few minutes.",
   ])
   tab.click("Left only, 1.2")
-  expect tab.texts(css(".credits li")) == ["0:30 left thigh", "0:30 right thigh", "time not read"]
-  expect tab.texts(css(".label")) == ["0:30 thigh", "thigh 0:30"]
+  expect credits(tab) == ["0:30 left thigh", "0:30 right thigh", "time not read"]
+  expect outline(tab) == ["0:30 thigh", "thigh 0:30"]
   expect tab.texts(css(".verdict h2")) == ["1 one-sided time wasn’t read"]
   expect not tab.screen().contains("are even")
   tab.click("Handout")
@@ -207,9 +204,7 @@ test "an unread time is reported though nothing else is timed, if it's one-sided
 
 // A mirrored sentence that's set to a minute on both feet.
 fn set_to_a_minute(id: Int, text: Str) -> Sentence {
-  var sentence = Sentence { id, written_on: :left, wording: Wording { text } }
-  sentence.set_lines(some([SetLine { seconds: 60, place: Place { area: :foot, reach: :both } }]))
-  sentence
+  set_to(shared(text, id: id), [set_line(60, :foot, :both)])
 }
 
 test "set times to check are counted beside unread ones and any imbalance, if they're one-sided" {
@@ -217,7 +212,7 @@ test "set times to check are counted beside unread ones and any imbalance, if th
     set_to_a_minute(1, "Palm both feet."),
     set_to_a_minute(2, "Rub both feet."),
     set_to_a_minute(3, "Pull both feet."),
-    Sentence { id: 4, written_on: :left, wording: Wording { text: "Breathe." } },
+    shared("Breathe.", id: 4),
   ])
   for row in 1..=3 { tab.type("Left 1.{row}", "Hold both feet.") }
   expect tab.count(css(".credits .unchecked")) == 6 and tab.is_visible("Both sides are even")
@@ -263,7 +258,7 @@ test "on a desktop, a row's credits use the width of their column" {
 
 test "“on her right foot” after a part of it only names that part's side" {
   tab = open_left_only(["Press the sole on her right foot for 30 seconds."])
-  expect helpers.credits(tab) == ["0:30 right foot"]
+  expect credits(tab) == ["0:30 right foot"]
   expect tab.texts(css(".gap")) == ["The left foot gets 30 seconds less than the right."]
 }
 
@@ -272,14 +267,14 @@ test "so does “on her right leg”, and “on each leg” gives it each side" 
     ("Press the calf on her right leg for 30 seconds.", "0:30 right calf"),
     ("Press her calf for 30 seconds on each leg.", "0:30 calf, both sides"),
   )
-  expect helpers.credits(open_left_only([text])).join(", ") == answer
+  expect credits(open_left_only([text])).join(", ") == answer
 }
 
 test "“then her right” is the same part on that side, and shares the time" {
   (first, second) = each(("left", "right"), ("right", "left"))
   (ending, time) = each((" each", "0:30"), ("", "0:15"))
   tab = open_left_only(["Press her {first} calf, then her {second}, for 30 seconds{ending}."])
-  expect helpers.credits(tab) == ["{time} {first} calf", "{time} {second} calf"]
+  expect credits(tab) == ["{time} {first} calf", "{time} {second} calf"]
   expect tab.is_visible("Both sides are even")
 }
 
@@ -288,7 +283,7 @@ test "“Switch sides” takes a hold across" {
     "Press her left calf for 30 seconds.",
     "Switch sides and hold for 20 seconds.",
   ])
-  expect helpers.credits(tab) == ["0:30 left calf", "0:20 right calf"]
+  expect credits(tab) == ["0:30 left calf", "0:20 right calf"]
 }
 
 test "the student's limb and a thing get none of the client's time" {
@@ -298,7 +293,7 @@ test "the student's limb and a thing get none of the client's time" {
     ("Stretch your left wrist and the forearm for 10 seconds.", "0:10 not counted"),
     ("Warm the neck pillow for 2 minutes.", "2:00 not counted"),
   )
-  expect helpers.credits(open_left_only([text])).join(", ") == answer
+  expect credits(open_left_only([text])).join(", ") == answer
 }
 
 test "a break isn't counted, and the work goes on after it" {
@@ -307,7 +302,7 @@ test "a break isn't counted, and the work goes on after it" {
     "5 minute break",
     "Hold for 20 seconds.",
   ])
-  expect helpers.credits(tab) == ["0:30 left calf", "5:00 not counted", "0:20 left calf"]
+  expect credits(tab) == ["0:30 left calf", "5:00 not counted", "0:20 left calf"]
   expect tab.texts(css(".label.left")) == ["0:50 calf"]
 }
 
@@ -318,5 +313,5 @@ test "work on the client keeps its time, beside those same words" {
     ("Lift one foot and shake it for 10 seconds.", "0:10 left foot"),
     ("Press her left calf for 30 seconds without a break.", "0:30 left calf"),
   )
-  expect helpers.credits(open_left_only([text])).join(", ") == answer
+  expect credits(open_left_only([text])).join(", ") == answer
 }

@@ -1,23 +1,6 @@
-import ./credits { Place }
+import ./fixtures { only, set_line, set_to, shared }
 import ./set_times { Length }
 import ./wording { Wording }
-
-fn shared(text: Str) -> Sentence {
-  Sentence { id: 0, written_on: :left, wording: Wording { text } }
-}
-
-fn only(side: Side, text: Str) -> Sentence {
-  Sentence { id: 0, written_on: side, wording: Wording { text }, is_one_sided: true }
-}
-
-fn set_line(seconds: Length, area: Area, reach: Reach) -> SetLine {
-  SetLine { seconds, place: Place { area, reach } }
-}
-
-fn set_to(take sentence: Sentence, lines: List<SetLine>) -> Sentence {
-  sentence.set_lines(lines)
-  sentence
-}
 
 fn report(sentences: [Sentence]) -> Text {
   totals([Timetable.of(sentences)])

@@ -1,3 +1,4 @@
+import ./fixtures { made_up_word }
 import ./wording { Wording }
 
 fn is_about(text: Str) -> Bool { is_about_belly(Reading(Wording { text }, :left)) }
@@ -62,7 +63,7 @@ const names: List<Text> = [
 
 // No list of the things that a teacher calls her work could be complete, so the noun is made up.
 test "a belly that only describes the student's work is the client's" (letters: List<u8>) {
-  noun = "zq" + letters.first_items(8).map(it => "{Char('a' + it % 26)}").join("") + "k"
+  noun = made_up_word(letters)
   for name in names {
     for lead in ["Keep", "Begin with", "Move on from", "Weigh this against", "In"] {
       text = "{lead} your {name} {noun} and go clockwise."

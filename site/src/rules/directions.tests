@@ -1,10 +1,7 @@
-import ./mentions { Mention }
+import ./fixtures { mirror, timings }
 import ./reading { Reading }
-import ./sides { Side }
-import ./timing { Timing, time_sentence }
+import ./timing { Timing }
 import ./wording { Ruling, Wording }
-
-fn mirror(text: Str) -> Text { Wording { text }.mirrored().text }
 
 test "a direction is reversed, with its capitals and its article, and comes back as it was" {
   (text, image) = each(
@@ -99,17 +96,12 @@ test "drawn sentences are mirrored as a plain model says, and no time moves" (pi
     unturned.push(form.replace("#", "a clockwise"))
   }
 
-  words = Wording { text: written.join(", then ") }
-  expect words.mirrored().text == due.join(", then ")
-  timing = timing_of(words, :left)
-  expect timing == timing_of(words.mirrored(), :right)
-    and timing == timing_of(Wording { text: unturned.join(", then ") }, :left)
+  text = written.join(", then ")
+  expect mirror(text) == due.join(", then ")
+  timing = timings([text])[0]
+  expect timing == timings([mirror(text)], side: :right)[0]
+    and timing == timings([unturned.join(", then ")])[0]
   expect is_belly or not timing.credits.any(it => it.place.area == :belly)
-}
-
-fn timing_of(words: Wording, side: Side) -> Timing {
-  var focus = List<Mention>()
-  time_sentence(Reading(words, side), edit focus)
 }
 
 // Each "#" stands for a word that says how the work is done.
@@ -144,12 +136,7 @@ const phrases: List<Text> = [
 type Phrases = List<u8> where it.size <= 12
 
 fn timed_after_a_knee(text: Str) -> List<Timing> {
-  var focus = List<Mention>(), timings = List<Timing>()
-  for it in ["Bend her left knee.", text, "Hold for 5s."] {
-    timings.push(time_sentence(Reading(Wording { text: it }, :left), edit focus))
-  }
-
-  timings
+  timings(["Bend her left knee.", text, "Hold for 5s."])
 }
 
 test "any sentence is timed as if its directions said “slowly”, and so is a later hold" (

@@ -1,3 +1,5 @@
+import ./fixtures { made_up_word, mirror }
+
 fn meanings(text: Str) -> List<Meaning> { notes(Wording { text }).map(note => note.meaning) }
 
 fn inked(text: Str, ink: Ink) -> Text {
@@ -47,12 +49,12 @@ test "a word that could be a side is asked about" {
 test "a word that the page doesn't know, after “the right” and a part, is never guessed at" (
   letters: List<u8>,
 ) {
-  made_up = "zq" + letters.map(it => "{Char('a' + it % 26)}").join("") + "k"
+  made_up = made_up_word(letters)
   for word in [made_up, "{made_up}s", "{made_up}ing", "support", "rest", "cradles", "หมอน"] {
     for part in ["neck", "finger", "upper arm", "lower back", "shoulder blade", "feet"] {
       for side in ["right", "left"] {
         text = "Give her the {side} {part} {word} for her size."
-        expect Wording { text }.mirrored().text == text and meanings(text) == [:kept(:unsure)]
+        expect mirror(text) == text and meanings(text) == [:kept(:unsure)]
 
         // A ruling comes first, and so does "her" or "your".
         ruled = Wording { text, rulings: [:client] }
@@ -84,7 +86,7 @@ test "everyday instructions are swapped without a question" {
     "Rock the left leg side to side.",
     "Press the left calf 30s x3.",
   )
-  expect Wording { text }.mirrored().text == text.replace("left", "right")
+  expect mirror(text) == text.replace("left", "right")
   expect meanings(text) == [:client]
 }
 

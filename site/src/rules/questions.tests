@@ -1,10 +1,7 @@
 import ./balance { Timetable, imbalances, totals }
+import ./fixtures { only, shared }
 import ./sides { Side }
 import ./wording { Wording }
-
-fn only(side: Side, text: Str) -> Sentence {
-  Sentence { id: 0, written_on: side, wording: Wording { text }, is_one_sided: true }
-}
 
 test "one-sided work shows on its own side, or else is asked about and then does" {
   (side, passage) = (each(Side.all), each(Side.all))
@@ -33,7 +30,7 @@ test "a word is asked about if a later hold depends on it" {
 test "a word that bears on no time is asked about only if it's mirrored" {
   text = each("Take the left one.", "Knead her left hand for 25s, working along the left edge.")
   expect questions(only(:left, text)).is_empty()
-  expect questions(Sentence { ..only(:left, text), is_one_sided: false }).size == 1
+  expect questions(shared(text)).size == 1
 }
 
 const jumble_pool: List<Text> = [

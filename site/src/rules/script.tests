@@ -1,13 +1,6 @@
+import ./fixtures { sequence_of }
 import ./markup
 import ./wording { Ruling, Wording }
-
-fn sequence_of(texts: [Str]) -> Sequence {
-  sentences = List.filled_by(texts.size, i => {
-    Sentence { id: i + 1, written_on: :left, wording: Wording { text: texts[i] } }
-  })
-
-  Sequence { id: 1, sentences }
-}
 
 fn words(sequence: Sequence, side: Side) -> List<Text> {
   sequence.sentences.filter_map(it => it.on(side)?.text)

@@ -1,18 +1,16 @@
 import json
+import ./fixtures { sequence_of, set_line }
 import ./script { Script, Sequence }
-import ./sentence { Sentence }
 import ./wording { Ruling }
 
 const calf = "Press her left calf for a while."
 
-// Rows that are written for the left side. Each has one line of so many seconds, or no set time.
-fn rows(given: [(Str, Length?)]) -> Sequence {
-  var sequence = Sequence { id: 1 }
-  for i, (text, length) in given {
-    var sentence = Sentence { id: i + 1, written_on: :left, wording: Wording { text } }
-    place = Place { area: :calf, reach: :near }
-    if length is some(seconds) { sentence.set_lines(some([SetLine { seconds, place }])) }
-    sequence.sentences.push(sentence)
+// Shared rows, each with one line of so many seconds, or no set time.
+fn set_rows(given: [(Str, Length?)]) -> Sequence {
+  var sequence = sequence_of(given.map(it => it.0))
+  for i, (_, length) in given {
+    seconds = length else continue
+    sequence.sentences[i].set_lines(some([set_line(seconds, :calf, :near)]))
   }
 
   sequence
@@ -45,7 +43,7 @@ fn report(sequence: Sequence) -> Text {
 }
 
 test "other words mark a set time, until they're typed back in either copy" {
-  var sequence = rows([(calf, 40)])
+  var sequence = set_rows([(calf, 40)])
   (from, to) = each(("a while", "a long while"), ("Press", "press"), ("her ", "her  "))
   swap_in(edit sequence, each(Side.all), from, to)
   expect report(sequence) == "40?"
@@ -54,7 +52,7 @@ test "other words mark a set time, until they're typed back in either copy" {
 }
 
 test "a side that's typed over is a difference, even if it's a word that isn't swapped" {
-  var sequence = rows([(each(calf, "Press her left piriformis."), 40)])
+  var sequence = set_rows([(each(calf, "Press her left piriformis."), 40)])
   if each(false, true) { sequence.sentences[0].rule(:left, 0, each(Ruling.all)) }
   side = each(Side.all)
   (from, to) = if text_on(sequence, side).contains("left") {
@@ -73,7 +71,7 @@ test "a side that's typed over is a difference, even if it's a word that isn't s
 }
 
 test "spaces at the ends neither make the mark nor clear it" {
-  var sequence = rows([(calf, 40)])
+  var sequence = set_rows([(calf, 40)])
   (side, space) = (each(Side.all), each(" ", "\t", "\u{a0}"))
   retype(edit sequence, side, "{space}{text_on(sequence, side)}{space}")
   expect report(sequence) == "40"
@@ -85,7 +83,7 @@ test "spaces at the ends neither make the mark nor clear it" {
 }
 
 test "a ruling that lapses as its neighbor is mistyped and mended leaves no mark" {
-  var sequence = rows([("Press her left piriformis.", 30)])
+  var sequence = set_rows([("Press her left piriformis.", 30)])
   sequence.sentences[0].rule(:left, 0, :client)
   side = each(Side.all)
   swap_in(edit sequence, side, "piriformis", "piriformus")
@@ -100,7 +98,7 @@ type Steps = List<(Step, Side)> where it.size <= 12
 const opening = "With your left thumb, "
 
 test "the mark is on just while some typing stands, through any rulings and sides" (steps: Steps) {
-  var sequence = rows([("press her left calf along the left edge for a while", 40)])
+  var sequence = set_rows([("press her left calf along the left edge for a while", 40)])
   var has_opening = false, has_ending = false
   for (step, side) in steps {
     if not sequence.sentences[0].is_on(side) { continue }
@@ -138,14 +136,14 @@ test "the first piece with words keeps the set time" {
     ("Kneel. ", "", "40? -"),
     ("\nKneel.\n", "", "- 40? -"),
   )
-  var sequence = rows([(calf, 40)])
+  var sequence = set_rows([(calf, 40)])
   side = each(Side.all)
   retype(edit sequence, side, "{ahead}{text_on(sequence, side)}{after}")
   expect report(sequence) == answer
 }
 
 test "a row that's emptied loses its set time, and can't be given one" {
-  var sequence = rows([(calf, 40)])
+  var sequence = set_rows([(calf, 40)])
   retype(edit sequence, each(Side.all), each("", " ", "\u{a0}"))
   expect report(sequence) == "-"
   sequence.sentences[0].set_lines(some([]))
@@ -156,12 +154,12 @@ test "a row that's emptied loses its set time, and can't be given one" {
 test "joined rows keep the lines of both, and only an empty row adds no mark" {
   hip = "Rock her left hip."
   (given, answer) = each(
-    (rows([(calf, 40), (hip, 25)]), "40+25?"),
-    (rows([(calf, 40), (hip, none)]), "40?"),
-    (rows([(calf, none), (hip, 25)]), "25?"),
-    (rows([(calf, none), (hip, none)]), "-"),
-    (rows([(" ", none), (hip, 25)]), "25"),
-    (rows([(calf, 40), (" ", none)]), "40"),
+    (set_rows([(calf, 40), (hip, 25)]), "40+25?"),
+    (set_rows([(calf, 40), (hip, none)]), "40?"),
+    (set_rows([(calf, none), (hip, 25)]), "25?"),
+    (set_rows([(calf, none), (hip, none)]), "-"),
+    (set_rows([(" ", none), (hip, 25)]), "25"),
+    (set_rows([(calf, 40), (" ", none)]), "40"),
   )
   var sequence = given
   expect sequence.join_with_previous(1, each(Side.all)) is not none
@@ -171,21 +169,21 @@ test "joined rows keep the lines of both, and only an empty row adds no mark" {
 test "parting joined rows clears the mark only if the time is back with its own words" {
   (first, second, answer) =
     each((some(40), none, "40 -"), (none, some(25), "25? -"), (some(40), some(25), "40+25? -"))
-  var sequence = rows([(calf, first), ("Rock her left hip.", second)])
+  var sequence = set_rows([(calf, first), ("Rock her left hip.", second)])
   _ = sequence.join_with_previous(1, each(Side.all))
   swap_in(edit sequence, each(Side.all), ". ", ".\n")
   expect report(sequence) == answer
 }
 
 test "a row that's cut in two and joined again is marked" {
-  var sequence = rows([(calf, 40)])
+  var sequence = set_rows([(calf, 40)])
   swap_in(edit sequence, :left, " for", "\nfor")
   _ = sequence.join_with_previous(1, :left)
   expect text_on(sequence, :left) == calf and report(sequence) == "40?"
 }
 
 test "a file keeps set times and their marks" {
-  var sequence = rows([(calf, 40), (calf, 3600), (calf, 1), (calf, 2), (calf, none)])
+  var sequence = set_rows([(calf, 40), (calf, 3600), (calf, 1), (calf, 2), (calf, none)])
   swap_in(edit sequence, :right, "while", "bit")
   _ = sequence.join_with_previous(3, :left)
   sequence.sentences[3].id = 4
@@ -195,7 +193,7 @@ test "a file keeps set times and their marks" {
 }
 
 test "a file with a length outside the limits is refused" {
-  file = json.encode(Script { sequences: [rows([(calf, 40)])] })
+  file = json.encode(Script { sequences: [set_rows([(calf, 40)])] })
   expect Script.from_file(file.replace(":40", ":41")) is not none
   expect Script.from_file(file.replace(":40", each(":0", ":-5", ":3601", ":1.5", ":null"))) is none
 }
@@ -206,7 +204,7 @@ test "typing the words back clears the mark, whichever copy has been turned roun
     "Turn her left ankle Counter-Clockwise for a while.",
     "Circle her belly anticlockwise for a while.",
   )
-  var sequence = rows([(text, 40)])
+  var sequence = set_rows([(text, 40)])
   side = each(Side.all)
   original = text_on(sequence, side)
   retype(edit sequence, each(Side.all), each("Go clockwise.", "Go anti-clockwise.", "Rest."))
@@ -217,7 +215,7 @@ test "typing the words back clears the mark, whichever copy has been turned roun
 }
 
 test "a ruled word next to a direction is no difference, though the direction differs in each copy" {
-  var sequence = rows([("Roll it left clockwise for a while.", 40)])
+  var sequence = set_rows([("Roll it left clockwise for a while.", 40)])
   sequence.sentences[0].rule(:left, 0, :client)
   side = each(Side.all)
   swap_in(edit sequence, side, "while", "bit")

@@ -1,17 +1,5 @@
+import ./fixtures { counted, made_up_word, spent, timings }
 import ./sides { Side }
-import ./wording { Wording }
-
-// Where the time in the last of these sentences goes.
-fn spent(sentences: [Str]) -> Text {
-  var focus = List<Mention>(), timing = Timing {}
-  for text in sentences {
-    timing = time_sentence(Reading(Wording { text }, :left), edit focus)
-  }
-
-  var parts = timing.credits.map(it => "{it.place.reach.name} {it.place.area.name} {it.seconds}")
-  if timing.uncounted > 0 { parts.push("uncounted {timing.uncounted}") }
-  parts.join(", ")
-}
 
 test "time goes to the client's part, and not to the student's" {
   expect spent(["With your right hand, press her left calf for 30 seconds."]) == "near calf 30"
@@ -246,11 +234,8 @@ type Picks = List<u8> where it.size <= 30
 
 test "any jumble of a teacher's phrases can be timed, and loses no second" (picks: Picks) {
   chosen = picks.map(pick => phrase_pool[pick % phrase_pool.size])
-  reading = Reading(Wording { text: chosen.join(" ") }, :left)
-  var focus = List<Mention>()
-  timing = time_sentence(reading, edit focus)
-  expect timing.credits.sum(it => Int(it.seconds)) + timing.uncounted
-    == 10 * chosen.count(it => it == "for 10s")
+  timing = timings([chosen.join(" ")])[0]
+  expect counted(timing) + timing.uncounted == 10 * chosen.count(it => it == "for 10s")
 }
 
 // A step of a lesson, drawn as values so that its seconds are known without reading its words.
@@ -306,18 +291,16 @@ fn Step.written(self) -> (Text, Int) {
 }
 
 test "the counted and uncounted seconds are the stated times, with their repeats" (steps: Steps) {
-  var counted = 0, uncounted = 0
+  var working = 0, idle = 0
   for step in steps {
     is_work = step.doing is :calf | :leg | :feet | :each_part
-    if is_work { counted += step.written().1 } else { uncounted += step.written().1 }
+    if is_work { working += step.written().1 } else { idle += step.written().1 }
   }
 
   for link in [", then ", "; ", ". "] {
     text = steps.map(it => it.written().0).join(link)
-    var focus = List<Mention>()
-    timing = time_sentence(Reading(Wording { text }, :left), edit focus)
-    expect (text, timing.credits.sum(it => Int(it.seconds)), timing.uncounted)
-      == (text, counted, uncounted)
+    timing = timings([text])[0]
+    expect (text, counted(timing), timing.uncounted) == (text, working, idle)
   }
 }
 
@@ -502,7 +485,7 @@ test "a part that's worked into a posture is still worked" {
 
 // No list of describing words can be complete, so one of these is made up.
 test "a part that's called “your” gets no time, whatever words describe it" (letters: List<u8>) {
-  made_up = "zq" + letters.first_items(8).map(it => "{Char('a' + it % 26)}").join("") + "k"
+  made_up = made_up_word(letters)
   for words in [made_up, "left {made_up}", "{made_up} left", "two", "warm", "strong working"] {
     for part in ["arms", "wrist", "knee", "lower back", "thigh adductors"] {
       expect spent(["Press her calf.", "Stretch your {words} {part} for 9s."]) == "uncounted 9"
@@ -566,7 +549,7 @@ test "time on the oil or the wall isn't the client's" {
 
 // No list of the things in a room can be complete, so the thing is made up.
 test "time that's spent on anything else never goes to the last part" (letters: List<u8>) {
-  thing = "zq" + letters.first_items(8).map(it => "{Char('a' + it % 26)}").join("") + "k"
+  thing = made_up_word(letters)
   for verb in ["Warm", "Lean", "Press firmly", "Walk slowly"] {
     for way in ["", " up", " out", " on", " down on", " back against", " around", " over to"] {
       for object in ["the {thing}", "a {thing}", "her {thing}", "the edge of the {thing}s"] {

@@ -1,14 +1,9 @@
-import ./mentions { Mention }
-import ./reading { Reading }
-import ./timing { time_sentence }
-import ./wording { Wording }
+import ./fixtures { counted, made_up_word, timings }
 
 // The seconds that a sentence credits after work on the calf, and how many of its times are unread.
 fn timed(text: Str) -> (Int, Int) {
-  var focus = List<Mention>()
-  _ = time_sentence(Reading(Wording { text: "Press her left calf." }, :left), edit focus)
-  timing = time_sentence(Reading(Wording { text }, :left), edit focus)
-  (timing.credits.sum(it => Int(it.seconds)), timing.unread)
+  timing = timings(["Press her left calf.", text])[1]
+  (counted(timing), timing.unread)
 }
 
 test timed {
@@ -70,7 +65,7 @@ test "each time is either counted or marked, whatever else its sentence has" (pi
 
 // No list of vague amounts can be complete, so this one is made up.
 test "an amount that the page doesn't know is marked, in any unit" (letters: List<u8>) {
-  amount = "zq" + letters.first_items(8).map(it => "{Char('a' + it % 26)}").join("") + "k"
+  amount = made_up_word(letters)
   for unit in ["seconds", "secs", "sec", "minutes", "minute", "mins", "min", "breaths"] {
     expect (unit, timed("Hold for {amount} {unit}.")) == (unit, (0, 1))
   }

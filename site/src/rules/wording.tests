@@ -1,4 +1,4 @@
-fn mirror(text: Str) -> Text { Wording { text }.mirrored().text }
+import ./fixtures { mirror }
 
 fn mirrors(a: Str, b: Str) -> Bool { mirror(a) == b and mirror(b) == a }
 
