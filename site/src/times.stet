@@ -11,10 +11,10 @@ pub live imbalances = balance.imbalances(@totals)
 pub live verdict = Verdict.of(@timetables, @totals)
 
 // Where each one-sided time is that wasn't read.
-pub live missing = cells_by((timetable, at) => timetable.missing[at])
+pub live unread = cells_by((timetable, at) => timetable.unread[at])
 
-pub live missing_notice =
-  "{@missing.size.with_noun("one-sided time wasn’t", "one-sided times weren’t")} read"
+pub live unread_notice =
+  "{@unread.size.with_noun("one-sided time wasn’t", "one-sided times weren’t")} read"
 
 // Where each one-sided row is that's marked "check time".
 pub live unchecked = cells_by((timetable, at) => if timetable.unchecked[at] { 1 } else { 0 })
@@ -25,7 +25,7 @@ pub live unchecked_notice =
 pub live headline = match @verdict {
   :untimed => "Nothing is timed yet"
   :even => "Both sides are even"
-  :unknown => if @missing.is_empty() { @unchecked_notice } else { @missing_notice }
+  :unknown => if @unread.is_empty() { @unchecked_notice } else { @unread_notice }
   :uneven(areas) => "{areas.with_noun("area is", "areas are")} uneven"
 }
 

@@ -185,7 +185,7 @@ test "unread times are counted beside any imbalance, and the first can be reache
   tab.click("Right only, 1.2")
   expect tab.texts(css(".verdict h2")) == ["1 area is uneven"]
   expect tab.texts(css(".gap")) == ["The right calf gets 30 seconds less than the left."]
-  expect tab.texts(css(".missing")) == ["3 one-sided times weren’t read. Go there"]
+  expect tab.texts(css(".verdict .unread")) == ["3 one-sided times weren’t read. Go there"]
   tab.click("Go there, to the first time that wasn’t read")
   expect tab.is_focused("Right 1.2")
   tab.click("Handout")

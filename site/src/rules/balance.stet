@@ -7,16 +7,16 @@ import ./reading { Reach, Reading }
 import ./sentence { Sentence }
 import ./set_times { SetLine, is_timed_as_set, parts_of, time_lines }
 import ./sides { Side }
-import ./timing { Timing, adds_up, is_in, is_on, time_sentence, touched, turns_in }
+import ./timing { Timing, adds_up, changes_in, is_in, is_on, time_sentence, touched }
 
 // The timing of each sentence of a sequence, in the passage for each side. A sentence that isn't in
-// a passage takes no time there. `missing` has, for each sentence, how many of its times weren't
+// a passage takes no time there. `unread` has, for each sentence, how many of its times weren't
 // read and would go to one passage alone. `unchecked` says whether each is one-sided and marked
 // "check time".
 pub data Timetable {
   left: List<Timing>,
   right: List<Timing>,
-  missing: List<Size>,
+  unread: List<Size>,
   unchecked: List<Bool>,
 }
 
@@ -59,9 +59,9 @@ pub fn Timetable.of(sentences: [Sentence]) -> Timetable {
     }
   }
 
-  // Every mark on a one-sided sentence is a missing time, and no mark on a mirrored one is.
-  claim result.missing.size == sentences.size and every i, it in sentences {
-    result.missing[i]
+  // Every mark on a one-sided sentence counts as unread here, and no mark on a mirrored one does.
+  claim result.unread.size == sentences.size and every i, it in sentences {
+    result.unread[i]
       == if it.is_one_sided { result.left[i].unread + result.right[i].unread } else { 0 }
   }
 
@@ -73,7 +73,7 @@ pub fn Timetable.of(sentences: [Sentence]) -> Timetable {
   (on_left, on_right) =
     (sentences.map(it => it.is_on(:left)), sentences.map(it => it.is_on(:right)))
   (left, right) = (time_passage(sources, on_left), time_passage(sources, on_right))
-  missing = List.filled_by(sentences.size, i => {
+  unread = List.filled_by(sentences.size, i => {
     if on_left[i] and on_right[i] {
       0
     } else if on_left[i] {
@@ -84,7 +84,7 @@ pub fn Timetable.of(sentences: [Sentence]) -> Timetable {
   })
 
   unchecked = sentences.map(it => it.is_one_sided and it.needs_check())
-  Timetable { left, right, missing, unchecked }
+  Timetable { left, right, unread, unchecked }
 }
 
 pub fn Timetable.on(self, side: Side) -> [Timing] {
@@ -103,7 +103,7 @@ spec fn is_timed_at(at: Int, timing: Timing, sources: [Source], is_included: [Bo
   match sources[at] {
     :set(lines) => is_timed_as_set(timing, lines)
     :words(reading) => adds_up(timing, reading) and every given in timing.credits {
-      is_on(given.place, worked_before(at, sources, is_included), turns_in(reading))
+      is_on(given.place, worked_before(at, sources, is_included), changes_in(reading))
         and any earlier in 0..=at {
           is_included[earlier] and is_in(given.place.area, worked_in(sources[earlier]))
         }
@@ -124,7 +124,7 @@ spec fn worked_before(at: Int, sources: [Source], is_included: [Bool]) -> [Menti
   before = worked_before(at - 1, sources, is_included)
   if not is_included[at - 1] { return before }
   match sources[at - 1] {
-    :words(reading) => worked_after(before, turns_in(reading))
+    :words(reading) => worked_after(before, changes_in(reading))
     :set(lines) => if lines.size == 0 { before } else { parts_of(lines) }
   }
 }

@@ -398,7 +398,7 @@ test "a set time replaces all that was read, counted or not" {
   expect report([sentence]) == "foot 0/5"
   timetable = Timetable.of([sentence])
   expect timetable.left[0].uncounted == 0 and timetable.left[0].unread == 0
-  expect timetable.missing == [0] and length_of(timetable.left) == 5
+  expect timetable.unread == [0] and length_of(timetable.left) == 5
 }
 
 test "lines for the same place add up, even past the longest length" {

@@ -53,7 +53,7 @@ fn is_detail(terms: Terms, earlier: Mention, part: Mention) -> Bool {
 }
 
 // The verbs, and the other words, that can come between the client and "on her back".
-const postures = vocabulary("""
+const lying_verbs = vocabulary("""
   lie lies lying rest relax turn roll stay sit kneel lay remain remains settle settles settled is
   are be positioned
   """)
@@ -89,7 +89,7 @@ fn is_lain_on(terms: Terms, named: [Mention], part: Mention) -> Bool {
   if not is_client { return grammar.opens_clause(terms, at + 1) and says_lie }
 
   start = if terms.at(at - 1) is "the" | "your" { at - 1 } else { at }
-  words.any(it => postures.has(it))
+  words.any(it => lying_verbs.has(it))
     or grammar.opens_clause(terms, start)
     or positionings.has(plain_form(terms.at(start - 1)))
 }
@@ -102,7 +102,7 @@ fn is_hands(terms: Terms, named: [Mention], at: Int) -> Bool {
 
 fn is_about_lying(terms: Terms, at: Int) -> Bool {
   word = terms.at(at)
-  postures.has(plain_form(word))
+  lying_verbs.has(plain_form(word))
     or fillers.has(word)
     or grammar.is_adverb(word)
     or numbers.number_at(terms, at) is not none

@@ -1,9 +1,9 @@
 // Splits a sentence into its instructions, so that each time is matched with the right limb.
+import ./before_or_after { before_or_after_clauses }
 import ./crossings { Crossing }
 import ./durations { Amount }
 import ./grammar { is_action, opens_clause, techniques, watchings }
 import ./mentions { Mention, is_kept_off }
-import ./other_times { other_times }
 import ./postures { is_posed }
 import ./terms { Terms }
 
@@ -52,7 +52,7 @@ pub fn clauses(
   // Every term is in just one clause, so no time can be skipped or taken twice.
   claim every at in 0..terms.size() { holders(result, at) == 1 }
 
-  others = other_times(terms, named, stated)
+  others = before_or_after_clauses(terms, named, stated)
   mains = instructions(terms, named, stated, crossed, others)
   var found = List<Clause>()
   for i, main in mains {
@@ -120,7 +120,7 @@ fn instructions(
     if not whole.has(at) { continue }
     is_new_verb =
       is_instruction(terms, at, named) or others.any(it => it.to == at) and is_action(terms.at(at))
-    is_turn = terms.at(at) is "then" | "while" | ";" | "." | "!" | "?"
+    ends_clause = terms.at(at) is "then" | "while" | ";" | "." | "!" | "?"
       or terms.at(at) == "as" and watchings.has(terms.at(verb else -1))
       or terms.at(at) == "and" and others.any(it => it.from == at + 1)
       or starts_next_item(terms, from, at, named, stated)
@@ -128,7 +128,8 @@ fn instructions(
     has_content = verb is not none
       or named.any(it => from <= it.head < at and it.role != :aside)
       or crossed.any(it => from <= it.last < at)
-    if is_turn and has_content or is_new_verb and verb is not none and terms.at(at) != "repeat" {
+    if ends_clause and has_content
+        or is_new_verb and verb is not none and terms.at(at) != "repeat" {
       found.push(Clause { ..whole, from, to: at, verb })
       (from, verb) = (at, none)
     }

@@ -64,7 +64,7 @@ test "jumbled directions come back as they were, and both copies read alike" (
 }
 
 // Each spelling and its mirror, as the rules give them.
-const turns: List<(Text, Text)> = [
+const spellings: List<(Text, Text)> = [
   ("a clockwise", "a counterclockwise"),
   ("a counterclockwise", "a clockwise"),
   ("a counter-clockwise", "a clockwise"),
@@ -89,8 +89,8 @@ type Picks = List<(u8, u8)> where it.size <= 4
 test "drawn sentences are mirrored as a plain model says, and no time moves" (picks: Picks) {
   is_belly = picks.any(it => steps[it.0 % steps.size].1)
   var written = List<Text>(), due = List<Text>(), unturned = List<Text>()
-  for (step, turn) in picks {
-    (form, (here, there)) = (steps[step % steps.size].0, turns[turn % turns.size])
+  for (step, spelling) in picks {
+    (form, (here, there)) = (steps[step % steps.size].0, spellings[spelling % spellings.size])
     written.push(form.replace("#", here))
     due.push(form.replace("left", "right").replace("#", if is_belly { here } else { there }))
     unturned.push(form.replace("#", "a clockwise"))
@@ -141,9 +141,9 @@ fn timed_after_a_knee(text: Str) -> List<Timing> {
 
 test "any sentence is timed as if its directions said “slowly”, and so is a later hold" (
   picks: Phrases,
-  turn: u8,
+  spelling: u8,
 ) {
-  direction = ["clockwise", "Counterclockwise", "anti-clockwise"][turn % 3]
+  direction = ["clockwise", "Counterclockwise", "anti-clockwise"][spelling % 3]
   text = picks.map(it => phrases[it % phrases.size]).join(" ")
   expect (text, timed_after_a_knee(text.replace("#", direction)))
     == (text, timed_after_a_knee(text.replace("#", "slowly")))

@@ -12,7 +12,7 @@ import ./terms { Terms }
 
 // What a clause does with the focus. One that `foretells` only says what comes next, as in "before
 // stretching her hip", so its parts become the focus only if there's none.
-pub type Turn =
+pub type FocusChange =
   | works(List<Mention>)
   | foretells(List<Mention>)
   | crosses(Crossing)
@@ -41,11 +41,11 @@ fn on_each_side(part: Mention) -> Mention {
   if part.has_own_side { part } else { Mention { ..part, reach: :both } }
 }
 
-// What's being worked after these turns, and on which side, if `earlier` was before them.
-pub spec fn worked_after(earlier: [Mention], turns: [Turn]) -> [Mention] {
-  if turns.size == 0 { return earlier }
-  before = worked_after(earlier, turns[..turns.size - 1])
-  match turns[turns.size - 1] {
+// What's being worked after these changes, and on which side, if `earlier` was before them.
+pub spec fn worked_after(earlier: [Mention], changes: [FocusChange]) -> [Mention] {
+  if changes.size == 0 { return earlier }
+  before = worked_after(earlier, changes[..changes.size - 1])
+  match changes[changes.size - 1] {
     :works(parts) => parts
     :foretells(parts) => if before.size == 0 { parts } else { before }
     :crosses(crossing) => before.map(it => crossed_over(it, crossing))
@@ -67,8 +67,8 @@ pub spec fn is_one_of(part: Mention, parts: [Mention]) -> Bool {
 // A clause that names a part to work takes up that part, on its own side. It adds another side only
 // by "on each side" or a crossing of its own, and it can't go on with the work and pass over such a
 // crossing.
-spec fn is_turn_of(
-  turn: Turn,
+spec fn is_change_in(
+  change: FocusChange,
   terms: Terms,
   clause: Clause,
   named: [Mention],
@@ -79,7 +79,7 @@ spec fn is_turn_of(
     .filter(it => clause.has(it.head) and is_touched(it))
     .map(it => if is_each { on_each_side(it) } else { it })
   crossing = crossed.first_where(it => clause.has(it.last))
-  match turn {
+  match change {
     :works(parts) | :foretells(parts) => (every it in own { it.role != :worked or parts.has(it) })
       and every part in parts {
         any it in own {
@@ -87,46 +87,46 @@ spec fn is_turn_of(
         }
       }
     else => (every it in own { it.role != :worked })
-      and (if turn is :crosses(way) { crossing == way })
-      and (if turn is :goes_on | :goes_to_each_side {
-        crossing is none and is_each == (turn is :goes_to_each_side)
+      and (if change is :crosses(way) { crossing == way })
+      and (if change is :goes_on | :goes_to_each_side {
+        crossing is none and is_each == (change is :goes_to_each_side)
       })
   }
 }
 
-// The turn that each clause takes.
-pub fn turns(
+// The change that each clause makes to the focus.
+pub fn focus_changes(
   terms: Terms,
   all: [Clause],
   named: [Mention],
   stated: [Amount],
   crossed: [Crossing],
-) -> List<Turn> {
+) -> List<FocusChange> {
   claim result.size == all.size
-  claim every i, it in result { is_turn_of(it, terms, all[i], named, crossed) }
+  claim every i, it in result { is_change_in(it, terms, all[i], named, crossed) }
   claim every i, it in result {
     if it is :foretells(_) {
       all[i].is_remark and stated.all(time => not all[i].has(time.first))
     }
   }
 
-  var found = List<Turn>(), has_worked = false, is_elsewhere = false
+  var found = List<FocusChange>(), has_worked = false, is_elsewhere = false
   for clause in all {
-    var turn = turn_of(terms, clause, named, crossed)
+    var change = change_in(terms, clause, named, crossed)
 
     // After "Stir the oil for 10 seconds", a "then clockwise" is still about the oil.
-    if is_elsewhere and clause.verb is none and turn is :goes_on {
-      turn = :waits
+    if is_elsewhere and clause.verb is none and change is :goes_on {
+      change = :waits
     } else {
-      is_elsewhere = turn is :waits and times_a_thing(terms, clause, stated)
+      is_elsewhere = change is :waits and times_a_thing(terms, clause, stated)
     }
 
     // After "Press her calf before stretching her hip", a hold is still on the calf.
     if has_worked and clause.is_remark and not stated.any(it => clause.has(it.first)) {
-      found.push(:foretells(if turn is :works(parts) { parts } else { [] }))
+      found.push(:foretells(if change is :works(parts) { parts } else { [] }))
     } else {
-      has_worked = turn is not :leaves | :waits
-      found.push(turn)
+      has_worked = change is not :leaves | :waits
+      found.push(change)
     }
   }
 
@@ -139,8 +139,8 @@ fn times_a_thing(terms: Terms, clause: Clause, stated: [Amount]) -> Bool {
     and terms.all[clause.from..clause.to].any(it => it.text is "the" | "your")
 }
 
-fn turn_of(terms: Terms, clause: Clause, named: [Mention], crossed: [Crossing]) -> Turn {
-  claim is_turn_of(result, terms, clause, named, crossed) and result is not :foretells(_)
+fn change_in(terms: Terms, clause: Clause, named: [Mention], crossed: [Crossing]) -> FocusChange {
+  claim is_change_in(result, terms, clause, named, crossed) and result is not :foretells(_)
 
   here = named.filter(it => clause.has(it.head))
   verb = plain_form(terms.at(clause.verb else -1))
@@ -152,7 +152,7 @@ fn turn_of(terms: Terms, clause: Clause, named: [Mention], crossed: [Crossing]) 
   crossing = crossed.first_where(it => clause.has(it.last))
   if not parts.is_empty() {
     if says_each_side(terms, clause) { parts = parts.map(it => on_each_side(it)) }
-    prove is_turn_of(:works(parts), terms, clause, named, crossed)
+    prove is_change_in(:works(parts), terms, clause, named, crossed)
 
     // "Press her left calf and her right", or "then her right".
     if crossing is some(it)
@@ -198,7 +198,7 @@ fn is_each_side(terms: Terms, at: Int) -> Bool {
 }
 
 // Moves the focus on, and returns the parts that get the clause's time.
-pub fn Turn.follow(self, edit focus: List<Mention>) -> List<Mention> {
+pub fn FocusChange.follow(self, edit focus: List<Mention>) -> List<Mention> {
   match self {
     :works(parts) => focus = copy parts
     :foretells(parts) => if focus.is_empty() { focus = copy parts }

@@ -11,8 +11,9 @@ import ./sides { side_named }
 import ./terms { Terms }
 import ./wording { Ruling, Wording, ruling_at, turns_other_way }
 
-// What a "left" or a "right" was taken to mean. It's swapped unless it's kept.
-pub type Meaning = client | student | direction | kept(Kept)
+// What a "left" or a "right" was taken to mean. It's swapped unless it's kept. The one in "turn
+// left" is `unowned`.
+pub type Meaning = client | student | unowned | kept(Kept)
 
 // `nth` counts the sentence's lefts and rights, and `piece` is the word's place among all its
 // pieces. `before` and `after` are the words next to it.
@@ -36,7 +37,7 @@ pub fn Meaning.description(self) -> Str {
   match self {
     :client => "the client’s side"
     :student => "the student’s side"
-    :direction => "a direction"
+    :unowned => "a direction"
     :kept(:correct) => "“correct”"
     :kept(:remaining) => "“remaining”"
     :kept(:other) => "not a side"
@@ -76,7 +77,7 @@ fn whose_side(terms: Terms, at: Int, named: [Mention]) -> Meaning {
   match named.last_where(it => it.first <= at <= it.last)?.owner else possessor(terms.at(at - 1)) {
     some(:client) => :client
     some(:student) => :student
-    none => :direction
+    none => :unowned
   }
 }
 
@@ -128,7 +129,7 @@ fn paint(edit inks: List<Ink>, terms: Terms, first: Int, last: Int, ink: Ink) {
 pub table ink_of(meaning: Meaning) -> Ink {
   :client        => :client
   :student       => :student
-  :direction     => :plain
+  :unowned       => :plain
   :kept(:unsure) => :unsure
   :kept(_)       => :kept
 }

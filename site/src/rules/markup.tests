@@ -8,7 +8,7 @@ fn inked(text: Str, ink: Ink) -> Text {
 
 test "each left and right is explained" {
   expect meanings("Put your right hand on her left knee and turn left.")
-    == [:student, :client, :direction]
+    == [:student, :client, :unowned]
   expect meanings("Press her neck on the left.") == [:client]
   expect meanings("Kneel at her left side, on your right.") == [:client, :student]
   expect meanings("With time left, find the right depth right there.")

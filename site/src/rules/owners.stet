@@ -80,7 +80,7 @@ pub fn likely_owner(terms: Terms, first: Int, head: Int) -> Owner {
   if is_placed_on_her(terms, first, head) { return :student }
   is_tool = hands.has(noun) or other_tools.has(noun)
   is_students = if lead is "with" | "using" | "use" | "uses" {
-    is_tool and not is_next_in_turn(earlier) and not is_position(next)
+    is_tool and not gives_order(earlier) and not is_position(next)
   } else if hands.has(noun) {
     is_applied =
       next is "into" | "against" | "along" | "on" | "onto" | "over" | "up" | "down" | "together"
@@ -123,7 +123,7 @@ fn names_her_part(terms: Terms, from: Int) -> Bool {
   owner == :client and is_body_part(terms.at(at)) and grammar.thing_described(terms, at) is none
 }
 
-// "Start with the left foot."
-fn is_next_in_turn(verb: Str) -> Bool {
+// Whether "with" after this verb says which part comes when, as in "Start with the left foot."
+fn gives_order(verb: Str) -> Bool {
   verb is "start" | "begin" | "continue" | "finish" | "end" | "repeat"
 }

@@ -17,7 +17,7 @@ pub fn retyped(before: Wording, text: Str) -> Wording {
   same_start = old_parts.common_prefix(new_parts)
   same_end = old_parts[same_start.size..].common_suffix(new_parts[same_start.size..])
   (was, now) = (settings(old_parts), settings(new_parts))
-  (early, late) = (side_words(same_start), side_words(same_end))
+  (early, late) = (count_side_words(same_start), count_side_words(same_end))
 
   // The unruled words are among these too, so that none of them takes a twin's ruling.
   standing = List.filled_by(was.size, nth => {
@@ -75,7 +75,7 @@ fn lasting_counterparts(
   same_end: [Text],
 ) -> List<Direction> {
   (was, now) = (directions(old_parts), directions(new_parts))
-  (early, late) = (direction_words(same_start), direction_words(same_end))
+  (early, late) = (count_directions(same_start), count_directions(same_end))
   List.filled_by(now.size, nth => {
     is_in_place = nth < early or was.size == now.size
     if not is_in_place and nth < now.size - late { return Direction {} }
@@ -143,16 +143,16 @@ pub fn joined(first: Wording, second: Wording) -> Wording {
   if whole.lapsed.is_empty() { whole } else { retyped(whole, whole.text) }
 }
 
-fn side_words(parts: [Text]) -> Size { parts.count(part => is_side_word(part)) }
+fn count_side_words(parts: [Text]) -> Size { parts.count(part => is_side_word(part)) }
 
 fn all_rulings(wording: Wording) -> List<Ruling> {
-  List.filled_by(side_words(pieces(wording.text)), i => wording.rulings.get(i) else :unruled)
+  List.filled_by(count_side_words(pieces(wording.text)), i => wording.rulings.get(i) else :unruled)
 }
 
-fn direction_words(parts: [Text]) -> Size { parts.count(part => has_direction(part)) }
+fn count_directions(parts: [Text]) -> Size { parts.count(part => has_direction(part)) }
 
 fn all_counterparts(wording: Wording) -> List<Direction> {
-  count = direction_words(pieces(wording.text))
+  count = count_directions(pieces(wording.text))
   List.filled_by(count, i => wording.counterparts.get(i) else Direction {})
 }
 
@@ -169,30 +169,30 @@ pub fn split(whole: Wording) -> List<Part> {
   for (end, next) in breaks(whole.text) {
     text = unicode.trim(whole.text[start..end])
     words = pieces(text)
-    (sides, turns) = (side_words(words), direction_words(words))
+    (side_count, direction_count) = (count_side_words(words), count_directions(words))
     if parts.is_empty() or not text.is_empty() {
       wording = Wording {
         text,
-        rulings: rulings.first_items(sides),
-        counterparts: counterparts.first_items(turns),
+        rulings: rulings.first_items(side_count),
+        counterparts: counterparts.first_items(direction_count),
       }
 
       parts.push(Part { start, wording })
     }
 
-    rulings.remove_range(0, sides)
-    counterparts.remove_range(0, turns)
+    rulings.remove_range(0, side_count)
+    counterparts.remove_range(0, direction_count)
     start = next
   }
 
   last = Wording { text: whole.text[start..], rulings, counterparts, lapsed: [] }
   parts.push(Part { start, wording: last })
-  for it in whole.lapsed { hand_on(it, edit parts) }
+  for it in whole.lapsed { pass_on(it, edit parts) }
   parts
 }
 
 // A lapsed ruling goes with its word, or if that's gone, to the first sentence with words.
-fn hand_on(lapsed: Precedent, edit parts: List<Part>) {
+fn pass_on(lapsed: Precedent, edit parts: List<Part>) {
   claim parts.size == old parts.size
 
   var ahead = 0

@@ -34,7 +34,7 @@ pub fn names_side(terms: Terms, at: Int) -> Bool {
     "left" if is_in_doubt(terms, at) => false
     "left" => describes_part(terms, at)
       or is_owned(terms, at)
-      or is_direction(terms, at)
+      or follows_move(terms, at)
       or is_one_of_two(terms, at)
     else => false
   }
@@ -182,12 +182,13 @@ fn is_side_of_midline(terms: Terms, at: Int) -> Bool {
   is_manner and terms.at(at - 2) == "on" and areas_named(terms.at(at - 3)).any(it => it.is_midline)
 }
 
-const turns = vocabulary("turn lean shift step rock roll look tilt slide move twist swing face")
+const moving_verbs =
+  vocabulary("turn lean shift step rock roll look tilt slide move twist swing face")
 
-// "Then turn left."
-fn is_direction(terms: Terms, at: Int) -> Bool {
-  is_turn = turns.has(terms.at(at - 1)) and grammar.opens_clause(terms, at - 1)
-  is_turn and (terms.is_break(at + 1) or terms.at(at + 1) is "and" | "then" | "for")
+// Whether it says which way to move, as in "Then turn left."
+fn follows_move(terms: Terms, at: Int) -> Bool {
+  is_move = moving_verbs.has(terms.at(at - 1)) and grammar.opens_clause(terms, at - 1)
+  is_move and (terms.is_break(at + 1) or terms.at(at + 1) is "and" | "then" | "for")
 }
 
 // "From left to right", or "her left and right hips".

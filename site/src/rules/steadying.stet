@@ -1,8 +1,8 @@
 // Tells a part that's held steady while another is worked from one whose work is the hold itself.
+import ./before_or_after { before_or_after_clauses }
 import ./durations { Amount, durations }
 import ./grammar { governing_verb, holds, is_unbroken, opens_clause, plain_form }
 import ./mentions { Mention }
-import ./other_times { other_times }
 import ./reading { Reading }
 import ./terms { Terms, vocabulary }
 
@@ -12,7 +12,7 @@ pub fn steadied_parts(reading: Reading, named: [Mention]) -> List<Mention> {
   held = named.filter(it => it.role == :worked and hold_on(terms, it) is not none)
   if held.is_empty() { return [] }
   stated = durations(reading)
-  others = other_times(terms, named, stated)
+  others = before_or_after_clauses(terms, named, stated)
   phrases = named.map(it => others.find_where(other => other.has(it.head)))
 
   held.filter(part => {

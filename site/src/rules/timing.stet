@@ -5,7 +5,7 @@ import ./clauses { Clause, clauses, holders }
 import ./credits { Credit, Place, credit }
 import ./crossings { Crossing, crossings }
 import ./durations { Amount, count_at, durations, is_total, repeats }
-import ./focus { Turn, is_one_of, is_touched, turns, worked_after }
+import ./focus { FocusChange, focus_changes, is_one_of, is_touched, worked_after }
 import ./mentions { Mention, mentions }
 import ./pauses { is_pause }
 import ./reading { Reading }
@@ -34,15 +34,15 @@ spec fn Stint.seconds(self) -> Int {
 // A sentence's stints, how many of its times weren't read, and the focus that it leaves behind.
 data Plan { stints: List<Stint>, unread: Size, focus: List<Mention> }
 
-// Whether a part is being worked, on this very side, once these turns have followed `earlier`.
-spec fn is_among(part: Mention, earlier: [Mention], taken: [Turn]) -> Bool {
-  worked_after(earlier, taken).has(part)
+// Whether a part is being worked, on this very side, once these changes have followed `earlier`.
+spec fn is_among(part: Mention, earlier: [Mention], changes: [FocusChange]) -> Bool {
+  worked_after(earlier, changes).has(part)
 }
 
-// Whether a place on the client is being worked, on this very side, after one of these turns.
-pub spec fn is_on(place: Place, earlier: [Mention], taken: [Turn]) -> Bool {
-  any i in 0..taken.size {
-    credits.is_clients(place, worked_after(earlier, taken[..i + 1]))
+// Whether a place on the client is being worked, on this very side, after one of these changes.
+pub spec fn is_on(place: Place, earlier: [Mention], changes: [FocusChange]) -> Bool {
+  any i in 0..changes.size {
+    credits.is_clients(place, worked_after(earlier, changes[..i + 1]))
   }
 }
 
@@ -51,10 +51,16 @@ pub spec fn is_in(area: Area, parts: [Mention]) -> Bool {
   any it in parts { it.owner == :client and it.areas.has(area) }
 }
 
-pub spec fn turns_in(reading: Reading) -> [Turn] {
+pub spec fn changes_in(reading: Reading) -> [FocusChange] {
   (named, stated) = (mentions(reading), durations(reading))
   crossed = crossings(reading, named)
-  turns(reading.terms, clauses(reading.terms, named, stated, crossed), named, stated, crossed)
+  focus_changes(
+    reading.terms,
+    clauses(reading.terms, named, stated, crossed),
+    named,
+    stated,
+    crossed,
+  )
 }
 
 pub spec fn touched(reading: Reading) -> [Mention] {
@@ -78,8 +84,8 @@ pub fn time_sentence(reading: Reading, edit focus: List<Mention>) -> Timing {
 
   // It goes to the side that's being worked. After a crossing, that's the side that was named, or
   // across from the last one for "the other side".
-  claim every given in result.credits { is_on(given.place, old focus, turns_in(reading)) }
-  claim focus == worked_after(old focus, turns_in(reading))
+  claim every given in result.credits { is_on(given.place, old focus, changes_in(reading)) }
+  claim focus == worked_after(old focus, changes_in(reading))
 
   // The counted and uncounted seconds add up to the stated times, each with its repeats.
   spec planned = plan(
@@ -157,10 +163,15 @@ spec fn repeats_nothing(terms: Terms) -> Bool {
   every at in 0..terms.size() { terms.at(at) != "each" and count_at(terms, at) is none }
 }
 
-spec fn is_in_turn(stint: Stint, earlier: [Mention], all: [Clause], taken: [Turn]) -> Bool {
-  any i in 0..taken.size {
+spec fn follows_its_clause(
+  stint: Stint,
+  earlier: [Mention],
+  all: [Clause],
+  changes: [FocusChange],
+) -> Bool {
+  any i in 0..changes.size {
     all[i].has(stint.stated.first)
-      and every it in stint.targets { is_among(it, earlier, taken[..i + 1]) }
+      and every it in stint.targets { is_among(it, earlier, changes[..i + 1]) }
   }
 }
 
@@ -189,14 +200,14 @@ fn plan(
 
   // Each time goes to what's being worked in its own clause.
   spec in_order = clauses(terms, named, stated, crossed)
-  spec due = turns(terms, in_order, named, stated, crossed)
-  claim every it in result.stints { is_in_turn(it, earlier, in_order, due) }
+  spec due = focus_changes(terms, in_order, named, stated, crossed)
+  claim every it in result.stints { follows_its_clause(it, earlier, in_order, due) }
   claim result.focus == worked_after(earlier, due)
 
   var stints = List<Stint>(), focus: List<Mention> = earlier
   var earlier_count: Amount? = none
   all = clauses(terms, named, stated, crossed)
-  taken = turns(terms, all, named, stated, crossed)
+  changes = focus_changes(terms, all, named, stated, crossed)
   for i, clause in all {
     invariant stints.map(it => it.stated) == all[..i].flat_map(it => times_in(it, stated))
     invariant every it in stints { is_repeated_as_written(terms, it) }
@@ -206,16 +217,16 @@ fn plan(
     }
 
     invariant every it in focus { is_one_of(it, allowed) }
-    invariant every it in stints { is_in_turn(it, earlier, all, taken) }
-    invariant focus == worked_after(earlier, taken[..i])
+    invariant every it in stints { follows_its_clause(it, earlier, all, changes) }
+    invariant focus == worked_after(earlier, changes[..i])
 
-    if taken[i] is :foretells(_) and not focus.is_empty() { continue }
-    targets = taken[i].follow(edit focus)
-    prove focus == worked_after(earlier, taken[..i + 1])
+    if changes[i] is :foretells(_) and not focus.is_empty() { continue }
+    targets = changes[i].follow(edit focus)
+    prove focus == worked_after(earlier, changes[..i + 1])
     prove every it in targets + focus { is_one_of(it, allowed) }
     here = stated.filter(it => clause.has(it.first))
     count = count_in(terms, clause)
-    has_own_parts = taken[i] is :works(_) and targets.size > 1
+    has_own_parts = changes[i] is :works(_) and targets.size > 1
     added = here.map(duration => {
       // In "Press three times and hold for 5 seconds each", the count is a clause away.
       is_each = terms.at(duration.last + 1) == "each"
@@ -238,10 +249,10 @@ fn plan(
 
     prove every it in added {
       all[i].has(it.stated.first)
-        and every part in it.targets { is_among(part, earlier, taken[..i + 1]) }
+        and every part in it.targets { is_among(part, earlier, changes[..i + 1]) }
     }
 
-    prove every it in added { is_in_turn(it, earlier, all, taken) }
+    prove every it in added { follows_its_clause(it, earlier, all, changes) }
     stints.append(added)
     earlier_count = count
   }

@@ -11,11 +11,11 @@ pub fn Verdict.is_warning(self) -> Bool { self is :unknown | :uneven(_) }
 pub fn Verdict.of(timetables: [Timetable], totals: [AreaTime]) -> Verdict {
   spec differs = any it in totals { it.left != it.right }
   spec is_in_doubt = any it in timetables {
-    (any times in it.missing { times > 0 }) or it.unchecked.has(true)
+    (any times in it.unread { times > 0 }) or it.unchecked.has(true)
   }
 
   // The sides are called even just when some time is counted, no area differs and no one-sided time
-  // is missing or needs checking.
+  // is unread or needs checking.
   claim (result == :even)
     == (not differs and not is_in_doubt and any it in totals { it.left + it.right > 0 })
 
@@ -25,7 +25,7 @@ pub fn Verdict.of(timetables: [Timetable], totals: [AreaTime]) -> Verdict {
 
   areas = imbalances(totals).size
   if areas > 0 { return :uneven(areas) }
-  if timetables.any(it => it.missing.any(times => times > 0) or it.unchecked.has(true)) {
+  if timetables.any(it => it.unread.any(times => times > 0) or it.unchecked.has(true)) {
     return :unknown
   }
 

@@ -52,10 +52,10 @@ view Verdict() {
         </button>
       </p>
     }
-    if times.missing.first() is some(cell) {
+    if times.unread.first() is some(cell) {
       <Caveat
-        class="missing"
-        notice={times.missing_notice}
+        class="unread"
+        notice={times.unread_notice}
         first={cell}
         what="time that wasn’t read"
       />

@@ -51,7 +51,7 @@ view Warnings() {
     <p class="warnings">
       "Before you hand this out:"
       if not times.imbalances.is_empty() { " {times.headline}." }
-      if not times.missing.is_empty() { " {times.missing_notice}." }
+      if not times.unread.is_empty() { " {times.unread_notice}." }
       if not times.unchecked.is_empty() { " {times.unchecked_notice}." }
       if not editor.doubts.is_empty() {
         " {editor.doubts.size.with_noun("word is", "words are")} still to be checked."

@@ -2,11 +2,11 @@
 // her feet". Each such phrase is a clause of its own, so it gets none of the instruction's time.
 import ./clauses { Clause, is_instruction, starts_next_item }
 import ./durations { Amount }
-import ./grammar { is_determiner, is_action, plain_form }
+import ./grammar { is_action, is_determiner, plain_form }
 import ./mentions { Mention }
 import ./terms { Terms }
 
-pub fn other_times(terms: Terms, named: [Mention], stated: [Amount]) -> List<Clause> {
+pub fn before_or_after_clauses(terms: Terms, named: [Mention], stated: [Amount]) -> List<Clause> {
   // No two of them overlap.
   claim every it in result { 0 <= it.from < it.to <= terms.size() and it.gaps.is_empty() }
   claim every at in 0..terms.size() { clauses.holders(result, at) <= 1 }
