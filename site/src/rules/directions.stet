@@ -47,11 +47,11 @@ pub proof fn compound_is_three_runs(piece: [u8]) {
 }
 
 // Whether there's an "a" or an "an" here, just ahead of a direction.
-pub fn is_article(parts: [Text], at: Int) -> Bool {
-  0 <= at < parts.size - 2
-    and is_a_or_an(parts[at])
-    and is_gap(parts[at + 1])
-    and is_direction(parts[at + 2])
+pub fn is_article(pieces: [Text], at: Int) -> Bool {
+  0 <= at < pieces.size - 2
+    and is_a_or_an(pieces[at])
+    and is_gap(pieces[at + 1])
+    and is_direction(pieces[at + 2])
 }
 
 fn is_a_or_an(piece: Str) -> Bool { is_word(piece, "a") or is_word(piece, "an") }
@@ -60,8 +60,11 @@ fn is_a_or_an(piece: Str) -> Bool { is_word(piece, "a") or is_word(piece, "an") 
 // empty if it isn't known.
 pub data Direction { word: Text = "", article: Text = "" }
 
-fn direction_at(parts: [Text], at: Int) -> Direction {
-  Direction { word: parts[at], article: if is_article(parts, at - 2) { parts[at - 2] } else { "" } }
+fn direction_at(pieces: [Text], at: Int) -> Direction {
+  Direction {
+    word: pieces[at],
+    article: if is_article(pieces, at - 2) { pieces[at - 2] } else { "" },
+  }
 }
 
 // A word that's typed just ahead of a direction runs into it at first, as in "slowclockwise". That
@@ -71,58 +74,59 @@ pub fn has_direction(piece: Str) -> Bool {
 }
 
 // How many directions come ahead of this place.
-fn nth_at(parts: [Text], at: Int) -> Size { parts[..at].count(it => has_direction(it)) }
+fn nth_at(pieces: [Text], at: Int) -> Size { pieces[..at].count(it => has_direction(it)) }
 
-pub fn directions(parts: [Text]) -> List<Direction> {
-  claim every at, part in parts {
-    if has_direction(part) { result.get(nth_at(parts, at)) == direction_at(parts, at) }
+pub fn directions(pieces: [Text]) -> List<Direction> {
+  claim every at, piece in pieces {
+    if has_direction(piece) { result.get(nth_at(pieces, at)) == direction_at(pieces, at) }
   }
 
   var found = List<Direction>()
-  for at, part in parts {
-    invariant found.size == nth_at(parts, at)
+  for at, piece in pieces {
+    invariant found.size == nth_at(pieces, at)
 
-    if has_direction(part) { found.push(direction_at(parts, at)) }
+    if has_direction(piece) { found.push(direction_at(pieces, at)) }
   }
 
   found
 }
 
 // Nobody can say which way "anti-counterclockwise" goes, so it's left alone.
-pub fn is_reversible(parts: [Text], at: Int) -> Bool {
-  is_direction(parts[at]) and not (at >= 2 and is_prefix(parts[at - 2]) and is_gap(parts[at - 1]))
+pub fn is_reversible(pieces: [Text], at: Int) -> Bool {
+  is_direction(pieces[at])
+    and not (at >= 2 and is_prefix(pieces[at - 2]) and is_gap(pieces[at - 1]))
 }
 
-pub spec fn are_reversed(image: [Text], parts: [Text]) -> Bool {
-  image.size == parts.size and every i, part in parts {
-    if is_reversible(parts, i) {
-      is_reverse_of(image[i], part)
-    } else if is_article(parts, i) {
+pub spec fn are_reversed(image: [Text], pieces: [Text]) -> Bool {
+  image.size == pieces.size and every i, piece in pieces {
+    if is_reversible(pieces, i) {
+      is_reverse_of(image[i], piece)
+    } else if is_article(pieces, i) {
       is_a_or_an(image[i])
     } else {
-      image[i] == part
+      image[i] == piece
     }
   }
 }
 
 // `counterparts` says how the other copy wrote each direction in turn, as far as that's known.
-pub fn reverse_directions(parts: [Text], counterparts: [Direction]) -> List<Text> {
+pub fn reverse_directions(pieces: [Text], counterparts: [Direction]) -> List<Text> {
   // Each direction turns the other way with its capitals, and only its article changes with it.
-  claim are_reversed(result, parts)
+  claim are_reversed(result, pieces)
 
-  List.filled_by(parts.size, i => {
-    if is_reversible(parts, i) {
-      reversed_at(parts, counterparts, i).word
-    } else if is_article(parts, i) {
-      reversed_at(parts, counterparts, i + 2).article
+  List.filled_by(pieces.size, i => {
+    if is_reversible(pieces, i) {
+      reversed_at(pieces, counterparts, i).word
+    } else if is_article(pieces, i) {
+      reversed_at(pieces, counterparts, i + 2).article
     } else {
-      parts[i]
+      pieces[i]
     }
   })
 }
 
-fn reversed_at(parts: [Text], counterparts: [Direction], at: Int) -> Direction {
-  direction_at(parts, at).reversed(counterparts.get(nth_at(parts, at)))
+fn reversed_at(pieces: [Text], counterparts: [Direction], at: Int) -> Direction {
+  direction_at(pieces, at).reversed(counterparts.get(nth_at(pieces, at)))
 }
 
 // Whether one word turns the other way from another, and has the same capitals.
@@ -206,36 +210,36 @@ pub proof fn words_differ(word: Str) {
   }
 }
 
-pub proof fn reversing_keeps_the_cut(image: [Text], parts: [Text]) {
-  require are_reversed(image, parts)
-  claim are_alike(image, parts)
-  claim if is_cut(parts) { is_cut(image) }
+pub proof fn reversing_keeps_the_cut(image: [Text], pieces: [Text]) {
+  require are_reversed(image, pieces)
+  claim are_alike(image, pieces)
+  claim if is_cut(pieces) { is_cut(image) }
 
-  prove every i, part in parts {
-    is_like(image[i], part) and (image[i] == part or is_letters(image[i]) and is_letters(part))
+  prove every i, piece in pieces {
+    is_like(image[i], piece) and (image[i] == piece or is_letters(image[i]) and is_letters(piece))
   } by {
-    words_differ(part)
+    words_differ(piece)
     words_differ(image[i])
   }
 }
 
 pub proof fn reversing_twice_changes_nothing(
   image: [Text],
-  parts: [Text],
+  pieces: [Text],
   counterparts: [Direction],
 ) {
-  require are_reversed(image, parts)
-  require every at, part in parts {
-    if has_direction(part) {
-      counterparts.get(nth_at(parts, at)) == direction_at(parts, at)
+  require are_reversed(image, pieces)
+  require every at, piece in pieces {
+    if has_direction(piece) {
+      counterparts.get(nth_at(pieces, at)) == direction_at(pieces, at)
     }
   }
 
-  claim if reverse_directions(image, counterparts) returns back { back == parts }
+  claim if reverse_directions(image, counterparts) returns back { back == pieces }
 
-  reversing_keeps_the_cut(image, parts)
-  prove every at in 0..parts.size { nth_at(image, at) == nth_at(parts, at) } by {
-    counted_alike(image, parts, at)
+  reversing_keeps_the_cut(image, pieces)
+  prove every at in 0..pieces.size { nth_at(image, at) == nth_at(pieces, at) } by {
+    counted_alike(image, pieces, at)
   }
 }
 

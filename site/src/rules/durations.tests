@@ -110,13 +110,13 @@ test "a fraction reads back, however it's written and wherever it stands" {
   )
   (name, article, length) = each(("minute", "a", 60), ("hour", "an", 3600), ("hr", "an", 3600))
   (opening, whole) = (each("", "Hold for ", "Hold (", "It should last "), each(1, 12))
-  part = quarters * length / 4
+  fraction = quarters * length / 4
   for number in [point, slash, sign, words, "{words} of {article}", "{slash} of one"] {
-    expect (number, seconds("{opening}{number} {name}")) == (number, [part])
+    expect (number, seconds("{opening}{number} {name}")) == (number, [fraction])
   }
 
   for number in ["{whole}{point}", "{whole} {slash}", "{whole}{sign}", "{whole} and {words}"] {
-    expect (number, seconds("{opening}{number} {name}s")) == (number, [whole * length + part])
+    expect (number, seconds("{opening}{number} {name}s")) == (number, [whole * length + fraction])
   }
 }
 

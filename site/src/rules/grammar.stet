@@ -282,7 +282,7 @@ fn warning_ahead(terms: Terms, at: Int) -> Int? {
   none
 }
 
-fn terms_of(text: Str) -> Terms { Terms(pieces.pieces(text)) }
+fn terms_of(text: Str) -> Terms { Terms(pieces.pieces_of(text)) }
 
 expect ["rocks", "presses", "rotated", "rubbing", "swing", "spacing"].map(it => plain_form(it))
   == ["rock", "press", "rotate", "rub", "swing", "spacing"]

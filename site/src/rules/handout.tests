@@ -5,16 +5,16 @@ import ./wording { Wording }
 type Seconds = Int where 0 <= it <= 90
 data Line { seconds: Seconds, is_blank: Bool, written_on: Side, is_one_sided: Bool }
 type Lines = List<Line> where it.size <= 5
-data Part { first_side: Side, lines: Lines }
-type Lesson = List<Part> where it.size <= 3
+data Section { first_side: Side, lines: Lines }
+type Lesson = List<Section> where it.size <= 3
 
 fn Line.words(self, side: Side) -> Text { "Press her {side.name} calf for {@seconds}s." }
 
-fn script_of(lesson: [Part]) -> Script {
+fn script_of(lesson: [Section]) -> Script {
   var script = Script { title: "Lesson", sequences: [] }
-  for i, part in lesson {
-    var sequence = Sequence { id: i + 1, title: "Part {i}", first_side: part.first_side }
-    for j, line in part.lines {
+  for i, section in lesson {
+    var sequence = Sequence { id: i + 1, title: "Part {i}", first_side: section.first_side }
+    for j, line in section.lines {
       text = if line.is_blank { " " } else { " {line.words(line.written_on)} " }
       sequence.sentences.push(Sentence {
         id: j + 1,
@@ -30,13 +30,14 @@ fn script_of(lesson: [Part]) -> Script {
   script
 }
 
-fn expected_text(lesson: [Part]) -> Text {
+fn expected_text(lesson: [Section]) -> Text {
   var text = "Lesson\n"
-  for i, part in lesson {
+  for i, section in lesson {
     var body = ""
-    for side in [part.first_side, part.first_side.other()] {
-      lines =
-        part.lines.filter(it => not it.is_blank and (it.written_on == side or not it.is_one_sided))
+    for side in [section.first_side, section.first_side.other()] {
+      lines = section.lines.filter(
+        it => not it.is_blank and (it.written_on == side or not it.is_one_sided)
+      )
       if lines.is_empty() { continue }
       seconds = lines.sum(it => Int(it.seconds))
       body.add(

@@ -4,7 +4,7 @@ import ./directions { is_direction, is_reversible }
 import ./durations { durations }
 import ./mentions { Mention, mentions }
 import ./owners { possessor }
-import ./pieces { pieces }
+import ./pieces { pieces_of }
 import ./reading { Reading }
 import ./sense { Kept, why_kept }
 import ./sides { side_named }
@@ -47,15 +47,15 @@ pub fn Meaning.description(self) -> Str {
 
 pub fn notes(words: Wording) -> List<Note> {
   reading = Reading(words, :left)
-  notes_on(pieces(words.text), words.rulings, reading, mentions(reading))
+  notes_on(pieces_of(words.text), words.rulings, reading, mentions(reading))
 }
 
-fn notes_on(parts: [Text], rulings: [Ruling], reading: Reading, named: [Mention]) -> List<Note> {
+fn notes_on(pieces: [Text], rulings: [Ruling], reading: Reading, named: [Mention]) -> List<Note> {
   crossed = crossings(reading, named)
   var found = List<Note>()
-  for piece, word in parts {
+  for piece, word in pieces {
     side = side_named(word) else continue
-    (at, ruling) = (reading.terms.holding(piece), ruling_at(parts, rulings, piece))
+    (at, ruling) = (reading.terms.holding(piece), ruling_at(pieces, rulings, piece))
     meaning: Meaning = match ruling {
       :client => :client
       :student => :student
@@ -65,8 +65,8 @@ fn notes_on(parts: [Text], rulings: [Ruling], reading: Reading, named: [Mention]
       :unruled => whose_side(reading.terms, at, named)
     }
 
-    before = parts[..piece].last_items(2).join("")
-    after = parts[piece + 1..].first_items(2).join("")
+    before = pieces[..piece].last_items(2).join("")
+    after = pieces[piece + 1..].first_items(2).join("")
     found.push(Note { nth: found.size, piece, word, before, after, meaning, ruling })
   }
 
@@ -89,9 +89,9 @@ pub data Span { text: Text, ink: Ink, is_swapped: Bool }
 pub fn spans(words: Wording) -> List<Span> {
   claim result.map(span => span.text).join("") == words.text
 
-  (parts, reading) = (pieces(words.text), Reading(words, :left))
+  (pieces, reading) = (pieces_of(words.text), Reading(words, :left))
   named = mentions(reading)
-  var inks = List.filled(parts.size, Ink.plain)
+  var inks = List.filled(pieces.size, Ink.plain)
   for mention in named {
     paint(
       edit inks,
@@ -106,20 +106,24 @@ pub fn spans(words: Wording) -> List<Span> {
     paint(edit inks, reading.terms, duration.first, duration.last, :time)
   }
 
-  var is_swapped = List.filled(parts.size, false)
-  for note in notes_on(parts, words.rulings, reading, named) {
+  var is_swapped = List.filled(pieces.size, false)
+  for note in notes_on(pieces, words.rulings, reading, named) {
     inks[note.piece] = ink_of(note.meaning)
     is_swapped[note.piece] = note.meaning is not :kept(_)
   }
 
-  is_turned = turns_other_way(parts, words.rulings)
-  for piece, part in parts {
-    if not is_direction(part) { continue }
-    is_swapped[piece] = is_turned and is_reversible(parts, piece)
+  is_turned = turns_other_way(pieces, words.rulings)
+  for piece, word in pieces {
+    if not is_direction(word) { continue }
+    is_swapped[piece] = is_turned and is_reversible(pieces, piece)
     inks[piece] = if is_swapped[piece] { :plain } else { :kept }
   }
 
-  List.filled_by(parts.size, i => Span { text: parts[i], ink: inks[i], is_swapped: is_swapped[i] })
+  List.filled_by(pieces.size, i => Span {
+    text: pieces[i],
+    ink: inks[i],
+    is_swapped: is_swapped[i],
+  })
 }
 
 fn paint(edit inks: List<Ink>, terms: Terms, first: Int, last: Int, ink: Ink) {

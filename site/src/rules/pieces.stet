@@ -16,36 +16,38 @@ pub spec fn is_run(piece: [u8]) -> Bool {
 
 // Each piece is all of one kind, and goes on for as long as that kind does. The exception is that
 // "counter-clockwise" is always one piece, like the word that it mirrors to.
-pub spec fn is_cut(parts: [Text]) -> Bool {
-  (every part in parts { is_run(part) or is_compound(part) })
-    and (every i in 1..parts.size { kind(parts[i - 1][0]) != kind(parts[i][0]) })
-    and every i in 2..parts.size { not is_spelled_apart(parts[i - 2], parts[i - 1], parts[i]) }
+pub spec fn is_cut(pieces: [Text]) -> Bool {
+  (every piece in pieces { is_run(piece) or is_compound(piece) })
+    and (every i in 1..pieces.size { kind(pieces[i - 1][0]) != kind(pieces[i][0]) })
+    and every i in 2..pieces.size {
+      not is_spelled_apart(pieces[i - 2], pieces[i - 1], pieces[i])
+    }
 }
 
 // "Hold 30s." is cut into "Hold", " ", "30", "s" and ".".
-pub fn pieces(text: Str) -> List<Text> {
+pub fn pieces_of(text: Str) -> List<Text> {
   claim result.join("") == text
   claim is_cut(result)
 
-  var parts = List<Text>(), start = 0
+  var pieces = List<Text>(), start = 0
   while start < text.size {
-    // The parts so far are the text up to `start`, which is where one kind gives way to another.
-    invariant parts.join("") == text[..start] and is_cut(parts)
-    invariant if parts.size > 0 and start < text.size {
-      kind(parts[parts.size - 1][0]) != kind(text[start])
+    // The pieces so far are the text up to `start`, which is where one kind gives way to another.
+    invariant pieces.join("") == text[..start] and is_cut(pieces)
+    invariant if pieces.size > 0 and start < text.size {
+      kind(pieces[pieces.size - 1][0]) != kind(text[start])
     }
 
     end = end_of_run(text, start)
-    parts.push(text[start..end])
+    pieces.push(text[start..end])
     start = end
-    if parts is [.., prefix, gap, word] and is_spelled_apart(prefix, gap, word) {
+    if pieces is [.., prefix, gap, word] and is_spelled_apart(prefix, gap, word) {
       whole = "{prefix}{gap}{word}"
-      parts.truncate(parts.size - 3)
-      parts.push(whole)
+      pieces.truncate(pieces.size - 3)
+      pieces.push(whole)
     }
   }
 
-  parts
+  pieces
 }
 
 fn end_of_run(text: Str, start: Int) -> Int {
@@ -80,50 +82,50 @@ pub proof fn cut_is_unique(a: [Text], b: [Text]) {
 // Whether a piece that opens with this byte would stop ahead of the rest.
 spec fn stops_at(first: u8, rest: [u8]) -> Bool { rest.size == 0 or kind(rest[0]) != kind(first) }
 
-proof fn first_piece(parts: [Text]) {
-  require is_cut(parts), parts.size > 0
-  claim parts.join("") == parts[0] + parts[1..].join("")
-  claim is_cut(parts[1..]) and stops_at(parts[0][0], parts[1..].join(""))
+proof fn first_piece(pieces: [Text]) {
+  require is_cut(pieces), pieces.size > 0
+  claim pieces.join("") == pieces[0] + pieces[1..].join("")
+  claim is_cut(pieces[1..]) and stops_at(pieces[0][0], pieces[1..].join(""))
 }
 
 // The run that a text opens with is its first piece, or else the prefix of that.
-proof fn opens_with_run(parts: [Text], run: [u8], rest: [u8]) {
-  require is_cut(parts), parts.join("") == run + rest, is_run(run), stops_at(run[0], rest)
-  claim parts.size > 0
-  claim if is_compound(parts[0]) {
-    is_prefix(run) and run.size == gap_start(parts[0])
+proof fn opens_with_run(pieces: [Text], run: [u8], rest: [u8]) {
+  require is_cut(pieces), pieces.join("") == run + rest, is_run(run), stops_at(run[0], rest)
+  claim pieces.size > 0
+  claim if is_compound(pieces[0]) {
+    is_prefix(run) and run.size == gap_start(pieces[0])
   } else {
-    parts[0] == run and parts[1..].join("") == rest
+    pieces[0] == run and pieces[1..].join("") == rest
   }
 
-  first_piece(parts)
-  directions.compound_is_three_runs(parts[0])
+  first_piece(pieces)
+  directions.compound_is_three_runs(pieces[0])
 }
 
-proof fn opens_with_compound(parts: [Text], compound: [u8], rest: [u8]) {
-  require is_cut(parts), parts.join("") == compound + rest
+proof fn opens_with_compound(pieces: [Text], compound: [u8], rest: [u8]) {
+  require is_cut(pieces), pieces.join("") == compound + rest
   require is_compound(compound), stops_at(compound[0], rest)
-  claim parts.size > 0 and parts[0] == compound
+  claim pieces.size > 0 and pieces[0] == compound
 
   (gap, word) = (gap_start(compound), compound.size - "clockwise".size)
   directions.compound_is_three_runs(compound)
-  first_piece(parts)
-  opens_with_run(parts, compound[..gap], compound[gap..] + rest)
-  if is_compound(parts[0]) {
-    directions.compound_is_three_runs(parts[0])
-    prove parts[0].size == compound.size
+  first_piece(pieces)
+  opens_with_run(pieces, compound[..gap], compound[gap..] + rest)
+  if is_compound(pieces[0]) {
+    directions.compound_is_three_runs(pieces[0])
+    prove pieces[0].size == compound.size
   } else {
-    opens_with_run(parts[1..], compound[gap..word], compound[word..] + rest)
-    first_piece(parts[1..])
-    opens_with_run(parts[1..][1..], compound[word..], rest)
+    opens_with_run(pieces[1..], compound[gap..word], compound[word..] + rest)
+    first_piece(pieces[1..])
+    opens_with_run(pieces[1..][1..], compound[word..], rest)
 
     // Its three runs would have been left apart, which no cut allows.
-    prove is_spelled_apart(parts[0], parts[1], parts[2])
+    prove is_spelled_apart(pieces[0], pieces[1], pieces[2])
   }
 }
 
-expect pieces("Hold 30s.") == ["Hold", " ", "30", "s", "."]
-expect pieces("left—ซ้าย leg") == ["left", "—ซ้าย ", "leg"]
-expect pieces("Go anti-clockwise-ish") == ["Go", " ", "anti-clockwise", "-", "ish"]
-expect pieces("counter-pressure") == ["counter", "-", "pressure"]
-expect pieces("").is_empty()
+expect pieces_of("Hold 30s.") == ["Hold", " ", "30", "s", "."]
+expect pieces_of("left—ซ้าย leg") == ["left", "—ซ้าย ", "leg"]
+expect pieces_of("Go anti-clockwise-ish") == ["Go", " ", "anti-clockwise", "-", "ish"]
+expect pieces_of("counter-pressure") == ["counter", "-", "pressure"]
+expect pieces_of("").is_empty()

@@ -1,6 +1,6 @@
 // A sentence with its sides taken out. In their place it says "the side being worked" or "the other
 // side", and all its circles turn one way, so both copies have one and the same reading.
-import ./pieces { cut_is_unique, pieces }
+import ./pieces { cut_is_unique, pieces_of }
 import ./sides { Side, side_named }
 import ./terms { Terms }
 import ./wording { Ruling, Wording, blinded, find_sides, mirror_pieces, ruling_at }
@@ -15,26 +15,26 @@ pub type Reading { pub readonly terms: Terms, side_words: List<SideWord?> }
 
 // `side` is the passage that these words are in.
 pub fn Reading.new(wording: Wording, side: Side) -> Reading {
-  parts = pieces(wording.text)
-  Reading { terms: Terms(blinded(parts)), side_words: side_words(parts, wording.rulings, side) }
+  pieces = pieces_of(wording.text)
+  Reading { terms: Terms(blinded(pieces)), side_words: side_words(pieces, wording.rulings, side) }
 }
 
-fn side_words(parts: [Text], rulings: [Ruling], side: Side) -> List<SideWord?> {
+fn side_words(pieces: [Text], rulings: [Ruling], side: Side) -> List<SideWord?> {
   // Just the words that the mirror swaps are sides, and "near" is the passage's own.
-  claim result.size == parts.size
+  claim result.size == pieces.size
   claim every i, word in result {
-    (word is not none) == find_sides(blinded(parts), rulings)[i]
+    (word is not none) == find_sides(blinded(pieces), rulings)[i]
       and if word is some(it) {
-        it.reach == if side_named(parts[i]) == side { :near } else { :far }
+        it.reach == if side_named(pieces[i]) == side { :near } else { :far }
       }
   }
 
-  blind_parts = blinded(parts)
-  is_side = find_sides(blind_parts, rulings)
-  List.filled_by(parts.size, i => {
+  blind_pieces = blinded(pieces)
+  is_side = find_sides(blind_pieces, rulings)
+  List.filled_by(pieces.size, i => {
     if not is_side[i] { return none }
-    reach: Reach = if side_named(parts[i]) == side { :near } else { :far }
-    SideWord { reach, ruling: ruling_at(blind_parts, rulings, i) }
+    reach: Reach = if side_named(pieces[i]) == side { :near } else { :far }
+    SideWord { reach, ruling: ruling_at(blind_pieces, rulings, i) }
   })
 }
 
@@ -53,10 +53,10 @@ pub proof fn mirror_reads_alike(original: Wording, side: Side) {
   if original.mirrored() returns image {
     if Reading(image, side.other()) returns _ {
       if Reading(original, side) returns _ {
-        (parts, rulings) = (pieces(original.text), original.rulings)
-        swapped = mirror_pieces(parts, rulings, original.counterparts)
-        cut_is_unique(swapped, pieces(image.text))
-        prove side_words(swapped, rulings, side.other()) == side_words(parts, rulings, side)
+        (pieces, rulings) = (pieces_of(original.text), original.rulings)
+        swapped = mirror_pieces(pieces, rulings, original.counterparts)
+        cut_is_unique(swapped, pieces_of(image.text))
+        prove side_words(swapped, rulings, side.other()) == side_words(pieces, rulings, side)
       }
     }
   }

@@ -2,7 +2,7 @@
 // other copy spells their directions.
 import unicode
 import ./directions { Direction, directions, has_direction }
-import ./pieces { pieces }
+import ./pieces { pieces_of }
 import ./sides { side_named }
 import ./terms { Terms }
 import ./wording { Precedent, Ruling, Setting, Wording, blinded, is_side_word }
@@ -13,10 +13,10 @@ import ./wording { Precedent, Ruling, Setting, Wording, blinded, is_side_word }
 pub fn retyped(before: Wording, text: Str) -> Wording {
   claim result.text == text
 
-  (old_parts, new_parts) = (pieces(before.text), pieces(text))
-  same_start = old_parts.common_prefix(new_parts)
-  same_end = old_parts[same_start.size..].common_suffix(new_parts[same_start.size..])
-  (was, now) = (settings(old_parts), settings(new_parts))
+  (old_pieces, new_pieces) = (pieces_of(before.text), pieces_of(text))
+  same_start = old_pieces.common_prefix(new_pieces)
+  same_end = old_pieces[same_start.size..].common_suffix(new_pieces[same_start.size..])
+  (was, now) = (settings(old_pieces), settings(new_pieces))
   (early, late) = (count_side_words(same_start), count_side_words(same_end))
 
   // The unruled words are among these too, so that none of them takes a twin's ruling.
@@ -35,7 +35,7 @@ pub fn retyped(before: Wording, text: Str) -> Wording {
   })
 
   (rulings, lapsed) = apply_precedents(moved, now)
-  counterparts = lasting_counterparts(before, old_parts, new_parts, same_start, same_end)
+  counterparts = lasting_counterparts(before, old_pieces, new_pieces, same_start, same_end)
   Wording { text, rulings, counterparts, lapsed }
 }
 
@@ -69,12 +69,12 @@ fn apply_precedents(precedents: [Precedent], words: [Setting]) -> (List<Ruling>,
 // until that's changed.
 fn lasting_counterparts(
   before: Wording,
-  old_parts: [Text],
-  new_parts: [Text],
+  old_pieces: [Text],
+  new_pieces: [Text],
   same_start: [Text],
   same_end: [Text],
 ) -> List<Direction> {
-  (was, now) = (directions(old_parts), directions(new_parts))
+  (was, now) = (directions(old_pieces), directions(new_pieces))
   (early, late) = (count_directions(same_start), count_directions(same_end))
   List.filled_by(now.size, nth => {
     is_in_place = nth < early or was.size == now.size
@@ -88,9 +88,9 @@ fn lasting_counterparts(
 // Gives another text these words' rulings, each on a word that has the same neighbors. The
 // text may be the other copy's, so the word itself isn't compared.
 pub fn ruled_like(words: Wording, text: Str) -> Wording {
-  var places = settings(pieces(words.text)), unused = all_rulings(words)
+  var places = settings(pieces_of(words.text)), unused = all_rulings(words)
   var rulings = List<Ruling>()
-  for place in settings(pieces(text)) {
+  for place in settings(pieces_of(text)) {
     if places.find_where(it => it.before == place.before and it.after == place.after) is some(at) {
       _ = places.remove(at)
       rulings.push(unused.remove(at))
@@ -103,11 +103,11 @@ pub fn ruled_like(words: Wording, text: Str) -> Wording {
 }
 
 // Every left and right, with the word on each side of it. Punctuation counts as no word.
-fn settings(parts: [Text]) -> List<Setting> {
-  terms = Terms(blinded(parts))
+fn settings(pieces: [Text]) -> List<Setting> {
+  terms = Terms(blinded(pieces))
   var found = List<Setting>()
-  for piece, part in parts {
-    side = side_named(part) else continue
+  for piece, word in pieces {
+    side = side_named(word) else continue
     at = terms.holding(piece)
     (before, after) = (word_at(terms, at - 1), word_at(terms, at + 1))
     found.push(Setting { before, word: word_at(terms, at), after, side })
@@ -143,41 +143,44 @@ pub fn joined(first: Wording, second: Wording) -> Wording {
   if whole.lapsed.is_empty() { whole } else { retyped(whole, whole.text) }
 }
 
-fn count_side_words(parts: [Text]) -> Size { parts.count(part => is_side_word(part)) }
+fn count_side_words(pieces: [Text]) -> Size { pieces.count(piece => is_side_word(piece)) }
 
 fn all_rulings(wording: Wording) -> List<Ruling> {
-  List.filled_by(count_side_words(pieces(wording.text)), i => wording.rulings.get(i) else :unruled)
+  List.filled_by(
+    count_side_words(pieces_of(wording.text)),
+    i => wording.rulings.get(i) else :unruled,
+  )
 }
 
-fn count_directions(parts: [Text]) -> Size { parts.count(part => has_direction(part)) }
+fn count_directions(pieces: [Text]) -> Size { pieces.count(piece => has_direction(piece)) }
 
 fn all_counterparts(wording: Wording) -> List<Direction> {
-  count = count_directions(pieces(wording.text))
+  count = count_directions(pieces_of(wording.text))
   List.filled_by(count, i => wording.counterparts.get(i) else Direction {})
 }
 
 // One sentence of a longer text. It begins `start` bytes in.
-pub data Part { start: Size, wording: Wording }
+pub data Excerpt { start: Size, wording: Wording }
 
 // Cuts typed or pasted text into sentences. A blank line is dropped, unless it's the first or the
 // last, as when Enter has just been pressed.
-pub fn split(whole: Wording) -> List<Part> {
+pub fn split(whole: Wording) -> List<Excerpt> {
   claim result.size > 0
 
-  var parts = List<Part>(), start = 0
+  var excerpts = List<Excerpt>(), start = 0
   var rulings = all_rulings(whole), counterparts = all_counterparts(whole)
   for (end, next) in breaks(whole.text) {
     text = unicode.trim(whole.text[start..end])
-    words = pieces(text)
-    (side_count, direction_count) = (count_side_words(words), count_directions(words))
-    if parts.is_empty() or not text.is_empty() {
+    pieces = pieces_of(text)
+    (side_count, direction_count) = (count_side_words(pieces), count_directions(pieces))
+    if excerpts.is_empty() or not text.is_empty() {
       wording = Wording {
         text,
         rulings: rulings.first_items(side_count),
         counterparts: counterparts.first_items(direction_count),
       }
 
-      parts.push(Part { start, wording })
+      excerpts.push(Excerpt { start, wording })
     }
 
     rulings.remove_range(0, side_count)
@@ -186,20 +189,20 @@ pub fn split(whole: Wording) -> List<Part> {
   }
 
   last = Wording { text: whole.text[start..], rulings, counterparts, lapsed: [] }
-  parts.push(Part { start, wording: last })
-  for it in whole.lapsed { pass_on(it, edit parts) }
-  parts
+  excerpts.push(Excerpt { start, wording: last })
+  for it in whole.lapsed { pass_on(it, edit excerpts) }
+  excerpts
 }
 
 // A lapsed ruling goes with its word, or if that's gone, to the first sentence with words.
-fn pass_on(lapsed: Precedent, edit parts: List<Part>) {
-  claim parts.size == old parts.size
+fn pass_on(lapsed: Precedent, edit excerpts: List<Excerpt>) {
+  claim excerpts.size == old excerpts.size
 
   var ahead = 0
-  for edit part in parts {
-    through = ahead + part.wording.rulings.size
-    if not part.wording.text.is_blank() and (lapsed.nth else -1) < through {
-      return part.wording.lapsed.push(lapsed.moved_by(-ahead))
+  for edit excerpt in excerpts {
+    through = ahead + excerpt.wording.rulings.size
+    if not excerpt.wording.text.is_blank() and (lapsed.nth else -1) < through {
+      return excerpt.wording.lapsed.push(lapsed.moved_by(-ahead))
     }
 
     ahead = through

@@ -1,5 +1,5 @@
 fn sentences(text: Str) -> List<Text> {
-  split(Wording { text }).map(part => copy part.wording.text)
+  split(Wording { text }).map(excerpt => copy excerpt.wording.text)
 }
 
 test "text is split at the ends of sentences and of lines" {
@@ -28,10 +28,10 @@ test "splitting loses no word" (words: List<Text>, ends: List<Bool>) {
 
 test "rulings follow their words through a split and a join" {
   whole = Wording { text: "The left one. The right one.", rulings: [:student, :not_a_side] }
-  parts = split(whole)
-  expect parts.map(part => copy part.wording.rulings) == [[:student], [:not_a_side]]
-  expect parts[1].start == 14
-  expect joined(parts[0].wording, parts[1].wording) == whole
+  excerpts = split(whole)
+  expect excerpts.map(excerpt => copy excerpt.wording.rulings) == [[:student], [:not_a_side]]
+  expect excerpts[1].start == 14
+  expect joined(excerpts[0].wording, excerpts[1].wording) == whole
 }
 
 test "a ruling lasts until its word or a neighbor is changed" {
@@ -121,8 +121,8 @@ test "an “an” goes with its direction, even if it's typed again as “a” i
 test "spellings follow their directions through a ruling, a split and a join" {
   texts: List<Text> = ["Go anticlockwise.", "Rest.", "Take the left one counter-clockwise."]
   image = ruled(Wording { text: texts.join(" ") }.mirrored(), 0, :not_a_side)
-  parts = split(image).map(part => copy part.wording)
-  expect parts.map(it => it.mirrored().text) == texts
-  expect joined(Wording { text: "Go clockwise." }, joined(parts[2], parts[0])).mirrored().text
+  excerpts = split(image).map(excerpt => copy excerpt.wording)
+  expect excerpts.map(it => it.mirrored().text) == texts
+  expect joined(Wording { text: "Go clockwise." }, joined(excerpts[2], excerpts[0])).mirrored().text
     == "Go counterclockwise. {texts[2]} {texts[0]}"
 }

@@ -1,6 +1,6 @@
 // A script is a list of sequences, and a sequence is a list of sentences that's done on each side.
 import json { Json }
-import ./retyping { Part }
+import ./retyping { Excerpt }
 import ./sentence { Sentence }
 import ./set_times { SetLine }
 import ./sides { Side }
@@ -83,11 +83,11 @@ pub fn Sequence.add_sentence(edit self) -> Int {
   id
 }
 
-// The first piece with words keeps the set time, and no other piece has one.
-spec fn has_set_time_of(whole: Sentence, parts: [Part], rows: [Sentence]) -> Bool {
+// The first excerpt with words keeps the set time, and no other has one.
+spec fn has_set_time_of(whole: Sentence, excerpts: [Excerpt], rows: [Sentence]) -> Bool {
   every i, row in rows {
-    is_first = not parts[i].wording.text.is_blank()
-      and every earlier in 0..i { parts[earlier].wording.text.is_blank() }
+    is_first = not excerpts[i].wording.text.is_blank()
+      and every earlier in 0..i { excerpts[earlier].wording.text.is_blank() }
     row.set_time?.lines == if is_first { whole.set_time?.lines } else { none }
   }
 }
@@ -108,25 +108,27 @@ pub fn Sequence.split(edit self, at: Size, side: Side, caret: Int) -> Caret? {
   }
 
   whole = copy @sentences[at]
-  parts = retyping.split(try whole.on(side))
-  if parts.size == 1 { return none }
-  rows = rows_of(whole, side, parts, @unused_id())
-  with_caret = parts.find_last_where(part => part.start <= caret) else 0
-  text_before = parts[with_caret].wording.text.first_bytes(max(0, caret - parts[with_caret].start))
+  excerpts = retyping.split(try whole.on(side))
+  if excerpts.size == 1 { return none }
+  rows = rows_of(whole, side, excerpts, @unused_id())
+  with_caret = excerpts.find_last_where(excerpt => excerpt.start <= caret) else 0
+  text_before =
+    excerpts[with_caret].wording.text.first_bytes(max(0, caret - excerpts[with_caret].start))
   @sentences = @sentences[..at] + rows + @sentences[at + 1..]
   Caret { sentence: rows[with_caret].id, text_before }
 }
 
-// A row for each part of one side's copy. The first has the whole's id, and the rest have new ones.
-fn rows_of(whole: Sentence, side: Side, parts: [Part], first_id: Int) -> List<Sentence> {
+// A row for each excerpt of one side's copy. The first has the whole's id, and the rest have new
+// ones.
+fn rows_of(whole: Sentence, side: Side, excerpts: [Excerpt], first_id: Int) -> List<Sentence> {
   proved require whole.is_on(side)
-  claim result.size == parts.size and has_set_time_of(whole, parts, result)
+  claim result.size == excerpts.size and has_set_time_of(whole, excerpts, result)
   claim every row in result { row.is_on(side) and row.is_one_sided == whole.is_one_sided }
 
-  with_time = parts.find_where(part => not part.wording.text.is_blank())
+  with_time = excerpts.find_where(excerpt => not excerpt.wording.text.is_blank())
   var rows = List<Sentence>()
-  for i, part in parts {
-    var row = whole.reworded(side, part.wording)
+  for i, excerpt in excerpts {
+    var row = whole.reworded(side, excerpt.wording)
     if i > 0 { row.id = first_id + i - 1 }
     if i != with_time { row.set_time = none }
     rows.push(row)

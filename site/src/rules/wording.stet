@@ -5,7 +5,7 @@ import ./directions {
   Direction, are_alike, are_reversed, directions, is_article, is_direction, is_reverse_of,
   is_reversible, reverse_directions,
 }
-import ./pieces { cut_is_unique, is_cut, pieces }
+import ./pieces { cut_is_unique, is_cut, pieces_of }
 import ./reading { Reading }
 import ./sense
 import ./sides { Side, blind, opposite, side_named }
@@ -45,28 +45,28 @@ pub data Wording is Json {
 pub fn is_side_word(piece: Str) -> Bool { side_named(piece) is not none }
 
 // The ruling on the word that's at this place among the pieces.
-pub fn ruling_at(parts: [Text], rulings: [Ruling], at: Int) -> Ruling {
-  rulings.get(parts[..at].count(part => is_side_word(part))) else :unruled
+pub fn ruling_at(pieces: [Text], rulings: [Ruling], at: Int) -> Ruling {
+  rulings.get(pieces[..at].count(piece => is_side_word(piece))) else :unruled
 }
 
 // Which pieces name a side. It's given them blind, so it says the same of both copies.
-pub fn find_sides(blind_parts: [Text], rulings: [Ruling]) -> List<Bool> {
-  claim result.size == blind_parts.size
+pub fn find_sides(blind_pieces: [Text], rulings: [Ruling]) -> List<Bool> {
+  claim result.size == blind_pieces.size
   claim every i, is_side in result {
-    if is_side_word(blind_parts[i]) {
-      match ruling_at(blind_parts, rulings, i) {
+    if is_side_word(blind_pieces[i]) {
+      match ruling_at(blind_pieces, rulings, i) {
         :client | :student => is_side
         :not_a_side => not is_side
-        :unruled => is_side == sense.names_side(Terms(blind_parts), Terms(blind_parts).holding(i))
+        :unruled => is_side == sense.names_side(Terms(blind_pieces), Terms(blind_pieces).holding(i))
       }
     } else {
       not is_side
     }
   }
 
-  terms = Terms(blind_parts)
-  List.filled_by(blind_parts.size, i => {
-    is_side_word(blind_parts[i]) and match ruling_at(blind_parts, rulings, i) {
+  terms = Terms(blind_pieces)
+  List.filled_by(blind_pieces.size, i => {
+    is_side_word(blind_pieces[i]) and match ruling_at(blind_pieces, rulings, i) {
       :client | :student => true
       :not_a_side => false
       :unruled => sense.names_side(terms, terms.holding(i))
@@ -75,94 +75,94 @@ pub fn find_sides(blind_parts: [Text], rulings: [Ruling]) -> List<Bool> {
 }
 
 // Writes both sides as "left", and every direction as "clockwise", with "a" for its "an".
-pub fn blinded(parts: [Text]) -> List<Text> {
-  List.filled_by(parts.size, i => {
-    if is_direction(parts[i]) {
+pub fn blinded(pieces: [Text]) -> List<Text> {
+  List.filled_by(pieces.size, i => {
+    if is_direction(pieces[i]) {
       "clockwise"
-    } else if is_article(parts, i) {
+    } else if is_article(pieces, i) {
       "a"
     } else {
-      blind(parts[i])
+      blind(pieces[i])
     }
   })
 }
 
-pub fn swap_sides(parts: [Text], rulings: [Ruling]) -> List<Text> {
+pub fn swap_sides(pieces: [Text], rulings: [Ruling]) -> List<Text> {
   // The words that name a side are swapped, and not a byte of anything else is touched.
-  spec is_side = find_sides(blinded(parts), rulings)
-  claim result.size == parts.size
-  claim every i, part in parts {
-    result[i] == if is_side[i] { opposite(part) } else { part }
+  spec is_side = find_sides(blinded(pieces), rulings)
+  claim result.size == pieces.size
+  claim every i, piece in pieces {
+    result[i] == if is_side[i] { opposite(piece) } else { piece }
   }
 
   // So the mirror is cut in the same places, and is read in the same way.
-  claim if is_cut(parts) { is_cut(result) }
-  claim blinded(result) == blinded(parts) and are_alike(result, parts)
+  claim if is_cut(pieces) { is_cut(result) }
+  claim blinded(result) == blinded(pieces) and are_alike(result, pieces)
 
   // Stating this for each word keeps the proof quick.
-  prove every part in parts {
-    blind(opposite(part)) == blind(part) and directions.is_like(opposite(part), part)
+  prove every piece in pieces {
+    blind(opposite(piece)) == blind(piece) and directions.is_like(opposite(piece), piece)
   } by {
-    sides.opposites(part)
-    directions.words_differ(part)
-    directions.words_differ(opposite(part))
+    sides.opposites(piece)
+    directions.words_differ(piece)
+    directions.words_differ(opposite(piece))
   }
 
-  swaps = find_sides(blinded(parts), rulings)
-  List.filled_by(parts.size, i => if swaps[i] { opposite(parts[i]) } else { parts[i] })
+  swaps = find_sides(blinded(pieces), rulings)
+  List.filled_by(pieces.size, i => if swaps[i] { opposite(pieces[i]) } else { pieces[i] })
 }
 
 // Whether there are directions here for the mirror to reverse. The belly is looked for in the blind
 // pieces, so this says the same of both copies.
-pub fn turns_other_way(parts: [Text], rulings: [Ruling]) -> Bool {
-  parts.any(part => is_direction(part)) and not is_about_belly(blinded(parts), rulings)
+pub fn turns_other_way(pieces: [Text], rulings: [Ruling]) -> Bool {
+  pieces.any(piece => is_direction(piece)) and not is_about_belly(blinded(pieces), rulings)
 }
 
-fn is_about_belly(blind_parts: [Text], rulings: [Ruling]) -> Bool {
-  belly.is_about_belly(Reading(Wording { text: blind_parts.join(""), rulings }, :left))
+fn is_about_belly(blind_pieces: [Text], rulings: [Ruling]) -> Bool {
+  belly.is_about_belly(Reading(Wording { text: blind_pieces.join(""), rulings }, :left))
 }
 
-pub fn mirror_pieces(parts: [Text], rulings: [Ruling], counterparts: [Direction]) -> List<Text> {
+pub fn mirror_pieces(pieces: [Text], rulings: [Ruling], counterparts: [Direction]) -> List<Text> {
   // The words that name a side are swapped, and not a byte of anything else is touched but
   // directions and their articles.
-  spec is_side = find_sides(blinded(parts), rulings)
-  claim result.size == parts.size
-  claim every i, part in parts {
-    if is_direction(part) or is_article(parts, i) {
+  spec is_side = find_sides(blinded(pieces), rulings)
+  claim result.size == pieces.size
+  claim every i, piece in pieces {
+    if is_direction(piece) or is_article(pieces, i) {
       not is_side[i]
     } else {
-      result[i] == if is_side[i] { opposite(part) } else { part }
+      result[i] == if is_side[i] { opposite(piece) } else { piece }
     }
   }
 
-  claim if turns_other_way(parts, rulings) {
-    every i, part in parts {
-      if is_reversible(parts, i) {
-        is_reverse_of(result[i], part)
-      } else if is_direction(part) {
-        result[i] == part
+  claim if turns_other_way(pieces, rulings) {
+    every i, piece in pieces {
+      if is_reversible(pieces, i) {
+        is_reverse_of(result[i], piece)
+      } else if is_direction(piece) {
+        result[i] == piece
       }
     }
   } else {
-    every i, part in parts {
-      if is_direction(part) or is_article(parts, i) { result[i] == part }
+    every i, piece in pieces {
+      if is_direction(piece) or is_article(pieces, i) { result[i] == piece }
     }
   }
 
   // So the mirror is cut in the same places, and is read in the same way.
-  claim if is_cut(parts) { is_cut(result) }
-  claim blinded(result) == blinded(parts) and are_alike(result, parts)
+  claim if is_cut(pieces) { is_cut(result) }
+  claim blinded(result) == blinded(pieces) and are_alike(result, pieces)
 
-  prove every i, part in parts {
-    if is_direction(part) or is_article(parts, i) { not is_side_word(blinded(parts)[i]) }
+  prove every i, piece in pieces {
+    if is_direction(piece) or is_article(pieces, i) { not is_side_word(blinded(pieces)[i]) }
   }
 
-  swapped = swap_sides(parts, rulings)
-  if not turns_other_way(parts, rulings) { return swapped }
+  swapped = swap_sides(pieces, rulings)
+  if not turns_other_way(pieces, rulings) { return swapped }
   image = reverse_directions(swapped, counterparts)
   proof directions.reversing_keeps_the_cut(image, swapped)
-  prove every i, part in swapped {
-    is_direction(image[i]) == is_direction(part) and is_article(image, i) == is_article(swapped, i)
+  prove every i, piece in swapped {
+    is_direction(image[i]) == is_direction(piece) and is_article(image, i) == is_article(swapped, i)
   }
 
   prove blinded(image) == blinded(swapped)
@@ -170,18 +170,18 @@ pub fn mirror_pieces(parts: [Text], rulings: [Ruling], counterparts: [Direction]
 }
 
 pub fn Wording.mirrored(self) -> Wording {
-  claim result.text == mirror_pieces(pieces(@text), @rulings, @counterparts).join("")
+  claim result.text == mirror_pieces(pieces_of(@text), @rulings, @counterparts).join("")
     and result.rulings == @rulings
-  claim if turns_other_way(pieces(@text), @rulings) {
-    result.counterparts == directions(pieces(@text))
+  claim if turns_other_way(pieces_of(@text), @rulings) {
+    result.counterparts == directions(pieces_of(@text))
   }
 
-  parts = pieces(@text)
+  pieces = pieces_of(@text)
   Wording {
-    text: mirror_pieces(parts, @rulings, @counterparts).join(""),
+    text: mirror_pieces(pieces, @rulings, @counterparts).join(""),
     rulings: copy @rulings,
-    counterparts: if turns_other_way(parts, @rulings) {
-      directions(parts)
+    counterparts: if turns_other_way(pieces, @rulings) {
+      directions(pieces)
     } else {
       copy @counterparts
     },
@@ -201,33 +201,36 @@ pub proof fn mirroring_twice_changes_nothing(original: Wording) {
 
   if original.mirrored() returns once {
     if once.mirrored() returns _ {
-      (parts, rulings) = (pieces(original.text), original.rulings)
-      image = mirror_pieces(parts, rulings, original.counterparts)
-      cut_is_unique(image, pieces(once.text))
-      prove turns_other_way(image, rulings) == turns_other_way(parts, rulings)
-      prove every part in parts { opposite(opposite(part)) == part } by { sides.opposites(part) }
-      prove every i, part in parts {
-        swap_sides(image, rulings)[i]
-          == if is_direction(part) or is_article(parts, i) { image[i] } else { part }
+      (pieces, rulings) = (pieces_of(original.text), original.rulings)
+      image = mirror_pieces(pieces, rulings, original.counterparts)
+      cut_is_unique(image, pieces_of(once.text))
+      prove turns_other_way(image, rulings) == turns_other_way(pieces, rulings)
+      prove every piece in pieces { opposite(opposite(piece)) == piece } by {
+        sides.opposites(piece)
       }
 
-      if turns_other_way(parts, rulings) {
+      prove every i, piece in pieces {
+        swap_sides(image, rulings)[i]
+          == if is_direction(piece) or is_article(pieces, i) { image[i] } else { piece }
+      }
+
+      if turns_other_way(pieces, rulings) {
         directions.reversing_twice_changes_nothing(
           swap_sides(image, rulings),
-          parts,
+          pieces,
           once.counterparts,
         )
       }
 
-      prove mirror_pieces(image, rulings, once.counterparts) == parts
+      prove mirror_pieces(image, rulings, once.counterparts) == pieces
     }
   }
 }
 
 // The two copies turn opposite ways, unless they're about her belly, and then the same way.
 pub proof fn copies_turn_opposite_ways(original: Wording) {
-  claim if original.mirrored() returns image and pieces(image.text) returns there {
-    here = pieces(original.text)
+  claim if original.mirrored() returns image and pieces_of(image.text) returns there {
+    here = pieces_of(original.text)
     here.size == there.size and every i, word in here {
       if is_direction(word) {
         if is_about_belly(blinded(here), original.rulings) {
@@ -239,9 +242,9 @@ pub proof fn copies_turn_opposite_ways(original: Wording) {
     }
   }
 
-  if original.mirrored() returns image and pieces(image.text) returns there {
+  if original.mirrored() returns image and pieces_of(image.text) returns there {
     cut_is_unique(
-      mirror_pieces(pieces(original.text), original.rulings, original.counterparts),
+      mirror_pieces(pieces_of(original.text), original.rulings, original.counterparts),
       there,
     )
   }
