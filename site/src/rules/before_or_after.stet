@@ -47,7 +47,7 @@ fn opening_end(terms: Terms, at: Int, named: [Mention]) -> Int? {
 
 // "Warmed", or "gently stretched".
 fn is_done(terms: Terms, at: Int) -> Bool {
-  verb = terms.at(if grammar.is_adverb(terms.at(at)) { at + 1 } else { at })
+  verb = terms.at(grammar.after_adverb(terms, at))
   verb.ends_with("ed") or verb is "held" | "done" | "bent" | "shaken"
 }
 
@@ -57,7 +57,7 @@ fn is_subject(terms: Terms, at: Int) -> Bool {
 }
 
 fn read_phrase(terms: Terms, from: Int, start: Int, named: [Mention], stated: [Amount]) -> Clause {
-  first = if grammar.is_adverb(terms.at(start)) { start + 1 } else { start }
+  first = grammar.after_adverb(terms, start)
   is_event =
     terms.at(first).ends_with("ing") or is_subject(terms, first) or terms.at(from) == "having"
   var verb: Int? = if terms.at(first).ends_with("ing") { first } else { none }
@@ -84,7 +84,8 @@ fn is_end(terms: Terms, from: Int, at: Int, named: [Mention], stated: [Amount]) 
   is_run_on = is_action(word)
     and grammar.opens_clause(terms, opening)
     and not (is_determiner(before) or before is "to" | "any")
-  word is "," | ";" | ":" | "." | "!" | "?" | ")" | "–" | "—" | "then"
+  grammar.ends_step(word)
+    or word is "," | ":" | ")" | "–" | "—"
     or is_run_on
     or is_instruction(terms, at, named)
 }

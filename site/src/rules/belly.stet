@@ -2,7 +2,7 @@
 import ./anatomy { areas_named }
 import ./followers
 import ./grammar
-import ./later_sides { after_manner }
+import ./manner { after_manner }
 import ./mentions { Mention, is_owned_as_said, mentions }
 import ./owners { is_called_hers }
 import ./reading { Reading }

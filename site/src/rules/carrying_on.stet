@@ -4,7 +4,7 @@ import ./clauses { Clause }
 import ./durations { duration_at }
 import ./followers
 import ./grammar { is_adverb, is_determiner, plain_form, techniques }
-import ./later_sides { after_manner }
+import ./manner { after_manner }
 import ./numbers
 import ./terms { Terms, vocabulary }
 

@@ -2,7 +2,7 @@
 import ./before_or_after { before_or_after_clauses }
 import ./crossings { Crossing }
 import ./durations { Amount }
-import ./grammar { is_action, opens_clause, techniques, watchings }
+import ./grammar { ends_step, is_action, opens_clause, techniques, watchings }
 import ./mentions { Mention, is_kept_off }
 import ./postures { is_posed }
 import ./terms { Terms }
@@ -120,7 +120,8 @@ fn instructions(
     if not whole.has(at) { continue }
     is_new_verb =
       is_instruction(terms, at, named) or others.any(it => it.to == at) and is_action(terms.at(at))
-    ends_clause = terms.at(at) is "then" | "while" | ";" | "." | "!" | "?"
+    ends_clause = ends_step(terms.at(at))
+      or terms.at(at) == "while"
       or terms.at(at) == "as" and watchings.has(terms.at(verb else -1))
       or terms.at(at) == "and" and others.any(it => it.from == at + 1)
       or starts_next_item(terms, from, at, named, stated)
@@ -186,10 +187,7 @@ fn work_of(
 ) -> Clause? {
   link = terms.at(second.from)
   is_time_last = stated.any(it => second.has(it.first))
-  if link is "then" | ";" | "." | "!" | "?"
-      or is_time_last == stated.any(it => first.has(it.first)) {
-    return none
-  }
+  if ends_step(link) or is_time_last == stated.any(it => first.has(it.first)) { return none }
 
   timed: read Clause = if is_time_last { second } else { first }
   other: read Clause = if is_time_last { first } else { second }

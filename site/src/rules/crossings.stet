@@ -1,7 +1,8 @@
 // Finds where work goes on to another side without its part being named again, as in "Repeat on the
 // right for 20 seconds".
 import ./grammar { conjunctions, is_determiner, techniques }
-import ./later_sides { after_manner, side_from }
+import ./later_sides { side_from }
+import ./manner { after_manner }
 import ./mentions { Mention }
 import ./reading { Reach, Reading }
 import ./terms { Terms }
@@ -61,7 +62,7 @@ fn restates_switch(terms: Terms, earlier: Crossing, crossing: Crossing) -> Bool 
 // Where a side may be named, after a verb that goes on with the work. "Stay on her right" says
 // where the student is.
 fn after_verb(terms: Terms, from: Int) -> Int? {
-  at = if grammar.is_adverb(terms.at(from)) { from + 1 } else { from }
+  at = grammar.after_adverb(terms, from)
   verb = terms.at(at)
   if is_switch(terms, at) { return at }
   if verb == "do" and terms.at(at + 2) == "same" { return at + 3 }

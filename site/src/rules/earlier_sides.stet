@@ -54,7 +54,7 @@ fn openings(reading: Reading, named: [Mention]) -> List<NamedSide> {
     side = side_from(reading, at) else continue
     is_set_off = terms.at(side.last + 1) is "," | ":"
     next = side.last + if is_set_off { 2 } else { 1 }
-    has_verb = is_action(terms.at(if grammar.is_adverb(terms.at(next)) { next + 1 } else { next }))
+    has_verb = is_action(terms.at(grammar.after_adverb(terms, next)))
     is_opening = if at == start {
       // "On the left, then on the right, press" isn't about either side alone.
       has_verb or is_set_off and terms.at(next) is not "then" | "and" | "or"

@@ -55,6 +55,14 @@ pub fn is_adverb(word: Str) -> Bool {
   word.ends_with("ly") and not is_body_part(word) or word == "clockwise"
 }
 
+// Steps over one adverb, if there's one here, as there is in "gently press".
+pub fn after_adverb(terms: Terms, at: Int) -> Int {
+  if is_adverb(terms.at(at)) { at + 1 } else { at }
+}
+
+// What's said after one of these is done after what's said ahead of it.
+pub fn ends_step(word: Str) -> Bool { word is "then" | ";" | "." | "!" | "?" }
+
 // "Press", given "presses", "pressing" or "pressed". Any word but a known verb stays as it is.
 pub fn plain_form(word: Str) -> Text {
   if word is "steadies" | "steadied" { return "steady" }

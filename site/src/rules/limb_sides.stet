@@ -2,7 +2,7 @@
 import ./anatomy { limb_of, singular }
 import ./followers { after_part }
 import ./grammar
-import ./later_sides { after_manner }
+import ./manner { after_manner }
 import ./mentions { Mention }
 import ./terms { Terms }
 

@@ -1,7 +1,7 @@
 // Tells a part that's held steady while another is worked from one whose work is the hold itself.
 import ./before_or_after { before_or_after_clauses }
 import ./durations { Amount, durations }
-import ./grammar { governing_verb, holds, is_unbroken, opens_clause, plain_form }
+import ./grammar { ends_step, governing_verb, holds, is_unbroken, opens_clause, plain_form }
 import ./mentions { Mention }
 import ./reading { Reading }
 import ./terms { Terms, vocabulary }
@@ -80,12 +80,10 @@ fn hand_on(terms: Terms, part: Mention) -> Int? {
 
 // The terms `from..to` that are done at one time with `first..=last`.
 pub fn step_around(terms: Terms, first: Int, last: Int) -> (Int, Int) {
-  from = terms.all[..first].find_last_where(it => step_ends.has(it.text)) else 0
-  to = last + (terms.all[last..].find_where(it => step_ends.has(it.text)) else terms.size() - last)
+  from = terms.all[..first].find_last_where(it => ends_step(it.text)) else 0
+  to = last + (terms.all[last..].find_where(it => ends_step(it.text)) else terms.size() - last)
   (from, to)
 }
-
-const step_ends = vocabulary("then ; . ! ?")
 
 // These are done to a part, or beside it, without working it.
 const idle_verbs = vocabulary("kneel sit stand step face feel let cover drape ask tell")
