@@ -43,6 +43,12 @@ pub fn areas_named(word: Str, before: Str = "") -> List<Area> {
 
 pub fn is_body_part(word: Str) -> Bool { not areas_named(word).is_empty() }
 
+// The parts that she's said to lie on. These are just three of the belly's names in `area_of`, so
+// "On her abdomen, press her calf" gives the belly a share, and "On her stomach" doesn't.
+pub fn can_be_lain_on(word: Str) -> Bool {
+  singular(word) is "back" | "belly" | "stomach" | "tummy"
+}
+
 // "Feet" means one on each side, but "toes" and "hamstrings" may all be on the same one.
 pub fn is_pair(word: Str) -> Bool { word != singular(word) and comes_in_pairs(word) }
 

@@ -4,6 +4,7 @@ import ./durations { Amount }
 import ./grammar { conjunctions, governing_verb, is_unbroken, plain_form, watchings }
 import ./mentions { Mention }
 import ./numbers
+import ./placings
 import ./reading { Reading }
 import ./steadying { steadied_parts, step_around }
 import ./terms { Terms, vocabulary }
@@ -65,9 +66,6 @@ const fillers = vocabulary("""
 
 const clients = vocabulary("she he her him client receiver partner patient")
 
-// The verbs that can come ahead of "her on her back". Any other is done to the back, as "press" is.
-const positionings = vocabulary("with keep have get lay put place position leave roll turn help")
-
 fn is_lain_on(terms: Terms, named: [Mention], part: Mention) -> Bool {
   if terms.at(part.lead) is not "on" | "onto" | "to" { return false }
   if terms.all[part.lead..part.first].any(it => it.text == ",") { return false }
@@ -91,7 +89,7 @@ fn is_lain_on(terms: Terms, named: [Mention], part: Mention) -> Bool {
   start = if terms.at(at - 1) is "the" | "your" { at - 1 } else { at }
   words.any(it => lying_verbs.has(it))
     or grammar.opens_clause(terms, start)
-    or positionings.has(plain_form(terms.at(start - 1)))
+    or placings.for_lying_client.has(plain_form(terms.at(start - 1)))
 }
 
 // The "them" in "stack your hands and place them", but not in "warm your hands and turn them over".

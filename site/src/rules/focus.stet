@@ -4,9 +4,10 @@ import ./clauses { Clause }
 import ./credits { Place }
 import ./crossings { Crossing }
 import ./durations { Amount }
-import ./grammar { placings, plain_form, techniques }
+import ./grammar { plain_form, techniques }
 import ./mentions { Mention }
 import ./pauses { is_pause }
+import ./placings { placings }
 import ./reading { Reach }
 import ./terms { Terms }
 

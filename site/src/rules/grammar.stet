@@ -1,6 +1,7 @@
 // The little English that the rules need: which words can do what in an instruction.
 import ./anatomy { is_body_part }
 import ./pieces
+import ./placings { placings }
 import ./terms { Terms, vocabulary }
 
 // The things that are done to a part of the body.
@@ -9,9 +10,6 @@ pub const techniques = vocabulary("""
   flex extend bend lift raise lower shake jiggle rub stroke chop tap pound compress walk hold
   loosen warm crack sweep brush cup pinch elbow continue repeat stay lean sink traction
   """)
-
-// The verbs that put something somewhere.
-pub const placings = vocabulary("place put rest lay keep slide bring move use wrap hook set switch")
 
 pub const watchings = vocabulary("watch look observe monitor notice glance")
 

@@ -4,6 +4,7 @@ import ./followers { after_part }
 import ./grammar
 import ./manner { after_manner }
 import ./mentions { Mention }
+import ./placings
 import ./terms { Terms }
 
 // The same phrase with the same owner and role, and the same side if it had one of its own.
@@ -53,8 +54,8 @@ pub fn with_limbs_as_sides(terms: Terms, named: [Mention]) -> List<Mention> {
 fn names_side_of(terms: Terms, limb: Mention, part: Mention) -> Bool {
   // "Rest her foot on her right leg" puts one on the other, and "beside the knee" isn't at the
   // knee.
-  is_apart = grammar.plain_form(terms.at(part.lead)) is "place" | "put" | "rest" | "lay" | "set"
-    | "cross" | "hook" | "with" | "beside" | "by" | "near"
+  lead = grammar.plain_form(terms.at(part.lead))
+  is_apart = placings.for_part_on_part.has(lead) or lead is "with" | "beside" | "by" | "near"
   end = after_manner(terms, after_part(terms, part.head))
   is_set_off = terms.at(end) == "," and terms.is_break(after_manner(terms, limb.last + 1))
   terms.at(limb.lead) == "on"

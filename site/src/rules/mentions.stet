@@ -1,5 +1,5 @@
 // Finds the parts of the body that a sentence names, and what it says of each.
-import ./anatomy { Area, areas_named, is_pair, limb_of, singular }
+import ./anatomy { Area, areas_named, is_pair, limb_of }
 import ./bystanders { mark_bystanders }
 import ./earlier_sides { take_sides_ahead }
 import ./followers
@@ -335,9 +335,7 @@ fn role_of(terms: Terms, first: Int, head: Int) -> Role {
 
   // "On her back, press" may say how she lies, so the back gets time only if nothing else does.
   is_scene = lead == "on" and grammar.opens_clause(terms, first - 1) and terms.at(head + 1) == ","
-  if is_scene and singular(terms.at(head)) is "back" | "stomach" | "belly" | "tummy" {
-    return :passed
-  }
+  if is_scene and anatomy.can_be_lain_on(terms.at(head)) { return :passed }
 
   if grammar.is_forbidden(terms, first) or is_kept_off(terms, first, head) {
     :aside

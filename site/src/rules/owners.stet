@@ -1,6 +1,7 @@
 // Tells the student's hands from the client's limbs. A phrase is the terms `first..=head`.
 import ./anatomy { is_body_part, singular }
 import ./grammar { is_determiner, is_in_description, is_possessive, techniques }
+import ./placings
 import ./postures { is_position }
 import ./reading { SideWord }
 import ./terms { Terms, vocabulary }
@@ -99,15 +100,13 @@ pub fn is_placed_on_her(terms: Terms, first: Int, head: Int) -> Bool {
   is_one = terms.at(first) == "one" and grammar.phrase_start(terms, head) == first + 1
   if not is_one or terms.at(head) is not "foot" | "knee" { return false }
   verb = grammar.governing_verb(terms, first - 1)
-  is_placed = settings_down.has(grammar.plain_form(terms.at(verb else first - 1)))
+  is_placed = placings.for_students_limb.has(grammar.plain_form(terms.at(verb else first - 1)))
     or verb is none and grammar.opens_clause(terms, first)
 
   var on = head + 1
   while grammar.is_adverb(terms.at(on)) or is_position(terms.at(on)) { on += 1 }
   is_placed and terms.at(on) is "on" | "onto" | "against" and names_her_part(terms, on + 1)
 }
-
-const settings_down = vocabulary("place put rest lay set keep plant position brace press")
 
 // Whether the phrase that begins here is a part of the client, such as "the back of her thigh".
 fn names_her_part(terms: Terms, from: Int) -> Bool {

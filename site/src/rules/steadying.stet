@@ -3,6 +3,7 @@ import ./before_or_after { before_or_after_clauses }
 import ./durations { Amount, durations }
 import ./grammar { ends_step, governing_verb, holds, is_unbroken, opens_clause, plain_form }
 import ./mentions { Mention }
+import ./placings
 import ./reading { Reading }
 import ./terms { Terms, vocabulary }
 
@@ -73,8 +74,7 @@ fn hand_on(terms: Terms, part: Mention) -> Int? {
   is_hand = terms.at(hand) is "hand" | "hands" | "palm" | "palms" | "other" | "left"
     and terms.at(owner) is "your" | "one" | "the" | "a" | "both"
   if not is_hand { return none }
-  verb = plain_form(terms.at(owner - 1))
-  is_still = verb is "with" | "keep" | "place" | "put" | "rest" | "lay" | "leave"
+  is_still = placings.for_still_hand.has(plain_form(terms.at(owner - 1)))
   if is_still { owner - 1 } else if opens_clause(terms, owner) { owner } else { none }
 }
 
@@ -127,7 +127,7 @@ fn is_plain_instruction(terms: Terms, verb: Int, end: Int) -> Bool {
     else => false
   }
 
-  opens_clause(terms, verb) and plain_holds.has(terms.at(verb)) and not is_for_steadiness
+  opens_clause(terms, verb)
+    and placings.for_plain_hold.has(terms.at(verb))
+    and not is_for_steadiness
 }
-
-const plain_holds = vocabulary("hold grip grasp cradle cup place put rest lay")
