@@ -32,22 +32,32 @@ pub fn carries_on(terms: Terms, clause: Clause) -> Bool {
     at += if is_to_the_floor(terms, at) { 3 } else { 1 }
   }
 
+  // An article opens whatever the verb is done to, except in "hold a minute".
   if is_determiner(terms.at(at)) and duration_at(terms, at) is none {
     return is_the_work(terms, at)
   }
 
+  // The "up" of "warm up" is part of its verb, and says no way. With no object it's the student who
+  // warms up, so this goes on only if a word points back to the work, as in "warm up there".
   if (terms.at(verb), terms.at(verb + 1)) == ("warm", "up") { return stand_ins.has(terms.at(at)) }
 
+  // Once a way or an adverb has come, a bare word is no object: "press down hard".
+  at > verb + 1 or has_no_new_object(terms, at)
+}
+
+// Whether the words that come straight after a verb name nothing else for it to be done to. Any
+// word that isn't known may be a thing, as in "warm towels".
+fn has_no_new_object(terms: Terms, at: Int) -> Bool {
+  // "Hold." or "Hold with both hands."
+  if terms.is_break(at) or grammar.prepositions.has(terms.at(at)) { return true }
+
+  // "Hold 10 seconds" or "press three times".
+  if numbers.number_at(terms, at) is not none or duration_at(terms, at) is not none { return true }
+
+  // "Hold and breathe", "press twice" or "hold forearm pressure", past any word such as "lower".
   head = grammar.phrase_head(terms, at)
   word = terms.at(grammar.thing_described(terms, head) else head)
-  at > verb + 1
-    or terms.is_break(at)
-    or grammar.prepositions.has(terms.at(at))
-    or grammar.conjunctions.has(word)
-    or word == "twice"
-    or numbers.number_at(terms, at) is not none
-    or duration_at(terms, at) is not none
-    or stand_ins.has(word)
+  grammar.conjunctions.has(word) or word == "twice" or stand_ins.has(word)
 }
 
 // "To the mat" only says which way, but "to the floor cushion" names a thing.

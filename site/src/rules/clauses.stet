@@ -210,12 +210,17 @@ fn work_of(
     :worked | :passed => false
     :steadied => true
     :aside | :lain_on => link == "while" and is_time_last
-    :watched => link is "while" | "as" or is_time_last and techniques.has(verb) and verb != "lower"
+    :watched => link is "while" | "as" or is_time_last and is_lasting_work(verb)
   })
 
   has_work = is_time_last or named.any(it => other.has(it.head) and it.role == :worked)
   if is_at_once and has_work and not parts.is_empty() { other } else { none }
 }
+
+// Whether the work goes on through whatever is said next, as it does in "press her thigh and watch
+// her face for 30 seconds". "Lower her leg" ends the work, as "release her leg" does, so the time
+// that follows is only the watching's.
+fn is_lasting_work(verb: Str) -> Bool { techniques.has(verb) and verb != "lower" }
 
 // Whether the second clause is "then her right" or "then her right calf", after work on her calf.
 fn is_second_side(

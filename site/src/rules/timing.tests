@@ -147,6 +147,7 @@ test "work shares the time of watching, unless it has its own" {
   expect spent(["Press her thigh and watch her face for 30s."]) == "near thigh 30"
   expect spent(["Press her thigh, then watch her face for 30s."]) == "uncounted 30"
   expect spent(["Release her leg and watch her face for 30s."]) == "uncounted 30"
+  expect spent(["Lower her leg and watch her face for 30s."]) == "uncounted 30"
   expect spent(["Press her thigh for 30s as you watch her face for 5s."])
     == "near thigh 30, uncounted 5"
   expect spent(["Let her rest on her back for 30s as you cover her feet."]) == "uncounted 30"
@@ -580,6 +581,17 @@ test "a warm-up or a rest isn't work, and a hold still is, however it's timed" {
   )
   expect spent(["Press her calf.", "{work} for 9s."]) == "near calf 9"
   expect spent(["Press her calf.", "Hold up to a minute."]) == "near calf 60"
+}
+
+test "a bare word after a verb may be a thing, unless it's known or a way has come first" {
+  (step, answer) = each(
+    ("Warm towels", "uncounted 9"),
+    ("Warm up towels", "uncounted 9"),
+    ("Warm up there", "near calf 9"),
+    ("Press down hard", "near calf 9"),
+    ("Hold forearm pressure", "near calf 9"),
+  )
+  expect spent(["Press her calf.", "{step} for 9s."]) == answer
 }
 
 test "a part that the student is warned off gets no time" {
@@ -1073,4 +1085,9 @@ test "work with no break in it, or next to one, keeps its time" {
     "9 second hold",
   )
   expect spent(["Press her calf.", text]) == "near calf 9"
+}
+
+test "a rest that has an object or a place is a verb, unless “a” or “with” calls for a noun" {
+  expect spent(["Press her calf.", "Repeat with a 9-second pause each time."]) == "uncounted 9"
+  expect spent(["Press her calf.", "9 seconds rest on the calf"]) == "near calf 9"
 }
