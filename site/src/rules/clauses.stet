@@ -3,8 +3,9 @@ import ./before_or_after { before_or_after_clauses }
 import ./crossings { Crossing }
 import ./durations { Amount }
 import ./grammar { ends_step, is_action, opens_clause, techniques, watchings }
-import ./mentions { Mention, is_kept_off }
+import ./mentions { Mention }
 import ./postures { is_posed }
+import ./roles { is_kept_off }
 import ./terms { Terms }
 
 // The terms `from..to`, less the `gaps`, which are clauses of their own. `verb` is where its verb

@@ -1,24 +1,21 @@
 // Finds the parts of the body that a sentence names, and what it says of each.
-import ./anatomy { Area, areas_named, is_pair, limb_of }
+import ./anatomy { Area, areas_named, is_pair }
 import ./bystanders { mark_bystanders }
 import ./earlier_sides { take_sides_ahead }
 import ./followers
-import ./grammar { is_determiner }
+import ./grammar
 import ./later_sides { take_side_after }
 import ./limb_sides { with_limbs_as_sides }
 import ./owners {
-  Owner, has_its_possessive, is_called_hers, is_called_yours, likely_owner, possessor, stated_owner,
+  Owner, has_its_possessive, is_called_hers, is_called_yours, likely_owner, stated_owner,
 }
-import ./postures { is_posed, is_posture, is_stance }
+import ./part_lists { is_acting_as_verb, is_listed }
+import ./part_phrases { areas_of, is_head, phrase_first }
+import ./postures { is_posed, is_stance }
 import ./reading { Reach, Reading, SideWord }
-import ./terms { Terms }
+import ./roles { Role, role_of }
+import ./terms { Terms, range }
 import ./wording { Ruling }
-
-// In "Press her thigh down to the knee, avoiding the hip", the thigh is worked, the knee is passed
-// and the hip is aside.
-pub type Role = worked | passed | aside | lain_on | watched | steadied
-
-pub fn Role.is_bystander(self) -> Bool { self is :lain_on | :watched | :steadied }
 
 // A phrase such as "the sole of her left foot", which is the terms `first..=head`. `lead` is the
 // term ahead of it, or ahead of the whole list if it's in one. It runs on to `last` if a side is
@@ -90,7 +87,8 @@ pub fn mentions(reading: Reading) -> List<Mention> {
   for head in 0..terms.size() {
     invariant every it in found { is_read_as_said(reading, it) }
 
-    if not grammar.could_be_part(terms, head) or is_inside_phrase(terms, head) { continue }
+    if not is_head(terms, head) { continue }
+
     first = phrase_first(terms, head)
     listed_after = if found.last() is some(last) and is_listed(terms, last, first, head) {
       some(copy last)
@@ -176,135 +174,6 @@ fn side_words_in(reading: Reading, from: Int, to: Int) -> List<SideWord> {
   words
 }
 
-fn range(from: Int, to: Int) -> List<Int> { List.filled_by(to - from, i => from + i) }
-
-// Goes back over "her tired left", and on through "the sole of" or "left and".
-fn phrase_first(terms: Terms, head: Int) -> Int {
-  claim result <= head
-  claim if head >= 0 { result >= 0 }
-  claim has_its_possessive(terms, result, head)
-    or result == head and grammar.is_double_agent(terms.at(head))
-
-  var first = grammar.phrase_start(terms, head)
-  if terms.at(first) == "left" and terms.at(first - 1) == "and" and terms.at(first - 2) == "left" {
-    first = grammar.phrase_start(terms, first - 2)
-  }
-
-  // "Her sore back" is a back, but "your weight back" isn't.
-  is_described =
-    grammar.is_quality(terms.at(head - 1)) and grammar.possessive_ahead(terms, head) is not none
-  if first < head or is_described or not grammar.is_double_agent(terms.at(head)) {
-    while is_posture(terms.at(first - 1)) { first -= 1 }
-    first = grammar.possessive_ahead(terms, first) else first
-  }
-
-  while is_determiner(terms.at(first - 1)) { first -= 1 }
-  is_nested = terms.at(first - 1) == "of" and not terms.is_break(first - 2)
-  if is_nested { phrase_first(terms, first - 2) } else { first }
-}
-
-// No part is worked in "the back of", "thumb circles", "the neck pillow", "abdominal breathing" or
-// "the left-hand side", and the "elbow" in "elbow her hip" is a verb.
-fn is_inside_phrase(terms: Terms, at: Int) -> Bool {
-  next = terms.at(at + 1)
-  is_technique = next is "pressure" | "press" | "presses" | "circle" | "circles"
-  if terms.at(at) == "hand" and next == "side" and terms.at(at - 1) == "left" { return true }
-  if is_technique and terms.at(at) is "thumb" | "palm" | "elbow" { return true }
-  if grammar.thing_described(terms, at) is not none { return true }
-  is_not_her_belly = next is "breathing" | "breath" | "breaths" or terms.at(at - 1) == "muscle"
-  if is_not_her_belly and areas_named(terms.at(at)) == [:belly] { return true }
-
-  if terms.at(at) == "elbow" and is_determiner(next) and grammar.opens_clause(terms, at) {
-    return true
-  }
-
-  if next != "of" {
-    return terms.at(at) == "back" and (anatomy.is_body_part(next) or next == "onto")
-  }
-
-  var after = at + 2
-  while is_determiner(terms.at(after)) { after += 1 }
-  is_owned = grammar.is_possessive(terms.at(after - 1))
-  while is_owned and grammar.is_in_description(terms, after) { after += 1 }
-  anatomy.is_body_part(terms.at(grammar.phrase_head(terms, after)))
-}
-
-// Whether a phrase goes on with a list. It doesn't in "press her calf, hands soft", or in "hold the
-// ankle with your hand and the knee with your foot".
-fn is_listed(terms: Terms, last: Mention, first: Int, head: Int) -> Bool {
-  claim if result and grammar.is_double_agent(terms.at(head)) {
-    terms.at(first - 1) is "," | "and" | "or"
-  }
-
-  // Both words of "your thigh adductors" are about the same part.
-  if head == last.head + 1 { return not grammar.is_double_agent(terms.at(head)) }
-  between = range(last.head + 1, max(first, last.head + 1))
-  if between.is_empty() or not between.all(at => terms.at(at) is "," | "and" | "or") {
-    return false
-  }
-
-  if terms.at(first - 1) == "," and terms.at(head + 1) is not "," | "and" | "or" { return false }
-
-  // Nor does it in "presses her thigh and the left hand holds her ankle".
-  next = terms.at(head + 1)
-  if terms.at(first) == "the" and next.ends_with("s") and grammar.is_doing(terms, head + 1) {
-    return false
-  }
-
-  if owners.is_placed_on_her(terms, first, head) { return last.owner == :student }
-  if terms.at(first) == "the" {
-    return last.owner == :client or is_also_yours(terms, last, head)
-  }
-
-  (possessor(terms.at(first)) else last.owner) == last.owner
-}
-
-// The forearm in "your wrist and the forearm". After "with" or "on", it has to be on the same limb,
-// and have no "with", "on" or time of its own.
-fn is_also_yours(terms: Terms, last: Mention, head: Int) -> Bool {
-  if not range(last.lead + 1, last.head).any(at => possessor(terms.at(at)) == :student) {
-    return false
-  }
-
-  (lead, next) = (terms.at(last.lead), terms.at(head + 1))
-  if last.role == :worked and (lead == "up" or not grammar.prepositions.has(lead)) { return true }
-  has_own_time = next == "for" and terms.all[..last.first].any(it => it.text == "for")
-  limb_of(last.areas[0]) == limb_of(areas_named(terms.at(head))[0])
-    and next != lead
-    and not has_own_time
-}
-
-// With no article, "palm" is a verb unless it's in a list such as "her wrist and palm".
-fn is_acting_as_verb(terms: Terms, at: Int, listed_after: Mention?) -> Bool {
-  if not grammar.is_double_agent(terms.at(at)) { return false }
-  last = listed_after else return true
-  terms.at(at) is "palm" | "thumb" and not last.areas.has(:hand)
-    or terms.at(at) == "back" and is_way_back(terms, at, last)
-}
-
-// "Down her neck and back" names two parts, and "up her thigh and back" names one. It takes two of
-// these three signs to make "back" a direction.
-fn is_way_back(terms: Terms, at: Int, last: Mention) -> Bool {
-  has_set_out = terms.all[..last.first].any(
-    it => it.text is "up" | "down" | "along" | "across" | "from" | "out"
-  )
-  is_returning = terms.at(at + 1) is "up" | "down" | "again" | "to" | "toward" | "towards"
-  is_by_the_back = last.areas.any(it => it.is_midline or it is :shoulder | :hip)
-  is_far_off = last.role == :passed or not is_by_the_back
-  [has_set_out, is_returning, is_far_off].count(it => it) >= 2
-}
-
-// The part that's named last counts, except that "the thigh of her left leg" isn't the whole leg.
-fn areas_of(terms: Terms, first: Int, head: Int) -> List<Area> {
-  areas = areas_named(terms.at(head), before: terms.at(head - 1))
-  for at in first..head {
-    outer = areas_named(terms.at(at))
-    if areas.size > 1 and outer.size == 1 and not outer[0].is_midline { return outer }
-  }
-
-  areas
-}
-
 fn stated_reach(terms: Terms, first: Int, head: Int, side_words: [SideWord]) -> Reach? {
   if side_words.last() is some(last) {
     is_pair_of_sides = side_words.any(word => word.reach != last.reach)
@@ -326,40 +195,4 @@ fn stated_reach(terms: Terms, first: Int, head: Int, side_words: [SideWord]) -> 
   // "The other side of her shin" is on the same leg.
   from = if areas_named(noun)[0].is_midline { first } else { grammar.phrase_start(terms, head) }
   if range(from, head).any(at => terms.at(at) is "other" | "opposite") { :far } else { none }
-}
-
-fn role_of(terms: Terms, first: Int, head: Int) -> Role {
-  lead = terms.at(first - 1)
-  is_own_step = terms.at(first - 2) is "before" | "after" and lead is "holding" | "cradling"
-  if is_own_step { return :worked }
-
-  // "On her back, press" may say how she lies, so the back gets time only if nothing else does.
-  is_scene = lead == "on" and grammar.opens_clause(terms, first - 1) and terms.at(head + 1) == ","
-  if is_scene and anatomy.can_be_lain_on(terms.at(head)) { return :passed }
-
-  if grammar.is_forbidden(terms, first) or is_kept_off(terms, first, head) {
-    :aside
-  } else {
-    role_after(lead)
-  }
-}
-
-// "Staying off her knee". After "clear of", the phrase reaches back over those words.
-pub fn is_kept_off(terms: Terms, first: Int, head: Int) -> Bool {
-  range(first - 1, head).any(at => {
-    is_off = terms.at(at) == "off"
-      or (terms.at(at - 1), terms.at(at)) is ("clear", "of") | ("away", "from")
-    is_off
-      and grammar.plain_form(terms.at(grammar.governing_verb(terms, at) else -1)) is "stay" | "keep"
-  })
-}
-
-table role_after(lead: Str) -> Role {
-  "from" or "to" or "toward" or "towards" or "between" or "past" or "at" => :passed
-  "above" or "below" or "behind" or "under" or "beneath" or "against" => :passed
-  "before" or "after"              => :passed
-  "with" or "using" or "use" or "beside" or "by" or "near" or "facing" => :aside
-  "holding" or "supporting" or "keeping" or "cradling" => :aside
-  "skip" or "skipping" or "except" => :aside
-  else                             => :worked
 }

@@ -51,6 +51,9 @@ pub fn Terms.is_break(self, i: Int) -> Bool { kind(@at(i).get(0) else ' ') == :o
 // A list of words, which is written with spaces between them.
 pub fn vocabulary(words: Str) -> Set<Text> { Set.of(words.words().list().map(word => "{word}")) }
 
+// The positions `from..to`, as a list.
+pub fn range(from: Int, to: Int) -> List<Int> { List.filled_by(to - from, i => from + i) }
+
 fn is_between(pieces: [Text], i: Int, neighbors: Kind) -> Bool {
   0 < i < pieces.size - 1
     and kind(pieces[i - 1][0]) == neighbors
