@@ -6,6 +6,7 @@ import ./grammar { ends_step, is_action, opens_clause, techniques, watchings }
 import ./mentions { Mention }
 import ./postures { is_posed }
 import ./roles { is_kept_off }
+import ./second_sides { is_second_clause }
 import ./terms { Terms }
 
 // The terms `from..to`, less the `gaps`, which are clauses of their own. `verb` is where its verb
@@ -166,8 +167,7 @@ fn joined(
         and work_of(terms, last, clause, named, stated) is some(work) {
       (last.to, last.verb) = (clause.to, work.verb)
     } else if edit found.last() is some(last)
-        and is_second_side(terms, last, clause, named, crossed)
-        and has_shared_time(terms, last, clause, stated) {
+        and is_second_clause(terms, last, clause, named, stated, crossed) {
       last.to = clause.to
     } else {
       found.push(clause)
@@ -222,34 +222,6 @@ fn work_of(
 // her face for 30 seconds". "Lower her leg" ends the work, as "release her leg" does, so the time
 // that follows is only the watching's.
 fn is_lasting_work(verb: Str) -> Bool { techniques.has(verb) and verb != "lower" }
-
-// Whether the second clause is "then her right" or "then her right calf", after work on her calf.
-fn is_second_side(
-  terms: Terms,
-  first: Clause,
-  second: Clause,
-  named: [Mention],
-  crossed: [Crossing],
-) -> Bool {
-  if terms.at(second.from) != "then" { return false }
-  parts = named.filter(it => first.has(it.head) and it.owner == :client and it.role == :worked)
-  again = named.filter(it => second.has(it.head) and it.role == :worked)
-  next = again.first()
-    else return not parts.is_empty() and crossed.any(it => it.first == second.from + 1)
-
-  next.first == second.from + 1 and again.all(it => {
-    it.owner == :client and parts.any(part => part.areas == it.areas and part.reach != it.reach)
-  })
-}
-
-// Whether two clauses have a time that comes ahead of both or after both, and is neither's own.
-fn has_shared_time(terms: Terms, first: Clause, second: Clause, stated: [Amount]) -> Bool {
-  (early, late) =
-    (stated.filter(it => first.has(it.first)), stated.filter(it => second.has(it.first)))
-  if early.is_empty() == late.is_empty() { return false }
-  early.all(it => it.first < (first.verb else -1))
-    and (second.verb is none or late.any(it => terms.at(it.last + 1) == "each"))
-}
 
 pub fn is_instruction(terms: Terms, at: Int, named: [Mention]) -> Bool {
   // Teachers often leave out the comma in "with your free hand, press". But there's no verb in

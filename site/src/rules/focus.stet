@@ -9,6 +9,7 @@ import ./mentions { Mention }
 import ./pauses { is_pause }
 import ./placings { placings }
 import ./reading { Reach }
+import ./second_sides { is_second_crossing }
 import ./terms { Terms }
 
 // What a clause does with the focus. One that `foretells` only says what comes next, as in "before
@@ -155,10 +156,7 @@ fn change_in(terms: Terms, clause: Clause, named: [Mention], crossed: [Crossing]
     if says_each_side(terms, clause) { parts = parts.map(it => on_each_side(it)) }
     prove is_change_in(:works(parts), terms, clause, named, crossed)
 
-    // "Press her left calf and her right", or "then her right".
-    if crossing is some(it)
-        and terms.at(it.opening) is "and" | "then"
-        and parts[0].last < it.opening {
+    if crossing is some(it) and is_second_crossing(terms, parts[0], it) {
       parts.append(parts.map(part => it.applied_to(part)))
     }
 

@@ -5,6 +5,7 @@ import ./manner { after_manner }
 import ./mentions { Mention }
 import ./owners { possessor }
 import ./reading { Reach, Reading }
+import ./second_sides { second_side_after }
 import ./terms { Terms }
 
 // The words that name a side, which end at the term `last`.
@@ -40,14 +41,7 @@ pub fn take_side_after(reading: Reading, edit part: Mention) {
   }
 
   (part.reach, part.last, part.has_own_side) = (side.reach, side.last, true)
-
-  // "On the left and on the right", unless each has a time of its own.
-  var next = side.last + 1
-  while terms.at(next) is "," | "and" | "or" | "then" | "repeat" { next += 1 }
-  second = side_from(reading, next) else return
-  has_own_time =
-    terms.at(second.last + 1) == "for" and terms.all[part.head..=end].any(it => it.text == "for")
-  if second.reach != side.reach and not has_own_time {
+  if second_side_after(reading, part, side) is some(second) {
     (part.reach, part.last) = (:both, second.last)
   }
 }

@@ -5,6 +5,7 @@ import ./grammar
 import ./manner { after_manner }
 import ./mentions { Mention }
 import ./placings
+import ./second_sides { is_second_limb }
 import ./terms { Terms }
 
 // The same phrase with the same owner and role, and the same side if it had one of its own.
@@ -40,7 +41,7 @@ pub fn with_limbs_as_sides(terms: Terms, named: [Mention]) -> List<Mention> {
 
       found[at].last = next.last
       last_limb = copy next
-    } else if last_limb is some(limb) and is_its_pair(terms, limb, next) {
+    } else if last_limb is some(limb) and is_second_limb(terms, limb, next) {
       areas = found.filter(it => it.lead == part.lead).flat_map(it => it.areas)
       found.push(Mention { ..next, areas })
     } else {
@@ -77,11 +78,4 @@ fn takes_side(terms: Terms, part: Mention, limb: Mention) -> Bool {
     and singular(terms.at(part.head)) != noun
     and (part.owner, limb.owner) == (:client, :client)
     and not part.has_own_side
-}
-
-// The left leg in "the calf on her right leg, then on her left leg" stands for its calf.
-fn is_its_pair(terms: Terms, limb: Mention, next: Mention) -> Bool {
-  var at = after_manner(terms, limb.last + 1)
-  while terms.at(at) is "," | "and" | "then" | "on" { at += 1 }
-  next.first == at and terms.at(next.head) == terms.at(limb.head)
 }
