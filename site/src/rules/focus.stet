@@ -4,8 +4,10 @@ import ./clauses { Clause }
 import ./credits { Place }
 import ./crossings { Crossing }
 import ./durations { Amount }
+import ./each_side { says_each_side }
 import ./grammar { plain_form, techniques }
 import ./mentions { Mention }
+import ./part_sides { on_each_side }
 import ./pauses { is_pause }
 import ./placings { placings }
 import ./reading { Reach }
@@ -36,11 +38,6 @@ spec fn crossed_over(part: Mention, crossing: Crossing) -> Mention {
   }
 
   Mention { ..part, reach: crossing.reach else across }
-}
-
-// "On each side" puts a part on both, unless it has a side of its own.
-fn on_each_side(part: Mention) -> Mention {
-  if part.has_own_side { part } else { Mention { ..part, reach: :both } }
 }
 
 // What's being worked after these changes, and on which side, if `earlier` was before them.
@@ -175,25 +172,6 @@ fn change_in(terms: Terms, clause: Clause, named: [Mention], crossed: [Crossing]
   } else {
     :waits
   }
-}
-
-// Whether "on each side" is in this clause, or opens its sentence.
-fn says_each_side(terms: Terms, clause: Clause) -> Bool {
-  for at in clause.from..clause.to {
-    if is_each_side(terms, at) and clause.has(at) { return true }
-  }
-
-  is_each_side(terms, 0)
-}
-
-// "On each side of the bone" and "with one hand on each side" are within the same limb.
-fn is_each_side(terms: Terms, at: Int) -> Bool {
-  terms.at(at) == "on"
-    and terms.at(at + 1) == "each"
-    and terms.at(at + 2) == "side"
-    and terms.at(at + 3) != "of"
-    and not (terms.at(at - 2) is "one" | "a"
-      and terms.at(at - 1) is "hand" | "palm" | "thumb" | "finger")
 }
 
 // Moves the focus on, and returns the parts that get the clause's time.

@@ -5,45 +5,32 @@ import ./manner { after_manner }
 import ./mentions { Mention }
 import ./owners { possessor }
 import ./reading { Reach, Reading }
-import ./second_sides { second_side_after }
 import ./terms { Terms }
 
 // The words that name a side, which end at the term `last`.
 pub data NamedSide { reach: Reach, last: Int }
 
-// Gives a part the side that's named after it, unless it has one of its own.
-pub fn take_side_after(reading: Reading, edit part: Mention) {
-  claim part
-    == Mention { ..old part, reach: part.reach, last: part.last, has_own_side: part.has_own_side }
-  claim if any at in part.first..part.head { reading.side_at(at) is not none } { part == old part }
-
+// The side that's named after a part, if it's the side that's worked.
+pub fn side_after_part(reading: Reading, part: Mention) -> NamedSide? {
   terms = reading.terms
-  if part.reach == :far { return }
-  for at in part.first..part.head {
-    if reading.side_at(at) is not none { return }
-  }
-
   end = after_manner(terms, after_part(terms, part.head)) - 1
-  side = side_after(reading, end) else return
-  if is_one_of_two_hands(reading, end, side) { return }
+  side = try side_after(reading, end)
+  if is_one_of_two_hands(reading, end, side) { return none }
 
   // "Kneeling at her head on the left" says where the student is.
-  if verb_of(terms, part) is "kneel" | "sit" | "stand" and part.role != :worked { return }
+  if verb_of(terms, part) is "kneel" | "sit" | "stand" and part.role != :worked { return none }
 
   // "Knead her shoulders on the left" is one of them, but "rest her hands on the left" is both.
   is_limbs =
     is_massaged(terms, part) and terms.at(part.first) != "both" and terms.at(side.last + 1) != "of"
-  if not part.areas[0].is_midline and not is_limbs { return }
+  if not part.areas[0].is_midline and not is_limbs { return none }
 
   // "Rotate her ankle, left and right" says which way.
   if part.reach == :near and not terms.all[end..=side.last].any(it => it.text is "on" | "side") {
-    return
+    return none
   }
 
-  (part.reach, part.last, part.has_own_side) = (side.reach, side.last, true)
-  if second_side_after(reading, part, side) is some(second) {
-    (part.reach, part.last) = (:both, second.last)
-  }
+  side
 }
 
 fn verb_of(terms: Terms, part: Mention) -> Text {

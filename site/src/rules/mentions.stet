@@ -1,16 +1,13 @@
-// Finds the parts of the body that a sentence names, and what it says of each.
-import ./anatomy { Area, areas_named, is_pair }
+// Finds the parts of the body that a sentence names, and what it says of each. The rules are in
+// part_phrases.stet, part_lists.stet, owners.stet, roles.stet and part_sides.stet.
+import ./anatomy { Area }
 import ./bystanders { mark_bystanders }
-import ./earlier_sides { take_sides_ahead }
-import ./followers
-import ./grammar
-import ./later_sides { take_side_after }
-import ./limb_sides { with_limbs_as_sides }
 import ./owners {
   Owner, has_its_possessive, is_called_hers, is_called_yours, likely_owner, stated_owner,
 }
 import ./part_lists { is_acting_as_verb, is_listed }
 import ./part_phrases { areas_of, is_head, phrase_first }
+import ./part_sides { take_own_side, take_sides_ahead, usual_side, with_limbs_as_sides }
 import ./postures { is_posed, is_stance }
 import ./reading { Reach, Reading, SideWord }
 import ./roles { Role, role_of }
@@ -88,7 +85,6 @@ pub fn mentions(reading: Reading) -> List<Mention> {
     invariant every it in found { is_read_as_said(reading, it) }
 
     if not is_head(terms, head) { continue }
-
     first = phrase_first(terms, head)
     listed_after = if found.last() is some(last) and is_listed(terms, last, first, head) {
       some(copy last)
@@ -99,18 +95,18 @@ pub fn mentions(reading: Reading) -> List<Mention> {
     is_bare = first == head or terms.at(first) == "left" and reading.side_at(first) is none
     if is_bare and is_acting_as_verb(terms, head, listed_after) { continue }
     prove has_its_possessive(terms, first, head)
-    var mention = describe(reading, first, head, listed_after)
-    take_side_after(reading, edit mention)
-    found.push(mention)
+    found.push(describe(reading, first, head, listed_after))
   }
 
+  // A limb that only names a side is no part to be steadied, and whether a pair takes the opening's
+  // side depends on its role. So the roles are settled between these two.
   found = with_limbs_as_sides(terms, found)
   mark_bystanders(reading, edit found)
   take_sides_ahead(reading, edit found)
   found
 }
 
-// "Her left calf and thigh" says just once whose they are, and on which side.
+// "Her left calf and thigh" says just once whose they are, and what's done to them.
 fn describe(reading: Reading, first: Int, head: Int, listed_after: Mention?) -> Mention {
   claim result.first == first and result.head == head
   claim if has_its_possessive(reading.terms, first, head) { is_read_as_said(reading, result) }
@@ -118,15 +114,6 @@ fn describe(reading: Reading, first: Int, head: Int, listed_after: Mention?) -> 
   terms = reading.terms
   side_words = side_words_in(reading, first, head)
   areas = areas_of(terms, first, head)
-  is_bare = first == head or terms.at(first) == "the"
-  shared_reach = if is_bare and not areas[0].is_midline { listed_after?.reach } else { none }
-  usual_reach: Reach = if areas[0].is_midline { :both } else { :near }
-  own_reach = stated_reach(terms, first, head, side_words)
-
-  // "Her shoulders" can still be given one side, unlike "both shoulders".
-  is_only_plural = side_words.is_empty()
-    and is_pair(terms.at(head))
-    and not range(first, head).any(at => terms.at(at) == "both")
   is_advice = is_stance(terms, first, head)
   usual_owner: Owner = if is_advice {
     :student
@@ -139,22 +126,21 @@ fn describe(reading: Reading, first: Int, head: Int, listed_after: Mention?) -> 
     or range(first, head)
       .any(at => (terms.at(at), terms.at(at + 1), terms.at(at + 2)) is ("one", "side", "of"))
 
-  Mention {
+  var part = Mention {
     owner: stated_owner(terms, first, head, side_words) else usual_owner,
     areas,
-    reach: own_reach else shared_reach else usual_reach,
+    reach: usual_side(areas[0]),
     role: if is_held_so { :aside } else { listed_after?.role else role_of(terms, first, head) },
     lead: listed_after?.lead else first - 1,
     first,
     head,
     last: head,
-    has_own_side: if own_reach is none {
-      shared_reach is not none and listed_after?.has_own_side == true
-    } else {
-      not is_only_plural
-    },
+    has_own_side: false,
     is_one_side_of_limb: is_one_side and not areas[0].is_midline,
   }
+
+  take_own_side(reading, edit part, side_words, listed_after)
+  part
 }
 
 fn side_words_in(reading: Reading, from: Int, to: Int) -> List<SideWord> {
@@ -172,27 +158,4 @@ fn side_words_in(reading: Reading, from: Int, to: Int) -> List<SideWord> {
   }
 
   words
-}
-
-fn stated_reach(terms: Terms, first: Int, head: Int, side_words: [SideWord]) -> Reach? {
-  if side_words.last() is some(last) {
-    is_pair_of_sides = side_words.any(word => word.reach != last.reach)
-      and range(first, head).any(at => terms.at(at) == "and")
-    return if is_pair_of_sides { :both } else { last.reach }
-  }
-
-  noun = terms.at(head)
-  if is_pair(noun) or terms.at(head - 1) == "each" and anatomy.comes_in_pairs(noun) { return :both }
-
-  // "Both of her hamstrings" are a pair, but "both sides of her calf" aren't.
-  has_outer_noun = first + 2 < head and range(first + 2, head).any(at => terms.at(at) == "of")
-  if terms.at(first) == "both"
-      and not has_outer_noun
-      and terms.at(followers.after_part(terms, head) - 1).ends_with("s") {
-    return :both
-  }
-
-  // "The other side of her shin" is on the same leg.
-  from = if areas_named(noun)[0].is_midline { first } else { grammar.phrase_start(terms, head) }
-  if range(from, head).any(at => terms.at(at) is "other" | "opposite") { :far } else { none }
 }
