@@ -21,13 +21,34 @@ live saved = storage.slot("script", example(), area: :unsent, on.outside_change:
 pub live script = @saved.value
 pub live is_unreadable = @saved.is_unreadable
 
+// A sentence, by the copy that it's written in and by its positions in the script.
+pub data Row { cell: Cell, sequence_at: Int, sentence_at: Int }
+
+// Every sentence of the script, in order.
+pub live rows = rows_of(@script)
+
+fn rows_of(whole: Script) -> List<Row> {
+  var found = List<Row>()
+  for sequence_at, sequence in whole.sequences {
+    for sentence_at, sentence in sequence.sentences {
+      cell = Cell { sequence: sequence.id, sentence: sentence.id, side: sentence.written_on }
+      found.push(Row { cell, sequence_at, sentence_at })
+    }
+  }
+
+  found
+}
+
+// Lists each sentence as many times as `count` says.
+pub fn cells_by(count: fn(Row) -> Size) -> List<Cell> {
+  var found = List<Cell>()
+  for row in @rows { found.grow_by(count(row), row.cell) }
+  found
+}
+
 // Where each word is that the teacher is asked about.
-pub live doubts = @script.sequences.flat_map(sequence => {
-  sequence.sentences.flat_map(it => {
-    cell = Cell { sequence: sequence.id, sentence: it.id, side: it.written_on }
-    List.filled(questions(it).size, cell)
-  })
-})
+pub live doubts =
+  cells_by(row => questions(@script.sequences[row.sequence_at].sentences[row.sentence_at]).size)
 
 // Typing in one field is one step to undo, until it stops for this long.
 const typing_pause = 2s

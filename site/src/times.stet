@@ -1,5 +1,5 @@
 // The times that follow from the script, and the area that the teacher has picked out.
-import ./editor { Cell }
+import ./editor { Cell, cells_by }
 import ./rules/anatomy { Area }
 import ./rules/balance { Timetable }
 import ./rules/verdict { Verdict }
@@ -11,13 +11,13 @@ pub live imbalances = balance.imbalances(@totals)
 pub live verdict = Verdict.of(@timetables, @totals)
 
 // Where each one-sided time is that wasn't read.
-pub live unread = cells_by((timetable, at) => timetable.unread[at])
+pub live unread = cells_by(row => @timetables[row.sequence_at].unread[row.sentence_at])
 
 pub live unread_notice =
   "{@unread.size.with_noun("one-sided time wasn’t", "one-sided times weren’t")} read"
 
 // Where each one-sided row is that's marked "check time".
-pub live unchecked = cells_by((timetable, at) => if timetable.unchecked[at] { 1 } else { 0 })
+pub live unchecked = cells_by(row => Int(@timetables[row.sequence_at].unchecked[row.sentence_at]))
 
 pub live unchecked_notice =
   "{@unchecked.size.with_noun("set time needs", "set times need")} checking"
@@ -27,19 +27,6 @@ pub live headline = match @verdict {
   :even => "Both sides are even"
   :unknown => if @unread.is_empty() { @unchecked_notice } else { @unread_notice }
   :uneven(areas) => "{areas.with_noun("area is", "areas are")} uneven"
-}
-
-// Lists each sentence as many times as `count` says, given its timetable and its place in that.
-fn cells_by(count: fn(Timetable, Int) -> Size) -> List<Cell> {
-  var found = List<Cell>()
-  for i, sequence in editor.script.sequences {
-    for j, sentence in sequence.sentences {
-      cell = Cell { sequence: sequence.id, sentence: sentence.id, side: sentence.written_on }
-      found.grow_by(count(@timetables[i], j), cell)
-    }
-  }
-
-  found
 }
 
 var picked: Area? = none
@@ -59,15 +46,10 @@ fn show(area: Area) {
   Window.scroll_into_view(cell.id())
 }
 
+// Each sentence that spends time on an area, and whether it does so unevenly.
 fn sentences_on(area: Area) -> List<(Cell, Bool)> {
-  var found = List<(Cell, Bool)>()
-  for i, sequence in editor.script.sequences {
-    for j, sentence in sequence.sentences {
-      time = @timetables[i].sentence_on(j, area)
-      cell = Cell { sequence: sequence.id, sentence: sentence.id, side: sentence.written_on }
-      if time.left + time.right > 0 { found.push((cell, time.left != time.right)) }
-    }
-  }
-
-  found
+  editor.rows.filter_map(row => {
+    time = @timetables[row.sequence_at].sentence_on(row.sentence_at, area)
+    if time.left + time.right > 0 { (row.cell, time.left != time.right) } else { none }
+  })
 }
