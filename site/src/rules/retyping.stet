@@ -7,6 +7,19 @@ import ./sides { side_named }
 import ./terms { Terms }
 import ./wording { Precedent, Ruling, Setting, Wording, blinded, is_side_word }
 
+// What an edit did to the words of one kind, such as the lefts and rights. There `were` so many,
+// and now there `are` so many. It left the first `early` and the last `late` of them untouched.
+data Shift { were: Size, are: Size, early: Size, late: Size }
+
+// Where the nth of those words has gone. If as many are left as there were, each is taken to be in
+// its old place, even if it was typed over.
+fn Shift.place_of(self, nth: Size) -> Size? {
+  if nth < @early or @were == @are { return nth }
+  if nth >= @were - @late { Size.of(nth + @are - @were) } else { none }
+}
+
+fn Shift.undone(self) -> Shift { Shift { ..self, were: @are, are: @were } }
+
 // A ruling was made about a word among its neighbors, so it lapses if one of those changes.
 // Otherwise "the right one" could be edited to "the right pressure" and still be swapped. But any
 // key may change a neighbor for a moment, so the ruling is kept, to hold again once they're back.
@@ -18,6 +31,7 @@ pub fn retyped(before: Wording, text: Str) -> Wording {
   same_end = old_pieces[same_start.size..].common_suffix(new_pieces[same_start.size..])
   (was, now) = (settings(old_pieces), settings(new_pieces))
   (early, late) = (count_side_words(same_start), count_side_words(same_end))
+  shift = Shift { were: was.size, are: now.size, early, late }
 
   // The unruled words are among these too, so that none of them takes a twin's ruling.
   standing = List.filled_by(was.size, nth => {
@@ -26,12 +40,7 @@ pub fn retyped(before: Wording, text: Str) -> Wording {
 
   moved = (standing + before.lapsed).map(it => {
     nth = it.nth else return copy it
-    if nth < early or was.size == now.size { return copy it }
-    if nth >= was.size - late {
-      it.moved_by(now.size - was.size)
-    } else {
-      Precedent { ..it, nth: none }
-    }
+    Precedent { ..it, nth: shift.place_of(nth) }
   })
 
   (rulings, lapsed) = apply_precedents(moved, now)
@@ -76,10 +85,9 @@ fn lasting_counterparts(
 ) -> List<Direction> {
   (was, now) = (directions(old_pieces), directions(new_pieces))
   (early, late) = (count_directions(same_start), count_directions(same_end))
+  shift = Shift { were: was.size, are: now.size, early, late }
   List.filled_by(now.size, nth => {
-    is_in_place = nth < early or was.size == now.size
-    if not is_in_place and nth < now.size - late { return Direction {} }
-    former = if is_in_place { nth } else { nth + was.size - now.size }
+    former = shift.undone().place_of(nth) else return Direction {}
     known = before.counterparts.get(former) else return Direction {}
     if was[former].article == now[nth].article { known } else { Direction { word: known.word } }
   })
