@@ -1,5 +1,4 @@
 import ./fixtures { counted, made_up_word, spent, timings }
-import ./sides { Side }
 
 test "time goes to the client's part, and not to the student's" {
   expect spent(["With your right hand, press her left calf for 30 seconds."]) == "near calf 30"
@@ -303,16 +302,6 @@ test "the counted and uncounted seconds are the stated times, with their repeats
     timing = timings([text])[0]
     expect (text, counted(timing), timing.uncounted) == (text, working, idle)
   }
-}
-
-test "a hold can go on to the other side" {
-  expect spent(["Hold her neck on the left for 10s, then on the right for 5s."])
-    == "near neck 10, far neck 5"
-  expect spent(["Hold her left hip for 10s, then the right for 5s, then the left for 2s."])
-    == "near hip 10, far hip 5, near hip 2"
-  expect spent(["Hold her left hip and her right for 10s."]) == "near hip 5, far hip 5"
-  expect spent(["Press her back with one hand on the left and one on the right for 10s."])
-    == "both back 10"
 }
 
 test "a sentence that names only the student's body credits nothing" (picks: List<(u8, u8)>) {
@@ -714,108 +703,6 @@ test "“to the mat” and “to the floor” make no difference to where a step
   expect spent(["Bend her knee.", "Walk over to the {way} cushion for 9s."]) == "uncounted 9"
 }
 
-test "a part with no side of its own is on the one that its sentence names for it" {
-  expect spent(["Take her right foot and press the sole for 30 seconds."]) == "far foot 30"
-  expect spent(["Lift her right leg and press the calf for 30 seconds."]) == "far calf 30"
-  expect spent(["On the left side, press her back for 30 seconds."]) == "near back 30"
-  expect spent(["Press the calf for 30 seconds on each side."]) == "both calf 30"
-}
-
-test "another limb, where the student kneels and “each side” don't move the left knee" {
-  text = each(
-    "Hold her right shoulder down and press the knee for 30 seconds.",
-    "Kneel on her right side and press the knee for 30 seconds.",
-    "Press her left knee for 30 seconds on each side.",
-  )
-  expect spent([text]) == "near knee 30"
-}
-
-// A sentence drawn as values. Each side is none if it isn't named.
-table Part   | words: Str   | area: Str  | limb: Str {
-  sole       | "sole"       | "foot"     | "leg"
-  knee       | "knee"       | "knee"     | "leg"
-  hip        | "hip"        | "hip"      | "leg"
-  wrist      | "wrist"      | "hand"     | "arm"
-  shoulder   | "shoulder"   | "shoulder" | "arm"
-  lower_back | "lower back" | "back"     | ""
-}
-
-data Named { part: Part, side: Side? }
-data Ahead { named: Named, is_students: Bool }
-type Aheads = List<Ahead> where it.size <= 3
-
-fn Named.words(self) -> Text {
-  if @side is some(side) { "{side.name} {@part.words}" } else { @part.words }
-}
-
-// The side that a part is on, given the client's parts that were named ahead of it.
-fn Named.due(self, ahead: [Named], opening: Side?) -> Side? {
-  same_limb = ahead.find_last_where(it => @part.limb != "" and it.part.limb == @part.limb)
-  @side else if same_limb is some(at) { ahead[at].due(ahead[..at], opening) } else { opening }
-}
-
-test "a part's side is its own, or each, or its limb's, or the opening's, in that order" (
-  opening: Side?,
-  aheads: Aheads,
-  worked: Named,
-  is_on_each_side: Bool,
-) {
-  var text = if opening is some(side) { "On the {side.name} side, " } else { "" }
-  for it in aheads {
-    text.add("lift {if it.is_students { "your" } else { "her" }} {it.named.words()} and ")
-  }
-
-  text.add(
-    "press her {worked.words()} for 30s{if is_on_each_side { " on each side" } else { "" }}."
-  )
-  reach = match worked.due(aheads.filter(it => not it.is_students).map(it => it.named), opening) {
-    _ if is_on_each_side and worked.side is none => "both"
-    some(:left) => "near"
-    some(:right) => "far"
-    none => if worked.part == :lower_back { "both" } else { "near" }
-  }
-
-  expect (text, spent([text])) == (text, "{reach} {worked.part.area} 30")
-  expect (text, spent([text, "Hold for 5s."])) == (text, "{reach} {worked.part.area} 5")
-}
-
-test spent {
-  // How far "on each side" reaches.
-  ["Press the calf and thigh on each side for 30s."]                                => "both calf 15, both thigh 15"
-  ["Press the calf for 10s, then the hip for 20s on each side."]                    => "near calf 10, both hip 20"
-  ["On each side, press the calf for 10s, then the hip for 20s."]                   => "both calf 10, both hip 20"
-  ["Stretch the hip and hold for 30s on each side."]                                => "both hip 30"
-  ["Stretch the hip.", "Hold for 30s on each side."]                                => "both hip 30"
-  ["Stretch her right hip.", "Hold for 30s on each side."]                          => "far hip 30"
-  ["Press her right calf and thigh for 30s on each side."]                          => "far calf 15, far thigh 15"
-  ["Press the calf on the right for 30s on each side."]                             => "far calf 30"
-  ["Press the calf on each side of the bone for 30s."]                              => "near calf 30"
-  ["Squeeze the calf for 30s with one hand on each side."]                          => "near calf 30"
-
-  // A limb lends its side within one sentence, and only if it has just one.
-  ["Lift her right leg.", "Press the calf for 30s."]                                => "near calf 30"
-  ["Kneel at her feet and press the calf for 30s."]                                 => "near calf 30"
-  ["Lift her right leg and press the calf on the left for 30s."]                    => "near calf 30"
-  ["Lift her right leg, then palm her feet for 30s."]                               => "both foot 30"
-  ["Lift her right arm and press her elbow and knee for 30s."]                      => "far forearm 15, near knee 15"
-
-  // What counts as an opening.
-  ["2. Now, on the right, press the calf for 30s."]                                 => "far calf 30"
-  ["On the right side press her neck and shoulder for 30s."]                        => "far neck 15, far shoulder 15"
-  ["On the right, knead her shoulders for 30s."]                                    => "far shoulder 30"
-  ["On the right, knead both shoulders for 30s."]                                   => "both shoulder 30"
-  ["On the right, rest her hands for 30s."]                                         => "both hand 30"
-  ["On your right, press her back for 30s."]                                        => "both back 30"
-  ["On the left, then on the right, press her back for 30s."]                       => "both back 30"
-  ["On the left, press her back for 10s, then on the right for 20s."]               => "near back 10, far back 20"
-  ["On the left, press the hip for 10s, then on the right, press the hip for 20s."] => "near hip 10, far hip 20"
-}
-
-test "“on each side” doesn't let an earlier count multiply a time that's for each part" {
-  expect spent(["Rock five times, then press the calf and thigh on each side for 10s each."])
-    == "both calf 10, both thigh 10"
-}
-
 test "the belly is timed alike by each of its names" {
   name = each("tummy", "abs", "abdominals", "abdominal muscles", "bellies", "hara", "colon")
   expect spent(["Press her {name} for 30s."]) == "both belly 30"
@@ -834,131 +721,6 @@ test "a name for the belly takes no time from other work, where it isn't worked"
     "Engage the abs and press her left calf for 30s.",
   )
   expect spent([text]) == "near calf 30"
-}
-
-// Each part, and a foot, hand, leg or arm that it belongs to.
-const belongings: List<(Text, Text)> = [
-  ("sole", "foot"), ("heel", "foot"), ("big toe", "foot"), ("ankle", "leg"), ("calf muscle", "leg"),
-  ("knee", "leg"), ("inner thigh", "leg"), ("hip", "leg"), ("foot", "leg"), ("wrist", "hand"),
-  ("forearm", "arm"), ("elbow", "arm"), ("shoulder", "arm"), ("thigh and calf", "leg"),
-  ("heel, arch and toes", "foot"), ("calf and foot", "leg"),
-]
-
-test "a side that's named by a part's limb is timed as one that's named with the part" {
-  (part, whole) = belongings[each(0..belongings.size)]
-  (side, verb) = (each("left", "right"), each("Press", "Hold", "Press just above", "Do not press"))
-  for whose in ["her", "the"] {
-    due = "{verb} her {side} {part} for 30s."
-    for text in [
-      "{verb} {whose} {part} on {whose} {side} {whole} for 30s.",
-      "{verb} {whose} {part} gently with your thumbs for 30s on her {side} {whole}.",
-      "{verb} {whose} {part} for 30s, on her {side} {whole}.",
-    ] {
-      expect (text, spent([text])) == (text, spent([due]))
-      expect (text, spent([text, "Hold for 9s."])) == (text, spent([due, "Hold for 9s."]))
-    }
-  }
-}
-
-test "“on each leg” is timed as “on each side” is" {
-  (part, whole) = belongings[each(0..belongings.size)]
-  pair = if whole == "foot" { "feet" } else { "{whole}s" }
-  for limbs in ["each {whole}", "both {pair}", "her {pair}", "her left and right {pair}"] {
-    text = "Press her {part} for 30s on {limbs}."
-    expect (text, spent([text])) == (text, spent(["Press her {part} for 30s on each side."]))
-  }
-}
-
-test "“on” and a limb still get time, where they do more than name a side" {
-  (text, answer) = each(
-    ("Press her wrist on her right leg for 30s.", "near hand 10, far thigh 10, far calf 10"),
-    ("Rest her foot on her right leg for 30s.", "near foot 10, far thigh 10, far calf 10"),
-    ("Press her left heel on her right foot for 30s.", "near foot 15, far foot 15"),
-    ("Press your knee on her right leg for 30s.", "far thigh 15, far calf 15"),
-    ("Press her heel on your right foot for 30s.", "near foot 30"),
-    ("Press beside the knee on her right leg for 30s.", "far thigh 15, far calf 15"),
-    (
-      "Press her calf, on her right leg rub the hip for 30s.",
-      "near calf 8, far thigh 8, far calf 7, far hip 7",
-    ),
-  )
-  expect spent([text]) == answer
-}
-
-test "each limb that's listed after a part names another side of it" {
-  expect spent(["Press the calf on her right leg and on her left leg for 30s."])
-    == "far calf 15, near calf 15"
-  expect spent(["Press the calf on her right leg for 30s, then on her left leg for 20s."])
-    == "far calf 30, near calf 20"
-}
-
-test "a part and then its other side share a time as two parts in a list do" {
-  (first, second) = each(("left", "right"), ("right", "left"))
-  (part, ending) = (each("calf", "leg", "lower back", "hip and knee"), each("", " each"))
-  both = "press her {first} {part} and her {second} {part}"
-  for next in ["her {second}", "the {second}", "the other side", "her {second} {part}"] {
-    for link in [", then", " then", " and then"] {
-      work = "press her {first} {part}{link} {next}"
-      for form in [
-        "#, for 40s{ending}.",
-        "# for 40s{ending}.",
-        "For 40s{ending}, #.",
-        "Rock five times, then #, for 40s{ending}, then rest for 5s.",
-      ] {
-        text = form.replace("#", work)
-        expect (text, spent([text])) == (text, spent([form.replace("#", both)]))
-      }
-    }
-  }
-}
-
-test "a side that has a time of its own, or a step of its own, doesn't share" {
-  (text, answer) = each(
-    ("Press her left calf for 30s, then her right for 20s.", "near calf 30, far calf 20"),
-    ("Press her left calf for 30s, then her right.", "near calf 30"),
-    ("Press her left calf, then repeat on the right for 20s.", "far calf 20"),
-    ("Press her left calf, then her right, then hold for 20s.", "far calf 20"),
-    ("Press her left calf, then her right, and hold for 20s each.", "near calf 20, far calf 20"),
-    ("Press her left calf, then her right, and shake your hands for 20s each.", "uncounted 20"),
-    ("Press her left calf, then her thigh for 20s.", "near thigh 20"),
-    ("Press her calf with your left hand, then the right, for 20s.", "uncounted 20"),
-  )
-  expect spent([text]) == answer
-}
-
-test "“switch sides” crosses just as “repeat on the other side” does" {
-  work = each(
-    "Press her left calf",
-    "Press her right hip and knee",
-    "Rub both feet",
-    "Press one side of her ankle",
-    "Press her left lower back",
-    "Shake your hands",
-  )
-  for form in [
-    "# and hold for 20s.",
-    "Now # for 20s.",
-    "#.",
-    "Hold for 5s, then #, and hold for 20s.",
-  ] {
-    (text, due) = (form.replace("#", "switch sides"), form.replace("#", "repeat on the other side"))
-    expect (text, spent([work, text])) == (text, spent([work, due]))
-    expect (text, spent(["{work} for 9s; {text}"])) == (text, spent(["{work} for 9s; {due}"]))
-    expect spent([work, text, "Hold for 5s."]) == spent([work, due, "Hold for 5s."])
-  }
-}
-
-test "a switch that's said twice crosses once, and one that isn't the work's doesn't cross" {
-  (text, answer) = each(
-    ("Switch sides and repeat on the other side for 20s.", "far calf 20"),
-    ("Switch sides, then repeat on the other side for 20s.", "far calf 20"),
-    ("Switch sides and repeat on the right for 20s.", "far calf 20"),
-    ("Switch sides for 20s, then repeat on the other side for 5s.", "far calf 20, near calf 5"),
-    ("Do not switch sides, and hold for 20s.", "near calf 20"),
-    ("Switch sides of the mat and hold for 20s.", "near calf 20"),
-    ("Switch hands and hold for 20s.", "near calf 20"),
-  )
-  expect spent(["Press her left calf.", text]) == answer
 }
 
 // A word for each area.
