@@ -1,4 +1,4 @@
-import ./fixtures { made_up_word }
+import ./fixtures { made_up_word, spent }
 import ./wording { Wording }
 
 fn is_about(text: Str) -> Bool { is_about_belly(Reading(Wording { text }, :left)) }
@@ -120,4 +120,24 @@ test "a direction just ahead of “on her belly” is about it, however she lies
 
 test "a muscle's bellies aren't hers" {
   expect not is_about("Circle the bellies of her calves clockwise.")
+}
+
+test "the belly is timed alike by each of its names" {
+  name = each("tummy", "abs", "abdominals", "abdominal muscles", "bellies", "hara", "colon")
+  expect spent(["Press her {name} for 30s."]) == "both belly 30"
+  expect spent(["Stack your hands, place them on their {name} and press for 30s."])
+    == "both belly 30"
+  expect spent(["Press her calf.", "Rub your {name} for 30s."]) == "uncounted 30"
+}
+
+test "a name for the belly takes no time from other work, where it isn't worked" {
+  text = each(
+    "On her tummy, press her left calf for 30s.",
+    "On their bellies, press the left calf for 30s.",
+    "Press her left calf for 30s and encourage abdominal breathing.",
+    "Press her left calf for 30s during slow tummy breaths.",
+    "Press her left calf along the muscle bellies for 30s.",
+    "Engage the abs and press her left calf for 30s.",
+  )
+  expect spent([text]) == "near calf 30"
 }

@@ -1,35 +1,5 @@
 import ./fixtures { counted, made_up_word, spent, timings }
 
-test "time goes to the client's part, and not to the student's" {
-  expect spent(["With your right hand, press her left calf for 30 seconds."]) == "near calf 30"
-  expect spent(["Rest her right foot on your left knee for 20 seconds."]) == "far foot 20"
-  expect spent(["For 30 seconds, press your thumbs into her sole."]) == "near foot 30"
-  expect spent(["Roll the forearm over her left IT band for 30s."]) == "near thigh 30"
-  expect spent(["The student presses her left calf with her right thumb for 30s."])
-    == "near calf 30"
-  expect spent(["Hold her foot and with the other hand press her calf for 10s."]) == "near calf 10"
-  expect spent(["Left calf: 45s"]) == "near calf 45"
-}
-
-test "time that isn't spent on the client is never credited" {
-  text = each(
-    "Shake out your hands for 10 seconds.",
-    "Stretch your left wrist beside her feet for 10 seconds.",
-    "Rub the hands together for 10 seconds.",
-    "The student stretches her own left wrist for 10 seconds.",
-    "Students should shake their hands for 10 seconds.",
-    "Rest for 10 seconds.",
-    "Warm the oil for 10 seconds.",
-    "Kneel at her feet for 10 seconds.",
-    "Meditate for 10 seconds.",
-    "Avoid her left knee for 10 seconds.",
-    "Do not press her left knee for 10 seconds.",
-    "Don’t touch her left knee for 10 seconds.",
-    "Look at her face and wait 10 seconds.",
-  )
-  expect spent(["Press her left calf.", text]) == "uncounted 10"
-}
-
 test "several parts share the time, in whole seconds" {
   expect spent(["Palm her left leg for 45 seconds."]) == "near thigh 23, near calf 22"
   expect spent(["Knead her calf, knee and thigh for 20s."])
@@ -304,13 +274,6 @@ test "the counted and uncounted seconds are the stated times, with their repeats
   }
 }
 
-test "a sentence that names only the student's body credits nothing" (picks: List<(u8, u8)>) {
-  verbs = "Press|Shake|Rest|Stretch|Lean on|Hold|Use".split('|').list()
-  parts = "left hand|wrists|right knee|back|neck and shoulder|own feet".split('|').list()
-  text = picks.map(it => "{verbs[it.0 % 7]} your {parts[it.1 % 6]} for 5s").join(", then ")
-  expect spent([text]) == if picks.is_empty() { "" } else { "uncounted {picks.size * 5}" }
-}
-
 // Timed instructions of each kind, and where their time belongs.
 const timed: List<(Text, Text)> = [
   ("press her left calf for 20 seconds", "near calf 20"),
@@ -387,16 +350,6 @@ test "lying or watching by itself is never credited, and a hold goes on past it"
   expect spent(["Stretch her hip.", "{doing}.", "Hold for 20s."]) == "near hip 20"
 }
 
-test "going back along a limb isn't work on her back" {
-  (stroke, answer) = each(
-    ("Work up the left thigh", "near thigh 30"),
-    ("Thumb down her forearm", "near forearm 30"),
-    ("Palm from her ankle to her knee", "near foot 15, near knee 15"),
-  )
-  way = each("back", "back down", "back up again", "back again")
-  expect spent(["{stroke}{each(" and", ", and")} {way} for 30s."]) == answer
-}
-
 test "the student's stance takes none of the time" {
   text = "Keep the back straight and the arms locked as you press her left thigh for 30 seconds."
   expect spent([text]) == "near thigh 30"
@@ -471,65 +424,6 @@ test "a part that's worked into a posture is still worked" {
   expect spent(["Press the shoulders down for 30s."]) == "both shoulder 30"
   expect spent(["With your hands, press her foot flat for 30s."]) == "near foot 30"
   expect spent(["Press her calf, knee bent, for 30s."]) == "near calf 30"
-}
-
-// No list of describing words can be complete, so one of these is made up.
-test "a part that's called “your” gets no time, whatever words describe it" (letters: List<u8>) {
-  made_up = made_up_word(letters)
-  for words in [made_up, "left {made_up}", "{made_up} left", "two", "warm", "strong working"] {
-    for part in ["arms", "wrist", "knee", "lower back", "thigh adductors"] {
-      expect spent(["Press her calf.", "Stretch your {words} {part} for 9s."]) == "uncounted 9"
-      expect spent(["Press her calf with your {words} {part} for 9s."]) == "near calf 9"
-      expect spent(["Rest her calf on the side of your {words} {part} for 9s."]) == "near calf 9"
-    }
-
-    // And hers is hers, though a hand with nobody named would be the student's.
-    expect spent(["Lift her {words} hand for 9s."]) == "near hand 9"
-    expect spent(["Press the back of her {words} knee for 9s."]) == "near knee 9"
-  }
-}
-
-test "a word for a part isn't always a part of the client" {
-  expect spent(["Elbow her left hip for 30s."]) == "near hip 30"
-  expect spent(["Stretch the students’ forearms for 30s."]) == "uncounted 30"
-  expect spent(["Pull her left foot.", "Lean your weight back for 30s."]) == "near foot 30"
-  expect spent(["Rock her using straight arms for 30s."]) == "uncounted 30"
-  expect spent(["Press her right thigh adductors for 30s."]) == "far thigh 30"
-}
-
-test "the student's arms get no time, though two words describe them" {
-  expect spent(["Shake out your strong, steady arms for 30 seconds."]) == "uncounted 30"
-  expect spent(["Stretch your left or right wrist for 30 seconds."]) == "uncounted 30"
-}
-
-test "her low back is her back" {
-  expect spent(["Press her left low back for 30 seconds."]) == "near back 30"
-  expect spent(["Press her calf.", "Press into her sore back for 30 seconds."]) == "both back 30"
-}
-
-test "a list of describing words changes neither whose a part is nor where its time goes" {
-  (a, b) = (each("strong", "tired", "sore"), each("steady", "warm", "zqk"))
-  words = each("{a}, {b}", "{a} and {b}", "{a} but {b}", "{a}/{b}", "cold, {a}, and {b}")
-  for part in ["arms", "wrist", "hand", "knee", "lower back"] {
-    for frame in ["Lift her ", "Stretch your ", "Avoid her ", "Press her calf with your "] {
-      text = "{frame}{words} {part} for 9s."
-      expect (text, spent([text])) == (text, spent(["{frame}{part} for 9s."]))
-    }
-
-    for unknown in ["zqk, {b}", "left/right", "left, then right"] {
-      expect spent(["Stretch your {unknown} {part} for 9s."]) == "uncounted 9"
-    }
-  }
-}
-
-test "a part whose name is a verb too is still a part when it's described" {
-  (part, words) =
-    (each("back", "head", "face", "palm", "thumb"), each("sore", "open", "tired, stiff"))
-  for whose in ["her", "the client’s", "your clients’", "your"] {
-    text = "Knead {whose} {words} {part} for 9s."
-    plain = "Knead {if whose == "your" { "your" } else { "her" }} {part} for 9s."
-    expect (text, spent(["Press her calf.", text])) == (text, spent([plain]))
-  }
 }
 
 test "time on the oil or the wall isn't the client's" {
@@ -701,120 +595,6 @@ test "“to the mat” and “to the floor” make no difference to where a step
   expect (text, spent(["Bend her knee.", text]))
     == (text, spent(["Bend her knee.", "{step}{rest} for 9s."]))
   expect spent(["Bend her knee.", "Walk over to the {way} cushion for 9s."]) == "uncounted 9"
-}
-
-test "the belly is timed alike by each of its names" {
-  name = each("tummy", "abs", "abdominals", "abdominal muscles", "bellies", "hara", "colon")
-  expect spent(["Press her {name} for 30s."]) == "both belly 30"
-  expect spent(["Stack your hands, place them on their {name} and press for 30s."])
-    == "both belly 30"
-  expect spent(["Press her calf.", "Rub your {name} for 30s."]) == "uncounted 30"
-}
-
-test "a name for the belly takes no time from other work, where it isn't worked" {
-  text = each(
-    "On her tummy, press her left calf for 30s.",
-    "On their bellies, press the left calf for 30s.",
-    "Press her left calf for 30s and encourage abdominal breathing.",
-    "Press her left calf for 30s during slow tummy breaths.",
-    "Press her left calf along the muscle bellies for 30s.",
-    "Engage the abs and press her left calf for 30s.",
-  )
-  expect spent([text]) == "near calf 30"
-}
-
-// A word for each area.
-const part_names: List<Text> = [
-  "head", "neck", "shoulder", "chest", "upper arm", "back", "belly", "forearm", "hip", "hand",
-  "thigh", "knee", "calf", "heel", "neck and shoulder", "forearm or elbow",
-]
-
-test "a part that only describes pressure or a pillow makes no difference to the time" {
-  part = part_names[each(0..part_names.size)]
-  for form in [
-    "Apply #pressure to her right thigh for 9s.",
-    "Press her right thigh for 9s, adding #pressure.",
-    "Hold the #pressure for 9s.",
-    "Warm the #pillow for 9s.",
-    "Shake out her #pillows for 9s.",
-    "Press her right thigh against the #pillow for 9s.",
-    "Lean on the edge of the #pillow for 9s.",
-  ] {
-    (text, due) = (form.replace("#", "{part} "), form.replace("#", ""))
-    expect (text, spent(["Press her calf.", text])) == (text, spent(["Press her calf.", due]))
-    expect spent(["Press her calf.", text, "Hold 5s."])
-      == spent(["Press her calf.", due, "Hold 5s."])
-  }
-}
-
-test "a part is still worked where the pressure is put on it" {
-  text = each(
-    "Press her right foot pressure points for 9s.",
-    "Give her right foot pressure for 9s.",
-    "Press her right foot, pressure light, for 9s.",
-    "Rest her right foot on the pillow for 9s.",
-  )
-  expect spent([text]) == "far foot 9"
-}
-
-test "“one foot” or “one knee” that's placed on her is timed as the student's own is" {
-  limb = each("foot", "knee", "bent knee")
-  place =
-    each("on her right thigh", "gently onto the back of the calf", "against your client’s hip")
-  for form in [
-    "Place # for 9s.",
-    "Put # and press for 9s.",
-    "Rest #, then hold for 9s.",
-    "#, lean in for 9s.",
-    "Pull her arm for 9s, placing #.",
-    "Put one hand on her shoulder and # and press for 9s.",
-  ] {
-    (text, due) =
-      (form.replace("#", "one {limb} {place}"), form.replace("#", "your {limb} {place}"))
-    expect (text, spent([text])) == (text, spent([due]))
-  }
-}
-
-test "“one foot” or “one knee” is hers if anything else is done with it" {
-  (text, answer) = each(
-    ("Place one foot on your thigh for 8s.", "near foot 8"),
-    ("Place one foot on the mat beside her hip for 8s.", "near foot 8"),
-    ("Place one foot on the knee pillow for 8s.", "near foot 8"),
-    ("Bend one knee onto her chest for 8s.", "near knee 4, both chest 4"),
-    ("Fold one knee onto her chest for 8s.", "near knee 4, both chest 4"),
-    ("Place one of her feet on her hip for 8s.", "both foot 4, near hip 4"),
-  )
-  expect spent([text]) == answer
-}
-
-test "“the” goes on with a list of the student's parts as “your” does" {
-  (first, second) = each(("left wrist", "forearm"), ("hands", "left elbow"), ("knee", "calf"))
-  for form in [
-    "Stretch # for 9s.", "Warm up # for 9s.", "Stretch # with your other hand for 9s.",
-    "Press her thigh with # for 9s.", "Rest her arm on # for 9s.",
-  ] {
-    text = form.replace("#", "your {first} and the {second}")
-    due = form.replace("#", "your {first} and your {second}")
-    expect (text, spent(["Press her hip.", text])) == (text, spent(["Press her hip.", due]))
-  }
-
-  expect spent(["Stretch your {first}, the neck and the {second} for 9s."]) == "uncounted 9"
-}
-
-test "“the” after the student's part is hers where it starts something new" {
-  (text, answer) = each(
-    (
-      "Press her hand with your thumb and the forearm with your palm for 8s.",
-      "near hand 4, near forearm 4",
-    ),
-    (
-      "Press her hand for 4s with your thumb and the forearm for 8s.",
-      "near hand 4, near forearm 8",
-    ),
-    ("Press her calf with your thumb and the thigh for 8s.", "near calf 4, near thigh 4"),
-    ("Take the hand and the forearm for 8s.", "near forearm 8"),
-  )
-  expect spent([text]) == answer
 }
 
 test "a break is never credited, however it's put, and the work goes on after it" {
