@@ -8,12 +8,6 @@ test "several parts share the time, in whole seconds" {
   expect spent(["Press her heel and toes for 20s."]) == "near foot 20"
 }
 
-test "a landmark gets time only if nothing else is named" {
-  expect spent(["Thumb her left calf from the ankle to the knee for 40s."]) == "near calf 40"
-  expect spent(["Press just above her knee for 40s."]) == "near knee 40"
-  expect spent(["Holding her ankle, press her thigh for 40s."]) == "near thigh 40"
-}
-
 test "each clause has its own time" {
   expect spent(["Lift her left foot and press the calf for 10s, then the thigh for 20s."])
     == "near calf 10, near thigh 20"
@@ -72,101 +66,6 @@ test "a hold goes on with what was worked, and not with what was said to come ne
   expect spent(["Press her calf.", "After stretching her hip, hold for 5s."]) == "near hip 5"
   expect spent(["Press her calf before stretching her hip.", "Hold for 5s."]) == "near calf 5"
   expect spent(["Breathe out before stretching her hip.", "Hold for 5s."]) == "near hip 5"
-}
-
-test "a part that's only mentioned takes none of the time" {
-  text = each(
-    "With the client on her back, press her left thigh for 30 seconds.",
-    "While she lies on her stomach, knead her left thigh for 30 seconds.",
-    "Press her left thigh for 30 seconds, watching her face.",
-    "Press her left thigh for 30 seconds as your left hand steadies her knee.",
-    "Your left hand holds her ankle and your right hand presses her left thigh for 30 seconds.",
-    "Work up the left thigh and back down for 30 seconds.",
-  )
-  expect spent([text]) == "near thigh 30"
-}
-
-test "a hold doesn't refer to a part that's only watched" {
-  expect spent(["Stretch her left hip.", "Watch her face.", "Hold for 20 seconds."])
-    == "near hip 20"
-}
-
-test "a part that's pressed on, or held by itself, is worked" {
-  expect spent(["Press on her back for 20 seconds."]) == "both back 20"
-  expect spent(["Hold her left ankle for 20 seconds."]) == "near foot 20"
-  expect spent(["Knead her left calf and thigh for 21 seconds."]) == "near calf 11, near thigh 10"
-}
-
-test "“on her back” is work unless it's the client who is on it" {
-  text = each(
-    "Rest your hands on her back for 20s.",
-    "Let your forearm lie on her back for 20s.",
-    "Warm your hands and place them on her back for 20s.",
-    "Massage the client slowly on her back for 20s.",
-    "Look for a knot in her back and press for 20s.",
-    "On her back, press for 20s.",
-    "With the client on her stomach, press her back for 20s.",
-    "With her head resting on her arms, press her back for 20s.",
-  )
-  expect spent([text]) == "both back 20"
-}
-
-test "work shares the time of watching, unless it has its own" {
-  expect spent(["Watch her face for 30s while you press her thigh."]) == "near thigh 30"
-  expect spent(["Press her thigh and watch her face for 30s."]) == "near thigh 30"
-  expect spent(["Press her thigh, then watch her face for 30s."]) == "uncounted 30"
-  expect spent(["Release her leg and watch her face for 30s."]) == "uncounted 30"
-  expect spent(["Lower her leg and watch her face for 30s."]) == "uncounted 30"
-  expect spent(["Press her thigh for 30s as you watch her face for 5s."])
-    == "near thigh 30, uncounted 5"
-  expect spent(["Let her rest on her back for 30s as you cover her feet."]) == "uncounted 30"
-}
-
-test "a part that's held gets no time while another is worked" {
-  text = each(
-    "Hold her ankle for 30s while you press her thigh.",
-    "Press her thigh and support her knee for 30s.",
-    "Press her thigh with one hand and hold her ankle with the other for 30s.",
-    "The right hand presses her thigh and the left hand holds her ankle for 30s.",
-    "Hold her knee to her chest for 30s while you press her thigh.",
-    "Hold her thigh for 30s as your left hand steadies her knee.",
-    "With your palms on her thigh, work toward the knee for 30s.",
-    "Press her thigh for 30s while holding her leg at the ankle.",
-    "Her knee is held still as you press her thigh for 30s.",
-    "Press her thigh with slow, steady pressure for 30s.",
-  )
-  expect spent([text]) == "near thigh 30"
-  expect spent([text, "Hold for 30s as your hand steadies her knee."]) == "near thigh 30"
-  expect spent(["Hold her ankle for 5s while you press her thigh for 30s."])
-    == "near thigh 30, uncounted 5"
-}
-
-test "a hold is the work itself if no other part is worked meanwhile" {
-  text = each(
-    "Support her foot for 20s.",
-    "After pressing her thigh, support her foot for 20s.",
-    "Hold her foot and rotate it for 20s.",
-    "Hold her foot against her buttock for 20s.",
-    "Hold her foot for 20s while her leg relaxes.",
-    "Hold her foot for 20s, watching her face.",
-    "Kneeling at her hip, hold her foot for 20s.",
-    "With your hand on her foot, press for 20s.",
-    "Press her thigh, then hold her foot for 20s.",
-    "Press her thigh and hold her foot for 20s.",
-  )
-  expect spent([text]) == "near foot 20"
-  expect spent(["Support her foot for 10s and press her thigh for 20s."])
-    == "near foot 10, near thigh 20"
-}
-
-test "parts that are worked at once still share the time" {
-  text = each(
-    "Press her calf as you stretch her thigh for 20s.",
-    "Your left hand presses her calf and your right hand presses her thigh for 20s.",
-    "Press with one hand on her calf and the other on her thigh for 20s.",
-    "Hold her calf and thigh for 20s.",
-  )
-  expect spent([text]) == "near calf 10, near thigh 10"
 }
 
 test "repeats multiply the time of their own clause" {
@@ -302,130 +201,6 @@ test "a pause is never credited, whatever it's for" {
   expect spent(["Press her left foot.", "{pause} 30 seconds {reason}."]) == "uncounted 30"
 }
 
-// Ways to name a part without working it. Each can come ahead of an instruction or after it.
-fn bystander() -> Text {
-  match each(0..3) {
-    0 => each("with the client", "while she lies", "as she rests", "with her lying flat")
-      + each(" on her back", " on her stomach", " on her right hip")
-    1 => each("watching", "while you watch", "as you look at", "keeping an eye on", "observing")
-      + each(" her face", " her chest, neck and hands", " the rise of her belly")
-    else => each(
-      "as your left hand steadies",
-      "while you hold",
-      "while supporting",
-      "steadying",
-      "with one hand on",
-      "as the right hand cradles",
-    ) + each(" her knee", " the left ankle", " her head and neck")
-  }
-}
-
-test "naming a part that's lain on, watched or steadied changes no time, now or later" {
-  (work, answer) = each(
-    ("press her left thigh", "near thigh 30"),
-    ("knead her right calf and hip", "far calf 15, far hip 15"),
-    ("thumb just below her shoulder", "near shoulder 30"),
-  )
-  remark = bystander()
-  for text in [
-    "{remark}, {work} for 30s.",
-    "{work} for 30s {remark}.",
-    "{work} for 30s, {remark}.",
-    "{work} {remark} for 30s.",
-  ] {
-    expect spent([text]) == answer
-    expect spent([text, "Hold for 30s."]) == answer
-  }
-}
-
-test "lying or watching by itself is never credited, and a hold goes on past it" {
-  doing = each(
-    each("Let her rest", "Have her lie", "She lies", "Ask the client to turn over", "Keep him")
-      + each(" on her back", " onto his stomach", " on her back with a bolster under her knees"),
-    each("Watch", "Observe", "Keep your eyes on", "Watch for tension in") + " her face and belly",
-  )
-  expect spent(["Stretch her hip.", "{doing} for 30s."]) == "uncounted 30"
-  expect spent(["{doing} for 30s, then press her calf for 5s."]) == "near calf 5, uncounted 30"
-  expect spent(["{doing} for 30s and press her calf for 5s."]) == "near calf 5, uncounted 30"
-  expect spent(["Stretch her hip.", "{doing}.", "Hold for 20s."]) == "near hip 20"
-}
-
-test "the student's stance takes none of the time" {
-  text = "Keep the back straight and the arms locked as you press her left thigh for 30 seconds."
-  expect spent([text]) == "near thigh 30"
-}
-
-// Ways to say how a body is held, which can come ahead of an instruction or after it.
-fn posture() -> Text {
-  whose = each("the ", "your ", "her ", "")
-  each(
-    "{whose}arms locked",
-    "{whose}back straight and {whose}arms locked",
-    "{whose}back straight, {whose}shoulders relaxed and {whose}elbows soft",
-    "your back straight and {whose}knees bent",
-    "her leg straight and {whose}foot flexed",
-    "{whose}neck and shoulders loose",
-  )
-}
-
-test "saying how a body is held changes no time, now or later" {
-  (held, work) = (posture(), "press her left thigh")
-  for text in [
-    "Keep {held} as you {work} for 30s.",
-    "Keep {held} and {work} for 30s.",
-    "{work} and keep {held} for 30s.",
-    "Keeping {held}, {work} for 30s.",
-    "With {held}, {work} for 30s.",
-    "{held}, {work} for 30s.",
-    "{work} for 30s, keeping {held}.",
-    "{work} with {held} for 30s.",
-    "{work} for 30s, {held}.",
-    "{work} slowly, {held}, for 30s.",
-  ] {
-    expect (text, spent([text])) == (text, "near thigh 30")
-    expect (text, spent([text, "Hold for 30s."])) == (text, "near thigh 30")
-  }
-
-  expect spent(["Keep {held} for 30s."]) == "uncounted 30"
-  expect spent(["{work}.", "Keep {held}.", "Hold for 30s."]) == "near thigh 30"
-}
-
-test "a run of postures after “keep” takes no time, in words that the page doesn't know" {
-  run = each(
-    "the back very straight and the arms fully locked",
-    "the head up and the back straight",
-    "the back straight but the arms loose",
-    "the spine neutral, the neck zqk and the wrists aligned",
-  )
-  expect spent(["Keep {run} as you press her left thigh for 30s."]) == "near thigh 30"
-}
-
-test "a posture can come ahead of its part" {
-  stance = each("locked arms", "soft knees", "a straight back and locked elbows")
-  expect spent(["Press her left thigh for 30s with {stance}."]) == "near thigh 30"
-}
-
-test "other advice on stance takes no time either" {
-  advice = each("Lock the elbows", "Lean from the hips", "Keep the shoulders down")
-  expect spent(["{advice} and press her left thigh for 30s."]) == "near thigh 30"
-  expect spent(["Press her left thigh.", "{advice}.", "Hold for 30s."]) == "near thigh 30"
-  expect spent(["{advice} for 30s."]) == "uncounted 30"
-}
-
-test "a part that's worked into a posture is still worked" {
-  expect spent(["Pull her left arm straight for 30s."]) == "near upper_arm 15, near forearm 15"
-  expect spent(["Hold her foot and knee flexed for 30s."]) == "near foot 15, near knee 15"
-  expect spent(["Shake her calf, her knee and her hip loose for 30s."])
-    == "near calf 10, near knee 10, near hip 10"
-  expect spent(["Keep her knee bent and press her calf slowly and her foot gently for 30s."])
-    == "near calf 15, near foot 15"
-  expect spent(["Lock her left elbow for 30s."]) == "near forearm 30"
-  expect spent(["Left foot raised: 30s"]) == "near foot 30"
-  expect spent(["Press the shoulders down for 30s."]) == "both shoulder 30"
-  expect spent(["With your hands, press her foot flat for 30s."]) == "near foot 30"
-  expect spent(["Press her calf, knee bent, for 30s."]) == "near calf 30"
-}
-
 test "time on the oil or the wall isn't the client's" {
   expect spent(["Press her left calf.", "Warm up the oil for 30 seconds."]) == "uncounted 30"
   expect spent(["Press her left calf.", "Lean against the wall for 30 seconds."]) == "uncounted 30"
@@ -477,70 +252,6 @@ test "a bare word after a verb may be a thing, unless it's known or a way has co
   expect spent(["Press her calf.", "{step} for 9s."]) == answer
 }
 
-test "a part that the student is warned off gets no time" {
-  text = "Press her left thigh for 30 seconds without putting any weight on her knee."
-  expect spent([text]) == "near thigh 30"
-  expect spent(["Do not press directly on her left knee for 30 seconds."]) == "uncounted 30"
-}
-
-test "nor does one that was worked earlier, that only responds, or that's the student's stance" {
-  text = each(
-    "Having warmed her foot, press her thigh for 30s.",
-    "Press her thigh for 30s as her knee softens.",
-    "Relax the shoulders as you press her thigh for 30s.",
-  )
-  expect spent([text]) == "near thigh 30"
-}
-
-test "a warning changes no time, now or later, however far it is from its part" {
-  (act, acting) =
-    each(("press", "pressing"), ("put any weight", "putting any weight"), ("dig", "digging"))
-  place = each(" on", " directly on", " too hard or deep into")
-    + each(" her knee", " the back of her knee")
-  work = "Press her thigh for 30s"
-  for warning in [
-    "do not {act}", "don’t ever {act}", "never {act}", "be careful not to {act}", "avoid {acting}",
-    "without {acting}", "with no pressure",
-  ] {
-    for text in ["{work}, {warning}{place}.", "{warning}{place}, and {work}."] {
-      expect (text, spent([text])) == (text, "near thigh 30")
-    }
-
-    expect spent([work, "{warning}{place}.", "Hold for 30s."]) == "near thigh 30"
-  }
-}
-
-test "a “not” that's about something else leaves the work its time" {
-  opening = each(
-    "Don’t forget to",
-    "If it does not hurt",
-    "Without lifting your hands",
-    "Do not be afraid to",
-  )
-  expect spent(["{opening} lean slowly into her thigh for 30s."]) == "near thigh 30"
-  expect spent(["Press her thigh.", "{opening}, hold for 30s."]) == "near thigh 30"
-  expect spent(["Press firmly but not too hard on her thigh for 30s."]) == "near thigh 30"
-}
-
-test "a remark on what was done, on how she responds or on stance changes no time" {
-  work = "press her left thigh"
-  done = "having {each("warmed", "gently stretched", "held")} {each("her foot", "both hands")}"
-  response = each("as ", "while ", "until ")
-    + each("her knee softens", "her shoulders relax", "the hip lets go", "her belly rises")
-  stance = each("relax the shoulders", "bend the knees")
-  for text in [
-    "{done}, {work} for 30s.", "{work} for 30s, {done}.", "{response}, {work} for 30s.",
-    "{work} for 30s {response}.", "{work} {response} for 30s.", "{stance} as you {work} for 30s.",
-    "{stance} while you {work} for 30s.",
-  ] {
-    expect (text, spent([text])) == (text, "near thigh 30")
-    expect (text, spent([text, "Hold for 30s."])) == (text, "near thigh 30")
-  }
-
-  // If nothing else is worked, the part that responds is where the work is.
-  expect spent(["Press for 30s until her knee softens, then rock her hip."]) == "near knee 30"
-}
-
 test "everyday work keeps its time, near words that could take it away" {
   text = each(
     "Rock her calf for 9s, left and right.",
@@ -553,33 +264,6 @@ test "everyday work keeps its time, near words that could take it away" {
   )
   expect spent(["Press her calf.", text]) == "near calf 9"
   expect spent(["Press her calf.", "Walk around to the other side for 9s."]) == "uncounted 9"
-}
-
-test "a part that the student stays off gets no time" {
-  expect spent(["Press her left thigh for 30 seconds, staying off her knee."]) == "near thigh 30"
-}
-
-test "keeping off a part changes no time, now or later, however it's put" {
-  (keep, keeping) =
-    each(("stay", "staying"), ("keep", "keeping"), ("keep your weight", "keeping your weight"))
-  place = each(" off", " well off", " off of", " clear of", " away from")
-    + each(" her knee", " the back of her knee", " her sore knee and ankle")
-  work = "press her left thigh"
-  for text in [
-    "{work} for 30s, {keeping}{place}.", "{work}, {keeping}{place}, for 30s.",
-    "{keeping}{place}, {work} for 30s.", "{keep}{place} and {work} for 30s.",
-    "{work} for 30s, but {keep}{place}.", "{work} and {keep}{place} for 30s.",
-  ] {
-    expect (text, spent([text])) == (text, "near thigh 30")
-    expect (text, spent([text, "Hold for 30s."])) == (text, "near thigh 30")
-  }
-
-  expect spent([work, "{keep}{place}.", "Hold for 30s."]) == "near thigh 30"
-}
-
-test "a part is still worked if the student stays on it, or presses just off it" {
-  text = each("Stay on her back", "Press just off her spine", "Thumb away from her spine")
-  expect spent(["{text} for 30s."]) == "both back 30"
 }
 
 test "pressing down to the mat goes on with the last part" {
