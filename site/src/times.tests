@@ -87,6 +87,24 @@ test "Show why goes to the sentence that's the cause, and not to the first on th
   expect 0.0 < tab.bounding_box("Left 1.22").y < 700.0
 }
 
+test "on a desktop, a row's credits use the width of their column" {
+  tab = open_with(["Palm her left leg for 20 seconds."])
+  for width in [1100, 1200, 1280, 1440] {
+    tab.resize(width, 800)
+    tops = ["left thigh", "left calf", "right thigh", "right calf"].map(
+      it => tab.bounding_box(css(".credits li", text: "0:10 {it}")).y
+    )
+    expect tops.all(it => it == tops[0])
+  }
+}
+
+test "the keyboard can find out why a time isn't counted" {
+  tab = open_with(["Wait for 10s."])
+  tab.press_in("Left 1.1", "tab")
+  wait(1s)
+  expect tab.is_visible("No part of the client’s body is worked for this time")
+}
+
 test "the student's own time, or a pause, doesn't go to the part that's worked next" {
   tab = open_with([
     "Warm your hands for 15 seconds before touching her feet.",
@@ -98,6 +116,36 @@ test "the student's own time, or a pause, doesn't go to the part that's worked n
     "2:00 not counted", "2:00 not counted",
   ]
   expect tab.is_visible("Nothing is timed yet")
+}
+
+test "the student's limb and a thing get none of the client's time" {
+  (text, answer) = each(
+    ("Apply forearm pressure to her left thigh for 30 seconds.", "0:30 left thigh"),
+    ("Place one foot on her left thigh and press for 30 seconds.", "0:30 left thigh"),
+    ("Stretch your left wrist and the forearm for 10 seconds.", "0:10 not counted"),
+    ("Warm the neck pillow for 2 minutes.", "2:00 not counted"),
+  )
+  expect credits(open_left_only([text])).join(", ") == answer
+}
+
+test "a break isn't counted, and the work goes on after it" {
+  tab = open_left_only([
+    "Press her left calf for 30 seconds.",
+    "5 minute break",
+    "Hold for 20 seconds.",
+  ])
+  expect credits(tab) == ["0:30 left calf", "5:00 not counted", "0:20 left calf"]
+  expect tab.texts(css(".label.left")) == ["0:50 calf"]
+}
+
+test "work on the client keeps its time, beside those same words" {
+  (text, answer) = each(
+    ("Apply pressure to her left forearm for 30 seconds.", "0:30 left forearm"),
+    ("Press with your thumbs and stretch the forearm for 20 seconds.", "0:20 left forearm"),
+    ("Lift one foot and shake it for 10 seconds.", "0:10 left foot"),
+    ("Press her left calf for 30 seconds without a break.", "0:30 left calf"),
+  )
+  expect credits(open_left_only([text])).join(", ") == answer
 }
 
 test "work on one side of the back alone shows as an imbalance" {
@@ -128,11 +176,34 @@ test "both sides of one ankle, kept to the left, show the feet as uneven" {
   expect tab.texts(css(".gap")) == ["The right foot gets 1 minute less than the left."]
 }
 
-test "the keyboard can find out why a time isn't counted" {
-  tab = open_with(["Wait for 10s."])
-  tab.press_in("Left 1.1", "tab")
-  wait(1s)
-  expect tab.is_visible("No part of the client’s body is worked for this time")
+test "“on her right foot” after a part of it only names that part's side" {
+  tab = open_left_only(["Press the sole on her right foot for 30 seconds."])
+  expect credits(tab) == ["0:30 right foot"]
+  expect tab.texts(css(".gap")) == ["The left foot gets 30 seconds less than the right."]
+}
+
+test "so does “on her right leg”, and “on each leg” gives it each side" {
+  (text, answer) = each(
+    ("Press the calf on her right leg for 30 seconds.", "0:30 right calf"),
+    ("Press her calf for 30 seconds on each leg.", "0:30 calf, both sides"),
+  )
+  expect credits(open_left_only([text])).join(", ") == answer
+}
+
+test "“then her right” is the same part on that side, and shares the time" {
+  (first, second) = each(("left", "right"), ("right", "left"))
+  (ending, time) = each((" each", "0:30"), ("", "0:15"))
+  tab = open_left_only(["Press her {first} calf, then her {second}, for 30 seconds{ending}."])
+  expect credits(tab) == ["{time} {first} calf", "{time} {second} calf"]
+  expect tab.is_visible("Both sides are even")
+}
+
+test "“Switch sides” takes a hold across" {
+  tab = open_left_only([
+    "Press her left calf for 30 seconds.",
+    "Switch sides and hold for 20 seconds.",
+  ])
+  expect credits(tab) == ["0:30 left calf", "0:20 right calf"]
 }
 
 test "a time that can't be read is marked in both copies, and adds nothing" {
@@ -243,75 +314,4 @@ test "set times to check are counted beside unread ones and any imbalance, if th
   expect tab.texts(css(".warnings")) == [
     "Before you hand this out: 1 area is uneven. 1 one-sided time wasn’t read. 2 set times need checking.",
   ]
-}
-
-test "on a desktop, a row's credits use the width of their column" {
-  tab = open_with(["Palm her left leg for 20 seconds."])
-  for width in [1100, 1200, 1280, 1440] {
-    tab.resize(width, 800)
-    tops = ["left thigh", "left calf", "right thigh", "right calf"].map(
-      it => tab.bounding_box(css(".credits li", text: "0:10 {it}")).y
-    )
-    expect tops.all(it => it == tops[0])
-  }
-}
-
-test "“on her right foot” after a part of it only names that part's side" {
-  tab = open_left_only(["Press the sole on her right foot for 30 seconds."])
-  expect credits(tab) == ["0:30 right foot"]
-  expect tab.texts(css(".gap")) == ["The left foot gets 30 seconds less than the right."]
-}
-
-test "so does “on her right leg”, and “on each leg” gives it each side" {
-  (text, answer) = each(
-    ("Press the calf on her right leg for 30 seconds.", "0:30 right calf"),
-    ("Press her calf for 30 seconds on each leg.", "0:30 calf, both sides"),
-  )
-  expect credits(open_left_only([text])).join(", ") == answer
-}
-
-test "“then her right” is the same part on that side, and shares the time" {
-  (first, second) = each(("left", "right"), ("right", "left"))
-  (ending, time) = each((" each", "0:30"), ("", "0:15"))
-  tab = open_left_only(["Press her {first} calf, then her {second}, for 30 seconds{ending}."])
-  expect credits(tab) == ["{time} {first} calf", "{time} {second} calf"]
-  expect tab.is_visible("Both sides are even")
-}
-
-test "“Switch sides” takes a hold across" {
-  tab = open_left_only([
-    "Press her left calf for 30 seconds.",
-    "Switch sides and hold for 20 seconds.",
-  ])
-  expect credits(tab) == ["0:30 left calf", "0:20 right calf"]
-}
-
-test "the student's limb and a thing get none of the client's time" {
-  (text, answer) = each(
-    ("Apply forearm pressure to her left thigh for 30 seconds.", "0:30 left thigh"),
-    ("Place one foot on her left thigh and press for 30 seconds.", "0:30 left thigh"),
-    ("Stretch your left wrist and the forearm for 10 seconds.", "0:10 not counted"),
-    ("Warm the neck pillow for 2 minutes.", "2:00 not counted"),
-  )
-  expect credits(open_left_only([text])).join(", ") == answer
-}
-
-test "a break isn't counted, and the work goes on after it" {
-  tab = open_left_only([
-    "Press her left calf for 30 seconds.",
-    "5 minute break",
-    "Hold for 20 seconds.",
-  ])
-  expect credits(tab) == ["0:30 left calf", "5:00 not counted", "0:20 left calf"]
-  expect tab.texts(css(".label.left")) == ["0:50 calf"]
-}
-
-test "work on the client keeps its time, beside those same words" {
-  (text, answer) = each(
-    ("Apply pressure to her left forearm for 30 seconds.", "0:30 left forearm"),
-    ("Press with your thumbs and stretch the forearm for 20 seconds.", "0:20 left forearm"),
-    ("Lift one foot and shake it for 10 seconds.", "0:10 left foot"),
-    ("Press her left calf for 30 seconds without a break.", "0:30 left calf"),
-  )
-  expect credits(open_left_only([text])).join(", ") == answer
 }

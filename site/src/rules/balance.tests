@@ -40,66 +40,30 @@ test "the largest imbalance comes first" {
   expect imbalances(totals([Timetable.of(sentences)])).map(it => it.area) == [:foot, :thigh]
 }
 
-test "a side straight after the part is the side that's worked, and where the student kneels isn't" {
-  expect report([only(:left, "Press her neck on the right for 30 seconds.")]) == "neck 0/30"
-  expect report([only(:left, "Kneel on her left side and press her lower back for 20 seconds.")])
-    == "back 20/20"
+test "a set time replaces all that was read, counted or not" {
+  text = "Press her left calf for 30s, wait 10 seconds, then rock her hip for a few minutes."
+  sentence = set_to(only(:left, text), [set_line(5, :foot, :far)])
+  expect report([sentence]) == "foot 0/5"
+  timetable = Timetable.of([sentence])
+  expect timetable.left[0].uncounted == 0 and timetable.left[0].unread == 0
+  expect timetable.unread == [0] and length_of(timetable.left) == 5
 }
 
-test "one side of any area on the midline shows as an imbalance, however that side is named" {
-  (part, area) = each(
-    ("head", "head"),
-    ("temples", "head"),
-    ("neck", "neck"),
-    ("chest", "chest"),
-    ("lower back", "back"),
-    ("belly", "belly"),
+test "lines for the same place add up, even past the longest length" {
+  lines = [set_line(3600, :calf, :near), set_line(15, :calf, :near), set_line(1, :calf, :both)]
+  expect report([set_to(only(:left, "Press."), lines)]) == "calf 3616/1"
+}
+
+test "a later hold counts each place that was set once, and leaves it on its side" {
+  lines = [set_line(1, :calf, :near), set_line(1, :hip, :near), set_line(1, :calf, :near)]
+  (text, answer) = each(
+    ("Hold for 11 seconds.", "hip 6/0, calf 8/0"),
+    ("Hold for 10 seconds each.", "hip 11/0, calf 12/0"),
+    ("Hold for 10 seconds on each side.", "hip 6/0, calf 7/0"),
+    ("Repeat on the other side for 11 seconds.", "hip 1/5, calf 2/6"),
   )
-  (whose, side, passage) = (each("the", "her", "his", "their"), each(Side.all), each(Side.all))
-  named = "on {whose} {side.name}{each("", " side", "-hand side")}"
-  answer = if side == :left { "{area} 30/0" } else { "{area} 0/30" }
-
-  expect report([only(passage, "Press her {part} {named} for 30s.")]) == answer
-  expect report([only(passage, "Press her {part} {named} gently for 30s.")]) == answer
-  expect report([only(passage, "Rub her {part} {named}."), only(passage, "Hold 30s.")]) == answer
-  expect report([shared("Press her {part} {named} for 30s.")]) == "{area} 30/30"
-
-  // Where the student is makes no difference.
-  expect report([only(passage, "Kneel {named} and press her {part} for 30s.")]) == "{area} 30/30"
-  expect report([only(passage, "Press her {part} for 30s, kneeling {named}.")]) == "{area} 30/30"
-}
-
-test "work on each side in turn isn't an imbalance" {
-  text = each(
-    "Press her neck on the left and on the right for 30s.",
-    "Press her neck on the left and right sides for 30s.",
-    "Press her left and right lower neck for 30s.",
-    "Press her neck on the left for 30s and on the right for 30s.",
-    "Press her neck on the left side for 30s, then repeat on the right side for 30s.",
-  )
-  expect report([only(:left, text)]) == "neck 30/30"
-}
-
-test "a side that belongs to something else isn't the part's" {
-  text = each(
-    "Press her neck on your left for 30s.",
-    "Rest her neck on your left knee for 30s.",
-    "Kneeling at her neck on the left, press for 30s.",
-    "Press her neck on the right spot for 30s.",
-  )
-  expect report([only(:left, text)]) == "neck 30/30"
-}
-
-test "one side of her upper or lower back shows as an imbalance, in either order of the words" {
-  (side, passage, level) = (each(Side.all), each(Side.all), each("lower", "upper", "mid"))
-  part = each("{side.name} {level} back", "{level} {side.name} back")
-  text = "Press {each("her ", "his ", "the client’s ", "the ", "")}{part} for 30 seconds."
-  expect report([only(passage, text)]) == if side == :left { "back 30/0" } else { "back 0/30" }
-  expect report([shared(text)]) == "back 30/30"
-}
-
-test "her lower back is a part, even ahead of what could be a verb's object" {
-  expect report([only(:left, "Press her left lower back the same way for 30s.")]) == "back 30/0"
+  work = set_to(only(:left, "Press one side of her ankle."), lines)
+  expect report([work, only(:left, text)]) == answer
 }
 
 // A sentence drawn as values. `named` is the side that its words name, in the copy that's written.
@@ -247,6 +211,68 @@ fn expect_totals_as_spent(lesson: [List<Line>]) {
   }
 }
 
+test "a side straight after the part is the side that's worked, and where the student kneels isn't" {
+  expect report([only(:left, "Press her neck on the right for 30 seconds.")]) == "neck 0/30"
+  expect report([only(:left, "Kneel on her left side and press her lower back for 20 seconds.")])
+    == "back 20/20"
+}
+
+test "one side of any area on the midline shows as an imbalance, however that side is named" {
+  (part, area) = each(
+    ("head", "head"),
+    ("temples", "head"),
+    ("neck", "neck"),
+    ("chest", "chest"),
+    ("lower back", "back"),
+    ("belly", "belly"),
+  )
+  (whose, side, passage) = (each("the", "her", "his", "their"), each(Side.all), each(Side.all))
+  named = "on {whose} {side.name}{each("", " side", "-hand side")}"
+  answer = if side == :left { "{area} 30/0" } else { "{area} 0/30" }
+
+  expect report([only(passage, "Press her {part} {named} for 30s.")]) == answer
+  expect report([only(passage, "Press her {part} {named} gently for 30s.")]) == answer
+  expect report([only(passage, "Rub her {part} {named}."), only(passage, "Hold 30s.")]) == answer
+  expect report([shared("Press her {part} {named} for 30s.")]) == "{area} 30/30"
+
+  // Where the student is makes no difference.
+  expect report([only(passage, "Kneel {named} and press her {part} for 30s.")]) == "{area} 30/30"
+  expect report([only(passage, "Press her {part} for 30s, kneeling {named}.")]) == "{area} 30/30"
+}
+
+test "work on each side in turn isn't an imbalance" {
+  text = each(
+    "Press her neck on the left and on the right for 30s.",
+    "Press her neck on the left and right sides for 30s.",
+    "Press her left and right lower neck for 30s.",
+    "Press her neck on the left for 30s and on the right for 30s.",
+    "Press her neck on the left side for 30s, then repeat on the right side for 30s.",
+  )
+  expect report([only(:left, text)]) == "neck 30/30"
+}
+
+test "a side that belongs to something else isn't the part's" {
+  text = each(
+    "Press her neck on your left for 30s.",
+    "Rest her neck on your left knee for 30s.",
+    "Kneeling at her neck on the left, press for 30s.",
+    "Press her neck on the right spot for 30s.",
+  )
+  expect report([only(:left, text)]) == "neck 30/30"
+}
+
+test "one side of her upper or lower back shows as an imbalance, in either order of the words" {
+  (side, passage, level) = (each(Side.all), each(Side.all), each("lower", "upper", "mid"))
+  part = each("{side.name} {level} back", "{level} {side.name} back")
+  text = "Press {each("her ", "his ", "the client’s ", "the ", "")}{part} for 30 seconds."
+  expect report([only(passage, text)]) == if side == :left { "back 30/0" } else { "back 0/30" }
+  expect report([shared(text)]) == "back 30/30"
+}
+
+test "her lower back is a part, even ahead of what could be a verb's object" {
+  expect report([only(:left, "Press her left lower back the same way for 30s.")]) == "back 30/0"
+}
+
 test "a side that's set off from its part, or comes after the time, shows as an imbalance" {
   (part, area) = each(("back", "back"), ("neck", "neck"), ("shoulders", "shoulder"))
   (side, passage) = (each(Side.all), each(Side.all))
@@ -308,6 +334,14 @@ test "a side counts alike ahead of its part and after it, whatever is said of th
   expect (text, report([only(passage, text)])) == (text, answer)
 }
 
+test "“both” is both sides, whatever the part" {
+  (part, area) =
+    each(("hamstrings", "thigh"), ("big toes", "foot"), ("shoulder blades", "shoulder"))
+  text = "Press {each("both", "both her", "both of her")} {part} for 30s."
+  expect report([only(:left, text)]) == "{area} 30/30"
+  expect report([only(:left, "Press both sides of her calf for 30s.")]) == "calf 30/0"
+}
+
 test "going on to the other side counts as naming the part again" {
   (side, passage, part) = (each(Side.all), each(Side.all), each("calf", "leg", "lower back"))
   (work, other) = ("Press her {side.name} {part} for 30s", side.other().name)
@@ -343,14 +377,6 @@ test "a side that isn't where the work is moves no time" {
   )
   sentences = ["Press her left foot.", text, "Hold for 5s."].map(it => only(:left, it))
   expect report(sentences) == "foot 5/0"
-}
-
-test "“both” is both sides, whatever the part" {
-  (part, area) =
-    each(("hamstrings", "thigh"), ("big toes", "foot"), ("shoulder blades", "shoulder"))
-  text = "Press {each("both", "both her", "both of her")} {part} for 30s."
-  expect report([only(:left, text)]) == "{area} 30/30"
-  expect report([only(:left, "Press both sides of her calf for 30s.")]) == "calf 30/0"
 }
 
 test "a repeat on the side that's just been worked stays there" {
@@ -390,30 +416,4 @@ test "after one side of a limb's part, the other side is more work on that part"
 test "on the midline, the other side is still across the body" {
   text = "Press one side of her left lower back for 30s, then the other side for 20s."
   expect report([only(:left, text)]) == "back 30/20"
-}
-
-test "a set time replaces all that was read, counted or not" {
-  text = "Press her left calf for 30s, wait 10 seconds, then rock her hip for a few minutes."
-  sentence = set_to(only(:left, text), [set_line(5, :foot, :far)])
-  expect report([sentence]) == "foot 0/5"
-  timetable = Timetable.of([sentence])
-  expect timetable.left[0].uncounted == 0 and timetable.left[0].unread == 0
-  expect timetable.unread == [0] and length_of(timetable.left) == 5
-}
-
-test "lines for the same place add up, even past the longest length" {
-  lines = [set_line(3600, :calf, :near), set_line(15, :calf, :near), set_line(1, :calf, :both)]
-  expect report([set_to(only(:left, "Press."), lines)]) == "calf 3616/1"
-}
-
-test "a later hold counts each place that was set once, and leaves it on its side" {
-  lines = [set_line(1, :calf, :near), set_line(1, :hip, :near), set_line(1, :calf, :near)]
-  (text, answer) = each(
-    ("Hold for 11 seconds.", "hip 6/0, calf 8/0"),
-    ("Hold for 10 seconds each.", "hip 11/0, calf 12/0"),
-    ("Hold for 10 seconds on each side.", "hip 6/0, calf 7/0"),
-    ("Repeat on the other side for 11 seconds.", "hip 1/5, calf 2/6"),
-  )
-  work = set_to(only(:left, "Press one side of her ankle."), lines)
-  expect report([work, only(:left, text)]) == answer
 }
