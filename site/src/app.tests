@@ -1,5 +1,5 @@
 import test_tabs { css, open_tab }
-import ./helpers { column, open_with }
+import ./helpers { column, open_with, outline }
 
 with test_tabs
 
@@ -8,6 +8,23 @@ test "the example opens with its other side written" {
   expect tab.value("Right 1.1")
     == "Kneel at her right foot and find the right distance before you lean in."
   expect tab.value("Right 1.6") == "If there is time left, rock her right hip for 15 seconds."
+}
+
+test "the first script in README.md goes as it says" {
+  tab = open_tab("/")
+  tab.click("start your own")
+  tab.type("Left 1.1", "With your right hand, press her left calf for 30 seconds.")
+  expect column(tab, "Right") == ["With your left hand, press her right calf for 30 seconds."]
+  expect outline(tab) == ["0:30 calf", "calf 0:30"] and tab.is_visible("Both sides are even")
+  tab.press("enter")
+  tab.type("Left 1.2", "Knead her left calf for another 20 seconds.")
+  tab.click("Left only, 1.2")
+  expect column(tab, "Right").size == 1 and tab.count(css(".area.uneven")) == 2
+  expect tab.is_visible("The right calf gets 20 seconds less than the left.")
+  tab.click("Handout")
+  expect tab.texts(css("h4")) == ["Left side (0:50)", "Now the other side: right (0:30)"]
+  expect tab.texts(css(".warnings")) == ["Before you hand this out: 1 area is uneven."]
+  expect tab.is_enabled("Print")
 }
 
 test "either copy can be edited, and both outlast a reload" {
