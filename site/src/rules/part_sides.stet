@@ -10,9 +10,10 @@
 //   7. The opening            "on the left, press her back"           earlier_sides.stet
 //   8. The usual side         the passage's, or both on the midline
 //
-// `take_side_after` has the exceptions to the order of the first three. Those and the fourth give a
-// part a side of its own, which the rest leave alone. The functions are in the same order, though 5
-// is applied last, once focus.stet knows a part's clause.
+// `take_side_after` has the exceptions to the order of the first three. The first four give a part
+// a side of its own, which the later rules leave alone, though a mere plural such as "her feet" has
+// none. The functions are in the same order, but 5 is applied last, once focus.stet knows the
+// clause.
 //
 // After that, a part can gain a second side (second_sides.stet), and a later step such as "repeat
 // on the right" can carry the work across (crossings.stet).
@@ -26,8 +27,8 @@ import ./reading { Reach, Reading, SideWord }
 import ./second_sides { is_second_limb, second_side_after }
 import ./terms { Terms }
 
-// 1 to 3. `side_words` are the lefts and rights in its name, and `listed_after` is the part ahead
-// of it, if it's in a list.
+// Rules 1 to 3. `side_words` are the lefts and rights in its name, and `listed_after` is the part
+// ahead of it, if it's in a list.
 pub fn take_own_side(
   reading: Reading,
   edit part: Mention,
@@ -35,6 +36,8 @@ pub fn take_own_side(
   listed_after: Mention?,
 ) {
   (terms, first, head) = (reading.terms, part.first, part.head)
+
+  // Only a limb's part with no "her" of its own takes its list's side.
   is_bare = first == head or terms.at(first) == "the"
   if side_in_name(terms, first, head, side_words) is some(reach) {
     (part.reach, part.has_own_side) = (reach, not is_only_plural(terms, first, head, side_words))
@@ -45,9 +48,8 @@ pub fn take_own_side(
   take_side_after(reading, edit part)
 }
 
-// 2. This overrules a name that has no "left" or "right", so "her shoulders on the left" are one.
-//    But
-// it never overrules the far side, even where that came from a list.
+// Rule 2 overrules a name that has no "left" or "right", so "her shoulders on the left" are one.
+// But it never overrules the far side, even where that came from a list.
 fn take_side_after(reading: Reading, edit part: Mention) {
   claim part
     == Mention { ..old part, reach: part.reach, last: part.last, has_own_side: part.has_own_side }
@@ -72,8 +74,8 @@ spec fn is_from(part: Mention, original: Mention) -> Bool {
     and if original.has_own_side { part.has_own_side and part.reach == original.reach }
 }
 
-// 4. Leaves out each limb that only names a side, and gives that side to the parts that are listed
-// ahead of it.
+// Rule 4 leaves out each limb that only names a side, and gives that side to the parts that are
+// listed ahead of it.
 pub fn with_limbs_as_sides(terms: Terms, named: [Mention]) -> List<Mention> {
   claim every part in result {
     any it in named { is_from(part, it) }
@@ -110,12 +112,12 @@ pub fn with_limbs_as_sides(terms: Terms, named: [Mention]) -> List<Mention> {
   found
 }
 
-// 5. "On each side" puts a part on both, unless it has a side of its own.
+// Rule 5 puts a part on both sides, unless it has a side of its own.
 pub fn on_each_side(part: Mention) -> Mention {
   if part.has_own_side { part } else { Mention { ..part, reach: :both } }
 }
 
-// 6 and 7.
+// Rules 6 and 7 give a part of the client a side that its sentence named earlier.
 pub fn take_sides_ahead(reading: Reading, edit named: List<Mention>) {
   // Only sides change, and never one that's a part's own.
   claim named.size == old named.size
@@ -144,7 +146,7 @@ fn side_ahead(terms: Terms, part: Mention, ahead: [Mention], opened: [NamedSide]
   side_of_same_limb(part, ahead, opening?.last else -1) else opening?.reach
 }
 
-// 8. Every part starts out on this side.
+// Rule 8 gives the side that every part starts out on.
 pub fn usual_side(area: Area) -> Reach {
   if area.is_midline { :both } else { :near }
 }

@@ -8,8 +8,8 @@
 //   "her left calf and her right"                       `is_second_crossing`
 //
 // None of them takes "her left and right calves", which is one phrase, or "her left calf and her
-// right calf", which is a list. Nor do they take a crossing that has a time or a step of its own,
-// as in "then repeat on the right for 20s". That moves the focus instead, in focus.stet.
+// right calf", which is a list. Any other side that's named without its part is left as a
+// crossing, as in "her left calf, then repeat on the right". That moves the focus, in focus.stet.
 import ./clauses { Clause }
 import ./crossings { Crossing }
 import ./durations { Amount }
